@@ -1,0 +1,32 @@
+// The organizers' recipes: which files mark a project, and which folders its tools generate.
+import json { Json }
+import ./patterns { Pattern, any_matches }
+
+// With none of these, a folder could be removed for its name alone.
+type SomePatterns = List<Pattern> where not it.is_empty(), "needs at least one pattern"
+
+type NamePattern = Pattern where not it.text().contains("/"), "must be a name, with no slash"
+
+pub data Cookbook { recipes: List<Recipe> }
+
+pub data Recipe {
+  name: Text,
+  markers: SomePatterns,  // A folder with a file that matches any of these is a project.
+  generates: List<Output>,
+}
+
+// A folder that a tool generates, directly inside a project.
+pub data Output {
+  folder: NamePattern,
+  needs: SomePatterns,   // Each has to match a file of the project.
+  stamps: SomePatterns,  // The files in the folder that the tool writes last.
+}
+
+pub Cookbook is Json
+
+pub fn Cookbook.parse(source: [u8]) -> Cookbook { json.decode_strict<Cookbook>(source) }
+
+// Whether any recipe's tool generates a folder with this name.
+pub fn Cookbook.knows(self, folder_name: Str) -> Bool {
+  @recipes.any(recipe => recipe.generates.any(output => output.folder.matches(folder_name)))
+}
