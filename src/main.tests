@@ -1,13 +1,111 @@
 // These tests run the real main on a simulated machine.
-import server/scenarios { CommandResult, run_command }
+import server/scenarios { CommandResult, main_host, run_command, write_file }
+import ./heaps { build_time, lose, planned, put, put_project }
 
-fn refusal(reason: Str) -> CommandResult {
-  CommandResult { exit_code: 2, stderr: "declutter: can't use the recipes: {reason}\n" }
+fn with_tool(scene: fn()) {
+  scenarios.run(main, autostart: false, files: [("recipes.json", heaps.recipes_file)], scene)
 }
 
-test "recipes that can't be used stop the run" with scenarios {
-  scenarios.run(main, autostart: false, files: [("bad.json", `{"recipes": [{}]}`)], () => {
-    expect run_command("-r bad.json") == refusal(`"recipes[0].name": is needed`)
-    expect run_command("-r none.json") == refusal(`"none.json": no such file or folder`)
+const remove_dist = "remove | dist | npm"
+const remove_packages = "remove | node_modules | npm"
+
+fn refusal(reason: Str) -> CommandResult {
+  CommandResult { exit_code: 2, stderr: "declutter: {reason}\n" }
+}
+
+test "recipes or a heap that can't be used stop the run" with scenarios {
+  with_tool(() => {
+    write_file("bad.json", `{"recipes": [{}]}`)
+    expect run_command("plan heap -r bad.json")
+      == refusal(`can't use the recipes: "recipes[0].name": is needed`)
+    expect run_command("plan heap -r none.json")
+      == refusal(`can't use the recipes: "none.json": no such file or folder`)
+    expect run_command("plan heap -r recipes.json") == refusal(`"heap": no such file or folder`)
+  })
+}
+
+test "projects are found at any depth, and inside each other" with scenarios {
+  with_tool(() => {
+    put_project("ann")
+    put_project("ann/apps/web")
+    expect planned() == [
+      "remove | apps/web/dist | npm",
+      "remove | apps/web/node_modules | npm",
+      remove_dist,
+      remove_packages,
+    ]
+  })
+}
+
+test "a name alone removes nothing" with scenarios {
+  with_tool(() => {
+    put_project("ann")
+    lose("ann/dist/.built")
+    put("ann/docs/dist/.built", at: build_time)
+    expect planned() == [
+      "keep | dist | nothing in it shows that a tool made it",
+      "keep | docs/dist | no recipe's marker file is beside it",
+      remove_packages,
+    ]
+  })
+}
+
+test "a folder stays if a file that it needs is missing or empty" with scenarios {
+  with_tool(() => {
+    put_project("ann")
+    if each(true, false) { lose("ann/package-lock.json") } else { put("ann/package-lock.json", "") }
+    put("ann/other/package-lock.json")
+    expect planned()
+      == [remove_dist, "keep | node_modules | can't be rebuilt without package-lock.json"]
+  })
+}
+
+test "generated files and a neighbor's files don't meet a need" with scenarios {
+  with_tool(() => {
+    put_project("ann/web")
+    lose("ann/web/src/app.js")
+    put("ann/web/src/dist/app.js")
+    put("ann/web-old/src/app.js")
+    expect planned()[0] == "keep | web/dist | can't be rebuilt without src/**"
+  })
+}
+
+test "a downloaded package isn't taken for a project" with scenarios {
+  with_tool(() => {
+    put_project("ann/node_modules/pad")
+    expect planned() == ["keep | node_modules | no recipe's marker file is beside it"]
+  })
+}
+
+test "a folder that two tools wrote has to satisfy both recipes" with scenarios {
+  with_tool(() => {
+    put_project("ann")
+    put("ann/node_modules/.yarn-integrity", at: build_time)
+    expect planned()[1] == "keep | node_modules | can't be rebuilt without yarn.lock"
+    put("ann/yarn.lock")
+    expect planned()[1] == "remove | node_modules | npm, yarn"
+  })
+}
+
+test "a folder that can't be read puts only its own team on hold" with scenarios {
+  with_tool(() => {
+    put_project("ann")
+    put_project("bob")
+    put("ann/secret/notes.txt")
+    main_host().edit_disk(disk => disk.denied = ["heap/ann/secret"])
+    expect planned() == [
+      "on hold: can't read ann/secret: access is denied",
+      "keep | dist | the team is on hold",
+      "keep | node_modules | the team is on hold",
+      remove_dist,
+      remove_packages,
+    ]
+  })
+}
+
+test "a team's names can't add lines to the report" with scenarios {
+  with_tool(() => {
+    put_project("a\n  keep/b\n  keep")
+    expect planned().size == 2
   })
 }

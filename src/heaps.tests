@@ -1,0 +1,42 @@
+// Builds heaps on a simulated machine, and runs the real main on them.
+import file_details
+import system { FileTime }
+import server/scenarios { CommandResult, main_host, run_command, write_file }
+
+pub const recipes_file: [u8] = embed "../test/recipes.json"
+
+const hackathon_start = 1_700_000_000
+
+// The tools ran this many seconds into the hackathon, and by default the sources are older.
+pub const build_time = 7200
+
+// Writes a file in the heap, as if it were saved `at` seconds into the hackathon.
+pub fn put(path: Str, text: Str = "x", at: Int = 0) {
+  write_file("heap/{path}", text)
+  time = FileTime.from_seconds(hackathon_start + at)
+  main_host().run_function(() => {
+    file_details.set_times(system.any_path("heap/{path}"), time, time) catch e { panic("{e}") }
+  })
+}
+
+pub fn lose(path: Str) { scenarios.remove_file("heap/{path}") }
+
+// Writes a project whose node_modules and dist can both be made again.
+pub fn put_project(folder: Str) {
+  for name in ["package.json", "package-lock.json", "src/app.js"] { put("{folder}/{name}") }
+  for name in [
+    "node_modules/pad/index.js", "node_modules/.installed", "dist/app.js", "dist/.built",
+  ] {
+    put("{folder}/{name}", at: build_time)
+  }
+}
+
+// Returns the lines that a plan has for folders and holds, without their sizes or alignment.
+pub fn planned(options: Str = "") -> List<Text> {
+  result = run_command("plan heap -r recipes.json {options}".trim())
+  expect result.exit_code == 0 and result.stderr == ""
+  result.stdout.lines().filter(line => line.starts_with("  ")).map(line => {
+    cells = line.split_text("  ").map(cell => Text(cell.trim()))
+    cells.filter(cell => not cell.is_empty() and not cell.ends_with("B")).join(" | ")
+  })
+}

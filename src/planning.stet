@@ -1,0 +1,44 @@
+// Decides what to remove from the whole heap. It only reads.
+import io
+import ./doubts { Doubt, Hold }
+import ./evidence
+import ./places { parent_of }
+import ./recipes { Cookbook }
+import ./survey { Survey }
+
+// A folder with a generated name. Its path is relative to the heap.
+pub data Candidate { path: Text, recipes: List<Text>, doubts: List<Doubt> }
+
+pub fn Candidate.is_removable(self) -> Bool { @doubts.is_empty() }
+
+pub data Team { name: Text, candidates: List<Candidate>, holds: List<Hold> = [] }
+
+fn Team.hold(edit self, take hold: Hold) {
+  claim @candidates.all(candidate => not candidate.is_removable())
+
+  @holds.push_unique(hold)
+  for edit candidate in @candidates { candidate.doubts.push_unique(:team_on_hold) }
+}
+
+fn weigh_team(heap: io.Folder, name: Str, cookbook: Cookbook) -> Team {
+  found = Survey.of(heap, name, cookbook)
+  var team = Team { name, candidates: [] }
+  for generated in found.generated {
+    path = generated.folder.path
+    verdict = evidence.weigh(generated, found.sources_in(parent_of(path)), cookbook)
+    team.candidates.push(Candidate { path, recipes: verdict.recipes, doubts: verdict.doubts })
+  }
+
+  // What can't be read may hide a demo list or a link.
+  for unreadable in found.unreadable { team.hold(:unreadable(unreadable.path, unreadable.reason)) }
+
+  team
+}
+
+// Each folder at the top of the heap is a team's submission.
+pub fn make_plan(heap: io.Folder, cookbook: Cookbook) -> List<Team> {
+  claim never uses files except [files.read]
+
+  names = heap.list().filter(entry => entry.stat.kind is :folder).map(entry => entry.name)
+  names.map(name => weigh_team(heap, name, cookbook))
+}

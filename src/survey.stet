@@ -1,0 +1,75 @@
+// Walks a team's folder, and sorts what's there into sources and folders with a generated name.
+import file_trees
+import io
+import system { FileKind }
+import unix { Metadata }
+import ./places { below, join, name_of }
+import ./recipes { Cookbook }
+
+// A file, a folder or a link.
+pub data Item { path: Text, kind: FileKind, size: Int }
+
+fn Item.of(path: Str, metadata: Metadata) -> Item {
+  Item { path, kind: metadata.kind, size: metadata.size }
+}
+
+// A folder whose name a recipe knows. The paths of its contents are relative to it.
+pub data Generated { folder: Item, contents: List<Item> = [] }
+
+pub data Unreadable { path: Text, reason: system.FsError }
+
+// Its paths are relative to the heap. Nothing inside a generated folder is a source, or another
+// generated folder, so a downloaded package is never taken for one of the team's projects.
+pub data Survey {
+  sources: List<Item> = [],  // sorted by path
+  generated: List<Generated> = [],
+  unreadable: List<Unreadable> = [],
+}
+
+pub fn Survey.of(heap: io.Folder, team: Str, cookbook: Cookbook) -> Survey {
+  var survey = Survey {}
+  file_trees.walk_in(heap.subfolder(team), entry => {
+    if entry.event is :leaving(_) { return :enter }
+    path = join(team, system.decode_file_name(entry.relative_path))
+    if entry.event is :failed(reason) {
+      survey.unreadable.push(Unreadable { path, reason })
+      return :skip
+    }
+
+    metadata = (file_trees.metadata_of(entry)
+        else fail file_trees.error_at(entry, :missing)) catch e {
+      survey.unreadable.push(Unreadable { path, reason: e.reason })
+      return :skip
+    }
+
+    survey.add(path, metadata, cookbook)
+    :enter
+  }) catch e {
+    survey.unreadable.push(Unreadable { path: team, reason: e.reason })
+  }
+
+  survey.sources.sort_by(item => item.path[..])
+  survey
+}
+
+// A walk finds all that's in a folder right after the folder itself.
+fn Survey.add(edit self, path: Str, metadata: Metadata, cookbook: Cookbook) {
+  if edit @generated.last() is some(latest) and below(latest.folder.path, path) is some(inner) {
+    latest.contents.push(Item.of(inner, metadata))
+  } else if metadata.kind is :folder and cookbook.knows(name_of(path)) {
+    @generated.push(Generated { folder: Item.of(path, metadata) })
+  } else {
+    @sources.push(Item.of(path, metadata))
+  }
+}
+
+// Returns the sources below a folder, with paths that are relative to it.
+pub fn Survey.sources_in(self, folder: Str) -> List<Item> {
+  prefix = "{folder}/"
+  var found = List<Item>()
+  for item in @sources[@sources.partition_point(each => each.path < prefix)..] {
+    found.push(Item { ..item, path: item.path.strip_prefix(prefix) else break })
+  }
+
+  found
+}
