@@ -1,5 +1,6 @@
 // Weighs one folder by what's in it and in its project. Nothing here touches the disk.
 import ./doubts { Doubt }
+import ./edits
 import ./patterns { Pattern, any_matches }
 import ./places { name_of }
 import ./recipes { Cookbook, Output, Recipe }
@@ -32,7 +33,7 @@ fn doubts_under(output: Output, project: [Item]) -> List<Doubt> {
 
 // `project` has the sources in the folder's parent and below it. If several recipes find their
 // stamps in the folder, as when a team used two package managers, it has to satisfy them all.
-pub fn weigh(generated: Generated, project: [Item], cookbook: Cookbook) -> Verdict {
+pub fn weigh(generated: Generated, project: [Item], cookbook: Cookbook, now: Int) -> Verdict {
   var verdict = Verdict {}, is_in_project = false
   for recipe in cookbook.recipes {
     for output in recipe.generates {
@@ -42,6 +43,9 @@ pub fn weigh(generated: Generated, project: [Item], cookbook: Cookbook) -> Verdi
       if not has_file(generated.contents, output.stamps) { continue }
       verdict.recipes.push(recipe.name)
       verdict.doubts.append(doubts_under(output, project))
+      if edits.sign_of_edit(output, generated.contents, now) is some(doubt) {
+        verdict.doubts.push_unique(doubt)
+      }
     }
   }
 

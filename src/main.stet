@@ -1,7 +1,7 @@
 // declutter plan HEAP --recipes FILE
 import cli
 import io
-import ./planning
+import ./planning { Policy }
 import ./recipes { Cookbook }
 import ./report
 
@@ -12,14 +12,15 @@ type Command =
 
 data Options {
   recipes: cli.File,  // the JSON file that describes each kind of project
+  trust_times: Bool,  // go on even if all of a team's files are dated alike, as after cp -r
 }
 
 Command is cli.Cli
 Options is cli.Cli { recipes as "-r --recipes FILE" }
 
-fn plan(path: Path, cookbook: Cookbook) {
+fn plan(path: Path, policy: Policy) {
   heap = io.Folder.open_to_read(path)
-  for team in planning.make_plan(heap, cookbook) { io.write_stdout(report.describe_team(team)) }
+  for team in planning.make_plan(heap, policy) { io.write_stdout(report.describe_team(team)) }
 }
 
 fn main() -> u8 {
@@ -29,6 +30,7 @@ fn main() -> u8 {
     return io.report(2, "declutter: can't use the recipes: {e}")
   }
 
-  plan(heap.path(), cookbook) catch e { return io.report(2, "declutter: {e}") }
+  policy = Policy { cookbook, trusts_times: options.trust_times, now: Clock.now().seconds() }
+  plan(heap.path(), policy) catch e { return io.report(2, "declutter: {e}") }
   0
 }

@@ -109,3 +109,57 @@ test "a team's names can't add lines to the report" with scenarios {
     expect planned().size == 2
   })
 }
+
+fn edited(folder: Str, file: Str) -> Text {
+  "keep | {folder} | {file} may have been edited by hand"
+}
+
+test "a file that's newer than the stamp by more than the grace is a hand edit" with scenarios {
+  with_tool(() => {
+    put_project("ann")
+    put("ann/node_modules/fix.js", at: build_time + 10)
+    put("ann/node_modules/.cache/babel.json", at: build_time + 900)
+    expect planned()[1] == remove_packages
+    put("ann/node_modules/fix.js", at: build_time + 11)
+    expect planned() == [remove_dist, edited("node_modules", "fix.js")]
+  })
+}
+
+test "running the tool again doesn't hide an edit to a package" with scenarios {
+  with_tool(() => {
+    put_project("ann")
+    put("ann/node_modules/pad/node_modules/new/index.js", at: build_time + 900)
+    put("ann/node_modules/.installed", at: build_time + 900)
+    expect planned()[1] == remove_packages
+    put("ann/node_modules/pad/lib/trim.js", at: build_time + 300)
+    expect planned()[1] == edited("node_modules", "pad/lib/trim.js")
+  })
+}
+
+test "an edit to the stamp itself shows in a folder that's written at once" with scenarios {
+  with_tool(() => {
+    put_project("ann")
+    put("ann/dist/.built", at: build_time + 900)
+    expect planned()[0] == edited("dist", ".built")
+  })
+}
+
+test "a stamp from the far future vouches for nothing" with scenarios {
+  with_tool(() => {
+    put_project("ann")
+    put("ann/node_modules/.installed", at: 400_000_000)
+    expect planned()[1]
+      == "keep | node_modules | .installed is dated in the future, which could hide an edit"
+  })
+}
+
+test "a team whose times were reset by a copy is on hold, unless they're trusted" with scenarios {
+  with_tool(() => {
+    for name in ["package.json", "src/app.js", "dist/.built"] { put("ann/{name}") }
+    expect planned() == [
+      "on hold: its files are all dated alike, so edits wouldn't show (see --trust-times)",
+      "keep | dist | the team is on hold",
+    ]
+    expect planned("--trust-times") == [remove_dist]
+  })
+}

@@ -1,10 +1,14 @@
 // Decides what to remove from the whole heap. It only reads.
 import io
 import ./doubts { Doubt, Hold }
+import ./edits
 import ./evidence
 import ./places { parent_of }
 import ./recipes { Cookbook }
 import ./survey { Survey }
+
+// What a run goes by. `now` is in seconds since 1970.
+pub data Policy { cookbook: Cookbook, trusts_times: Bool, now: Int }
 
 // A folder with a generated name. Its path is relative to the heap.
 pub data Candidate { path: Text, recipes: List<Text>, doubts: List<Doubt> }
@@ -20,13 +24,21 @@ fn Team.hold(edit self, take hold: Hold) {
   for edit candidate in @candidates { candidate.doubts.push_unique(:team_on_hold) }
 }
 
-fn weigh_team(heap: io.Folder, name: Str, cookbook: Cookbook) -> Team {
-  found = Survey.of(heap, name, cookbook)
+fn weigh_team(heap: io.Folder, name: Str, policy: Policy) -> Team {
+  found = Survey.of(heap, name, policy.cookbook)
   var team = Team { name, candidates: [] }
   for generated in found.generated {
     path = generated.folder.path
-    verdict = evidence.weigh(generated, found.sources_in(parent_of(path)), cookbook)
+    project = found.sources_in(parent_of(path))
+    verdict = evidence.weigh(generated, project, policy.cookbook, policy.now)
     team.candidates.push(Candidate { path, recipes: verdict.recipes, doubts: verdict.doubts })
+  }
+
+  has_folders_at_stake = team.candidates.any(candidate => candidate.is_removable())
+  if has_folders_at_stake
+      and not policy.trusts_times
+      and edits.were_times_reset(found.file_times()) {
+    team.hold(:times_reset)
   }
 
   // What can't be read may hide a demo list or a link.
@@ -36,9 +48,9 @@ fn weigh_team(heap: io.Folder, name: Str, cookbook: Cookbook) -> Team {
 }
 
 // Each folder at the top of the heap is a team's submission.
-pub fn make_plan(heap: io.Folder, cookbook: Cookbook) -> List<Team> {
+pub fn make_plan(heap: io.Folder, policy: Policy) -> List<Team> {
   claim never uses files except [files.read]
 
   names = heap.list().filter(entry => entry.stat.kind is :folder).map(entry => entry.name)
-  names.map(name => weigh_team(heap, name, cookbook))
+  names.map(name => weigh_team(heap, name, policy))
 }

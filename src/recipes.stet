@@ -20,6 +20,12 @@ pub data Output {
   folder: NamePattern,
   needs: SomePatterns,   // Each has to match a file of the project.
   stamps: SomePatterns,  // The files in the folder that the tool writes last.
+
+  // These say how to tell a hand edit.
+  packages: List<Pattern> = [],   // The subfolders that the tool unpacks in one go.
+  written_at_once: Bool = false,  // Whether the tool writes the whole folder in one go.
+  scratch: List<Pattern> = [],    // The files that change when the project is run, such as caches.
+  grace_seconds: Size = 10,       // How far apart two writes can be, and still count as one go.
 }
 
 pub Cookbook is Json

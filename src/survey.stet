@@ -6,11 +6,11 @@ import unix { Metadata }
 import ./places { below, join, name_of }
 import ./recipes { Cookbook }
 
-// A file, a folder or a link.
-pub data Item { path: Text, kind: FileKind, size: Int }
+// A file, a folder or a link. `modified` is in seconds since 1970.
+pub data Item { path: Text, kind: FileKind, size: Int, modified: Int }
 
 fn Item.of(path: Str, metadata: Metadata) -> Item {
-  Item { path, kind: metadata.kind, size: metadata.size }
+  Item { path, kind: metadata.kind, size: metadata.size, modified: metadata.modified.seconds }
 }
 
 // A folder whose name a recipe knows. The paths of its contents are relative to it.
@@ -72,4 +72,15 @@ pub fn Survey.sources_in(self, folder: Str) -> List<Item> {
   }
 
   found
+}
+
+// Returns the modification time of each regular file.
+pub fn Survey.file_times(self) -> List<Int> {
+  var times = times_of_files(@sources)
+  for generated in @generated { times.append(times_of_files(generated.contents)) }
+  times
+}
+
+fn times_of_files(items: [Item]) -> List<Int> {
+  items.filter_map(item => if item.kind is :file { item.modified } else { none })
 }

@@ -1,7 +1,8 @@
 {"recipes": [
   {"name": "npm", "markers": ["package.json"], "generates": [
-    {"folder": "node_modules", "needs": ["package.json", "package-lock.json"], "stamps": [".installed"]},
-    {"folder": "dist", "needs": ["src/**"], "stamps": [".built"]}
+    {"folder": "node_modules", "needs": ["package.json", "package-lock.json"], "stamps": [".installed"],
+     "packages": ["[!.]*", "**/node_modules/*"], "scratch": [".cache/**"]},
+    {"folder": "dist", "needs": ["src/**"], "stamps": [".built"], "written_at_once": true}
   ]},
   {"name": "yarn", "markers": ["package.json"], "generates": [
     {"folder": "node_modules", "needs": ["yarn.lock"], "stamps": [".yarn-integrity"]}
