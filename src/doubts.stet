@@ -8,6 +8,10 @@ pub type Doubt =
   | missing(need: Text)
   | edited(file: Text)
   | from_the_future(stamp: Text)
+  | foreign(file: Text)
+  | repository(path: Text)
+  | mount
+  | read_only
   | team_on_hold
 
 pub fn Doubt.explanation(self) -> Text {
@@ -17,6 +21,10 @@ pub fn Doubt.explanation(self) -> Text {
     :missing(need) => "can't be rebuilt without {need}"
     :edited(file) => "{file} may have been edited by hand"
     :from_the_future(stamp) => "{stamp} is dated in the future, which could hide an edit"
+    :foreign(file) => "{file} isn't something that its tool writes"
+    :repository(path) => "{path} may hold history that exists nowhere else"
+    :mount => "some of it is on another disk"
+    :read_only => "some of it is write-protected"
     :team_on_hold => "the team is on hold"
   }
 }

@@ -20,14 +20,50 @@ fn meets_need(project: [Item], need: Pattern) -> Bool {
   project.any(item => item.kind is :file and item.size > 0 and need.matches(item.path))
 }
 
-fn doubts_under(output: Output, project: [Item]) -> List<Doubt> {
-  claim result.is_empty() == output.needs.all(need => meets_need(project, need))
+// Returns a source that some file in the folder was compiled from, and that the project lacks.
+fn lost_source(output: Output, contents: [Item], project: [Item]) -> Text? {
+  extension = try output.source_extension
+  present = Set.of(project.filter(item => item.kind is :file).map(item => item.path))
+  for item in contents {
+    source = "{name_of(item.path).cut('.').0}{extension}"
+    if item.kind is :file and not present.has(source) { return source }
+  }
+
+  none
+}
+
+fn foreign_file(output: Output, contents: [Item]) -> Text? {
+  expected = try output.contains
+  contents.first_where(
+    item => item.kind is not :folder and not any_matches(expected, item.path)
+  )?.path
+}
+
+fn doubts_under(output: Output, contents: [Item], project: [Item], now: Int) -> List<Doubt> {
+  claim if result.is_empty() { output.needs.all(need => meets_need(project, need)) }
 
   var found = List<Doubt>()
   for need in output.needs {
     if not meets_need(project, need) { found.push(:missing(need.text())) }
   }
 
+  if lost_source(output, contents, project) is some(source) { found.push(:missing(source)) }
+  if foreign_file(output, contents) is some(file) { found.push(:foreign(file)) }
+  if edits.sign_of_edit(output, contents, now) is some(doubt) { found.push(doubt) }
+  found
+}
+
+// Returns the reasons to keep a folder that hold whichever tool made it.
+fn hazards(generated: Generated) -> List<Doubt> {
+  var found = List<Doubt>()
+  if generated.contents.first_where(item => name_of(item.path) is ".git" | ".hg") is some(item) {
+    found.push(:repository(item.path))
+  }
+
+  // On an overlay, a file's device can differ from its folder's without any mount.
+  folders = generated.contents.filter(item => item.kind is :folder) + [generated.folder]
+  if folders.any(folder => folder.device != generated.team_device) { found.push(:mount) }
+  if folders.any(folder => (folder.mode & 0o200) == 0) { found.push(:read_only) }
   found
 }
 
@@ -42,15 +78,14 @@ pub fn weigh(generated: Generated, project: [Item], cookbook: Cookbook, now: Int
       is_in_project = true
       if not has_file(generated.contents, output.stamps) { continue }
       verdict.recipes.push(recipe.name)
-      verdict.doubts.append(doubts_under(output, project))
-      if edits.sign_of_edit(output, generated.contents, now) is some(doubt) {
-        verdict.doubts.push_unique(doubt)
-      }
+      verdict.doubts.append(doubts_under(output, generated.contents, project, now))
     }
   }
 
   if verdict.recipes.is_empty() {
     verdict.doubts.push(if is_in_project { :no_stamp } else { :no_project })
+  } else {
+    verdict.doubts.append(hazards(generated))
   }
 
   verdict

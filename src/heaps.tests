@@ -19,6 +19,12 @@ pub fn put(path: Str, text: Str = "x", at: Int = 0) {
   })
 }
 
+pub fn protect(path: Str) {
+  main_host().run_function(() => {
+    file_details.chmod(system.any_path("heap/{path}"), 0o555) catch e { panic("{e}") }
+  })
+}
+
 pub fn lose(path: Str) { scenarios.remove_file("heap/{path}") }
 
 // Writes a project whose node_modules and dist can both be made again.

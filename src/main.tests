@@ -163,3 +163,44 @@ test "a team whose times were reset by a copy is on hold, unless they're trusted
     expect planned("--trust-times") == [remove_dist]
   })
 }
+
+test "a compiled file whose source is gone keeps its folder" with scenarios {
+  with_tool(() => {
+    put("ann/app.py")
+    put("ann/__pycache__/app.cpython-312.pyc", at: build_time)
+    expect planned() == ["remove | __pycache__ | python"]
+    put("ann/__pycache__/model.cpython-312.pyc", at: build_time)
+    expect planned() == ["keep | __pycache__ | can't be rebuilt without model.py"]
+  })
+}
+
+test "a file that the tool doesn't write keeps its folder, however old it is" with scenarios {
+  with_tool(() => {
+    put("ann/app.py")
+    put("ann/__pycache__/app.cpython-312.pyc", at: build_time)
+    put("ann/__pycache__/app.txt")
+    expect planned() == ["keep | __pycache__ | app.txt isn't something that its tool writes"]
+  })
+}
+
+test "a repository or a write-protected folder isn't removed" with scenarios {
+  with_tool(() => {
+    put_project("ann")
+    put("ann/dist/.git/HEAD", at: build_time)
+    heaps.protect("ann/node_modules/pad")
+    expect planned() == [
+      "keep | dist | .git may hold history that exists nowhere else",
+      "keep | node_modules | some of it is write-protected",
+    ]
+  })
+}
+
+test "another disk isn't emptied" with scenarios {
+  with_tool(() => {
+    put_project("ann")
+    put("ann/dist/media/a.png", at: build_time)
+    mount_point = each("heap/ann/dist", "heap/ann/dist/media")
+    main_host().edit_disk(disk => disk.mount(mount_point))
+    expect planned() == ["keep | dist | some of it is on another disk", remove_packages]
+  })
+}

@@ -18,8 +18,10 @@ pub data Recipe {
 // A folder that a tool generates, directly inside a project.
 pub data Output {
   folder: NamePattern,
-  needs: SomePatterns,   // Each has to match a file of the project.
-  stamps: SomePatterns,  // The files in the folder that the tool writes last.
+  needs: SomePatterns,              // Each has to match a file of the project.
+  stamps: SomePatterns,             // The files in the folder that the tool writes last.
+  contains: List<Pattern>? = none,  // If it's given, any other file is taken to be the team's own.
+  source_extension: Text? = none,   // With ".py", a.x.pyc in the folder needs a.py in the project.
 
   // These say how to tell a hand edit.
   packages: List<Pattern> = [],   // The subfolders that the tool unpacks in one go.

@@ -1,4 +1,5 @@
 // Walks a team's folder, and sorts what's there into sources and folders with a generated name.
+import file_details
 import file_trees
 import io
 import system { FileKind }
@@ -7,14 +8,22 @@ import ./places { below, join, name_of }
 import ./recipes { Cookbook }
 
 // A file, a folder or a link. `modified` is in seconds since 1970.
-pub data Item { path: Text, kind: FileKind, size: Int, modified: Int }
+pub data Item { path: Text, kind: FileKind, size: Int, modified: Int, mode: Int, device: Int }
 
 fn Item.of(path: Str, metadata: Metadata) -> Item {
-  Item { path, kind: metadata.kind, size: metadata.size, modified: metadata.modified.seconds }
+  Item {
+    path,
+    kind: metadata.kind,
+    size: metadata.size,
+    modified: metadata.modified.seconds,
+    mode: metadata.mode,
+    device: metadata.device,
+  }
 }
 
 // A folder whose name a recipe knows. The paths of its contents are relative to it.
-pub data Generated { folder: Item, contents: List<Item> = [] }
+// `team_device` is the disk that the team's own folder is on.
+pub data Generated { folder: Item, team_device: Int, contents: List<Item> = [] }
 
 pub data Unreadable { path: Text, reason: system.FsError }
 
@@ -28,23 +37,7 @@ pub data Survey {
 
 pub fn Survey.of(heap: io.Folder, team: Str, cookbook: Cookbook) -> Survey {
   var survey = Survey {}
-  file_trees.walk_in(heap.subfolder(team), entry => {
-    if entry.event is :leaving(_) { return :enter }
-    path = join(team, system.decode_file_name(entry.relative_path))
-    if entry.event is :failed(reason) {
-      survey.unreadable.push(Unreadable { path, reason })
-      return :skip
-    }
-
-    metadata = (file_trees.metadata_of(entry)
-        else fail file_trees.error_at(entry, :missing)) catch e {
-      survey.unreadable.push(Unreadable { path, reason: e.reason })
-      return :skip
-    }
-
-    survey.add(path, metadata, cookbook)
-    :enter
-  }) catch e {
+  survey.walk(heap, team, cookbook) catch e {
     survey.unreadable.push(Unreadable { path: team, reason: e.reason })
   }
 
@@ -52,12 +45,33 @@ pub fn Survey.of(heap: io.Folder, team: Str, cookbook: Cookbook) -> Survey {
   survey
 }
 
+fn Survey.walk(edit self, heap: io.Folder, team: Str, cookbook: Cookbook) {
+  folder = heap.subfolder(team)
+  team_device = file_details.metadata_of(folder).device
+  file_trees.walk_in(folder, entry => {
+    if entry.event is :leaving(_) { return :enter }
+    path = join(team, system.decode_file_name(entry.relative_path))
+    metadata = examine(entry) catch e {
+      @unreadable.push(Unreadable { path, reason: e.reason })
+      return :skip
+    }
+
+    @add(path, metadata, team_device, cookbook)
+    :enter
+  })
+}
+
+fn examine(entry: file_trees.WalkEntry) -> Metadata {
+  if entry.event is :failed(reason) { fail file_trees.error_at(entry, reason) }
+  file_trees.metadata_of(entry) else fail file_trees.error_at(entry, :missing)
+}
+
 // A walk finds all that's in a folder right after the folder itself.
-fn Survey.add(edit self, path: Str, metadata: Metadata, cookbook: Cookbook) {
+fn Survey.add(edit self, path: Str, metadata: Metadata, team_device: Int, cookbook: Cookbook) {
   if edit @generated.last() is some(latest) and below(latest.folder.path, path) is some(inner) {
     latest.contents.push(Item.of(inner, metadata))
   } else if metadata.kind is :folder and cookbook.knows(name_of(path)) {
-    @generated.push(Generated { folder: Item.of(path, metadata) })
+    @generated.push(Generated { folder: Item.of(path, metadata), team_device })
   } else {
     @sources.push(Item.of(path, metadata))
   }

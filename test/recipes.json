@@ -6,5 +6,9 @@
   ]},
   {"name": "yarn", "markers": ["package.json"], "generates": [
     {"folder": "node_modules", "needs": ["yarn.lock"], "stamps": [".yarn-integrity"]}
+  ]},
+  {"name": "python", "markers": ["*.py"], "generates": [
+    {"folder": "__pycache__", "needs": ["*.py"], "stamps": ["*.pyc"], "contains": ["*.pyc"],
+     "source_extension": ".py"}
   ]}
 ]}
