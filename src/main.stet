@@ -3,7 +3,7 @@ import cli
 import io
 import ./planning { Policy }
 import ./recipes { Cookbook }
-import ./report
+import ./report { Report }
 
 // Removes the build output and downloaded packages that can be made again. Each folder in HEAP is
 // one team's submission.
@@ -20,7 +20,9 @@ Options is cli.Cli { recipes as "-r --recipes FILE" }
 
 fn plan(path: Path, policy: Policy) {
   heap = io.Folder.open_to_read(path)
-  for team in planning.make_plan(heap, policy) { io.write_stdout(report.describe_team(team)) }
+  var summary = Report.new()
+  for team in planning.make_plan(heap, policy) { io.write_stdout(summary.add_team(team)) }
+  io.write_stdout(summary.last_line())
 }
 
 fn main() -> u8 {

@@ -204,3 +204,29 @@ test "another disk isn't emptied" with scenarios {
     expect planned() == ["keep | dist | some of it is on another disk", remove_packages]
   })
 }
+
+test "the report gives savings and doubts by team, and in all" with scenarios {
+  with_tool(() => {
+    put_project("ann")
+    put("ann/node_modules/pad/big.js", "x".repeat(1_000_000), at: build_time)
+    put_project("bob/web")
+    lose("bob/web/package-lock.json")
+    put("cy/notes.txt")
+    expect run_command("plan heap -r recipes.json") == CommandResult {
+      stdout: """
+        ann: would free 1.0 MB in 2 folders
+          remove  dist          5.1 kB  npm
+          remove  node_modules  1.0 MB  npm
+
+        bob: would free 5.1 kB in 1 folder, with doubts about 9.2 kB in 1 folder
+          remove  web/dist          5.1 kB  npm
+          keep    web/node_modules  9.2 kB  can't be rebuilt without package-lock.json
+
+        cy: would free 0 B in 0 folders
+
+        Total for 3 teams: would free 1.0 MB in 3 folders, with doubts about 9.2 kB in 1 folder
+
+        """,
+    }
+  })
+}

@@ -5,13 +5,14 @@ import ./edits
 import ./evidence
 import ./places { parent_of }
 import ./recipes { Cookbook }
+import ./space { Space }
 import ./survey { Survey }
 
 // What a run goes by. `now` is in seconds since 1970.
 pub data Policy { cookbook: Cookbook, trusts_times: Bool, now: Int }
 
 // A folder with a generated name. Its path is relative to the heap.
-pub data Candidate { path: Text, recipes: List<Text>, doubts: List<Doubt> }
+pub data Candidate { path: Text, recipes: List<Text>, doubts: List<Doubt>, space: Space }
 
 pub fn Candidate.is_removable(self) -> Bool { @doubts.is_empty() }
 
@@ -31,7 +32,13 @@ fn weigh_team(heap: io.Folder, name: Str, policy: Policy) -> Team {
     path = generated.folder.path
     project = found.sources_in(parent_of(path))
     verdict = evidence.weigh(generated, project, policy.cookbook, policy.now)
-    team.candidates.push(Candidate { path, recipes: verdict.recipes, doubts: verdict.doubts })
+    space = Space.of(generated.folder, generated.contents)
+    team.candidates.push(Candidate {
+      path,
+      recipes: verdict.recipes,
+      doubts: verdict.doubts,
+      space,
+    })
   }
 
   has_folders_at_stake = team.candidates.any(candidate => candidate.is_removable())

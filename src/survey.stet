@@ -8,7 +8,17 @@ import ./places { below, join, name_of }
 import ./recipes { Cookbook }
 
 // A file, a folder or a link. `modified` is in seconds since 1970.
-pub data Item { path: Text, kind: FileKind, size: Int, modified: Int, mode: Int, device: Int }
+pub data Item {
+  path: Text,
+  kind: FileKind,
+  size: Int,
+  modified: Int,
+  mode: Int,
+  device: Int,
+  inode: Int,
+  links: Int,
+  disk_bytes: Int,
+}
 
 fn Item.of(path: Str, metadata: Metadata) -> Item {
   Item {
@@ -18,6 +28,9 @@ fn Item.of(path: Str, metadata: Metadata) -> Item {
     modified: metadata.modified.seconds,
     mode: metadata.mode,
     device: metadata.device,
+    inode: metadata.inode,
+    links: metadata.links,
+    disk_bytes: metadata.blocks * 512,
   }
 }
 
