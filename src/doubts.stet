@@ -1,7 +1,8 @@
 // The reasons to keep a folder.
 import system
 
-// The files that these name are relative to the folder, or for `missing`, to its project.
+// The files that these name are relative to the folder, or for `missing`, to its project. A
+// link's source is relative to the heap.
 pub type Doubt =
   | no_project
   | no_stamp
@@ -12,6 +13,7 @@ pub type Doubt =
   | repository(path: Text)
   | mount
   | read_only
+  | linked(source: Text)
   | team_on_hold
 
 pub fn Doubt.explanation(self) -> Text {
@@ -25,6 +27,7 @@ pub fn Doubt.explanation(self) -> Text {
     :repository(path) => "{path} may hold history that exists nowhere else"
     :mount => "some of it is on another disk"
     :read_only => "some of it is write-protected"
+    :linked(source) => "{source} links into it"
     :team_on_hold => "the team is on hold"
   }
 }

@@ -1,7 +1,10 @@
 // Builds heaps on a simulated machine, and runs the real main on them.
 import file_details
+import io
 import system { FileTime }
+import unix { FileControl }
 import server/scenarios { CommandResult, main_host, run_command, write_file }
+import ./places { name_of, parent_of }
 
 pub const recipes_file: [u8] = embed "../test/recipes.json"
 
@@ -16,6 +19,18 @@ pub fn put(path: Str, text: Str = "x", at: Int = 0) {
   time = FileTime.from_seconds(hackathon_start + at)
   main_host().run_function(() => {
     file_details.set_times(system.any_path("heap/{path}"), time, time) catch e { panic("{e}") }
+  })
+}
+
+// The target is stored just as it's written. The heap itself is /here/heap.
+pub fn link(path: Str, target: Str) {
+  main_host().run_function(() => {
+    {
+      folder = io.Folder.open_or_create(system.any_path("heap/{parent_of(path)}"))
+      expect FileControl.any_link_in(target, folder.handle, name_of(path)) is :done
+    } catch e {
+      panic("{e}")
+    }
   })
 }
 

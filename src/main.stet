@@ -21,7 +21,10 @@ Options is cli.Cli { recipes as "-r --recipes FILE" }
 fn plan(path: Path, policy: Policy) {
   heap = io.Folder.open_to_read(path)
   var summary = Report.new()
-  for team in planning.make_plan(heap, policy) { io.write_stdout(summary.add_team(team)) }
+  for team in planning.make_plan(heap, io.real_path(path), policy) {
+    io.write_stdout(summary.add_team(team))
+  }
+
   io.write_stdout(summary.last_line())
 }
 

@@ -1,6 +1,6 @@
 // These tests run the real main on a simulated machine.
 import server/scenarios { CommandResult, main_host, run_command, write_file }
-import ./heaps { build_time, lose, planned, put, put_project }
+import ./heaps { build_time, link, lose, planned, put, put_project }
 
 fn with_tool(scene: fn()) {
   scenarios.run(main, autostart: false, files: [("recipes.json", heaps.recipes_file)], scene)
@@ -228,5 +228,67 @@ test "the report gives savings and doubts by team, and in all" with scenarios {
 
         """,
     }
+  })
+}
+
+fn linked(folder: Str, source: Str) -> Text { "keep | {folder} | {source} links into it" }
+
+test "a link from a source keeps its folder, however it's spelled" with scenarios {
+  with_tool(() => {
+    put_project("ann")
+    link("ann/up", "src")
+    link(
+      "ann/src/to",
+      each(
+        "../dist",
+        "../dist/app.js",
+        ".//../dist/./not-built-yet.js",
+        "../DIST/app.js",
+        "../dist/../package.json",
+        "../up/../dist",
+        "../../../heap/ann/dist",
+        "/here/heap/ann/dist/app.js",
+        "/another/name/for/the/heap/ann/dist",
+        "/Users/ann/hack/dist/app.js",
+      ),
+    )
+    expect planned() == [linked("dist", "ann/src/to"), remove_packages]
+  })
+}
+
+test "a link that doesn't lead into a folder doesn't keep it" with scenarios {
+  with_tool(() => {
+    put_project("ann")
+    link("ann/node_modules/.bin/pad", "../pad/index.js")
+    link("ann/node_modules/app", "../dist")
+    link("ann/to", each(".", "/", "to", "/a/to/b", "dist-old", "src/dist", "/usr/bin/env"))
+    expect planned() == [remove_dist, remove_packages]
+  })
+}
+
+test "a folder that's kept keeps what it links to, even in another team" with scenarios {
+  with_tool(() => {
+    put_project("ann")
+    put_project("bob")
+    link("winner", "bob/dist")
+    link("bob/dist/pad", "../../ann/node_modules/pad")
+    link("ann/node_modules/app", "../dist")
+    expect planned() == [
+      linked("dist", "ann/node_modules/app"),
+      linked("node_modules", "bob/dist/pad"),
+      linked("dist", "winner"),
+      remove_packages,
+    ]
+  })
+}
+
+test "a link isn't taken for a generated folder, or for a needed file" with scenarios {
+  with_tool(() => {
+    put_project("ann")
+    put("bob/package.json")
+    put("bob/node_modules/.installed", at: build_time)
+    link("bob/package-lock.json", "/gone")
+    link("bob/dist", "../ann/src")
+    expect planned()[2..] == ["keep | node_modules | can't be rebuilt without package-lock.json"]
   })
 }

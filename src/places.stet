@@ -20,6 +20,22 @@ pub fn below(folder: Str, path: Str) -> Str? {
   (try path.strip_prefix(folder)).strip_prefix("/")
 }
 
+pub fn is_within(folder: Str, path: Str) -> Bool {
+  path == folder or below(folder, path) is not none
+}
+
+// Returns the folder and each one above it, up to the top.
+pub fn ancestry(folder: Str) -> List<Str> {
+  var at = folder, found: List<Str> = [folder]
+  while not at.is_empty() {
+    at = parent_of(at)
+    found.push(at)
+  }
+
+  found
+}
+
+expect ancestry("a/b") == ["a/b", "a", ""]
 expect join("", "a") == "a" and join("a", "b/c") == "a/b/c"
 expect parent_of("a/b/c") == "a/b" and parent_of("a") == ""
 expect name_of("a/b/c") == "c" and name_of("a") == "a"

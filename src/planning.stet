@@ -1,5 +1,6 @@
 // Decides what to remove from the whole heap. It only reads.
 import io
+import ./atlas { Atlas }
 import ./doubts { Doubt, Hold }
 import ./edits
 import ./evidence
@@ -7,6 +8,7 @@ import ./places { parent_of }
 import ./recipes { Cookbook }
 import ./space { Space }
 import ./survey { Survey }
+import ./tracing { Findings }
 
 // What a run goes by. `now` is in seconds since 1970.
 pub data Policy { cookbook: Cookbook, trusts_times: Bool, now: Int }
@@ -21,7 +23,9 @@ pub data Team { name: Text, candidates: List<Candidate>, holds: List<Hold> = [] 
 fn Team.hold(edit self, take hold: Hold) {
   claim @candidates.all(candidate => not candidate.is_removable())
 
-  @holds.push_unique(hold)
+  // One unreadable folder can cause many failures, and the first is the one to mend.
+  is_repeat = hold is :unreadable(_, _) and @holds.any(earlier => earlier is :unreadable(_, _))
+  if not is_repeat { @holds.push(hold) }
   for edit candidate in @candidates { candidate.doubts.push_unique(:team_on_hold) }
 }
 
@@ -54,10 +58,33 @@ fn weigh_team(heap: io.Folder, name: Str, policy: Policy) -> Team {
   team
 }
 
+fn Team.take_in(edit self, findings: Findings) {
+  for edit candidate in @candidates {
+    if findings.reasons.get(candidate.path) is some(reason) { candidate.doubts.push(reason) }
+  }
+
+  for (scope, hold) in findings.holds {
+    if scope.is_empty() or scope == @name { @hold(hold) }
+  }
+}
+
 // Each folder at the top of the heap is a team's submission.
-pub fn make_plan(heap: io.Folder, policy: Policy) -> List<Team> {
+pub fn make_plan(heap: io.Folder, real_path: Str, policy: Policy) -> List<Team> {
   claim never uses files except [files.read]
 
   names = heap.list().filter(entry => entry.stat.kind is :folder).map(entry => entry.name)
-  names.map(name => weigh_team(heap, name, policy))
+  var teams = names.map(name => weigh_team(heap, name, policy))
+
+  // A link can lead from one team to another, so nothing is settled until all have been weighed.
+  var candidates = Set<Text>(), removable = Set<Text>()
+  for team in teams {
+    for candidate in team.candidates {
+      candidates.add(candidate.path)
+      if candidate.is_removable() { removable.add(candidate.path) }
+    }
+  }
+
+  findings = tracing.find_needed(Atlas.new(heap, real_path), candidates, removable)
+  for edit team in teams { team.take_in(findings) }
+  teams
 }

@@ -1,0 +1,141 @@
+// Follows paths through the heap as the kernel would, and notes all that each one depends on. It
+// never looks at anything outside the heap.
+import file_details
+import io
+import system { FileKind }
+import ./places { below, join, name_of, parent_of }
+
+const max_links_in_a_path = 40  // as in Linux
+
+// This only bounds the memory. A listing that's dropped is read again if it's needed.
+const max_cached_names = 200_000
+
+// Its path is relative to the heap, and has no link on the way.
+pub data Spot { path: Text, kind: FileKind }
+
+// `passed` is all that the path went through, from its first name to its last. `end` is none if it
+// leads to nothing in the heap.
+pub data Trail { passed: List<Text> = [], end: Spot? = none }
+
+data Listing { kinds: Map<Text, FileKind>, by_lower_case: Map<Text, Text> }
+
+pub type Atlas {
+  heap: read io.Folder,
+  top: Text,  // the heap's real path, without its first slash
+  listings: Map<Text, Listing> = Map(),
+  cached_names: Int = 0,
+}
+
+pub fn Atlas.new(heap: io.Folder, real_path: Str) -> Atlas {
+  Atlas { heap, top: real_path.trim_prefix("/") }
+}
+
+fn Atlas.listing(edit self, folder: Str) -> edit Listing fails io.Error {
+  if not @listings.has(folder) {
+    if @cached_names > max_cached_names { (@listings, @cached_names) = (Map(), 0) }
+    entries = @heap.list(folder)
+    @cached_names += entries.size
+    @listings[folder] = Listing {
+      kinds: Map.of(entries, entry => (entry.name, entry.stat.kind)),
+      by_lower_case: Map.of(entries, entry => (entry.name.lower_ascii(), entry.name)),
+    }
+  }
+
+  @listings.get(folder) else panic("it was just added")
+}
+
+pub fn Atlas.children(edit self, folder: Str) -> List<Spot> {
+  @listing(folder).kinds.map((name, kind) => Spot { path: join(folder, name), kind })
+}
+
+// A name in the wrong case works on most teams' laptops, so it works here if no other matches.
+fn Atlas.child(edit self, folder: Str, name: Str) -> Spot? {
+  listing = @listing(folder)
+  if listing.kinds.get(name) is some(kind) { return Spot { path: join(folder, name), kind } }
+  spelled = try listing.by_lower_case.get(name.lower_ascii())
+  Spot { path: join(folder, spelled), kind: try listing.kinds.get(spelled) }
+}
+
+// Whether these names lead from the folder to something, or to a link that may.
+fn Atlas.leads_somewhere(edit self, folder: Str, names: Str) -> Bool {
+  var at = Spot { path: folder, kind: :folder }
+  for name in names.split('/') {
+    if at.kind is not :folder { return at.kind is :link }
+    at = @child(copy at.path, name) else return false
+  }
+
+  true
+}
+
+// A path that ends outside the heap may be one from the team's laptop, or reach the heap by another
+// name. So this looks for its longest tail in each folder above the link, and returns where it is.
+fn Atlas.find_tail(edit self, outside: Str, link_folder: Str) -> Text? {
+  var tail = outside
+  loop {
+    for folder in places.ancestry(link_folder) {
+      if @leads_somewhere(folder, tail) { return join(folder, tail) }
+    }
+
+    tail = try tail.cut('/').1
+  }
+}
+
+// Returns none for an absolute path that's outside the heap.
+fn Atlas.inside(self, absolute: Str) -> Str? {
+  if absolute == @top { "" } else { below(@top, absolute) }
+}
+
+// A path that's being followed. `at` is absolute, without its first slash, and the next name is the
+// last of `names`.
+data Cursor { at: Text, names: List<Text> = [] }
+
+fn Cursor.head_for(edit self, target: Str) {
+  if target.starts_with("/") { @at = "" }
+  for name in reverse target.split('/').list() {
+    if name is not "" | "." { @names.push(name) }
+  }
+}
+
+// Follows `target` as if it were in a link in the folder `from`.
+pub fn Atlas.follow(edit self, from: Str, target: Str) -> Trail {
+  var trail = Trail {}, link_folder = Text(from), links = 0
+  var cursor = Cursor { at: if from.is_empty() { @top } else { join(@top, from) } }
+  cursor.head_for(target)
+  while links <= max_links_in_a_path {
+    name = cursor.names.pop() else {
+      // A folder above the heap holds all of it.
+      end = if below(cursor.at, @top) is not none { "" } else { @inside(cursor.at) }
+      if end is some(path) { return Trail { ..trail, end: Spot { path, kind: :folder } } }
+      cursor.head_for("/{@top}/{@find_tail(cursor.at, link_folder) else break}")
+      links += 1
+      continue
+    }
+
+    if name == ".." {
+      cursor.at = Text(parent_of(cursor.at))
+      continue
+    }
+
+    folder = Text(@inside(cursor.at) else {
+      cursor.at = join(cursor.at, name)
+      continue
+    })
+
+    spot = @child(folder, name) else break
+    trail.passed.push(spot.path)
+    match spot.kind {
+      :folder => cursor.at = join(@top, spot.path)
+      :link => {
+        cursor.head_for(system.decode_file_name(file_details.link_target_in(@heap, spot.path)))
+        link_folder = folder
+        links += 1
+      }
+      else => {
+        if cursor.names.is_empty() { trail.end = spot }
+        break
+      }
+    }
+  }
+
+  trail
+}
