@@ -20,7 +20,7 @@ pub data Trail { passed: List<Text> = [], end: Spot? = none }
 data Listing { kinds: Map<Text, FileKind>, by_lower_case: Map<Text, Text> }
 
 pub type Atlas {
-  heap: read io.Folder,
+  pub readonly heap: read io.Folder,
   top: Text,  // the heap's real path, without its first slash
   listings: Map<Text, Listing> = Map(),
   cached_names: Int = 0,

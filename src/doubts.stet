@@ -2,7 +2,7 @@
 import system
 
 // The files that these name are relative to the folder, or for `missing`, to its project. A
-// link's source is relative to the heap.
+// link's source and a demo list are relative to the heap.
 pub type Doubt =
   | no_project
   | no_stamp
@@ -14,6 +14,7 @@ pub type Doubt =
   | mount
   | read_only
   | linked(source: Text)
+  | demo(list: Text)
   | team_on_hold
 
 pub fn Doubt.explanation(self) -> Text {
@@ -28,16 +29,21 @@ pub fn Doubt.explanation(self) -> Text {
     :mount => "some of it is on another disk"
     :read_only => "some of it is write-protected"
     :linked(source) => "{source} links into it"
+    :demo(list) => "the demo in {list} needs it"
     :team_on_hold => "the team is on hold"
   }
 }
 
 // A reason to keep all of a team's folders. The files that these name are relative to the heap.
-pub type Hold = unreadable(path: Text, reason: system.FsError) | times_reset
+pub type Hold =
+  | unreadable(path: Text, reason: system.FsError)
+  | times_reset
+  | broken_demo(list: Text, line: Text)
 
 pub fn Hold.explanation(self) -> Text {
   match self {
     :unreadable(path, reason) => "can't read {path}: {reason}"
+    :broken_demo(list, line) => "{list} lists {line}, which isn't there"
     :times_reset => "its files are all dated alike, so edits wouldn't show (see --trust-times)"
   }
 }

@@ -292,3 +292,68 @@ test "a link isn't taken for a generated folder, or for a needed file" with scen
     expect planned()[2..] == ["keep | node_modules | can't be rebuilt without package-lock.json"]
   })
 }
+
+fn demo(folder: Str) -> Text { "keep | {folder} | the demo in ann/DEMO.txt needs it" }
+
+test "a folder stays if it's a demo, has one in it or is in one" with scenarios {
+  with_tool(() => {
+    put_project("ann")
+    put_project("ann/web")
+    put("ann/DEMO.txt", each("web\ndist", "./web/\ndist/app.js\n", "/Web\r\ndist\\app.js\r\n"))
+    expect planned() == [demo("dist"), remove_packages, demo("web/dist"), demo("web/node_modules")]
+  })
+}
+
+test "the targets of a demo's links stay whole, and so do theirs" with scenarios {
+  with_tool(() => {
+    put_project("ann")
+    put_project("bob/web")
+    put("ann/DEMO.txt", "show")
+    link("ann/show/site", "../dist")
+    link("ann/dist/partner", "../../bob/web")
+    link("bob/web/back", "../../ann/show")
+    expect planned() == [demo("dist"), remove_packages, demo("web/dist"), demo("web/node_modules")]
+  })
+}
+
+test "a demo list that names something missing puts its team on hold" with scenarios {
+  with_tool(() => {
+    put_project("ann")
+    put_project("bob")
+    put("ann/docs/demo.txt", "# our site\nhttps://example.org\ndsit\n")
+    link("ann/dist/pad", "../../bob/node_modules/pad")
+    expect planned() == [
+      "on hold: ann/docs/demo.txt lists dsit, which isn't there",
+      "keep | dist | the team is on hold",
+      "keep | node_modules | the team is on hold",
+      remove_dist,
+      linked("node_modules", "ann/dist/pad"),
+    ]
+  })
+}
+
+test "a demo list that can't be read puts its team on hold" with scenarios {
+  with_tool(() => {
+    put_project("ann")
+    link("ann/DEMO.txt", "/gone")
+    expect planned()[..2] == [
+      "on hold: can't read ann/DEMO.txt: no such file or folder",
+      "keep | dist | the team is on hold",
+    ]
+  })
+}
+
+test "a demo list counts at the top of the heap, and inside a generated folder" with scenarios {
+  with_tool(() => {
+    put_project("ann")
+    put_project("bob")
+    put("DEMO.txt", "bob/node_modules")
+    put("ann/dist/demo.txt", "app.js\nOpen it in a browser.", at: build_time)
+    expect planned() == [
+      "keep | dist | the demo in ann/dist/demo.txt needs it",
+      remove_packages,
+      remove_dist,
+      "keep | node_modules | the demo in DEMO.txt needs it",
+    ]
+  })
+}

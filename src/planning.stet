@@ -1,6 +1,7 @@
 // Decides what to remove from the whole heap. It only reads.
 import io
 import ./atlas { Atlas }
+import ./demos
 import ./doubts { Doubt, Hold }
 import ./edits
 import ./evidence
@@ -18,7 +19,12 @@ pub data Candidate { path: Text, recipes: List<Text>, doubts: List<Doubt>, space
 
 pub fn Candidate.is_removable(self) -> Bool { @doubts.is_empty() }
 
-pub data Team { name: Text, candidates: List<Candidate>, holds: List<Hold> = [] }
+pub data Team {
+  name: Text,
+  candidates: List<Candidate>,
+  demo_lists: List<Text>,
+  holds: List<Hold> = [],
+}
 
 fn Team.hold(edit self, take hold: Hold) {
   claim @candidates.all(candidate => not candidate.is_removable())
@@ -31,7 +37,7 @@ fn Team.hold(edit self, take hold: Hold) {
 
 fn weigh_team(heap: io.Folder, name: Str, policy: Policy) -> Team {
   found = Survey.of(heap, name, policy.cookbook)
-  var team = Team { name, candidates: [] }
+  var team = Team { name, candidates: [], demo_lists: found.demo_lists() }
   for generated in found.generated {
     path = generated.folder.path
     project = found.sources_in(parent_of(path))
@@ -72,19 +78,23 @@ fn Team.take_in(edit self, findings: Findings) {
 pub fn make_plan(heap: io.Folder, real_path: Str, policy: Policy) -> List<Team> {
   claim never uses files except [files.read]
 
-  names = heap.list().filter(entry => entry.stat.kind is :folder).map(entry => entry.name)
+  top = heap.list()
+  names = top.filter(entry => entry.stat.kind is :folder).map(entry => entry.name)
   var teams = names.map(name => weigh_team(heap, name, policy))
 
   // A link can lead from one team to another, so nothing is settled until all have been weighed.
   var candidates = Set<Text>(), removable = Set<Text>()
+  var lists =
+    top.filter(entry => demos.is_list(entry.name, entry.stat.kind)).map(entry => entry.name)
   for team in teams {
+    lists.extend(team.demo_lists)
     for candidate in team.candidates {
       candidates.add(candidate.path)
       if candidate.is_removable() { removable.add(candidate.path) }
     }
   }
 
-  findings = tracing.find_needed(Atlas.new(heap, real_path), candidates, removable)
+  findings = tracing.find_needed(Atlas.new(heap, real_path), candidates, removable, lists)
   for edit team in teams { team.take_in(findings) }
   teams
 }

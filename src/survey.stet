@@ -4,6 +4,7 @@ import file_trees
 import io
 import system { FileKind }
 import unix { Metadata }
+import ./demos
 import ./places { below, join, name_of }
 import ./recipes { Cookbook }
 
@@ -110,4 +111,17 @@ pub fn Survey.file_times(self) -> List<Int> {
 
 fn times_of_files(items: [Item]) -> List<Int> {
   items.filter_map(item => if item.kind is :file { item.modified } else { none })
+}
+
+pub fn Survey.demo_lists(self) -> List<Text> {
+  var lists = demo_lists_in("", @sources)
+  for generated in @generated {
+    lists.append(demo_lists_in(generated.folder.path, generated.contents))
+  }
+
+  lists
+}
+
+fn demo_lists_in(folder: Str, items: [Item]) -> List<Text> {
+  items.filter(item => demos.is_list(item.path, item.kind)).map(item => join(folder, item.path))
 }
