@@ -14,8 +14,8 @@ const max_cached_names = 200_000
 pub data Spot { path: Text, kind: FileKind }
 
 // `passed` is all that the path went through, from its first name to its last. `end` is none if it
-// leads to nothing in the heap.
-pub data Trail { passed: List<Text> = [], end: Spot? = none }
+// leads to nothing in the heap. `link_folders` has the folder of each link on the way.
+pub data Trail { passed: List<Text> = [], end: Spot? = none, link_folders: List<Text> = [] }
 
 data Listing { kinds: Map<Text, FileKind>, by_lower_case: Map<Text, Text> }
 
@@ -98,7 +98,7 @@ fn Cursor.head_for(edit self, target: Str) {
 
 // Follows `target` as if it were in a link in the folder `from`.
 pub fn Atlas.follow(edit self, from: Str, target: Str) -> Trail {
-  var trail = Trail {}, link_folder = Text(from), links = 0
+  var trail = Trail {}, links = 0
   var cursor = Cursor { at: if from.is_empty() { @top } else { join(@top, from) } }
   cursor.head_for(target)
   while links <= max_links_in_a_path {
@@ -106,6 +106,7 @@ pub fn Atlas.follow(edit self, from: Str, target: Str) -> Trail {
       // A folder above the heap holds all of it.
       end = if below(cursor.at, @top) is not none { "" } else { @inside(cursor.at) }
       if end is some(path) { return Trail { ..trail, end: Spot { path, kind: :folder } } }
+      link_folder = trail.link_folders.last() else from
       cursor.head_for("/{@top}/{@find_tail(cursor.at, link_folder) else break}")
       links += 1
       continue
@@ -127,7 +128,7 @@ pub fn Atlas.follow(edit self, from: Str, target: Str) -> Trail {
       :folder => cursor.at = join(@top, spot.path)
       :link => {
         cursor.head_for(system.decode_file_name(file_details.link_target_in(@heap, spot.path)))
-        link_folder = folder
+        trail.link_folders.push(folder)
         links += 1
       }
       else => {

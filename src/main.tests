@@ -357,3 +357,54 @@ test "a demo list counts at the top of the heap, and inside a generated folder" 
     ]
   })
 }
+
+test "a page or a script that links into a folder keeps it" with scenarios {
+  with_tool(() => {
+    put_project("ann")
+    (source, text) = each(
+      ("ann/index.html", `<script src="dist/app.js?v=2"></script>`),
+      ("ann/docs/a/page.HTM", `<a href="/dist/">`),
+      ("ann/src/main.ts", `import { run } from "../dist/app"`),
+      ("ann/README.md", "[Try it](dist/app.js)"),
+      ("index.html", `<iframe src="ann/dist/app.js">`),
+    )
+    put(source, text)
+    expect planned() == [linked("dist", source), remove_packages]
+  })
+}
+
+test "a source that only names a folder or a package doesn't keep it" with scenarios {
+  with_tool(() => {
+    put_project("ann")
+    put("ann/.gitignore", "node_modules\ndist/\n")
+    put("ann/package.json", `{"main": "dist/app.js"}`)
+    put("ann/README.md", "The site is built from src into dist/app.js. [Home](./)")
+    put("ann/src/app.js", `import pad from "pad"; img.src="https://cdn.example/dist/app.js"`)
+    put("ann/dist/app.js", `require("../node_modules/pad")`, at: build_time)
+    expect planned() == [remove_dist, remove_packages]
+  })
+}
+
+test "a demo's pages and scripts are followed from file to file" with scenarios {
+  with_tool(() => {
+    put_project("ann")
+    put_project("ann/web")
+    put("ann/DEMO.txt", "bin/run.sh")
+    put("ann/bin/run.sh", "cd ..; node $ROOT/web/server.js")
+    put("ann/web/server.js", `require("./routes")`)
+    put("ann/web/routes/index.js", `app.use(express.static("dist"))`)
+    expect planned()
+      == [demo("dist"), remove_packages, demo("web/dist"), "remove | web/node_modules | npm"]
+  })
+}
+
+test "a linked page's paths count from where the link is, too" with scenarios {
+  with_tool(() => {
+    put_project("ann/web")
+    put("ann/DEMO.txt", each("web/index.html", "show"))
+    link("ann/show", "web/index.html")
+    link("ann/web/index.html", "../pages/home.html")
+    put("ann/pages/home.html", `<script src="dist/app.js"></script>`)
+    expect planned() == [demo("web/dist"), "remove | web/node_modules | npm"]
+  })
+}

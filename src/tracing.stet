@@ -1,13 +1,30 @@
 // Finds the folders that have to stay for a demo, or because something that stays leads into them.
 // A folder that's saved in this way has links of its own, so it's searched in turn.
+import io
 import ./atlas { Atlas, Spot, Trail }
 import ./demos
 import ./doubts { Doubt, Hold }
+import ./mentions
 import ./places { is_within, name_of, parent_of }
+
+const piece_bytes = 1 << 20
+const binary_test_bytes = 1024
+
+// What a browser or a bundler may add to a link.
+const implied_endings: List<Text> = [
+  "", ".html", ".js", ".mjs", ".cjs", ".jsx", ".ts", ".tsx", ".json", "/index.html", "/index.js",
+  "/index.ts",
+]
+
+data Mentions { links: Set<Text> = Set(), words: Set<Text> = Set() }
 
 // `reasons` has the first that was found for each folder. Each hold comes with the folder that it
 // covers, which is a team's or else the whole heap.
 pub data Findings { reasons: Map<Text, Doubt> = Map(), holds: List<(Text, Hold)> = [] }
+
+// Something in a demo, and the folder that it appears to be in, which for a link's target may be
+// the link's.
+data Part { spot: Spot, folder: Text }
 
 type Tracer {
   atlas: Atlas,
@@ -15,8 +32,8 @@ type Tracer {
   removable: Set<Text>,  // the candidates that would go, if nothing led into them
   saved: Set<Text> = Set(),
   to_search: List<Spot> = [],
-  to_show: List<Spot> = [],  // the parts of the current demo that haven't been looked at
-  shown: Set<Text> = Set(),
+  to_show: List<Part> = [],  // the parts of the current demo that haven't been looked at
+  shown: Set<(Text, Text)> = Set(),
   findings: Findings = Findings {},
 }
 
@@ -46,12 +63,45 @@ fn Tracer.keep_linked(edit self, source: Str, passed: [Text]) {
   }
 }
 
+// Returns the links in a file, and with `with_words` its words too. A binary file has neither.
+fn read_mentions(heap: io.Folder, path: Str, with_words: Bool) -> Mentions {
+  file = heap.open(path)
+  size = file.size()
+  var found = Mentions {}
+
+  // The pieces overlap, so that each path is whole in one of them.
+  for at in 0..size by piece_bytes {
+    length = min(piece_bytes + 2 * mentions.max_path_bytes, size - at)
+    piece = file.read_exact(at, length) else fail file.error(:changed)
+    if at == 0 and piece.first_items(binary_test_bytes).has(0) { break }
+    found.links.add_all(mentions.links_in(piece))
+    if with_words { found.words.add_all(mentions.words_in(piece)) }
+  }
+
+  found
+}
+
+// Returns the folders that a path in a file may be relative to, if it isn't to the file's own. A
+// site's root, or where a script is run from, can be any folder above it in the submission.
+fn possible_roots(folder: Str) -> List<Str> {
+  places.ancestry(folder).filter(root => not root.is_empty() or folder.is_empty())
+}
+
+fn Tracer.search_page(edit self, page: Str) {
+  folder = parent_of(page)
+  for link in read_mentions(@atlas.heap, page, with_words: false).links {
+    roots: List<Str> = if link.starts_with("/") { possible_roots(folder) } else { [folder] }
+    for root in roots { @keep_linked(page, @atlas.follow(root, "./{link}").passed) }
+  }
+}
+
 fn Tracer.search(edit self, spot: Spot) {
   match spot.kind {
     :folder => for child in reverse @atlas.children(spot.path) {
       if not @removable.has(child.path) { @to_search.push(child) }
     }
     :link => @keep_linked(spot.path, @atlas.follow(parent_of(spot.path), name_of(spot.path)).passed)
+    :file if mentions.is_page(spot.path) => @search_page(spot.path)
     else => {}
   }
 }
@@ -59,16 +109,49 @@ fn Tracer.search(edit self, spot: Spot) {
 // Keeps all that a path goes through for a demo, and makes what it leads to a part of that demo.
 fn Tracer.add_to_demo(edit self, list: Str, trail: Trail) {
   for path in trail.passed { @keep(path, :demo(list)) }
-  if trail.end is some(end) { @to_show.push(end) }
+  end = trail.end else return
+  @to_show.push(Part { spot: end, folder: parent_of(end.path) })
+  if end.kind is :file {
+    for folder in trail.link_folders { @to_show.push(Part { spot: end, folder }) }
+  }
 }
 
-fn Tracer.show(edit self, list: Str, spot: Spot) {
-  if @shown.has(spot.path) { return }
-  @shown.add(spot.path)
+// Like `add_to_demo`, but a folder that's only mentioned isn't taken whole, or href=".." would make
+// a demo of everything.
+fn Tracer.add_mention(edit self, list: Str, trail: Trail) {
+  is_file = trail.end?.kind == :file
+  @add_to_demo(list, Trail { ..trail, end: if is_file { trail.end } else { none } })
+}
+
+// A demo has to run, so any word in it that's a real path counts as a link.
+fn Tracer.show_text(edit self, list: Str, file: Str, folder: Str) {
+  // A source map names all that went into a bundle, and none of that is needed to run it.
+  if file.ends_with(".map") { return }
+
+  found = read_mentions(@atlas.heap, file, with_words: true)
+  for root in possible_roots(folder) {
+    for link in found.links {
+      for ending in implied_endings { @add_mention(list, @atlas.follow(root, "./{link}{ending}")) }
+    }
+
+    for word in found.words {
+      trail = @atlas.follow(root, "./{word}")
+      if trail.end is not none { @add_mention(list, trail) }
+    }
+  }
+}
+
+fn Tracer.show(edit self, list: Str, part: Part) {
+  spot = part.spot
+  if @shown.has((spot.path, part.folder)) { return }
+  @shown.add((spot.path, part.folder))
   @keep(spot.path, :demo(list))
   match spot.kind {
-    :folder => @to_show.append(@atlas.children(spot.path))
+    :folder => for child in @atlas.children(spot.path) {
+      @to_show.push(Part { spot: child, folder: spot.path })
+    }
     :link => @add_to_demo(list, @atlas.follow(parent_of(spot.path), name_of(spot.path)))
+    :file => @show_text(list, spot.path, part.folder)
     else => {}
   }
 }
@@ -106,8 +189,8 @@ fn Tracer.trace_demo(edit self, list: Str) {
     @hold(list_spot, :unreadable(list, e.reason))
   }
 
-  while @to_show.pop() is some(spot) {
-    @show(list, spot) catch e { @hold(list_spot, :unreadable(spot.path, e.reason)) }
+  while @to_show.pop() is some(part) {
+    @show(list, part) catch e { @hold(list_spot, :unreadable(part.spot.path, e.reason)) }
   }
 }
 
