@@ -19,6 +19,10 @@ pub fn listed_paths(contents: [u8]) -> List<Text> {
   paths
 }
 
+// Returns the paths that a line may mean, likeliest first. A team that writes /web usually means
+// its own top, and not the machine's.
+pub fn readings(line: Str) -> List<Text> { ["./{line}", "./{line.replace("\\", "/")}", Text(line)] }
+
 test "a list from Windows is read" {
   contents = concat([[0xef, 0xbb, 0xbf], "a b\r\n\r\n# video\r\nhttps://x.example/v\r\n  c/d \r\n"])
   expect listed_paths(contents) == ["a b", "c/d"]

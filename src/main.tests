@@ -408,3 +408,12 @@ test "a linked page's paths count from where the link is, too" with scenarios {
     expect planned() == [demo("web/dist"), "remove | web/node_modules | npm"]
   })
 }
+
+test "a slash in a demo list is the team's own top" with scenarios {
+  with_tool(() => {
+    put_project("ann")
+    put_project("bob")
+    put("ann/DEMO.txt", "/")
+    expect planned() == [demo("dist"), demo("node_modules"), remove_dist, remove_packages]
+  })
+}

@@ -156,6 +156,17 @@ fn Tracer.show(edit self, list: Str, part: Part) {
   }
 }
 
+// Returns whether the line leads to something.
+fn Tracer.add_line(edit self, list: Str, line: Str) -> Bool {
+  for reading in demos.readings(line) {
+    trail = @atlas.follow(parent_of(list), reading)
+    @add_to_demo(list, trail)
+    if trail.end is not none { return true }
+  }
+
+  false
+}
+
 // Returns the first line that leads to nothing.
 fn Tracer.read_list(edit self, list: Str) -> Text? {
   own_trail = @atlas.follow("", list)
@@ -164,13 +175,7 @@ fn Tracer.read_list(edit self, list: Str) -> Text? {
 
   var broken: Text? = none
   for line in demos.listed_paths(@atlas.heap.read(file.path)) {
-    var trail = @atlas.follow(parent_of(list), line)
-    if trail.end is none {
-      trail = @atlas.follow(parent_of(list), line.replace("\\", "/"))
-    }
-
-    if trail.end is none and broken is none { broken = line }
-    @add_to_demo(list, trail)
+    if not @add_line(list, line) and broken is none { broken = line }
   }
 
   broken
