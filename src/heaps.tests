@@ -61,3 +61,9 @@ pub fn planned(options: Str = "") -> List<Text> {
     cells.filter(cell => not cell.is_empty() and not cell.ends_with("B")).join(" | ")
   })
 }
+
+// Returns the path of every regular file in the heap, sorted.
+pub fn files() -> List<Text> {
+  paths = main_host().edit_disk(disk => disk.files.keys())
+  paths.filter_map(path => Text(try path.strip_prefix("heap/"))).sorted()
+}

@@ -1,14 +1,17 @@
-// declutter plan HEAP --recipes FILE
+// declutter plan|strip HEAP --recipes FILE
 import cli
 import io
+import system
 import ./planning { Policy }
 import ./recipes { Cookbook }
+import ./removal
 import ./report { Report }
 
 // Removes the build output and downloaded packages that can be made again. Each folder in HEAP is
 // one team's submission.
 type Command =
-  | plan(heap: cli.File, Options)  // report what would be removed, and change nothing
+  | plan(heap: cli.File, Options)   // report what would be removed, and change nothing
+  | strip(heap: cli.File, Options)  // remove it, and report what was done
 
 data Options {
   recipes: cli.File,  // the JSON file that describes each kind of project
@@ -18,24 +21,73 @@ data Options {
 Command is cli.Cli
 Options is cli.Cli { recipes as "-r --recipes FILE" }
 
-fn plan(path: Path, policy: Policy) {
-  heap = io.Folder.open_to_read(path)
-  var summary = Report.new()
-  for team in planning.make_plan(heap, io.real_path(path), policy) {
-    io.write_stdout(summary.add_team(team))
+type Failure = bad_recipes(Text) | heap_in_use | lost_report(Text)
+
+fn read_policy(options: Options) -> Policy {
+  cookbook = Cookbook.parse(io.read(options.recipes.path())) catch e {
+    fail Failure.bad_recipes("{e}")
   }
 
-  io.write_stdout(summary.last_line())
+  Policy { cookbook, trusts_times: options.trust_times, now: Clock.now().seconds() }
+}
+
+fn lock(heap: io.Folder, shared: Bool) -> io.Lock {
+  heap.lock(0s, shared) catch io.Error { reason: :busy, .. } { fail Failure.heap_in_use }
+}
+
+fn print(text: Str) {
+  io.write_stdout(text) catch e { fail Failure.lost_report("{e}") }
+}
+
+fn plan(path: Path, options: Options) -> u8 {
+  policy = read_policy(options)
+  heap = io.Folder.open_to_read(path)
+  _lock = lock(heap, shared: true)
+
+  var summary = Report.new(:planned)
+  for team in planning.make_plan(heap, io.real_path(path), policy) {
+    print(summary.add_team(team, Map()))
+  }
+
+  print(summary.last_line())
+  0
+}
+
+// Each team is reported as soon as it's done, so a run that's cut short still says what it removed.
+fn strip(path: Path, options: Options) -> u8 {
+  policy = read_policy(options)
+  heap = io.Folder.open_to_edit(path)
+  _lock = lock(heap, shared: false)
+
+  var summary = Report.new(:done)
+  for team in planning.make_plan(heap, io.real_path(path), policy) {
+    print(summary.add_team(team, removal.strip_team(heap, team, policy.cookbook)))
+  }
+
+  print(summary.last_line())
+  if summary.has_setbacks() { 1 } else { 0 }
+}
+
+fn complain(exit_code: u8, message: Str) -> u8 {
+  io.report(exit_code, "declutter: {system.unquoted_line(message)}")
+}
+
+fn run(command: Command) -> u8 {
+  match command {
+    :plan(heap, options) => plan(heap.path(), options)
+    :strip(heap, options) => strip(heap.path(), options)
+  }
 }
 
 fn main() -> u8 {
   command = cli.read<Command>("declutter") catch e { return cli.report(e) }
-  :plan(heap, options) = command
-  cookbook = Cookbook.parse(io.read(options.recipes.path())) catch e {
-    return io.report(2, "declutter: can't use the recipes: {e}")
+  run(command) catch e {
+    match e {
+      Failure(:bad_recipes(reason)) => complain(2, "can't use the recipes: {reason}")
+      Failure(:heap_in_use) => complain(2, "another run is using the heap")
+      Failure(:lost_report(reason)) =>
+        complain(1, "stopped, since the report can't be written: {reason}")
+      io.Error(reason) => complain(2, "{reason}")
+    }
   }
-
-  policy = Policy { cookbook, trusts_times: options.trust_times, now: Clock.now().seconds() }
-  plan(heap.path(), policy) catch e { return io.report(2, "declutter: {e}") }
-  0
 }

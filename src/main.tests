@@ -417,3 +417,56 @@ test "a slash in a demo list is the team's own top" with scenarios {
     expect planned() == [demo("dist"), demo("node_modules"), remove_dist, remove_packages]
   })
 }
+
+const strip_command = "strip heap -r recipes.json"
+
+test "a strip removes what the plan said, and nothing else" with scenarios {
+  with_tool(() => {
+    put_project("ann")
+    lose("ann/package-lock.json")
+    put("shared/logo.png")
+    link("ann/dist/media", "../../shared")
+    before = heaps.files()
+    expect planned()[0] == remove_dist and heaps.files() == before
+
+    expect run_command(strip_command) == CommandResult {
+      stdout: """
+        ann: freed 5.6 kB in 1 folder, with doubts about 9.2 kB in 1 folder
+          removed  dist          5.6 kB  npm
+          kept     node_modules  9.2 kB  can't be rebuilt without package-lock.json
+
+        shared: freed 0 B in 0 folders
+
+        Total for 2 teams: freed 5.6 kB in 1 folder, with doubts about 9.2 kB in 1 folder
+
+        """,
+    }
+
+    expect heaps.files() == before.filter(path => not path.starts_with("ann/dist/"))
+  })
+}
+
+test "a folder that only has a leftover's name stays" with scenarios {
+  with_tool(() => {
+    put_project("ann/.declutter-0")
+    expect planned() == [
+      "keep | .declutter-0 | it's named like what an interrupted run leaves, but isn't that folder",
+    ]
+  })
+}
+
+test "a folder that can't be removed is reported, and the other teams are still done"
+    with scenarios {
+  with_tool(() => {
+    put_project("ann")
+    put_project("bob")
+    heaps.protect("ann")
+    result = run_command(strip_command)
+    expect result.exit_code == 1
+    expect result.stdout.lines()[..2] == [
+      "ann: freed 0 B in 0 folders, and failed to remove 2 folders",
+      "  failed  dist          5.1 kB  can't remove it: access is denied",
+    ]
+    expect heaps.files().has("ann/dist/app.js") and not heaps.files().has("bob/dist/app.js")
+  })
+}

@@ -15,7 +15,13 @@ import ./tracing { Findings }
 pub data Policy { cookbook: Cookbook, trusts_times: Bool, now: Int }
 
 // A folder with a generated name. Its path is relative to the heap.
-pub data Candidate { path: Text, recipes: List<Text>, doubts: List<Doubt>, space: Space }
+pub data Candidate {
+  path: Text,
+  recipes: List<Text>,
+  doubts: List<Doubt>,
+  space: Space,
+  inode: Int,
+}
 
 pub fn Candidate.is_removable(self) -> Bool { @doubts.is_empty() }
 
@@ -23,6 +29,7 @@ pub data Team {
   name: Text,
   candidates: List<Candidate>,
   demo_lists: List<Text>,
+  fingerprint: u64,
   holds: List<Hold> = [],
 }
 
@@ -37,7 +44,13 @@ fn Team.hold(edit self, take hold: Hold) {
 
 fn weigh_team(heap: io.Folder, name: Str, policy: Policy) -> Team {
   found = Survey.of(heap, name, policy.cookbook)
-  var team = Team { name, candidates: [], demo_lists: found.demo_lists() }
+  var team = Team {
+    name,
+    candidates: [],
+    demo_lists: found.demo_lists(),
+    fingerprint: found.fingerprint(),
+  }
+
   for generated in found.generated {
     path = generated.folder.path
     project = found.sources_in(parent_of(path))
@@ -48,6 +61,7 @@ fn weigh_team(heap: io.Folder, name: Str, policy: Policy) -> Team {
       recipes: verdict.recipes,
       doubts: verdict.doubts,
       space,
+      inode: generated.folder.inode,
     })
   }
 

@@ -4,7 +4,9 @@ import file_trees
 import io
 import system { FileKind }
 import unix { Metadata }
+import xxh { Xxh64 }
 import ./demos
+import ./leftovers
 import ./places { below, join, name_of }
 import ./recipes { Cookbook }
 
@@ -47,6 +49,7 @@ pub data Survey {
   sources: List<Item> = [],  // sorted by path
   generated: List<Generated> = [],
   unreadable: List<Unreadable> = [],
+  hash: Xxh64 = Xxh64.new(),
 }
 
 pub fn Survey.of(heap: io.Folder, team: Str, cookbook: Cookbook) -> Survey {
@@ -80,11 +83,20 @@ fn examine(entry: file_trees.WalkEntry) -> Metadata {
   file_trees.metadata_of(entry) else fail file_trees.error_at(entry, :missing)
 }
 
+fn has_generated_name(path: Str, cookbook: Cookbook) -> Bool {
+  cookbook.knows(name_of(path)) or leftovers.has_prefix(name_of(path))
+}
+
+// Two surveys of a team have the same fingerprint if nothing was added, removed or written between
+// them. It leaves out link counts, which change when another team's folders go.
+pub fn Survey.fingerprint(self) -> u64 { @hash.digest() }
+
 // A walk finds all that's in a folder right after the folder itself.
 fn Survey.add(edit self, path: Str, metadata: Metadata, team_device: Int, cookbook: Cookbook) {
+  @hash.add("{path}\0{metadata.kind} {metadata.size} {metadata.modified}\0")
   if edit @generated.last() is some(latest) and below(latest.folder.path, path) is some(inner) {
     latest.contents.push(Item.of(inner, metadata))
-  } else if metadata.kind is :folder and cookbook.knows(name_of(path)) {
+  } else if metadata.kind is :folder and has_generated_name(path, cookbook) {
     @generated.push(Generated { folder: Item.of(path, metadata), team_device })
   } else {
     @sources.push(Item.of(path, metadata))
