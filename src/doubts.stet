@@ -22,7 +22,7 @@ pub fn Doubt.explanation(self) -> Text {
   match self {
     :no_project => "no recipe's marker file is beside it"
     :no_stamp => "nothing in it shows that a tool made it"
-    :false_leftover => "it's named like what an interrupted run leaves, but isn't that folder"
+    :false_leftover => "it's named like what an interrupted run leaves, but has no ticket"
     :missing(need) => "can't be rebuilt without {need}"
     :edited(file) => "{file} may have been edited by hand"
     :from_the_future(stamp) => "{stamp} is dated in the future, which could hide an edit"

@@ -1,7 +1,6 @@
 // Weighs one folder by what's in it and in its project. Nothing here touches the disk.
 import ./doubts { Doubt }
 import ./edits
-import ./leftovers
 import ./patterns { Pattern, any_matches }
 import ./places { name_of }
 import ./recipes { Cookbook, Output, Recipe }
@@ -68,21 +67,16 @@ fn hazards(generated: Generated) -> List<Doubt> {
   found
 }
 
-fn weigh_leftover(folder: Item) -> Verdict {
-  if name_of(folder.path) != leftovers.name_for(folder.inode) {
-    return Verdict { doubts: [:false_leftover] }
-  }
+pub fn weigh_leftover(name: Str, tickets: Set<Text>) -> Verdict {
+  claim result.doubts.is_empty() == tickets.has(name)
 
+  if not tickets.has(name) { return Verdict { doubts: [:false_leftover] } }
   Verdict { recipes: ["left by an interrupted run"] }
 }
 
 // `project` has the sources in the folder's parent and below it. If several recipes find their
 // stamps in the folder, as when a team used two package managers, it has to satisfy them all.
 pub fn weigh(generated: Generated, project: [Item], cookbook: Cookbook, now: Int) -> Verdict {
-  if leftovers.has_prefix(name_of(generated.folder.path)) {
-    return weigh_leftover(generated.folder)
-  }
-
   var verdict = Verdict {}, is_in_project = false
   for recipe in cookbook.recipes {
     for output in recipe.generates {

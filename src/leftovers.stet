@@ -1,9 +1,16 @@
 // A folder is renamed before it's emptied, so that a crash never leaves half of one under its own
-// name. The new name has the folder's inode number, which an upload or a copy wouldn't get right.
-// So the next run can tell that the folder is one that it had already condemned.
+// name. The new name is random, and an empty file with the same name, its ticket, is first put at
+// the top of the heap, where no team writes. So the next run can tell a folder that it had already
+// condemned from one that's only named like it. An empty file fits even on a full disk.
+import codec
+import io
 
 const prefix = ".declutter-"
 
-pub fn name_for(inode: Int) -> Text { "{prefix}{inode}" }
+pub fn new_name() -> Text { "{prefix}{codec.hex(Random.bytes(16))}" }
 
 pub fn has_prefix(name: Str) -> Bool { name.starts_with(prefix) }
+
+pub fn is_ticket(entry: io.Entry) -> Bool {
+  has_prefix(entry.name) and entry.stat.kind is :file and entry.stat.size == 0
+}

@@ -59,8 +59,11 @@ fn strip(path: Path, options: Options) -> u8 {
   heap = io.Folder.open_to_edit(path)
   _lock = lock(heap, shared: false)
 
+  teams = planning.make_plan(heap, io.real_path(path), policy)
+  removal.drop_stale_tickets(heap, teams)
+
   var summary = Report.new(:done)
-  for team in planning.make_plan(heap, io.real_path(path), policy) {
+  for team in teams {
     print(summary.add_team(team, removal.strip_team(heap, team, policy.cookbook)))
   }
 

@@ -1,5 +1,7 @@
 // These tests run the real main on a simulated machine.
-import server/scenarios { CommandResult, main_host, run_command, write_file }
+import io
+import sim
+import server/scenarios { check_concurrent, CommandResult, main_host, run_command, write_file }
 import ./heaps { build_time, link, lose, planned, put, put_project }
 
 fn with_tool(scene: fn()) {
@@ -449,9 +451,8 @@ test "a strip removes what the plan said, and nothing else" with scenarios {
 test "a folder that only has a leftover's name stays" with scenarios {
   with_tool(() => {
     put_project("ann/.declutter-0")
-    expect planned() == [
-      "keep | .declutter-0 | it's named like what an interrupted run leaves, but isn't that folder",
-    ]
+    expect planned()
+      == ["keep | .declutter-0 | it's named like what an interrupted run leaves, but has no ticket"]
   })
 }
 
@@ -468,5 +469,117 @@ test "a folder that can't be removed is reported, and the other teams are still 
       "  failed  dist          5.1 kB  can't remove it: access is denied",
     ]
     expect heaps.files().has("ann/dist/app.js") and not heaps.files().has("bob/dist/app.js")
+  })
+}
+
+// Ann's dist is her demo, so only her node_modules and Bob's dist can go.
+fn put_small_heap() {
+  put_project("ann")
+  put("ann/DEMO.txt", "show")
+  link("ann/show", "dist")
+  put_project("bob")
+  lose("bob/package-lock.json")
+  main_host().run_function(() => io.sync_tree(".") catch e { panic("{e}") })
+}
+
+const clutter: List<Text> = ["ann/node_modules/", "bob/dist/"]
+
+fn is_clutter(path: Str) -> Bool { clutter.any(folder => path.starts_with(folder)) }
+
+test "whatever fails, each folder is whole or gone, and the next run finishes" with scenarios {
+  set_time_limit(120s)
+  with_tool(() => {
+    put_small_heap()
+    before = heaps.files()
+    needed = before.filter(path => not is_clutter(path))
+    result = simulate(() => run_command(strip_command))
+
+    after = heaps.files()
+    expect needed.all(path => after.has(path))
+    for folder in clutter {
+      left = after.filter(path => path.starts_with(folder))
+      expect left.is_empty() or left == before.filter(path => path.starts_with(folder))
+      if result.stdout.contains("removed  {folder.split('/').get(1) else ""}") {
+        expect left.is_empty()
+      }
+    }
+
+    expect run_command(strip_command).exit_code == 0
+    expect heaps.files() == needed
+  })
+}
+
+test "two commands at once act as if one ran after the other" with scenarios {
+  set_time_limit(120s)
+  with_tool(() => {
+    put_small_heap()
+    first = each(strip_command, "plan heap -r recipes.json")
+    check_concurrent(first, strip_command, busy: ["another run is using the heap"])
+  })
+}
+
+// Where a generated link is, and the names that its target is made of.
+table Holder | path: Str {
+  top        | "ann"
+  source     | "ann/src"
+  dist       | "ann/dist"
+  package    | "ann/node_modules/pad"
+  demo       | "ann/show"
+  other_dist | "bob/dist"
+}
+
+table Step     | text: Str {
+  up           | ".."
+  to_ann       | "/here/heap/ann"
+  to_bob       | "../../bob"
+  sibling_dist | "../dist"
+  dist         | "dist"
+  package      | "node_modules/pad"
+  file         | "app.js"
+  link         | "a"
+  source_link  | "../src/b"
+}
+
+data Link { holder: Holder, is_first: Bool, start: Step, next: Step?, last: Step? }
+
+fn real_path(path: Str) -> Text? {
+  main_host().run_function(() => io.real_path(system.any_path("heap/{path}")) catch _ { none })
+}
+
+fn exists(path: Str) -> Bool {
+  main_host().run_function(() => io.exists(system.any_path("heap/{path}")) catch e { panic("{e}") })
+}
+
+// The simulated kernel says where each link leads, so this shares nothing with the atlas.
+test "no link that survives is broken, and a demo loses no file" (links: List<Link>)
+    with scenarios {
+  with_tool(() => {
+    put_project("ann")
+    put_project("bob")
+    put("ann/show/notes.txt")
+    put("ann/DEMO.txt", "show")
+    var paths = List<Text>()
+    for each_link in links {
+      path = "{each_link.holder.path}/{if each_link.is_first { "a" } else { "b" }}"
+      if paths.has(path) { continue }
+      steps: List<Step?> = [each_link.start, each_link.next, each_link.last]
+      link(path, steps.filter_map(step => step?.text).join("/"))
+      paths.push(path)
+    }
+
+    targets = paths.map(path => real_path(path))
+    before = heaps.files()
+    expect run_command(strip_command).exit_code == 0
+
+    after = heaps.files()
+    for at, path in paths {
+      target = targets[at] else continue
+      if exists(path) { expect real_path(path) == target }
+      if path.starts_with("ann/show/") {
+        shown =
+          before.filter(file => "/here/heap/{file}/".starts_with("{target.trim_suffix("/")}/"))
+        expect shown.all(file => after.has(file))
+      }
+    }
   })
 }

@@ -5,7 +5,8 @@ import ./demos
 import ./doubts { Doubt, Hold }
 import ./edits
 import ./evidence
-import ./places { parent_of }
+import ./leftovers
+import ./places { name_of, parent_of }
 import ./recipes { Cookbook }
 import ./space { Space }
 import ./survey { Survey }
@@ -15,13 +16,7 @@ import ./tracing { Findings }
 pub data Policy { cookbook: Cookbook, trusts_times: Bool, now: Int }
 
 // A folder with a generated name. Its path is relative to the heap.
-pub data Candidate {
-  path: Text,
-  recipes: List<Text>,
-  doubts: List<Doubt>,
-  space: Space,
-  inode: Int,
-}
+pub data Candidate { path: Text, recipes: List<Text>, doubts: List<Doubt>, space: Space }
 
 pub fn Candidate.is_removable(self) -> Bool { @doubts.is_empty() }
 
@@ -42,7 +37,7 @@ fn Team.hold(edit self, take hold: Hold) {
   for edit candidate in @candidates { candidate.doubts.push_unique(:team_on_hold) }
 }
 
-fn weigh_team(heap: io.Folder, name: Str, policy: Policy) -> Team {
+fn weigh_team(heap: io.Folder, name: Str, policy: Policy, tickets: Set<Text>) -> Team {
   found = Survey.of(heap, name, policy.cookbook)
   var team = Team {
     name,
@@ -53,15 +48,18 @@ fn weigh_team(heap: io.Folder, name: Str, policy: Policy) -> Team {
 
   for generated in found.generated {
     path = generated.folder.path
-    project = found.sources_in(parent_of(path))
-    verdict = evidence.weigh(generated, project, policy.cookbook, policy.now)
+    verdict = if leftovers.has_prefix(name_of(path)) {
+      evidence.weigh_leftover(name_of(path), tickets)
+    } else {
+      evidence.weigh(generated, found.sources_in(parent_of(path)), policy.cookbook, policy.now)
+    }
+
     space = Space.of(generated.folder, generated.contents)
     team.candidates.push(Candidate {
       path,
       recipes: verdict.recipes,
       doubts: verdict.doubts,
       space,
-      inode: generated.folder.inode,
     })
   }
 
@@ -94,7 +92,8 @@ pub fn make_plan(heap: io.Folder, real_path: Str, policy: Policy) -> List<Team> 
 
   top = heap.list()
   names = top.filter(entry => entry.stat.kind is :folder).map(entry => entry.name)
-  var teams = names.map(name => weigh_team(heap, name, policy))
+  tickets = Set.of(top.filter(leftovers.is_ticket).map(entry => entry.name))
+  var teams = names.map(name => weigh_team(heap, name, policy, tickets))
 
   // A link can lead from one team to another, so nothing is settled until all have been weighed.
   var candidates = Set<Text>(), removable = Set<Text>()

@@ -2,7 +2,7 @@
 import io
 import system
 import ./leftovers
-import ./places { join, parent_of }
+import ./places { join, name_of, parent_of }
 import ./planning { Candidate, Team }
 import ./recipes { Cookbook }
 import ./survey { Survey }
@@ -17,7 +17,7 @@ pub fn Setback.explanation(self) -> Text {
   match self {
     :team_changed => "the team's files changed after they were weighed"
     :not_moved(reason) => "can't remove it: {reason}"
-    :not_emptied(path, reason) => "some of it is left in {path}: {reason}"
+    :not_emptied(path, reason) => "some of it may be left in {path}: {reason}"
   }
 }
 
@@ -26,17 +26,27 @@ fn is_unchanged(heap: io.Folder, team: Team, cookbook: Cookbook) -> Bool {
   now.unreadable.is_empty() and now.fingerprint() == team.fingerprint
 }
 
-fn condemned_path(candidate: Candidate) -> Text {
-  join(parent_of(candidate.path), leftovers.name_for(candidate.inode))
+// Moves a folder out of the way, and returns where it is now. The ticket is durable before the
+// rename, and the rename is durable before anything inside the folder goes.
+fn condemn(heap: io.Folder, candidate: Candidate) -> Text {
+  if leftovers.has_prefix(name_of(candidate.path)) {
+    heap.sync(parent_of(candidate.path))
+    return candidate.path
+  }
+
+  ticket = leftovers.new_name()
+  heap.create_new(ticket, replacing: none).close()
+  heap.sync()
+
+  condemned = join(parent_of(candidate.path), ticket)
+  heap.rename_new(candidate.path, condemned)
+  condemned
 }
 
-// The rename is durable before anything inside the folder goes.
-fn condemn(heap: io.Folder, candidate: Candidate) {
-  to = condemned_path(candidate)
-  if to != candidate.path { heap.rename_new(candidate.path, to) } else { heap.sync(parent_of(to)) }
+fn erase(heap: io.Folder, condemned: Str) {
+  heap.remove_tree(condemned)
+  heap.remove(name_of(condemned))
 }
-
-fn erase(heap: io.Folder, candidate: Candidate) { heap.remove_tree(condemned_path(candidate)) }
 
 // Removes the team's removable folders, and returns the setbacks by path.
 pub fn strip_team(heap: io.Folder, team: Team, cookbook: Cookbook) -> Map<Text, Setback> {
@@ -49,17 +59,31 @@ pub fn strip_team(heap: io.Folder, team: Team, cookbook: Cookbook) -> Map<Text, 
   }
 
   // Erasing is slow, so all the renames come first, while that check is fresh.
-  var setbacks = Map<Text, Setback>()
+  var setbacks = Map<Text, Setback>(), moves = List<(Text, Text)>()
   for candidate in removable {
-    condemn(heap, candidate) catch e { setbacks[candidate.path] = :not_moved(e.reason) }
+    condemned = condemn(heap, candidate) catch e {
+      setbacks[candidate.path] = :not_moved(e.reason)
+      continue
+    }
+
+    moves.push((candidate.path, condemned))
   }
 
-  for candidate in removable {
-    if setbacks.has(candidate.path) { continue }
-    erase(heap, candidate) catch e {
-      setbacks[candidate.path] = :not_emptied(condemned_path(candidate), e.reason)
-    }
+  for (path, condemned) in moves {
+    erase(heap, condemned) catch e { setbacks[path] = :not_emptied(condemned, e.reason) }
   }
 
   setbacks
+}
+
+// Removes the tickets of earlier runs whose folders are gone, or were never renamed.
+pub fn drop_stale_tickets(heap: io.Folder, teams: [Team]) {
+  in_use = Set.of(teams.flat_map(team => team.candidates.map(found => Text(name_of(found.path)))))
+  stale = heap.list().filter(entry => leftovers.is_ticket(entry) and not in_use.has(entry.name))
+
+  // A run that was killed may not have synced its work, and a power cut mustn't bring a folder back
+  // once its ticket has gone.
+  if not stale.is_empty() { heap.sync_tree() }
+  for ticket in stale { heap.remove(ticket.name, durable: false) }
+  heap.sync()
 }
