@@ -1,0 +1,33 @@
+#!/usr/bin/env python3
+"""Strips two hundred submissions. Set PACKAGES for a larger heap than the gate's."""
+import os
+import sys
+import time
+
+sys.dont_write_bytecode = True
+from builder import BUILT, put, put_npm_project, run
+
+packages = int(os.environ.get("PACKAGES", 15))
+script = "".join(f"const part{n} = require('./part{n % 20}'); use(value{n});\n" for n in range(60))
+
+# One team in ten lists everything as its demo, and another has lost its lock file.
+for team in range(200):
+    project = f"heap/team{team:03}/web"
+    put_npm_project(project)
+    for package in range(packages):
+        for part in range(20):
+            put(f"{project}/node_modules/p{package}/lib/part{part}.js", script, at=BUILT)
+    if team % 10 == 0:
+        put(f"heap/team{team:03}/DEMO.txt", "web\n")
+    if team % 10 == 1:
+        os.remove(f"{project}/package-lock.json")
+
+for command in ["plan", "strip"]:
+    start = time.time()
+    total = run(command).splitlines()[-1]
+    print(f"{command} took {time.time() - start:.1f} s: {total}")
+    assert " in 160 folders, with doubts about " in total and total.endswith(" in 40 folders")
+
+for team in range(200):
+    left = set(os.listdir(f"heap/team{team:03}/web")) - {"package.json", "package-lock.json"}
+    assert left == ({"node_modules"} if team % 10 < 2 else set()), (team, left)
