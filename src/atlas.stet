@@ -17,7 +17,9 @@ pub data Spot { path: Text, kind: FileKind }
 // leads to nothing in the heap. `link_folders` has the folder of each link on the way.
 pub data Trail { passed: List<Text> = [], end: Spot? = none, link_folders: List<Text> = [] }
 
-data Listing { kinds: Map<Text, FileKind>, by_lower_case: Map<Text, Text> }
+data Listing { kinds: Map<Text, FileKind>, by_lower_case: Map<Text, Text>, stems: Set<Text> }
+
+fn stem_of(name: Str) -> Text { name.cut('.').0.lower_ascii() }
 
 pub type Atlas {
   pub readonly heap: read io.Folder,
@@ -38,6 +40,7 @@ fn Atlas.listing(edit self, folder: Str) -> edit Listing fails io.Error {
     @listings[folder] = Listing {
       kinds: Map.of(entries, entry => (entry.name, entry.stat.kind)),
       by_lower_case: Map.of(entries, entry => (entry.name.lower_ascii(), entry.name)),
+      stems: Set.of(entries.map(entry => stem_of(entry.name))),
     }
   }
 
@@ -46,6 +49,16 @@ fn Atlas.listing(edit self, folder: Str) -> edit Listing fails io.Error {
 
 pub fn Atlas.children(edit self, folder: Str) -> List<Spot> {
   @listing(folder).kinds.map((name, kind) => Spot { path: join(folder, name), kind })
+}
+
+// Returns those of the paths that may lead somewhere from the folder, even with an extension added.
+// Most words in a file aren't paths, and this rules them out far more quickly than `follow` can.
+pub fn Atlas.plausible(edit self, folder: Str, paths: Set<Text>) -> Set<Text> {
+  stems = @listing(folder).stems
+  paths.filter(path => {
+    first = path.split('/').first_where(name => name is not "" | ".") else ".."
+    first == ".." or stems.has(stem_of(first))
+  })
 }
 
 // A name in the wrong case works on most teams' laptops, so it works here if no other matches.

@@ -130,11 +130,15 @@ fn Tracer.show_text(edit self, list: Str, file: Str, folder: Str) {
 
   found = read_mentions(@atlas.heap, file, with_words: true)
   for root in possible_roots(folder) {
-    for link in found.links {
-      for ending in implied_endings { @add_mention(list, @atlas.follow(root, "./{link}{ending}")) }
+    for link in @atlas.plausible(root, found.links) {
+      for ending in implied_endings {
+        trail = @atlas.follow(root, "./{link}{ending}")
+        @add_mention(list, trail)
+        if ending.is_empty() and trail.end?.kind == :file { break }
+      }
     }
 
-    for word in found.words {
+    for word in @atlas.plausible(root, found.words) {
       trail = @atlas.follow(root, "./{word}")
       if trail.end is not none { @add_mention(list, trail) }
     }
