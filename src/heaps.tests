@@ -34,9 +34,9 @@ pub fn link(path: Str, target: Str) {
   })
 }
 
-pub fn protect(path: Str) {
+pub fn set_mode(path: Str, mode: Int) {
   main_host().run_function(() => {
-    file_details.chmod(system.any_path("heap/{path}"), 0o555) catch e { panic("{e}") }
+    file_details.chmod(system.any_path("heap/{path}"), mode) catch e { panic("{e}") }
   })
 }
 

@@ -158,6 +158,7 @@ test "a stamp from the far future vouches for nothing" with scenarios {
 test "a team whose times were reset by a copy is on hold, unless they're trusted" with scenarios {
   with_tool(() => {
     for name in ["package.json", "src/app.js", "dist/.built"] { put("ann/{name}") }
+    if each(false, true) { put("ann/DEMO.txt", "src", at: build_time) }
     expect planned() == [
       "on hold: its files are all dated alike, so edits wouldn't show (see --trust-times)",
       "keep | dist | the team is on hold",
@@ -189,7 +190,7 @@ test "a repository or a write-protected folder isn't removed" with scenarios {
   with_tool(() => {
     put_project("ann")
     put("ann/dist/.git/HEAD", at: build_time)
-    heaps.protect("ann/node_modules/pad")
+    heaps.set_mode("ann/node_modules/pad", 0o555)
     expect planned() == [
       "keep | dist | .git may hold history that exists nowhere else",
       "keep | node_modules | some of it is write-protected",
@@ -461,7 +462,7 @@ test "a folder that can't be removed is reported, and the other teams are still 
   with_tool(() => {
     put_project("ann")
     put_project("bob")
-    heaps.protect("ann")
+    heaps.set_mode("ann", 0o555)
     result = run_command(strip_command)
     expect result.exit_code == 1
     expect result.stdout.lines()[..2] == [
@@ -581,5 +582,30 @@ test "no link that survives is broken, and a demo loses no file" (links: List<Li
         expect shown.all(file => after.has(file))
       }
     }
+  })
+}
+
+test "a demo's script keeps a folder whose program is a link out of the heap" with scenarios {
+  with_tool(() => {
+    put_project("ann")
+    put("ann/DEMO.txt", "run.sh")
+    put("ann/run.sh", "node_modules/.bin/node src/app.js")
+    link("ann/node_modules/.bin/node", "/usr/bin/node22")
+    expect planned() == [remove_dist, demo("node_modules")]
+  })
+}
+
+test "a part of a demo that can't be read puts its own team on hold too" with scenarios {
+  with_tool(() => {
+    put_project("bob")
+    put("bob/run.sh", "serve dist")
+    put("ann/DEMO.txt", "../bob/run.sh")
+    heaps.set_mode("bob/run.sh", 0)
+    expect planned() == [
+      "on hold: can't read bob/run.sh: access is denied",
+      "on hold: can't read bob/run.sh: access is denied",
+      "keep | dist | the team is on hold",
+      "keep | node_modules | the team is on hold",
+    ]
   })
 }

@@ -114,7 +114,8 @@ pub fn Survey.sources_in(self, folder: Str) -> List<Item> {
   found
 }
 
-// Returns the modification time of each regular file.
+// Returns the modification time of each regular file. Demo lists are left out, since an organizer
+// may have written one after the heap was copied.
 pub fn Survey.file_times(self) -> List<Int> {
   var times = times_of_files(@sources)
   for generated in @generated { times.append(times_of_files(generated.contents)) }
@@ -122,7 +123,8 @@ pub fn Survey.file_times(self) -> List<Int> {
 }
 
 fn times_of_files(items: [Item]) -> List<Int> {
-  items.filter_map(item => if item.kind is :file { item.modified } else { none })
+  files = items.filter(item => item.kind is :file and not demos.is_list(item.path, item.kind))
+  files.map(file => file.modified)
 }
 
 pub fn Survey.demo_lists(self) -> List<Text> {

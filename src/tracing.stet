@@ -139,8 +139,7 @@ fn Tracer.show_text(edit self, list: Str, file: Str, folder: Str) {
     }
 
     for word in @atlas.plausible(root, found.words) {
-      trail = @atlas.follow(root, "./{word}")
-      if trail.end is not none { @add_mention(list, trail) }
+      @add_mention(list, @atlas.follow(root, "./{word}"))
     }
   }
 }
@@ -199,7 +198,10 @@ fn Tracer.trace_demo(edit self, list: Str) {
   }
 
   while @to_show.pop() is some(part) {
-    @show(list, part) catch e { @hold(list_spot, :unreadable(part.spot.path, e.reason)) }
+    @show(list, part) catch e {
+      // The part may be another team's, and then its links could lead into either's folders.
+      for spot in [list_spot, part.spot] { @hold(spot, :unreadable(part.spot.path, e.reason)) }
+    }
   }
 }
 
