@@ -56,8 +56,23 @@ fn newer_than_its_package(output: Output, contents: [Item], files: [Item]) -> Te
   none
 }
 
+// Apart from scratch files, nothing was written more than the grace after the tool last wrote.
+pub spec fn is_covered_by_stamp(output: Output, contents: [Item]) -> Bool {
+  any stamp in contents {
+    stamp.kind is :file
+      and (any pattern in output.stamps { pattern.matches(stamp.path) })
+      and every file in contents {
+        file.kind is not :file
+          or (any pattern in output.scratch { pattern.matches(file.path) })
+          or file.modified <= stamp.modified + output.grace_seconds
+      }
+  }
+}
+
 // `now` is in seconds since 1970, as the items' times are.
 pub fn sign_of_edit(output: Output, contents: [Item], now: Int) -> Doubt? {
+  claim if result is none { is_covered_by_stamp(output, contents) }
+
   stamps = contents.filter(item => item.kind is :file and any_matches(output.stamps, item.path))
   stamp = stamps.max_by(item => item.modified) else return :no_stamp
   if is_later(stamp.modified, now, max_clock_lead) { return :from_the_future(stamp.path) }

@@ -40,7 +40,9 @@ fn foreign_file(output: Output, contents: [Item]) -> Text? {
 }
 
 fn doubts_under(output: Output, contents: [Item], project: [Item], now: Int) -> List<Doubt> {
-  claim if result.is_empty() { output.needs.all(need => meets_need(project, need)) }
+  claim if result.is_empty() {
+    has_all_needs(output, project) and edits.is_covered_by_stamp(output, contents)
+  }
 
   var found = List<Doubt>()
   for need in output.needs {
@@ -74,9 +76,48 @@ pub fn weigh_leftover(name: Str, tickets: Set<Text>) -> Verdict {
   Verdict { recipes: ["left by an interrupted run"] }
 }
 
+// The recipe's tool generates a folder with this name, its marker is in the project, and its stamp
+// is in the folder.
+spec fn is_made_by(recipe: Recipe, output: Output, generated: Generated, project: [Item]) -> Bool {
+  output.folder.matches(name_of(generated.folder.path))
+    and (any file in project {
+      file.kind is :file and any marker in recipe.markers { marker.matches(file.path) }
+    })
+    and (any file in generated.contents {
+      file.kind is :file and any stamp in output.stamps { stamp.matches(file.path) }
+    })
+}
+
+spec fn has_all_needs(output: Output, project: [Item]) -> Bool {
+  every need in output.needs {
+    any file in project {
+      file.kind is :file and file.size > 0 and need.matches(file.path)
+    }
+  }
+}
+
 // `project` has the sources in the folder's parent and below it. If several recipes find their
 // stamps in the folder, as when a team used two package managers, it has to satisfy them all.
 pub fn weigh(generated: Generated, project: [Item], cookbook: Cookbook, now: Int) -> Verdict {
+  // A folder is never removed on the strength of its name alone.
+  claim if result.doubts.is_empty() {
+    any recipe in cookbook.recipes {
+      any output in recipe.generates { is_made_by(recipe, output, generated, project) }
+    }
+  }
+
+  // It stays if a file that's needed to rebuild it is missing, or if it was written after its
+  // stamp.
+  claim if result.doubts.is_empty() {
+    every recipe in cookbook.recipes {
+      every output in recipe.generates {
+        if is_made_by(recipe, output, generated, project) {
+          has_all_needs(output, project) and edits.is_covered_by_stamp(output, generated.contents)
+        }
+      }
+    }
+  }
+
   var verdict = Verdict {}, is_in_project = false
   for recipe in cookbook.recipes {
     for output in recipe.generates {

@@ -40,6 +40,9 @@ fn print(text: Str) {
 }
 
 fn plan(path: Path, options: Options) -> u8 {
+  // A plan changes nothing.
+  claim never uses files except [files.read, io.Folder.lock]
+
   policy = read_policy(options)
   heap = io.Folder.open_to_read(path)
   _lock = lock(heap, shared: true)

@@ -77,6 +77,14 @@ fn weigh_team(heap: io.Folder, name: Str, policy: Policy, tickets: Set<Text>) ->
 }
 
 fn Team.take_in(edit self, findings: Findings) {
+  // Nothing that a demo or a link was found to need is left removable, and no doubt is forgotten.
+  claim @candidates.size == old @candidates.size
+  claim every at, candidate in @candidates {
+    if candidate.is_removable() {
+      (old @candidates)[at].is_removable() and not findings.reasons.has(candidate.path)
+    }
+  }
+
   for edit candidate in @candidates {
     if findings.reasons.get(candidate.path) is some(reason) { candidate.doubts.push(reason) }
   }

@@ -50,6 +50,16 @@ fn erase(heap: io.Folder, condemned: Str) {
 
 // Removes the team's removable folders, and returns the setbacks by path.
 pub fn strip_team(heap: io.Folder, team: Team, cookbook: Cookbook) -> Map<Text, Setback> {
+  // Only a folder with no doubts is touched, and only once its team has been checked again.
+  claim before condemn(_, candidate) {
+    team.candidates.has(candidate)
+      and candidate.doubts.is_empty()
+      and last is_unchanged returned true
+  }
+
+  claim before erase(_, condemned) { condemn returned condemned }
+  claim never uses files except [files.read, condemn, erase]
+
   removable = team.candidates.filter(candidate => candidate.is_removable())
   if removable.is_empty() { return Map() }
 
