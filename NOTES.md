@@ -7,15 +7,43 @@ SPEC.md is a brief, so these were decided here. Each errs toward keeping a folde
 - **What is a link?** A symbolic link, or a path that a page or a script names, as in
   `<script src="dist/app.js">`. A package that's imported by its name alone isn't one.
 - **What shows a later hand edit?** A file's modification time, set against those of the files that
-  the tool wrote. Nothing is rebuilt to compare with, so an edit that hides its time isn't seen.
+  the tool wrote. Nothing is rebuilt to compare with, so an edit isn't seen if its time was put
+  back, or if the tool ran again later and the recipe has nothing but its stamps to go by.
 - **Which files are needed to rebuild a folder?** Those that its recipe lists. The program doesn't
-  read a manifest, or ask whether a package can still be downloaded.
+  read a manifest, or ask whether a package can still be downloaded, so it can't tell that a
+  package was installed by hand and never listed.
 
 ## Rules that must always hold
 1. A folder is never removed on the strength of its name alone.
 2. A generated folder stays if the files needed to rebuild it are missing.
 3. Anything that a team listed as its demo survives, along with the targets of its links.
 4. A folder stays if it shows a later hand edit, or if something that stays links into it.
-5. Nothing changes but the folders that the report calls removed, and a plan changes nothing.
+5. Nothing of a team's changes but the folders that were judged safe, and a plan changes nothing.
 6. However a run ends, each folder is whole or gone, and the next run finishes the job.
 7. The savings count only space that's really given back.
+
+## Other rules
+- Nothing is removed from inside a folder that has a generated name, even one that stays. Nor does
+  anything in there count as a marker or a needed file.
+- A marker, a stamp or a needed file has to be a regular file, and not a link.
+- If several recipes find their marker and their stamp for one folder, it has to satisfy them all.
+- A folder stays if it has a .git or .hg in it, a write-protected folder, or a part on another disk,
+  or if its newest stamp is dated more than a day ahead.
+- "Dated alike" means that all of a team's files, apart from demo lists, are within five minutes.
+- Anything that can't be read puts its team on hold. At the top of the heap, it holds every team.
+- A DEMO.txt may be spelled in any case, and may be at the top of the heap. One inside a generated
+  folder protects what it lists, but a line of it that leads nowhere holds nobody up.
+- A line of a demo list may have backslashes, and a leading slash first means the list's own folder.
+- A name in a link or a demo list may be in the wrong case, if nothing has the exact name.
+- Links count across teams, and from the top of the heap. A link at the top isn't a team.
+- A link that ends outside the heap is taken to mean the longest tail of its path that exists in a
+  folder above the link, so /Users/ann/hack/dist keeps ann's dist. Links outside aren't followed.
+- A symbolic link to a folder that only holds a generated one doesn't keep it, except in a demo.
+- Any word in a demo's text file may be a path, from the file's folder or one above it. Source maps
+  and binary files, which include UTF-16 ones, aren't searched.
+- A team whose files change between the plan and its turn is left alone, and the run exits with 1.
+  Links are only traced once, so another team's change in that time isn't noticed.
+- A folder is renamed to .declutter-… before it's erased, and an empty file with that name, its
+  ticket, is at the top of the heap meanwhile. A later strip clears both. With no ticket, it stays.
+- Sizes are disk blocks. A file with hard links counts for the removal that takes its last name.
+- A strip refuses to run beside another strip or a plan of the same heap.

@@ -1,4 +1,73 @@
 # declutter
 
 Finds the projects in a heap of submissions, and removes the build output and downloaded packages
-that the evidence says can be made again.
+that the evidence says can be made again. It runs on Linux. Each folder at the top of the heap is
+one team's submission.
+
+    stet build -o tmp/declutter
+    tmp/declutter plan  heap --recipes recipes.json    # report, and change nothing
+    tmp/declutter strip heap --recipes recipes.json    # remove, and report
+
+A report looks like this:
+
+    ann: would free 26.4 MB in 1 folder, with doubts about 5.0 MB in 2 folders
+      remove  api/.venv         26.4 MB  pip
+      keep    engine/target      5.0 MB  the demo in ann/DEMO.txt needs it
+      keep    web/node_modules  20.5 kB  pad/index.js may have been edited by hand
+
+    Total for 1 team: would free 26.4 MB in 1 folder, with doubts about 5.0 MB in 2 folders
+
+The exit code is 0 if the run finished, doubts or not, 1 if a removal failed or the report was lost,
+and 2 if it couldn't start. If a strip is interrupted, run it again.
+
+Hand edits are told by modification times, so **copy the heap in a way that keeps them**, such as
+`cp -a`, `rsync -a` or tar. A team whose files are all dated alike is put on hold, and nothing of
+its is removed. `--trust-times` lifts that hold, at the risk of losing an edit.
+
+## Recipes
+[recipes.json](recipes.json) has samples for npm, yarn, pnpm, Vite, cargo, pip and Python. A recipe
+has a `name`, the `markers` (any one of which makes a folder a project), and a list that the project
+`generates`. Each item of that list has these fields, of which the first three are required:
+
+| Field | Meaning |
+|-|-|
+| `folder` | The generated folder's name, directly inside the project. |
+| `needs` | The project's files that rebuild it. Each pattern has to match one that isn't empty. |
+| `stamps` | The files in it that the tool writes last. One has to be there, and a file that's newer than all of them is a hand edit. |
+| `packages` | Subfolders that are unpacked in one go. A file that's newer than its package's oldest is a hand edit, even if the tool ran again later. |
+| `written_at_once` | If true, the same goes for the whole folder. |
+| `scratch` | Files whose times don't matter, such as caches. |
+| `grace_seconds` | How much newer a file may be without counting as an edit. It's 10 by default. |
+| `contains` | All that the tool writes. If it's given, any other file keeps the folder. |
+| `source_extension` | With `.py`, a file a.x.pyc in the folder needs a.py in the project. |
+
+Patterns match a whole relative path, and may use `*`, `**`, `?`, `[a-z]` and `{a,b}`.
+
+## Demos and links
+A team lists its demo in a DEMO.txt anywhere in its submission. Each line is a file or a folder,
+relative to the list. Blank lines, web addresses and lines that start with `#` are skipped. If a
+line names something that isn't there, the team is put on hold.
+
+What's listed survives, with the targets of its symbolic links and the paths that its text files
+name, and so on from those. Outside a demo, a folder stays if anything that stays links into it, by a
+symbolic link or by a link in a web page, a style sheet, Markdown, JavaScript or TypeScript.
+
+## How sure it is
+**Proved,** of the files that a walk found:
+- A generated folder is only judged removable if a recipe's marker is in its project and that
+  recipe's stamp is in the folder.
+- For each such recipe, all that it `needs` is there, and no file but scratch is newer than the
+  newest stamp by more than the grace.
+- A folder with the name of an interrupted run's leftover is only judged removable if it has a ticket.
+- Once a demo or a link has been found to need a folder, the plan has a doubt about it.
+- Stripping a team only sets aside folders with no doubts, after a second look at the team reported no
+  change, and only erases what it has set aside.
+
+The compiler checks that `plan` only reads and takes a lock. At run time, the program can't reach any
+file but the recipes and the heap.
+
+**Only tested:** walking the disk and finding projects, finding what demos and links need, the other
+signs of a hand edit, noticing that a team has changed, the savings and the report. Tests also kill a
+strip, cut its power, fail its disk and run two at once, and check random links against a simulated
+kernel. The npm and Python samples are tested on made-up projects, and the npm, cargo and pip ones
+were tried by hand on real output. The yarn, pnpm and Vite ones haven't been tried.
