@@ -10,12 +10,12 @@ one team's submission.
 
 A report looks like this:
 
-    ann: would free 26.4 MB in 1 folder, with doubts about 5.0 MB in 2 folders
+    ann: would free 26.4 MB in 1 folder, with doubts about 5.1 MB in 2 folders
       remove  api/.venv         26.4 MB  pip
       keep    engine/target      5.0 MB  the demo in ann/DEMO.txt needs it
       keep    web/node_modules  20.5 kB  pad/index.js may have been edited by hand
 
-    Total for 1 team: would free 26.4 MB in 1 folder, with doubts about 5.0 MB in 2 folders
+    Total for 1 team: would free 26.4 MB in 1 folder, with doubts about 5.1 MB in 2 folders
 
 The exit code is 0 if the run finished, doubts or not, 1 if a removal failed or the report was lost,
 and 2 if it couldn't start. If a strip is interrupted, run it again.
@@ -59,7 +59,8 @@ symbolic link or by a link in a web page, a style sheet, Markdown, JavaScript or
 - For each such recipe, all that it `needs` is there, and no file but scratch is newer than the
   newest stamp by more than the grace.
 - A folder with the name of an interrupted run's leftover is only judged removable if it has a ticket.
-- Once a demo or a link has been found to need a folder, the plan has a doubt about it.
+- Adding what demos and links were found to need to a team's plan leaves none of those folders
+  removable, and makes no other removable.
 - Stripping a team only sets aside folders with no doubts, after a second look at the team reported no
   change, and only erases what it has set aside.
 
@@ -67,7 +68,8 @@ The compiler checks that `plan` only reads and takes a lock. At run time, the pr
 file but the recipes and the heap.
 
 **Only tested:** walking the disk and finding projects, finding what demos and links need, the other
-signs of a hand edit, noticing that a team has changed, the savings and the report. Tests also kill a
-strip, cut its power, fail its disk and run two at once, and check random links against a simulated
-kernel. The npm and Python samples are tested on made-up projects, and the npm, cargo and pip ones
-were tried by hand on real output. The yarn, pnpm and Vite ones haven't been tried.
+signs of a hand edit, noticing that a team has changed, the code that joins the proved steps, the
+savings and the report. Tests also kill a strip, cut its power, fail its disk and run two at once,
+and check random links against a simulated kernel. The npm and Python samples are tested on made-up
+projects, and the npm, cargo and pip ones were tried by hand on real output. The yarn, pnpm and Vite
+ones haven't been tried.
