@@ -609,3 +609,17 @@ test "a part of a demo that can't be read puts its own team on hold too" with sc
     ]
   })
 }
+
+test "a link into a folder that can't be read doesn't hide the next one" with scenarios {
+  with_tool(() => {
+    put_project("bob")
+    put("ann/secret/a.png")
+    put("ann/index.html", `<img src="secret/a.png"><script src="../bob/dist/app.js">`)
+    heaps.set_mode("ann/secret", 0)
+    expect planned() == [
+      "on hold: can't read ann/secret: access is denied",
+      linked("dist", "ann/index.html"),
+      remove_packages,
+    ]
+  })
+}
