@@ -623,3 +623,29 @@ test "a link into a folder that can't be read doesn't hide the next one" with sc
     ]
   })
 }
+
+test "a path that can't be followed hides no other, wherever it comes" with scenarios {
+  with_tool(() => {
+    put_project("bob")
+    put("ann/secret/a.png")
+    heaps.set_mode("ann/secret", 0)
+    paths = each(
+      ["secret/a.png", "../bob/dist/app.js", "../bob/node_modules/pad"],
+      ["../bob/dist/app.js", "secret/a.png", "../bob/node_modules/pad"],
+      ["../bob/dist/app.js", "../bob/node_modules/pad", "secret/a.png"],
+    )
+    (file, opener, is_demo) = each(
+      ("index.html", "<a href=", false),
+      ("index.html", "<a href=", true),
+      ("run.sh", "open ", true),
+      ("DEMO.txt", "", true),
+    )
+    if is_demo { put("ann/DEMO.txt", file) }
+    put("ann/{file}", paths.map(path => "{opener}{path}\n").join(""))
+    expect planned() == [
+      "on hold: can't read ann/secret: access is denied",
+      if is_demo { demo("dist") } else { linked("dist", "ann/{file}") },
+      if is_demo { demo("node_modules") } else { linked("node_modules", "ann/{file}") },
+    ]
+  })
+}
