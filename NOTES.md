@@ -31,6 +31,7 @@ SPEC.md is a brief, so these were decided here. Each errs toward keeping a folde
   or if its newest stamp is dated more than a day ahead.
 - "Dated alike" means that all of a team's files, apart from demo lists, are within five minutes.
 - Anything that can't be read puts its team on hold. At the top of the heap, it holds every team.
+  If it's on the way of one path in a file, the file's other paths still count.
 - A DEMO.txt may be spelled in any case, and may be at the top of the heap. One inside a generated
   folder protects what it lists, but a line of it that leads nowhere holds nobody up.
 - A line of a demo list may have backslashes, and a leading slash first means the list's own folder.

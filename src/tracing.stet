@@ -57,6 +57,17 @@ fn Tracer.hold(edit self, spot: Spot, take hold: Hold) {
   for candidate in @removable.filter(path => is_within(scope, path)) { @save(candidate) }
 }
 
+fn Tracer.hold_unreadable(edit self, spot: Spot, error: io.Error) {
+  @hold(spot, :unreadable(spot.path, error.reason))
+}
+
+// The part may be another team's than the list, and then its links could lead into either's
+// folders.
+fn Tracer.hold_demo(edit self, list: Str, part: Spot, error: io.Error) {
+  @hold(Spot { path: list, kind: :file }, :unreadable(part.path, error.reason))
+  @hold_unreadable(part, error)
+}
+
 fn Tracer.keep_linked(edit self, source: Str, passed: [Text]) {
   for path in passed {
     if not is_within(path, source) { @keep(path, :linked(source)) }
@@ -87,11 +98,17 @@ fn possible_roots(folder: Str) -> List<Str> {
   places.ancestry(folder).filter(root => not root.is_empty() or folder.is_empty())
 }
 
-fn Tracer.search_page(edit self, page: Str) {
-  folder = parent_of(page)
-  for link in read_mentions(@atlas.heap, page, with_words: false).links {
+// A hold only covers one team, so the links after one that can't be followed still have to be
+// tried.
+fn Tracer.search_page(edit self, page: Spot) {
+  folder = parent_of(page.path)
+  for link in read_mentions(@atlas.heap, page.path, with_words: false).links {
     roots: List<Str> = if link.starts_with("/") { possible_roots(folder) } else { [folder] }
-    for root in roots { @keep_linked(page, @atlas.follow(root, "./{link}").passed) }
+    for root in roots {
+      @keep_linked(page.path, @atlas.follow(root, "./{link}").passed) catch e {
+        @hold_unreadable(page, e)
+      }
+    }
   }
 }
 
@@ -101,7 +118,7 @@ fn Tracer.search(edit self, spot: Spot) {
       if not @removable.has(child.path) { @to_search.push(child) }
     }
     :link => @keep_linked(spot.path, @atlas.follow(parent_of(spot.path), name_of(spot.path)).passed)
-    :file if mentions.is_page(spot.path) => @search_page(spot.path)
+    :file if mentions.is_page(spot.path) => @search_page(spot)
     else => {}
   }
 }
@@ -116,31 +133,34 @@ fn Tracer.add_to_demo(edit self, list: Str, trail: Trail) {
   }
 }
 
-// Like `add_to_demo`, but a folder that's only mentioned isn't taken whole, or href=".." would make
-// a demo of everything.
-fn Tracer.add_mention(edit self, list: Str, trail: Trail) {
+// Follows a path that a demo's file names, and returns where it ends. A folder that's only
+// mentioned isn't taken whole, or href=".." would make a demo of everything.
+fn Tracer.add_mention(edit self, list: Str, file: Spot, root: Str, path: Str) -> Spot? {
+  trail = @atlas.follow(root, "./{path}") catch e {
+    @hold_demo(list, file, e)
+    return none
+  }
+
   is_file = trail.end?.kind == :file
   @add_to_demo(list, Trail { ..trail, end: if is_file { trail.end } else { none } })
+  trail.end
 }
 
 // A demo has to run, so any word in it that's a real path counts as a link.
-fn Tracer.show_text(edit self, list: Str, file: Str, folder: Str) {
+fn Tracer.show_text(edit self, list: Str, file: Spot, folder: Str) {
   // A source map names all that went into a bundle, and none of that is needed to run it.
-  if file.ends_with(".map") { return }
+  if file.path.ends_with(".map") { return }
 
-  found = read_mentions(@atlas.heap, file, with_words: true)
+  found = read_mentions(@atlas.heap, file.path, with_words: true)
   for root in possible_roots(folder) {
     for link in @atlas.plausible(root, found.links) {
       for ending in implied_endings {
-        trail = @atlas.follow(root, "./{link}{ending}")
-        @add_mention(list, trail)
-        if ending.is_empty() and trail.end?.kind == :file { break }
+        end = @add_mention(list, file, root, "{link}{ending}")
+        if ending.is_empty() and end?.kind == :file { break }
       }
     }
 
-    for word in @atlas.plausible(root, found.words) {
-      @add_mention(list, @atlas.follow(root, "./{word}"))
-    }
+    for word in @atlas.plausible(root, found.words) { _ = @add_mention(list, file, root, word) }
   }
 }
 
@@ -154,7 +174,7 @@ fn Tracer.show(edit self, list: Str, part: Part) {
       @to_show.push(Part { spot: child, folder: spot.path })
     }
     :link => @add_to_demo(list, @atlas.follow(parent_of(spot.path), name_of(spot.path)))
-    :file => @show_text(list, spot.path, part.folder)
+    :file => @show_text(list, spot, part.folder)
     else => {}
   }
 }
@@ -178,7 +198,12 @@ fn Tracer.read_list(edit self, list: Str) -> Text? {
 
   var broken: Text? = none
   for line in demos.listed_paths(@atlas.heap.read(file.path)) {
-    if not @add_line(list, line) and broken is none { broken = line }
+    is_there = @add_line(list, line) catch e {
+      @hold_unreadable(Spot { path: list, kind: :file }, e)
+      continue
+    }
+
+    if not is_there and broken is none { broken = line }
   }
 
   broken
@@ -194,14 +219,11 @@ fn Tracer.trace_demo(edit self, list: Str) {
       @hold(list_spot, :broken_demo(list, line))
     }
   } catch e {
-    @hold(list_spot, :unreadable(list, e.reason))
+    @hold_unreadable(list_spot, e)
   }
 
   while @to_show.pop() is some(part) {
-    @show(list, part) catch e {
-      // The part may be another team's, and then its links could lead into either's folders.
-      for spot in [list_spot, part.spot] { @hold(spot, :unreadable(part.spot.path, e.reason)) }
-    }
+    @show(list, part) catch e { @hold_demo(list, part.spot, e) }
   }
 }
 
@@ -216,7 +238,7 @@ pub fn find_needed(
 
   tracer.to_search.push(Spot { path: "", kind: :folder })
   while tracer.to_search.pop() is some(spot) {
-    tracer.search(spot) catch e { tracer.hold(spot, :unreadable(spot.path, e.reason)) }
+    tracer.search(spot) catch e { tracer.hold_unreadable(spot, e) }
   }
 
   tracer.findings
