@@ -649,3 +649,57 @@ test "a path that can't be followed hides no other, wherever it comes" with scen
     ]
   })
 }
+
+// Writes a project whose only generated folder is a dist that can be made again.
+fn put_site(folder: Str) {
+  for name in ["package.json", "src/app.js"] { put("{folder}/{name}") }
+  for name in [".built", "index.html", "app.js", "big.png", "my page.html"] {
+    put("{folder}/dist/{name}", at: build_time)
+  }
+}
+
+fn removed(folder: Str) -> Text { "remove | {folder} | npm" }
+
+test "each plain link in a page keeps its folder, in a demo and outside one" with scenarios {
+  with_tool(() => {
+    put_site("ann/admin")
+    put_site("ann/web")
+    (page, text) = each(
+      ("index.html", `<meta http-equiv="refresh" content="0; url=web/dist/index.html">`),
+      ("index.html", `<img srcset="small.png 1x, web/dist/big.png 2x">`),
+      ("index.html", `<script src = "web/dist/app.js"></script>`),
+      ("index.html", `<object data="web/dist/index.html"></object>`),
+      ("app.jsx", `<img src={"web/dist/big.png"} />`),
+      ("index.html", `<script src="web\dist\app.js"></script>`),
+      ("README.md", "See [our site][site].\n\n[site]: web/dist/index.html\n"),
+      ("README.md", "[site](<web/dist/my page.html>)"),
+    )
+    put("ann/{page}", text)
+    expect planned() == [removed("admin/dist"), linked("web/dist", "ann/{page}")]
+    put("ann/DEMO.txt", page)
+    expect planned() == [removed("admin/dist"), demo("web/dist")]
+  })
+}
+
+test "outside a demo, prose, a shell script, a setting or a call keeps nothing" with scenarios {
+  with_tool(() => {
+    put_site("ann/web")
+    put("ann/README.md", "Build it, and open web/dist/index.html.\n")
+    put("ann/run.sh", "cd web && npx serve dist\n")
+    put("ann/server.js", `app.use(express.static("web/dist"))`)
+    put("ann/NOTES.md", "Set src = web/dist or url=web/dist, as in [this]: web/dist\n")
+    put("ann/index.html", `<p x-data="web/dist" content="web/dist"><a href="/go?url=web/dist">`)
+    put(
+      "ann/config.js",
+      """
+        for (let i=0;i<n;i++) \{ page.href = web/dist \}
+        const src = "web/dist", url = "web/dist", data="web/dist"
+        options.data = "web/dist"
+        const folders = \{
+          [key]: web/dist
+        \}
+        """,
+    )
+    expect planned() == [removed("web/dist")]
+  })
+}
