@@ -703,3 +703,68 @@ test "outside a demo, prose, a shell script, a setting or a call keeps nothing" 
     expect planned() == [removed("web/dist")]
   })
 }
+
+// The forms that README.md lists. In `text`, ~ stands for the sign and ^ for the quoted path, or @
+// for the path alone.
+table Form       | page: Str  | text: Str {
+  source         | "a.html"   | `<script defer SRC~^></script>`
+  reference      | "a.svg"    | `<a title="a > b" xlink:href~^>`
+  poster         | "a.vue"    | `<video :muted="a<b" poster~^ loop>`
+  object         | "a.htm"    | `<object type=text/html data~^></object>`
+  only_entry     | "a.html"   | `<img srcset~^>`
+  first_entry    | "a.html"   | `<img srcset~"@ 1x, b.png 2x">`
+  middle_entry   | "a.html"   | `<img srcset~'a.png 9w,@ 20w,b.png 30w'>`
+  last_entry     | "a.jsx"    | `<img srcSet~{"a.png, @"} />`
+  refresh        | "a.html"   | `<meta http-equiv=refresh content~"0; url~@">`
+  quoted_refresh | "a.html"   | `<META CONTENT~"2.5,URL~'@'" HTTP-EQUIV="Refresh">`
+  braces         | "a.tsx"    | `<Image onLoad={() => a > b} src~{ ^ } />`
+  property       | "a.js"     | `location.href~^`
+  style          | "a.css"    | `p { background: url(^) }`
+  module         | "a.mjs"    | `import a from ^`
+  bare_module    | "a.ts"     | `import ^`
+  lazy_module    | "a.svelte" | `import(^)`
+  node_module    | "a.cjs"    | `require(^)`
+  inline         | "a.md"     | `[site](@ "title")`
+  angled         | "a.md"     | `[site](<@>)`
+  definition     | "a.MD"     | "# Us\r\n   [our site]: @\r\n"
+  angled_below   | "a.md"     | "[site]:\n  <@> 'title'"
+}
+
+table Sign | text: Str {
+  tight    | "="
+  spaced   | " = "
+  before   | "\t="
+  broken   | "\r\n  =\n  "
+}
+
+// A path to a file in `my web/dist`. Its space is encoded, which every form allows.
+data Spelling { has_root: Bool, has_backslashes: Bool, has_query: Bool, has_single_quotes: Bool }
+
+fn Form.written(self, sign: Sign, spelling: Spelling) -> Text {
+  var path = "my%20web/dist/app.js"
+  if spelling.has_root { path = "/{path}" }
+  if spelling.has_backslashes { path = path.replace("/", "\\") }
+  if spelling.has_query { path.add("?v=2#top") }
+  quoted = if spelling.has_single_quotes { "'@'" } else { "\"@\"" }
+  @text.replace("~", sign.text).replace("^", quoted).replace("@", path)
+}
+
+test "a link keeps just its own folder, in any form and however it's spelled" (
+  form: Form,
+  sign: Sign,
+  spelling: Spelling,
+  before: List<Form>,
+  is_demo: Bool,
+) with scenarios {
+  with_tool(() => {
+    put_site("ann/admin")
+    put_site("ann/my web")
+    others = before.map(other => other.written(sign, spelling).replace("dist", "gone") + "\n")
+    put("ann/{form.page}", others.join("") + form.written(sign, spelling))
+    if is_demo { put("ann/DEMO.txt", form.page) }
+    expect planned() == [
+      removed("admin/dist"),
+      if is_demo { demo("my web/dist") } else { linked("my web/dist", "ann/{form.page}") },
+    ]
+  })
+}
