@@ -1,28 +1,25 @@
 # Notes
 
 ## Open questions
-SPEC.md is a brief, so these were decided here. Each errs toward keeping a folder.
-
-- **How does a team list its demo?** In a file named DEMO.txt, with a path on each line.
-- **What is a link?** A symbolic link, or a path that a page or a script names, as in
-  `<script src="dist/app.js">`. A package that's imported by its name alone isn't one.
-- **What shows a later hand edit?** A file's modification time, set against those of the files that
-  the tool wrote. Nothing is rebuilt to compare with, so an edit isn't seen if its time was put
-  back, or if the tool ran again later and the recipe has nothing but its stamps to go by.
-- **Which files are needed to rebuild a folder?** Those that its recipe lists. The program doesn't
-  read a manifest, or ask whether a package can still be downloaded, so it can't tell that a
-  package was installed by hand and never listed.
+None.
 
 ## Rules that must always hold
 1. A folder is never removed on the strength of its name alone.
 2. A generated folder stays if the files needed to rebuild it are missing.
 3. Anything that a team listed as its demo survives, along with the targets of its links.
-4. A folder stays if it shows a later hand edit, or if something that stays links into it.
+4. A folder stays if it shows a later hand edit, or if something that stays links into it, in any
+   form that README.md lists.
 5. Nothing of a team's changes but the folders that were judged safe, and a plan changes nothing.
 6. However a run ends, each folder is whole or gone, and the next run finishes the job.
 7. The savings count only space that's really given back.
 
 ## Other rules
+- A hand edit is told by a file's modification time, set against those of the files that the tool
+  wrote. Nothing is rebuilt to compare with, so an edit isn't seen if its time was put back, or if
+  the tool ran again later and the recipe has nothing but its stamps to go by.
+- The files that are needed to rebuild a folder are those that its recipe lists. The program doesn't
+  read a manifest, or ask whether a package can still be downloaded, so it can't tell that a
+  package was installed by hand and never listed.
 - Nothing is removed from inside a folder that has a generated name, even one that stays. Nor does
   anything in there count as a marker or a needed file.
 - A marker, a stamp or a needed file has to be a regular file, and not a link.
@@ -36,6 +33,9 @@ SPEC.md is a brief, so these were decided here. Each errs toward keeping a folde
   folder protects what it lists, but a line of it that leads nowhere holds nobody up.
 - A line of a demo list may have backslashes, and a leading slash first means the list's own folder.
 - A name in a link or a demo list may be in the wrong case, if nothing has the exact name.
+- `src=`, `srcset=`, `href=` and `poster=` count anywhere in a page, and as the end of a longer name
+  such as `data-src`. With a blank before the sign, they count in a tag, or after a dot if the value
+  is quoted. `data` and a refresh's `content` count in any tag.
 - Links count across teams, and from the top of the heap. A link at the top isn't a team.
 - A link that ends outside the heap is taken to mean the longest tail of its path that exists in a
   folder above the link, so /Users/ann/hack/dist keeps ann's dist. Links outside aren't followed.

@@ -49,8 +49,29 @@ relative to the list. Blank lines, web addresses and lines that start with `#` a
 line names something that isn't there, the team is put on hold.
 
 What's listed survives, with the targets of its symbolic links and the paths that its text files
-name, and so on from those. Outside a demo, a folder stays if anything that stays links into it, by a
-symbolic link or by a link in a web page, a style sheet, Markdown, JavaScript or TypeScript.
+name, and so on from those.
+
+Outside a demo, a folder stays if anything that stays links into it, by a symbolic link or by a link
+in a page. A page is a file that ends in .html, .htm, .svg, .css, .scss, .md, .js, .mjs, .cjs, .jsx,
+.ts, .tsx, .vue or .svelte. These forms count, in a demo too:
+
+| Form | Example |
+|-|-|
+| `src`, `href` and `poster` | `<script src="dist/app.js">`, `img.src = "dist/a.png"` |
+| Any entry of a `srcset` | `<img srcset="small.png 1x, dist/big.png 2x">` |
+| `data`, in a tag | `<object data="dist/index.html">` |
+| A refresh | `<meta http-equiv="refresh" content="0; url=dist/index.html">` |
+| A style's address | `url(dist/a.png)` |
+| A module's path | `from "./dist/a"`, `import "./dist/a"`, `import("./dist/a")`, `require("./dist/a")` |
+| A Markdown link | `[site](dist/index.html)`, `[site](<dist/my page.html>)` |
+| A definition at the start of a line, in Markdown | `[site]: dist/index.html`, `[site]: <dist/my page.html>` |
+
+In a tag, an attribute may have blanks around its sign, and its value may be in quotes, bare, or in
+quotes and braces, as in JSX's `src={"dist/a.png"}`. In any link, a backslash may stand for a slash.
+
+**Outside a demo, no other form counts.** A path in prose, in a shell script, in a setting such as
+`const src = "dist"`, or handed to a function such as `express.static`, keeps nothing. Nor does a
+package that's imported by its name alone, even in a demo.
 
 ## How sure it is
 **Proved,** of the files that a walk found:

@@ -1,6 +1,7 @@
 // Finds the paths that a text file names. It knows no language's grammar, so it finds too much
 // and leaves it to the disk to say which are real.
 import system
+import ./markup { Tag }
 
 // Linux takes no longer path.
 pub const max_path_bytes = 4096
@@ -16,12 +17,13 @@ pub fn is_page(path: Str) -> Bool {
   path.cut_last('.').1 is some(extension) and page_extensions.has(extension.lower_ascii())
 }
 
-// What comes just before a link.
+pub fn is_markdown(path: Str) -> Bool { path.ends_with_no_case_ascii(".md") }
+
+// The attributes whose values hold links.
+type Attribute = src | srcset | href | poster | data | content
+
+// What else comes just before a link.
 table Opener  | text: Str  | needs_quotes: Bool {
-  source      | "src="     | false
-  source_set  | "srcset="  | false
-  reference   | "href="    | false
-  poster      | "poster="  | false
   style       | "url("     | false
   markdown    | "]("       | false
   from_module | "from"     | true
@@ -35,29 +37,123 @@ const quotes = ascii_set("\"'`")
 const link_ends = ascii_set(" \t\r\n)>")
 const word_ends = ascii_set(" \t\r\n\"'`()[]\{\}<>=,;:|&*?#\\")
 const address_ends = ascii_set("?#")
+const refresh_delay = ascii_set(" \t\r\n0123456789.;,")
+const byte_order_mark: [u8; 3] = [0xef, 0xbb, 0xbf]
 
-// Returns the link that the text starts with.
+// Returns the link that the text starts with. A quoted one may be a long list, as in a srcset.
 fn link_at(text: [u8], needs_quotes: Bool) -> [u8]? {
-  rest = text[text.skip(0, blanks)..].first_items(max_path_bytes)
+  rest = text[text.skip(0, blanks)..]
   first = try rest.first()
   if quotes.has(first) { return rest[1..][..try rest[1..].find(first)] }
   if needs_quotes { return none }
-  rest[..rest.find_in(link_ends) else rest.size]
+  head = rest.first_items(max_path_bytes)
+  head[..head.find_in_or_end(link_ends)]
+}
+
+// Returns the link in Markdown's <a b.html>.
+fn angled_link_at(text: [u8]) -> [u8]? {
+  rest = (try text.trim_start().strip_prefix("<")).first_items(max_path_bytes)
+  rest[..try rest.find('>')]
+}
+
+// Returns the link in JSX's {"a.png"}.
+fn braced_link_at(text: [u8]) -> [u8]? {
+  link_at(try text.trim_start().strip_prefix("\{"), needs_quotes: true)
+}
+
+fn after_sign(text: [u8]) -> [u8]? { text.trim_start().strip_prefix("=") }
+
+// Adds the path in an address, both as it's written and as a browser would read it.
+fn add_link(edit found: Set<Text>, address: [u8]) {
+  path = address[..address.find_in_or_end(address_ends)]
+  if path.size > max_path_bytes { return }
+  add_decoded(edit found, path)
+  if path.has('\\') or path.trim().size < path.size {
+    add_decoded(edit found, path.trim().replace("\\", "/"))
+  }
+}
+
+fn add_decoded(edit found: Set<Text>, path: [u8]) {
+  if not path.is_empty() {
+    found.add(system.decode_file_name(path.percent_decode() else copy path))
+  }
+}
+
+// Returns what follows the sign, if the name at `start` is an attribute's. Outside a tag, `data`
+// and `src = ` are likelier to be variables. `src=` and `img.src = "…"` count anywhere.
+fn Attribute.value_at(self, text: [u8], start: Int, tags: [Tag]) -> [u8]? {
+  (before, after) = (text[..start], text[start + @name.size..])
+  value = try after_sign(after)
+  in_tag = markup.is_in_tag(tags, start)
+  counts = match self {
+    :src | :srcset | :href | :poster => {
+      is_property = before.ends_with(".") and link_at(value, needs_quotes: true) is not none
+      in_tag or is_property or after.starts_with("=")
+    }
+    :data => in_tag and before.last() is some(last) and (blanks.has(last) or quotes.has(last))
+    :content => in_tag
+  }
+
+  if counts { value } else { none }
+}
+
+// Returns the address in "0; url=a.html".
+fn refresh_address(content: [u8]) -> [u8]? {
+  rest = content[content.skip(0, refresh_delay)..]
+  if not rest.starts_with_no_case_ascii("url") { return none }
+  address = try after_sign(rest[3..])
+  link_at(address, needs_quotes: true) else address
+}
+
+fn Attribute.add_links(self, edit found: Set<Text>, value: [u8]) {
+  match self {
+    :src | :href | :poster | :data => add_link(edit found, value)
+    :content => if refresh_address(value) is some(address) { add_link(edit found, address) }
+    :srcset => {
+      // A comma or a space may end an address, or be a part of it.
+      add_link(edit found, value)
+      for word in value.words() { add_link(edit found, word.trim_chars(",")) }
+      for entry in value.split(',') { add_link(edit found, entry.words().first() else continue) }
+    }
+  }
 }
 
 // Returns what a page loads or refers to, as in src="a.js", url(a.png) and import "./a".
 pub fn links_in(text: [u8]) -> Set<Text> {
   var found = Set<Text>()
   lower_case = text.lower_ascii()
-  for opener in Opener.all {
-    var at = 0
-    while lower_case[at..].find_bytes(opener.text) is some(offset) {
-      at += offset + opener.text.size
-      address = link_at(text[at..], opener.needs_quotes) else continue
-      path = address[..address.find_in(address_ends) else address.size]
-      if path.is_empty() { continue }
-      found.add(system.decode_file_name(path.percent_decode() else copy path))
+  tags = markup.tags_in(text)
+  for attribute in Attribute.all {
+    for start in lower_case.find_all_bytes(attribute.name) {
+      value = attribute.value_at(text, start, tags) else continue
+      if link_at(value, needs_quotes: false) is some(link) { attribute.add_links(edit found, link) }
+      if braced_link_at(value) is some(link) { attribute.add_links(edit found, link) }
     }
+  }
+
+  for opener in Opener.all {
+    for start in lower_case.find_all_bytes(opener.text) {
+      rest = text[start + opener.text.size..]
+      if link_at(rest, opener.needs_quotes) is some(address) { add_link(edit found, address) }
+      if opener is :markdown and angled_link_at(rest) is some(address) {
+        add_link(edit found, address)
+      }
+    }
+  }
+
+  found
+}
+
+// Returns the links in Markdown's `[label]: a.html`, which only counts at the start of a line.
+pub fn definitions_in(text: [u8]) -> Set<Text> {
+  var found = Set<Text>()
+  lines = (text.strip_prefix(byte_order_mark) else text).lines()
+  for at, line in lines {
+    opened = line.trim_start().strip_prefix("[") else continue
+    (label, some(after)) = opened.cut_bytes("]:") else continue
+    if label.has('[') { continue }
+    rest = if after.trim().is_empty() { lines.get(at + 1) else continue } else { after }
+    add_link(edit found, angled_link_at(rest) else rest.words().first() else continue)
   }
 
   found
@@ -94,12 +190,28 @@ test "links are found in pages, styles and scripts" {
     == Set.of(["./h", "./i", "../j", "./k"])
 }
 
+test "odd spellings of a link are found" {
+  expect links_in(`<img srcset="a,b/c.png 1x, d.png">`).has("a,b/c.png")
+  expect links_in(`<img srcset="my app/c.png">`).has("my app/c.png")
+  expect links_in("<img srcset='data:,{"x".repeat(9000)} 1x, a.png 2x'>").has("a.png")
+  expect links_in(`<a href=" a\b ">`) == Set.of([` a\b `, "a/b"])
+  expect links_in(`<meta content="0;url=my app/">`) == Set.of(["my app/"])
+  expect definitions_in(concat([byte_order_mark, "[a]: b(1)/c\n[d](e) [f]: g\n[h]:"]))
+    == Set.of(["b(1)/c"])
+}
+
 test "words are found in a shell script" {
   expect words_in(`cd "my app" && $HERE/out/run --data=x.csv`)
     == Set.of(["cd", "my", "app", "my app", "out/run", "--data", "x.csv"])
 }
 
-test "any text at all can be searched" (before: List<u8>, opener: Opener, after: List<u8>) {
-  text = concat([before, opener.text, after])
-  expect not links_in(text).has("") and not words_in(text).has("")
+test "any text at all can be searched" (before: List<u8>, after: List<u8>) {
+  openers = Opener.all.map(opener => Text(opener.text)) + Attribute.all.map(each => "{each.name}=")
+  for opener in openers + ["\n[a]:"] {
+    for tag in ["", "<a "] {
+      text = concat([before, tag, opener, after])
+      expect not links_in(text).has("") and not words_in(text).has("")
+      expect not definitions_in(text).has("")
+    }
+  }
 }

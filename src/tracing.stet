@@ -74,8 +74,8 @@ fn Tracer.keep_linked(edit self, source: Str, passed: [Text]) {
   }
 }
 
-// Returns the links in a file, and with `with_words` its words too. A binary file has neither.
-fn read_mentions(heap: io.Folder, path: Str, with_words: Bool) -> Mentions {
+// Returns the links in a file, and in a demo its words too. A binary file has neither.
+fn read_mentions(heap: io.Folder, path: Str, in_demo: Bool) -> Mentions {
   file = heap.open(path)
   size = file.size()
   var found = Mentions {}
@@ -86,7 +86,9 @@ fn read_mentions(heap: io.Folder, path: Str, with_words: Bool) -> Mentions {
     piece = file.read_exact(at, length) else fail file.error(:changed)
     if at == 0 and piece.first_items(binary_test_bytes).has(0) { break }
     found.links.add_all(mentions.links_in(piece))
-    if with_words { found.words.add_all(mentions.words_in(piece)) }
+    if in_demo or mentions.is_markdown(path) { found.links.add_all(mentions.definitions_in(piece)) }
+
+    if in_demo { found.words.add_all(mentions.words_in(piece)) }
   }
 
   found
@@ -102,7 +104,7 @@ fn possible_roots(folder: Str) -> List<Str> {
 // tried.
 fn Tracer.search_page(edit self, page: Spot) {
   folder = parent_of(page.path)
-  for link in read_mentions(@atlas.heap, page.path, with_words: false).links {
+  for link in read_mentions(@atlas.heap, page.path, in_demo: false).links {
     roots: List<Str> = if link.starts_with("/") { possible_roots(folder) } else { [folder] }
     for root in roots {
       @keep_linked(page.path, @atlas.follow(root, "./{link}").passed) catch e {
@@ -151,7 +153,7 @@ fn Tracer.show_text(edit self, list: Str, file: Spot, folder: Str) {
   // A source map names all that went into a bundle, and none of that is needed to run it.
   if file.path.ends_with(".map") { return }
 
-  found = read_mentions(@atlas.heap, file.path, with_words: true)
+  found = read_mentions(@atlas.heap, file.path, in_demo: true)
   for root in possible_roots(folder) {
     for link in @atlas.plausible(root, found.links) {
       for ending in implied_endings {
