@@ -48,6 +48,11 @@ pub fn is_in_tag(tags: [Tag], at: Int) -> Bool {
   tags.get(tags.partition_point(tag => tag.end < at)) is some(next) and next.start < at
 }
 
+// Whether the text ends in a tag that starts before this position.
+pub fn leaves_open(text: [u8], before: Int) -> Bool {
+  tags_in(text).last() is some(tag) and tag.start < before and tag.end == text.size
+}
+
 expect tags_in(`<p><a b="c>" d={e => f}>g<h i`)
   == [Tag { start: 3, end: 23 }, Tag { start: 25, end: 29 }]
 

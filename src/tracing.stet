@@ -4,10 +4,12 @@ import io
 import ./atlas { Atlas, Spot, Trail }
 import ./demos
 import ./doubts { Doubt, Hold }
+import ./markup
 import ./mentions
 import ./places { is_within, name_of, parent_of }
 
 const piece_bytes = 1 << 20
+const overlap_bytes = 2 * mentions.max_path_bytes
 const binary_test_bytes = 1024
 
 // What a browser or a bundler may add to a link.
@@ -78,17 +80,24 @@ fn Tracer.keep_linked(edit self, source: Str, passed: [Text]) {
 fn read_mentions(heap: io.Folder, path: Str, in_demo: Bool) -> Mentions {
   file = heap.open(path)
   size = file.size()
-  var found = Mentions {}
+  var found = Mentions {}, at = 0, step = piece_bytes
 
-  // The pieces overlap, so that each path is whole in one of them.
-  for at in 0..size by piece_bytes {
-    length = min(piece_bytes + 2 * mentions.max_path_bytes, size - at)
+  // The pieces overlap, so that each path is whole in one of them. A page's tag may be longer than
+  // the overlap, and then its piece is read again at twice the size.
+  while at < size {
+    length = min(step + overlap_bytes, size - at)
     piece = file.read_exact(at, length) else fail file.error(:changed)
     if at == 0 and piece.first_items(binary_test_bytes).has(0) { break }
+    if at + length < size and mentions.is_page(path) and markup.leaves_open(piece, before: step) {
+      step *= 2
+      continue
+    }
+
     found.links.add_all(mentions.links_in(piece))
     if in_demo or mentions.is_markdown(path) { found.links.add_all(mentions.definitions_in(piece)) }
 
     if in_demo { found.words.add_all(mentions.words_in(piece)) }
+    (at, step) = (at + step, piece_bytes)
   }
 
   found

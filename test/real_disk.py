@@ -35,6 +35,12 @@ os.mkfifo("heap/pipes/node_modules/pipe")
 put_npm_project("heap/long")
 put("heap/long/index.html", " " * (2**20 - 20) + '<script src="node_modules/pad/index.js">')
 
+# A tag may be longer than the pieces overlap, or than a piece, when it has a picture in it.
+for team, start, size in [("wide", 2**20 - 20, 50_000), ("wider", 0, 3 * 2**20)]:
+    put_npm_project(f"heap/{team}")
+    tag = f'<img srcset="data:,{"x" * size} 1x, node_modules/pad/index.js 2x">'
+    put(f"heap/{team}/index.html", " " * start + tag)
+
 # Trees may be deeper than a path can be long.
 put_npm_project("heap/deep")
 for top in ["heap/deep", "heap/deep/node_modules/pad"]:
@@ -59,5 +65,6 @@ for gone in ["compiled/__pycache__", "links/node_modules", "pipes/node_modules",
     assert not os.path.lexists(f"heap/{gone}"), gone
 for kept in ["lost/__pycache__", "alias/pad/index.js", "long/node_modules", "../outside/precious.txt"]:
     assert os.path.exists(f"heap/{kept}"), kept
+assert os.path.exists("heap/wide/node_modules") and os.path.exists("heap/wider/node_modules")
 assert os.path.getsize("heap/links/model.bin") == 5_000_000
 assert not [name for name in os.listdir("heap") if name.startswith(".")]
