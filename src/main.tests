@@ -768,3 +768,54 @@ test "a link keeps just its own folder, in any form and however it's spelled" (
     ]
   })
 }
+
+test "a demo keeps the folder that it starts" with scenarios {
+  with_tool(() => {
+    put_site("ann/admin")
+    put_site("ann/web")
+    put("ann/web/serve.js", `app.use(express.static("dist"))`)
+    (file, text) = each(
+      ("run.bat", `start web\dist\index.html`),
+      ("run.sh", "cd web && npx serve dist"),
+      ("server.js", `app.use(express.static(path.join(__dirname, "web", "dist")))`),
+      ("index.html", `<base href="web/"><script src="dist/app.js"></script>`),
+      ("run.sh", "cd web && node serve.js"),
+      ("run.py", `serve(HERE + "\\web\\dist")`),
+    )
+    put("ann/DEMO.txt", file)
+    put("ann/{file}", text)
+    expect planned() == [removed("admin/dist"), demo("web/dist")]
+  })
+}
+
+test "a demo's folders lead on from each other, in any order" with scenarios {
+  with_tool(() => {
+    put_site("ann/apps/admin")
+    put_site("ann/apps/web")
+    put("ann/DEMO.txt", "server.js")
+    names = each(`"apps", "web", "dist"`, `"dist", "web", "apps"`)
+    put("ann/server.js", "app.use(express.static(path.join(__dirname, {names})))")
+    expect planned() == [removed("apps/admin/dist"), demo("apps/web/dist")]
+  })
+}
+
+test "a named folder isn't taken whole, or used for another file's words" with scenarios {
+  with_tool(() => {
+    put_site("ann/admin")
+    put_site("ann/web")
+    put("ann/DEMO.txt", "a.txt\nb.txt\nindex.html")
+    put("ann/a.txt", "Made for the web")
+    put("ann/b.txt", "We left out dist")
+    put("ann/index.html", `<img src="admin/dist/index.html">`)
+    expect planned() == [demo("admin/dist"), removed("web/dist")]
+  })
+}
+
+test "a package that a demo imports by its name alone keeps nothing" with scenarios {
+  with_tool(() => {
+    put_project("ann/web")
+    put("ann/DEMO.txt", "server.js")
+    put("ann/server.js", `import pad from "pad"; process.chdir("web")`)
+    expect planned() == [removed("web/dist"), removed("web/node_modules")]
+  })
+}
