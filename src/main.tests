@@ -819,3 +819,94 @@ test "a package that a demo imports by its name alone keeps nothing" with scenar
     expect planned() == [removed("web/dist"), removed("web/node_modules")]
   })
 }
+
+// A small heap for drawn demos. Ann lists her two scripts, and web/serve.js has to be reached.
+const sites: List<Text> = ["ann/apps", "ann/apps/my site", "ann/apps/web", "ann/web", "bob/web"]
+const listed_scripts: List<Text> = ["ann/run.sh", "ann/apps/run.bat"]
+const inner_script = "ann/web/serve.js"
+
+table Name | text: Str {
+  apps     | "apps"
+  web      | "web"
+  my_site  | "my site"
+  dist     | "dist"
+  script   | "serve.js"
+  up       | ".."
+  to_bob   | "../bob"
+}
+
+data Word { first: Name, second: Name?, has_backslashes: Bool }
+
+// Only its first name may go up, so that it stays in the heap.
+fn Word.names(self) -> List<Text> {
+  var names = @first.text.split('/').map(name => Text(name))
+  if @second is some(name) and name is not :up | :to_bob { names.push(name.text) }
+  names
+}
+
+fn Word.written(self) -> Text {
+  "\"{@names().join(if @has_backslashes { "\\" } else { "/" })}\""
+}
+
+// A backslash may stand for a slash, or may just end a word, as a space does.
+fn Word.readings(self) -> List<List<Text>> {
+  var readings: List<List<Text>> = [@names()]
+  if @has_backslashes {
+    for name in @names() {
+      if not name.has(' ') { readings.push([name]) }
+    }
+  }
+
+  readings
+}
+
+// The ticket's rules, as a slow model. It returns each place that a script's paths go through,
+// which is one of the heap's or else leads nowhere.
+fn places_reached(script: Str, words: [Word]) -> Set<Text> {
+  var folders = Set.of(["ann", "bob"].map(team => Text(team))), reached = Set<Text>()
+  for site in sites { folders.extend([site, "{site}/dist"]) }
+
+  var starts = folders.filter(folder => script.starts_with("{folder}/"))
+  for _ in 0..folders.size {
+    for start in starts.keys() {
+      for names in words.flat_map(word => word.readings()) {
+        var at = start.split('/').map(name => Text(name))
+        for name in names {
+          if name == ".." { _ = at.pop() } else { at.push(name) }
+          reached.add(at.join("/"))
+        }
+
+        if at.first() == "ann" and folders.has(at.join("/")) { starts.add(at.join("/")) }
+      }
+    }
+  }
+
+  reached
+}
+
+test "a demo keeps just the folders that its words lead to" (
+  first: List<Word>,
+  second: List<Word>,
+  inner: List<Word>,
+) with scenarios {
+  with_tool(() => {
+    for site in sites { put_site(site) }
+    put("ann/DEMO.txt", "run.sh\napps/run.bat")
+    var reached = Set<Text>()
+    for (script, words) in [
+      (listed_scripts[0], first),
+      (listed_scripts[1], second),
+      (inner_script, inner),
+    ] {
+      put(script, words.map(word => word.written()).join(", "))
+      if listed_scripts.has(script) or reached.has(script) {
+        reached.add_all(places_reached(script, words))
+      }
+    }
+
+    expect planned() == sites.map(site => {
+      folder = "{site.cut('/').1 else ""}/dist"
+      if reached.has("{site}/dist") { demo(folder) } else { removed(folder) }
+    })
+  })
+}
