@@ -1,7 +1,9 @@
 # Notes
 
 ## Open questions
-None.
+- **Which is "the same team" for a demo's file that isn't in the team that listed it?** It's the team
+  whose folder the file is in. A file at the top of the heap has none, so its paths may start from
+  any folder that it names, which errs toward keeping.
 
 ## Rules that must always hold
 1. A folder is never removed on the strength of its name alone.
@@ -40,8 +42,8 @@ None.
 - A link that ends outside the heap is taken to mean the longest tail of its path that exists in a
   folder above the link, so /Users/ann/hack/dist keeps ann's dist. Links outside aren't followed.
 - A symbolic link to a folder that only holds a generated one doesn't keep it, except in a demo.
-- Any word in a demo's text file may be a path, from the file's folder or one above it. Source maps
-  and binary files, which include UTF-16 ones, aren't searched.
+- A demo's file names a folder if one of its paths ends there, and not if one only passes through.
+- A demo's source maps and binary files, which include UTF-16 ones, aren't searched.
 - A team whose files change between the plan and its turn is left alone, and the run exits with 1.
   Links are only traced once, so another team's change in that time isn't noticed.
 - A folder is renamed to .declutter-… before it's erased, and an empty file with that name, its

@@ -910,3 +910,17 @@ test "a demo keeps just the folders that its words lead to" (
     })
   })
 }
+
+test "a demo's script goes by the team that it's in, or by any at the top of the heap"
+    with scenarios {
+  with_tool(() => {
+    put_site("bob/web")
+    put("ann/DEMO.txt", "../bob/run.sh\n../run.sh")
+    put("bob/run.sh")
+    put("run.sh")
+    (script, text) =
+      each(("bob/run.sh", "cd web; serve dist"), ("run.sh", "cd bob/web; serve dist"))
+    put(script, text)
+    expect planned() == [demo("web/dist")]
+  })
+}

@@ -160,9 +160,16 @@ pub fn definitions_in(text: [u8]) -> Set<Text> {
 }
 
 // Returns all that could be a path in a script, such as `dist` in `npx serve dist`: each word, and
-// each quoted text that has a space in it.
+// each quoted text that has a space in it. A backslash may end a word, or stand for a slash.
 pub fn words_in(text: [u8]) -> Set<Text> {
-  var found = Set<Text>(), at = text.skip(0, word_ends)
+  var found = Set<Text>()
+  add_words(edit found, text)
+  if text.has('\\') { add_words(edit found, text.replace("\\", "/")) }
+  found
+}
+
+fn add_words(edit found: Set<Text>, text: [u8]) {
+  var at = text.skip(0, word_ends)
   while at < text.size {
     size = text[at..].find_in(word_ends) else text.size - at
     add_word(edit found, text[at..at + size])
@@ -172,8 +179,6 @@ pub fn words_in(text: [u8]) -> Set<Text> {
 
     at = text.skip(at + size, word_ends)
   }
-
-  found
 }
 
 fn add_word(edit found: Set<Text>, word: [u8]) {

@@ -14,6 +14,9 @@ pub fn name_of(path: Str) -> Str {
   name
 }
 
+// Returns the team's folder that a folder is in. The top of the heap is its own.
+pub fn team_of(folder: Str) -> Str { folder.cut('/').0 }
+
 // Returns the rest of a path that's inside the folder, or none for any other.
 pub fn below(folder: Str, path: Str) -> Str? {
   if folder.is_empty() { return path }
@@ -39,5 +42,6 @@ expect ancestry("a/b") == ["a/b", "a", ""]
 expect join("", "a") == "a" and join("a", "b/c") == "a/b/c"
 expect parent_of("a/b/c") == "a/b" and parent_of("a") == ""
 expect name_of("a/b/c") == "c" and name_of("a") == "a"
+expect team_of("a/b/c") == "a" and team_of("a") == "a" and team_of("") == ""
 expect below("a", "a/b/c") == "b/c" and below("", "a") == "a"
 expect below("a", each("a", "ab/c", "b/a/c")) is none

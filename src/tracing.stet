@@ -6,7 +6,7 @@ import ./demos
 import ./doubts { Doubt, Hold }
 import ./markup
 import ./mentions
-import ./places { is_within, name_of, parent_of }
+import ./places { is_within, name_of, parent_of, team_of }
 
 const piece_bytes = 1 << 20
 const overlap_bytes = 2 * mentions.max_path_bytes
@@ -54,7 +54,7 @@ fn Tracer.keep(edit self, path: Str, take reason: Doubt) {
 
 // Keeps everything of the team that has this file or folder.
 fn Tracer.hold(edit self, spot: Spot, take hold: Hold) {
-  scope = (if spot.kind is :folder { spot.path[..] } else { parent_of(spot.path) }).cut('/').0
+  scope = team_of(if spot.kind is :folder { spot.path[..] } else { parent_of(spot.path) })
   @findings.holds.push((scope, hold))
   for candidate in @removable.filter(path => is_within(scope, path)) { @save(candidate) }
 }
@@ -157,21 +157,46 @@ fn Tracer.add_mention(edit self, list: Str, file: Spot, root: Str, path: Str) ->
   trail.end
 }
 
+// Follows a file's paths from one folder, and returns where they end.
+fn Tracer.add_mentions(edit self, list: Str, file: Spot, root: Str, found: Mentions) -> List<Spot> {
+  var ends = List<Spot>()
+  for link in @atlas.plausible(root, found.links) {
+    for ending in implied_endings {
+      end = @add_mention(list, file, root, "{link}{ending}") else continue
+      ends.push(end)
+      if ending.is_empty() and end.kind is :file { break }
+    }
+  }
+
+  for word in @atlas.plausible(root, found.words) {
+    ends.push(@add_mention(list, file, root, word) else continue)
+  }
+
+  ends
+}
+
 // A demo has to run, so any word in it that's a real path counts as a link.
 fn Tracer.show_text(edit self, list: Str, file: Spot, folder: Str) {
   // A source map names all that went into a bundle, and none of that is needed to run it.
   if file.path.ends_with(".map") { return }
 
   found = read_mentions(@atlas.heap, file.path, in_demo: true)
-  for root in possible_roots(folder) {
-    for link in @atlas.plausible(root, found.links) {
-      for ending in implied_endings {
-        end = @add_mention(list, file, root, "{link}{ending}")
-        if ending.is_empty() and end?.kind == :file { break }
-      }
+  var roots = possible_roots(folder).map(root => Text(root)), known = Set.of(roots), next = 0
+
+  // The file's paths may also start from a folder that it names, as in `cd web && serve dist`.
+  while next < roots.size {
+    next += 1
+    ends = @add_mentions(list, file, roots[next - 1], found) catch e {
+      @hold_demo(list, file, e)
+      continue
     }
 
-    for word in @atlas.plausible(root, found.words) { _ = @add_mention(list, file, root, word) }
+    for end in ends {
+      if end.kind is :folder and is_within(team_of(folder), end.path) and not known.has(end.path) {
+        known.add(end.path)
+        roots.push(end.path)
+      }
+    }
   }
 }
 
