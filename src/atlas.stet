@@ -19,7 +19,37 @@ pub data Trail { passed: List<Text> = [], end: Spot? = none, link_folders: List<
 
 data Listing { kinds: Map<Text, FileKind>, by_lower_case: Map<Text, Text>, stems: Set<Text> }
 
-fn stem_of(name: Str) -> Text { name.cut('.').0.lower_ascii() }
+// What's left of a name without its extensions. A dot at the start doesn't begin one.
+fn stem_of(name: Str) -> Text {
+  rest = name.strip_prefix(".") else return name.cut('.').0.lower_ascii()
+  ".{rest.cut('.').0.lower_ascii()}"
+}
+
+// The stem of a path such as ./ or .., which every listing has.
+const no_name: Text = ""
+
+// A file's paths, by how many folders each climbs at its start, and then by its next name's stem.
+// `tried` has each folder that paths have climbed to, and by how many.
+pub type PathIndex { by_climb: Map<Int, Map<Text, List<Text>>>, tried: Set<(Text, Int)> = Set() }
+
+pub fn PathIndex.of(paths: Set<Text>) -> PathIndex {
+  var index = PathIndex { by_climb: Map() }
+  for path in paths {
+    var climb = 0, stem = no_name
+    for name in path.split('/') {
+      if name == ".." {
+        climb += 1
+      } else if name is not "" | "." {
+        stem = stem_of(name)
+        break
+      }
+    }
+
+    index.by_climb.get_or_insert_by(climb, () => Map()).get_or_insert(stem, []).push(path)
+  }
+
+  index
+}
 
 pub type Atlas {
   pub readonly heap: read io.Folder,
@@ -40,7 +70,7 @@ fn Atlas.listing(edit self, folder: Str) -> edit Listing fails io.Error {
     @listings[folder] = Listing {
       kinds: Map.of(entries, entry => (entry.name, entry.stat.kind)),
       by_lower_case: Map.of(entries, entry => (entry.name.lower_ascii(), entry.name)),
-      stems: Set.of(entries.map(entry => stem_of(entry.name))),
+      stems: Set.of(entries.map(entry => stem_of(entry.name)) + [no_name]),
     }
   }
 
@@ -53,12 +83,31 @@ pub fn Atlas.children(edit self, folder: Str) -> List<Spot> {
 
 // Returns those of the paths that may lead somewhere from the folder, even with an extension added.
 // Most words in a file aren't paths, and this rules them out far more quickly than `follow` can.
-pub fn Atlas.plausible(edit self, folder: Str, paths: Set<Text>) -> Set<Text> {
-  stems = @listing(folder).stems
-  paths.filter(path => {
-    first = path.split('/').first_where(name => name is not "" | ".") else ".."
-    first == ".." or stems.has(stem_of(first))
-  })
+// A bundle can name thousands of folders, so it doesn't look at every path for each. Nor does it
+// return ../a again for a second folder with the same parent.
+pub fn Atlas.plausible(edit self, folder: Str, edit paths: PathIndex) -> List<Text> {
+  var found = List<Text>()
+  ancestry = places.ancestry(folder)
+  for climb, by_stem in paths.by_climb {
+    start = ancestry.get(climb) else {
+      // These leave the heap, so no listing rules them out.
+      for _, group in by_stem { found.extend(group) }
+      continue
+    }
+
+    if paths.tried.has((start, climb)) { continue }
+    paths.tried.add((start, climb))
+    stems = @listing(start).stems
+    if stems.size < by_stem.size {
+      for stem in stems { found.extend(by_stem.get(stem) else continue) }
+    } else {
+      for stem, group in by_stem {
+        if stems.has(stem) { found.extend(group) }
+      }
+    }
+  }
+
+  found
 }
 
 // A name in the wrong case works on most teams' laptops, so it works here if no other matches.

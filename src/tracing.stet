@@ -1,7 +1,7 @@
 // Finds the folders that have to stay for a demo, or because something that stays leads into them.
 // A folder that's saved in this way has links of its own, so it's searched in turn.
 import io
-import ./atlas { Atlas, Spot, Trail }
+import ./atlas { Atlas, PathIndex, Spot, Trail }
 import ./demos
 import ./doubts { Doubt, Hold }
 import ./markup
@@ -158,9 +158,16 @@ fn Tracer.add_mention(edit self, list: Str, file: Spot, root: Str, path: Str) ->
 }
 
 // Follows a file's paths from one folder, and returns where they end.
-fn Tracer.add_mentions(edit self, list: Str, file: Spot, root: Str, found: Mentions) -> List<Spot> {
+fn Tracer.add_mentions(
+  edit self,
+  list: Str,
+  file: Spot,
+  root: Str,
+  edit links: PathIndex,
+  edit words: PathIndex,
+) -> List<Spot> {
   var ends = List<Spot>()
-  for link in @atlas.plausible(root, found.links) {
+  for link in @atlas.plausible(root, edit links) {
     for ending in implied_endings {
       end = @add_mention(list, file, root, "{link}{ending}") else continue
       ends.push(end)
@@ -168,7 +175,7 @@ fn Tracer.add_mentions(edit self, list: Str, file: Spot, root: Str, found: Menti
     }
   }
 
-  for word in @atlas.plausible(root, found.words) {
+  for word in @atlas.plausible(root, edit words) {
     ends.push(@add_mention(list, file, root, word) else continue)
   }
 
@@ -181,12 +188,13 @@ fn Tracer.show_text(edit self, list: Str, file: Spot, folder: Str) {
   if file.path.ends_with(".map") { return }
 
   found = read_mentions(@atlas.heap, file.path, in_demo: true)
+  var links = PathIndex.of(found.links), words = PathIndex.of(found.words)
   var roots = possible_roots(folder).map(root => Text(root)), known = Set.of(roots), next = 0
 
   // The file's paths may also start from a folder that it names, as in `cd web && serve dist`.
   while next < roots.size {
     next += 1
-    ends = @add_mentions(list, file, roots[next - 1], found) catch e {
+    ends = @add_mentions(list, file, roots[next - 1], edit links, edit words) catch e {
       @hold_demo(list, file, e)
       continue
     }
