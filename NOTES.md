@@ -43,6 +43,8 @@
   folder above the link, so /Users/ann/hack/dist keeps ann's dist. Links outside aren't followed.
 - A symbolic link to a folder that only holds a generated one doesn't keep it, except in a demo.
 - A demo's file names a folder if one of its paths ends there, and not if one only passes through.
+- A package's name isn't looked for among the packages, but in a demo it's a word like any other. So
+  `import "web"` names a folder called web, if there's one where the file's paths start.
 - A demo's source maps and binary files, which include UTF-16 ones, aren't searched.
 - A team whose files change between the plan and its turn is left alone, and the run exits with 1.
   Links are only traced once, so another team's change in that time isn't noticed.

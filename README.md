@@ -98,6 +98,7 @@ file but the recipes and the heap.
 **Only tested:** walking the disk and finding projects, finding what demos and links need, the other
 signs of a hand edit, noticing that a team has changed, the code that joins the proved steps, the
 savings and the report. Tests also kill a strip, cut its power, fail its disk and run two at once,
-and check random links against a simulated kernel. The npm and Python samples are tested on made-up
-projects, and the npm, cargo and pip ones were tried by hand on real output. The yarn, pnpm and Vite
-ones haven't been tried.
+check random symbolic links against a simulated kernel, draw each form of link in random spellings,
+and check random demos against a model of where their paths start. The npm and Python samples are
+tested on made-up projects, and the npm, cargo and pip ones were tried by hand on real output. The
+yarn, pnpm and Vite ones haven't been tried.

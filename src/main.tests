@@ -799,6 +799,26 @@ test "a demo's folders lead on from each other, in any order" with scenarios {
   })
 }
 
+test "a backslash is a slash in a name with a space, and on the way to another team"
+    with scenarios {
+  with_tool(() => {
+    put_site("ann/my site")
+    put_site("bob/web")
+    put("ann/DEMO.txt", "run.bat")
+    put("ann/run.bat", `start "my site\dist\index.html" & start ..\bob\web\dist\index.html`)
+    expect planned() == [demo("my site/dist"), demo("web/dist")]
+  })
+}
+
+test "another team's folder is no starting place for a demo's words" with scenarios {
+  with_tool(() => {
+    put_site("bob/web")
+    put("ann/DEMO.txt", "run.sh")
+    put("ann/run.sh", each("cd ../bob/web && serve dist", "cd .. && serve bob/web/dist"))
+    expect planned() == [removed("web/dist")]
+  })
+}
+
 test "a named folder isn't taken whole, or used for another file's words" with scenarios {
   with_tool(() => {
     put_site("ann/admin")

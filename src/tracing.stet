@@ -63,8 +63,7 @@ fn Tracer.hold_unreadable(edit self, spot: Spot, error: io.Error) {
   @hold(spot, :unreadable(spot.path, error.reason))
 }
 
-// The part may be another team's than the list, and then its links could lead into either's
-// folders.
+// The part may be another team's, and then its links could lead into either's folders.
 fn Tracer.hold_demo(edit self, list: Str, part: Spot, error: io.Error) {
   @hold(Spot { path: list, kind: :file }, :unreadable(part.path, error.reason))
   @hold_unreadable(part, error)
@@ -95,7 +94,6 @@ fn read_mentions(heap: io.Folder, path: Str, in_demo: Bool) -> Mentions {
 
     found.links.add_all(mentions.links_in(piece))
     if in_demo or mentions.is_markdown(path) { found.links.add_all(mentions.definitions_in(piece)) }
-
     if in_demo { found.words.add_all(mentions.words_in(piece)) }
     (at, step) = (at + step, piece_bytes)
   }
@@ -109,8 +107,7 @@ fn possible_roots(folder: Str) -> List<Str> {
   places.ancestry(folder).filter(root => not root.is_empty() or folder.is_empty())
 }
 
-// A hold only covers one team, so the links after one that can't be followed still have to be
-// tried.
+// A hold only covers one team, so a link that can't be followed mustn't end the search.
 fn Tracer.search_page(edit self, page: Spot) {
   folder = parent_of(page.path)
   for link in read_mentions(@atlas.heap, page.path, in_demo: false).links {
