@@ -29,6 +29,7 @@
 - A folder stays if it has a .git or .hg in it, a write-protected folder, or a part on another disk,
   or if its newest stamp is dated more than a day ahead.
 - "Dated alike" means that all of a team's files, apart from demo lists, are within five minutes.
+  That puts no team on hold if all that it would lose is what an interrupted run left.
 - Anything that can't be read puts its team on hold. At the top of the heap, it holds every team.
   If it's on the way of one path in a file, the file's other paths still count.
 - A DEMO.txt may be spelled in any case, and may be at the top of the heap. One inside a generated
@@ -50,5 +51,6 @@
   Links are only traced once, so another team's change in that time isn't noticed.
 - A folder is renamed to .declutter-… before it's erased, and an empty file with that name, its
   ticket, is at the top of the heap meanwhile. A later strip clears both. With no ticket, it stays.
+  While anything in the heap can't be read, a ticket stays even if its folder seems to be gone.
 - Sizes are disk blocks. A file with hard links counts for the removal that takes its last name.
 - A strip refuses to run beside another strip or a plan of the same heap.

@@ -32,15 +32,21 @@ fn package_of(path: Str, packages: Set<Text>) -> Text? {
   none
 }
 
-// Returns a file that's newer than its package. A stamp can't show this, if the tool was run again
-// after the edit.
-fn newer_than_its_package(output: Output, contents: [Item], files: [Item]) -> Text? {
+// A folder that's written at once is one package, whatever others it has in it.
+fn packages_in(output: Output, contents: [Item]) -> Set<Text> {
+  if output.written_at_once { return Set.of([Text("")]) }
   var packages = Set<Text>()
-  if output.written_at_once { packages.add("") }
   for item in contents {
     if item.kind is :folder and any_matches(output.packages, item.path) { packages.add(item.path) }
   }
 
+  packages
+}
+
+// Returns a file that's newer than its package. A stamp can't show this, if the tool was run again
+// after the edit.
+fn newer_than_its_package(output: Output, contents: [Item], files: [Item]) -> Text? {
+  packages = packages_in(output, contents)
   var oldest = Map<Text, Int>()
   for file in files {
     package = package_of(file.path, packages) else continue

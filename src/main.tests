@@ -510,6 +510,34 @@ test "whatever fails, each folder is whole or gone, and the next run finishes" w
   })
 }
 
+// What a run leaves if it's killed as it erases Ann's only generated folder.
+fn put_leftover() {
+  put("ann/web/package.json")
+  put("ann/web/.declutter-1/pad/index.js", at: build_time)
+  put(".declutter-1", "")
+}
+
+test "an emptied leftover is cleared, though the files that remain are dated alike" with scenarios {
+  with_tool(() => {
+    put_leftover()
+    lose("ann/web/.declutter-1/pad/index.js")
+    expect run_command(strip_command).exit_code == 0
+    expect not exists("ann/web/.declutter-1") and heaps.files() == ["ann/web/package.json"]
+  })
+}
+
+test "a leftover keeps its ticket through a run that can't see it" with scenarios {
+  with_tool(() => {
+    put_leftover()
+    folder = each("ann", "ann/web")
+    heaps.set_mode(folder, 0)
+    expect run_command(strip_command).exit_code == 0
+    heaps.set_mode(folder, 0o755)
+    expect run_command(strip_command).exit_code == 0
+    expect heaps.files() == ["ann/web/package.json"]
+  })
+}
+
 test "two commands at once act as if one ran after the other" with scenarios {
   set_time_limit(120s)
   with_tool(() => {

@@ -63,7 +63,10 @@ fn weigh_team(heap: io.Folder, name: Str, policy: Policy, tickets: Set<Text>) ->
     })
   }
 
-  has_folders_at_stake = team.candidates.any(candidate => candidate.is_removable())
+  // A leftover was judged while it was whole, and erasing it may have left only files dated alike.
+  has_folders_at_stake = team.candidates.any(
+    candidate => candidate.is_removable() and not leftovers.has_prefix(name_of(candidate.path))
+  )
   if has_folders_at_stake
       and not policy.trusts_times
       and edits.were_times_reset(found.file_times()) {

@@ -88,6 +88,9 @@ pub fn strip_team(heap: io.Folder, team: Team, cookbook: Cookbook) -> Map<Text, 
 
 // Removes the tickets of earlier runs whose folders are gone, or were never renamed.
 pub fn drop_stale_tickets(heap: io.Folder, teams: [Team]) {
+  // What couldn't be read may hide a leftover, which would stay for good without its ticket.
+  if teams.any(team => team.holds.any(hold => hold is :unreadable(_, _))) { return }
+
   in_use = Set.of(teams.flat_map(team => team.candidates.map(found => Text(name_of(found.path)))))
   stale = heap.list().filter(entry => leftovers.is_ticket(entry) and not in_use.has(entry.name))
 
