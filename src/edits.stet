@@ -2,7 +2,7 @@
 // times of folders and links say nothing, since most ways of unpacking a submission reset them.
 import ./doubts { Doubt }
 import ./patterns { any_matches }
-import ./places { parent_of }
+import ./places { is_above, parent_of }
 import ./recipes { Output }
 import ./survey { Item }
 
@@ -17,14 +17,29 @@ fn is_later(time: Int, than: Int, by_more_than: Int) -> Bool { i128(time) - than
 
 // Whether the files seem to have lost their times in a copy, so that no edit could show.
 pub fn were_times_reset(times: [Int]) -> Bool {
+  claim result
+    == (times.size > 0 and every a in times {
+      every b in times { a - b <= 5 * 60 }
+    })
+
   (some(first), some(last)) = (times.min(), times.max()) else return false
   not is_later(last, first, max_copy_seconds)
 }
 
 // Returns the innermost of the packages that holds the path. "" stands for the whole folder.
 fn package_of(path: Str, packages: Set<Text>) -> Text? {
+  claim if result is some(package) { packages.has(package) and is_above(package, path) }
+  claim every other in packages {
+    if is_above(other, path) { result is some(package) and other.size <= package.size }
+  }
+
   var folder = path
   while not folder.is_empty() {
+    invariant folder == path or is_above(folder, path)
+    invariant every other in packages {
+      if is_above(other, path) { other.size < folder.size }
+    }
+
     folder = parent_of(folder)
     if packages.has(folder) { return folder }
   }
@@ -34,6 +49,8 @@ fn package_of(path: Str, packages: Set<Text>) -> Text? {
 
 // A folder that's written at once is one package, whatever others it has in it.
 fn packages_in(output: Output, contents: [Item]) -> Set<Text> {
+  claim every folder: Text { result.has(folder) == is_package(output, contents, folder) }
+
   if output.written_at_once { return Set.of([Text("")]) }
   var packages = Set<Text>()
   for item in contents {
@@ -45,10 +62,30 @@ fn packages_in(output: Output, contents: [Item]) -> Set<Text> {
 
 // Returns a file that's newer than its package. A stamp can't show this, if the tool was run again
 // after the edit.
-fn newer_than_its_package(output: Output, contents: [Item], files: [Item]) -> Text? {
-  packages = packages_in(output, contents)
+fn newer_than_its_package(files: [Item], packages: Set<Text>, grace_seconds: Int) -> Text? {
+  claim (result is none) == every file in files {
+    every other in files {
+      if package_of(file.path, packages) is some(package)
+          and package_of(other.path, packages) == package {
+        file.modified <= other.modified + grace_seconds
+      }
+    }
+  }
+
   var oldest = Map<Text, Int>()
-  for file in files {
+  for at, file in files {
+    invariant every done in files[..at] {
+      if package_of(done.path, packages) is some(own) {
+        oldest.get(own) is some(least) and least <= done.modified
+      }
+    }
+
+    invariant every own, least in oldest {
+      any done in files {
+        package_of(done.path, packages) == own and done.modified == least
+      }
+    }
+
     package = package_of(file.path, packages) else continue
     edit time = oldest.get_or_insert(package, file.modified)
     time = min(time, file.modified)
@@ -56,28 +93,77 @@ fn newer_than_its_package(output: Output, contents: [Item], files: [Item]) -> Te
 
   for file in files {
     time = oldest.get(package_of(file.path, packages) else continue) else panic("it was just added")
-    if is_later(file.modified, time, output.grace_seconds) { return file.path }
+    if is_later(file.modified, time, grace_seconds) { return file.path }
   }
 
   none
 }
 
+spec fn is_stamp(output: Output, item: Item) -> Bool {
+  item.kind is :file and any pattern in output.stamps { pattern.matches(item.path) }
+}
+
+// It's a regular file whose time matters.
+spec fn is_watched(output: Output, item: Item) -> Bool {
+  item.kind is :file and not any pattern in output.scratch { pattern.matches(item.path) }
+}
+
 // Apart from scratch files, nothing was written more than the grace after the tool last wrote.
-pub spec fn is_covered_by_stamp(output: Output, contents: [Item]) -> Bool {
+spec fn is_covered_by_stamp(output: Output, contents: [Item]) -> Bool {
   any stamp in contents {
-    stamp.kind is :file
-      and (any pattern in output.stamps { pattern.matches(stamp.path) })
-      and every file in contents {
-        file.kind is not :file
-          or (any pattern in output.scratch { pattern.matches(file.path) })
-          or file.modified <= stamp.modified + output.grace_seconds
-      }
+    is_stamp(output, stamp) and every file in contents {
+      if is_watched(output, file) { file.modified <= stamp.modified + output.grace_seconds }
+    }
   }
+}
+
+spec fn has_stamp_from_the_future(output: Output, contents: [Item], now: Int) -> Bool {
+  any stamp in contents {
+    is_stamp(output, stamp) and stamp.modified > now + 24 * 60 * 60
+  }
+}
+
+spec fn is_package(output: Output, contents: [Item], folder: Str) -> Bool {
+  if output.written_at_once { return folder == "" }
+  any item in contents {
+    item.kind is :folder
+      and item.path == folder
+      and any pattern in output.packages { pattern.matches(item.path) }
+  }
+}
+
+// Of the packages that hold the path, this is the innermost.
+spec fn is_own_package(output: Output, contents: [Item], package: Str, path: Str) -> Bool {
+  is_package(output, contents, package) and is_above(package, path) and every other: Text {
+    if is_package(output, contents, other) and is_above(other, path) { other.size <= package.size }
+  }
+}
+
+// No file is newer than another of its package by more than the grace.
+spec fn has_even_packages(output: Output, contents: [Item]) -> Bool {
+  every package: Text {
+    every file in contents {
+      every other in contents {
+        if is_watched(output, file)
+            and is_watched(output, other)
+            and is_own_package(output, contents, package, file.path)
+            and is_own_package(output, contents, package, other.path) {
+          file.modified <= other.modified + output.grace_seconds
+        }
+      }
+    }
+  }
+}
+
+pub spec fn shows_no_edit(output: Output, contents: [Item], now: Int) -> Bool {
+  is_covered_by_stamp(output, contents)
+    and not has_stamp_from_the_future(output, contents, now)
+    and has_even_packages(output, contents)
 }
 
 // `now` is in seconds since 1970, as the items' times are.
 pub fn sign_of_edit(output: Output, contents: [Item], now: Int) -> Doubt? {
-  claim if result is none { is_covered_by_stamp(output, contents) }
+  claim (result is none) == shows_no_edit(output, contents, now)
 
   stamps = contents.filter(item => item.kind is :file and any_matches(output.stamps, item.path))
   stamp = stamps.max_by(item => item.modified) else return :no_stamp
@@ -88,7 +174,7 @@ pub fn sign_of_edit(output: Output, contents: [Item], now: Int) -> Doubt? {
     if is_later(file.modified, stamp.modified, output.grace_seconds) { return :edited(file.path) }
   }
 
-  :edited(try newer_than_its_package(output, contents, files))
+  :edited(try newer_than_its_package(files, packages_in(output, contents), output.grace_seconds))
 }
 
 expect were_times_reset([5, 305, 100]) and not were_times_reset([5, 306, 100])

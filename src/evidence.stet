@@ -41,7 +41,7 @@ fn foreign_file(output: Output, contents: [Item]) -> Text? {
 
 fn doubts_under(output: Output, contents: [Item], project: [Item], now: Int) -> List<Doubt> {
   claim if result.is_empty() {
-    has_all_needs(output, project) and edits.is_covered_by_stamp(output, contents)
+    has_all_needs(output, project) and edits.shows_no_edit(output, contents, now)
   }
 
   var found = List<Doubt>()
@@ -112,7 +112,7 @@ pub fn weigh(generated: Generated, project: [Item], cookbook: Cookbook, now: Int
     every recipe in cookbook.recipes {
       every output in recipe.generates {
         if is_made_by(recipe, output, generated, project) {
-          has_all_needs(output, project) and edits.is_covered_by_stamp(output, generated.contents)
+          has_all_needs(output, project) and edits.shows_no_edit(output, generated.contents, now)
         }
       }
     }

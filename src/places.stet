@@ -4,7 +4,17 @@ pub fn join(folder: Str, rest: Str) -> Text {
   if folder.is_empty() { rest } else { "{folder}/{rest}" }
 }
 
+// The path is inside the folder, at any depth.
+pub spec fn is_above(folder: Str, path: Str) -> Bool {
+  folder.size < path.size
+    and path[..folder.size] == folder
+    and (folder.is_empty() or path[folder.size] == '/')
+}
+
 pub fn parent_of(path: Str) -> Str {
+  claim if not path.is_empty() { is_above(result, path) }
+  claim every at in result.size + 1..path.size { path[at] != '/' }
+
   (parent, some(_)) = path.cut_last('/') else return ""
   parent
 }
