@@ -22,6 +22,8 @@ fn meets_need(project: [Item], need: Pattern) -> Bool {
 
 // Returns a source that some file in the folder was compiled from, and that the project lacks.
 fn lost_source(output: Output, contents: [Item], project: [Item]) -> Text? {
+  claim (result is none) == has_all_sources(output, contents, project)
+
   extension = try output.source_extension
   present = Set.of(project.filter(item => item.kind is :file).map(item => item.path))
   for item in contents {
@@ -40,9 +42,7 @@ fn foreign_file(output: Output, contents: [Item]) -> Text? {
 }
 
 fn doubts_under(output: Output, contents: [Item], project: [Item], now: Int) -> List<Doubt> {
-  claim if result.is_empty() {
-    has_all_needs(output, project) and edits.shows_no_edit(output, contents, now)
-  }
+  claim result.is_empty() == meets_recipe(output, contents, project, now)
 
   var found = List<Doubt>()
   for need in output.needs {
@@ -57,6 +57,8 @@ fn doubts_under(output: Output, contents: [Item], project: [Item], now: Int) -> 
 
 // Returns the reasons to keep a folder that hold whichever tool made it.
 fn hazards(generated: Generated) -> List<Doubt> {
+  claim result.is_empty() == has_no_hazard(generated)
+
   var found = List<Doubt>()
   if generated.contents.first_where(item => name_of(item.path) is ".git" | ".hg") is some(item) {
     found.push(:repository(item.path))
@@ -96,6 +98,71 @@ spec fn has_all_needs(output: Output, project: [Item]) -> Bool {
   }
 }
 
+// With ".py", each file a.x.pyc in the folder has an a.py in the project.
+spec fn has_all_sources(output: Output, contents: [Item], project: [Item]) -> Bool {
+  extension = output.source_extension else return true
+  every item in contents {
+    if item.kind is :file {
+      any source in project {
+        source.kind is :file and source.path == name_of(item.path).cut('.').0 + extension
+      }
+    }
+  }
+}
+
+spec fn has_only_what_tool_writes(output: Output, contents: [Item]) -> Bool {
+  expected = output.contains else return true
+  every item in contents {
+    item.kind is :folder or any pattern in expected { pattern.matches(item.path) }
+  }
+}
+
+spec fn meets_recipe(output: Output, contents: [Item], project: [Item], now: Int) -> Bool {
+  opaque
+
+  has_all_needs(output, project)
+    and has_all_sources(output, contents, project)
+    and has_only_what_tool_writes(output, contents)
+    and edits.shows_no_edit(output, contents, now)
+}
+
+// Its owner may write in it, and it's on the team's own disk.
+spec fn is_ordinary(folder: Item, team_device: Int) -> Bool {
+  folder.device == team_device and (folder.mode & 0o200) != 0
+}
+
+spec fn has_no_hazard(generated: Generated) -> Bool {
+  opaque
+
+  is_ordinary(generated.folder, generated.team_device) and every item in generated.contents {
+    name_of(item.path) is not ".git" | ".hg"
+      and (item.kind is not :folder or is_ordinary(item, generated.team_device))
+  }
+}
+
+spec fn is_made_by_any(recipes: [Recipe], generated: Generated, project: [Item]) -> Bool {
+  any recipe in recipes {
+    any output in recipe.generates { is_made_by(recipe, output, generated, project) }
+  }
+}
+
+// It meets each of the recipes whose tool made it.
+spec fn meets_recipes(recipes: [Recipe], generated: Generated, project: [Item], now: Int) -> Bool {
+  every recipe in recipes {
+    every output in recipe.generates {
+      if is_made_by(recipe, output, generated, project) {
+        meets_recipe(output, generated.contents, project, now)
+      }
+    }
+  }
+}
+
+pub spec fn is_safe(generated: Generated, project: [Item], cookbook: Cookbook, now: Int) -> Bool {
+  is_made_by_any(cookbook.recipes, generated, project)
+    and meets_recipes(cookbook.recipes, generated, project, now)
+    and has_no_hazard(generated)
+}
+
 // `project` has the sources in the folder's parent and below it. If several recipes find their
 // stamps in the folder, as when a team used two package managers, it has to satisfy them all.
 pub fn weigh(generated: Generated, project: [Item], cookbook: Cookbook, now: Int) -> Verdict {
@@ -118,9 +185,30 @@ pub fn weigh(generated: Generated, project: [Item], cookbook: Cookbook, now: Int
     }
   }
 
+  // A safe folder is removable, and no other is.
+  claim result.doubts.is_empty() == is_safe(generated, project, cookbook, now)
+
   var verdict = Verdict {}, is_in_project = false
-  for recipe in cookbook.recipes {
-    for output in recipe.generates {
+  for done, recipe in cookbook.recipes {
+    invariant verdict.doubts.is_empty()
+      == meets_recipes(cookbook.recipes[..done], generated, project, now)
+    invariant verdict.recipes.is_empty()
+      != is_made_by_any(cookbook.recipes[..done], generated, project)
+
+    spec before = verdict
+    for at, output in recipe.generates {
+      invariant verdict.doubts.is_empty()
+        == (before.doubts.is_empty() and every each in recipe.generates[..at] {
+          if is_made_by(recipe, each, generated, project) {
+            meets_recipe(each, generated.contents, project, now)
+          }
+        })
+
+      invariant verdict.recipes.is_empty()
+        == (before.recipes.is_empty() and not any each in recipe.generates[..at] {
+          is_made_by(recipe, each, generated, project)
+        })
+
       if not output.folder.matches(name_of(generated.folder.path)) { continue }
       if not has_file(project, recipe.markers) { continue }
       is_in_project = true

@@ -20,6 +20,9 @@ pub fn parent_of(path: Str) -> Str {
 }
 
 pub fn name_of(path: Str) -> Str {
+  claim not result.has('/')
+  claim result == path or path == parent_of(path) + "/" + result
+
   (_, some(name)) = path.cut_last('/') else return path
   name
 }
