@@ -7,7 +7,7 @@ import unix { Metadata }
 import xxh { Xxh64 }
 import ./demos
 import ./leftovers
-import ./places { below, join, name_of }
+import ./places { below, is_within, join, name_of }
 import ./recipes { Cookbook }
 
 // A file, a folder or a link. `modified` is in seconds since 1970.
@@ -53,6 +53,9 @@ pub data Survey {
 }
 
 pub fn Survey.of(heap: io.Folder, team: Str, cookbook: Cookbook) -> Survey {
+  claim is_sorted_by_path(result.sources)
+  claim every generated in result.generated { is_within(team, generated.folder.path) }
+
   var survey = Survey {}
   survey.walk(heap, team, cookbook) catch e {
     survey.unreadable.push(Unreadable { path: team, reason: e.reason })
@@ -103,8 +106,33 @@ fn Survey.add(edit self, path: Str, metadata: Metadata, team_device: Int, cookbo
   }
 }
 
+// The item is the source, with a path that's relative to the folder.
+spec fn is_seen_from(folder: Str, source: Item, item: Item) -> Bool {
+  source.path == folder + "/" + item.path and source == Item { ..item, path: source.path }
+}
+
+pub spec fn is_sorted_by_path(items: [Item]) -> Bool {
+  every j in 0..items.size {
+    every i in 0..j { items[i].path <= items[j].path }
+  }
+}
+
 // Returns the sources below a folder, with paths that are relative to it.
 pub fn Survey.sources_in(self, folder: Str) -> List<Item> {
+  // No other project's file can stand in for one of this one's.
+  claim every item in result {
+    any source in @sources { is_seen_from(folder, source, item) }
+  }
+
+  // None is missed.
+  claim if is_sorted_by_path(@sources) {
+    every source in @sources {
+      if source.path.starts_with(folder + "/") {
+        any item in result { is_seen_from(folder, source, item) }
+      }
+    }
+  }
+
   prefix = "{folder}/"
   var found = List<Item>()
   for item in @sources[@sources.partition_point(each => each.path < prefix)..] {
@@ -128,6 +156,16 @@ fn times_of_files(items: [Item]) -> List<Int> {
 }
 
 pub fn Survey.demo_lists(self) -> List<Text> {
+  claim every item in @sources {
+    if demos.is_list(item.path, item.kind) { result.has(item.path) }
+  }
+
+  claim every generated in @generated {
+    every item in generated.contents {
+      if demos.is_list(item.path, item.kind) { result.has(join(generated.folder.path, item.path)) }
+    }
+  }
+
   var lists = demo_lists_in("", @sources)
   for generated in @generated {
     lists.append(demo_lists_in(generated.folder.path, generated.contents))
