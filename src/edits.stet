@@ -15,12 +15,15 @@ const max_copy_seconds = 5 * 60
 // A disk can hold any time at all, so the difference may not fit in an Int.
 fn is_later(time: Int, than: Int, by_more_than: Int) -> Bool { i128(time) - than > by_more_than }
 
+pub spec fn are_dated_alike(times: [Int]) -> Bool {
+  times.size > 0 and every a in times {
+    every b in times { a - b <= 5 * 60 }
+  }
+}
+
 // Whether the files seem to have lost their times in a copy, so that no edit could show.
 pub fn were_times_reset(times: [Int]) -> Bool {
-  claim result
-    == (times.size > 0 and every a in times {
-      every b in times { a - b <= 5 * 60 }
-    })
+  claim result == are_dated_alike(times)
 
   (some(first), some(last)) = (times.min(), times.max()) else return false
   not is_later(last, first, max_copy_seconds)

@@ -9,7 +9,7 @@ import ./leftovers
 import ./places { name_of, parent_of }
 import ./recipes { Cookbook }
 import ./space { Space }
-import ./survey { Survey }
+import ./survey { Generated, Survey }
 import ./tracing { Findings }
 
 // What a run goes by. `now` is in seconds since 1970.
@@ -28,8 +28,18 @@ pub data Team {
   holds: List<Hold> = [],
 }
 
+// Only its doubts and holds differ.
+spec fn Team.is_same_as(self, other: Team) -> Bool {
+  @name == other.name
+    and @demo_lists == other.demo_lists
+    and @fingerprint == other.fingerprint
+    and @candidates.size == other.candidates.size
+    and every at, candidate in @candidates { candidate.path == other.candidates[at].path }
+}
+
 fn Team.hold(edit self, take hold: Hold) {
   claim @candidates.all(candidate => not candidate.is_removable())
+  claim @is_same_as(old self)
 
   // One unreadable folder can cause many failures, and the first is the one to mend.
   is_repeat = hold is :unreadable(_, _) and @holds.any(earlier => earlier is :unreadable(_, _))
@@ -37,8 +47,49 @@ fn Team.hold(edit self, take hold: Hold) {
   for edit candidate in @candidates { candidate.doubts.push_unique(:team_on_hold) }
 }
 
-fn weigh_team(heap: io.Folder, name: Str, policy: Policy, tickets: Set<Text>) -> Team {
-  found = Survey.of(heap, name, policy.cookbook)
+spec fn is_leftover(generated: Generated) -> Bool {
+  leftovers.has_prefix(name_of(generated.folder.path))
+}
+
+// The evidence says that it can be made again, or else an earlier run had condemned it.
+spec fn is_clutter(
+  generated: Generated,
+  found: Survey,
+  policy: Policy,
+  tickets: Set<Text>,
+) -> Bool {
+  opaque
+
+  path = generated.folder.path
+  if is_leftover(generated) { return tickets.has(name_of(path)) }
+  evidence.is_safe(generated, found.sources_in(parent_of(path)), policy.cookbook, policy.now)
+}
+
+// All of the team could be read, and its times would show an edit in any folder that's at stake.
+spec fn can_be_judged(found: Survey, policy: Policy, tickets: Set<Text>) -> Bool {
+  found.unreadable.is_empty()
+    and (policy.trusts_times
+      or not edits.are_dated_alike(found.times())
+      or every generated in found.generated {
+        is_leftover(generated) or not is_clutter(generated, found, policy, tickets)
+      })
+}
+
+// It has a candidate for each generated folder that was found, and just the clutter is removable.
+spec fn Team.follows_from(self, found: Survey, policy: Policy, tickets: Set<Text>) -> Bool {
+  @candidates.size == found.generated.size and every at, candidate in @candidates {
+    generated = found.generated[at]
+    candidate.path == generated.folder.path
+      and candidate.is_removable()
+        == (is_clutter(generated, found, policy, tickets) and can_be_judged(found, policy, tickets))
+  }
+}
+
+fn weigh_team(name: Str, found: Survey, policy: Policy, tickets: Set<Text>) -> Team {
+  claim result.name == name and result.demo_lists == found.demo_lists()
+  claim result.fingerprint == found.fingerprint()
+  claim result.follows_from(found, policy, tickets)
+
   var team = Team {
     name,
     candidates: [],
@@ -46,7 +97,13 @@ fn weigh_team(heap: io.Folder, name: Str, policy: Policy, tickets: Set<Text>) ->
     fingerprint: found.fingerprint(),
   }
 
-  for generated in found.generated {
+  for done, generated in found.generated {
+    invariant team.candidates.size == done
+    invariant every at, candidate in team.candidates {
+      candidate.path == found.generated[at].folder.path
+        and candidate.is_removable() == is_clutter(found.generated[at], found, policy, tickets)
+    }
+
     path = generated.folder.path
     verdict = if leftovers.has_prefix(name_of(path)) {
       evidence.weigh_leftover(name_of(path), tickets)
@@ -88,6 +145,13 @@ fn Team.take_in(edit self, findings: Findings) {
     }
   }
 
+  // A hold on the team or the whole heap keeps every folder, and nothing else keeps any.
+  claim @is_same_as(old self)
+  claim every at, candidate in @candidates {
+    candidate.is_removable()
+      == ((old @candidates)[at].is_removable() and not findings.keep(@name, candidate.path))
+  }
+
   for edit candidate in @candidates {
     if findings.reasons.get(candidate.path) is some(reason) { candidate.doubts.push(reason) }
   }
@@ -104,7 +168,8 @@ pub fn make_plan(heap: io.Folder, real_path: Str, policy: Policy) -> List<Team> 
   top = heap.list()
   names = top.filter(entry => entry.stat.kind is :folder).map(entry => entry.name)
   tickets = Set.of(top.filter(leftovers.is_ticket).map(entry => entry.name))
-  var teams = names.map(name => weigh_team(heap, name, policy, tickets))
+  var teams =
+    names.map(name => weigh_team(name, Survey.of(heap, name, policy.cookbook), policy, tickets))
 
   // A link can lead from one team to another, so nothing is settled until all have been weighed.
   var candidates = Set<Text>(), removable = Set<Text>()

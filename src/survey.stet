@@ -142,9 +142,21 @@ pub fn Survey.sources_in(self, folder: Str) -> List<Item> {
   found
 }
 
+spec fn times_in(items: [Item]) -> [Int] {
+  items
+    .filter(item => item.kind is :file and not demos.is_list(item.path, item.kind))
+    .map(file => file.modified)
+}
+
+pub spec fn Survey.times(self) -> [Int] {
+  times_in(@sources) + @generated.flat_map(generated => times_in(generated.contents))
+}
+
 // Returns the modification time of each regular file. Demo lists are left out, since an organizer
 // may have written one after the heap was copied.
 pub fn Survey.file_times(self) -> List<Int> {
+  claim result == @times()
+
   var times = times_of_files(@sources)
   for generated in @generated { times.append(times_of_files(generated.contents)) }
   times

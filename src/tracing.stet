@@ -24,6 +24,15 @@ data Mentions { links: Set<Text> = Set(), words: Set<Text> = Set() }
 // covers, which is a team's or else the whole heap.
 pub data Findings { reasons: Map<Text, Doubt> = Map(), holds: List<(Text, Hold)> = [] }
 
+pub spec fn Findings.hold_up(self, team: Str) -> Bool {
+  any entry in @holds { entry.0 == "" or entry.0 == team }
+}
+
+// They give a reason to keep this folder of the team's.
+pub spec fn Findings.keep(self, team: Str, path: Str) -> Bool {
+  @reasons.has(path) or @hold_up(team)
+}
+
 // Something in a demo, and the folder that it appears to be in, which for a link's target may be
 // the link's.
 data Part { spot: Spot, folder: Text }
