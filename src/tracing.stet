@@ -33,6 +33,11 @@ pub spec fn Findings.keep(self, team: Str, path: Str) -> Bool {
   @reasons.has(path) or @hold_up(team)
 }
 
+// The path has a reason of its own to stay, or it's in a folder that's on hold.
+pub spec fn Findings.spare(self, path: Str) -> Bool {
+  @reasons.has(path) or any entry in @holds { is_within(entry.0, path) }
+}
+
 // Something in a demo, and the folder that it appears to be in, which for a link's target may be
 // the link's.
 data Part { spot: Spot, folder: Text }
@@ -47,25 +52,65 @@ type Tracer {
   shown: Set<(Text, Text)> = Set(),
   findings: Findings = Findings {},
 }
+  claim every path in @removable { @candidates.has(path) }
+  claim every path in @removable { @saved.has(path) == @findings.spare(path) }
+  claim every entry in @findings.holds { not entry.0.has('/') }
+  claim every method { @has_kept_up(old self) }
+  claim every method { @has_saved_trails() }
 
-fn Tracer.save(edit self, candidate: Str) {
-  if @removable.has(candidate) and not @saved.has(candidate) {
-    @saved.add(candidate)
-    @to_search.push(Spot { path: candidate, kind: :folder })
+// Nothing that was found is forgotten, and each folder that has been saved since is to be searched.
+spec fn Tracer.has_kept_up(self, before: Tracer) -> Bool {
+  identical(@candidates, before.candidates)
+    and identical(@removable, before.removable)
+    and (every path in before.saved { @saved.has(path) })
+    and (every entry in before.findings.holds { @findings.holds.has(entry) })
+    and (every spot in before.to_search { @to_search.has(spot) })
+    and every path in @saved {
+      before.saved.has(path) or @to_search.has(Spot { path, kind: :folder })
+    }
+}
+
+spec fn Tracer.has_saved_trails(self) -> Bool {
+  every Atlas.follow returned trail { @has_saved(trail.passed) }
+}
+
+spec fn Tracer.has_saved(self, paths: [Text]) -> Bool {
+  every path in paths {
+    if @removable.has(path) { @saved.has(path) }
   }
 }
 
+fn Tracer.would_go(self, path: Str) -> Bool { @removable.has(path) and not @saved.has(path) }
+
 fn Tracer.keep(edit self, path: Str, take reason: Doubt) {
+  claim not @would_go(path)
+
   if not @candidates.has(path) or @findings.reasons.has(path) { return }
   @findings.reasons[path] = reason
-  @save(path)
+  if @removable.has(path) { save(path, edit @saved, edit @to_search) }
+}
+
+fn save(candidate: Str, edit saved: Set<Text>, edit to_search: List<Spot>) {
+  if saved.add(candidate) { to_search.push(Spot { path: candidate, kind: :folder }) }
 }
 
 // Keeps everything of the team that has this file or folder.
 fn Tracer.hold(edit self, spot: Spot, take hold: Hold) {
   scope = team_of(if spot.kind is :folder { spot.path[..] } else { parent_of(spot.path) })
+  spec before = @findings
   @findings.holds.push((scope, hold))
-  for candidate in @removable.filter(path => is_within(scope, path)) { @save(candidate) }
+  prove every path in @removable {
+    @findings.spare(path) == (before.spare(path) or is_within(scope, path))
+  }
+
+  held = @removable.filter(path => is_within(scope, path))
+  for candidate in held {
+    invariant every path: Text {
+      @saved.has(path) == ((old @saved).has(path) or (held.has(path) and not _rest.has(path)))
+    }
+
+    save(candidate, edit @saved, edit @to_search)
+  }
 }
 
 fn Tracer.hold_unreadable(edit self, spot: Spot, error: io.Error) {
@@ -79,8 +124,11 @@ fn Tracer.hold_demo(edit self, list: Str, part: Spot, error: io.Error) {
 }
 
 fn Tracer.keep_linked(edit self, source: Str, passed: [Text]) {
+  claim @has_saved(passed)
+
   for path in passed {
-    if not is_within(path, source) { @keep(path, :linked(source)) }
+    // A folder that stays anyway isn't said to be kept by its own links.
+    if not is_within(path, source) or @would_go(path) { @keep(path, :linked(source)) }
   }
 }
 
@@ -142,6 +190,8 @@ fn Tracer.search(edit self, spot: Spot) {
 
 // Keeps all that a path goes through for a demo, and makes what it leads to a part of that demo.
 fn Tracer.add_to_demo(edit self, list: Str, trail: Trail) {
+  claim @has_saved(trail.passed)
+
   for path in trail.passed { @keep(path, :demo(list)) }
   end = trail.end else return
   @to_show.push(Part { spot: end, folder: parent_of(end.path) })
@@ -277,17 +327,41 @@ fn Tracer.trace_demo(edit self, list: Str) {
   }
 }
 
+spec fn Tracer.will_search(self, path: Str) -> Bool {
+  folder = Spot { path, kind: :folder }
+  @to_search.has(folder) or Tracer.search(spot: folder) called
+}
+
 pub fn find_needed(
   take atlas: Atlas,
   take candidates: Set<Text>,
   take removable: Set<Text>,
   demo_lists: [Text],
 ) -> Findings {
+  proved require every path in removable { candidates.has(path) }
+
+  // No path that was followed goes through a folder that's left to be removed.
+  claim every Atlas.follow returned trail {
+    every path in trail.passed {
+      if removable.has(path) { result.spare(path) }
+    }
+  }
+
+  // The search starts at the top of the heap, and a folder that's saved is searched in turn.
+  claim Tracer.search(spot: Spot { path: "", kind: :folder }) called
+  claim every path in removable {
+    if result.spare(path) { Tracer.search(spot: Spot { path, kind: :folder }) called }
+  }
+
   var tracer = Tracer { atlas, candidates, removable }
   for list in demo_lists { tracer.trace_demo(list) }
 
   tracer.to_search.push(Spot { path: "", kind: :folder })
   while tracer.to_search.pop() is some(spot) {
+    invariant identical(tracer.removable, old removable) and tracer.has_saved_trails()
+    invariant tracer.will_search("")
+    invariant every path in tracer.saved { tracer.will_search(path) }
+
     tracer.search(spot) catch e { tracer.hold_unreadable(spot, e) }
   }
 
