@@ -28,7 +28,11 @@ pub fn name_of(path: Str) -> Str {
 }
 
 // Returns the team's folder that a folder is in. The top of the heap is its own.
-pub fn team_of(folder: Str) -> Str { folder.cut('/').0 }
+pub fn team_of(folder: Str) -> Str {
+  claim not result.has('/') and (result == folder or folder.starts_with(result + "/"))
+
+  folder.cut('/').0
+}
 
 // Returns the rest of a path that's inside the folder, or none for any other.
 pub fn below(folder: Str, path: Str) -> Str? {
@@ -42,8 +46,20 @@ pub fn is_within(folder: Str, path: Str) -> Bool {
 
 // Returns the folder and each one above it, up to the top.
 pub fn ancestry(folder: Str) -> List<Str> {
+  claim result.has(folder)
+  claim every above: Text {
+    if is_above(above, folder) { result.has(above) }
+  }
+
+  claim every each in result { each == folder or is_above(each, folder) }
+
   var at = folder, found: List<Str> = [folder]
   while not at.is_empty() {
+    invariant at == folder or is_above(at, folder)
+    invariant every above: Text {
+      if is_above(above, folder) { found.has(above) or above.size < at.size }
+    }
+
     at = parent_of(at)
     found.push(at)
   }

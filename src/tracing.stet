@@ -6,7 +6,7 @@ import ./demos
 import ./doubts { Doubt, Hold }
 import ./markup
 import ./mentions
-import ./places { is_within, name_of, parent_of, team_of }
+import ./places { is_above, is_within, name_of, parent_of, team_of }
 
 const piece_bytes = 1 << 20
 const overlap_bytes = 2 * mentions.max_path_bytes
@@ -36,6 +36,12 @@ pub spec fn Findings.keep(self, team: Str, path: Str) -> Bool {
 // The path has a reason of its own to stay, or it's in a folder that's on hold.
 pub spec fn Findings.spare(self, path: Str) -> Bool {
   @reasons.has(path) or any entry in @holds { is_within(entry.0, path) }
+}
+
+// There's a hold on the team that has this file or folder, or at the top, on the whole heap.
+spec fn Findings.hold_team_of(self, spot: Spot) -> Bool {
+  folder = if spot.kind is :folder { spot.path[..] } else { parent_of(spot.path) }
+  any entry in @holds { entry.0 == team_of(folder) }
 }
 
 // Something in a demo, and the folder that it appears to be in, which for a link's target may be
@@ -96,6 +102,8 @@ fn save(candidate: Str, edit saved: Set<Text>, edit to_search: List<Spot>) {
 
 // Keeps everything of the team that has this file or folder.
 fn Tracer.hold(edit self, spot: Spot, take hold: Hold) {
+  claim @findings.hold_team_of(spot)
+
   scope = team_of(if spot.kind is :folder { spot.path[..] } else { parent_of(spot.path) })
   spec before = @findings
   @findings.holds.push((scope, hold))
@@ -114,6 +122,8 @@ fn Tracer.hold(edit self, spot: Spot, take hold: Hold) {
 }
 
 fn Tracer.hold_unreadable(edit self, spot: Spot, error: io.Error) {
+  claim @findings.hold_team_of(spot)
+
   @hold(spot, :unreadable(spot.path, error.reason))
 }
 
@@ -161,26 +171,86 @@ fn read_mentions(heap: io.Folder, path: Str, in_demo: Bool) -> Mentions {
 // Returns the folders that a path in a file may be relative to, if it isn't to the file's own. A
 // site's root, or where a script is run from, can be any folder above it in the submission.
 fn possible_roots(folder: Str) -> List<Str> {
+  claim result.has(folder)
+  claim every root: Text {
+    if root != "" and is_above(root, folder) { result.has(root) }
+  }
+
   places.ancestry(folder).filter(root => not root.is_empty() or folder.is_empty())
 }
 
-// A hold only covers one team, so a link that can't be followed mustn't end the search.
-fn Tracer.search_page(edit self, page: Spot) {
-  folder = parent_of(page.path)
-  for link in read_mentions(@atlas.heap, page.path, in_demo: false).links {
-    roots: List<Str> = if link.starts_with("/") { possible_roots(folder) } else { [folder] }
-    for root in roots {
-      @keep_linked(page.path, @atlas.follow(root, "./{link}").passed) catch e {
-        @hold_unreadable(page, e)
-      }
+// It was followed from its page's folder, and if it starts with a slash, from each one above that.
+spec fn was_followed(link: Str, folder: Str) -> Bool {
+  every root: Text {
+    if root == folder or (link.starts_with("/") and root != "" and is_above(root, folder)) {
+      Atlas.follow(from: root, target: "./" + link) called
     }
   }
 }
 
+// A hold only covers one team, so a link that can't be followed mustn't end the search.
+fn Tracer.follow_link(edit self, page: Spot, link: Str) {
+  claim was_followed(link, parent_of(page.path))
+  claim if Atlas.follow failed _ { @findings.hold_team_of(page) }
+
+  folder = parent_of(page.path)
+  roots: List<Str> = if link.starts_with("/") { possible_roots(folder) } else { [folder] }
+  for at, root in roots {
+    invariant @has_kept_up(old self) and @has_saved_trails()
+    invariant if Atlas.follow failed _ { @findings.hold_team_of(page) }
+    invariant every done in roots[..at] { Atlas.follow(from: done, target: "./" + link) called }
+
+    @keep_linked(page.path, @atlas.follow(root, "./{link}").passed) catch e {
+      @hold_unreadable(page, e)
+    }
+  }
+}
+
+fn Tracer.search_page(edit self, page: Spot) {
+  claim if succeeds {
+    any read_mentions(_, path, _) returned found {
+      path == page.path
+        and every link in found.links { Tracer.follow_link(page: page, link: link) called }
+    }
+  }
+
+  links = read_mentions(@atlas.heap, page.path, in_demo: false).links
+  for link in links {
+    invariant @has_kept_up(old self) and @has_saved_trails()
+    invariant every done in links {
+      _rest.has(done) or Tracer.follow_link(page: page, link: done) called
+    }
+
+    @follow_link(page, link)
+  }
+}
+
 fn Tracer.search(edit self, spot: Spot) {
+  // All that's in a folder is to be searched, apart from a candidate that has yet to be saved.
+  claim if succeeds and spot.kind is :folder {
+    any Atlas.children(_, folder) returned children {
+      folder == spot.path
+        and every child in children { @removable.has(child.path) or @to_search.has(child) }
+    }
+  }
+
+  claim if succeeds and spot.kind is :link {
+    Atlas.follow(from: parent_of(spot.path), target: name_of(spot.path)) returned _
+  }
+
+  claim if succeeds and spot.kind is :file and mentions.is_page(spot.path) {
+    Tracer.search_page(page: spot) returned _
+  }
+
   match spot.kind {
-    :folder => for child in reverse @atlas.children(spot.path) {
-      if not @removable.has(child.path) { @to_search.push(child) }
+    :folder => {
+      children = @atlas.children(spot.path)
+      for at, child in reverse children {
+        invariant @has_kept_up(old self)
+        invariant every done in children[at..] { @removable.has(done.path) or @to_search.has(done) }
+
+        if not @removable.has(child.path) { @to_search.push(child) }
+      }
     }
     :link => @keep_linked(spot.path, @atlas.follow(parent_of(spot.path), name_of(spot.path)).passed)
     :file if mentions.is_page(spot.path) => @search_page(spot)
@@ -353,6 +423,13 @@ pub fn find_needed(
     if result.spare(path) { Tracer.search(spot: Spot { path, kind: :folder }) called }
   }
 
+  // Nothing that's to be searched is left out, and a failure puts its team on hold.
+  claim after Tracer.search(searcher, _) returned _ {
+    every spot in searcher.to_search { Tracer.search(spot: spot) called }
+  }
+
+  claim every Tracer.search(_, spot) failed _ { result.hold_team_of(spot) }
+
   var tracer = Tracer { atlas, candidates, removable }
   for list in demo_lists { tracer.trace_demo(list) }
 
@@ -360,6 +437,13 @@ pub fn find_needed(
   while tracer.to_search.pop() is some(spot) {
     invariant identical(tracer.removable, old removable) and tracer.has_saved_trails()
     invariant tracer.will_search("")
+    invariant after Tracer.search(earlier, _) returned _ {
+      every queued in earlier.to_search {
+        tracer.to_search.has(queued) or Tracer.search(spot: queued) called
+      }
+    }
+
+    invariant every Tracer.search(_, unread) failed _ { tracer.findings.hold_team_of(unread) }
     invariant every path in tracer.saved { tracer.will_search(path) }
 
     tracer.search(spot) catch e { tracer.hold_unreadable(spot, e) }
