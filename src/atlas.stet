@@ -160,6 +160,10 @@ fn Cursor.head_for(edit self, target: Str) {
 
 // Follows `target` as if it were in a link in the folder `from`.
 pub fn Atlas.follow(edit self, from: Str, target: Str) -> Trail {
+  claim if succeeds and result.end is some(end) and end.kind is not :folder {
+    result.passed.has(end.path)
+  }
+
   var trail = Trail {}, links = 0
   var cursor = Cursor { at: if from.is_empty() { @top } else { join(@top, from) } }
   cursor.head_for(target)

@@ -44,6 +44,10 @@ spec fn Findings.hold_team_of(self, spot: Spot) -> Bool {
   any entry in @holds { entry.0 == team_of(folder) }
 }
 
+spec fn Findings.hold_team_with(self, list: Str) -> Bool {
+  @hold_team_of(Spot { path: list, kind: :file })
+}
+
 // Something in a demo, and the folder that it appears to be in, which for a link's target may be
 // the link's.
 data Part { spot: Spot, folder: Text }
@@ -61,6 +65,7 @@ type Tracer {
   claim every path in @removable { @candidates.has(path) }
   claim every path in @removable { @saved.has(path) == @findings.spare(path) }
   claim every entry in @findings.holds { not entry.0.has('/') }
+  claim every key in @shown { not @removable.has(key.0) or @saved.has(key.0) }
   claim every method { @has_kept_up(old self) }
   claim every method { @has_saved_trails() }
 
@@ -70,10 +75,26 @@ spec fn Tracer.has_kept_up(self, before: Tracer) -> Bool {
     and identical(@removable, before.removable)
     and (every path in before.saved { @saved.has(path) })
     and (every entry in before.findings.holds { @findings.holds.has(entry) })
+    and (every key in before.shown { @shown.has(key) })
+    and (every part in before.to_show { @will_show(part) })
     and (every spot in before.to_search { @to_search.has(spot) })
     and every path in @saved {
       before.saved.has(path) or @to_search.has(Spot { path, kind: :folder })
     }
+}
+
+// It's part of a demo, whether or not it has been looked at yet.
+spec fn Tracer.will_show(self, part: Part) -> Bool {
+  @to_show.has(part) or @shown.has((part.spot.path, part.folder))
+}
+
+// If the trail leads to something, that's part of a demo.
+spec fn Tracer.will_show_end(self, trail: Trail) -> Bool {
+  if trail.end is some(end) {
+    @will_show(Part { spot: end, folder: parent_of(end.path) })
+  } else {
+    true
+  }
 }
 
 spec fn Tracer.has_saved_trails(self) -> Bool {
@@ -129,6 +150,8 @@ fn Tracer.hold_unreadable(edit self, spot: Spot, error: io.Error) {
 
 // The part may be another team's, and then its links could lead into either's folders.
 fn Tracer.hold_demo(edit self, list: Str, part: Spot, error: io.Error) {
+  claim @findings.hold_team_with(list) and @findings.hold_team_of(part)
+
   @hold(Spot { path: list, kind: :file }, :unreadable(part.path, error.reason))
   @hold_unreadable(part, error)
 }
@@ -258,11 +281,17 @@ fn Tracer.search(edit self, spot: Spot) {
   }
 }
 
+fn Tracer.keep_for_demo(edit self, list: Str, passed: [Text]) {
+  claim @has_saved(passed)
+
+  for path in passed { @keep(path, :demo(list)) }
+}
+
 // Keeps all that a path goes through for a demo, and makes what it leads to a part of that demo.
 fn Tracer.add_to_demo(edit self, list: Str, trail: Trail) {
-  claim @has_saved(trail.passed)
+  claim @has_saved(trail.passed) and @will_show_end(trail)
 
-  for path in trail.passed { @keep(path, :demo(list)) }
+  @keep_for_demo(list, trail.passed)
   end = trail.end else return
   @to_show.push(Part { spot: end, folder: parent_of(end.path) })
   if end.kind is :file {
@@ -273,6 +302,13 @@ fn Tracer.add_to_demo(edit self, list: Str, trail: Trail) {
 // Follows a path that a demo's file names, and returns where it ends. A folder that's only
 // mentioned isn't taken whole, or href=".." would make a demo of everything.
 fn Tracer.add_mention(edit self, list: Str, file: Spot, root: Str, path: Str) -> Spot? {
+  claim Atlas.follow(from: root, target: "./" + path) called
+  claim every Atlas.follow returned trail {
+    if trail.end?.kind == :file { @will_show_end(trail) }
+  }
+
+  claim if Atlas.follow failed _ { @findings.hold_team_of(file) }
+
   trail = @atlas.follow(root, "./{path}") catch e {
     @hold_demo(list, file, e)
     return none
@@ -335,10 +371,33 @@ fn Tracer.show_text(edit self, list: Str, file: Spot, folder: Str) {
 }
 
 fn Tracer.show(edit self, list: Str, part: Part) {
+  claim @shown.has((part.spot.path, part.folder))
+
+  // All that's in a folder of a demo is part of it, and so is the target of a link.
+  spec is_new = not (old @shown).has((part.spot.path, part.folder))
+  claim if succeeds and is_new and part.spot.kind is :folder {
+    any Atlas.children(_, folder) returned children {
+      folder == part.spot.path
+        and every child in children { @will_show(Part { spot: child, folder }) }
+    }
+  }
+
+  claim if succeeds and is_new and part.spot.kind is :link {
+    any Atlas.follow(_, from, name) returned trail {
+      from == parent_of(part.spot.path)
+        and name == name_of(part.spot.path)
+        and @will_show_end(trail)
+    }
+  }
+
+  claim if succeeds and is_new and part.spot.kind is :file {
+    Tracer.show_text(file: part.spot, folder: part.folder) returned _
+  }
+
   spot = part.spot
   if @shown.has((spot.path, part.folder)) { return }
-  @shown.add((spot.path, part.folder))
   @keep(spot.path, :demo(list))
+  @shown.add((spot.path, part.folder))
   match spot.kind {
     :folder => for child in @atlas.children(spot.path) {
       @to_show.push(Part { spot: child, folder: spot.path })
@@ -351,6 +410,12 @@ fn Tracer.show(edit self, list: Str, part: Part) {
 
 // Returns whether the line leads to something.
 fn Tracer.add_line(edit self, list: Str, line: Str) -> Bool {
+  claim Atlas.follow(from: parent_of(list), target: "./" + line) called
+  claim every Atlas.follow returned trail { @will_show_end(trail) }
+  claim if succeeds {
+    result == any Atlas.follow returned trail { trail.end is not none }
+  }
+
   for reading in demos.readings(line) {
     trail = @atlas.follow(parent_of(list), reading)
     @add_to_demo(list, trail)
@@ -362,12 +427,27 @@ fn Tracer.add_line(edit self, list: Str, line: Str) -> Bool {
 
 // Returns the first line that leads to nothing.
 fn Tracer.read_list(edit self, list: Str) -> Text? {
+  claim if succeeds {
+    any demos.listed_paths returned lines {
+      every line in lines { Tracer.add_line(list: list, line: line) called }
+    }
+  }
+
+  claim if succeeds { (result is not none) == Tracer.add_line returned false }
+  claim if Tracer.add_line failed _ { @findings.hold_team_with(list) }
+
   own_trail = @atlas.follow("", list)
-  for path in own_trail.passed { @keep(path, :demo(list)) }
+  @keep_for_demo(list, own_trail.passed)
   file = own_trail.end else fail @atlas.heap.error(list, :missing)
 
   var broken: Text? = none
-  for line in demos.listed_paths(@atlas.heap.read(file.path)) {
+  lines = demos.listed_paths(@atlas.heap.read(file.path))
+  for at, line in lines {
+    invariant @has_kept_up(old self) and @has_saved_trails()
+    invariant every done in lines[..at] { Tracer.add_line(list: list, line: done) called }
+    invariant (broken is not none) == Tracer.add_line returned false
+    invariant if Tracer.add_line failed _ { @findings.hold_team_with(list) }
+
     is_there = @add_line(list, line) catch e {
       @hold_unreadable(Spot { path: list, kind: :file }, e)
       continue
@@ -382,6 +462,15 @@ fn Tracer.read_list(edit self, list: Str) -> Text? {
 // If a list can't be made out, any of the team's folders may be the one that it meant. But a
 // demo.txt in a downloaded package is likely to be something else, so it holds nobody up.
 fn Tracer.trace_demo(edit self, list: Str) {
+  claim Tracer.read_list(list: list) called and @to_show.is_empty()
+
+  // A team is on hold if its list can't be read, or if a line of its own list leads nowhere.
+  claim if Tracer.read_list failed _ { @findings.hold_team_with(list) }
+  claim if Tracer.add_line returned false
+      and not any folder in @candidates { is_within(folder, parent_of(list)) } {
+    @findings.hold_team_with(list)
+  }
+
   is_teams_own = not places.ancestry(parent_of(list)).any(folder => @candidates.has(folder))
   list_spot = Spot { path: list, kind: :file }
   {
@@ -392,7 +481,21 @@ fn Tracer.trace_demo(edit self, list: Str) {
     @hold_unreadable(list_spot, e)
   }
 
+  @show_all(list)
+}
+
+fn Tracer.show_all(edit self, list: Str) {
+  claim @to_show.is_empty()
+  claim every Tracer.show(_, _, part) failed _ {
+    @findings.hold_team_with(list) and @findings.hold_team_of(part.spot)
+  }
+
   while @to_show.pop() is some(part) {
+    invariant @has_kept_up(old self) and @has_saved_trails()
+    invariant every Tracer.show(_, _, unread) failed _ {
+      @findings.hold_team_with(list) and @findings.hold_team_of(unread.spot)
+    }
+
     @show(list, part) catch e { @hold_demo(list, part.spot, e) }
   }
 }
@@ -416,6 +519,8 @@ pub fn find_needed(
       if removable.has(path) { result.spare(path) }
     }
   }
+
+  claim every list in demo_lists { Tracer.trace_demo(list: list) called }
 
   // The search starts at the top of the heap, and a folder that's saved is searched in turn.
   claim Tracer.search(spot: Spot { path: "", kind: :folder }) called
