@@ -14,3 +14,17 @@ pub fn has_prefix(name: Str) -> Bool { name.starts_with(prefix) }
 pub fn is_ticket(entry: io.Entry) -> Bool {
   has_prefix(entry.name) and entry.stat.kind is :file and entry.stat.size == 0
 }
+
+// Returns the tickets among the entries at the top of the heap.
+pub fn tickets_in(top: [io.Entry]) -> Set<Text> {
+  claim every name: Text {
+    result.has(name) == any entry in top {
+      entry.name == name
+        and name.starts_with(prefix)
+        and entry.stat.kind is :file
+        and entry.stat.size == 0
+    }
+  }
+
+  Set.of(top.filter(is_ticket).map(entry => entry.name))
+}

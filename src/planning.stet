@@ -75,20 +75,29 @@ spec fn can_be_judged(found: Survey, policy: Policy, tickets: Set<Text>) -> Bool
       })
 }
 
-// It has a candidate for each generated folder that was found, and just the clutter is removable.
-spec fn Team.follows_from(self, found: Survey, policy: Policy, tickets: Set<Text>) -> Bool {
+// It has a candidate for each generated folder that was found. One is removable if it's clutter,
+// its team can be judged and the findings don't keep it, and only then.
+spec fn Team.follows_from(
+  self,
+  found: Survey,
+  policy: Policy,
+  tickets: Set<Text>,
+  findings: Findings,
+) -> Bool {
   @candidates.size == found.generated.size and every at, candidate in @candidates {
     generated = found.generated[at]
     candidate.path == generated.folder.path
       and candidate.is_removable()
-        == (is_clutter(generated, found, policy, tickets) and can_be_judged(found, policy, tickets))
+        == (is_clutter(generated, found, policy, tickets)
+          and can_be_judged(found, policy, tickets)
+          and not findings.keep(@name, candidate.path))
   }
 }
 
 fn weigh_team(name: Str, found: Survey, policy: Policy, tickets: Set<Text>) -> Team {
   claim result.name == name and result.demo_lists == found.demo_lists()
   claim result.fingerprint == found.fingerprint()
-  claim result.follows_from(found, policy, tickets)
+  claim result.follows_from(found, policy, tickets, Findings {})
 
   var team = Team {
     name,
@@ -124,6 +133,11 @@ fn weigh_team(name: Str, found: Survey, policy: Policy, tickets: Set<Text>) -> T
   has_folders_at_stake = team.candidates.any(
     candidate => candidate.is_removable() and not leftovers.has_prefix(name_of(candidate.path))
   )
+
+  prove has_folders_at_stake == any generated in found.generated {
+    not is_leftover(generated) and is_clutter(generated, found, policy, tickets)
+  }
+
   if has_folders_at_stake
       and not policy.trusts_times
       and edits.were_times_reset(found.file_times()) {
@@ -133,7 +147,34 @@ fn weigh_team(name: Str, found: Survey, policy: Policy, tickets: Set<Text>) -> T
   // What can't be read may hide a demo list or a link.
   for unreadable in found.unreadable { team.hold(:unreadable(unreadable.path, unreadable.reason)) }
 
+  prove can_be_judged(found, policy, tickets)
+    or every candidate in team.candidates { not candidate.is_removable() }
   team
+}
+
+spec fn Team.was_surveyed(self, policy: Policy, tickets: Set<Text>, findings: Findings) -> Bool {
+  any Survey.of(_, name, _) returned found {
+    name == @name and @follows_from(found, policy, tickets, findings)
+  }
+}
+
+fn weigh_teams(heap: io.Folder, top: [io.Entry], policy: Policy, tickets: Set<Text>) -> List<Team> {
+  claim every team in result { team.was_surveyed(policy, tickets, Findings {}) }
+  claim every entry in top {
+    if entry.stat.kind is :folder {
+      any team in result { team.name == entry.name }
+    }
+  }
+
+  var teams = List<Team>()
+  for entry in top {
+    if entry.stat.kind is not :folder { continue }
+    teams.push(
+      weigh_team(entry.name, Survey.of(heap, entry.name, policy.cookbook), policy, tickets)
+    )
+  }
+
+  teams
 }
 
 fn Team.take_in(edit self, findings: Findings) {
@@ -165,11 +206,18 @@ fn Team.take_in(edit self, findings: Findings) {
 pub fn make_plan(heap: io.Folder, real_path: Str, policy: Policy) -> List<Team> {
   claim never uses files except [files.read]
 
+  // Each team's plan follows from a survey of its own folder, and from what the tracer found.
+  claim if succeeds {
+    any leftovers.tickets_in returned tickets {
+      any tracing.find_needed returned findings {
+        every team in result { team.was_surveyed(policy, tickets, findings) }
+      }
+    }
+  }
+
   top = heap.list()
-  names = top.filter(entry => entry.stat.kind is :folder).map(entry => entry.name)
-  tickets = Set.of(top.filter(leftovers.is_ticket).map(entry => entry.name))
-  var teams =
-    names.map(name => weigh_team(name, Survey.of(heap, name, policy.cookbook), policy, tickets))
+  tickets = leftovers.tickets_in(top)
+  var teams = weigh_teams(heap, top, policy, tickets)
 
   // A link can lead from one team to another, so nothing is settled until all have been weighed.
   var candidates = Set<Text>(), removable = Set<Text>()
@@ -184,6 +232,14 @@ pub fn make_plan(heap: io.Folder, real_path: Str, policy: Policy) -> List<Team> 
   }
 
   findings = tracing.find_needed(Atlas.new(heap, real_path), candidates, removable, lists)
-  for edit team in teams { team.take_in(findings) }
+  spec weighed = teams
+  for at, edit team in teams {
+    invariant teams.size == weighed.size
+    invariant every i in at..teams.size { identical(teams[i], weighed[i]) }
+    invariant every i in 0..at { teams[i].was_surveyed(policy, tickets, findings) }
+
+    team.take_in(findings)
+  }
+
   teams
 }
