@@ -4,6 +4,9 @@ pub fn join(folder: Str, rest: Str) -> Text {
   if folder.is_empty() { rest } else { "{folder}/{rest}" }
 }
 
+// Any name in a folder's listing is one.
+pub spec fn is_name(text: Str) -> Bool { text != "" and not text.has('/') }
+
 // The path is inside the folder, at any depth.
 pub spec fn is_above(folder: Str, path: Str) -> Bool {
   folder.size < path.size

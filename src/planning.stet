@@ -1,12 +1,12 @@
 // Decides what to remove from the whole heap. It only reads.
 import io
-import ./atlas { Atlas }
+import ./atlas { Atlas, Spot }
 import ./demos
 import ./doubts { Doubt, Hold }
 import ./edits
 import ./evidence
 import ./leftovers
-import ./places { name_of, parent_of }
+import ./places { is_name, is_within, name_of, parent_of }
 import ./recipes { Cookbook }
 import ./space { Space }
 import ./survey { Generated, Survey }
@@ -154,12 +154,19 @@ fn weigh_team(name: Str, found: Survey, policy: Policy, tickets: Set<Text>) -> T
 
 spec fn Team.was_surveyed(self, policy: Policy, tickets: Set<Text>, findings: Findings) -> Bool {
   any Survey.of(_, name, _) returned found {
-    name == @name and @follows_from(found, policy, tickets, findings)
+    name == @name
+      and @demo_lists == found.demo_lists()
+      and @fingerprint == found.fingerprint()
+      and @follows_from(found, policy, tickets, findings)
   }
 }
 
 fn weigh_teams(heap: io.Folder, top: [io.Entry], policy: Policy, tickets: Set<Text>) -> List<Team> {
   claim every team in result { team.was_surveyed(policy, tickets, Findings {}) }
+  claim every team in result {
+    every candidate in team.candidates { is_within(team.name, candidate.path) }
+  }
+
   claim every entry in top {
     if entry.stat.kind is :folder {
       any team in result { team.name == entry.name }
@@ -177,6 +184,13 @@ fn weigh_teams(heap: io.Folder, top: [io.Entry], policy: Policy, tickets: Set<Te
   teams
 }
 
+spec fn Team.has_taken_in(self, findings: Findings, before: Team) -> Bool {
+  @is_same_as(before) and every at, candidate in @candidates {
+    candidate.is_removable()
+      == (before.candidates[at].is_removable() and not findings.keep(@name, candidate.path))
+  }
+}
+
 fn Team.take_in(edit self, findings: Findings) {
   // Nothing that a demo or a link was found to need is left removable, and no doubt is forgotten.
   claim @candidates.size == old @candidates.size
@@ -187,11 +201,7 @@ fn Team.take_in(edit self, findings: Findings) {
   }
 
   // A hold on the team or the whole heap keeps every folder, and nothing else keeps any.
-  claim @is_same_as(old self)
-  claim every at, candidate in @candidates {
-    candidate.is_removable()
-      == ((old @candidates)[at].is_removable() and not findings.keep(@name, candidate.path))
-  }
+  claim @has_taken_in(findings, old self)
 
   for edit candidate in @candidates {
     if findings.reasons.get(candidate.path) is some(reason) { candidate.doubts.push(reason) }
@@ -200,6 +210,38 @@ fn Team.take_in(edit self, findings: Findings) {
   for (scope, hold) in findings.holds {
     if scope.is_empty() or scope == @name { @hold(hold) }
   }
+}
+
+spec fn Team.would_lose(self, path: Str) -> Bool {
+  any candidate in @candidates { candidate.path == path and candidate.is_removable() }
+}
+
+fn removable_paths(teams: [Team]) -> Set<Text> {
+  claim every path: Text {
+    result.has(path) == any team in teams { team.would_lose(path) }
+  }
+
+  var paths = Set<Text>()
+  for team in teams {
+    for candidate in team.candidates {
+      if candidate.is_removable() { paths.add(candidate.path) }
+    }
+  }
+
+  paths
+}
+
+fn demo_lists(top: [io.Entry], teams: [Team]) -> List<Text> {
+  claim every entry in top {
+    if demos.is_list(entry.name, entry.stat.kind) { result.has(entry.name) }
+  }
+
+  claim every team in teams {
+    every list in team.demo_lists { result.has(list) }
+  }
+
+  at_top = top.filter(entry => demos.is_list(entry.name, entry.stat.kind)).map(entry => entry.name)
+  at_top + teams.flat_map(team => team.demo_lists)
 }
 
 // Each folder at the top of the heap is a team's submission.
@@ -215,28 +257,49 @@ pub fn make_plan(heap: io.Folder, real_path: Str, policy: Policy) -> List<Team> 
     }
   }
 
+  // No path that a demo or a link was followed along goes through a folder that's to be removed.
+  claim if succeeds {
+    every Atlas.follow returned trail {
+      every team in result {
+        every path in trail.passed {
+          if is_name(team.name) { not team.would_lose(path) }
+        }
+      }
+    }
+  }
+
+  // The search for links only leaves out the folders that are to be removed.
+  claim if succeeds {
+    any tracing.find_needed(_, _, skipped, _) returned _ {
+      every path in skipped {
+        tracing.Tracer.search(spot: Spot { path, kind: :folder }) called
+          or any team in result { team.would_lose(path) }
+      }
+    }
+  }
+
+  // Every demo list is traced, whether it's a team's or is at the top.
+  claim if succeeds {
+    every team in result {
+      every list in team.demo_lists { tracing.Tracer.trace_demo(list: list) called }
+    }
+  }
+
   top = heap.list()
   tickets = leftovers.tickets_in(top)
   var teams = weigh_teams(heap, top, policy, tickets)
 
   // A link can lead from one team to another, so nothing is settled until all have been weighed.
-  var candidates = Set<Text>(), removable = Set<Text>()
-  var lists =
-    top.filter(entry => demos.is_list(entry.name, entry.stat.kind)).map(entry => entry.name)
-  for team in teams {
-    lists.extend(team.demo_lists)
-    for candidate in team.candidates {
-      candidates.add(candidate.path)
-      if candidate.is_removable() { removable.add(candidate.path) }
-    }
-  }
-
-  findings = tracing.find_needed(Atlas.new(heap, real_path), candidates, removable, lists)
+  candidates = Set.of(teams.flat_map(team => team.candidates.map(candidate => candidate.path)))
+  removable = removable_paths(teams)
+  findings =
+    tracing.find_needed(Atlas.new(heap, real_path), candidates, removable, demo_lists(top, teams))
   spec weighed = teams
   for at, edit team in teams {
     invariant teams.size == weighed.size
     invariant every i in at..teams.size { identical(teams[i], weighed[i]) }
     invariant every i in 0..at { teams[i].was_surveyed(policy, tickets, findings) }
+    invariant every i in 0..at { teams[i].has_taken_in(findings, weighed[i]) }
 
     team.take_in(findings)
   }

@@ -513,6 +513,8 @@ pub fn find_needed(
 ) -> Findings {
   proved require every path in removable { candidates.has(path) }
 
+  claim every entry in result.holds { not entry.0.has('/') }
+
   // No path that was followed goes through a folder that's left to be removed.
   claim every Atlas.follow returned trail {
     every path in trail.passed {
