@@ -7,7 +7,11 @@ import io
 
 const prefix = ".declutter-"
 
-pub fn new_name() -> Text { "{prefix}{codec.hex(Random.bytes(16))}" }
+pub fn new_name() -> Text {
+  claim has_prefix(result) and not result.has('/')
+
+  "{prefix}{codec.hex(Random.bytes(16))}"
+}
 
 pub fn has_prefix(name: Str) -> Bool { name.starts_with(prefix) }
 

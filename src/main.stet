@@ -2,6 +2,8 @@
 import cli
 import io
 import system
+import ./leftovers
+import ./places { name_of }
 import ./planning { Policy }
 import ./recipes { Cookbook }
 import ./removal
@@ -22,6 +24,38 @@ Command is cli.Cli
 Options is cli.Cli { recipes as "-r --recipes FILE" }
 
 type Failure = bad_recipes(Text) | heap_in_use | lost_report(Text)
+
+spec fn is_planned_to_go(path: Str) -> Bool {
+  any planning.make_plan returned teams {
+    any team in teams { team.would_lose(path) }
+  }
+}
+
+// Only a folder that the plan found removable is renamed.
+claim before io.Folder.rename_new(_, from, _) { is_planned_to_go(from) }
+
+// Only a folder with a leftover's name is erased, and it's one of those, or else was found so.
+claim before io.Folder.remove_tree(_, path) {
+  leftovers.has_prefix(name_of(path))
+    and (io.Folder.rename_new(to: path) returned _ or is_planned_to_go(path))
+}
+
+// All else that's made or removed has a ticket's name, at the top of the heap.
+claim before io.Folder.create_new(_, path, _) { leftovers.has_prefix(path) and not path.has('/') }
+claim before io.Folder.remove(_, path) { leftovers.has_prefix(path) }
+
+claim never uses files except [
+  files.read,
+  io.Folder.open_to_edit,
+  io.Folder.lock,
+  io.Folder.create_new,
+  io.File.close,
+  io.Folder.rename_new,
+  io.Folder.remove_tree,
+  io.Folder.remove,
+  io.Folder.sync,
+  io.Folder.sync_tree,
+]
 
 fn read_policy(options: Options) -> Policy {
   cookbook = Cookbook.parse(io.read(options.recipes.path())) catch e {

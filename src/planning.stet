@@ -212,7 +212,7 @@ fn Team.take_in(edit self, findings: Findings) {
   }
 }
 
-spec fn Team.would_lose(self, path: Str) -> Bool {
+pub spec fn Team.would_lose(self, path: Str) -> Bool {
   any candidate in @candidates { candidate.path == path and candidate.is_removable() }
 }
 

@@ -26,9 +26,28 @@ fn is_unchanged(heap: io.Folder, team: Team, cookbook: Cookbook) -> Bool {
   now.unreadable.is_empty() and now.fingerprint() == team.fingerprint
 }
 
+// The folder that was at `path` is now at `condemned`, under a leftover's name.
+spec fn was_set_aside(path: Str, condemned: Str) -> Bool {
+  leftovers.has_prefix(name_of(condemned))
+    and (condemned == path or io.Folder.rename_new(from: path, to: condemned) returned _)
+}
+
+spec fn was_erased(path: Str) -> Bool {
+  any io.Folder.remove_tree(_, condemned) returned _ { was_set_aside(path, condemned) }
+}
+
 // Moves a folder out of the way, and returns where it is now. The ticket is durable before the
 // rename, and the rename is durable before anything inside the folder goes.
 fn condemn(heap: io.Folder, candidate: Candidate) -> Text {
+  claim before io.Folder.rename_new(_, from, to, durable) {
+    from == candidate.path
+      and durable
+      and io.Folder.create_new(path: name_of(to)) returned _
+      and after io.Folder.create_new returned _ { io.Folder.sync(path: "") returned _ }
+  }
+
+  claim if succeeds { was_set_aside(candidate.path, result) }
+
   if leftovers.has_prefix(name_of(candidate.path)) {
     heap.sync(parent_of(candidate.path))
     return candidate.path
@@ -44,6 +63,15 @@ fn condemn(heap: io.Folder, candidate: Candidate) -> Text {
 }
 
 fn erase(heap: io.Folder, condemned: Str) {
+  // The ticket outlasts its folder.
+  claim before io.Folder.remove_tree(_, path) { path == condemned }
+  claim before io.Folder.remove(_, ticket) {
+    ticket == name_of(condemned)
+      and io.Folder.remove_tree(path: condemned, durable: true) returned _
+  }
+
+  claim if succeeds { io.Folder.remove_tree(path: condemned) returned _ }
+
   heap.remove_tree(condemned)
   heap.remove(name_of(condemned))
 }
@@ -58,7 +86,20 @@ pub fn strip_team(heap: io.Folder, team: Team, cookbook: Cookbook) -> Map<Text, 
   }
 
   claim before erase(_, condemned) { condemn returned condemned }
+  claim before io.Folder.rename_new(_, from, _) { team.would_lose(from) }
+  claim before io.Folder.remove_tree(_, condemned) {
+    any candidate in team.candidates {
+      candidate.is_removable() and was_set_aside(candidate.path, condemned)
+    }
+  }
+
+  claim before io.Folder.remove(_, ticket) { leftovers.has_prefix(ticket) and not ticket.has('/') }
   claim never uses files except [files.read, condemn, erase]
+
+  // A removable folder with no setback has really been erased.
+  claim every candidate in team.candidates {
+    if candidate.is_removable() and not result.has(candidate.path) { was_erased(candidate.path) }
+  }
 
   removable = team.candidates.filter(candidate => candidate.is_removable())
   if removable.is_empty() { return Map() }
@@ -70,7 +111,12 @@ pub fn strip_team(heap: io.Folder, team: Team, cookbook: Cookbook) -> Map<Text, 
 
   // Erasing is slow, so all the renames come first, while that check is fresh.
   var setbacks = Map<Text, Setback>(), moves = List<(Text, Text)>()
-  for candidate in removable {
+  for at, candidate in removable {
+    invariant every move in moves { team.would_lose(move.0) and was_set_aside(move.0, move.1) }
+    invariant every done in removable[..at] {
+      setbacks.has(done.path) or any move in moves { move.0 == done.path }
+    }
+
     condemned = condemn(heap, candidate) catch e {
       setbacks[candidate.path] = :not_moved(e.reason)
       continue
@@ -79,7 +125,11 @@ pub fn strip_team(heap: io.Folder, team: Team, cookbook: Cookbook) -> Map<Text, 
     moves.push((candidate.path, condemned))
   }
 
-  for (path, condemned) in moves {
+  spec unmoved = setbacks
+  for at, (path, condemned) in moves {
+    invariant every key, _ in unmoved { setbacks.has(key) }
+    invariant every move in moves[..at] { setbacks.has(move.0) or was_erased(move.0) }
+
     erase(heap, condemned) catch e { setbacks[path] = :not_emptied(condemned, e.reason) }
   }
 
