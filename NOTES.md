@@ -31,7 +31,8 @@
 - "Dated alike" means that all of a team's files, apart from demo lists, are within five minutes.
   That puts no team on hold if all that it would lose is what an interrupted run left.
 - Anything that can't be read puts its team on hold. At the top of the heap, it holds every team.
-  If it's on the way of one path in a file, the file's other paths still count.
+  If it's on the way of one path in a file, the file's other paths still count, and so does the
+  part of that path that comes before it.
 - A DEMO.txt may be spelled in any case, and may be at the top of the heap. One inside a generated
   folder protects what it lists, but a line of it that leads nowhere holds nobody up.
 - A line of a demo list may have backslashes, and a leading slash first means the list's own folder.

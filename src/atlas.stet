@@ -17,6 +17,9 @@ pub data Spot { path: Text, kind: FileKind }
 // leads to nothing in the heap. `link_folders` has the folder of each link on the way.
 pub data Trail { passed: List<Text> = [], end: Spot? = none, link_folders: List<Text> = [] }
 
+// A path couldn't be followed through this folder. `passed` is all that it went through until then.
+pub data Blocked { folder: Text, error: io.Error, passed: List<Text> = [] }
+
 data Listing { kinds: Map<Text, FileKind>, by_lower_case: Map<Text, Text>, stems: Set<Text> }
 
 // What's left of a name without its extensions. A dot at the start doesn't begin one.
@@ -112,7 +115,7 @@ pub fn Atlas.plausible(edit self, folder: Str, edit paths: PathIndex) -> List<Te
 
 // A name in the wrong case works on most teams' laptops, so it works here if no other matches.
 fn Atlas.child(edit self, folder: Str, name: Str) -> Spot? {
-  listing = @listing(folder)
+  listing = @listing(folder) catch error { fail Blocked { folder, error } }
   if listing.kinds.get(name) is some(kind) { return Spot { path: join(folder, name), kind } }
   spelled = try listing.by_lower_case.get(name.lower_ascii())
   Spot { path: join(folder, spelled), kind: try listing.kinds.get(spelled) }
@@ -164,14 +167,27 @@ pub fn Atlas.follow(edit self, from: Str, target: Str) -> Trail {
     result.passed.has(end.path)
   }
 
-  var trail = Trail {}, links = 0
+  var trail = Trail {}
+  @extend(edit trail, from, target) catch blocked {
+    fail Blocked { ..blocked, passed: trail.passed }
+  }
+
+  trail
+}
+
+fn Atlas.extend(edit self, edit trail: Trail, from: Str, target: Str) {
+  var links = 0
   var cursor = Cursor { at: if from.is_empty() { @top } else { join(@top, from) } }
   cursor.head_for(target)
   while links <= max_links_in_a_path {
     name = cursor.names.pop() else {
       // A folder above the heap holds all of it.
       end = if below(cursor.at, @top) is not none { "" } else { @inside(cursor.at) }
-      if end is some(path) { return Trail { ..trail, end: Spot { path, kind: :folder } } }
+      if end is some(path) {
+        trail.end = Spot { path, kind: :folder }
+        break
+      }
+
       link_folder = trail.link_folders.last() else from
       cursor.head_for("/{@top}/{@find_tail(cursor.at, link_folder) else break}")
       links += 1
@@ -193,7 +209,11 @@ pub fn Atlas.follow(edit self, from: Str, target: Str) -> Trail {
     match spot.kind {
       :folder => cursor.at = join(@top, spot.path)
       :link => {
-        cursor.head_for(system.decode_file_name(file_details.link_target_in(@heap, spot.path)))
+        text = file_details.link_target_in(@heap, spot.path) catch error {
+          fail Blocked { folder, error }
+        }
+
+        cursor.head_for(system.decode_file_name(text))
         trail.link_folders.push(folder)
         links += 1
       }
@@ -203,6 +223,4 @@ pub fn Atlas.follow(edit self, from: Str, target: Str) -> Trail {
       }
     }
   }
-
-  trail
 }

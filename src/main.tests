@@ -678,6 +678,28 @@ test "a path that can't be followed hides no other, wherever it comes" with scen
   })
 }
 
+test "a path keeps what it went through, even if it can't be followed to its end" with scenarios {
+  with_tool(() => {
+    put_project("bob")
+    put("cy/secret/a.png")
+    link("bob/dist/a.png", "../../cy/secret/a.png")
+    heaps.set_mode("cy/secret", 0)
+    source = each("ann/to", "ann/index.html", "ann/DEMO.txt", "ann/run.sh")
+    match source {
+      "ann/to" => link(source, "../bob/dist/a.png")
+      "ann/index.html" => put(source, `<img src="../bob/dist/a.png">`)
+      else => put(source, "../bob/dist/a.png")
+    }
+
+    if source == "ann/run.sh" { put("ann/DEMO.txt", "run.sh") }
+
+    // Bob's dist is then searched, and its own link puts him on hold.
+    kept = if source is "ann/to" | "ann/index.html" { linked("dist", source) } else { demo("dist") }
+    expect planned().filter(row => not row.starts_with("on hold: "))
+      == ["{kept}; the team is on hold", "keep | node_modules | the team is on hold"]
+  })
+}
+
 // Writes a project whose only generated folder is a dist that can be made again.
 fn put_site(folder: Str) {
   for name in ["package.json", "src/app.js"] { put("{folder}/{name}") }

@@ -39,6 +39,11 @@ pub fn team_of(folder: Str) -> Str {
 
 // Returns the rest of a path that's inside the folder, or none for any other.
 pub fn below(folder: Str, path: Str) -> Str? {
+  claim (result is not none) == (folder.is_empty() or is_above(folder, path))
+  claim if result is some(rest) {
+    path == if folder.is_empty() { rest.bytes } else { folder + "/" + rest }
+  }
+
   if folder.is_empty() { return path }
   (try path.strip_prefix(folder)).strip_prefix("/")
 }

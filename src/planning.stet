@@ -268,6 +268,17 @@ pub fn make_plan(heap: io.Folder, real_path: Str, policy: Policy) -> List<Team> 
     }
   }
 
+  // Nor does the part of a path that came before something that couldn't be read.
+  claim if succeeds {
+    every Atlas.follow failed blocked {
+      every team in result {
+        every path in blocked.passed {
+          if is_name(team.name) { not team.would_lose(path) }
+        }
+      }
+    }
+  }
+
   // The search for links only leaves out the folders that are to be removed.
   claim if succeeds {
     any tracing.find_needed(_, _, skipped, _) returned _ {

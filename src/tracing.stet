@@ -69,13 +69,17 @@ type Tracer {
   claim every method { @has_kept_up(old self) }
   claim every method { @has_saved_trails() }
 
-// Nothing that was found is forgotten, and each folder that has been saved since is to be searched.
-spec fn Tracer.has_kept_up(self, before: Tracer) -> Bool {
+spec fn Tracer.has_not_lost(self, before: Tracer) -> Bool {
   identical(@candidates, before.candidates)
     and identical(@removable, before.removable)
     and (every path in before.saved { @saved.has(path) })
     and (every entry in before.findings.holds { @findings.holds.has(entry) })
     and (every key in before.shown { @shown.has(key) })
+}
+
+// Nothing that was found is forgotten, and each folder that has been saved since is to be searched.
+spec fn Tracer.has_kept_up(self, before: Tracer) -> Bool {
+  @has_not_lost(before)
     and (every part in before.to_show { @will_show(part) })
     and (every spot in before.to_search { @to_search.has(spot) })
     and every path in @saved {
@@ -98,7 +102,14 @@ spec fn Tracer.will_show_end(self, trail: Trail) -> Bool {
 }
 
 spec fn Tracer.has_saved_trails(self) -> Bool {
-  every Atlas.follow returned trail { @has_saved(trail.passed) }
+  (every Atlas.follow returned trail { @has_saved(trail.passed) }) and @has_saved_blocked_paths()
+}
+
+spec fn Tracer.has_saved_blocked_paths(self) -> Bool {
+  every Atlas.follow failed blocked {
+    @has_saved(blocked.passed)
+      and @findings.hold_team_of(Spot { path: blocked.folder, kind: :folder })
+  }
 }
 
 spec fn Tracer.has_saved(self, paths: [Text]) -> Bool {
@@ -156,13 +167,32 @@ fn Tracer.hold_demo(edit self, list: Str, part: Spot, error: io.Error) {
   @hold_unreadable(part, error)
 }
 
-fn Tracer.keep_linked(edit self, source: Str, passed: [Text]) {
+fn Tracer.keep_all(edit self, passed: [Text], reason: Doubt) {
   claim @has_saved(passed)
 
   for path in passed {
     // A folder that stays anyway isn't said to be kept by its own links.
-    if not is_within(path, source) or @would_go(path) { @keep(path, :linked(source)) }
+    is_own_link = reason is :linked(source) and is_within(path, source)
+    if not is_own_link or @would_go(path) { @keep(path, reason) }
   }
+}
+
+// Follows a path, and keeps all that it goes through. If it's blocked, the way that it came may be
+// another team's, and so may the folder that blocked it, so the caller's hold isn't enough.
+fn Tracer.follow(edit self, from: Str, target: Str, reason: Doubt) -> Trail {
+  claim Atlas.follow(from: from, target: target) called
+  claim fails == Atlas.follow failed _
+  claim if succeeds { Atlas.follow(from: from, target: target) returned _ }
+  claim every Atlas.follow returned trail { succeeds and trail == result }
+
+  trail = @atlas.follow(from, target) catch blocked {
+    @keep_all(blocked.passed, reason)
+    @hold_unreadable(Spot { path: blocked.folder, kind: :folder }, blocked.error)
+    fail blocked.error
+  }
+
+  @keep_all(trail.passed, reason)
+  trail
 }
 
 // Returns the links in a file, and in a demo its words too. A binary file has neither.
@@ -223,9 +253,7 @@ fn Tracer.follow_link(edit self, page: Spot, link: Str) {
     invariant if Atlas.follow failed _ { @findings.hold_team_of(page) }
     invariant every done in roots[..at] { Atlas.follow(from: done, target: "./" + link) called }
 
-    @keep_linked(page.path, @atlas.follow(root, "./{link}").passed) catch e {
-      @hold_unreadable(page, e)
-    }
+    _ = @follow(root, "./{link}", :linked(page.path)) catch e { @hold_unreadable(page, e) }
   }
 }
 
@@ -275,23 +303,16 @@ fn Tracer.search(edit self, spot: Spot) {
         if not @removable.has(child.path) { @to_search.push(child) }
       }
     }
-    :link => @keep_linked(spot.path, @atlas.follow(parent_of(spot.path), name_of(spot.path)).passed)
+    :link => _ = @follow(parent_of(spot.path), name_of(spot.path), :linked(spot.path))
     :file if mentions.is_page(spot.path) => @search_page(spot)
     else => {}
   }
 }
 
-fn Tracer.keep_for_demo(edit self, list: Str, passed: [Text]) {
-  claim @has_saved(passed)
+// Makes what a path leads to a part of the current demo.
+fn Tracer.add_to_demo(edit self, trail: Trail) {
+  claim @will_show_end(trail)
 
-  for path in passed { @keep(path, :demo(list)) }
-}
-
-// Keeps all that a path goes through for a demo, and makes what it leads to a part of that demo.
-fn Tracer.add_to_demo(edit self, list: Str, trail: Trail) {
-  claim @has_saved(trail.passed) and @will_show_end(trail)
-
-  @keep_for_demo(list, trail.passed)
   end = trail.end else return
   @to_show.push(Part { spot: end, folder: parent_of(end.path) })
   if end.kind is :file {
@@ -309,13 +330,12 @@ fn Tracer.add_mention(edit self, list: Str, file: Spot, root: Str, path: Str) ->
 
   claim if Atlas.follow failed _ { @findings.hold_team_of(file) }
 
-  trail = @atlas.follow(root, "./{path}") catch e {
+  trail = @follow(root, "./{path}", :demo(list)) catch e {
     @hold_demo(list, file, e)
     return none
   }
 
-  is_file = trail.end?.kind == :file
-  @add_to_demo(list, Trail { ..trail, end: if is_file { trail.end } else { none } })
+  if trail.end?.kind == :file { @add_to_demo(trail) }
   trail.end
 }
 
@@ -402,7 +422,7 @@ fn Tracer.show(edit self, list: Str, part: Part) {
     :folder => for child in @atlas.children(spot.path) {
       @to_show.push(Part { spot: child, folder: spot.path })
     }
-    :link => @add_to_demo(list, @atlas.follow(parent_of(spot.path), name_of(spot.path)))
+    :link => @add_to_demo(@follow(parent_of(spot.path), name_of(spot.path), :demo(list)))
     :file => @show_text(list, spot, part.folder)
     else => {}
   }
@@ -417,8 +437,8 @@ fn Tracer.add_line(edit self, list: Str, line: Str) -> Bool {
   }
 
   for reading in demos.readings(line) {
-    trail = @atlas.follow(parent_of(list), reading)
-    @add_to_demo(list, trail)
+    trail = @follow(parent_of(list), reading, :demo(list))
+    @add_to_demo(trail)
     if trail.end is not none { return true }
   }
 
@@ -436,9 +456,7 @@ fn Tracer.read_list(edit self, list: Str) -> Text? {
   claim if succeeds { (result is not none) == Tracer.add_line returned false }
   claim if Tracer.add_line failed _ { @findings.hold_team_with(list) }
 
-  own_trail = @atlas.follow("", list)
-  @keep_for_demo(list, own_trail.passed)
-  file = own_trail.end else fail @atlas.heap.error(list, :missing)
+  file = @follow("", list, :demo(list)).end else fail @atlas.heap.error(list, :missing)
 
   var broken: Text? = none
   lines = demos.listed_paths(@atlas.heap.read(file.path))
@@ -505,6 +523,12 @@ spec fn Tracer.will_search(self, path: Str) -> Bool {
   @to_search.has(folder) or Tracer.search(spot: folder) called
 }
 
+spec fn Findings.has_all_of(self, tracer: Tracer) -> Bool {
+  (every entry in tracer.findings.holds { @holds.has(entry) }) and every key in tracer.shown {
+    if tracer.removable.has(key.0) { @spare(key.0) }
+  }
+}
+
 pub fn find_needed(
   take atlas: Atlas,
   take candidates: Set<Text>,
@@ -522,7 +546,17 @@ pub fn find_needed(
     }
   }
 
+  // The same goes for one that was blocked, and the folder that blocked it puts its team on hold.
+  claim every Atlas.follow failed blocked {
+    result.hold_team_of(Spot { path: blocked.folder, kind: :folder })
+      and every path in blocked.passed {
+        if removable.has(path) { result.spare(path) }
+      }
+  }
+
+  // Every list is traced, and neither a part of its demo nor a hold that it caused is lost.
   claim every list in demo_lists { Tracer.trace_demo(list: list) called }
+  claim every Tracer.trace_demo(earlier, _) returned _ { result.has_all_of(earlier) }
 
   // The search starts at the top of the heap, and a folder that's saved is searched in turn.
   claim Tracer.search(spot: Spot { path: "", kind: :folder }) called
@@ -538,12 +572,18 @@ pub fn find_needed(
   claim every Tracer.search(_, spot) failed _ { result.hold_team_of(spot) }
 
   var tracer = Tracer { atlas, candidates, removable }
-  for list in demo_lists { tracer.trace_demo(list) }
+  for list in demo_lists {
+    invariant identical(tracer.removable, old removable)
+    invariant every Tracer.trace_demo(earlier, _) returned _ { tracer.has_not_lost(earlier) }
+
+    tracer.trace_demo(list)
+  }
 
   tracer.to_search.push(Spot { path: "", kind: :folder })
   while tracer.to_search.pop() is some(spot) {
     invariant identical(tracer.removable, old removable) and tracer.has_saved_trails()
     invariant tracer.will_search("")
+    invariant every Tracer.trace_demo(earlier, _) returned _ { tracer.has_not_lost(earlier) }
     invariant after Tracer.search(earlier, _) returned _ {
       every queued in earlier.to_search {
         tracer.to_search.has(queued) or Tracer.search(spot: queued) called

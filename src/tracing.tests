@@ -1,0 +1,20 @@
+import system { FakeDisk }
+
+fn disk_with_two_teams() -> FakeDisk {
+  var disk = FakeDisk.new()
+  disk.files["heap/ann/DEMO.txt"] = "../bob/web/dist/app.js"
+  disk.files["heap/bob/web/dist/app.js"] = "x"
+  disk
+}
+
+with Fs, Disk, FileInfo, FileControl = disk_with_two_teams()
+
+// The survey would have put Bob on hold, unless the folder could still be read then.
+test "a folder that can't be read on the way to a demo puts its own team on hold" {
+  Fs.denied = ["heap/bob/web"]
+  heap = io.Folder.open_to_read("heap")
+  dist = Set.of([Text("bob/web/dist")])
+  var tracer = Tracer { atlas: Atlas.new(heap, "/here/heap"), candidates: dist, removable: dist }
+  tracer.trace_demo("ann/DEMO.txt")
+  expect tracer.findings.holds.map(entry => entry.0).sorted() == ["ann", "bob"]
+}
