@@ -994,3 +994,134 @@ test "a demo's script goes by the team that it's in, or by any at the top of the
     expect planned() == [demo("web/dist")]
   })
 }
+
+test "a demo is followed through as many links as Linux would follow" with scenarios {
+  with_tool(() => {
+    put_site("ann/web")
+    put("ann/DEMO.txt", "link1")
+    for n in 1..40 { link("ann/link{n}", "link{n + 1}") }
+    link("ann/link40", "web")
+    expect planned() == [demo("web/dist")]
+  })
+}
+
+test "a demo's link to a laptop's path is looked for above that link, and through others"
+    with scenarios {
+  with_tool(() => {
+    put_site("ann/web")
+    put_site("bob/web")
+    put("ann/DEMO.txt", "../bob/show")
+    put("bob/web/run.sh", "serve dist")
+    link("bob/site", "web")
+    link("bob/show", each("/Users/bob/hack/web", "/Users/bob/hack/site/run.sh"))
+    expect planned() == [removed("web/dist"), demo("web/dist")]
+  })
+}
+
+test "a demo that links to a folder above the heap keeps all of it" with scenarios {
+  with_tool(() => {
+    put_site("bob/web")
+    put("ann/DEMO.txt", "show")
+    link("ann/show", each("../..", "/"))
+    expect planned() == [demo("web/dist")]
+  })
+}
+
+test "a line of a demo list may be a whole path or an address, but can't go through a file"
+    with scenarios {
+  with_tool(() => {
+    put_site("ann/web")
+    put("ann/DEMO.txt", "http://localhost:3000\n/here/heap/ann/web/dist")
+    expect planned() == [demo("web/dist")]
+    put("ann/DEMO.txt", "web/package.json/dist")
+    expect planned() == [
+      "on hold: ann/DEMO.txt lists web/package.json/dist, which isn't there",
+      "keep | web/dist | the team is on hold",
+    ]
+  })
+}
+
+test "a demo's link leads to each file that a browser or a bundler may take it for" with scenarios {
+  with_tool(() => {
+    put_site("ann/web")
+    put("ann/DEMO.txt", "main.js")
+    put("ann/main.js", `import "./lib"`)
+    ending = each(
+      ".html",
+      ".js",
+      ".mjs",
+      ".cjs",
+      ".jsx",
+      ".ts",
+      ".tsx",
+      ".json",
+      "/index.html",
+      "/index.js",
+      "/index.ts",
+    )
+    put("ann/lib.html")
+    put("ann/lib{ending}", "web/dist")
+    expect planned() == [demo("web/dist")]
+  })
+}
+
+test "a demo's file is searched unless it's a source map or is binary" with scenarios {
+  with_tool(() => {
+    put_site("ann/web")
+    (file, start, is_searched) = each(
+      ("app.js.map", "", false),
+      ("map.js", "", true),
+      ("app.bin", "\0", false),
+      ("app.js", "{" ".repeat(1024)}\0", true),
+    )
+    put("ann/DEMO.txt", file)
+    put("ann/{file}", "{start} web/dist")
+    expect planned() == [if is_searched { demo("web/dist") } else { removed("web/dist") }]
+  })
+}
+
+test "an encoded link in a demo counts in any file, and may name a starting place" with scenarios {
+  with_tool(() => {
+    put_site("ann/my web")
+    put("ann/DEMO.txt", "notes.txt")
+    put("ann/notes.txt", each("[site]: my%20web/dist", `<base href="my%20web/"><img src="dist/a">`))
+    expect planned() == [demo("my web/dist")]
+  })
+}
+
+test "a named folder that can't be read doesn't hide the others" with scenarios {
+  with_tool(() => {
+    put_site("bob/web")
+    for folder in ["a", "b", "c"] { put("ann/{folder}/notes.txt") }
+    put("ann/DEMO.txt", "run.sh")
+    put("ann/run.sh", "a b c next.sh")
+    (unreadable, other) = each(("a", "c"), ("c", "a"))
+    put("ann/{other}/next.sh", "../bob/web/dist")
+    heaps.set_mode("ann/{unreadable}", 0)
+    expect planned() == ["on hold: can't read ann/{unreadable}: access is denied", demo("web/dist")]
+  })
+}
+
+test "each kind of page is searched, and a percent sign may be just that" with scenarios {
+  with_tool(() => {
+    put_site("ann/100%")
+    extension = each(
+      "html",
+      "htm",
+      "svg",
+      "css",
+      "scss",
+      "md",
+      "js",
+      "mjs",
+      "cjs",
+      "jsx",
+      "ts",
+      "tsx",
+      "vue",
+      "svelte",
+    )
+    put("ann/a.{extension}", "url(100%/dist/big.png)")
+    expect planned() == [linked("100%/dist", "ann/a.{extension}")]
+  })
+}
