@@ -538,6 +538,27 @@ test "a leftover keeps its ticket through a run that can't see it" with scenario
   })
 }
 
+test "whatever fails as a leftover is cleared, the next run finishes" with scenarios {
+  set_time_limit(120s)
+  with_tool(() => {
+    put_leftover()
+    main_host().run_function(() => io.sync_tree(".") catch e { panic("{e}") })
+    _ = simulate(() => run_command(strip_command))
+    expect run_command(strip_command).exit_code == 0
+    expect not exists("ann/web/.declutter-1") and heaps.files() == ["ann/web/package.json"]
+  })
+}
+
+test "a file that has something in it is no ticket" with scenarios {
+  with_tool(() => {
+    put_leftover()
+    put(".declutter-1", "notes")
+    put(".declutter-2", "notes")
+    before = heaps.files()
+    expect run_command(strip_command).exit_code == 0 and heaps.files() == before
+  })
+}
+
 test "two commands at once act as if one ran after the other" with scenarios {
   set_time_limit(120s)
   with_tool(() => {

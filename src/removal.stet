@@ -22,6 +22,11 @@ pub fn Setback.explanation(self) -> Text {
 }
 
 fn is_unchanged(heap: io.Folder, team: Team, cookbook: Cookbook) -> Bool {
+  claim result
+    == any Survey.of(_, name, _) returned found {
+      name == team.name and found.unreadable.is_empty() and found.fingerprint() == team.fingerprint
+    }
+
   now = Survey.of(heap, team.name, cookbook)
   now.unreadable.is_empty() and now.fingerprint() == team.fingerprint
 }
@@ -47,6 +52,11 @@ fn condemn(heap: io.Folder, candidate: Candidate) -> Text {
   }
 
   claim if succeeds { was_set_aside(candidate.path, result) }
+
+  // An earlier run's rename may not be durable yet.
+  claim if succeeds and result == candidate.path {
+    io.Folder.sync(path: parent_of(result)) returned _
+  }
 
   if leftovers.has_prefix(name_of(candidate.path)) {
     heap.sync(parent_of(candidate.path))
@@ -138,6 +148,12 @@ pub fn strip_team(heap: io.Folder, team: Team, cookbook: Cookbook) -> Map<Text, 
 
 // Removes the tickets of earlier runs whose folders are gone, or were never renamed.
 pub fn drop_stale_tickets(heap: io.Folder, teams: [Team]) {
+  claim before io.Folder.remove(_, ticket) {
+    leftovers.has_prefix(ticket) and io.Folder.sync_tree returned _ and every team in teams {
+      every candidate in team.candidates { name_of(candidate.path) != ticket }
+    }
+  }
+
   // What couldn't be read may hide a leftover, which would stay for good without its ticket.
   if teams.any(team => team.holds.any(hold => hold is :unreadable(_, _))) { return }
 

@@ -90,13 +90,14 @@ fn has_generated_name(path: Str, cookbook: Cookbook) -> Bool {
   cookbook.knows(name_of(path)) or leftovers.has_prefix(name_of(path))
 }
 
-// Two surveys of a team have the same fingerprint if nothing was added, removed or written between
-// them. It leaves out link counts, which change when another team's folders go.
+// Two surveys of a team have the same fingerprint if nothing was added, removed, written or given
+// another mode between them. It leaves out link counts, which change when another team's folders
+// go.
 pub fn Survey.fingerprint(self) -> u64 { @hash.digest() }
 
 // A walk finds all that's in a folder right after the folder itself.
 fn Survey.add(edit self, path: Str, metadata: Metadata, team_device: Int, cookbook: Cookbook) {
-  @hash.add("{path}\0{metadata.kind} {metadata.size} {metadata.modified}\0")
+  @hash.add("{path}\0{metadata.kind} {metadata.mode} {metadata.size} {metadata.modified}\0")
   if edit @generated.last() is some(latest) and below(latest.folder.path, path) is some(inner) {
     latest.contents.push(Item.of(inner, metadata))
   } else if metadata.kind is :folder and has_generated_name(path, cookbook) {
