@@ -13,6 +13,11 @@ const hackathon_start = 1_700_000_000
 // The tools ran this many seconds into the hackathon, and by default the sources are older.
 pub const build_time = 7200
 
+// The simulated machine's time, in seconds into the hackathon.
+pub fn now() -> Int {
+  main_host().run_function(() => Clock.now().seconds()) - hackathon_start
+}
+
 // Writes a file in the heap, as if it were saved `at` seconds into the hackathon.
 pub fn put(path: Str, text: Str = "x", at: Int = 0) {
   write_file("heap/{path}", text)
@@ -29,6 +34,17 @@ pub fn link(path: Str, target: Str) {
       folder = io.Folder.open_or_create(system.any_path("heap/{parent_of(path)}"))
       expect FileControl.any_link_in(target, folder.handle, name_of(path)) is :done
     } catch e {
+      panic("{e}")
+    }
+  })
+}
+
+pub fn hard_link(path: Str, to: Str) {
+  main_host().run_function(() => {
+    file_details.make_hard_link(
+      system.any_path("heap/{to}"),
+      system.any_path("heap/{path}"),
+    ) catch e {
       panic("{e}")
     }
   })

@@ -109,6 +109,8 @@ test "a team's names can't add lines to the report" with scenarios {
   with_tool(() => {
     put_project("a\n  keep/b\n  keep")
     expect planned().size == 2
+    put("a\n  keep/DEMO.txt", "gone")
+    expect planned().size == 3
   })
 }
 
@@ -152,6 +154,15 @@ test "a stamp from the far future vouches for nothing" with scenarios {
     put("ann/node_modules/.installed", at: 400_000_000)
     expect planned()[1]
       == "keep | node_modules | .installed is dated in the future, which could hide an edit"
+  })
+}
+
+test "a stamp may be most of a day ahead of the clock, and no more" with scenarios {
+  with_tool(() => {
+    put_project("ann")
+    hours = each(23, 25)
+    put("ann/node_modules/.installed", at: heaps.now() + hours * 3600)
+    expect (planned()[1] == remove_packages) == (hours == 23)
   })
 }
 
@@ -231,6 +242,24 @@ test "the report gives savings and doubts by team, and in all" with scenarios {
 
         """,
     }
+  })
+}
+
+test "a file with hard links is only counted by the team that takes its last name" with scenarios {
+  with_tool(() => {
+    for team in ["ann", "bob", "cy"] { put_project(team) }
+    lose("cy/package-lock.json")
+    put("ann/dist/freed.bin", "x".repeat(1_000_000), at: build_time)
+    put("ann/dist/kept.bin", "x".repeat(2_000_000), at: build_time)
+    heaps.hard_link("bob/dist/freed.bin", to: "ann/dist/freed.bin")
+    heaps.hard_link("bob/dist/kept.bin", to: "ann/dist/kept.bin")
+    heaps.hard_link("cy/node_modules/kept.bin", to: "ann/dist/kept.bin")
+    expect run_command(strip_command).stdout.lines().filter(line => line.contains(": freed")) == [
+      "ann: freed 14.3 kB in 2 folders",
+      "bob: freed 1.0 MB in 2 folders",
+      "cy: freed 5.1 kB in 1 folder, with doubts about 9.2 kB in 1 folder",
+      "Total for 3 teams: freed 1.0 MB in 5 folders, with doubts about 9.2 kB in 1 folder",
+    ]
   })
 }
 

@@ -24,3 +24,9 @@ test "a file is counted once, by the removal that takes its last name" (files: L
     expect ledger.release(Space.of(item(:folder, -1, 2, 4096), contents)) == expected
   }
 }
+
+test "files on two disks aren't one file, though they have the same number" {
+  name = item(:file, 7, 2, 512)
+  space = Space.of(item(:folder, 1, 2, 4096), [name, Item { ..name, device: 2 }])
+  expect space.bytes_alone() == 4096
+}
