@@ -289,10 +289,21 @@ pub fn make_plan(heap: io.Folder, real_path: Str, policy: Policy) -> List<Team> 
     }
   }
 
-  // Every demo list is traced, whether it's a team's or is at the top.
+  // Each team's demo lists are traced.
   claim if succeeds {
     every team in result {
       every list in team.demo_lists { tracing.Tracer.trace_demo(list: list) called }
+    }
+  }
+
+  // The teams, the tickets and the lists at the top all come from the heap's own listing.
+  claim if succeeds {
+    any io.Folder.list(_, path) returned top {
+      path == "" and leftovers.tickets_in(top) called and every entry in top {
+        (entry.stat.kind is not :folder or any team in result { team.name == entry.name })
+          and (not demos.is_list(entry.name, entry.stat.kind)
+            or tracing.Tracer.trace_demo(list: entry.name) called)
+      }
     }
   }
 
