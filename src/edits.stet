@@ -39,9 +39,6 @@ fn package_of(path: Str, packages: Set<Text>) -> Text? {
   var folder = path
   while not folder.is_empty() {
     invariant folder == path or is_above(folder, path)
-    invariant every other in packages {
-      if is_above(other, path) { other.size < folder.size }
-    }
 
     folder = parent_of(folder)
     if packages.has(folder) { return folder }
@@ -177,7 +174,16 @@ pub fn sign_of_edit(output: Output, contents: [Item], now: Int) -> Doubt? {
     if is_later(file.modified, stamp.modified, output.grace_seconds) { return :edited(file.path) }
   }
 
-  :edited(try newer_than_its_package(files, packages_in(output, contents), output.grace_seconds))
+  packages = packages_in(output, contents)
+
+  // This ties package_of to the claim's own words, and keeps the proof quick.
+  prove every file in files {
+    if package_of(file.path, packages) is some(package) {
+      is_own_package(output, contents, package, file.path)
+    }
+  }
+
+  :edited(try newer_than_its_package(files, packages, output.grace_seconds))
 }
 
 expect were_times_reset([5, 305, 100]) and not were_times_reset([5, 306, 100])

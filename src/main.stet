@@ -34,13 +34,13 @@ spec fn is_planned_to_go(path: Str) -> Bool {
 // Only a folder that the plan found removable is renamed.
 claim before io.Folder.rename_new(_, from, _) { is_planned_to_go(from) }
 
-// Only a folder with a leftover's name is erased, and it's one of those, or else was found so.
+// What's erased has a leftover's name. This run renamed it, or else the plan found it removable.
 claim before io.Folder.remove_tree(_, path) {
   leftovers.has_prefix(name_of(path))
     and (io.Folder.rename_new(to: path) returned _ or is_planned_to_go(path))
 }
 
-// All else that's made or removed has a ticket's name, at the top of the heap.
+// All else that's made or removed has a ticket's name.
 claim before io.Folder.create_new(_, path, _) { leftovers.has_prefix(path) and not path.has('/') }
 claim before io.Folder.remove(_, path) { leftovers.has_prefix(path) }
 

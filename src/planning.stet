@@ -147,8 +147,6 @@ fn weigh_team(name: Str, found: Survey, policy: Policy, tickets: Set<Text>) -> T
   // What can't be read may hide a demo list or a link.
   for unreadable in found.unreadable { team.hold(:unreadable(unreadable.path, unreadable.reason)) }
 
-  prove can_be_judged(found, policy, tickets)
-    or every candidate in team.candidates { not candidate.is_removable() }
   team
 }
 

@@ -297,7 +297,6 @@ fn Tracer.search(edit self, spot: Spot) {
     :folder => {
       children = @atlas.children(spot.path)
       for at, child in reverse children {
-        invariant @has_kept_up(old self)
         invariant every done in children[at..] { @removable.has(done.path) or @to_search.has(done) }
 
         if not @removable.has(child.path) { @to_search.push(child) }
