@@ -44,6 +44,16 @@ claim before io.Folder.remove_tree(_, path) {
 claim before io.Folder.create_new(_, path, _) { leftovers.has_prefix(path) and not path.has('/') }
 claim before io.Folder.remove(_, path) { leftovers.has_prefix(path) }
 
+// A ticket goes once its folder has been erased, or if the plan has no folder with its name.
+claim before io.Folder.remove(_, ticket) {
+  (any io.Folder.remove_tree(_, path) returned _ { name_of(path) == ticket })
+    or any planning.make_plan returned teams { removal.is_stale(ticket, teams) }
+}
+
+// Only strip_team touches a team's folders, so nothing gets round its second look.
+claim never uses io.Folder.rename_new except [removal.strip_team]
+claim never uses io.Folder.remove_tree except [removal.strip_team]
+
 claim never uses files except [
   files.read,
   io.Folder.open_to_edit,

@@ -103,7 +103,11 @@ pub fn strip_team(heap: io.Folder, team: Team, cookbook: Cookbook) -> Map<Text, 
     }
   }
 
-  claim before io.Folder.remove(_, ticket) { leftovers.has_prefix(ticket) and not ticket.has('/') }
+  claim before io.Folder.remove(_, ticket) {
+    leftovers.has_prefix(ticket)
+      and any io.Folder.remove_tree(_, path) returned _ { name_of(path) == ticket }
+  }
+
   claim never uses files except [files.read, condemn, erase]
 
   // A removable folder with no setback has really been erased.
@@ -146,12 +150,16 @@ pub fn strip_team(heap: io.Folder, team: Team, cookbook: Cookbook) -> Map<Text, 
   setbacks
 }
 
+pub spec fn is_stale(ticket: Str, teams: [Team]) -> Bool {
+  every team in teams {
+    every candidate in team.candidates { name_of(candidate.path) != ticket }
+  }
+}
+
 // Removes the tickets of earlier runs whose folders are gone, or were never renamed.
 pub fn drop_stale_tickets(heap: io.Folder, teams: [Team]) {
   claim before io.Folder.remove(_, ticket) {
-    leftovers.has_prefix(ticket) and io.Folder.sync_tree returned _ and every team in teams {
-      every candidate in team.candidates { name_of(candidate.path) != ticket }
-    }
+    leftovers.has_prefix(ticket) and is_stale(ticket, teams) and io.Folder.sync_tree returned _
   }
 
   // What couldn't be read may hide a leftover, which would stay for good without its ticket.

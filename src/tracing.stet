@@ -391,6 +391,9 @@ fn Tracer.show_text(edit self, list: Str, file: Spot, folder: Str) {
 
 fn Tracer.show(edit self, list: Str, part: Part) {
   claim @shown.has((part.spot.path, part.folder))
+  claim every key in @shown {
+    (old @shown).has(key) or key == (part.spot.path, part.folder)
+  }
 
   // All that's in a folder of a demo is part of it, and so is the target of a link.
   spec is_new = not (old @shown).has((part.spot.path, part.folder))
@@ -454,6 +457,7 @@ fn Tracer.read_list(edit self, list: Str) -> Text? {
 
   claim if succeeds { (result is not none) == Tracer.add_line returned false }
   claim if Tracer.add_line failed _ { @findings.hold_team_with(list) }
+  claim identical(@shown, old @shown)
 
   file = @follow("", list, :demo(list)).end else fail @atlas.heap.error(list, :missing)
 
