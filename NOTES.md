@@ -4,6 +4,10 @@
 - **Which is "the same team" for a demo's file that isn't in the team that listed it?** It's the team
   whose folder the file is in. A file at the top of the heap has none, so its paths may start from
   any folder that it names, which errs toward keeping.
+- **Should a file that can't be read hold up every team?** It holds up its own. But an unreadable
+  demo list or page may name another team's folder, and that folder is then removed.
+- **Outside a demo, do a page's links also start from a symbolic link to that page?** They only
+  start from where the page really is. In a demo they start from both.
 
 ## Rules that must always hold
 1. A folder is never removed on the strength of its name alone.
@@ -47,9 +51,10 @@
 - A demo's file names a folder if one of its paths ends there, and not if one only passes through.
 - A package's name isn't looked for among the packages, but in a demo it's a word like any other. So
   `import "web"` names a folder called web, if there's one where the file's paths start.
-- A demo's source maps and binary files, which include UTF-16 ones, aren't searched.
-- A team whose files change between the plan and its turn is left alone, and the run exits with 1.
-  Links are only traced once, so another team's change in that time isn't noticed.
+- A demo's source maps aren't searched. Nor is a binary file, in a demo or outside one. That's one
+  with a zero byte in its first 1,024, as a UTF-16 one has.
+- A team whose files or their modes change between the plan and its turn is left alone, and the run
+  exits with 1. Links are only traced once, so another team's change in that time isn't noticed.
 - A folder is renamed to .declutter-… before it's erased, and an empty file with that name, its
   ticket, is at the top of the heap meanwhile. A later strip clears both. With no ticket, it stays.
   While anything in the heap can't be read, a ticket stays even if its folder seems to be gone.

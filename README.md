@@ -81,24 +81,65 @@ quotes and braces, as in JSX's `src={"dist/a.png"}`. In any link, a backslash ma
 package that's imported by its name alone, even in a demo.
 
 ## How sure it is
-**Proved,** of the files that a walk found:
-- A generated folder is only judged removable if a recipe's marker is in its project and that
-  recipe's stamp is in the folder.
-- For each such recipe, all that it `needs` is there, and no file but scratch is newer than the
-  newest stamp by more than the grace.
-- A folder with the name of an interrupted run's leftover is only judged removable if it has a ticket.
-- Adding what demos and links were found to need to a team's plan leaves none of those folders
-  removable, and makes no other removable.
-- Stripping a team only sets aside folders with no doubts, after a second look at the team reported no
-  change, and only erases what it has set aside.
+### Proved
+**What's removable,** given the files that the walk of a team found. A folder is removable in the
+plan if all of these hold, and only then:
+- A recipe's marker is in its project, and that recipe's stamp is in the folder.
+- For each such recipe, all that it `needs` is in the project and isn't empty, the folder meets its
+  `contains` and `source_extension`, and no stamp is more than a day ahead.
+- For each such recipe, no file but scratch is newer by more than the grace than the newest stamp,
+  or than another such file of its innermost package. With `written_at_once`, the whole folder is
+  one package.
+- It has no .git or .hg in it, and no folder that's write-protected or on another disk.
+- The walk could read all of the team, and its files aren't all dated alike, unless the times are
+  trusted.
+- The search for demos and links found no reason to keep it, and put neither its team nor the whole
+  heap on hold.
 
-The compiler checks that `plan` only reads and takes a lock. At run time, the program can't reach any
-file but the recipes and the heap.
+A folder with the name of an interrupted run's leftover needs a ticket in place of the first four.
+Files that are dated alike don't hold up a team that would only lose leftovers.
 
-**Only tested:** walking the disk and finding projects, finding what demos and links need, the other
-signs of a hand edit, noticing that a team has changed, the code that joins the proved steps, the
-savings and the report. Tests also kill a strip, cut its power, fail its disk and run two at once,
-check random symbolic links against a simulated kernel, draw each form of link in random spellings,
-and check random demos against a model of where their paths start. The npm and Python samples are
-tested on made-up projects, and the npm, cargo and pip ones were tried by hand on real output. The
-yarn, pnpm and Vite ones haven't been tried.
+**Demos and links,** given the paths that were read from each file, and the places that each was
+found to pass through:
+- No folder that such a path passes through is removable. If the path met something that couldn't be
+  read, that goes for the part before it.
+- Every demo list that the walk found, or that's at the top, is traced, and each of its lines is
+  followed. What a line leads to stays, and so does all that's in it, the targets of its symbolic
+  links, and so on. Each regular file among those is handed on to be searched for paths.
+- A list that can't be read puts its team on hold. So does a line that leads nowhere, unless the
+  list is inside a generated folder.
+- The search for links starts at the top, and only leaves out the folders that are to be removed. So
+  a folder that's saved is searched in turn. It follows each symbolic link, and each link that it
+  reads in a page. Where it can't read something, it puts that team on hold.
+
+**What a run changes,** in the whole program:
+- It only renames a folder that the plan found removable. It only erases one that it has renamed, or
+  a leftover that the plan found removable. All else that it makes or removes has a ticket's name.
+- It only touches a team's folders after a second walk could read all of the team, and gave the same
+  fingerprint as the first.
+- A ticket is synced before its folder is renamed. It's only removed once that folder is erased, or
+  if the plan has no folder with its name.
+- Stripping a team erases each of its removable folders, or else returns a failure for it.
+
+The compiler checks that `plan` only reads and takes a lock, and that `strip` has no other way to
+change a file. At run time, the program can't reach any file but the recipes and the heap.
+
+### Only tested
+The proofs stop at these jobs, and take their answers as given:
+- Reading the options and the recipes, matching a pattern, and telling a page, a demo list or a
+  leftover by its name.
+- Walking the disk, and sorting what's there into sources and generated folders. A team's name is
+  taken to be a real one, which isn't empty and has no slash.
+- Reading the lines of a demo list and the links and words of a file, choosing which of a demo's
+  paths to try and from which folders, and working out where a path leads.
+- That the search keeps no more than it has to.
+- That a team that has changed gets another fingerprint, that each folder is whole or gone after a
+  crash, that the next run finishes, and that two runs don't overlap.
+- That a strip goes on to every team, the savings and the report.
+
+Tests kill a strip, cut its power, fail its disk and run two at once, check random trees against a
+model of the walk and random symbolic links against a simulated kernel, draw each form of link in
+random spellings, and check random demos against a model of where their paths start. What can't be
+read is only tested on the simulated disk. The npm and Python samples are tested on made-up
+projects, and the npm, cargo and pip ones were tried by hand on real output. The yarn, pnpm and Vite
+ones haven't been tried.
