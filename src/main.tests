@@ -1175,3 +1175,13 @@ test "each kind of page is searched, and a percent sign may be just that" with s
     expect planned() == [linked("100%/dist", "ann/a.{extension}")]
   })
 }
+
+test "a demo list that can't be read doesn't cost it another team's folder" with scenarios {
+  with_tool(() => {
+    put_site("bob/web")
+    put("ann/DEMO.txt", "../bob/web/dist")
+    heaps.set_mode("ann/DEMO.txt", 0)
+    expect run_command(strip_command).exit_code == 0
+    expect heaps.files().has("bob/web/dist/app.js")
+  })
+}
