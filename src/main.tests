@@ -1185,3 +1185,24 @@ test "a demo list that can't be read doesn't cost it another team's folder" with
     expect heaps.files().has("bob/web/dist/app.js")
   })
 }
+
+// Ann's demo reaches Bob's site by way of each of these, and Cy has the last two.
+const demo_route: List<Text> = [
+  "ann/DEMO.txt", "ann/show", "ann/show/run.sh", "ann/tools", "ann/tools/serve.js", "cy/links",
+  "cy/last.txt",
+]
+
+test "a demo loses nothing, whichever step on its way can't be read" with scenarios {
+  with_tool(() => {
+    put_site("bob/web")
+    put("ann/DEMO.txt", "show")
+    put("ann/show/run.sh", "cd tools; node serve.js")
+    put("ann/tools/serve.js", `require("../../cy/links/next")`)
+    link("cy/links/next", "../last.txt")
+    put("cy/last.txt", "../bob/web/dist")
+    expect planned() == [demo("web/dist")]
+
+    heaps.set_mode(each(demo_route), 0)
+    expect planned().last() == "keep | web/dist | the team is on hold"
+  })
+}

@@ -48,6 +48,15 @@ spec fn Findings.hold_team_with(self, list: Str) -> Bool {
   @hold_team_of(Spot { path: list, kind: :file })
 }
 
+// Something couldn't be read: a folder, a symbolic link, a demo list or another file.
+spec fn has_read_failed() -> Bool {
+  Atlas.follow failed _
+    or Atlas.children failed _
+    or Atlas.plausible failed _
+    or io.Folder.read failed _
+    or read_mentions failed _
+}
+
 // Something in a demo, and the folder that it appears to be in, which for a link's target may be
 // the link's.
 data Part { spot: Spot, folder: Text }
@@ -484,6 +493,9 @@ fn Tracer.read_list(edit self, list: Str) -> Text? {
 // demo.txt in a downloaded package is likely to be something else, so it holds nobody up.
 fn Tracer.trace_demo(edit self, list: Str) {
   claim Tracer.read_list(list: list) called and @to_show.is_empty()
+
+  // A demo may lead into any team's folders, so nothing goes unless all of it could be read.
+  claim if has_read_failed() { @findings.hold_up("") }
 
   // A team is on hold if its list can't be read, or if a line of its own list leads nowhere.
   claim if Tracer.read_list failed _ { @findings.hold_team_with(list) }
