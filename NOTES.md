@@ -4,8 +4,10 @@
 - **Which is "the same team" for a demo's file that isn't in the team that listed it?** It's the team
   whose folder the file is in. A file at the top of the heap has none, so its paths may start from
   any folder that it names, which errs toward keeping.
-- **Should a file that can't be read hold up every team?** It holds up its own. But an unreadable
-  demo list or page may name another team's folder, and that folder is then removed.
+- **Should anything that can't be read hold up every team?** Only what's part of a demo does, so
+  that a lost+found or a database's private folder doesn't stop the whole strip. But an unreadable
+  page may link into another team's folder, and an unreadable folder may hide a demo list that names
+  one. That folder is then removed.
 - **Outside a demo, do a page's links also start from a symbolic link to that page?** They only
   start from where the page really is. In a demo they start from both.
 
@@ -34,9 +36,10 @@
   or if its newest stamp is dated more than a day ahead.
 - "Dated alike" means that all of a team's files, apart from demo lists, are within five minutes.
   That puts no team on hold if all that it would lose is what an interrupted run left.
-- Anything that can't be read puts its team on hold. At the top of the heap, it holds every team.
-  If it's on the way of one path in a file, the file's other paths still count, and so does the
-  part of that path that comes before it.
+- Anything that can't be read puts its team on hold. It holds every team if it's at the top of the
+  heap, or is a demo list, a part of a demo or on the way of a demo's path. If it's on the way of
+  one path in a file, the file's other paths still count, and so does the part of that path that
+  comes before it. A demo list that's a link to no file only holds its own team.
 - A DEMO.txt may be spelled in any case, and may be at the top of the heap. One inside a generated
   folder protects what it lists, but a line of it that leads nowhere holds nobody up.
 - A line of a demo list may have backslashes, and a leading slash first means the list's own folder.

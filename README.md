@@ -46,7 +46,8 @@ Patterns match a whole relative path, and may use `*`, `**`, `?`, `[a-z]` and `{
 ## Demos and links
 A team lists its demo in a DEMO.txt anywhere in its submission. Each line is a file or a folder,
 relative to the list. Blank lines, web addresses and lines that start with `#` are skipped. If a
-line names something that isn't there, the team is put on hold.
+line names something that isn't there, the team is put on hold. If a list or any of its demo can't
+be read, every team is, since a demo may use another team's folders. The report names what to mend.
 
 What's listed survives, with the targets of its symbolic links and the paths that its text files
 name, and so on from those. In those files, any word may be a path, and a backslash may also stand
@@ -106,8 +107,9 @@ found to pass through:
 - Every demo list that the walk found, or that's at the top, is traced, and each of its lines is
   followed. What a line leads to stays, and so does all that's in it, the targets of its symbolic
   links, and so on. Each regular file among those is handed on to be searched for paths.
-- A list that can't be read puts its team on hold. So does a line that leads nowhere, unless the
-  list is inside a generated folder.
+- If reading a list, or a file, a folder or a link on a demo's way fails, the whole heap is on hold.
+- A list that's a link to no file puts its team on hold. So does a line that leads nowhere, unless
+  the list is inside a generated folder.
 - The search for links starts at the top, and only leaves out the folders that are to be removed. So
   a folder that's saved is searched in turn. It follows each symbolic link, and each link that it
   reads in a page. Where it can't read something, it puts that team on hold.

@@ -364,13 +364,17 @@ test "a demo list that names something missing puts its team on hold" with scena
   })
 }
 
-test "a demo list that can't be read puts its team on hold" with scenarios {
+test "a demo list that's a link to no file puts only its own team on hold" with scenarios {
   with_tool(() => {
     put_project("ann")
-    link("ann/DEMO.txt", "/gone")
-    expect planned()[..2] == [
-      "on hold: can't read ann/DEMO.txt: no such file or folder",
+    put_site("bob")
+    (target, reason) = each(("/gone", "no such file or folder"), ("src", "it's a folder"))
+    link("ann/DEMO.txt", target)
+    expect planned() == [
+      "on hold: can't read ann/DEMO.txt: {reason}",
       "keep | dist | the team is on hold",
+      "keep | node_modules | the team is on hold",
+      remove_dist,
     ]
   })
 }
@@ -720,11 +724,21 @@ test "a path that can't be followed hides no other, wherever it comes" with scen
     )
     if is_demo { put("ann/DEMO.txt", file) }
     put("ann/{file}", paths.map(path => "{opener}{path}\n").join(""))
-    expect planned() == [
-      "on hold: can't read ann/secret: access is denied",
-      if is_demo { demo("dist") } else { linked("dist", "ann/{file}") },
-      if is_demo { demo("node_modules") } else { linked("node_modules", "ann/{file}") },
-    ]
+    expect planned()
+      == if is_demo {
+        [
+          "on hold: can't read ann/secret: access is denied",
+          "on hold: can't read ann/secret: access is denied",
+          "{demo("dist")}; the team is on hold",
+          "{demo("node_modules")}; the team is on hold",
+        ]
+      } else {
+        [
+          "on hold: can't read ann/secret: access is denied",
+          linked("dist", "ann/{file}"),
+          linked("node_modules", "ann/{file}"),
+        ]
+      }
   })
 }
 
@@ -1148,7 +1162,8 @@ test "a named folder that can't be read doesn't hide the others" with scenarios 
     (unreadable, other) = each(("a", "c"), ("c", "a"))
     put("ann/{other}/next.sh", "../bob/web/dist")
     heaps.set_mode("ann/{unreadable}", 0)
-    expect planned() == ["on hold: can't read ann/{unreadable}: access is denied", demo("web/dist")]
+    hold = "on hold: can't read ann/{unreadable}: access is denied"
+    expect planned() == [hold, hold, "{demo("web/dist")}; the team is on hold"]
   })
 }
 
@@ -1203,6 +1218,7 @@ test "a demo loses nothing, whichever step on its way can't be read" with scenar
     expect planned() == [demo("web/dist")]
 
     heaps.set_mode(each(demo_route), 0)
-    expect planned().last() == "keep | web/dist | the team is on hold"
+    expect planned().filter(row => not row.starts_with("on hold: "))
+      == ["keep | web/dist | the team is on hold"]
   })
 }

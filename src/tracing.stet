@@ -38,10 +38,10 @@ pub spec fn Findings.spare(self, path: Str) -> Bool {
   @reasons.has(path) or any entry in @holds { is_within(entry.0, path) }
 }
 
-// There's a hold on the team that has this file or folder, or at the top, on the whole heap.
+// There's a hold on the team that has this file or folder, or on the whole heap.
 spec fn Findings.hold_team_of(self, spot: Spot) -> Bool {
   folder = if spot.kind is :folder { spot.path[..] } else { parent_of(spot.path) }
-  any entry in @holds { entry.0 == team_of(folder) }
+  @hold_up(team_of(folder))
 }
 
 spec fn Findings.hold_team_with(self, list: Str) -> Bool {
@@ -56,6 +56,8 @@ spec fn has_read_failed() -> Bool {
     or io.Folder.read failed _
     or read_mentions failed _
 }
+
+spec fn Tracer.has_held_if_unread(self) -> Bool { not has_read_failed() or @findings.hold_up("") }
 
 // Something in a demo, and the folder that it appears to be in, which for a link's target may be
 // the link's.
@@ -168,12 +170,11 @@ fn Tracer.hold_unreadable(edit self, spot: Spot, error: io.Error) {
   @hold(spot, :unreadable(spot.path, error.reason))
 }
 
-// The part may be another team's, and then its links could lead into either's folders.
-fn Tracer.hold_demo(edit self, list: Str, part: Spot, error: io.Error) {
-  claim @findings.hold_team_with(list) and @findings.hold_team_of(part)
+// A part of a demo that can't be read may lead into any team's folders.
+fn Tracer.hold_heap(edit self, part: Str, error: io.Error) {
+  claim @findings.hold_up("")
 
-  @hold(Spot { path: list, kind: :file }, :unreadable(part.path, error.reason))
-  @hold_unreadable(part, error)
+  @hold(Spot { path: "", kind: :folder }, :unreadable(part, error.reason))
 }
 
 fn Tracer.keep_all(edit self, passed: [Text], reason: Doubt) {
@@ -193,10 +194,16 @@ fn Tracer.follow(edit self, from: Str, target: Str, reason: Doubt) -> Trail {
   claim fails == Atlas.follow failed _
   claim if succeeds { Atlas.follow(from: from, target: target) returned _ }
   claim every Atlas.follow returned trail { succeeds and trail == result }
+  claim if fails and reason is :demo(_) { @findings.hold_up("") }
 
   trail = @atlas.follow(from, target) catch blocked {
     @keep_all(blocked.passed, reason)
-    @hold_unreadable(Spot { path: blocked.folder, kind: :folder }, blocked.error)
+    if reason is :demo(_) {
+      @hold_heap(blocked.folder, blocked.error)
+    } else {
+      @hold_unreadable(Spot { path: blocked.folder, kind: :folder }, blocked.error)
+    }
+
     fail blocked.error
   }
 
@@ -330,19 +337,16 @@ fn Tracer.add_to_demo(edit self, trail: Trail) {
 
 // Follows a path that a demo's file names, and returns where it ends. A folder that's only
 // mentioned isn't taken whole, or href=".." would make a demo of everything.
-fn Tracer.add_mention(edit self, list: Str, file: Spot, root: Str, path: Str) -> Spot? {
+fn Tracer.add_mention(edit self, list: Str, root: Str, path: Str) -> Spot? {
   claim Atlas.follow(from: root, target: "./" + path) called
   claim every Atlas.follow returned trail {
     if trail.end?.kind == :file { @will_show_end(trail) }
   }
 
-  claim if Atlas.follow failed _ { @findings.hold_team_of(file) }
+  claim @has_held_if_unread()
 
-  trail = @follow(root, "./{path}", :demo(list)) catch e {
-    @hold_demo(list, file, e)
-    return none
-  }
-
+  // If it's blocked, the heap is on hold already.
+  trail = @follow(root, "./{path}", :demo(list)) catch _ { return none }
   if trail.end?.kind == :file { @add_to_demo(trail) }
   trail.end
 }
@@ -351,22 +355,29 @@ fn Tracer.add_mention(edit self, list: Str, file: Spot, root: Str, path: Str) ->
 fn Tracer.add_mentions(
   edit self,
   list: Str,
-  file: Spot,
   root: Str,
   edit links: PathIndex,
   edit words: PathIndex,
 ) -> List<Spot> {
+  claim if succeeds { @has_held_if_unread() }
+
   var ends = List<Spot>()
   for link in @atlas.plausible(root, edit links) {
+    invariant @has_kept_up(old self) and @has_saved_trails() and @has_held_if_unread()
+
     for ending in implied_endings {
-      end = @add_mention(list, file, root, "{link}{ending}") else continue
+      invariant @has_kept_up(old self) and @has_saved_trails() and @has_held_if_unread()
+
+      end = @add_mention(list, root, "{link}{ending}") else continue
       ends.push(end)
       if ending.is_empty() and end.kind is :file { break }
     }
   }
 
   for word in @atlas.plausible(root, edit words) {
-    ends.push(@add_mention(list, file, root, word) else continue)
+    invariant @has_kept_up(old self) and @has_saved_trails() and @has_held_if_unread()
+
+    ends.push(@add_mention(list, root, word) else continue)
   }
 
   ends
@@ -374,6 +385,8 @@ fn Tracer.add_mentions(
 
 // A demo has to run, so any word in it that's a real path counts as a link.
 fn Tracer.show_text(edit self, list: Str, file: Spot, folder: Str) {
+  claim if succeeds { @has_held_if_unread() }
+
   // A source map names all that went into a bundle, and none of that is needed to run it.
   if file.path.ends_with(".map") { return }
 
@@ -384,8 +397,8 @@ fn Tracer.show_text(edit self, list: Str, file: Spot, folder: Str) {
   // The file's paths may also start from a folder that it names, as in `cd web && serve dist`.
   while next < roots.size {
     next += 1
-    ends = @add_mentions(list, file, roots[next - 1], edit links, edit words) catch e {
-      @hold_demo(list, file, e)
+    ends = @add_mentions(list, roots[next - 1], edit links, edit words) catch e {
+      @hold_heap(roots[next - 1], e)
       continue
     }
 
@@ -425,6 +438,8 @@ fn Tracer.show(edit self, list: Str, part: Part) {
     Tracer.show_text(file: part.spot, folder: part.folder) returned _
   }
 
+  claim if succeeds { @has_held_if_unread() }
+
   spot = part.spot
   if @shown.has((spot.path, part.folder)) { return }
   @keep(spot.path, :demo(list))
@@ -447,6 +462,8 @@ fn Tracer.add_line(edit self, list: Str, line: Str) -> Bool {
     result == any Atlas.follow returned trail { trail.end is not none }
   }
 
+  claim @has_held_if_unread() and (succeeds or @findings.hold_up(""))
+
   for reading in demos.readings(line) {
     trail = @follow(parent_of(list), reading, :demo(list))
     @add_to_demo(trail)
@@ -466,23 +483,28 @@ fn Tracer.read_list(edit self, list: Str) -> Text? {
 
   claim if succeeds { (result is not none) == Tracer.add_line returned false }
   claim if Tracer.add_line failed _ { @findings.hold_team_with(list) }
+  claim @has_held_if_unread()
   claim identical(@shown, old @shown)
 
   file = @follow("", list, :demo(list)).end else fail @atlas.heap.error(list, :missing)
+  if file.kind is :folder { fail @atlas.heap.error(list, :is_folder) }
+  if file.kind is not :file { fail @atlas.heap.error(list, :not_file) }
+  contents = @atlas.heap.read(file.path) catch e {
+    @hold_heap(list, e)
+    fail e
+  }
 
   var broken: Text? = none
-  lines = demos.listed_paths(@atlas.heap.read(file.path))
+  lines = demos.listed_paths(contents)
   for at, line in lines {
     invariant @has_kept_up(old self) and @has_saved_trails()
     invariant every done in lines[..at] { Tracer.add_line(list: list, line: done) called }
     invariant (broken is not none) == Tracer.add_line returned false
     invariant if Tracer.add_line failed _ { @findings.hold_team_with(list) }
+    invariant @has_held_if_unread()
 
-    is_there = @add_line(list, line) catch e {
-      @hold_unreadable(Spot { path: list, kind: :file }, e)
-      continue
-    }
-
+    // If it's blocked, the heap is on hold already.
+    is_there = @add_line(list, line) catch _ { continue }
     if not is_there and broken is none { broken = line }
   }
 
@@ -495,7 +517,7 @@ fn Tracer.trace_demo(edit self, list: Str) {
   claim Tracer.read_list(list: list) called and @to_show.is_empty()
 
   // A demo may lead into any team's folders, so nothing goes unless all of it could be read.
-  claim if has_read_failed() { @findings.hold_up("") }
+  claim @has_held_if_unread()
 
   // A team is on hold if its list can't be read, or if a line of its own list leads nowhere.
   claim if Tracer.read_list failed _ { @findings.hold_team_with(list) }
@@ -519,17 +541,15 @@ fn Tracer.trace_demo(edit self, list: Str) {
 
 fn Tracer.show_all(edit self, list: Str) {
   claim @to_show.is_empty()
-  claim every Tracer.show(_, _, part) failed _ {
-    @findings.hold_team_with(list) and @findings.hold_team_of(part.spot)
-  }
+  claim @has_held_if_unread()
+  claim if Tracer.show failed _ { @findings.hold_up("") }
 
   while @to_show.pop() is some(part) {
     invariant @has_kept_up(old self) and @has_saved_trails()
-    invariant every Tracer.show(_, _, unread) failed _ {
-      @findings.hold_team_with(list) and @findings.hold_team_of(unread.spot)
-    }
+    invariant @has_held_if_unread()
+    invariant if Tracer.show failed _ { @findings.hold_up("") }
 
-    @show(list, part) catch e { @hold_demo(list, part.spot, e) }
+    @show(list, part) catch e { @hold_heap(part.spot.path, e) }
   }
 }
 
@@ -608,7 +628,9 @@ pub fn find_needed(
     invariant every Tracer.search(_, unread) failed _ { tracer.findings.hold_team_of(unread) }
     invariant every path in tracer.saved { tracer.will_search(path) }
 
+    spec before = tracer
     tracer.search(spot) catch e { tracer.hold_unreadable(spot, e) }
+    prove tracer.has_kept_up(before)
   }
 
   tracer.findings

@@ -10,11 +10,11 @@ fn disk_with_two_teams() -> FakeDisk {
 with Fs, Disk, FileInfo, FileControl = disk_with_two_teams()
 
 // The survey would have put Bob on hold, unless the folder could still be read then.
-test "a folder that can't be read on the way to a demo puts its own team on hold" {
+test "a folder that can't be read on the way to a demo puts the whole heap on hold" {
   Fs.denied = ["heap/bob/web"]
   heap = io.Folder.open_to_read("heap")
   dist = Set.of([Text("bob/web/dist")])
   var tracer = Tracer { atlas: Atlas.new(heap, "/here/heap"), candidates: dist, removable: dist }
   tracer.trace_demo("ann/DEMO.txt")
-  expect tracer.findings.holds.map(entry => entry.0).sorted() == ["ann", "bob"]
+  expect tracer.findings.holds.map(entry => entry.0) == [""]
 }
