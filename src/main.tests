@@ -1222,3 +1222,12 @@ test "a demo loses nothing, whichever step on its way can't be read" with scenar
       == ["keep | web/dist | the team is on hold"]
   })
 }
+
+test "a page's links count from a symbolic link to it, outside a demo too" with scenarios {
+  with_tool(() => {
+    put_site("ann/web")
+    put("ann/pages/home.html", `<script src="dist/app.js"></script>`)
+    link("ann/web/index.html", "../pages/home.html")
+    expect planned() == [linked("web/dist", "ann/web/index.html")]
+  })
+}
