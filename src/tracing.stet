@@ -305,6 +305,21 @@ fn Tracer.search(edit self, spot: Spot) {
     Atlas.follow(from: parent_of(spot.path), target: name_of(spot.path)) returned _
   }
 
+  // A page may be opened by way of a symbolic link, and its links then start from there.
+  claim if succeeds and spot.kind is :link {
+    any Atlas.follow(_, from, name) returned trail {
+      from == parent_of(spot.path)
+        and name == name_of(spot.path)
+        and if trail.end is some(end)
+            and end.kind is :file
+            and (mentions.is_page(spot.path) or mentions.is_page(end.path)) {
+              Tracer.search_page(page: spot) returned _
+            } else {
+              true
+            }
+    }
+  }
+
   claim if succeeds and spot.kind is :file and mentions.is_page(spot.path) {
     Tracer.search_page(page: spot) returned _
   }
