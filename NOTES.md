@@ -8,8 +8,10 @@
   that a lost+found or a database's private folder doesn't stop the whole strip. But an unreadable
   page may link into another team's folder, and an unreadable folder may hide a demo list that names
   one. That folder is then removed.
-- **Outside a demo, do a page's links also start from a symbolic link to that page?** They only
-  start from where the page really is. In a demo they start from both.
+- **Does `..` in a page go back up a symbolic link to its folder?** It goes up from where the folder
+  really is, as it does for the kernel and for Node. A browser would go back up the link. So with
+  web/show a link to ../pages, `../dist/a.js` in one of those pages doesn't keep web/dist, even in a
+  demo. To count it, each linked folder would be searched again for each link to it.
 
 ## Rules that must always hold
 1. A folder is never removed on the strength of its name alone.
@@ -50,6 +52,8 @@
 - Links count across teams, and from the top of the heap. A link at the top isn't a team.
 - A link that ends outside the heap is taken to mean the longest tail of its path that exists in a
   folder above the link, so /Users/ann/hack/dist keeps ann's dist. Links outside aren't followed.
+- A page's links start from where it really is, and from each symbolic link to it. It's a page if
+  either has a page's name.
 - A symbolic link to a folder that only holds a generated one doesn't keep it, except in a demo.
 - A demo's file names a folder if one of its paths ends there, and not if one only passes through.
 - A package's name isn't looked for among the packages, but in a demo it's a word like any other. So

@@ -112,7 +112,8 @@ found to pass through:
   the list is inside a generated folder.
 - The search for links starts at the top, and only leaves out the folders that are to be removed. So
   a folder that's saved is searched in turn. It follows each symbolic link, and each link that it
-  reads in a page. Where it can't read something, it puts that team on hold.
+  reads in a page, from the page's own place and from each symbolic link to it. Where it can't read
+  something, it puts that team on hold.
 
 **What a run changes,** in the whole program:
 - It only renames a folder that the plan found removable. It only erases one that it has renamed, or

@@ -1226,8 +1226,11 @@ test "a demo loses nothing, whichever step on its way can't be read" with scenar
 test "a page's links count from a symbolic link to it, outside a demo too" with scenarios {
   with_tool(() => {
     put_site("ann/web")
-    put("ann/pages/home.html", `<script src="dist/app.js"></script>`)
-    link("ann/web/index.html", "../pages/home.html")
-    expect planned() == [linked("web/dist", "ann/web/index.html")]
+    (name, page) =
+      each(("index.html", "home.html"), ("index.html", "home.txt"), ("home", "home.md"))
+    is_markdown = page.ends_with(".md")
+    put("ann/pages/{page}", if is_markdown { "[a]: dist/app.js" } else { `<img src="dist/a.png">` })
+    link("ann/web/{name}", "../pages/{page}")
+    expect planned() == [linked("web/dist", "ann/web/{name}")]
   })
 }

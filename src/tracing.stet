@@ -211,8 +211,9 @@ fn Tracer.follow(edit self, from: Str, target: Str, reason: Doubt) -> Trail {
   trail
 }
 
-// Returns the links in a file, and in a demo its words too. A binary file has neither.
-fn read_mentions(heap: io.Folder, path: Str, in_demo: Bool) -> Mentions {
+// Returns the links in a file, and in a demo its words too. A binary file has neither. `name` says
+// what kind of file it is, and may be that of a symbolic link to it.
+fn read_mentions(heap: io.Folder, path: Str, name: Str, in_demo: Bool) -> Mentions {
   file = heap.open(path)
   size = file.size()
   var found = Mentions {}, at = 0, step = piece_bytes
@@ -223,13 +224,13 @@ fn read_mentions(heap: io.Folder, path: Str, in_demo: Bool) -> Mentions {
     length = min(step + overlap_bytes, size - at)
     piece = file.read_exact(at, length) else fail file.error(:changed)
     if at == 0 and piece.first_items(binary_test_bytes).has(0) { break }
-    if at + length < size and mentions.is_page(path) and markup.leaves_open(piece, before: step) {
+    if at + length < size and mentions.is_page(name) and markup.leaves_open(piece, before: step) {
       step *= 2
       continue
     }
 
     found.links.add_all(mentions.links_in(piece))
-    if in_demo or mentions.is_markdown(path) { found.links.add_all(mentions.definitions_in(piece)) }
+    if in_demo or mentions.is_markdown(name) { found.links.add_all(mentions.definitions_in(piece)) }
     if in_demo { found.words.add_all(mentions.words_in(piece)) }
     (at, step) = (at + step, piece_bytes)
   }
@@ -273,15 +274,17 @@ fn Tracer.follow_link(edit self, page: Spot, link: Str) {
   }
 }
 
-fn Tracer.search_page(edit self, page: Spot) {
+// `page` is the file, or a symbolic link to it.
+fn Tracer.search_page(edit self, page: Spot, file: Spot) {
   claim if succeeds {
     any read_mentions(_, path, _) returned found {
-      path == page.path
+      path == file.path
         and every link in found.links { Tracer.follow_link(page: page, link: link) called }
     }
   }
 
-  links = read_mentions(@atlas.heap, page.path, in_demo: false).links
+  name = if mentions.is_page(page.path) { page.path } else { file.path }
+  links = read_mentions(@atlas.heap, file.path, name, in_demo: false).links
   for link in links {
     invariant @has_kept_up(old self) and @has_saved_trails()
     invariant every done in links {
@@ -313,7 +316,7 @@ fn Tracer.search(edit self, spot: Spot) {
         and if trail.end is some(end)
             and end.kind is :file
             and (mentions.is_page(spot.path) or mentions.is_page(end.path)) {
-              Tracer.search_page(page: spot) returned _
+              Tracer.search_page(page: spot, file: end) returned _
             } else {
               true
             }
@@ -321,7 +324,7 @@ fn Tracer.search(edit self, spot: Spot) {
   }
 
   claim if succeeds and spot.kind is :file and mentions.is_page(spot.path) {
-    Tracer.search_page(page: spot) returned _
+    Tracer.search_page(page: spot, file: spot) returned _
   }
 
   match spot.kind {
@@ -333,8 +336,13 @@ fn Tracer.search(edit self, spot: Spot) {
         if not @removable.has(child.path) { @to_search.push(child) }
       }
     }
-    :link => _ = @follow(parent_of(spot.path), name_of(spot.path), :linked(spot.path))
-    :file if mentions.is_page(spot.path) => @search_page(spot)
+    :link => {
+      end = @follow(parent_of(spot.path), name_of(spot.path), :linked(spot.path)).end else return
+      if end.kind is :file and (mentions.is_page(spot.path) or mentions.is_page(end.path)) {
+        @search_page(spot, end)
+      }
+    }
+    :file if mentions.is_page(spot.path) => @search_page(spot, spot)
     else => {}
   }
 }
@@ -405,7 +413,7 @@ fn Tracer.show_text(edit self, list: Str, file: Spot, folder: Str) {
   // A source map names all that went into a bundle, and none of that is needed to run it.
   if file.path.ends_with(".map") { return }
 
-  found = read_mentions(@atlas.heap, file.path, in_demo: true)
+  found = read_mentions(@atlas.heap, file.path, file.path, in_demo: true)
   var links = PathIndex.of(found.links), words = PathIndex.of(found.words)
   var roots = possible_roots(folder).map(root => Text(root)), known = Set.of(roots), next = 0
 
