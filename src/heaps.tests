@@ -19,7 +19,7 @@ pub fn now() -> Int {
 }
 
 // Writes a file in the heap, as if it were saved `at` seconds into the hackathon.
-pub fn put(path: Str, text: Str = "x", at: Int = 0) {
+pub fn put(path: Str, text: [u8] = "x", at: Int = 0) {
   write_file("heap/{path}", text)
   time = FileTime.from_seconds(hackathon_start + at)
   main_host().run_function(() => {

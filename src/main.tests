@@ -1234,3 +1234,27 @@ test "a page's links count from a symbolic link to it, outside a demo too" with 
     expect planned() == [linked("web/dist", "ann/web/{name}")]
   })
 }
+
+// The ways that an editor or a shell saves text. PowerShell's `>` writes little-endian UTF-16.
+type Saved = plain | marked | little_endian | big_endian
+
+fn Saved.bytes(self, text: Str) -> List<u8> {
+  marked = "\u{feff}{text}"
+  var units = List<u16>()
+  units.extend_utf16(marked)
+  match self {
+    :plain => copy text.bytes
+    :marked => copy marked.bytes
+    :little_endian => units.flat_map(unit => copy unit.le_bytes()[..])
+    :big_endian => units.flat_map(unit => copy unit.be_bytes()[..])
+  }
+}
+
+test "a demo's script from Windows keeps the folder that it starts" with scenarios {
+  with_tool(() => {
+    put_site("ann/web")
+    put("ann/DEMO.txt", "run.ps1")
+    put("ann/run.ps1", each(Saved.little_endian, Saved.marked).bytes(`web/dist/index.html`))
+    expect planned() == [demo("web/dist")]
+  })
+}
