@@ -1258,3 +1258,22 @@ test "a demo's script from Windows keeps the folder that it starts" with scenari
     expect planned() == [demo("web/dist")]
   })
 }
+
+test "a file keeps the same folders however it's saved" (
+  saved: Saved,
+  form: Form,
+  spelling: Spelling,
+) with scenarios {
+  with_tool(() => {
+    put_site("ann/admin")
+    put_site("ann/my web")
+    put("ann/{form.page}", saved.bytes(form.written(:tight, spelling)))
+    expect planned() == [removed("admin/dist"), linked("my web/dist", "ann/{form.page}")]
+
+    put_site("bob/été")
+    put_site("cy/web")
+    put("ann/DEMO.txt", saved.bytes("run\r\n../cy/web\r\n"))
+    put("ann/run", saved.bytes("../bob/été/dist/app.js"))
+    expect planned()[2..] == [demo("été/dist"), demo("web/dist")]
+  })
+}

@@ -41,6 +41,11 @@ for team, start, size in [("wide", 2**20 - 20, 50_000), ("wider", 0, 3 * 2**20)]
     tag = f'<img srcset="data:,{"x" * size} 1x, node_modules/pad/index.js 2x">'
     put(f"heap/{team}/index.html", " " * start + tag)
 
+# Each piece of a long page is in the same encoding as its first.
+put_npm_project("heap/utf16")
+with open("heap/utf16/index.html", "w", encoding="utf-16") as file:
+    file.write(" " * (2**20 - 20) + f'<img srcset="data:,{"x" * 50_000} 1x, node_modules/pad 2x">')
+
 # Trees may be deeper than a path can be long.
 put_npm_project("heap/deep")
 for top in ["heap/deep", "heap/deep/node_modules/pad"]:
@@ -66,5 +71,6 @@ for gone in ["compiled/__pycache__", "links/node_modules", "pipes/node_modules",
 for kept in ["lost/__pycache__", "alias/pad/index.js", "long/node_modules", "../outside/precious.txt"]:
     assert os.path.exists(f"heap/{kept}"), kept
 assert os.path.exists("heap/wide/node_modules") and os.path.exists("heap/wider/node_modules")
+assert os.path.exists("heap/utf16/node_modules")
 assert os.path.getsize("heap/links/model.bin") == 5_000_000
 assert not [name for name in os.listdir("heap") if name.startswith(".")]
