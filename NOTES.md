@@ -59,7 +59,8 @@
 - A package's name isn't looked for among the packages, but in a demo it's a word like any other. So
   `import "web"` names a folder called web, if there's one where the file's paths start.
 - A demo's source maps aren't searched. Nor is a binary file, in a demo or outside one. That's one
-  with a zero byte in its first 1,024, as a UTF-16 one has.
+  with a zero character in its first 1,024 bytes. A page, a demo's file or a demo list may be in
+  UTF-16, if it starts with a byte order mark.
 - A team whose files or their modes change between the plan and its turn is left alone, and the run
   exits with 1. Links are only traced once, so another team's change in that time isn't noticed.
 - A folder is renamed to .declutter-… before it's erased, and an empty file with that name, its

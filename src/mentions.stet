@@ -38,7 +38,6 @@ const link_ends = ascii_set(" \t\r\n)>")
 const word_ends = ascii_set(" \t\r\n\"'`()[]\{\}<>=,;:|&*?#\\")
 const address_ends = ascii_set("?#")
 const refresh_delay = ascii_set(" \t\r\n0123456789.;,")
-const byte_order_mark: [u8; 3] = [0xef, 0xbb, 0xbf]
 
 // Returns the link that the text starts with. A quoted one may be a long list, as in a srcset.
 fn link_at(text: [u8], needs_quotes: Bool) -> [u8]? {
@@ -147,7 +146,7 @@ pub fn links_in(text: [u8]) -> Set<Text> {
 // Returns the links in Markdown's `[label]: a.html`, which only counts at the start of a line.
 pub fn definitions_in(text: [u8]) -> Set<Text> {
   var found = Set<Text>()
-  lines = (text.strip_prefix(byte_order_mark) else text).lines()
+  lines = text.lines()
   for at, line in lines {
     opened = line.trim_start().strip_prefix("[") else continue
     (label, some(after)) = opened.cut_bytes("]:") else continue
@@ -201,8 +200,7 @@ test "odd spellings of a link are found" {
   expect links_in("<img srcset='data:,{"x".repeat(9000)} 1x, a.png 2x'>").has("a.png")
   expect links_in(`<a href=" a\b ">`) == Set.of([` a\b `, "a/b"])
   expect links_in(`<meta content="0;url=my app/">`) == Set.of(["my app/"])
-  expect definitions_in(concat([byte_order_mark, "[a]: b(1)/c\n[d](e) [f]: g\n[h]:"]))
-    == Set.of(["b(1)/c"])
+  expect definitions_in("[a]: b(1)/c\n[d](e) [f]: g\n[h]:") == Set.of(["b(1)/c"])
 }
 
 test "words are found in a shell script" {

@@ -4,13 +4,13 @@ import io
 import ./atlas { Atlas, PathIndex, Spot, Trail }
 import ./demos
 import ./doubts { Doubt, Hold }
+import ./encodings { Encoding }
 import ./markup
 import ./mentions
 import ./places { is_above, is_within, name_of, parent_of, team_of }
 
 const piece_bytes = 1 << 20
-const overlap_bytes = 2 * mentions.max_path_bytes
-const binary_test_bytes = 1024
+const overlap_bytes = 4 * mentions.max_path_bytes
 
 // What a browser or a bundler may add to a link.
 const implied_endings: List<Text> = [
@@ -216,15 +216,22 @@ fn Tracer.follow(edit self, from: Str, target: Str, reason: Doubt) -> Trail {
 fn read_mentions(heap: io.Folder, path: Str, name: Str, in_demo: Bool) -> Mentions {
   file = heap.open(path)
   size = file.size()
-  var found = Mentions {}, at = 0, step = piece_bytes
+  var found = Mentions {}, encoding = Encoding.bytes, at = 0, step = piece_bytes
 
   // The pieces overlap, so that each path is whole in one of them. A page's tag may be longer than
   // the overlap, and then its piece is read again at twice the size.
   while at < size {
     length = min(step + overlap_bytes, size - at)
-    piece = file.read_exact(at, length) else fail file.error(:changed)
-    if at == 0 and piece.first_items(binary_test_bytes).has(0) { break }
-    if at + length < size and mentions.is_page(name) and markup.leaves_open(piece, before: step) {
+    raw = file.read_exact(at, length) else fail file.error(:changed)
+    if at == 0 {
+      if encodings.is_binary(raw) { break }
+      encoding = Encoding.of(raw)
+    }
+
+    piece = encoding.decode(raw)
+    if at + length < size
+        and mentions.is_page(name)
+        and markup.leaves_open(piece, before: encoding.decode(raw[..step]).size) {
       step *= 2
       continue
     }
