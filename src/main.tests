@@ -1277,3 +1277,24 @@ test "a file keeps the same folders however it's saved" (
     expect planned()[2..] == [demo("été/dist"), demo("web/dist")]
   })
 }
+
+test "a link keeps its folder if it has escapes, or characters that look like them" with scenarios {
+  with_tool(() => {
+    (site, page, text) = each(
+      ("R&D", "a.html", `<script src="R&amp;D/dist/app.js"></script>`),
+      ("web(1)", "a.md", "[site](web(1)/dist/index.html)"),
+      ("my_web", "a.md", `[site](my\_web/dist/index.html)`),
+      ("'24", "a.md", "[site]('24/dist/index.html), the year's best"),
+      ("C#", "a.js", `require("./C#/dist/app.js")`),
+      ("my%20web", "a.js", `require("./my%20web/dist/app.js")`),
+      ("my web", "a.html", `<img src="my%20web/dist/100%.png">`),
+      ("web", "a.js", `page = "<img src=\"web/dist/big.png\">"`),
+      ("web", "a.js", `import(/* webpackChunkName: "a" */ "./web/dist/app.js")`),
+      ("web", "a.html", `<img src="gone/../web/dist/big.png">`),
+      ("web", "a.html", `<meta http-equiv="refresh" content="0; web/dist/index.html">`),
+    )
+    put_site("ann/{site}")
+    put("ann/{page}", text)
+    expect planned() == [linked("{site}/dist", "ann/{page}")]
+  })
+}
