@@ -1298,3 +1298,63 @@ test "a link keeps its folder if it has escapes, or characters that look like th
     expect planned() == [linked("{site}/dist", "ann/{page}")]
   })
 }
+
+// A piece of a folder's name, and how it has to be written in each language.
+table Piece  | text: Str | html: Str  | script: Str | markdown: Str | style: Str {
+  letter     | "é"       | "&eacute;" | "é"         | "%C3%A9"      | "é"
+  space      | " "       | "&#32;"    | " "         | "%20"         | `\ `
+  ampersand  | "&"       | "&amp;"    | "&"         | "&amp;"       | "&"
+  entity     | "&lt;"    | "&amp;lt;" | "&lt;"      | "%26lt;"      | "&lt;"
+  pair       | "(1)"     | "(1)"      | "(1)"       | "(1)"         | `\(1\)`
+  closing    | ")"       | ")"        | ")"         | `\)`          | `\)`
+  apostrophe | "'"       | "&#x27;"   | `\'`        | "'"           | `\'`
+  hash       | "#"       | "%23"      | "#"         | "%23"         | "%23"
+  question   | "?"       | "%3f"      | "?"         | "%3F"         | "%3F"
+  percent    | "%_"      | "%_"       | "%_"        | `%\_`         | "%_"
+  encoded    | "%20"     | "%2520"    | "%20"       | "%2520"       | "%2520"
+}
+
+type Pieces = List<Piece> where it.size <= 4
+type Language = html | script | markdown | style
+
+fn Piece.written_in(self, language: Language) -> Str {
+  match language {
+    :html => @html
+    :script => @script
+    :markdown => @markdown
+    :style => @style
+  }
+}
+
+// In `text`, @ stands for the path.
+table Context | language: Language | page: Str | text: Str {
+  quoted      | :html              | "a.html"  | `<a href="@">`
+  bare        | :html              | "a.html"  | `<a href=@>`
+  entry       | :html              | "a.html"  | `<img srcset="a.png 1x, @ 2x">`
+  refresh     | :html              | "a.html"  | `<meta http-equiv=refresh content="0;@">`
+  in_a_string | :html              | "a.js"    | `write("<a href=\"@\">")`
+  module      | :script            | "a.js"    | "import a from // built\n  '@'"
+  lazy_module | :script            | "a.js"    | `import( /* "a" */ /* b */ '@')`
+  node_module | :script            | "a.js"    | `require ('@')`
+  inline      | :markdown          | "a.md"    | "(see [site](@))"
+  angled      | :markdown          | "a.md"    | "[site](<@>)"
+  definition  | :markdown          | "a.md"    | "[site]: @"
+  address     | :style             | "a.css"   | `p { background: url(@); color: rgb(0,0,0) }`
+}
+
+test "a link keeps just its own folder, whatever that's called" (pieces: Pieces, has_detour: Bool)
+    with scenarios {
+  set_time_limit(120s)
+  with_tool(() => {
+    site = "x{pieces.map(piece => piece.text).join("")}x"
+    put_site("ann/admin")
+    put_site("ann/{site}")
+    for context in Context.all {
+      name = pieces.map(piece => piece.written_in(context.language)).join("")
+      path = "./{if has_detour { "gone/../" } else { "" }}x{name}x/dist"
+      put("ann/{context.page}", context.text.replace("@", path))
+      expect planned() == [removed("admin/dist"), linked("{site}/dist", "ann/{context.page}")]
+      lose("ann/{context.page}")
+    }
+  })
+}
