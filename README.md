@@ -75,7 +75,9 @@ in a page. A page is a file that ends in .html, .htm, .svg, .css, .scss, .md, .j
 | A definition at the start of a line, in Markdown | `[site]: dist/index.html`, `[site]: <dist/my page.html>` |
 
 In a tag, an attribute may have blanks around its sign, and its value may be in quotes, bare, or in
-quotes and braces, as in JSX's `src={"dist/a.png"}`. In any link, a backslash may stand for a slash.
+quotes and braces, as in JSX's `src={"dist/a.png"}`. A refresh may leave out `url=`, and a module's
+path may follow a comment. Any link is tried as it's written, and with its escapes undone, such as
+`%20`, `&amp;` and `\(`. A backslash may also stand for a slash, and `a/../b` may mean `b`.
 
 **Outside a demo, no other form counts.** A path in prose, in a shell script, in a setting such as
 `const src = "dist"`, or handed to a function such as `express.static`, keeps nothing. Nor does a
@@ -142,7 +144,7 @@ The proofs stop at these jobs, and take their answers as given:
 
 Tests kill a strip, cut its power, fail its disk and run two at once, check random trees against a
 model of the walk and random symbolic links against a simulated kernel, draw each form of link in
-random spellings, and check random demos against a model of where their paths start. What can't be
+random spellings, encodings and folder names, and check random demos against a model of where their paths start. What can't be
 read is only tested on the simulated disk. The npm and Python samples are tested on made-up
 projects, and the npm, cargo and pip ones were tried by hand on real output. The yarn, pnpm and Vite
 ones haven't been tried.

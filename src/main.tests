@@ -1282,6 +1282,7 @@ test "a link keeps its folder if it has escapes, or characters that look like th
   with_tool(() => {
     (site, page, text) = each(
       ("R&D", "a.html", `<script src="R&amp;D/dist/app.js"></script>`),
+      (":)", "a.html", "<a href=./:)/dist>"),
       ("web(1)", "a.md", "[site](web(1)/dist/index.html)"),
       ("my_web", "a.md", `[site](my\_web/dist/index.html)`),
       ("'24", "a.md", "[site]('24/dist/index.html), the year's best"),
@@ -1302,7 +1303,7 @@ test "a link keeps its folder if it has escapes, or characters that look like th
 // A piece of a folder's name, and how it has to be written in each language.
 table Piece  | text: Str | html: Str  | script: Str | markdown: Str | style: Str {
   letter     | "é"       | "&eacute;" | "é"         | "%C3%A9"      | "é"
-  space      | " "       | "&#32;"    | " "         | "%20"         | `\ `
+  space      | " y"      | "&#32;y"   | " y"        | "%20y"        | `\ y`
   ampersand  | "&"       | "&amp;"    | "&"         | "&amp;"       | "&"
   entity     | "&lt;"    | "&amp;lt;" | "&lt;"      | "%26lt;"      | "&lt;"
   pair       | "(1)"     | "(1)"      | "(1)"       | "(1)"         | `\(1\)`

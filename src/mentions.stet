@@ -2,9 +2,7 @@
 // and leaves it to the disk to say which are real.
 import system
 import ./markup { Tag }
-
-// Linux takes no longer path.
-pub const max_path_bytes = 4096
+import ./spellings { bare_at, max_path_bytes, quoted_at, quotes }
 
 const page_extensions: List<Text> = [
   "html", "htm", "css", "scss", "svg", "md", "js", "mjs", "cjs", "jsx", "ts", "tsx", "vue",
@@ -23,30 +21,45 @@ pub fn is_markdown(path: Str) -> Bool { path.ends_with_no_case_ascii(".md") }
 type Attribute = src | srcset | href | poster | data | content
 
 // What else comes just before a link.
-table Opener  | text: Str  | needs_quotes: Bool {
-  style       | "url("     | false
-  markdown    | "]("       | false
-  from_module | "from"     | true
-  module      | "import"   | true
-  lazy_module | "import("  | true
-  node_module | "require(" | true
+table Opener  | text: Str {
+  style       | "url("
+  markdown    | "]("
+  from_module | "from"
+  module      | "import"
+  node_module | "require"
 }
 
 const blanks = ascii_set(" \t\r\n")
-const quotes = ascii_set("\"'`")
-const link_ends = ascii_set(" \t\r\n)>")
+const value_ends = ascii_set(" \t\r\n>")
 const word_ends = ascii_set(" \t\r\n\"'`()[]\{\}<>=,;:|&*?#\\")
-const address_ends = ascii_set("?#")
+const number_bytes = ascii_set("0123456789.")
+const delay_ends = ascii_set(";,")
 const refresh_delay = ascii_set(" \t\r\n0123456789.;,")
 
-// Returns the link that the text starts with. A quoted one may be a long list, as in a srcset.
-fn link_at(text: [u8], needs_quotes: Bool) -> [u8]? {
-  rest = text[text.skip(0, blanks)..]
-  first = try rest.first()
-  if quotes.has(first) { return rest[1..][..try rest[1..].find(first)] }
-  if needs_quotes { return none }
-  head = rest.first_items(max_path_bytes)
-  head[..head.find_in_or_end(link_ends)]
+// Returns each reading of the value that the text starts with. A bare one may have a lone `)`.
+fn values_at(text: [u8]) -> List<[u8]> {
+  quoted = quoted_at(text)
+  if not quoted.is_empty() { return quoted }
+  head = text.trim_start().first_items(max_path_bytes)
+  [bare_at(head), head[..head.find_in_or_end(value_ends)]] + braced_at(text)
+}
+
+// Skips a script's blanks and comments, as before the path in `import(/* lazy */ "./a")`.
+fn after_comments(text: [u8]) -> [u8] {
+  head = text.first_items(max_path_bytes)
+  var at = head.skip(0, blanks)
+  while head[at..].starts_with("/*") or head[at..].starts_with("//") {
+    end: Str = if head[at + 1] == '*' { "*/" } else { "\n" }
+    length = head[at + 2..].find_bytes(end) else break
+    at = head.skip(at + 2 + length + end.size, blanks)
+  }
+
+  text[at..]
+}
+
+// Returns the path in a call's `("./a")`.
+fn argument_at(text: [u8]) -> List<[u8]> {
+  quoted_at(after_comments(after_comments(text).strip_prefix("(") else return []))
 }
 
 // Returns the link in Markdown's <a b.html>.
@@ -56,27 +69,24 @@ fn angled_link_at(text: [u8]) -> [u8]? {
 }
 
 // Returns the link in JSX's {"a.png"}.
-fn braced_link_at(text: [u8]) -> [u8]? {
-  link_at(try text.trim_start().strip_prefix("\{"), needs_quotes: true)
+fn braced_at(text: [u8]) -> List<[u8]> {
+  quoted_at(text.trim_start().strip_prefix("\{") else return [])
+}
+
+// `text` is what follows the opener.
+fn Opener.links_at(self, text: [u8]) -> List<[u8]> {
+  match self {
+    :style => if quoted_at(text).is_empty() { [bare_at(text)] } else { quoted_at(text) }
+    :markdown => quoted_at(text) + [angled_link_at(text) else bare_at(text)]
+    :from_module => quoted_at(after_comments(text))
+    :module => quoted_at(after_comments(text)) + argument_at(text)
+    :node_module => argument_at(text)
+  }
 }
 
 fn after_sign(text: [u8]) -> [u8]? { text.trim_start().strip_prefix("=") }
 
-// Adds the path in an address, both as it's written and as a browser would read it.
-fn add_link(edit found: Set<Text>, address: [u8]) {
-  path = address[..address.find_in_or_end(address_ends)]
-  if path.size > max_path_bytes { return }
-  add_decoded(edit found, path)
-  if path.has('\\') or path.trim().size < path.size {
-    add_decoded(edit found, path.trim().replace("\\", "/"))
-  }
-}
-
-fn add_decoded(edit found: Set<Text>, path: [u8]) {
-  if not path.is_empty() {
-    found.add(system.decode_file_name(path.percent_decode() else copy path))
-  }
-}
+fn add_link(edit found: Set<Text>, link: [u8]) { found.extend(spellings.readings(link)) }
 
 // Returns what follows the sign, if the name at `start` is an attribute's. Outside a tag, `data`
 // and `src = ` are likelier to be variables. `src=` and `img.src = "…"` count anywhere.
@@ -86,7 +96,7 @@ fn Attribute.value_at(self, text: [u8], start: Int, tags: [Tag]) -> [u8]? {
   in_tag = markup.is_in_tag(tags, start)
   counts = match self {
     :src | :srcset | :href | :poster => {
-      is_property = before.ends_with(".") and link_at(value, needs_quotes: true) is not none
+      is_property = before.ends_with(".") and not quoted_at(value).is_empty()
       in_tag or is_property or after.starts_with("=")
     }
     :data => in_tag and before.last() is some(last) and (blanks.has(last) or quotes.has(last))
@@ -96,12 +106,17 @@ fn Attribute.value_at(self, text: [u8], start: Int, tags: [Tag]) -> [u8]? {
   if counts { value } else { none }
 }
 
-// Returns the address in "0; url=a.html".
+// Returns the address in "0; url=a.html", or in "0; a.html".
 fn refresh_address(content: [u8]) -> [u8]? {
   rest = content[content.skip(0, refresh_delay)..]
-  if not rest.starts_with_no_case_ascii("url") { return none }
-  address = try after_sign(rest[3..])
-  link_at(address, needs_quotes: true) else address
+  if rest.starts_with_no_case_ascii("url") and after_sign(rest[3..]) is some(address) {
+    return quoted_at(address).first() else address
+  }
+
+  end = try content.find_in(delay_ends)
+  delay = content[..end].trim()
+  if delay.is_empty() or not delay.all(byte => number_bytes.has(byte)) { return none }
+  content[end + 1..]
 }
 
 fn Attribute.add_links(self, edit found: Set<Text>, value: [u8]) {
@@ -125,18 +140,13 @@ pub fn links_in(text: [u8]) -> Set<Text> {
   for attribute in Attribute.all {
     for start in lower_case.find_all_bytes(attribute.name) {
       value = attribute.value_at(text, start, tags) else continue
-      if link_at(value, needs_quotes: false) is some(link) { attribute.add_links(edit found, link) }
-      if braced_link_at(value) is some(link) { attribute.add_links(edit found, link) }
+      for link in values_at(value) { attribute.add_links(edit found, link) }
     }
   }
 
   for opener in Opener.all {
     for start in lower_case.find_all_bytes(opener.text) {
-      rest = text[start + opener.text.size..]
-      if link_at(rest, opener.needs_quotes) is some(address) { add_link(edit found, address) }
-      if opener is :markdown and angled_link_at(rest) is some(address) {
-        add_link(edit found, address)
-      }
+      for link in opener.links_at(text[start + opener.text.size..]) { add_link(edit found, link) }
     }
   }
 
@@ -172,7 +182,7 @@ fn add_words(edit found: Set<Text>, text: [u8]) {
   while at < text.size {
     size = text[at..].find_in(word_ends) else text.size - at
     add_word(edit found, text[at..at + size])
-    if at > 0 and link_at(text[at - 1..], needs_quotes: true) is some(quoted) and quoted.has(' ') {
+    if at > 0 and quoted_at(text[at - 1..]).first() is some(quoted) and quoted.has(' ') {
       add_word(edit found, quoted)
     }
 
@@ -188,7 +198,7 @@ fn add_word(edit found: Set<Text>, word: [u8]) {
 
 test "links are found in pages, styles and scripts" {
   page = `<SCRIPT SRC="a b.js?v=1"></script><a href=c#top><i style="url( 'd%20e.png' )">`
-  expect links_in(page) == Set.of(["a b.js", "c", "d e.png"])
+  expect links_in(page) == Set.of(["a b.js?v=1", "a b.js", "c#top", "c", "d%20e.png", "d e.png"])
   expect links_in(`![x](f/g.png "title") and from dist`) == Set.of(["f/g.png"])
   expect links_in(`import h from './h'; import "./i"; require("../j"); import('./k')`)
     == Set.of(["./h", "./i", "../j", "./k"])
@@ -210,7 +220,7 @@ test "words are found in a shell script" {
 
 test "any text at all can be searched" (before: List<u8>, after: List<u8>) {
   openers = Opener.all.map(opener => Text(opener.text)) + Attribute.all.map(each => "{each.name}=")
-  for opener in openers + ["\n[a]:"] {
+  for opener in openers + ["\n[a]:", "import(/*", "src='\\", "src=\\'", "content=0;"] {
     for tag in ["", "<a "] {
       text = concat([before, tag, opener, after])
       expect not links_in(text).has("") and not words_in(text).has("")

@@ -8,9 +8,10 @@ import ./encodings { Encoding }
 import ./markup
 import ./mentions
 import ./places { is_above, is_within, name_of, parent_of, team_of }
+import ./spellings
 
 const piece_bytes = 1 << 20
-const overlap_bytes = 4 * mentions.max_path_bytes
+const overlap_bytes = 4 * spellings.max_path_bytes
 
 // What a browser or a bundler may add to a link.
 const implied_endings: List<Text> = [
