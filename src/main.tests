@@ -1359,3 +1359,21 @@ test "a link keeps just its own folder, whatever that's called" (pieces: Pieces,
     }
   })
 }
+
+test "a demo's path keeps its folder, though it has punctuation in it or after it" with scenarios {
+  with_tool(() => {
+    (site, text) = each(
+      ("my web", `npx serve my\ web/dist`),
+      ("web(1)", `npx serve "web(1)/dist"`),
+      ("C#", "npx serve C#/dist; exit"),
+      ("[old] web", `npx serve "[old] web/dist"`),
+      ("my web", `npx serve "$(dirname "$0")/my web/dist"`),
+      ("web", `start %~dp0web\dist\index.html`),
+      ("web", "The site is in web/dist."),
+    )
+    put_site("ann/{site}")
+    put("ann/DEMO.txt", "run")
+    put("ann/run", text)
+    expect planned() == [demo("{site}/dist")]
+  })
+}
