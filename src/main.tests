@@ -1377,3 +1377,39 @@ test "a demo's path keeps its folder, though it has punctuation in it or after i
     expect planned() == [demo("{site}/dist")]
   })
 }
+
+// How a script may write a path. In `text`, @ stands for it.
+table Usage     | text: Str                   | has_escapes: Bool {
+  double_quotes | `serve "@" && exit`         | false
+  script_folder | `serve "$(dirname "$0")/@"` | false
+  variable      | `serve "${HERE}/@"`         | false
+  batch         | `start "" "%~dp0@"`         | false
+  shell         | "serve @; exit"             | true
+  option        | "serve --root=@|cat"        | true
+  single_quotes | "serve('@')"                | true
+  sentence      | "It's in @."                | true
+}
+
+test "a demo's script keeps just its own folder, whatever that's called" (pieces: Pieces)
+    with scenarios {
+  set_time_limit(120s)
+  with_tool(() => {
+    site = "{pieces.map(piece => piece.text).join("").trim()}x"
+    put_site("ann/admin")
+    put_site("ann/web/{site}")
+    put("ann/web/DEMO.txt", "run")
+    var escaped = ""
+    for char in site.chars {
+      escaped.add(if " &;()'?#".contains("{char}") { "\\{char}" } else { "{char}" })
+    }
+
+    for usage in Usage.all {
+      put(
+        "ann/web/run",
+        usage.text.replace("@", "{if usage.has_escapes { escaped } else { site }}/dist"),
+      )
+      expect planned()
+        == [removed("admin/dist"), "keep | web/{site}/dist | the demo in ann/web/DEMO.txt needs it"]
+    }
+  })
+}
