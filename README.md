@@ -50,14 +50,17 @@ line names something that isn't there, the team is put on hold. If a list or any
 be read, every team is, since a demo may use another team's folders. The report names what to mend.
 
 What's listed survives, with the targets of its symbolic links and the paths that its text files
-name, and so on from those. In those files, any word may be a path, and a backslash may also stand
-for a slash. A path may start from the file's folder or one above it, or from any folder of the same
+name, and so on from those. In those files, any word, shell argument or quoted text may be a path,
+with or without a full stop after it. A backslash may also stand for a slash, or escape a space or a
+sign, and a start such as `$HERE/` or `%~dp0` is dropped.
+
+A path may start from the file's folder or one above it, or from any folder of the same
 team that the same file names, and so on from there, in any order. So `start web\dist\index.html`,
 `cd web && npx serve dist` and `path.join(__dirname, "web", "dist")` all keep web/dist. Naming a
 folder doesn't make all of it part of the demo, or a starting place for another file's words.
 
 **A path that's put together in any other way isn't seen,** such as `"di" + "st"` or
-`%~dp0web\dist`. The team should list that folder in DEMO.txt.
+`web/*/dist`. The team should list that folder in DEMO.txt.
 
 Outside a demo, a folder stays if anything that stays links into it, by a symbolic link or by a link
 in a page. A page is a file that ends in .html, .htm, .svg, .css, .scss, .md, .js, .mjs, .cjs, .jsx,

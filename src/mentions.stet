@@ -32,6 +32,8 @@ table Opener  | text: Str {
 const blanks = ascii_set(" \t\r\n")
 const value_ends = ascii_set(" \t\r\n>")
 const word_ends = ascii_set(" \t\r\n\"'`()[]\{\}<>=,;:|&*?#\\")
+const argument_ends = ascii_set(" \t\r\n\"'`()<>=;|&")
+const sentence_ends = ascii_set(".!")
 const number_bytes = ascii_set("0123456789.")
 const delay_ends = ascii_set(";,")
 const refresh_delay = ascii_set(" \t\r\n0123456789.;,")
@@ -168,8 +170,9 @@ pub fn definitions_in(text: [u8]) -> Set<Text> {
   found
 }
 
-// Returns all that could be a path in a script, such as `dist` in `npx serve dist`: each word, and
-// each quoted text that has a space in it. A backslash may end a word, or stand for a slash.
+// Returns all that could be a path in a script, such as `dist` in `npx serve dist`: each word, each
+// of a shell's arguments and each quoted text. A backslash may end a word, stand for a slash or
+// escape what follows it.
 pub fn words_in(text: [u8]) -> Set<Text> {
   var found = Set<Text>()
   add_words(edit found, text)
@@ -180,20 +183,50 @@ pub fn words_in(text: [u8]) -> Set<Text> {
 fn add_words(edit found: Set<Text>, text: [u8]) {
   var at = text.skip(0, word_ends)
   while at < text.size {
-    size = text[at..].find_in(word_ends) else text.size - at
-    add_word(edit found, text[at..at + size])
-    if at > 0 and quoted_at(text[at - 1..]).first() is some(quoted) and quoted.has(' ') {
-      add_word(edit found, quoted)
-    }
+    end = at + text[at..].find_in_or_end(word_ends)
+    add_word(edit found, text[at..end])
+    at = text.skip(end, word_ends)
+  }
 
-    at = text.skip(at + size, word_ends)
+  at = text.skip(0, argument_ends)
+  while at < text.size {
+    end = spellings.find_unescaped(text, at, argument_ends)
+    add_phrase(edit found, text[at..end])
+    at = text.skip(end, argument_ends)
+  }
+
+  // There's no telling which quotes open a text and which close one.
+  for position, byte in text {
+    if not quotes.has(byte) { continue }
+    start = if text[..position].ends_with("\\") { position - 1 } else { position }
+    for quoted in quoted_at(text[start..]) { add_phrase(edit found, quoted) }
   }
 }
 
+// Adds a text whole, unless it's a single word and so has been added already.
+fn add_phrase(edit found: Set<Text>, phrase: [u8]) {
+  if phrase.find_in(word_ends) is none { return }
+  add_word(edit found, phrase)
+  if phrase.has('\\') { add_word(edit found, spellings.unescaped(phrase)) }
+}
+
 fn add_word(edit found: Set<Text>, word: [u8]) {
-  // In $HERE/dist, the variable most likely stands for a folder above the script.
-  path = if word.starts_with("$") { word.cut('/').1 else return } else { word }
-  if 0 < path.size <= max_path_bytes { found.add(system.decode_file_name(path)) }
+  // In $HERE/dist, "$(dirname "$0")/dist" and %~dp0dist, the start most likely stands for the
+  // script's folder, or one above it.
+  path = if word.starts_with("$") or word.starts_with(")/") {
+    word.cut('/').1 else return
+  } else {
+    word.strip_prefix("%~dp0") else word
+  }
+
+  if path.is_empty() or path.size > max_path_bytes { return }
+  found.add(system.decode_file_name(path))
+
+  // The path may end a sentence. But the dots of `..` are its own.
+  bare = path.trim_end_chars(sentence_ends)
+  if 0 < bare.size < path.size and not bare.ends_with("/") {
+    found.add(system.decode_file_name(bare))
+  }
 }
 
 test "links are found in pages, styles and scripts" {
