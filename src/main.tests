@@ -1413,3 +1413,12 @@ test "a demo's script keeps just its own folder, whatever that's called" (pieces
     }
   })
 }
+
+test "a demo's script that names a folder by its whole path keeps it" with scenarios {
+  with_tool(() => {
+    put_site("ann/web")
+    put("ann/DEMO.txt", "run.sh")
+    put("ann/run.sh", "npx serve /here/heap/ann/web/dist")
+    expect planned() == [demo("web/dist")]
+  })
+}
