@@ -1422,3 +1422,33 @@ test "a demo's script that names a folder by its whole path keeps it" with scena
     expect planned() == [demo("web/dist")]
   })
 }
+
+// Each thing that can name a path. In `text`, @ stands for it.
+table Namer      | file: Str  | text: Str                          | is_demo: Bool {
+  symbolic_link  | "to"       | "@/dist"                           | false
+  page           | "a.html"   | `<img src="@/dist/big.png">`       | false
+  file_address   | "a.md"     | "[site](file://@/dist/index.html)" | false
+  list           | "DEMO.txt" | "@/dist"                           | true
+  demo_page      | "run"      | `<a href="file://@/%64ist">`       | true
+  script         | "run"      | "serve @/dist"                     | true
+  starting_place | "run"      | "cd @ && serve dist"               | true
+  file_argument  | "run"      | "open file://@/dist"               | true
+}
+
+// Ann names a path to her site, and the site's dist has to stay while her other one goes.
+fn Namer.keeps(self, site: Str, path: Str) {
+  put_site("ann/admin")
+  put_site("ann/{site}")
+  if @is_demo { put("ann/DEMO.txt", "run") }
+  text = @text.replace("@", path)
+  if self is :symbolic_link { link("ann/{@file}", text) } else { put("ann/{@file}", text) }
+  kept = if @is_demo { demo("{site}/dist") } else { linked("{site}/dist", "ann/{@file}") }
+  expect planned() == [removed("admin/dist"), kept]
+}
+
+test "a whole path keeps the same folder, whatever names it" with scenarios {
+  with_tool(() => {
+    path = each("/here/heap/ann/web", "/another/name/ann/web", "/Users/ann/hack/web")
+    each(Namer.all).keeps("web", path)
+  })
+}
