@@ -50,6 +50,8 @@
   such as `data-src`. With a blank before the sign, they count in a tag, or after a dot if the value
   is quoted. `data` and a refresh's `content` count in any tag.
 - Links count across teams, and from the top of the heap. A link at the top isn't a team.
+- In a page or a demo's file, a path with a leading slash is tried from each folder above the file,
+  and also as a whole path, as is one after `file://`. One such as //a.example/b is on the web.
 - A link that ends outside the heap is taken to mean the longest tail of its path that exists in a
   folder above the link, so /Users/ann/hack/dist keeps ann's dist. Links outside aren't followed.
 - A page's links start from where it really is, and from each symbolic link to it. It's a page if

@@ -82,8 +82,14 @@ fn without_detours(path: Str) -> Text {
   names.join("/")
 }
 
+// Whether it may start from the top of a disk. //a.example/b is on the web, but file:///b isn't.
+pub fn is_whole(path: Str) -> Bool {
+  path.starts_with("/") and (path.starts_with("///") or not path.starts_with("//"))
+}
+
 fn as_a_browser_reads(address: [u8]) -> List<u8> {
-  address[..address.find_in_or_end(address_ends)].trim().replace("\\", "/").percent_decode_lenient()
+  path = address[..address.find_in_or_end(address_ends)].trim()
+  (path.strip_prefix("file:") else path).replace("\\", "/").percent_decode_lenient()
 }
 
 // Returns the paths that a link may mean. A module's path is meant just as it's written.

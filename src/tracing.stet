@@ -21,6 +21,12 @@ const implied_endings: List<Text> = [
 
 data Mentions { links: Set<Text> = Set(), words: Set<Text> = Set() }
 
+fn Mentions.whole_paths(self) -> Set<Text> {
+  @links
+    .filter(link => spellings.is_whole(link))
+    .union(@words.filter(word => spellings.is_whole(word)))
+}
+
 // `reasons` has the first that was found for each folder. Each hold comes with the folder that it
 // covers, which is a team's or else the whole heap.
 pub data Findings { reasons: Map<Text, Doubt> = Map(), holds: List<(Text, Hold)> = [] }
@@ -269,6 +275,10 @@ spec fn was_followed(link: Str, folder: Str) -> Bool {
 // A hold only covers one team, so a link that can't be followed mustn't end the search.
 fn Tracer.follow_link(edit self, page: Spot, link: Str) {
   claim was_followed(link, parent_of(page.path))
+  claim if spellings.is_whole(link) {
+    Atlas.follow(from: parent_of(page.path), target: link) called
+  }
+
   claim if Atlas.follow failed _ { @findings.hold_team_of(page) }
 
   folder = parent_of(page.path)
@@ -279,6 +289,10 @@ fn Tracer.follow_link(edit self, page: Spot, link: Str) {
     invariant every done in roots[..at] { Atlas.follow(from: done, target: "./" + link) called }
 
     _ = @follow(root, "./{link}", :linked(page.path)) catch e { @hold_unreadable(page, e) }
+  }
+
+  if spellings.is_whole(link) {
+    _ = @follow(folder, link, :linked(page.path)) catch e { @hold_unreadable(page, e) }
   }
 }
 
@@ -369,7 +383,7 @@ fn Tracer.add_to_demo(edit self, trail: Trail) {
 // Follows a path that a demo's file names, and returns where it ends. A folder that's only
 // mentioned isn't taken whole, or href=".." would make a demo of everything.
 fn Tracer.add_mention(edit self, list: Str, root: Str, path: Str) -> Spot? {
-  claim Atlas.follow(from: root, target: "./" + path) called
+  claim Atlas.follow(from: root, target: path) called
   claim every Atlas.follow returned trail {
     if trail.end?.kind == :file { @will_show_end(trail) }
   }
@@ -377,7 +391,7 @@ fn Tracer.add_mention(edit self, list: Str, root: Str, path: Str) -> Spot? {
   claim @has_held_if_unread()
 
   // If it's blocked, the heap is on hold already.
-  trail = @follow(root, "./{path}", :demo(list)) catch _ { return none }
+  trail = @follow(root, path, :demo(list)) catch _ { return none }
   if trail.end?.kind == :file { @add_to_demo(trail) }
   trail.end
 }
@@ -399,7 +413,7 @@ fn Tracer.add_mentions(
     for ending in implied_endings {
       invariant @has_kept_up(old self) and @has_saved_trails() and @has_held_if_unread()
 
-      end = @add_mention(list, root, "{link}{ending}") else continue
+      end = @add_mention(list, root, "./{link}{ending}") else continue
       ends.push(end)
       if ending.is_empty() and end.kind is :file { break }
     }
@@ -408,10 +422,41 @@ fn Tracer.add_mentions(
   for word in @atlas.plausible(root, edit words) {
     invariant @has_kept_up(old self) and @has_saved_trails() and @has_held_if_unread()
 
-    ends.push(@add_mention(list, root, word) else continue)
+    ends.push(@add_mention(list, root, "./{word}") else continue)
   }
 
   ends
+}
+
+// Follows a file's paths that may start from the top of a disk, and returns where they end.
+fn Tracer.add_whole_paths(edit self, list: Str, folder: Str, found: Mentions) -> List<Spot> {
+  claim @has_held_if_unread()
+
+  var ends = List<Spot>()
+  for path in found.whole_paths() {
+    invariant @has_kept_up(old self) and @has_saved_trails() and @has_held_if_unread()
+
+    ends.push(@add_mention(list, folder, path) else continue)
+  }
+
+  ends
+}
+
+// The folders that a file's paths may start from, in the order that they were found.
+type Roots { team: Text, folders: List<Text>, known: Set<Text> }
+
+fn Roots.of(folder: Str) -> Roots {
+  folders = possible_roots(folder).map(root => Text(root))
+  Roots { team: team_of(folder), known: Set.of(folders), folders }
+}
+
+// The file's paths may also start from a folder that it names, as in `cd web && serve dist`.
+fn Roots.add(edit self, ends: [Spot]) {
+  for end in ends {
+    if end.kind is :folder and is_within(@team, end.path) and @known.add(end.path) {
+      @folders.push(end.path)
+    }
+  }
 }
 
 // A demo has to run, so any word in it that's a real path counts as a link.
@@ -423,22 +468,19 @@ fn Tracer.show_text(edit self, list: Str, file: Spot, folder: Str) {
 
   found = read_mentions(@atlas.heap, file.path, file.path, in_demo: true)
   var links = PathIndex.of(found.links), words = PathIndex.of(found.words)
-  var roots = possible_roots(folder).map(root => Text(root)), known = Set.of(roots), next = 0
+  var roots = Roots.of(folder), next = 0
+  roots.add(@add_whole_paths(list, folder, found))
+  while next < roots.folders.size {
+    invariant @has_kept_up(old self) and @has_saved_trails() and @has_held_if_unread()
 
-  // The file's paths may also start from a folder that it names, as in `cd web && serve dist`.
-  while next < roots.size {
+    root = roots.folders[next]
     next += 1
-    ends = @add_mentions(list, roots[next - 1], edit links, edit words) catch e {
-      @hold_heap(roots[next - 1], e)
+    ends = @add_mentions(list, root, edit links, edit words) catch e {
+      @hold_heap(root, e)
       continue
     }
 
-    for end in ends {
-      if end.kind is :folder and is_within(team_of(folder), end.path) and not known.has(end.path) {
-        known.add(end.path)
-        roots.push(end.path)
-      }
-    }
+    roots.add(ends)
   }
 }
 
