@@ -1452,3 +1452,15 @@ test "a whole path keeps the same folder, whatever names it" with scenarios {
     each(Namer.all).keeps("web", path)
   })
 }
+
+// A Mac takes all of these for one name. Its archives often have an accent as its own character.
+const one_name: List<Text> = ["caf\u{e9}", "CAF\u{c9}", "cafe\u{301}", "CafE\u{301}"]
+
+test "a link from a Mac keeps a folder that has an accent in its name" with scenarios {
+  with_tool(() => {
+    site = each(one_name[1], one_name[2])
+    put_site("ann/{site}")
+    put("ann/a.html", "<img src='{one_name[0]}/dist/big.png'>")
+    expect planned() == [linked("{site}/dist", "ann/a.html")]
+  })
+}
