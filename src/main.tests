@@ -1443,7 +1443,7 @@ fn Namer.keeps(self, site: Str, path: Str) {
   text = @text.replace("@", path)
   if self is :symbolic_link { link("ann/{@file}", text) } else { put("ann/{@file}", text) }
   kept = if @is_demo { demo("{site}/dist") } else { linked("{site}/dist", "ann/{@file}") }
-  expect planned() == [removed("admin/dist"), kept]
+  expect planned().sorted() == [kept, removed("admin/dist")]
 }
 
 test "a whole path keeps the same folder, whatever names it" with scenarios {
@@ -1462,5 +1462,13 @@ test "a link from a Mac keeps a folder that has an accent in its name" with scen
     put_site("ann/{site}")
     put("ann/a.html", "<img src='{one_name[0]}/dist/big.png'>")
     expect planned() == [linked("{site}/dist", "ann/a.html")]
+  })
+}
+
+test "each spelling of a name leads to each other, whatever names it" with scenarios {
+  set_time_limit(120s)
+  with_tool(() => {
+    namer = each(Namer.symbolic_link, Namer.page, Namer.list, Namer.script, Namer.starting_place)
+    namer.keeps(each(one_name), each(one_name))
   })
 }
