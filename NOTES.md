@@ -45,7 +45,8 @@
 - A DEMO.txt may be spelled in any case, and may be at the top of the heap. One inside a generated
   folder protects what it lists, but a line of it that leads nowhere holds nobody up.
 - A line of a demo list may have backslashes, and a leading slash first means the list's own folder.
-- A name in a link or a demo list may be in the wrong case, if nothing has the exact name.
+- A name in a link or a demo list may be in the wrong case, have its accents composed another way or
+  have blanks at its ends, if nothing has the exact name.
 - `src=`, `srcset=`, `href=` and `poster=` count anywhere in a page, and as the end of a longer name
   such as `data-src`. With a blank before the sign, they count in a tag, or after a dot if the value
   is quoted. `data` and a refresh's `content` count in any tag.

@@ -3,6 +3,7 @@
 import file_details
 import io
 import system { FileKind }
+import unicode { name_key }
 import ./places { below, join, name_of, parent_of }
 
 const max_links_in_a_path = 40  // as in Linux
@@ -20,12 +21,12 @@ pub data Trail { passed: List<Text> = [], end: Spot? = none, link_folders: List<
 // A path couldn't be followed through this folder. `passed` is all that it went through until then.
 pub data Blocked { folder: Text, error: io.Error, passed: List<Text> = [] }
 
-data Listing { kinds: Map<Text, FileKind>, by_lower_case: Map<Text, Text>, stems: Set<Text> }
+data Listing { kinds: Map<Text, FileKind>, by_key: Map<Text, Text>, stems: Set<Text> }
 
 // What's left of a name without its extensions. A dot at the start doesn't begin one.
 fn stem_of(name: Str) -> Text {
-  rest = name.strip_prefix(".") else return name.cut('.').0.lower_ascii()
-  ".{rest.cut('.').0.lower_ascii()}"
+  rest = name.strip_prefix(".") else return name_key(name.cut('.').0)
+  ".{name_key(rest.cut('.').0)}"
 }
 
 // The stem of a path such as ./ or .., which every listing has.
@@ -72,7 +73,7 @@ fn Atlas.listing(edit self, folder: Str) -> edit Listing fails io.Error {
     @cached_names += entries.size
     @listings[folder] = Listing {
       kinds: Map.of(entries, entry => (entry.name, entry.stat.kind)),
-      by_lower_case: Map.of(entries, entry => (entry.name.lower_ascii(), entry.name)),
+      by_key: Map.of(entries, entry => (name_key(entry.name), entry.name)),
       stems: Set.of(entries.map(entry => stem_of(entry.name)) + [no_name]),
     }
   }
@@ -113,11 +114,12 @@ pub fn Atlas.plausible(edit self, folder: Str, edit paths: PathIndex) -> List<Te
   found
 }
 
-// A name in the wrong case works on most teams' laptops, so it works here if no other matches.
+// A name in the wrong case, or with its accents typed another way, works on most teams' laptops. So
+// it works here if no other matches.
 fn Atlas.child(edit self, folder: Str, name: Str) -> Spot? {
   listing = @listing(folder) catch error { fail Blocked { folder, error } }
   if listing.kinds.get(name) is some(kind) { return Spot { path: join(folder, name), kind } }
-  spelled = try listing.by_lower_case.get(name.lower_ascii())
+  spelled = try listing.by_key.get(name_key(name))
   Spot { path: join(folder, spelled), kind: try listing.kinds.get(spelled) }
 }
 
