@@ -1472,3 +1472,13 @@ test "each spelling of a name leads to each other, whatever names it" with scena
     namer.keeps(each(one_name), each(one_name))
   })
 }
+
+test "a demo that imports a folder keeps what its index.tsx needs" with scenarios {
+  with_tool(() => {
+    put_site("ann/web")
+    put("ann/DEMO.txt", "main.tsx")
+    put("ann/main.tsx", `import App from "./app"`)
+    put("ann/app/index.tsx", `fetch("/web/dist/big.png")`)
+    expect planned() == [demo("web/dist")]
+  })
+}
