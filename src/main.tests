@@ -1110,19 +1110,8 @@ test "a demo's link leads to each file that a browser or a bundler may take it f
     put_site("ann/web")
     put("ann/DEMO.txt", "main.js")
     put("ann/main.js", `import "./lib"`)
-    ending = each(
-      ".html",
-      ".js",
-      ".mjs",
-      ".cjs",
-      ".jsx",
-      ".ts",
-      ".tsx",
-      ".json",
-      "/index.html",
-      "/index.js",
-      "/index.ts",
-    )
+    extension = each("html", "htm", "js", "mjs", "cjs", "jsx", "ts", "tsx", "json")
+    ending = "{each("", "/index")}.{extension}"
     put("ann/lib.html")
     put("ann/lib{ending}", "web/dist")
     expect planned() == [demo("web/dist")]
