@@ -58,6 +58,8 @@
 - A page's links start from where it really is, and from each symbolic link to it. It's a page if
   either has a page's name.
 - A symbolic link to a folder that only holds a generated one doesn't keep it, except in a demo.
+- In a demo, a link may leave out .html, .htm, .js, .mjs, .cjs, .jsx, .ts, .tsx or .json, and a link
+  to a folder leads to its index file with any of those.
 - A demo's file names a folder if one of its paths ends there, and not if one only passes through.
 - A package's name isn't looked for among the packages, but in a demo it's a word like any other. So
   `import "web"` names a folder called web, if there's one where the file's paths start.

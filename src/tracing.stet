@@ -14,10 +14,12 @@ const piece_bytes = 1 << 20
 const overlap_bytes = 4 * spellings.max_path_bytes
 
 // What a browser or a bundler may add to a link.
-const implied_endings: List<Text> = [
-  "", ".html", ".js", ".mjs", ".cjs", ".jsx", ".ts", ".tsx", ".json", "/index.html", "/index.js",
-  "/index.ts",
+const implied_extensions: List<Text> = [
+  ".html", ".htm", ".js", ".mjs", ".cjs", ".jsx", ".ts", ".tsx", ".json",
 ]
+
+const implied_endings: List<Text> =
+  [Text("")] + implied_extensions + implied_extensions.map(extension => "/index{extension}")
 
 data Mentions { links: Set<Text> = Set(), words: Set<Text> = Set() }
 
