@@ -22,8 +22,8 @@ def put_npm_project(folder):
     put(f"{folder}/node_modules/pad/index.js", at=BUILT)
 
 
-def run(command, exit_code=0):
+def run(command, exit_code=0, seconds=None):
     arguments = [os.environ["PROGRAM"], command, "heap", "--recipes", RECIPES]
-    result = subprocess.run(arguments, capture_output=True, text=True)
+    result = subprocess.run(arguments, capture_output=True, text=True, timeout=seconds)
     assert result.returncode == exit_code, result
     return result.stdout + result.stderr
