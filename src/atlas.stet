@@ -66,18 +66,26 @@ pub fn Atlas.new(heap: io.Folder, real_path: Str) -> Atlas {
   Atlas { heap, top: real_path.trim_prefix("/") }
 }
 
-fn Atlas.listing(edit self, folder: Str) -> edit Listing fails io.Error {
-  if not @listings.has(folder) {
-    if @cached_names > max_cached_names { (@listings, @cached_names) = (Map(), 0) }
-    entries = @heap.list(folder)
-    @cached_names += entries.size
-    @listings[folder] = Listing {
-      kinds: Map.of(entries, entry => (entry.name, entry.stat.kind)),
-      by_key: Map.of(entries, entry => (name_key(entry.name), entry.name)),
-      stems: Set.of(entries.map(entry => stem_of(entry.name)) + [no_name]),
-    }
+fn Atlas.load(edit self, folder: Str) {
+  // However large the folders are, links can go to and fro among thousands without a second read.
+  claim if (old @listings).has(folder) { io.Folder.list never called }
+  claim if (old @listings).size < 10_000 {
+    every known, _ in old @listings { @listings.has(known) }
   }
 
+  if @listings.has(folder) { return }
+  if @cached_names > max_cached_names { (@listings, @cached_names) = (Map(), 0) }
+  entries = @heap.list(folder)
+  @cached_names += entries.size
+  @listings[folder] = Listing {
+    kinds: Map.of(entries, entry => (entry.name, entry.stat.kind)),
+    by_key: Map.of(entries, entry => (name_key(entry.name), entry.name)),
+    stems: Set.of(entries.map(entry => stem_of(entry.name)) + [no_name]),
+  }
+}
+
+fn Atlas.listing(edit self, folder: Str) -> edit Listing fails io.Error {
+  @load(folder)
   @listings.get(folder) else panic("it was just added")
 }
 
