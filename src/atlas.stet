@@ -9,7 +9,7 @@ import ./places { below, join, name_of, parent_of }
 const max_links_in_a_path = 40  // as in Linux
 
 // This only bounds the memory. A listing that's dropped is read again if it's needed.
-const max_cached_names = 200_000
+const max_cached_listings = 10_000
 
 // Its path is relative to the heap, and has no link on the way.
 pub data Spot { path: Text, kind: FileKind }
@@ -59,7 +59,6 @@ pub type Atlas {
   pub readonly heap: read io.Folder,
   top: Text,  // the heap's real path, without its first slash
   listings: Map<Text, Listing> = Map(),
-  cached_names: Int = 0,
 }
 
 pub fn Atlas.new(heap: io.Folder, real_path: Str) -> Atlas {
@@ -74,9 +73,8 @@ fn Atlas.load(edit self, folder: Str) {
   }
 
   if @listings.has(folder) { return }
-  if @cached_names > max_cached_names { (@listings, @cached_names) = (Map(), 0) }
+  if @listings.size >= max_cached_listings { @listings = Map() }
   entries = @heap.list(folder)
-  @cached_names += entries.size
   @listings[folder] = Listing {
     kinds: Map.of(entries, entry => (entry.name, entry.stat.kind)),
     by_key: Map.of(entries, entry => (name_key(entry.name), entry.name)),
