@@ -261,3 +261,10 @@ test "any text at all can be searched" (before: List<u8>, after: List<u8>) {
     }
   }
 }
+
+fn bytes_in(paths: Set<Text>) -> Int { paths.keys().sum(path => path.size) }
+
+test "a page of links that never end doesn't fill the memory" {
+  page = List.filled_by(2000, n => "src={n}").join("")
+  expect bytes_in(links_in(page)) <= 2 * page.size
+}
