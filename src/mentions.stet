@@ -268,3 +268,20 @@ test "a page of links that never end doesn't fill the memory" {
   page = List.filled_by(2000, n => "src={n}").join("")
   expect bytes_in(links_in(page)) <= 2 * page.size
 }
+
+type Filler = List<u8> where it.size <= 4
+
+test "what's found in a text is in proportion to it" (filler: Filler) {
+  set_time_limit(120s)
+  openers = Opener.all.map(opener => Text(opener.text)) + Attribute.all.map(each => "{each.name}=")
+  for opener in openers + ["\n[a]:"] {
+    for mark in ["", "<", "'", "\\'", "/*", "\{"] {
+      var text = copy "<a ".bytes
+      for n in 0..300 { text.append(concat([opener, mark, filler, "{n}"])) }
+      text.push('>')
+      expect bytes_in(links_in(text)) <= 16 * text.size
+      expect bytes_in(definitions_in(text)) <= 16 * text.size
+      expect bytes_in(words_in(text)) <= 16 * text.size
+    }
+  }
+}
