@@ -38,12 +38,26 @@ const number_bytes = ascii_set("0123456789.")
 const delay_ends = ascii_set(";,")
 const refresh_delay = ascii_set(" \t\r\n0123456789.;,")
 
-// Returns each reading of the value that the text starts with. A bare one may have a lone `)`.
-fn values_at(text: [u8]) -> List<[u8]> {
-  quoted = quoted_at(text)
+// What follows a sign or an opener: all the rest of the text, and the part of that before the next
+// link of the same form. A link with no quotes ends there, or each could run on through the others.
+data Sequel { rest: [u8], own: [u8] }
+
+// Each of the rests runs to the end of the text, and they're in order.
+fn sequels(rests: List<[u8]>) -> List<Sequel> {
+  var found = List<Sequel>()
+  for at, rest in rests {
+    found.push(Sequel { rest, own: rest[..rest.size - (rests.get(at + 1)?.size else 0)] })
+  }
+
+  found
+}
+
+// Returns each reading of an attribute's value. A bare one may have a lone `)`.
+fn values_at(sequel: Sequel) -> List<[u8]> {
+  quoted = quoted_at(sequel.rest)
   if not quoted.is_empty() { return quoted }
-  head = text.trim_start().first_items(max_path_bytes)
-  [bare_at(head), head[..head.find_in_or_end(value_ends)]] + braced_at(text)
+  head = sequel.own.trim_start().first_items(max_path_bytes)
+  [bare_at(head), head[..head.find_in_or_end(value_ends)]] + braced_at(sequel.rest)
 }
 
 // Skips a script's blanks and comments, as before the path in `import(/* lazy */ "./a")`.
@@ -75,14 +89,14 @@ fn braced_at(text: [u8]) -> List<[u8]> {
   quoted_at(text.trim_start().strip_prefix("\{") else return [])
 }
 
-// `text` is what follows the opener.
-fn Opener.links_at(self, text: [u8]) -> List<[u8]> {
+fn Opener.links_at(self, sequel: Sequel) -> List<[u8]> {
+  (rest, own) = (sequel.rest, sequel.own)
   match self {
-    :style => if quoted_at(text).is_empty() { [bare_at(text)] } else { quoted_at(text) }
-    :markdown => quoted_at(text) + [angled_link_at(text) else bare_at(text)]
-    :from_module => quoted_at(after_comments(text))
-    :module => quoted_at(after_comments(text)) + argument_at(text)
-    :node_module => argument_at(text)
+    :style => if quoted_at(rest).is_empty() { [bare_at(own)] } else { quoted_at(rest) }
+    :markdown => quoted_at(rest) + [angled_link_at(own) else bare_at(own)]
+    :from_module => quoted_at(after_comments(rest))
+    :module => quoted_at(after_comments(rest)) + argument_at(rest)
+    :node_module => argument_at(rest)
   }
 }
 
@@ -140,15 +154,16 @@ pub fn links_in(text: [u8]) -> Set<Text> {
   lower_case = text.lower_ascii()
   tags = markup.tags_in(text)
   for attribute in Attribute.all {
-    for start in lower_case.find_all_bytes(attribute.name) {
-      value = attribute.value_at(text, start, tags) else continue
-      for link in values_at(value) { attribute.add_links(edit found, link) }
+    starts = lower_case.find_all_bytes(attribute.name)
+    for sequel in sequels(starts.filter_map(start => attribute.value_at(text, start, tags))) {
+      for link in values_at(sequel) { attribute.add_links(edit found, link) }
     }
   }
 
   for opener in Opener.all {
-    for start in lower_case.find_all_bytes(opener.text) {
-      for link in opener.links_at(text[start + opener.text.size..]) { add_link(edit found, link) }
+    starts = lower_case.find_all_bytes(opener.text)
+    for sequel in sequels(starts.map(start => text[start + opener.text.size..])) {
+      for link in opener.links_at(sequel) { add_link(edit found, link) }
     }
   }
 
