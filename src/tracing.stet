@@ -556,6 +556,18 @@ fn Tracer.read_list(edit self, list: Str) -> Text? {
     }
   }
 
+  // The lines come from the file that the list is, or is a link to.
+  claim if succeeds {
+    any Atlas.follow(_, from, target) returned trail {
+      from == "" and target == list and any io.Folder.read(_, path, _) returned contents {
+        trail.end is some(end)
+          and end.kind is :file
+          and end.path == path
+          and demos.listed_paths(contents) called
+      }
+    }
+  }
+
   claim if succeeds { (result is not none) == Tracer.add_line returned false }
   claim if Tracer.add_line failed _ { @findings.hold_team_with(list) }
   claim @has_held_if_unread()
