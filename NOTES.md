@@ -12,6 +12,18 @@
   really is, as it does for the kernel and for Node. A browser would go back up the link. So with
   web/show a link to ../pages, `../dist/a.js` in one of those pages doesn't keep web/dist, even in a
   demo. To count it, each linked folder would be searched again for each link to it.
+- **Should one later file lift the hold on a team that's dated alike?** It does, since all of the
+  files have to be alike. So after `cp -r`, a judge's score.txt lets an edited folder be removed.
+  Going by the generated folder and its recipe's `needs` alone would hold more honest teams too.
+- **Should more count as a hand edit?** With the samples, an edit to a venv's bin/activate or to a
+  one-file module such as six.py is lost if pip ran again later, since neither is in a package. So is
+  a link that `npm link` made, or a file's removal. Seeing the first two means reading pip's RECORD.
+- **Is an empty source a missing one, for `source_extension`?** It isn't, since `__init__.py` is
+  often empty. So if a failed upload emptied model.py, its .pyc is removed.
+- **Should the cargo sample accept any src folder below the project?** It does, for workspaces. So
+  a crate that lost its own src loses its target too, if another crate is inside it.
+- **Should `<base href>` count outside a demo, or a listed .map file be searched?** Neither is, so
+  a folder that's only reached in one of those ways is removed.
 
 ## Rules that must always hold
 1. A folder is never removed on the strength of its name alone.

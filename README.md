@@ -24,6 +24,9 @@ Hand edits are told by modification times, so **copy the heap in a way that keep
 `cp -a`, `rsync -a` or tar. A team whose files are all dated alike is put on hold, and nothing of
 its is removed. `--trust-times` lifts that hold, at the risk of losing an edit.
 
+A demo's text files take about ten times their size in memory, one at a time. So a demo that has a
+1 GB dataset in it needs some 12 GB.
+
 ## Recipes
 [recipes.json](recipes.json) has samples for npm, yarn, pnpm, Vite, cargo, pip and Python. A recipe
 has a `name`, the `markers` (any one of which makes a folder a project), and a list that the project
@@ -54,10 +57,10 @@ name, and so on from those. In those files, any word, shell argument or quoted t
 with or without a full stop after it. A backslash may also stand for a slash, or escape a space or a
 sign, and a start such as `$HERE/` or `%~dp0` is dropped.
 
-A path may start from the file's folder or one above it, or from any folder of the same
-team that the same file names, and so on from there, in any order. So `start web\dist\index.html`,
-`cd web && npx serve dist` and `path.join(__dirname, "web", "dist")` all keep web/dist. Naming a
-folder doesn't make all of it part of the demo, or a starting place for another file's words.
+A path may start from the file's folder or one above it, or from any folder of the same team that
+the same file names, and so on from there, in any order. So `start web\dist\index.html`, `cd web &&
+npx serve dist` and `path.join(__dirname, "web", "dist")` all keep web/dist. Naming a folder doesn't
+make all of it part of the demo, or a starting place for another file's words.
 
 **A path that's put together in any other way isn't seen,** such as `"di" + "st"` or
 `web/*/dist`. The team should list that folder in DEMO.txt.
@@ -109,7 +112,7 @@ Files that are dated alike don't hold up a team that would only lose leftovers.
 found to pass through:
 - No folder that such a path passes through is removable. If the path met something that couldn't be
   read, that goes for the part before it.
-- Every demo list that the walk found, or that's at the top, is traced, and each of its lines is
+- Every demo list that the walk found, or that's at the top, is read, and each of its lines is
   followed. What a line leads to stays, and so does all that's in it, the targets of its symbolic
   links, and so on. Each regular file among those is handed on to be searched for paths.
 - If reading a list, or a file, a folder or a link on a demo's way fails, the whole heap is on hold.
@@ -139,7 +142,8 @@ The proofs stop at these jobs, and take their answers as given:
 - Walking the disk, and sorting what's there into sources and generated folders. A team's name is
   taken to be a real one, which isn't empty and has no slash.
 - Reading the lines of a demo list and the links and words of a file, choosing which of a demo's
-  paths to try and from which folders, and working out where a path leads.
+  paths to try and from which folders, and working out where a path leads. Each of those is taken
+  to report a read that fails.
 - That the search keeps no more than it has to.
 - That a team that has changed gets another fingerprint, that each folder is whole or gone after a
   crash, that the next run finishes, and that two runs don't overlap.
@@ -147,7 +151,7 @@ The proofs stop at these jobs, and take their answers as given:
 
 Tests kill a strip, cut its power, fail its disk and run two at once, check random trees against a
 model of the walk and random symbolic links against a simulated kernel, draw each form of link in
-random spellings, encodings and folder names, and check random demos against a model of where their paths start. What can't be
-read is only tested on the simulated disk. The npm and Python samples are tested on made-up
-projects, and the npm, cargo and pip ones were tried by hand on real output. The yarn, pnpm and Vite
-ones haven't been tried.
+random spellings, encodings and folder names, and check random demos against a model of where their
+paths start. What can't be read is only tested on the simulated disk. The npm and Python samples are
+tested on made-up projects, and the npm, cargo and pip ones were tried by hand on real output. The
+yarn, pnpm and Vite ones haven't been tried.
