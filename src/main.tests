@@ -1007,8 +1007,11 @@ fn places_reached(script: Str, words: [Word]) -> Set<Text> {
         var at = start.split('/').map(name => Text(name))
         for name in names {
           if name == ".." { _ = at.pop() } else { at.push(name) }
-          reached.add(at.join("/"))
+          if at.join("/") != inner_script { reached.add(at.join("/")) }
         }
+
+        // A file is only reached by a path that ends there.
+        reached.add(at.join("/"))
 
         if at.first() == "ann" and folders.has(at.join("/")) { starts.add(at.join("/")) }
       }
@@ -1042,6 +1045,16 @@ test "a demo keeps just the folders that its words lead to" (
       folder = "{site.cut('/').1 else ""}/dist"
       if reached.has("{site}/dist") { demo(folder) } else { removed(folder) }
     })
+  })
+}
+
+test "a path that goes on through a file doesn't make it part of a demo" with scenarios {
+  with_tool(() => {
+    put_site("ann/web")
+    put("ann/DEMO.txt", "run.sh")
+    put("ann/run.sh", `"..\bob\web", "serve.js/apps"`)
+    put("ann/web/serve.js", `"web/dist"`)
+    expect planned() == [removed("web/dist")]
   })
 }
 
