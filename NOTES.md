@@ -16,8 +16,8 @@
   files have to be alike. So after `cp -r`, a judge's score.txt lets an edited folder be removed.
   Going by the generated folder and its recipe's `needs` alone would hold more honest teams too.
 - **Should more count as a hand edit?** With the samples, an edit to a venv's bin/activate or to a
-  one-file module such as six.py is lost if pip ran again later, since neither is in a package. So is
-  a link that `npm link` made, or a file's removal. Seeing the first two means reading pip's RECORD.
+  one-file module such as six.py is lost if pip ran again later, since neither is in a package. So
+  is a link that `npm link` made, or a file's removal. Seeing six.py's means reading pip's RECORD.
 - **Is an empty source a missing one, for `source_extension`?** It isn't, since `__init__.py` is
   often empty. So if a failed upload emptied model.py, its .pyc is removed.
 - **Should the cargo sample accept any src folder below the project?** It does, for workspaces. So

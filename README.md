@@ -58,9 +58,9 @@ with or without a full stop after it. A backslash may also stand for a slash, or
 sign, and a start such as `$HERE/` or `%~dp0` is dropped.
 
 A path may start from the file's folder or one above it, or from any folder of the same team that
-the same file names, and so on from there, in any order. So `start web\dist\index.html`, `cd web &&
-npx serve dist` and `path.join(__dirname, "web", "dist")` all keep web/dist. Naming a folder doesn't
-make all of it part of the demo, or a starting place for another file's words.
+the same file names, and so on from there, in any order. So `start web\dist\index.html`,
+`cd web && npx serve dist` and `path.join(__dirname, "web", "dist")` all keep web/dist. Naming a
+folder doesn't make all of it part of the demo, or a starting place for another file's words.
 
 **A path that's put together in any other way isn't seen,** such as `"di" + "st"` or
 `web/*/dist`. The team should list that folder in DEMO.txt.

@@ -410,6 +410,7 @@ fn Tracer.add_mentions(
 
   var ends = List<Spot>()
   for link in @atlas.plausible(root, edit links) {
+    // Without these invariants, the proof takes a long search.
     invariant @has_kept_up(old self) and @has_saved_trails() and @has_held_if_unread()
 
     for ending in implied_endings {
