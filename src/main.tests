@@ -178,6 +178,25 @@ test "a team whose times were reset by a copy is on hold, unless they're trusted
   })
 }
 
+// What `cp -r` leaves of a team that edited one of its packages.
+fn put_copied_team() {
+  for name in [
+    "package.json", "package-lock.json", "server.js", "node_modules/.installed",
+    "node_modules/pad/index.js",
+  ] {
+    put("ann/{name}")
+  }
+}
+
+test "a judge's score doesn't cost a copied team its hand edit" with scenarios {
+  with_tool(() => {
+    put_copied_team()
+    put("ann/{each("SCORE.txt", ".DS_Store")}", at: 2 * 3600)
+    expect run_command(strip_command).exit_code == 0
+    expect heaps.files().has("ann/node_modules/pad/index.js")
+  })
+}
+
 test "a compiled file whose source is gone keeps its folder" with scenarios {
   with_tool(() => {
     put("ann/app.py")
