@@ -21,6 +21,43 @@ pub spec fn are_dated_alike(times: [Int]) -> Bool {
   }
 }
 
+// It's within five minutes of the oldest of the times.
+spec fn is_early(time: Int, times: [Int]) -> Bool {
+  every other in times { time - other <= 5 * 60 }
+}
+
+// At most five of a team's own files are later than that, and they're fewer than the rest.
+spec fn are_few_later(own: [Int], times: [Int]) -> Bool {
+  later = own.count(time => not is_early(time, times))
+  later <= 5 and later < own.size - later
+}
+
+// A folder's times seem to be those of a copy. `times` has all of its team's, and `own` has those
+// from outside generated folders. Files that are all alike count even if none is the team's own.
+pub spec fn seem_copied(folder: [Int], own: [Int], times: [Int]) -> Bool {
+  are_dated_alike(times)
+    or (are_few_later(own, times) and any time in folder { is_early(time, times) })
+}
+
+// A copy still shows after a few files are added to the team, and any number to generated folders.
+pub proof fn additions_hide_no_copy(
+  folder: [Int],
+  own: [Int],
+  copied: [Int],
+  added_own: [Int],
+  added: [Int],
+) {
+  require are_dated_alike(copied), any time in folder { copied.has(time) }
+  require every time in own { copied.has(time) }
+  require every time in added {
+    any earlier in copied { earlier <= time }
+  }
+
+  require added_own.size <= 5 and added_own.size < own.size
+
+  claim seem_copied(folder, own + added_own, copied + added)
+}
+
 // Whether the files seem to have lost their times in a copy, so that no edit could show.
 pub fn were_times_reset(times: [Int]) -> Bool {
   claim result == are_dated_alike(times)

@@ -9,7 +9,7 @@ import ./leftovers
 import ./places { is_name, is_within, name_of, parent_of }
 import ./recipes { Cookbook }
 import ./space { Space }
-import ./survey { Generated, Survey }
+import ./survey { Generated, Survey, times_in }
 import ./tracing { Findings }
 
 // What a run goes by. `now` is in seconds since 1970.
@@ -68,11 +68,15 @@ spec fn is_clutter(
 // All of the team could be read, and its times would show an edit in any folder that's at stake.
 spec fn can_be_judged(found: Survey, policy: Policy, tickets: Set<Text>) -> Bool {
   found.unreadable.is_empty()
-    and (policy.trusts_times
-      or not edits.are_dated_alike(found.times())
-      or every generated in found.generated {
-        is_leftover(generated) or not is_clutter(generated, found, policy, tickets)
-      })
+    and (policy.trusts_times or every generated in found.generated {
+      is_leftover(generated)
+        or not is_clutter(generated, found, policy, tickets)
+        or not edits.seem_copied(
+          times_in(generated.contents),
+          times_in(found.sources),
+          found.times(),
+        )
+    })
 }
 
 // It has a candidate for each generated folder that was found. One is removable if it's clutter,

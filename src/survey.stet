@@ -143,7 +143,7 @@ pub fn Survey.sources_in(self, folder: Str) -> List<Item> {
   found
 }
 
-spec fn times_in(items: [Item]) -> [Int] {
+pub spec fn times_in(items: [Item]) -> [Int] {
   items
     .filter(item => item.kind is :file and not demos.is_list(item.path, item.kind))
     .map(file => file.modified)
