@@ -12,9 +12,6 @@
   really is, as it does for the kernel and for Node. A browser would go back up the link. So with
   web/show a link to ../pages, `../dist/a.js` in one of those pages doesn't keep web/dist, even in a
   demo. To count it, each linked folder would be searched again for each link to it.
-- **Should one later file lift the hold on a team that's dated alike?** It does, since all of the
-  files have to be alike. So after `cp -r`, a judge's score.txt lets an edited folder be removed.
-  Going by the generated folder and its recipe's `needs` alone would hold more honest teams too.
 - **Should more count as a hand edit?** With the samples, an edit to a venv's bin/activate or to a
   one-file module such as six.py is lost if pip ran again later, since neither is in a package. So
   is a link that `npm link` made, or a file's removal. Seeing six.py's means reading pip's RECORD.
@@ -34,6 +31,8 @@
 5. Nothing of a team's changes but the folders that were judged safe, and a plan changes nothing.
 6. However a run ends, each folder is whole or gone, and the next run finishes the job.
 7. The savings count only space that's really given back.
+8. Files that are added to a team later never lift its hold for lost times, within the counts that
+   README.md gives.
 
 ## Other rules
 - A hand edit is told by a file's modification time, set against those of the files that the tool
@@ -48,8 +47,9 @@
 - If several recipes find their marker and their stamp for one folder, it has to satisfy them all.
 - A folder stays if it has a .git or .hg in it, a write-protected folder, or a part on another disk,
   or if its newest stamp is dated more than a day ahead.
-- "Dated alike" means that all of a team's files, apart from demo lists, are within five minutes.
-  That puts no team on hold if all that it would lose is what an interrupted run left.
+- For lost times, only regular files count, and a team's own are those outside every folder with a
+  generated name. A team whose files are all within five minutes is on hold even if it has none of
+  its own. Lost times put no team on hold for a folder that an interrupted run left.
 - Anything that can't be read puts its team on hold. It holds every team if it's at the top of the
   heap, or is a demo list, a part of a demo or on the way of a demo's path. If it's on the way of
   one path in a file, the file's other paths still count, and so does the part of that path that

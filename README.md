@@ -21,8 +21,18 @@ The exit code is 0 if the run finished, doubts or not, 1 if a removal failed or 
 and 2 if it couldn't start. If a strip is interrupted, run it again.
 
 Hand edits are told by modification times, so **copy the heap in a way that keeps them**, such as
-`cp -a`, `rsync -a` or tar. A team whose files are all dated alike is put on hold, and nothing of
-its is removed. `--trust-times` lifts that hold, at the risk of losing an edit.
+`cp -a`, `rsync -a` or tar. A team whose files seem to have lost their times is put on hold, and
+nothing of its is removed. `--trust-times` lifts that hold, at the risk of losing an edit.
+
+To tell, take the five minutes (300 seconds, inclusive) from the team's oldest file. Its own files
+are those outside generated folders, and demo lists never count. It's on hold if both are true:
+- A folder that its recipes would let go has a file from those minutes.
+- At most five of its own files are later, and they're fewer than its own files from those minutes.
+
+Times can't settle this, so the rule has limits. **A copied team can still lose an edit** if it
+gains six files of its own, or as many as it had, if its copy took over five minutes, or if any one
+file kept an older time. And a team that installed its packages as it began, and then changed few
+files, is held needlessly.
 
 A demo's text files take about ten times their size in memory, one at a time. So a demo that has a
 1 GB dataset in it needs some 12 GB.
@@ -100,13 +110,14 @@ plan if all of these hold, and only then:
   or than another such file of its innermost package. With `written_at_once`, the whole folder is
   one package.
 - It has no .git or .hg in it, and no folder that's write-protected or on another disk.
-- The walk could read all of the team, and its files aren't all dated alike, unless the times are
-  trusted.
+- The walk could read all of the team. Unless the times are trusted, the rule for lost times doesn't
+  hold the team, and its files aren't all within five minutes.
 - The search for demos and links found no reason to keep it, and put neither its team nor the whole
   heap on hold.
 
 A folder with the name of an interrupted run's leftover needs a ticket in place of the first four.
-Files that are dated alike don't hold up a team that would only lose leftovers.
+Lost times don't hold up a team that would only lose leftovers. If a team's files were all within
+five minutes, later ones within the counts never hide that a folder of those was copied.
 
 **Demos and links,** given the paths that were read from each file, and the places that each was
 found to pass through:

@@ -46,6 +46,7 @@ pub fn Hold.explanation(self) -> Text {
   match self {
     :unreadable(path, reason) => "can't read {path}: {reason}"
     :broken_demo(list, line) => "{list} lists {line}, which isn't there"
-    :times_reset => "its files are all dated alike, so edits wouldn't show (see --trust-times)"
+    :times_reset =>
+      "its files seem to have lost their times, so edits wouldn't show (see --trust-times)"
   }
 }

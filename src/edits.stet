@@ -12,6 +12,9 @@ const max_clock_lead = 24 * 60 * 60
 // Nobody writes a submission this quickly, but a copy can stamp all of one.
 const max_copy_seconds = 5 * 60
 
+// After a copy, a judge or a file manager may add a few files of their own.
+const max_added_files = 5
+
 // A disk can hold any time at all, so the difference may not fit in an Int.
 fn is_later(time: Int, than: Int, by_more_than: Int) -> Bool { i128(time) - than > by_more_than }
 
@@ -58,12 +61,33 @@ pub proof fn additions_hide_no_copy(
   claim seem_copied(folder, own + added_own, copied + added)
 }
 
-// Whether the files seem to have lost their times in a copy, so that no edit could show.
-pub fn were_times_reset(times: [Int]) -> Bool {
-  claim result == are_dated_alike(times)
+// What a team's times say about a copy. If few of its own files are later than its first minutes,
+// only the folders with a file from then were copied.
+pub type Copied = nothing | everything | first_minutes(oldest: Int)
 
-  (some(first), some(last)) = (times.min(), times.max()) else return false
-  not is_later(last, first, max_copy_seconds)
+pub fn Copied.of(own: [Int], times: [Int]) -> Copied {
+  claim (result is :everything) == are_dated_alike(times)
+  claim (result is :first_minutes(_))
+    == (not times.is_empty() and not are_dated_alike(times) and are_few_later(own, times))
+  claim if result is :first_minutes(oldest) { times.min() == oldest }
+
+  (some(first), some(last)) = (times.min(), times.max()) else return :nothing
+  if not is_later(last, first, max_copy_seconds) { return :everything }
+  later = own.count(time => is_later(time, first, max_copy_seconds))
+  if later <= max_added_files and later < own.size - later {
+    :first_minutes(first)
+  } else {
+    :nothing
+  }
+}
+
+// Whether a folder with these times seems to have lost its own, so that no edit could show.
+pub fn Copied.covers(self, folder: [Int]) -> Bool {
+  match self {
+    :nothing => false
+    :everything => true
+    :first_minutes(oldest) => folder.any(time => not is_later(time, oldest, max_copy_seconds))
+  }
 }
 
 // Returns the innermost of the packages that holds the path. "" stands for the whole folder.
@@ -223,5 +247,5 @@ pub fn sign_of_edit(output: Output, contents: [Item], now: Int) -> Doubt? {
   :edited(try newer_than_its_package(files, packages, output.grace_seconds))
 }
 
-expect were_times_reset([5, 305, 100]) and not were_times_reset([5, 306, 100])
-expect not were_times_reset([Int.max_value(), Int.min_value()])
+expect Copied.of([], [5, 305, 100]) == :everything and Copied.of([], [5, 306, 100]) == :nothing
+expect Copied.of([], [Int.max_value(), Int.min_value()]) == :nothing

@@ -17,7 +17,7 @@ type Command =
 
 data Options {
   recipes: cli.File,  // the JSON file that describes each kind of project
-  trust_times: Bool,  // go on even if all of a team's files are dated alike, as after cp -r
+  trust_times: Bool,  // go on even if a team's files seem to have lost their times, as after cp -r
 }
 
 Command is cli.Cli

@@ -3,13 +3,13 @@ import io
 import ./atlas { Atlas, Spot }
 import ./demos
 import ./doubts { Doubt, Hold }
-import ./edits
+import ./edits { Copied }
 import ./evidence
 import ./leftovers
 import ./places { is_name, is_within, name_of, parent_of }
 import ./recipes { Cookbook }
 import ./space { Space }
-import ./survey { Generated, Survey, times_in }
+import ./survey { Generated, Survey, times_in, times_of_files }
 import ./tracing { Findings }
 
 // What a run goes by. `now` is in seconds since 1970.
@@ -65,18 +65,23 @@ spec fn is_clutter(
   evidence.is_safe(generated, found.sources_in(parent_of(path)), policy.cookbook, policy.now)
 }
 
+// Its recipes would let it go, but its times seem to be a copy's.
+spec fn may_hide_edit(
+  generated: Generated,
+  found: Survey,
+  policy: Policy,
+  tickets: Set<Text>,
+) -> Bool {
+  not is_leftover(generated)
+    and is_clutter(generated, found, policy, tickets)
+    and edits.seem_copied(times_in(generated.contents), times_in(found.sources), found.times())
+}
+
 // All of the team could be read, and its times would show an edit in any folder that's at stake.
 spec fn can_be_judged(found: Survey, policy: Policy, tickets: Set<Text>) -> Bool {
   found.unreadable.is_empty()
-    and (policy.trusts_times or every generated in found.generated {
-      is_leftover(generated)
-        or not is_clutter(generated, found, policy, tickets)
-        or not edits.seem_copied(
-          times_in(generated.contents),
-          times_in(found.sources),
-          found.times(),
-        )
-    })
+    and (policy.trusts_times
+      or not any generated in found.generated { may_hide_edit(generated, found, policy, tickets) })
 }
 
 // It has a candidate for each generated folder that was found. One is removable if it's clutter,
@@ -110,19 +115,30 @@ fn weigh_team(name: Str, found: Survey, policy: Policy, tickets: Set<Text>) -> T
     fingerprint: found.fingerprint(),
   }
 
+  copied = Copied.of(times_of_files(found.sources), found.file_times())
+  var may_lose_edit = false
   for done, generated in found.generated {
     invariant team.candidates.size == done
+    invariant may_lose_edit
+      == any each in found.generated[..done] { may_hide_edit(each, found, policy, tickets) }
+
     invariant every at, candidate in team.candidates {
       candidate.path == found.generated[at].folder.path
         and candidate.is_removable() == is_clutter(found.generated[at], found, policy, tickets)
     }
 
     path = generated.folder.path
-    verdict = if leftovers.has_prefix(name_of(path)) {
+    was_condemned = leftovers.has_prefix(name_of(path))
+    verdict = if was_condemned {
       evidence.weigh_leftover(name_of(path), tickets)
     } else {
       evidence.weigh(generated, found.sources_in(parent_of(path)), policy.cookbook, policy.now)
     }
+
+    // A leftover was judged while it was whole, and erasing it may have left only files dated
+    // alike.
+    is_at_stake = verdict.doubts.is_empty() and not was_condemned
+    if is_at_stake and copied.covers(times_of_files(generated.contents)) { may_lose_edit = true }
 
     space = Space.of(generated.folder, generated.contents)
     team.candidates.push(Candidate {
@@ -133,20 +149,7 @@ fn weigh_team(name: Str, found: Survey, policy: Policy, tickets: Set<Text>) -> T
     })
   }
 
-  // A leftover was judged while it was whole, and erasing it may have left only files dated alike.
-  has_folders_at_stake = team.candidates.any(
-    candidate => candidate.is_removable() and not leftovers.has_prefix(name_of(candidate.path))
-  )
-
-  prove has_folders_at_stake == any generated in found.generated {
-    not is_leftover(generated) and is_clutter(generated, found, policy, tickets)
-  }
-
-  if has_folders_at_stake
-      and not policy.trusts_times
-      and edits.were_times_reset(found.file_times()) {
-    team.hold(:times_reset)
-  }
+  if may_lose_edit and not policy.trusts_times { team.hold(:times_reset) }
 
   // What can't be read may hide a demo list or a link.
   for unreadable in found.unreadable { team.hold(:unreadable(unreadable.path, unreadable.reason)) }

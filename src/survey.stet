@@ -163,7 +163,9 @@ pub fn Survey.file_times(self) -> List<Int> {
   times
 }
 
-fn times_of_files(items: [Item]) -> List<Int> {
+pub fn times_of_files(items: [Item]) -> List<Int> {
+  claim result == times_in(items)
+
   files = items.filter(item => item.kind is :file and not demos.is_list(item.path, item.kind))
   files.map(file => file.modified)
 }
