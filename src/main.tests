@@ -246,6 +246,20 @@ test "a compiled file whose source is gone keeps its folder" with scenarios {
   })
 }
 
+test "a compiled file whose source was emptied keeps its folder" with scenarios {
+  with_tool(() => {
+    put("ann/app.py")
+    for name in ["__init__", "model", "unused"] { put("ann/{name}.py", "") }
+    for name in ["__init__", "app"] {
+      put("ann/__pycache__/{name}.cpython-311.pyc", at: build_time)
+    }
+
+    expect planned() == ["remove | __pycache__ | python"]
+    put("ann/__pycache__/model.cpython-311.pyc", at: build_time)
+    expect planned() == ["keep | __pycache__ | can't be rebuilt without model.py"]
+  })
+}
+
 test "a file that the tool doesn't write keeps its folder, however old it is" with scenarios {
   with_tool(() => {
     put("ann/app.py")
