@@ -98,13 +98,17 @@ spec fn has_all_needs(output: Output, project: [Item]) -> Bool {
   }
 }
 
-// With ".py", each file a.x.pyc in the folder has an a.py in the project.
+// With ".py", each file a.x.pyc in the folder has an a.py in the project. Only an __init__.py
+// may be empty.
 spec fn has_all_sources(output: Output, contents: [Item], project: [Item]) -> Bool {
   extension = output.source_extension else return true
   every item in contents {
     if item.kind is :file {
       any source in project {
-        source.kind is :file and source.path == name_of(item.path).cut('.').0 + extension
+        stem = name_of(item.path).cut('.').0
+        source.kind is :file
+          and source.path == stem + extension
+          and (source.size > 0 or stem == "__init__")
       }
     }
   }
