@@ -15,8 +15,6 @@
 - **Should more count as a hand edit?** With the samples, an edit to a venv's bin/activate or to a
   one-file module such as six.py is lost if pip ran again later, since neither is in a package. So
   is a link that `npm link` made, or a file's removal. Seeing six.py's means reading pip's RECORD.
-- **Is an empty source a missing one, for `source_extension`?** It isn't, since `__init__.py` is
-  often empty. So if a failed upload emptied model.py, its .pyc is removed.
 - **Should the cargo sample accept any src folder below the project?** It does, for workspaces. So
   a crate that lost its own src loses its target too, if another crate is inside it.
 - **Should `<base href>` count outside a demo, or a listed .map file be searched?** Neither is, so

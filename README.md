@@ -52,7 +52,7 @@ has a `name`, the `markers` (any one of which makes a folder a project), and a l
 | `scratch` | Files whose times don't matter, such as caches. |
 | `grace_seconds` | How much newer a file may be without counting as an edit. It's 10 by default. |
 | `contains` | All that the tool writes. If it's given, any other file keeps the folder. |
-| `source_extension` | With `.py`, a file a.x.pyc in the folder needs a.py in the project. |
+| `source_extension` | With `.py`, a file a.x.pyc in the folder needs a.py in the project. An empty one counts as missing, unless its name before the extension is `__init__`. |
 
 Patterns match a whole relative path, and may use `*`, `**`, `?`, `[a-z]` and `{a,b}`.
 

@@ -25,10 +25,16 @@ fn lost_source(output: Output, contents: [Item], project: [Item]) -> Text? {
   claim (result is none) == has_all_sources(output, contents, project)
 
   extension = try output.source_extension
-  present = Set.of(project.filter(item => item.kind is :file).map(item => item.path))
+  files = project.filter(item => item.kind is :file)
+  present = Set.of(files.map(file => file.path))
+  written = Set.of(files.filter(file => file.size > 0).map(file => file.path))
   for item in contents {
-    source = "{name_of(item.path).cut('.').0}{extension}"
-    if item.kind is :file and not present.has(source) { return source }
+    stem = name_of(item.path).cut('.').0
+    source = "{stem}{extension}"
+
+    // Python's __init__.py is often meant to be empty.
+    is_there = if stem == "__init__" { present.has(source) } else { written.has(source) }
+    if item.kind is :file and not is_there { return source }
   }
 
   none
