@@ -1556,3 +1556,16 @@ test "a demo that imports a folder keeps what its index.tsx needs" with scenario
     expect planned() == [demo("web/dist")]
   })
 }
+
+test "a carriage return alone ends a line of a demo list or of Markdown" with scenarios {
+  with_tool(() => {
+    for site in ["admin", "api", "web"] { put_site("ann/{site}") }
+    put("ann/README.md", "Ours\r\r[site]: web/dist/index.html\r")
+    expect planned()
+      == [removed("admin/dist"), removed("api/dist"), linked("web/dist", "ann/README.md")]
+    put("ann/DEMO.txt", "# ours\rweb/dist\r")
+    expect planned() == [removed("admin/dist"), removed("api/dist"), demo("web/dist")]
+    put("ann/DEMO.txt", "api/dist\r# admin/dist\r\nweb/dist\r")
+    expect planned() == [removed("admin/dist"), demo("api/dist"), demo("web/dist")]
+  })
+}
