@@ -1569,3 +1569,37 @@ test "a carriage return alone ends a line of a demo list or of Markdown" with sc
     expect planned() == [removed("admin/dist"), demo("api/dist"), demo("web/dist")]
   })
 }
+
+table LineEnd | text: Str {
+  unix        | "\n"
+  windows     | "\r\n"
+  old_mac     | "\r"
+}
+
+// Each form that depends on where a line ends. In `text`, ~ stands for a line's end.
+table Lines  | file: Str  | text: Str {
+  list       | "DEMO.txt" | "# ours~web/dist~# admin/dist~http://a.example~"
+  definition | "a.md"     | "Ours~[a]: gone~ [site]: web/dist~[b]: gone"
+  next_line  | "a.md"     | "Ours~[site]:~web/dist~admin/dist"
+  comment    | "a.js"     | "import a from // built~ // by us~ './web/dist/app.js'~"
+}
+
+test "a file keeps the same folders however its lines end" (ends: [LineEnd; 4], saved: Saved)
+    with scenarios {
+  set_time_limit(120s)
+  with_tool(() => {
+    put_site("ann/admin")
+    put_site("ann/web")
+    for lines in Lines.all {
+      var text = ""
+      for at, line in lines.text.split('~').list() {
+        text.add(if at == 0 { Text(line) } else { ends[at - 1].text + line })
+      }
+
+      put("ann/{lines.file}", saved.bytes(text))
+      kept = if lines is :list { demo("web/dist") } else { linked("web/dist", "ann/{lines.file}") }
+      expect planned() == [removed("admin/dist"), kept]
+      lose("ann/{lines.file}")
+    }
+  })
+}
