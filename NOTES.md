@@ -54,6 +54,8 @@
   comes before it. A demo list that's a link to no file only holds its own team.
 - A DEMO.txt may be spelled in any case, and may be at the top of the heap. One inside a generated
   folder protects what it lists, but a line of it that leads nowhere holds nobody up.
+- A carriage return alone ends a line in a demo list and in Markdown, and ends a `//` comment before
+  a module's path.
 - A line of a demo list may have backslashes, and a leading slash first means the list's own folder.
 - A name in a link or a demo list may be in the wrong case, have its accents composed another way or
   have blanks at its ends, if nothing has the exact name.

@@ -10,7 +10,8 @@ pub fn is_list(path: Str, kind: FileKind) -> Bool {
 // Returns the lines that should be paths. A list may also have comments and web addresses.
 pub fn listed_paths(contents: [u8]) -> List<Text> {
   var paths = List<Text>()
-  for raw_line in system.decode_file_name(Encoding.of(contents).decode(contents)).lines() {
+  text = system.decode_file_name(Encoding.of(contents).decode(contents))
+  for raw_line in text.replace("\r", "\n").lines() {
     line = raw_line.trim()
     if line.is_empty() or line.starts_with("#") { continue }
     if line.starts_with("http://") or line.starts_with("https://") { continue }

@@ -30,6 +30,7 @@ table Opener  | text: Str {
 }
 
 const blanks = ascii_set(" \t\r\n")
+const line_ends = ascii_set("\r\n")
 const value_ends = ascii_set(" \t\r\n>")
 const word_ends = ascii_set(" \t\r\n\"'`()[]\{\}<>=,;:|&*?#\\")
 const argument_ends = ascii_set(" \t\r\n\"'`()<>=;|&")
@@ -65,9 +66,14 @@ fn after_comments(text: [u8]) -> [u8] {
   head = text.first_items(max_path_bytes)
   var at = head.skip(0, blanks)
   while head[at..].starts_with("/*") or head[at..].starts_with("//") {
-    end: Str = if head[at + 1] == '*' { "*/" } else { "\n" }
-    length = head[at + 2..].find_bytes(end) else break
-    at = head.skip(at + 2 + length + end.size, blanks)
+    rest = head[at + 2..]
+    length = if head[at + 1] == '*' {
+      (rest.find_bytes("*/") else break) + 2
+    } else {
+      rest.find_in(line_ends) else break
+    }
+
+    at = head.skip(at + 2 + length, blanks)
   }
 
   text[at..]
@@ -174,6 +180,17 @@ pub fn links_in(text: [u8]) -> Set<Text> {
 pub fn definitions_in(text: [u8]) -> Set<Text> {
   var found = Set<Text>()
   lines = text.lines()
+  add_definitions(edit found, lines)
+
+  // A carriage return alone ends a line too. The first reading finds a label that runs on past one.
+  if lines.any(line => line.has('\r')) {
+    add_definitions(edit found, lines.flat_map(line => line.split('\r').list()))
+  }
+
+  found
+}
+
+fn add_definitions(edit found: Set<Text>, lines: List<[u8]>) {
   for at, line in lines {
     opened = line.trim_start().strip_prefix("[") else continue
     (label, some(after)) = opened.cut_bytes("]:") else continue
@@ -181,8 +198,6 @@ pub fn definitions_in(text: [u8]) -> Set<Text> {
     rest = if after.trim().is_empty() { lines.get(at + 1) else continue } else { after }
     add_link(edit found, angled_link_at(rest) else rest.words().first() else continue)
   }
-
-  found
 }
 
 // Returns all that could be a path in a script, such as `dist` in `npx serve dist`: each word, each
@@ -259,6 +274,7 @@ test "odd spellings of a link are found" {
   expect links_in(`<a href=" a\b ">`) == Set.of([` a\b `, "a/b"])
   expect links_in(`<meta content="0;url=my app/">`) == Set.of(["my app/"])
   expect definitions_in("[a]: b(1)/c\n[d](e) [f]: g\n[h]:") == Set.of(["b(1)/c"])
+  expect definitions_in("[our\rsite]: a\r[b]: c") == Set.of(["a", "c"])
 }
 
 test "words are found in a shell script" {
