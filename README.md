@@ -34,8 +34,10 @@ gains six files of its own, or as many as it had, if its copy took over five min
 file kept an older time. And a team that installed its packages as it began, and then changed few
 files, is held needlessly.
 
-A demo's text files take about ten times their size in memory, one at a time. So a demo that has a
-1 GB dataset in it needs some 12 GB.
+A demo's text files are searched to their ends, a piece at a time, and only the words that name
+something in the heap are held. A plan for a demo with 1 GB of rows took 13 MB and 12 seconds. But a
+demo list is held whole, and so is each tag of a page, which runs to the page's end if it's left
+open.
 
 ## Recipes
 [recipes.json](recipes.json) has samples for npm, yarn, pnpm, Vite, cargo, pip and Python. A recipe
@@ -152,9 +154,9 @@ The proofs stop at these jobs, and take their answers as given:
   leftover by its name.
 - Walking the disk, and sorting what's there into sources and generated folders. A team's name is
   taken to be a real one, which isn't empty and has no slash.
-- Reading the lines of a demo list and the links and words of a file, choosing which of a demo's
-  paths to try and from which folders, and working out where a path leads. Each of those is taken
-  to report a read that fails.
+- Reading the lines of a demo list and the links and words of a file, taking paths for one if they
+  only differ in names that nothing has, choosing which of a demo's paths to try and from which
+  folders, and working out where a path leads. Each of those is taken to report a read that fails.
 - That the search keeps no more than it has to.
 - That a team that has changed gets another fingerprint, that each folder is whole or gone after a
   crash, that the next run finishes, and that two runs don't overlap.

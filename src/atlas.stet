@@ -59,10 +59,38 @@ pub type Atlas {
   pub readonly heap: read io.Folder,
   top: Text,  // the heap's real path, without its first slash
   listings: Map<Text, Listing> = Map(),
+  name_keys: Set<Text>,  // of each name that it was told of, or has seen in a listing
 }
 
 pub fn Atlas.new(heap: io.Folder, real_path: Str) -> Atlas {
-  Atlas { heap, top: real_path.trim_prefix("/") }
+  name_keys = Set.of(real_path.split('/').map(name => name_key(name)) + ["", ".", ".."])
+  Atlas { heap, top: real_path.trim_prefix("/"), name_keys }
+}
+
+// Tells it of a name in the heap, before it has listed that name's folder.
+pub fn Atlas.learn(edit self, name: Str) { @name_keys.put(name_key(name)) }
+
+pub fn Atlas.names_known(self) -> Int { @name_keys.size }
+
+fn Atlas.knows(self, name: Str, extensions: [Text] = []) -> Bool {
+  @name_keys.has(name_key(name))
+    or extensions.any(extension => @name_keys.has(name_key("{name}{extension}")))
+}
+
+// No file can have this name.
+const unknown_name = "\0"
+
+// Returns the path with one stand-in for all the names that nothing has, so that a dataset's
+// millions of words come to a few. That leads to the same places, even with one of the extensions,
+// for as long as `names_known` stays the same.
+pub fn Atlas.abridged(self, path: Str, extensions: [Text] = []) -> Text {
+  (folders, some(last)) = path.cut_last('/') else {
+    return if @knows(path, extensions) { path } else { unknown_name }
+  }
+
+  if not @knows(folders.cut('/').0) { return unknown_name }
+  names = folders.split('/').map(name => @abridged(name))
+  "{names.join("/")}/{@abridged(last, extensions)}"
 }
 
 fn Atlas.load(edit self, folder: Str) {
@@ -75,9 +103,11 @@ fn Atlas.load(edit self, folder: Str) {
   if @listings.has(folder) { return }
   if @listings.size >= max_cached_listings { @listings = Map() }
   entries = @heap.list(folder)
+  by_key = Map.of(entries, entry => (name_key(entry.name), entry.name))
+  for key, _ in by_key { @name_keys.add(key) }
   @listings[folder] = Listing {
     kinds: Map.of(entries, entry => (entry.name, entry.stat.kind)),
-    by_key: Map.of(entries, entry => (name_key(entry.name), entry.name)),
+    by_key,
     stems: Set.of(entries.map(entry => stem_of(entry.name)) + [no_name]),
   }
 }

@@ -1,4 +1,5 @@
 import system { FakeDisk }
+import unix { FileControl }
 
 fn disk_with_team() -> FakeDisk {
   var disk = FakeDisk.new()
@@ -40,4 +41,21 @@ test "a name in the wrong case only counts if nothing has the exact one" {
   name = each("Web", "web")
   expect atlas.follow("ann", name).passed == ["ann/{name}"]
   expect atlas.follow("ann", "RUN").passed == ["ann/run"]
+}
+
+test "an abridged path leads where the whole one does" {
+  set_time_limit(120s)
+  heap = io.Folder.open_to_edit("heap")
+  expect FileControl.any_link_in("/Users/ann", heap.handle, "laptop") is :done
+  var atlas = Atlas.new(heap, "/here/heap")
+  for folder in ["", "ann", "ann/Web", "ann/web"] { _ = atlas.children(folder) }
+  start = each("./", "./Web/", "./../laptop/", "/gone/", "/here/", "./../../gone/")
+  for path in short_paths() {
+    abridged = atlas.abridged("{start}{path}", [".js", ".ts"])
+    expect not abridged.contains("gone")
+    for ending in ["", ".js", ".ts", "/index.html"] {
+      expect atlas.follow("ann", "{abridged}{ending}")
+        == atlas.follow("ann", "{start}{path}{ending}")
+    }
+  }
 }

@@ -166,7 +166,22 @@ spec fn Team.was_surveyed(self, policy: Policy, tickets: Set<Text>, findings: Fi
   }
 }
 
-fn weigh_teams(heap: io.Folder, top: [io.Entry], policy: Policy, tickets: Set<Text>) -> List<Team> {
+// If the atlas only learned these from its own listings, a file would be read many times over.
+fn learn_names(found: Survey, edit atlas: Atlas) {
+  for item in found.sources { atlas.learn(name_of(item.path)) }
+  for generated in found.generated {
+    atlas.learn(name_of(generated.folder.path))
+    for item in generated.contents { atlas.learn(name_of(item.path)) }
+  }
+}
+
+fn weigh_teams(
+  heap: io.Folder,
+  top: [io.Entry],
+  policy: Policy,
+  tickets: Set<Text>,
+  edit atlas: Atlas,
+) -> List<Team> {
   claim every team in result { team.was_surveyed(policy, tickets, Findings {}) }
   claim every team in result {
     every candidate in team.candidates { is_within(team.name, candidate.path) }
@@ -181,9 +196,9 @@ fn weigh_teams(heap: io.Folder, top: [io.Entry], policy: Policy, tickets: Set<Te
   var teams = List<Team>()
   for entry in top {
     if entry.stat.kind is not :folder { continue }
-    teams.push(
-      weigh_team(entry.name, Survey.of(heap, entry.name, policy.cookbook), policy, tickets)
-    )
+    found = Survey.of(heap, entry.name, policy.cookbook)
+    learn_names(found, edit atlas)
+    teams.push(weigh_team(entry.name, found, policy, tickets))
   }
 
   teams
@@ -314,13 +329,13 @@ pub fn make_plan(heap: io.Folder, real_path: Str, policy: Policy) -> List<Team> 
 
   top = heap.list()
   tickets = leftovers.tickets_in(top)
-  var teams = weigh_teams(heap, top, policy, tickets)
+  var atlas = Atlas.new(heap, real_path)
+  var teams = weigh_teams(heap, top, policy, tickets, edit atlas)
 
   // A link can lead from one team to another, so nothing is settled until all have been weighed.
   candidates = Set.of(teams.flat_map(team => team.candidates.map(candidate => candidate.path)))
   removable = removable_paths(teams)
-  findings =
-    tracing.find_needed(Atlas.new(heap, real_path), candidates, removable, demo_lists(top, teams))
+  findings = tracing.find_needed(atlas, candidates, removable, demo_lists(top, teams))
   spec weighed = teams
   for at, edit team in teams {
     invariant teams.size == weighed.size

@@ -221,9 +221,10 @@ fn Tracer.follow(edit self, from: Str, target: Str, reason: Doubt) -> Trail {
 }
 
 // Returns the links in a file, and in a demo its words too. A binary file has neither. `name` says
-// what kind of file it is, and may be that of a symbolic link to it.
-fn read_mentions(heap: io.Folder, path: Str, name: Str, in_demo: Bool) -> Mentions {
-  file = heap.open(path)
+// what kind of file it is, and may be that of a symbolic link to it. The paths are abridged, so
+// the file has to be read again if following them shows the atlas a new name.
+fn read_mentions(atlas: Atlas, path: Str, name: Str, in_demo: Bool) -> Mentions {
+  file = atlas.heap.open(path)
   size = file.size()
   var found = Mentions {}, encoding = Encoding.bytes, at = 0, step = piece_bytes
 
@@ -245,9 +246,15 @@ fn read_mentions(heap: io.Folder, path: Str, name: Str, in_demo: Bool) -> Mentio
       continue
     }
 
-    found.links.add_all(mentions.links_in(piece))
-    if in_demo or mentions.is_markdown(name) { found.links.add_all(mentions.definitions_in(piece)) }
-    if in_demo { found.words.add_all(mentions.words_in(piece)) }
+    var links = mentions.links_in(piece)
+    if in_demo or mentions.is_markdown(name) { links.add_all(mentions.definitions_in(piece)) }
+    if in_demo {
+      for link in links { found.links.put(atlas.abridged(link, implied_extensions)) }
+      for word in mentions.words_in(piece) { found.words.put(atlas.abridged(word)) }
+    } else {
+      for link in links { found.links.put(atlas.abridged(link)) }
+    }
+
     (at, step) = (at + step, piece_bytes)
   }
 
@@ -308,14 +315,21 @@ fn Tracer.search_page(edit self, page: Spot, file: Spot) {
   }
 
   name = if mentions.is_page(page.path) { page.path } else { file.path }
-  links = read_mentions(@atlas.heap, file.path, name, in_demo: false).links
-  for link in links {
+  loop {
     invariant @has_kept_up(old self) and @has_saved_trails()
-    invariant every done in links {
-      _rest.has(done) or Tracer.follow_link(page: page, link: done) called
+
+    names_known = @atlas.names_known()
+    links = read_mentions(@atlas, file.path, name, in_demo: false).links
+    for link in links {
+      invariant @has_kept_up(old self) and @has_saved_trails()
+      invariant every done in links {
+        _rest.has(done) or Tracer.follow_link(page: page, link: done) called
+      }
+
+      @follow_link(page, link)
     }
 
-    @follow_link(page, link)
+    if @atlas.names_known() == names_known { return }
   }
 }
 
@@ -462,14 +476,10 @@ fn Roots.add(edit self, ends: [Spot]) {
   }
 }
 
-// A demo has to run, so any word in it that's a real path counts as a link.
-fn Tracer.show_text(edit self, list: Str, file: Spot, folder: Str) {
-  claim if succeeds { @has_held_if_unread() }
+// Follows a file's paths from each folder that they may start from.
+fn Tracer.add_paths(edit self, list: Str, folder: Str, found: Mentions) {
+  claim @has_held_if_unread()
 
-  // A source map names all that went into a bundle, and none of that is needed to run it.
-  if file.path.ends_with(".map") { return }
-
-  found = read_mentions(@atlas.heap, file.path, file.path, in_demo: true)
   var links = PathIndex.of(found.links), words = PathIndex.of(found.words)
   var roots = Roots.of(folder), next = 0
   roots.add(@add_whole_paths(list, folder, found))
@@ -484,6 +494,22 @@ fn Tracer.show_text(edit self, list: Str, file: Spot, folder: Str) {
     }
 
     roots.add(ends)
+  }
+}
+
+// A demo has to run, so any word in it that's a real path counts as a link.
+fn Tracer.show_text(edit self, list: Str, file: Spot, folder: Str) {
+  claim if succeeds { @has_held_if_unread() }
+
+  // A source map names all that went into a bundle, and none of that is needed to run it.
+  if file.path.ends_with(".map") { return }
+
+  loop {
+    invariant @has_kept_up(old self) and @has_saved_trails() and @has_held_if_unread()
+
+    names_known = @atlas.names_known()
+    @add_paths(list, folder, read_mentions(@atlas, file.path, file.path, in_demo: true))
+    if @atlas.names_known() == names_known { return }
   }
 }
 
