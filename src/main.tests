@@ -1603,3 +1603,14 @@ test "a file keeps the same folders however its lines end" (ends: [LineEnd; 4], 
     }
   })
 }
+
+test "a demo's page keeps the script that a browser finds above a linked folder" with scenarios {
+  with_tool(() => {
+    put_site("ann/admin")
+    put_site("ann/web")
+    put("ann/DEMO.txt", "web/show")
+    link("ann/web/show", "../pages")
+    put("ann/pages/p.html", `<script src="../dist/app.js"></script>`)
+    expect planned() == [removed("admin/dist"), demo("web/dist")]
+  })
+}
