@@ -1614,3 +1614,68 @@ test "a demo's page keeps the script that a browser finds above a linked folder"
     expect planned() == [removed("admin/dist"), demo("web/dist")]
   })
 }
+
+// How a demo comes to a file below web/show, a link to ann/pages. Ann's list has `line`, and `file`
+// has `text`. In those, @ stands for the file's path below the link.
+table Approach | line: Str          | file: Str       | text: Str {
+  the_link     | "web/show"         | "a.txt"         | ""
+  the_file     | "web/show/@"       | "a.txt"         | ""
+  its_folder   | "web/show/@/.."    | "a.txt"         | ""
+  link_to_link | "door"             | "a.txt"         | ""
+  outer_link   | "hall"             | "a.txt"         | ""
+  page         | "a.html"           | "a.html"        | `<a href="web/show/@">`
+  script       | "run.sh"           | "run.sh"        | "cd web; cd show; open @"
+  inner_page   | "web/show/a.html"  | "pages/a.html"  | `<link href="@">`
+  deeper_page  | "web/show/a/a.htm" | "pages/a/a.htm" | `<link href="../@">`
+  inner_script | "web/show/a.js"    | "pages/a.js"    | `open("@")`
+}
+
+// In `text`, @ stands for a path.
+table Leaf | file: Str | text: Str           | is_for_browser: Bool {
+  page     | "p.html"  | `<script src="@">`  | true
+  old_page | "p.HTM"   | `<p>fetch("@")</p>` | true
+  style    | "p.css"   | "url(x/../@)"       | true
+  script   | "p.js"    | `import "@"`        | false
+  markdown | "p.md"    | "[a](@)"            | false
+}
+
+type Depth = Int where 0 <= it <= 2
+
+// Where web/show leads, however it's written.
+table Target | text: Str {
+  relative   | "../pages"
+  whole      | "/here/heap/ann/pages/"
+  chained    | "../other/pages"
+}
+
+test "a demo's page keeps just what a browser at its linked address loads" (
+  approach: Approach,
+  leaf: Leaf,
+  target: Target,
+  depth: Depth,
+) with scenarios {
+  set_time_limit(120s)
+  with_tool(() => {
+    put_site("ann/admin")
+    put_site("ann/web")
+    link("ann/web/show", target.text)
+    link("ann/other/pages", "../pages")
+    link("ann/door", "web/show")
+    link("ann/hall", "rooms")
+    link("ann/rooms/one", "../web/show")
+    link("ann/admin/show", "../pages")
+    path = "{"in/".repeat(depth)}{leaf.file}"
+    put("ann/{approach.file}", approach.text.replace("@", path))
+    line = approach.line.replace("@/..", "in/".repeat(depth)).replace("@", path)
+    for climb in 1..=depth + 2 {
+      put("ann/pages/{path}", leaf.text.replace("@", "{"../".repeat(climb)}dist/app.js"))
+      put("ann/DEMO.txt", "")
+      expect planned() == [removed("admin/dist"), removed("web/dist")]
+
+      put("ann/DEMO.txt", line)
+      is_loaded = leaf.is_for_browser and climb == depth + 1
+      expect planned()
+        == [removed("admin/dist"), if is_loaded { demo("web/dist") } else { removed("web/dist") }]
+    }
+  })
+}
