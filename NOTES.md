@@ -8,10 +8,6 @@
   that a lost+found or a database's private folder doesn't stop the whole strip. But an unreadable
   page may link into another team's folder, and an unreadable folder may hide a demo list that names
   one. That folder is then removed.
-- **Does `..` in a page go back up a symbolic link to its folder?** It goes up from where the folder
-  really is, as it does for the kernel and for Node. A browser would go back up the link. So with
-  web/show a link to ../pages, `../dist/a.js` in one of those pages doesn't keep web/dist, even in a
-  demo. To count it, each linked folder would be searched again for each link to it.
 - **Should more count as a hand edit?** With the samples, an edit to a venv's bin/activate or to a
   one-file module such as six.py is lost if pip ran again later, since neither is in a package. So
   is a link that `npm link` made, or a file's removal. Seeing six.py's means reading pip's RECORD.
@@ -69,6 +65,10 @@
   folder above the link, so /Users/ann/hack/dist keeps ann's dist. Links outside aren't followed.
 - A page's links start from where it really is, and from each symbolic link to it. It's a page if
   either has a page's name.
+- In a demo's .html, .htm or .css file, a word's `..` goes back up a linked folder as a link's does,
+  but only from the file's own folder. The file or a symbolic link to it may have that name. Each
+  link on the way counts whose folder the file is still inside, so both do if one leads to another.
+  A file that's inside such a link hands it on to the files in there that it names.
 - A symbolic link to a folder that only holds a generated one doesn't keep it, except in a demo.
 - In a demo, a link may leave out .html, .htm, .js, .mjs, .cjs, .jsx, .ts, .tsx or .json, and a link
   to a folder leads to its index file with any of those.

@@ -74,6 +74,10 @@ the same file names, and so on from there, in any order. So `start web\dist\inde
 `cd web && npx serve dist` and `path.join(__dirname, "web", "dist")` all keep web/dist. Naming a
 folder doesn't make all of it part of the demo, or a starting place for another file's words.
 
+In a demo's .html, .htm and .css files, `..` may also go back up the last symbolic link to a folder
+on the way to that file, as it does in a browser. So if web/show is a link to ../pages, then
+`../dist/a.js` in web/show/p.html keeps web/dist. Elsewhere, it goes up from where a folder really is.
+
 **A path that's put together in any other way isn't seen,** such as `"di" + "st"` or
 `web/*/dist`. The team should list that folder in DEMO.txt.
 
@@ -156,7 +160,8 @@ The proofs stop at these jobs, and take their answers as given:
   taken to be a real one, which isn't empty and has no slash.
 - Reading the lines of a demo list and the links and words of a file, taking paths for one if they
   only differ in names that nothing has, choosing which of a demo's paths to try and from which
-  folders, and working out where a path leads. Each of those is taken to report a read that fails.
+  folders, going back up a linked folder, and working out where a path leads. Each of those is taken
+  to report a read that fails.
 - That the search keeps no more than it has to.
 - That a team that has changed gets another fingerprint, that each folder is whole or gone after a
   crash, that the next run finishes, and that two runs don't overlap.

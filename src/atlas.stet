@@ -4,7 +4,7 @@ import file_details
 import io
 import system { FileKind }
 import unicode { name_key }
-import ./places { below, join, name_of, parent_of }
+import ./places { below, is_within, join, name_of, parent_of }
 
 const max_links_in_a_path = 40  // as in Linux
 
@@ -14,9 +14,41 @@ const max_cached_listings = 10_000
 // Its path is relative to the heap, and has no link on the way.
 pub data Spot { path: Text, kind: FileKind }
 
-// `passed` is all that the path went through, from its first name to its last. `end` is none if it
-// leads to nothing in the heap. `link_folders` has the folder of each link on the way.
-pub data Trail { passed: List<Text> = [], end: Spot? = none, link_folders: List<Text> = [] }
+// A symbolic link to a folder, and that folder.
+pub data Crossing { link: Text, target: Text }
+
+pub data Trail {
+  passed: List<Text> = [],  // all that the path went through, from its first name to its last
+  end: Spot? = none,  // none if it leads to nothing in the heap
+  link_folders: List<Text> = [],  // the folder of each link on the way
+  crossings: List<Crossing> = [],  // the links on the way that lead to folders
+  file_links: List<Text> = [],  // those that lead to the file at its end
+}
+
+// Returns the links that a path on this trail is still inside. The trail may have started in one.
+pub fn Trail.crossings_around(self, path: Str, earlier: Crossing?) -> List<Crossing> {
+  var all = copy @crossings
+  if earlier is some(crossing) { all.push(crossing) }
+  all.filter(crossing => is_within(crossing.target, path))
+}
+
+// A folder that a file's paths may start from. With a `crossing`, it was reached through that link,
+// and is only for the paths that stay inside it. The paths have already taken their first `climbed`
+// steps up, so it isn't for those with fewer.
+pub data Root { folder: Text, crossing: Crossing? = none, climbed: Int = 0 }
+
+// Returns where the paths from a folder come out, if they go back up the link that it's inside.
+pub fn Crossing.way_back_from(self, folder: Str) -> Root {
+  depth = places.ancestry(folder).size - places.ancestry(@target).size
+  Root { folder: parent_of(@link), climbed: depth + 1 }
+}
+
+// Returns what's left of a path after its first steps up.
+fn after_climbing(path: Str, steps: Int) -> Str {
+  var rest = path
+  for _ in 0..steps { rest = rest.cut_text("..").1 else panic("it has that many") }
+  rest
+}
 
 // A path couldn't be followed through this folder. `passed` is all that it went through until then.
 pub data Blocked { folder: Text, error: io.Error, passed: List<Text> = [] }
@@ -33,8 +65,11 @@ fn stem_of(name: Str) -> Text {
 const no_name: Text = ""
 
 // A file's paths, by how many folders each climbs at its start, and then by its next name's stem.
-// `tried` has each folder that paths have climbed to, and by how many.
-pub type PathIndex { by_climb: Map<Int, Map<Text, List<Text>>>, tried: Set<(Text, Int)> = Set() }
+// `tried` has each folder that paths have climbed to, by how many, and inside which link.
+pub type PathIndex {
+  by_climb: Map<Int, Map<Text, List<Text>>>,
+  tried: Set<(Text, Int, Crossing?)> = Set(),
+}
 
 pub fn PathIndex.of(paths: Set<Text>) -> PathIndex {
   var index = PathIndex { by_climb: Map() }
@@ -121,22 +156,26 @@ pub fn Atlas.children(edit self, folder: Str) -> List<Spot> {
   @listing(folder).kinds.map((name, kind) => Spot { path: join(folder, name), kind })
 }
 
-// Returns those of the paths that may lead somewhere from the folder, even with an extension added.
+// Returns those of the paths that may lead somewhere from the root, even with an extension added.
 // Most words in a file aren't paths, and this rules them out far more quickly than `follow` can.
 // A bundle can name thousands of folders, so it doesn't look at every path for each. Nor does it
 // return ../a again for a second folder with the same parent.
-pub fn Atlas.plausible(edit self, folder: Str, edit paths: PathIndex) -> List<Text> {
+pub fn Atlas.plausible(edit self, root: Root, edit paths: PathIndex) -> List<Text> {
   var found = List<Text>()
-  ancestry = places.ancestry(folder)
+  ancestry = places.ancestry(root.folder)
   for climb, by_stem in paths.by_climb {
-    start = ancestry.get(climb) else {
+    if climb < root.climbed { continue }
+    if root.crossing is some(crossing) and climb >= crossing.way_back_from(root.folder).climbed {
+      continue
+    }
+
+    start = ancestry.get(climb - root.climbed) else {
       // These leave the heap, so no listing rules them out.
       for _, group in by_stem { found.extend(group) }
       continue
     }
 
-    if paths.tried.has((start, climb)) { continue }
-    paths.tried.add((start, climb))
+    if not paths.tried.put((start, climb, root.crossing)) { continue }
     stems = @listing(start).stems
     if stems.size < by_stem.size {
       for stem in stems { found.extend(by_stem.get(stem) else continue) }
@@ -147,7 +186,7 @@ pub fn Atlas.plausible(edit self, folder: Str, edit paths: PathIndex) -> List<Te
     }
   }
 
-  found
+  found.map(path => Text(after_climbing(path, root.climbed)))
 }
 
 // A name in the wrong case, or with its accents typed another way, works on most teams' laptops. So
@@ -189,8 +228,18 @@ fn Atlas.inside(self, absolute: Str) -> Str? {
 }
 
 // A path that's being followed. `at` is absolute, without its first slash, and the next name is the
-// last of `names`.
-data Cursor { at: Text, names: List<Text> = [] }
+// last of `names`. `links` has each link whose target it has yet to reach.
+data Cursor { at: Text, names: List<Text> = [], links: List<OpenLink> = [] }
+
+data OpenLink { path: Text, names_after: Int }
+
+// Returns the links whose targets end here, in this folder of the heap.
+fn Cursor.arrive(edit self, folder: Str) -> List<Crossing> {
+  left = @names.size
+  done = @links.filter(link => link.names_after == left)
+  @links.retain(link => link.names_after != left)
+  done.map(link => Crossing { link: link.path, target: folder })
+}
 
 fn Cursor.head_for(edit self, target: Str) {
   if target.starts_with("/") { @at = "" }
@@ -218,6 +267,10 @@ fn Atlas.extend(edit self, edit trail: Trail, from: Str, target: Str) {
   var cursor = Cursor { at: if from.is_empty() { @top } else { join(@top, from) } }
   cursor.head_for(target)
   while links <= max_links_in_a_path {
+    if not cursor.links.is_empty() and @inside(copy cursor.at) is some(folder) {
+      trail.crossings.append(cursor.arrive(folder))
+    }
+
     name = cursor.names.pop() else {
       // A folder above the heap holds all of it.
       end = if below(cursor.at, @top) is not none { "" } else { @inside(cursor.at) }
@@ -251,12 +304,17 @@ fn Atlas.extend(edit self, edit trail: Trail, from: Str, target: Str) {
           fail Blocked { folder, error }
         }
 
+        cursor.links.push(OpenLink { path: spot.path, names_after: cursor.names.size })
         cursor.head_for(system.decode_file_name(text))
         trail.link_folders.push(folder)
         links += 1
       }
       else => {
-        if cursor.names.is_empty() { trail.end = spot }
+        if cursor.names.is_empty() {
+          trail.end = spot
+          trail.file_links = cursor.links.map(link => link.path)
+        }
+
         break
       }
     }

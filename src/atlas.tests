@@ -26,7 +26,7 @@ test "the quick test of a demo's paths rules out none that leads anywhere" {
   heap = io.Folder.open_to_read("heap")
   var atlas = Atlas.new(heap, "/here/heap"), index = PathIndex.of(Set.of(short_paths()))
   folder = each("", "ann", "ann/Web", "ann/web")
-  plausible = Set.of(atlas.plausible(folder, edit index))
+  plausible = Set.of(atlas.plausible(Root { folder }, edit index))
   expect not plausible.has("gone")
   for path in short_paths().filter(path => not plausible.has(path)) {
     for ending in ["", ".js", ".ts", "/index.html"] {

@@ -1615,7 +1615,7 @@ test "a demo's page keeps the script that a browser finds above a linked folder"
   })
 }
 
-// How a demo comes to a file below web/show, a link to ann/pages. Ann's list has `line`, and `file`
+// How a demo comes to a file below web/show, a link to pages. Ann's list has `line`, and `file`
 // has `text`. In those, @ stands for the file's path below the link.
 table Approach | line: Str          | file: Str       | text: Str {
   the_link     | "web/show"         | "a.txt"         | ""
@@ -1630,52 +1630,72 @@ table Approach | line: Str          | file: Str       | text: Str {
   inner_script | "web/show/a.js"    | "pages/a.js"    | `open("@")`
 }
 
-// In `text`, @ stands for a path.
+// In `text`, @ stands for a path. The word src would name a site's folder, and be a starting place.
 table Leaf | file: Str | text: Str           | is_for_browser: Bool {
-  page     | "p.html"  | `<script src="@">`  | true
+  page     | "p.html"  | `<link href="@">`   | true
   old_page | "p.HTM"   | `<p>fetch("@")</p>` | true
   style    | "p.css"   | "url(x/../@)"       | true
   script   | "p.js"    | `import "@"`        | false
   markdown | "p.md"    | "[a](@)"            | false
 }
 
-type Depth = Int where 0 <= it <= 2
+// It's so deep that no path climbs out of the heap, where it would be taken for a laptop's.
+const deep = "ann/x/y"
 
 // Where web/show leads, however it's written.
-table Target | text: Str {
-  relative   | "../pages"
-  whole      | "/here/heap/ann/pages/"
-  chained    | "../other/pages"
-}
+const show_targets: List<Text> = ["../pages", "/here/heap/{deep}/pages/", "../other/pages"]
 
-test "a demo's page keeps just what a browser at its linked address loads" (
-  approach: Approach,
-  leaf: Leaf,
-  target: Target,
-  depth: Depth,
-) with scenarios {
+test "a demo's page keeps just what a browser at its linked address loads" with scenarios {
   set_time_limit(120s)
   with_tool(() => {
-    put_site("ann/admin")
-    put_site("ann/web")
-    link("ann/web/show", target.text)
-    link("ann/other/pages", "../pages")
-    link("ann/door", "web/show")
-    link("ann/hall", "rooms")
-    link("ann/rooms/one", "../web/show")
-    link("ann/admin/show", "../pages")
+    (approach, leaf, depth) = (each(Approach.all), each(Leaf.all), each(0..3))
+    put_site("{deep}/admin")
+    put_site("{deep}/web")
+    link("{deep}/web/show", each(show_targets))
+    link("{deep}/other/pages", "../pages")
+    link("{deep}/door", "web/show")
+    link("{deep}/hall", "rooms")
+    link("{deep}/rooms/one", "../web/show")
+    link("{deep}/admin/show", "../pages")
     path = "{"in/".repeat(depth)}{leaf.file}"
-    put("ann/{approach.file}", approach.text.replace("@", path))
+    put("{deep}/{approach.file}", approach.text.replace("@", path))
     line = approach.line.replace("@/..", "in/".repeat(depth)).replace("@", path)
+    (admin, web) = ("x/y/admin/dist", "x/y/web/dist")
     for climb in 1..=depth + 2 {
-      put("ann/pages/{path}", leaf.text.replace("@", "{"../".repeat(climb)}dist/app.js"))
+      put("{deep}/pages/{path}", leaf.text.replace("@", "{"../".repeat(climb)}dist/app.js"))
       put("ann/DEMO.txt", "")
-      expect planned() == [removed("admin/dist"), removed("web/dist")]
+      expect planned() == [removed(admin), removed(web)]
 
-      put("ann/DEMO.txt", line)
+      put("ann/DEMO.txt", "x/y/{line}")
       is_loaded = leaf.is_for_browser and climb == depth + 1
-      expect planned()
-        == [removed("admin/dist"), if is_loaded { demo("web/dist") } else { removed("web/dist") }]
+      expect planned() == [removed(admin), if is_loaded { demo(web) } else { removed(web) }]
     }
+  })
+}
+
+test "a page goes back up a link from a laptop, and may itself be a link" with scenarios {
+  with_tool(() => {
+    put_site("ann/web")
+    put("ann/DEMO.txt", each("web/show", "web/show/p.html"))
+    link("ann/web/show", each("../pages", "/Users/ann/hack/pages"))
+    file = each("pages/p.html", "texts/home/p.txt")
+    if file != "pages/p.html" { link("ann/pages/p.html", "../{file}") }
+    put("ann/{file}", each(`<a href="../dist/big.png">`, `<base href="../"><a href="dist/a">`))
+    expect planned() == [demo("web/dist")]
+  })
+}
+
+test "a page goes back up each link that a demo reaches it by, but only the last on a way"
+    with scenarios {
+  with_tool(() => {
+    for site in ["admin", "api", "hall", "web"] { put_site("ann/{site}") }
+    put("ann/DEMO.txt", "api/show\nadmin/door/show/p.html\nweb/show")
+    link("ann/admin/door", "../hall")
+    for site in ["api", "hall", "web"] { link("ann/{site}/show", "../pages") }
+    link("ann/pages/again", ".")
+    link("ann/pages/around", "../web/show")
+    put("ann/pages/p.html", `<a href="again/around/p.html"><a href="../dist/big.png">`)
+    expect planned()
+      == [removed("admin/dist"), demo("api/dist"), demo("hall/dist"), demo("web/dist")]
   })
 }

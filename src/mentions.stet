@@ -15,6 +15,11 @@ pub fn is_page(path: Str) -> Bool {
   path.cut_last('.').1 is some(extension) and page_extensions.has(extension.lower_ascii())
 }
 
+// Whether its links start from its address in a browser, and not from where it really is.
+pub fn is_for_browser(path: Str) -> Bool {
+  path.cut_last('.').1 is some(extension) and extension.lower_ascii() is "html" | "htm" | "css"
+}
+
 pub fn is_markdown(path: Str) -> Bool { path.ends_with_no_case_ascii(".md") }
 
 // The attributes whose values hold links.

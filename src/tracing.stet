@@ -1,7 +1,7 @@
 // Finds the folders that have to stay for a demo, or because something that stays leads into them.
 // A folder that's saved in this way has links of its own, so it's searched in turn.
 import io
-import ./atlas { Atlas, PathIndex, Spot, Trail }
+import ./atlas { Atlas, Crossing, PathIndex, Root, Spot, Trail }
 import ./demos
 import ./doubts { Doubt, Hold }
 import ./encodings { Encoding }
@@ -69,8 +69,9 @@ spec fn has_read_failed() -> Bool {
 spec fn Tracer.has_held_if_unread(self) -> Bool { not has_read_failed() or @findings.hold_up("") }
 
 // Something in a demo, and the folder that it appears to be in, which for a link's target may be
-// the link's.
-data Part { spot: Spot, folder: Text }
+// the link's. What's inside a link to a folder is a part once more for that `crossing`, which its
+// paths may go back up if it's for a browser. A part has one at most, so a circle of links ends.
+data Part { spot: Spot, folder: Text, crossing: Crossing? = none, is_for_browser: Bool = false }
 
 type Tracer {
   atlas: Atlas,
@@ -79,13 +80,16 @@ type Tracer {
   saved: Set<Text> = Set(),
   to_search: List<Spot> = [],
   to_show: List<Part> = [],  // the parts of the current demo that haven't been looked at
-  shown: Set<(Text, Text)> = Set(),
+  shown: Set<Part> = Set(),
+  linked_roots: Set<(Text, Text, Root)> = Set(),  // tried for a linked file, in its team
   findings: Findings = Findings {},
 }
   claim every path in @removable { @candidates.has(path) }
   claim every path in @removable { @saved.has(path) == @findings.spare(path) }
   claim every entry in @findings.holds { not entry.0.has('/') }
-  claim every key in @shown { not @removable.has(key.0) or @saved.has(key.0) }
+  claim every part in @shown {
+    not @removable.has(part.spot.path) or @saved.has(part.spot.path)
+  }
   claim every method { @has_kept_up(old self) }
   claim every method { @has_saved_trails() }
 
@@ -94,7 +98,7 @@ spec fn Tracer.has_not_lost(self, before: Tracer) -> Bool {
     and identical(@removable, before.removable)
     and (every path in before.saved { @saved.has(path) })
     and (every entry in before.findings.holds { @findings.holds.has(entry) })
-    and (every key in before.shown { @shown.has(key) })
+    and (every part in before.shown { @shown.has(part) })
 }
 
 // Nothing that was found is forgotten, and each folder that has been saved since is to be searched.
@@ -108,9 +112,7 @@ spec fn Tracer.has_kept_up(self, before: Tracer) -> Bool {
 }
 
 // It's part of a demo, whether or not it has been looked at yet.
-spec fn Tracer.will_show(self, part: Part) -> Bool {
-  @to_show.has(part) or @shown.has((part.spot.path, part.folder))
-}
+spec fn Tracer.will_show(self, part: Part) -> Bool { @to_show.has(part) or @shown.has(part) }
 
 // If the trail leads to something, that's part of a demo.
 spec fn Tracer.will_show_end(self, trail: Trail) -> Bool {
@@ -385,8 +387,34 @@ fn Tracer.search(edit self, spot: Spot) {
   }
 }
 
-// Makes what a path leads to a part of the current demo.
-fn Tracer.add_to_demo(edit self, trail: Trail) {
+// If all that's inside the link is part of a demo, no file has to hand it on to those that it
+// names.
+fn Tracer.shows_all_inside(self, crossing: Crossing) -> Bool {
+  target = Spot { path: crossing.target, kind: :folder }
+  @shown.has(Part { spot: target, folder: parent_of(target.path), crossing })
+}
+
+// Adds a part that's inside a link to a folder.
+fn Tracer.add_crossed(
+  edit self,
+  spot: Spot,
+  folder: Str,
+  crossing: Crossing,
+  is_for_browser: Bool,
+) {
+  if spot.kind is :file and not is_for_browser and @shows_all_inside(crossing) { return }
+  @to_show.push(Part { spot, folder, crossing, is_for_browser })
+}
+
+fn Tracer.add_crossed_children(edit self, folder: Str, crossing: Crossing) {
+  for child in @atlas.children(folder) {
+    is_for_browser = child.kind is :file and mentions.is_for_browser(child.path)
+    @add_crossed(child, folder, crossing, is_for_browser)
+  }
+}
+
+// Makes what a path leads to a part of the current demo. The path may have started inside a link.
+fn Tracer.add_to_demo(edit self, trail: Trail, earlier: Crossing? = none) {
   claim @will_show_end(trail)
 
   end = trail.end else return
@@ -394,12 +422,45 @@ fn Tracer.add_to_demo(edit self, trail: Trail) {
   if end.kind is :file {
     for folder in trail.link_folders { @to_show.push(Part { spot: end, folder }) }
   }
+
+  paths = trail.file_links + [end.path]
+  is_for_browser = end.kind is :file and paths.any(path => mentions.is_for_browser(path))
+  for path in paths {
+    for crossing in trail.crossings_around(path, earlier) {
+      @add_crossed(end, parent_of(path), crossing, is_for_browser)
+    }
+  }
 }
 
-// Follows a path that a demo's file names, and returns where it ends. A folder that's only
-// mentioned isn't taken whole, or href=".." would make a demo of everything.
-fn Tracer.add_mention(edit self, list: Str, root: Str, path: Str) -> Spot? {
-  claim Atlas.follow(from: root, target: path) called
+// The folders that a file's paths may start from, in the order that they were found.
+type Roots { team: Text, found: Set<Root> = Set() }
+
+fn Roots.of(part: Part) -> Roots {
+  var roots = Roots { team: team_of(part.folder) }
+  if part.crossing is some(crossing) {
+    roots.found.put(Root { folder: part.folder, crossing })
+    if part.is_for_browser { roots.found.put(crossing.way_back_from(part.folder)) }
+  } else {
+    for folder in possible_roots(part.folder) { roots.found.put(Root { folder }) }
+  }
+
+  roots
+}
+
+// The file's paths may also start from a folder that it names, as in `cd web && serve dist`.
+fn Roots.add(edit self, trail: Trail, earlier: Crossing?) {
+  end = trail.end else return
+  if end.kind is not :folder or not is_within(@team, end.path) { return }
+  @found.put(Root { folder: end.path })
+  for crossing in trail.crossings_around(end.path, earlier) {
+    @found.put(Root { folder: end.path, crossing })
+  }
+}
+
+// Follows a path that a demo's file names, and returns whether it ends at a file. A folder that's
+// only mentioned isn't taken whole, or href=".." would make a demo of everything.
+fn Tracer.add_mention(edit self, list: Str, root: Root, path: Str, edit roots: Roots) -> Bool {
+  claim Atlas.follow(from: root.folder, target: path) called
   claim every Atlas.follow returned trail {
     if trail.end?.kind == :file { @will_show_end(trail) }
   }
@@ -407,22 +468,24 @@ fn Tracer.add_mention(edit self, list: Str, root: Str, path: Str) -> Spot? {
   claim @has_held_if_unread()
 
   // If it's blocked, the heap is on hold already.
-  trail = @follow(root, path, :demo(list)) catch _ { return none }
-  if trail.end?.kind == :file { @add_to_demo(trail) }
-  trail.end
+  trail = @follow(root.folder, path, :demo(list)) catch _ { return false }
+  roots.add(trail, root.crossing)
+  if trail.end?.kind != :file { return false }
+  @add_to_demo(trail, root.crossing)
+  true
 }
 
-// Follows a file's paths from one folder, and returns where they end.
+// Follows a file's paths from one folder.
 fn Tracer.add_mentions(
   edit self,
   list: Str,
-  root: Str,
+  root: Root,
   edit links: PathIndex,
   edit words: PathIndex,
-) -> List<Spot> {
+  edit roots: Roots,
+) {
   claim if succeeds { @has_held_if_unread() }
 
-  var ends = List<Spot>()
   for link in @atlas.plausible(root, edit links) {
     // Without these invariants, the proof takes a long search.
     invariant @has_kept_up(old self) and @has_saved_trails() and @has_held_if_unread()
@@ -430,98 +493,77 @@ fn Tracer.add_mentions(
     for ending in implied_endings {
       invariant @has_kept_up(old self) and @has_saved_trails() and @has_held_if_unread()
 
-      end = @add_mention(list, root, "./{link}{ending}") else continue
-      ends.push(end)
-      if ending.is_empty() and end.kind is :file { break }
+      if @add_mention(list, root, "./{link}{ending}", edit roots) and ending.is_empty() { break }
     }
   }
 
   for word in @atlas.plausible(root, edit words) {
     invariant @has_kept_up(old self) and @has_saved_trails() and @has_held_if_unread()
 
-    ends.push(@add_mention(list, root, "./{word}") else continue)
+    _ = @add_mention(list, root, "./{word}", edit roots)
   }
-
-  ends
 }
 
-// Follows a file's paths that may start from the top of a disk, and returns where they end.
-fn Tracer.add_whole_paths(edit self, list: Str, folder: Str, found: Mentions) -> List<Spot> {
+// Follows a file's paths that may start from the top of a disk.
+fn Tracer.add_whole_paths(edit self, list: Str, folder: Str, found: Mentions, edit roots: Roots) {
   claim @has_held_if_unread()
 
-  var ends = List<Spot>()
   for path in found.whole_paths() {
     invariant @has_kept_up(old self) and @has_saved_trails() and @has_held_if_unread()
 
-    ends.push(@add_mention(list, folder, path) else continue)
-  }
-
-  ends
-}
-
-// The folders that a file's paths may start from, in the order that they were found.
-type Roots { team: Text, folders: List<Text>, known: Set<Text> }
-
-fn Roots.of(folder: Str) -> Roots {
-  folders = possible_roots(folder).map(root => Text(root))
-  Roots { team: team_of(folder), known: Set.of(folders), folders }
-}
-
-// The file's paths may also start from a folder that it names, as in `cd web && serve dist`.
-fn Roots.add(edit self, ends: [Spot]) {
-  for end in ends {
-    if end.kind is :folder and is_within(@team, end.path) and @known.add(end.path) {
-      @folders.push(end.path)
-    }
+    _ = @add_mention(list, Root { folder }, path, edit roots)
   }
 }
 
 // Follows a file's paths from each folder that they may start from.
-fn Tracer.add_paths(edit self, list: Str, folder: Str, found: Mentions) {
+fn Tracer.add_paths(edit self, list: Str, file: Part, found: Mentions) {
   claim @has_held_if_unread()
 
   var links = PathIndex.of(found.links), words = PathIndex.of(found.words)
-  var roots = Roots.of(folder), next = 0
-  roots.add(@add_whole_paths(list, folder, found))
-  while next < roots.folders.size {
+  is_linked = file.crossing is not none or file.folder != parent_of(file.spot.path)
+  var roots = Roots.of(file), next = 0
+  @add_whole_paths(list, file.folder, found, edit roots)
+  while next < roots.found.size {
     invariant @has_kept_up(old self) and @has_saved_trails() and @has_held_if_unread()
 
-    root = roots.folders[next]
+    root = copy roots.found.key_at(next)
     next += 1
-    ends = @add_mentions(list, root, edit links, edit words) catch e {
-      @hold_heap(root, e)
-      continue
-    }
+    if root.crossing is some(crossing) and @shows_all_inside(crossing) { continue }
 
-    roots.add(ends)
+    // Among links that form a circle, a file comes to the same roots by way of each link.
+    if is_linked and not @linked_roots.put((file.spot.path, roots.team, root)) { continue }
+
+    @add_mentions(list, root, edit links, edit words, edit roots) catch e {
+      @hold_heap(root.folder, e)
+    }
   }
 }
 
 // A demo has to run, so any word in it that's a real path counts as a link.
-fn Tracer.show_text(edit self, list: Str, file: Spot, folder: Str) {
+fn Tracer.show_text(edit self, list: Str, file: Part) {
   claim if succeeds { @has_held_if_unread() }
 
   // A source map names all that went into a bundle, and none of that is needed to run it.
-  if file.path.ends_with(".map") { return }
+  path = file.spot.path
+  if path.ends_with(".map") { return }
 
   loop {
     invariant @has_kept_up(old self) and @has_saved_trails() and @has_held_if_unread()
 
     names_known = @atlas.names_known()
-    @add_paths(list, folder, read_mentions(@atlas, file.path, file.path, in_demo: true))
+    @add_paths(list, file, read_mentions(@atlas, path, path, in_demo: true))
     if @atlas.names_known() == names_known { return }
+    @linked_roots.clear()
   }
 }
 
 fn Tracer.show(edit self, list: Str, part: Part) {
-  claim @shown.has((part.spot.path, part.folder))
-  claim every key in @shown {
-    (old @shown).has(key) or key == (part.spot.path, part.folder)
-  }
+  claim @shown.has(part)
+  claim every other in @shown { (old @shown).has(other) or other == part }
 
   // All that's in a folder of a demo is part of it, and so is the target of a link.
-  spec is_new = not (old @shown).has((part.spot.path, part.folder))
-  claim if succeeds and is_new and part.spot.kind is :folder {
+  spec is_new = not (old @shown).has(part)
+  claim if succeeds and is_new and part.spot.kind is :folder and part.crossing is none {
     any Atlas.children(_, folder) returned children {
       folder == part.spot.path
         and every child in children { @will_show(Part { spot: child, folder }) }
@@ -537,21 +579,23 @@ fn Tracer.show(edit self, list: Str, part: Part) {
   }
 
   claim if succeeds and is_new and part.spot.kind is :file {
-    Tracer.show_text(file: part.spot, folder: part.folder) returned _
+    Tracer.show_text(file: part) returned _
   }
 
   claim if succeeds { @has_held_if_unread() }
 
   spot = part.spot
-  if @shown.has((spot.path, part.folder)) { return }
+  if @shown.has(part) { return }
   @keep(spot.path, :demo(list))
-  @shown.add((spot.path, part.folder))
+  @shown.add(part)
   match spot.kind {
+    :folder if part.crossing is some(crossing) => @add_crossed_children(spot.path, crossing)
     :folder => for child in @atlas.children(spot.path) {
       @to_show.push(Part { spot: child, folder: spot.path })
     }
-    :link => @add_to_demo(@follow(parent_of(spot.path), name_of(spot.path), :demo(list)))
-    :file => @show_text(list, spot, part.folder)
+    :link =>
+      @add_to_demo(@follow(parent_of(spot.path), name_of(spot.path), :demo(list)), part.crossing)
+    :file => @show_text(list, part)
     else => {}
   }
 }
@@ -673,8 +717,8 @@ spec fn Tracer.will_search(self, path: Str) -> Bool {
 }
 
 spec fn Findings.has_all_of(self, tracer: Tracer) -> Bool {
-  (every entry in tracer.findings.holds { @holds.has(entry) }) and every key in tracer.shown {
-    if tracer.removable.has(key.0) { @spare(key.0) }
+  (every entry in tracer.findings.holds { @holds.has(entry) }) and every part in tracer.shown {
+    if tracer.removable.has(part.spot.path) { @spare(part.spot.path) }
   }
 }
 
