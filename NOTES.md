@@ -1,20 +1,7 @@
 # Notes
 
 ## Open questions
-- **Which is "the same team" for a demo's file that isn't in the team that listed it?** It's the team
-  whose folder the file is in. A file at the top of the heap has none, so its paths may start from
-  any folder that it names, which errs toward keeping.
-- **Should anything that can't be read hold up every team?** Only what's part of a demo does, so
-  that a lost+found or a database's private folder doesn't stop the whole strip. But an unreadable
-  page may link into another team's folder, and an unreadable folder may hide a demo list that names
-  one. That folder is then removed.
-- **Should more count as a hand edit?** With the samples, an edit to a venv's bin/activate or to a
-  one-file module such as six.py is lost if pip ran again later, since neither is in a package. So
-  is a link that `npm link` made, or a file's removal. Seeing six.py's means reading pip's RECORD.
-- **Should the cargo sample accept any src folder below the project?** It does, for workspaces. So
-  a crate that lost its own src loses its target too, if another crate is inside it.
-- **Should `<base href>` count outside a demo, or a listed .map file be searched?** Neither is, so
-  a folder that's only reached in one of those ways is removed.
+None.
 
 ## Rules that must always hold
 1. A folder is never removed on the strength of its name alone.
@@ -72,6 +59,8 @@
 - A symbolic link to a folder that only holds a generated one doesn't keep it, except in a demo.
 - In a demo, a link may leave out .html, .htm, .js, .mjs, .cjs, .jsx, .ts, .tsx or .json, and a link
   to a folder leads to its index file with any of those.
+- "The same team" for a demo's file is the one whose folder it's in, whoever listed it. A file at
+  the top of the heap has none, so its paths may start from any folder that it names.
 - A demo's file names a folder if one of its paths ends there, and not if one only passes through.
 - A package's name isn't looked for among the packages, but in a demo it's a word like any other. So
   `import "web"` names a folder called web, if there's one where the file's paths start.

@@ -76,7 +76,7 @@ folder doesn't make all of it part of the demo, or a starting place for another 
 
 In a demo's .html, .htm and .css files, `..` may also go back up the last symbolic link to a folder
 on the way to that file, as it does in a browser. So if web/show is a link to ../pages, then
-`../dist/a.js` in web/show/p.html keeps web/dist. Elsewhere, it goes up from where a folder really is.
+`../dist/a.js` in web/show/p.html keeps web/dist.
 
 **A path that's put together in any other way isn't seen,** such as `"di" + "st"` or
 `web/*/dist`. The team should list that folder in DEMO.txt.
@@ -104,6 +104,24 @@ path may follow a comment. Any link is tried as it's written, and with its escap
 **Outside a demo, no other form counts.** A path in prose, in a shell script, in a setting such as
 `const src = "dist"`, or handed to a function such as `express.static`, keeps nothing. Nor does a
 package that's imported by its name alone, even in a demo.
+
+## What else can lose a folder
+Beside the limits in bold above, a folder that should stay can be removed in these cases:
+- **A name that matches several others only loosely,** by case, accents or blanks, is taken for any
+  one of them. A link to WEB/dist may keep Web/dist and lose web/dist.
+- **A later install hides an edit** that isn't in one of the recipe's `packages`. With the samples,
+  that's an edit to a venv's bin/activate or to a one-file module such as six.py, or any edit under
+  yarn, pnpm or cargo. A file's removal is never seen.
+- **A link that `npm link` made** isn't seen as an edit, and goes with node_modules.
+- **A nested crate's src** satisfies the cargo sample, for the sake of workspaces. So a crate that
+  lost its own src loses its target too, if another crate is inside it.
+- **`<base href>` outside a demo** doesn't change where the page's links start.
+- **A .map file** isn't searched, even if it's listed as a demo.
+- **Something unreadable outside a demo** only holds its own team, so that a lost+found doesn't stop
+  the whole strip. If it's a page that links into another team's folder, or hides a demo list that
+  names one, that folder is removed.
+- **A page behind a linked folder** doesn't go back up that link outside a demo. In one, it doesn't
+  go back up an earlier link too, and nor does a script's path.
 
 ## How sure it is
 ### Proved
@@ -170,6 +188,7 @@ The proofs stop at these jobs, and take their answers as given:
 Tests kill a strip, cut its power, fail its disk and run two at once, check random trees against a
 model of the walk and random symbolic links against a simulated kernel, draw each form of link in
 random spellings, encodings and folder names, and check random demos against a model of where their
-paths start. What can't be read is only tested on the simulated disk. The npm and Python samples are
-tested on made-up projects, and the npm, cargo and pip ones were tried by hand on real output. The
-yarn, pnpm and Vite ones haven't been tried.
+paths start. They try each way to a page behind a linked folder against what a browser would load,
+and scripts measure a large dataset and circles of links. What can't be read is only tested on the
+simulated disk. The npm and Python samples are tested on made-up projects, and the npm, cargo and
+pip ones were tried by hand on real output. The yarn, pnpm and Vite ones haven't been tried.
