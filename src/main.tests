@@ -1699,3 +1699,28 @@ test "a page goes back up each link that a demo reaches it by, but only the last
       == [removed("admin/dist"), demo("api/dist"), demo("hall/dist"), demo("web/dist")]
   })
 }
+
+test "a dataset's first line and its last keep a folder between them" with scenarios {
+  with_tool(() => {
+    put_site("ann/admin")
+    put_site("ann/web")
+    put("ann/DEMO.txt", "app.py")
+    put("ann/app.py", `read_csv("data.csv")`)
+    put("ann/data.csv", "dist,score\n17,0.134364\n18,0.847434\nweb,0.763775\n")
+    expect planned() == [removed("admin/dist"), demo("web/dist")]
+  })
+}
+
+test "a team that has no file of its own but its demo list is still held for lost times"
+    with scenarios {
+  with_tool(() => {
+    output = `{"folder": "dist", "needs": ["*.txt"], "stamps": [".built"]}`
+    write_file(
+      "recipes.json",
+      `{"recipes": [{"name": "a", "markers": ["*.txt"], "generates": [` + output + "]}]}",
+    )
+    put("ann/DEMO.txt", "# none yet")
+    put("ann/dist/.built")
+    expect planned() == [lost_times, "keep | dist | the team is on hold"]
+  })
+}
