@@ -121,7 +121,8 @@ Beside the limits in bold above, a folder that should stay can be removed in the
   the whole strip. If it's a page that links into another team's folder, or hides a demo list that
   names one, that folder is removed.
 - **A page behind a linked folder** doesn't go back up that link outside a demo. In one, it doesn't
-  go back up an earlier link too, and nor does a script's path.
+  go back up an earlier link too, a script's path doesn't go back up any, and a path with a leading
+  slash may not be tried from the link's folder.
 
 ## How sure it is
 ### Proved
