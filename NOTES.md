@@ -1,7 +1,9 @@
 # Notes
 
 ## Open questions
-None.
+- Should `"records": "pip"` keep a venv that has no lib/*/site-packages, such as one from Windows
+  with Lib/site-packages? As the rules stand it has no packages, so its records keep nothing. The
+  sample recipe keeps it anyway, since it finds no stamp, but a recipe with another stamp may not.
 
 ## Rules that must always hold
 1. A folder is never removed on the strength of its name alone.
@@ -14,18 +16,39 @@ None.
 7. The savings count only space that's really given back.
 8. Files that are added to a team later never lift its hold for lost times, within the counts that
    README.md gives.
+9. A folder with `records` never goes unless its records were understood and account for every
+   package in it.
+10. Records only ever keep more. Whatever stays without them stays with them.
+11. Checking records changes nothing, and reads nothing outside that team's folder.
 
 ## Other rules
 - A hand edit is told by a file's modification time, set against those of the files that the tool
   wrote. Nothing is rebuilt to compare with, so an edit isn't seen if its time was put back, or if
-  the tool ran again later and the recipe has nothing but its stamps to go by.
-- The files that are needed to rebuild a folder are those that its recipe lists. The program doesn't
-  read a manifest, or ask whether a package can still be downloaded, so it can't tell that a
-  package was installed by hand and never listed.
+  the tool ran again later and the recipe has nothing but its stamps to go by. Only pip's records
+  show an edit whatever its time.
+- The files that are needed to rebuild a folder are those that its recipe lists, and with npm's
+  records, the tarballs that its lock names. Without `records`, the program reads no manifest, so it
+  can't tell that a package was installed by hand and never listed.
 - Nothing is removed from inside a folder that has a generated name, even one that stays. Nor does
   anything in there count as a marker or a needed file.
 - A marker, a stamp or a needed file has to be a regular file, and not a link.
 - If several recipes find their marker and their stamp for one folder, it has to satisfy them all.
+- Only the `records` of those recipes count. If several have pip's, a file is only exempt if it's
+  scratch to them all. A folder that an interrupted run left isn't checked again.
+- `"records": null` is refused, like any other value.
+- The first offender is the first by the name or path that its message gives. The check stops there,
+  so a file that it hasn't come to holds nobody, even if it can't be read.
+- A record is never read through a link. A lock, a package.json or a RECORD that's missing or isn't
+  a regular file makes no sense, and such a requirements.txt names nothing. Anything that's called
+  npm-shrinkwrap.json is the lock.
+- In npm's JSON, the last of a repeated key counts, and a null `version` is none. An entry that
+  isn't an object lists nothing.
+- A tarball is named as the lock spells it. Its path has to be relative and in the right case, and
+  may only pass through the team's own folders and the top of the heap.
+- A pip package's NAME ends at the last hyphen of its folder's name. A RECORD is strict CSV, whose
+  rows end in LF or CR LF, and a whole path in it is taken to be outside the folder. Anything that
+  isn't a folder counts as a file, and only a regular one can match a hash.
+- In requirements.txt, letters are those of ASCII, and `file:` counts in any case.
 - A folder stays if it has a .git or .hg in it, a write-protected folder, or a part on another disk,
   or if its newest stamp is dated more than a day ahead.
 - For lost times, only regular files count, and a team's own are those outside every folder with a
@@ -37,8 +60,8 @@ None.
   comes before it. A demo list that's a link to no file only holds its own team.
 - A DEMO.txt may be spelled in any case, and may be at the top of the heap. One inside a generated
   folder protects what it lists, but a line of it that leads nowhere holds nobody up.
-- A carriage return alone ends a line in a demo list and in Markdown, and ends a `//` comment before
-  a module's path.
+- A carriage return alone ends a line in a demo list, in requirements.txt and in Markdown, and ends
+  a `//` comment before a module's path.
 - A line of a demo list may have backslashes, and a leading slash first means the list's own folder.
 - A name in a link or a demo list may be in the wrong case, have its accents composed another way or
   have blanks at its ends, if nothing has the exact name.
