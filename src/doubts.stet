@@ -1,8 +1,8 @@
 // The reasons to keep a folder.
 import system
 
-// The files that these name are relative to the folder, or for `missing`, to its project. A
-// link's source and a demo list are relative to the heap.
+// The files that these name are relative to the folder, or if they're outside it, to its project.
+// A link's source and a demo list are relative to the heap.
 pub type Doubt =
   | no_project
   | no_stamp
@@ -11,6 +11,7 @@ pub type Doubt =
   | edited(file: Text)
   | from_the_future(stamp: Text)
   | foreign(file: Text)
+  | bad_record(file: Text)
   | repository(path: Text)
   | mount
   | read_only
@@ -27,6 +28,7 @@ pub fn Doubt.explanation(self) -> Text {
     :edited(file) => "{file} may have been edited by hand"
     :from_the_future(stamp) => "{stamp} is dated in the future, which could hide an edit"
     :foreign(file) => "{file} isn't something that its tool writes"
+    :bad_record(file) => "can't make sense of {file}"
     :repository(path) => "{path} may hold history that exists nowhere else"
     :mount => "some of it is on another disk"
     :read_only => "some of it is write-protected"

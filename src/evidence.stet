@@ -86,7 +86,12 @@ pub fn weigh_leftover(name: Str, tickets: Set<Text>) -> Verdict {
 
 // The recipe's tool generates a folder with this name, its marker is in the project, and its stamp
 // is in the folder.
-spec fn is_made_by(recipe: Recipe, output: Output, generated: Generated, project: [Item]) -> Bool {
+pub spec fn is_made_by(
+  recipe: Recipe,
+  output: Output,
+  generated: Generated,
+  project: [Item],
+) -> Bool {
   output.folder.matches(name_of(generated.folder.path))
     and (any file in project {
       file.kind is :file and any marker in recipe.markers { marker.matches(file.path) }
@@ -94,6 +99,25 @@ spec fn is_made_by(recipe: Recipe, output: Output, generated: Generated, project
     and (any file in generated.contents {
       file.kind is :file and any stamp in output.stamps { stamp.matches(file.path) }
     })
+}
+
+// Returns the folder's entry in each recipe whose tool made it.
+pub fn outputs_that_made(
+  generated: Generated,
+  project: [Item],
+  cookbook: Cookbook,
+) -> List<Output> {
+  claim every recipe in cookbook.recipes {
+    every output in recipe.generates {
+      if is_made_by(recipe, output, generated, project) { result.has(output) }
+    }
+  }
+
+  cookbook.recipes.flat_map(recipe => recipe.generates.filter(output => {
+    output.folder.matches(name_of(generated.folder.path))
+      and has_file(project, recipe.markers)
+      and has_file(generated.contents, output.stamps)
+  }))
 }
 
 spec fn has_all_needs(output: Output, project: [Item]) -> Bool {

@@ -4,7 +4,7 @@ import sim
 import server/scenarios { check_concurrent, CommandResult, main_host, run_command, write_file }
 import ./heaps { build_time, link, lose, planned, put, put_project }
 
-fn with_tool(scene: fn()) {
+pub fn with_tool(scene: fn()) {
   scenarios.run(main, autostart: false, files: [("recipes.json", heaps.recipes_file)], scene)
 }
 

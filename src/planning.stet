@@ -8,6 +8,7 @@ import ./evidence
 import ./leftovers
 import ./places { is_name, is_within, name_of, parent_of }
 import ./recipes { Cookbook }
+import ./records
 import ./space { Space }
 import ./survey { Generated, Survey, times_in, times_of_files }
 import ./tracing { Findings }
@@ -84,8 +85,20 @@ spec fn can_be_judged(found: Survey, policy: Policy, tickets: Set<Text>) -> Bool
       or not any generated in found.generated { may_hide_edit(generated, found, policy, tickets) })
 }
 
-// It has a candidate for each generated folder that was found. One is removable if it's clutter,
-// its team can be judged and the findings don't keep it, and only then.
+// Any records that it has were checked and broke no rule. For a leftover, an earlier run did that.
+spec fn meets_records(generated: Generated, found: Survey, policy: Policy) -> Bool {
+  is_leftover(generated)
+    or records.check(found: found, generated: generated, cookbook: policy.cookbook) returned none
+}
+
+// Its records broke a rule, or some of its team's couldn't be read.
+spec fn is_kept_by_records(generated: Generated, found: Survey) -> Bool {
+  records.check(found: found, generated: generated) returned some(_)
+    or records.check(found: found) failed _
+}
+
+// It has a candidate for each generated folder that was found. One is only removable if it's
+// clutter, its team can be judged and the findings don't keep it. Then its records decide.
 spec fn Team.follows_from(
   self,
   found: Survey,
@@ -95,18 +108,29 @@ spec fn Team.follows_from(
 ) -> Bool {
   @candidates.size == found.generated.size and every at, candidate in @candidates {
     generated = found.generated[at]
+    would_go = is_clutter(generated, found, policy, tickets)
+      and can_be_judged(found, policy, tickets)
+      and not findings.keep(@name, candidate.path)
     candidate.path == generated.folder.path
-      and candidate.is_removable()
-        == (is_clutter(generated, found, policy, tickets)
-          and can_be_judged(found, policy, tickets)
-          and not findings.keep(@name, candidate.path))
+      and if candidate.is_removable() {
+        would_go and meets_records(generated, found, policy)
+      } else {
+        not would_go or is_kept_by_records(generated, found)
+      }
   }
 }
 
-fn weigh_team(name: Str, found: Survey, policy: Policy, tickets: Set<Text>) -> Team {
+fn weigh_team(
+  heap: io.Folder,
+  name: Str,
+  found: Survey,
+  policy: Policy,
+  tickets: Set<Text>,
+) -> Team {
   claim result.name == name and result.demo_lists == found.demo_lists()
   claim result.fingerprint == found.fingerprint()
   claim result.follows_from(found, policy, tickets, Findings {})
+  claim if records.check failed _ { result.candidates.all(each => not each.is_removable()) }
 
   var team = Team {
     name,
@@ -116,20 +140,30 @@ fn weigh_team(name: Str, found: Survey, policy: Policy, tickets: Set<Text>) -> T
   }
 
   copied = Copied.of(times_of_files(found.sources), found.file_times())
-  var may_lose_edit = false
+  var may_lose_edit = false, unreadables = copy found.unreadable
   for done, generated in found.generated {
     invariant team.candidates.size == done
     invariant may_lose_edit
       == any each in found.generated[..done] { may_hide_edit(each, found, policy, tickets) }
 
     invariant every at, candidate in team.candidates {
-      candidate.path == found.generated[at].folder.path
-        and candidate.is_removable() == is_clutter(found.generated[at], found, policy, tickets)
+      each = found.generated[at]
+      candidate.path == each.folder.path
+        and if candidate.is_removable() {
+          is_clutter(each, found, policy, tickets)
+            and (meets_records(each, found, policy) or not unreadables.is_empty())
+        } else {
+          not is_clutter(each, found, policy, tickets) or is_kept_by_records(each, found)
+        }
     }
+
+    invariant unreadables.is_empty()
+      == (found.unreadable.is_empty() and not records.check(found: found) failed _)
+    invariant if records.check failed _ { not unreadables.is_empty() }
 
     path = generated.folder.path
     was_condemned = leftovers.has_prefix(name_of(path))
-    verdict = if was_condemned {
+    var verdict = if was_condemned {
       evidence.weigh_leftover(name_of(path), tickets)
     } else {
       evidence.weigh(generated, found.sources_in(parent_of(path)), policy.cookbook, policy.now)
@@ -139,6 +173,17 @@ fn weigh_team(name: Str, found: Survey, policy: Policy, tickets: Set<Text>) -> T
     // alike.
     is_at_stake = verdict.doubts.is_empty() and not was_condemned
     if is_at_stake and copied.covers(times_of_files(generated.contents)) { may_lose_edit = true }
+
+    // Records come after that, or keeping one folder could lift the hold on the team's others.
+    if is_at_stake {
+      {
+        if records.check(heap, found, generated, policy.cookbook) is some(doubt) {
+          verdict.doubts.push(doubt)
+        }
+      } catch unreadable {
+        unreadables.push(unreadable)
+      }
+    }
 
     space = Space.of(generated.folder, generated.contents)
     team.candidates.push(Candidate {
@@ -152,7 +197,7 @@ fn weigh_team(name: Str, found: Survey, policy: Policy, tickets: Set<Text>) -> T
   if may_lose_edit and not policy.trusts_times { team.hold(:times_reset) }
 
   // What can't be read may hide a demo list or a link.
-  for unreadable in found.unreadable { team.hold(:unreadable(unreadable.path, unreadable.reason)) }
+  for unreadable in unreadables { team.hold(:unreadable(unreadable.path, unreadable.reason)) }
 
   team
 }
@@ -198,7 +243,7 @@ fn weigh_teams(
     if entry.stat.kind is not :folder { continue }
     found = Survey.of(heap, entry.name, policy.cookbook)
     learn_names(found, edit atlas)
-    teams.push(weigh_team(entry.name, found, policy, tickets))
+    teams.push(weigh_team(heap, entry.name, found, policy, tickets))
   }
 
   teams

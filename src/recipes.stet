@@ -7,6 +7,20 @@ type SomePatterns = List<Pattern> where not it.is_empty(), "needs at least one p
 
 type NamePattern = Pattern where not it.text().contains("/"), "must be a name, with no slash"
 
+// The tool whose own records of a folder are checked. A recipe that has none leaves the field out,
+// so that a null can't turn the check off.
+pub type Records = unchecked | npm
+
+pub Records is Shown, FromText {
+  misfit = "must be npm"
+
+  fn text(self) -> Text { @name }
+
+  fn read(text: Str) -> Records? {
+    if text == "unchecked" { none } else { Records.from_name(text) }
+  }
+}
+
 pub data Cookbook { recipes: List<Recipe> }
 
 pub data Recipe {
@@ -22,6 +36,7 @@ pub data Output {
   stamps: SomePatterns,             // The files in the folder that the tool writes last.
   contains: List<Pattern>? = none,  // If it's given, any other file is taken to be the team's own.
   source_extension: Text? = none,   // With ".py", a.x.pyc in the folder needs a.py in the project.
+  records: Records = :unchecked,
 
   // These say how to tell a hand edit.
   packages: List<Pattern> = [],   // The subfolders that the tool unpacks in one go.
@@ -37,4 +52,11 @@ pub fn Cookbook.parse(source: [u8]) -> Cookbook { json.decode_strict<Cookbook>(s
 // Whether any recipe's tool generates a folder with this name.
 pub fn Cookbook.knows(self, folder_name: Str) -> Bool {
   @recipes.any(recipe => recipe.generates.any(output => output.folder.matches(folder_name)))
+}
+
+// Whether any recipe checks the records of a folder with this name.
+pub fn Cookbook.has_records_for(self, folder_name: Str) -> Bool {
+  @recipes.any(recipe => recipe.generates.any(output => {
+    output.records is not :unchecked and output.folder.matches(folder_name)
+  }))
 }

@@ -118,6 +118,14 @@ pub spec fn is_sorted_by_path(items: [Item]) -> Bool {
   }
 }
 
+// The items have to be sorted by path.
+pub fn item_at(items: [Item], path: Str) -> read Item? {
+  claim if result is some(item) { item.path == path and items.has(item) }
+
+  item = try items.get(items.partition_point(each => each.path < path))
+  if item.path == path { item } else { none }
+}
+
 // Returns the sources below a folder, with paths that are relative to it.
 pub fn Survey.sources_in(self, folder: Str) -> List<Item> {
   // No other project's file can stand in for one of this one's.

@@ -1,0 +1,68 @@
+// Checks a node_modules folder against the project's lock, and against npm's own list of what it
+// installed.
+import json
+import ./doubts { Doubt }
+import ./projects { Project }
+
+const manifest = "package.json"
+const hidden_lock = ".package-lock.json"
+
+// What a lock says of one package. Its version is JSON, since nothing makes it a string.
+data Entry { version: Text?, is_link: Bool, resolved: Text? }
+
+// Its keys are like node_modules/@a/b.
+type Lock = Map<Text, Entry>
+
+// npm takes the last of a repeated key, which a merge often leaves.
+fn parse_object(source: [u8]) -> json.Doc? {
+  options = json.Options { allow_duplicates: true, keep_deeper_raw: true }
+  document = json.parse_with(source, options) catch _ { return none }
+  if document.root().as_object() is none { return none }
+  document
+}
+
+fn Entry.of(node: json.Node) -> Entry? {
+  if node.as_object() is none { return none }
+  version = node.at("version")
+  Entry {
+    version: if version.has_value() { version.json() } else { none },
+    is_link: node.at("link").as_bool() == true,
+    resolved: node.at("resolved").as_text(),
+  }
+}
+
+fn parse_lock(source: [u8]) -> Lock? {
+  document = try parse_object(source)
+  var lock = Map<Text, Entry>()
+  for member in try document.at("packages").as_object() {
+    if Entry.of(member.value) is some(entry) {
+      lock[member.name] = entry
+    } else {
+      _ = lock.swap_remove(member.name)
+    }
+  }
+
+  lock
+}
+
+fn lock_name(project: Project) -> Str {
+  shrinkwrap = "npm-shrinkwrap.json"
+  if project.source(shrinkwrap) is none { "package-lock.json" } else { shrinkwrap }
+}
+
+fn read_hidden_lock(project: Project) -> Lock? {
+  parse_lock(try project.read_generated(hidden_lock))
+}
+
+fn read_lock(project: Project) -> Lock? { parse_lock(try project.read_source(lock_name(project))) }
+
+fn read_manifest(project: Project) -> json.Doc? { parse_object(try project.read_source(manifest)) }
+
+// Returns the first rule that the folder breaks.
+pub fn check(project: Project) -> Doubt? {
+  // These three are read in the byte order of their names.
+  if read_hidden_lock(project) is none { return :bad_record(hidden_lock) }
+  if read_lock(project) is none { return :bad_record(lock_name(project)) }
+  if read_manifest(project) is none { return :bad_record(manifest) }
+  none
+}

@@ -1,0 +1,38 @@
+// A generated folder and its project, as a check of its records sees them. Nothing else can be read
+// through it, and only what the survey found to be a regular file is opened.
+import io
+import ./places { join, parent_of }
+import ./survey { Generated, Item, Survey, Unreadable, item_at }
+
+pub type Project {
+  heap: read io.Folder,
+  survey: read Survey,
+  pub readonly folder: Text,          // the generated one, relative to the heap
+  pub readonly contents: List<Item>,  // all that's in it, sorted by path
+}
+
+pub fn Project.of(heap: io.Folder, survey: Survey, generated: Generated) -> Project {
+  contents = generated.contents.sorted_by(item => item.path[..])
+  Project { heap, survey, folder: generated.folder.path, contents }
+}
+
+// Returns what has this name in the project, unless it's a generated folder.
+pub fn Project.source(self, name: Str) -> read Item? {
+  item_at(@survey.sources, join(parent_of(@folder), name))
+}
+
+fn Project.read(self, path: Str) -> List<u8> {
+  @heap.read(path) catch e { fail Unreadable { path, reason: e.reason } }
+}
+
+// Returns none unless the project has a regular file with this name.
+pub fn Project.read_source(self, name: Str) -> List<u8>? {
+  if @source(name)?.kind != :file { return none }
+  @read(join(parent_of(@folder), name))
+}
+
+// Returns none unless the generated folder has a regular file at this path.
+pub fn Project.read_generated(self, path: Str) -> List<u8>? {
+  if item_at(@contents, path)?.kind != :file { return none }
+  @read(join(@folder, path))
+}

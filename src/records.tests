@@ -1,0 +1,160 @@
+// These tests run the real main on a simulated machine, with recipes that have `records`.
+import server/scenarios { CommandResult, run_command, write_file }
+import ./heaps { link, lose, planned, put }
+import ./main
+
+const ticket_recipes = `
+  {"recipes": [
+    {"name": "npm", "markers": ["package.json"], "generates": [
+      {"folder": "node_modules", "needs": ["package.json", "{package-lock,npm-shrinkwrap}.json"],
+       "stamps": [".package-lock.json"], "records": "npm"}]},
+    {"name": "site", "markers": ["package.json"], "generates": [
+      {"folder": "dist", "needs": ["package.json"], "stamps": ["index.html"]}]}
+  ]}
+  `
+
+fn with_records(scene: fn()) {
+  main.with_tool(() => {
+    write_file("recipes.json", ticket_recipes)
+    scene()
+  })
+}
+
+// All of these tests' files are dated alike, as after a copy.
+fn judged() -> List<Text> { planned("--trust-times") }
+
+// Each package is a path from node_modules, and the fields of its entry.
+fn lock_of(packages: [(Str, Str)]) -> Text {
+  entries = packages.map(((path, fields)) => "\"node_modules/{path}\": \{{fields}\}")
+  "\{\"lockfileVersion\": 3, \"packages\": \{{entries.join(", ")}\}\}"
+}
+
+const first_version = `"version": "1.0.0"`
+
+// Writes a project, with packages that are installed and listed in both locks.
+fn put_npm(project: Str, packages: [(Str, Str)] = [("pad", first_version)]) {
+  put("{project}/package.json", `{}`)
+  put("{project}/package-lock.json", lock_of(packages))
+  put("{project}/node_modules/.package-lock.json", lock_of(packages))
+  for (path, _) in packages { put("{project}/node_modules/{path}/index.js") }
+}
+
+const npm_goes = "remove | node_modules | npm"
+
+fn npm_stays(reason: Str) -> Text { "keep | node_modules | {reason}" }
+
+test "records of any other kind are refused" with scenarios {
+  with_records(() => {
+    put_npm("ann")
+    value = each(`"yarn"`, `"NPM"`, `""`, `"unchecked"`, "null", "true", `["npm"]`, `{"npm": null}`)
+    write_file("recipes.json", ticket_recipes.replace(`"records": "npm"`, `"records": ` + value))
+    result = run_command("strip heap -r recipes.json")
+    expect result.exit_code == 2 and result.stdout == ""
+    expect result.stderr.contains(`"recipes[0].generates[0].records"`)
+  })
+}
+
+test "npm's three files have to be objects, and its locks need their packages" with scenarios {
+  with_records(() => {
+    put_npm("ann")
+    (folder, name) =
+      each(("", "package.json"), ("", "package-lock.json"), ("node_modules/", ".package-lock.json"))
+    conflict = "{lock_of([("pad", first_version)])}\n<<<<<<< HEAD\n"
+    text = each(Text("[]"), Text("x"), conflict, Text(`{}`), Text(`{"packages": []}`))
+    put("ann/{folder}{name}", text)
+    is_fine = name == "package.json" and text is `{}` | `{"packages": []}`
+    expect judged() == [if is_fine { npm_goes } else { npm_stays("can't make sense of {name}") }]
+  })
+}
+
+test "of several files that make no sense, the first in byte order is named" with scenarios {
+  with_records(() => {
+    put_npm("ann")
+    put("ann/package.json", "[]")
+    put("ann/package-lock.json", "[]")
+    expect judged() == [npm_stays("can't make sense of package-lock.json")]
+    put("ann/node_modules/.package-lock.json", `{}`)
+    expect judged() == [npm_stays("can't make sense of .package-lock.json")]
+  })
+}
+
+test "JSON that npm reads makes sense, with a mark, a repeated key or at any depth" with scenarios {
+  with_records(() => {
+    put_npm("ann")
+    nested = "[".repeat(500) + "]".repeat(500)
+    put("ann/package.json", "\u{feff}\{\"a\": 1, \"a\": {nested}\}")
+    expect judged() == [npm_goes]
+  })
+}
+
+test "a shrinkwrap is the lock, even if it's empty or a link" with scenarios {
+  with_records(() => {
+    put_npm("ann")
+    put("ann/npm-shrinkwrap.json", lock_of([("pad", first_version)]))
+    put("ann/package-lock.json", "<<<<<<< HEAD\n")
+    expect judged() == [npm_goes]
+
+    put_npm("ann")
+    put("ann/npm-shrinkwrap.json", "")
+    expect judged() == [npm_stays("can't make sense of npm-shrinkwrap.json")]
+    lose("ann/npm-shrinkwrap.json")
+    link("ann/npm-shrinkwrap.json", "package-lock.json")
+    expect judged() == [npm_stays("can't make sense of npm-shrinkwrap.json")]
+  })
+}
+
+test "records are only checked for a folder that its recipes would let go" with scenarios {
+  with_records(() => {
+    put_npm("ann")
+    lose("ann/package-lock.json")
+    heaps.set_mode("ann/node_modules/.package-lock.json", 0)
+    expect judged() == [npm_stays(`can't be rebuilt without {package-lock,npm-shrinkwrap}.json`)]
+  })
+}
+
+test "a recipe's records don't count for a folder that another tool made" with scenarios {
+  with_records(() => {
+    yarn = `"folder": "node_modules", "needs": ["package.json"], "stamps": [".yarn-integrity"]`
+    site = `"folder": "dist", "needs": ["package.json"], "stamps": ["index.html"]`
+    write_file("recipes.json", ticket_recipes.replace(site, yarn))
+    for name in ["package.json", "package-lock.json", "node_modules/.yarn-integrity"] {
+      put("ann/{name}")
+    }
+
+    expect judged() == ["remove | node_modules | site"]
+    put("ann/node_modules/.package-lock.json")
+    expect judged() == [npm_stays("can't make sense of .package-lock.json")]
+  })
+}
+
+const lost_times =
+  "on hold: its files seem to have lost their times, so edits wouldn't show (see --trust-times)"
+
+test "a folder that its records keep still holds its team for lost times" with scenarios {
+  with_records(() => {
+    put_npm("ann")
+    put("ann/package.json", "[]")
+    put("ann/dist/index.html", at: heaps.build_time)
+    expect planned() == [
+      lost_times,
+      "keep | dist | the team is on hold",
+      npm_stays("can't make sense of package.json; the team is on hold"),
+    ]
+  })
+}
+
+test "a record that can't be read puts its team on hold, and no other" with scenarios {
+  with_records(() => {
+    put_npm("ann")
+    put_npm("bob")
+    put("ann/dist/index.html")
+    file = each("package.json", "package-lock.json", "node_modules/.package-lock.json")
+    heaps.set_mode("ann/{file}", 0)
+    expect judged() == [
+      "on hold: can't read ann/{file}: access is denied",
+      "keep | dist | the team is on hold",
+      npm_stays("the team is on hold"),
+      npm_goes,
+    ]
+  })
+}
