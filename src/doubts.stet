@@ -12,6 +12,7 @@ pub type Doubt =
   | from_the_future(stamp: Text)
   | foreign(file: Text)
   | bad_record(file: Text)
+  | unlisted(package: Text, lock: Text)
   | repository(path: Text)
   | mount
   | read_only
@@ -29,6 +30,7 @@ pub fn Doubt.explanation(self) -> Text {
     :from_the_future(stamp) => "{stamp} is dated in the future, which could hide an edit"
     :foreign(file) => "{file} isn't something that its tool writes"
     :bad_record(file) => "can't make sense of {file}"
+    :unlisted(package, lock) => "{package} isn't as {lock} lists it"
     :repository(path) => "{path} may hold history that exists nowhere else"
     :mount => "some of it is on another disk"
     :read_only => "some of it is write-protected"

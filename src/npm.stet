@@ -3,6 +3,7 @@
 import json
 import ./doubts { Doubt }
 import ./projects { Project }
+import ./survey { Item }
 
 const manifest = "package.json"
 const hidden_lock = ".package-lock.json"
@@ -58,11 +59,37 @@ fn read_lock(project: Project) -> Lock? { parse_lock(try project.read_source(loc
 
 fn read_manifest(project: Project) -> json.Doc? { parse_object(try project.read_source(manifest)) }
 
+// A package is anything without a leading dot in node_modules or in a scope's folder there, and
+// likewise in a package's own node_modules.
+fn is_package(item: Item) -> Bool {
+  var path = item.path[..]
+  loop {
+    if path.starts_with("@") { path = path.cut('/').1 else return item.kind is not :folder }
+    if path.starts_with(".") { return false }
+    inside = path.cut('/').1 else return true
+    path = inside.strip_prefix("node_modules/") else return false
+  }
+}
+
+fn key_of(package: Item) -> Text { "node_modules/{package.path}" }
+
+fn is_listed(package: Item, lock: Lock, hidden: Lock) -> Bool {
+  key = key_of(package)
+  (some(wanted), some(installed)) = (lock.get(key), hidden.get(key)) else return false
+  wanted.version == installed.version and wanted.is_link == (package.kind is :link)
+}
+
 // Returns the first rule that the folder breaks.
 pub fn check(project: Project) -> Doubt? {
   // These three are read in the byte order of their names.
-  if read_hidden_lock(project) is none { return :bad_record(hidden_lock) }
-  if read_lock(project) is none { return :bad_record(lock_name(project)) }
+  hidden = read_hidden_lock(project) else return :bad_record(hidden_lock)
+  lock = read_lock(project) else return :bad_record(lock_name(project))
   if read_manifest(project) is none { return :bad_record(manifest) }
+
+  packages = project.contents.filter(item => is_package(item))
+  if packages.first_where(package => not is_listed(package, lock, hidden)) is some(package) {
+    return :unlisted(package.path, lock_name(project))
+  }
+
   none
 }

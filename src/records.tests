@@ -158,3 +158,104 @@ test "a record that can't be read puts its team on hold, and no other" with scen
     ]
   })
 }
+
+fn unlisted(package: Str, lock: Str = "package-lock.json") -> Text {
+  npm_stays("{package} isn't as {lock} lists it")
+}
+
+test "a package that was moved in by hand keeps its folder, and what that links to" with scenarios {
+  with_records(() => {
+    put_npm("ann")
+    put("ann/node_modules/ours/index.js", `require("../../dist/index.html")`)
+    put("ann/dist/index.html")
+    expect judged()
+      == ["keep | dist | ann/node_modules/ours/index.js links into it", unlisted("ours")]
+    expect planned() == [
+      lost_times,
+      "keep | dist | the team is on hold; ann/node_modules/ours/index.js links into it",
+      "{unlisted("ours")}; the team is on hold",
+    ]
+  })
+}
+
+test "the records' reason comes before a demo's" with scenarios {
+  with_records(() => {
+    put_npm("ann")
+    put("ann/node_modules/ours/index.js")
+    put("ann/DEMO.txt", "node_modules/pad/index.js\n")
+    expect judged() == ["{unlisted("ours")}; the demo in ann/DEMO.txt needs it"]
+  })
+}
+
+test "both locks have to list a package, with one version or with none" with scenarios {
+  with_records(() => {
+    put_npm("ann", [("@a/b", "")])
+    lock = each("package-lock.json", "npm-shrinkwrap.json")
+    versions = [first_version, `"version": "2.0.0"`, `"version": 1`, `"version": 2`, ""]
+    (wanted, installed) = (each(versions), each(versions))
+    put("ann/{lock}", lock_of([("@a/b", wanted)]))
+    put("ann/node_modules/.package-lock.json", lock_of([("@a/b", installed)]))
+    expect judged() == [if wanted == installed { npm_goes } else { unlisted("@a/b", lock) }]
+  })
+}
+
+test "a package that one lock leaves out, or has no object for, keeps its folder" with scenarios {
+  with_records(() => {
+    put_npm("ann", [("pad", "")])
+    entries = each(
+      "",
+      `"pad": {}`,
+      `"node_modules/pad": null`,
+      `"node_modules/pad": {}, "node_modules/pad": 1`,
+    )
+    lock = each("package-lock.json", "node_modules/.package-lock.json")
+    put("ann/{lock}", "\{\"packages\": \{{entries}\}\}")
+    expect judged() == [unlisted("pad")]
+  })
+}
+
+test "a package has to be a link just when the lock says so, and isn't followed" with scenarios {
+  with_records(() => {
+    put_npm("ann", [])
+    put("ann/lib/node_modules/ours/index.js")
+    (is_link, fields) = (each(true, false), each(`"link": true`, `"link": false`, `"link": 1`, ""))
+    if is_link { link("ann/node_modules/lib", "../lib") } else { put("ann/node_modules/lib/a.js") }
+    put("ann/package-lock.json", lock_of([("lib", fields)]))
+    put("ann/node_modules/.package-lock.json", lock_of([("lib", each(`"link": true`, ""))]))
+    expect judged()[1]
+      == if is_link == (fields == `"link": true`) { npm_goes } else { unlisted("lib") }
+  })
+}
+
+test "a package is anything undotted in a node_modules of the tree, or in a scope" with scenarios {
+  with_records(() => {
+    put_npm("ann", [("pad", ""), ("@a/b", ""), ("@a/b/node_modules/q", "")])
+    (file, package) = each(
+      ("notes.txt", "notes.txt"),
+      ("@c", "@c"),
+      ("@a/c", "@a/c"),
+      ("@a/@c/d", "@a/@c"),
+      ("node_modules/pad/a.js", "node_modules"),
+      ("pad/node_modules/q/a.js", "pad/node_modules/q"),
+      ("@a/b/node_modules/q/node_modules/@a/b/a.js", "@a/b/node_modules/q/node_modules/@a/b"),
+      (".bin/b", ""),
+      (".cache/node_modules/ours/a.js", ""),
+      ("@c/.hidden/a.js", ""),
+      ("pad/node_modules/.bin/q", ""),
+      ("pad/node_modules", ""),
+      ("pad/test/node_modules/fixture/a.js", ""),
+    )
+    put("ann/node_modules/{file}")
+    expect judged() == [if package.is_empty() { npm_goes } else { unlisted(package) }]
+  })
+}
+
+test "the first unlisted package in byte order is named, and not the first walked" with scenarios {
+  with_records(() => {
+    put_npm("ann")
+    for package in ["zed", "pad/node_modules/q"] { put("ann/node_modules/{package}/index.js") }
+    expect judged() == [unlisted("pad/node_modules/q")]
+    put("ann/node_modules/pad-left/index.js")
+    expect judged() == [unlisted("pad-left")]
+  })
+}
