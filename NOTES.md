@@ -43,8 +43,8 @@
   npm-shrinkwrap.json is the lock.
 - In npm's JSON, the last of a repeated key counts, and a null `version` is none. An entry that
   isn't an object lists nothing.
-- A tarball is named as the lock spells it. Its path has to be relative and in the right case, and
-  may only pass through the team's own folders and the top of the heap.
+- A tarball outside the folder is named as the lock spells it. Its path has to be relative and in the
+  right case, and may only pass through the team's own folders and the top of the heap.
 - A pip package's NAME ends at the last hyphen of its folder's name. A RECORD is strict CSV, whose
   rows end in LF or CR LF, and a whole path in it is taken to be outside the folder. Anything that
   isn't a folder counts as a file, and only a regular one can match a hash.

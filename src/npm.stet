@@ -79,6 +79,13 @@ fn is_listed(package: Item, lock: Lock, hidden: Lock) -> Bool {
   wanted.version == installed.version and wanted.is_link == (package.kind is :link)
 }
 
+// Returns the path of the file that a package was installed from, unless that's still there.
+fn lost_tarball(project: Project, package: Item, lock: Lock) -> Text? {
+  way = try (try lock.get(key_of(package))?.resolved).strip_prefix("file:")
+  if project.follow(way) is some(item) and item.kind is :file and item.size > 0 { return none }
+  project.inside(way) else Text(way)
+}
+
 // Returns the first rule that the folder breaks.
 pub fn check(project: Project) -> Doubt? {
   // These three are read in the byte order of their names.
@@ -91,5 +98,5 @@ pub fn check(project: Project) -> Doubt? {
     return :unlisted(package.path, lock_name(project))
   }
 
-  none
+  :missing(try packages.filter_map(package => lost_tarball(project, package, lock)).min())
 }

@@ -52,6 +52,24 @@ pub fn is_within(folder: Str, path: Str) -> Bool {
   path == folder or below(folder, path) is not none
 }
 
+// Returns where one name of a relative path leads, or none if that's above the top.
+pub fn step(folder: Str, name: Str) -> Text? {
+  match name {
+    "" | "." => Text(folder)
+    ".." => if folder.is_empty() { none } else { Text(parent_of(folder)) }
+    else => join(folder, name)
+  }
+}
+
+// Returns where a relative path leads from the folder, by its spelling alone. It's none for a whole
+// path, and for one that leaves the heap.
+pub fn resolve(folder: Str, way: Str) -> Text? {
+  if way.starts_with("/") { return none }
+  var at = Text(folder)
+  for name in way.split('/') { at = try step(at, name) }
+  at
+}
+
 // Returns the folder and each one above it, up to the top.
 pub fn ancestry(folder: Str) -> List<Str> {
   claim result.has(folder)
@@ -78,6 +96,7 @@ pub fn ancestry(folder: Str) -> List<Str> {
 expect ancestry("a/b") == ["a/b", "a", ""]
 expect join("", "a") == "a" and join("a", "b/c") == "a/b/c"
 expect parent_of("a/b/c") == "a/b" and parent_of("a") == ""
+expect resolve("a/b", "./../c//d") == "a/c/d" and resolve("a", each("/b", "../../a")) is none
 expect name_of("a/b/c") == "c" and name_of("a") == "a"
 expect team_of("a/b/c") == "a" and team_of("a") == "a" and team_of("") == ""
 expect below("a", "a/b/c") == "b/c" and below("", "a") == "a"

@@ -1,7 +1,7 @@
 // A generated folder and its project, as a check of its records sees them. Nothing else can be read
 // through it, and only what the survey found to be a regular file is opened.
 import io
-import ./places { join, parent_of }
+import ./places { below, join, parent_of, team_of }
 import ./survey { Generated, Item, Survey, Unreadable, item_at }
 
 pub type Project {
@@ -19,6 +19,30 @@ pub fn Project.of(heap: io.Folder, survey: Survey, generated: Generated) -> Proj
 // Returns what has this name in the project, unless it's a generated folder.
 pub fn Project.source(self, name: Str) -> read Item? {
   item_at(@survey.sources, join(parent_of(@folder), name))
+}
+
+// The survey has neither the top of the heap nor the team's folder among its sources.
+fn Project.is_own_folder(self, path: Str) -> Bool {
+  path.is_empty() or path == team_of(@folder) or item_at(@survey.sources, path)?.kind == :folder
+}
+
+// Returns the team's own item that a path leads to from the project, through no link.
+pub fn Project.follow(self, way: Str) -> read Item? {
+  claim if result is some(item) { @survey.sources.has(item) }
+
+  if way.starts_with("/") { return none }
+  var at = Text(parent_of(@folder))
+  for name in way.split('/') {
+    if not @is_own_folder(at) { return none }
+    at = try places.step(at, name)
+  }
+
+  item_at(@survey.sources, at)
+}
+
+// Returns a path from the project as one from the generated folder, if it ends in there.
+pub fn Project.inside(self, way: Str) -> Text? {
+  Text(try below(@folder, try places.resolve(parent_of(@folder), way)))
 }
 
 fn Project.read(self, path: Str) -> List<u8> {

@@ -259,3 +259,78 @@ test "the first unlisted package in byte order is named, and not the first walke
     expect judged() == [unlisted("pad-left")]
   })
 }
+
+fn from_tarball(way: Str) -> Text { "{first_version}, \"resolved\": \"file:{way}\"" }
+
+test "a folder goes if its records account for all that's installed" with scenarios {
+  with_records(() => {
+    pad = from_tarball("../vendor/pad.tgz")
+    packages: List<(Str, Str)> = [
+      ("pad", pad),
+      ("@a/b", first_version),
+      ("@a/b/node_modules/q", first_version),
+    ]
+    put_npm("ann/web", packages)
+    optional = from_tarball("gone.tgz")
+    put("ann/web/package-lock.json", lock_of(packages + [("fsevents"[..], optional[..])]))
+    put("ann/web/node_modules/.bin/b")
+    put("ann/web/node_modules/pad/test/node_modules/fixture/a.js")
+    put("ann/vendor/pad.tgz")
+    before = heaps.files()
+    expect judged() == ["remove | web/node_modules | npm"] and heaps.files() == before
+    expect run_command("strip heap -r recipes.json --trust-times").exit_code == 0
+    expect heaps.files()
+      == ["ann/vendor/pad.tgz", "ann/web/package-lock.json", "ann/web/package.json"]
+  })
+}
+
+test "a tarball has to be the team's own file, with something in it and no link on its way"
+    with scenarios {
+  with_records(() => {
+    (way, is_there) = each(
+      ("vendor/pad.tgz", true),
+      ("./vendor//../pad.tgz", true),
+      ("../ann/pad.tgz", true),
+      ("gone.tgz", false),
+      ("vendor/empty.tgz", false),
+      ("vendor", false),
+      ("Vendor/pad.tgz", false),
+      ("dist/pad.tgz", false),
+      ("../bob/pad.tgz", false),
+      ("../pad.tgz", false),
+      ("../../../ann/pad.tgz", false),
+      ("/pad.tgz", false),
+      ("linked.tgz", false),
+      ("door/pad.tgz", false),
+      ("door/../pad.tgz", false),
+      ("pad.tgz/", false),
+    )
+    put_npm("ann", [("pad", from_tarball(way))])
+    for folder in ["ann/", "ann/vendor/", "ann/dist/", "bob/", ""] { put("{folder}pad.tgz") }
+    put("ann/vendor/empty.tgz", "")
+    put("ann/dist/index.html")
+    link("ann/linked.tgz", "pad.tgz")
+    link("ann/door", "vendor")
+    expect judged() == [
+      "remove | dist | site",
+      if is_there { npm_goes } else { npm_stays("can't be rebuilt without {way}") },
+    ]
+  })
+}
+
+test "a tarball inside the folder is named from there" with scenarios {
+  with_records(() => {
+    put_npm("ann", [("pad", from_tarball("node_modules/.store/pad.tgz"))])
+    put("ann/node_modules/.store/pad.tgz")
+    expect judged() == [npm_stays("can't be rebuilt without .store/pad.tgz")]
+  })
+}
+
+test "an unlisted package comes before the first lost tarball" with scenarios {
+  with_records(() => {
+    put_npm("ann", [("a", from_tarball("z.tgz")), ("b", from_tarball("y.tgz"))])
+    expect judged() == [npm_stays("can't be rebuilt without y.tgz")]
+    put("ann/node_modules/zed/index.js")
+    expect judged() == [unlisted("zed")]
+  })
+}
