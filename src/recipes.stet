@@ -9,10 +9,10 @@ type NamePattern = Pattern where not it.text().contains("/"), "must be a name, w
 
 // The tool whose own records of a folder are checked. A recipe that has none leaves the field out,
 // so that a null can't turn the check off.
-pub type Records = unchecked | npm
+pub type Records = unchecked | npm | pip
 
 pub Records is Shown, FromText {
-  misfit = "must be npm"
+  misfit = "must be npm or pip"
 
   fn text(self) -> Text { @name }
 

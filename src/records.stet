@@ -3,6 +3,7 @@ import io
 import ./doubts { Doubt }
 import ./evidence
 import ./npm
+import ./pip
 import ./places { name_of, parent_of }
 import ./projects { Project }
 import ./recipes { Cookbook }
@@ -13,6 +14,11 @@ pub fn check(heap: io.Folder, found: Survey, generated: Generated, cookbook: Coo
   if not cookbook.has_records_for(name_of(generated.folder.path)) { return none }
   sources = found.sources_in(parent_of(generated.folder.path))
   outputs = evidence.outputs_that_made(generated, sources, cookbook)
-  if not outputs.any(output => output.records is :npm) { return none }
-  npm.check(Project.of(heap, found, generated))
+  project = Project.of(heap, found, generated)
+  if outputs.any(output => output.records is :npm) and npm.check(project) is some(doubt) {
+    return doubt
+  }
+
+  pip_outputs = outputs.filter(output => output.records is :pip)
+  if pip_outputs.is_empty() { none } else { pip.check(project, pip_outputs) }
 }

@@ -1,4 +1,6 @@
 // These tests run the real main on a simulated machine, with recipes that have `records`.
+import codec
+import sha256
 import server/scenarios { CommandResult, run_command, write_file }
 import ./heaps { link, lose, planned, put }
 import ./main
@@ -8,6 +10,9 @@ const ticket_recipes = `
     {"name": "npm", "markers": ["package.json"], "generates": [
       {"folder": "node_modules", "needs": ["package.json", "{package-lock,npm-shrinkwrap}.json"],
        "stamps": [".package-lock.json"], "records": "npm"}]},
+    {"name": "pip", "markers": ["requirements.txt"], "generates": [
+      {"folder": ".venv", "needs": ["requirements.txt"], "stamps": ["pyvenv.cfg"],
+       "scratch": ["**/__pycache__/*"], "records": "pip"}]},
     {"name": "site", "markers": ["package.json"], "generates": [
       {"folder": "dist", "needs": ["package.json"], "stamps": ["index.html"]}]}
   ]}
@@ -115,8 +120,8 @@ test "records are only checked for a folder that its recipes would let go" with 
 test "a recipe's records don't count for a folder that another tool made" with scenarios {
   with_records(() => {
     yarn = `"folder": "node_modules", "needs": ["package.json"], "stamps": [".yarn-integrity"]`
-    site = `"folder": "dist", "needs": ["package.json"], "stamps": ["index.html"]`
-    write_file("recipes.json", ticket_recipes.replace(site, yarn))
+    dist = `"folder": "dist", "needs": ["package.json"], "stamps": ["index.html"]`
+    write_file("recipes.json", ticket_recipes.replace(dist, yarn))
     for name in ["package.json", "package-lock.json", "node_modules/.yarn-integrity"] {
       put("ann/{name}")
     }
@@ -332,5 +337,123 @@ test "an unlisted package comes before the first lost tarball" with scenarios {
     expect judged() == [npm_stays("can't be rebuilt without y.tgz")]
     put("ann/node_modules/zed/index.js")
     expect judged() == [unlisted("zed")]
+  })
+}
+
+const site = "lib/python3.11/site-packages"
+
+fn in_site(path: Str) -> Text { "ann/.venv/{site}/{path}" }
+
+// A RECORD's row for a file with this text.
+fn row(path: Str, text: Str) -> Text {
+  "{path},sha256={codec.base64_url(sha256.sha256(text))},{text.size}\r\n"
+}
+
+// Installs a package that has one module, and any other rows in its RECORD.
+fn install(name: Str, rows: Str = "", is_requested: Bool = true) {
+  info = "{name}-1.0.dist-info"
+  put(in_site("{name}.py"), "# {name}")
+  if is_requested { put(in_site("{info}/REQUESTED"), "") }
+  own_rows = row("{name}.py", "# {name}") + row("{info}/REQUESTED", "") + "{info}/RECORD,,\r\n"
+  put(in_site("{info}/RECORD"), own_rows + rows)
+}
+
+// Writes Ann's project, whose venv has just six.
+fn put_venv(rows: Str = "") {
+  put("ann/requirements.txt", "six\n")
+  put("ann/.venv/pyvenv.cfg")
+  install("six", rows)
+}
+
+const pip_goes = "remove | .venv | pip"
+
+fn pip_stays(reason: Str) -> Text { "keep | .venv | {reason}" }
+
+fn bad_record(name: Str) -> Text {
+  pip_stays("can't make sense of {site}/{name}-1.0.dist-info/RECORD")
+}
+
+fn stray(path: Str) -> Text {
+  pip_stays("{site}/{path} isn't something that its tool writes")
+}
+
+test "each nonblank row of a RECORD needs three fields" with scenarios {
+  with_records(() => {
+    (rows, makes_sense) = each(
+      ("\r\n \t\n\n", true),
+      ("\"a,\"\"b\"\"\n.py\",,", true),
+      ("a.py,md5=x,many\n", true),
+      ("a.py\n", false),
+      ("six.py,\n", false),
+      ("a,b.py,,\n", false),
+      ("\"a.py,,\n", false),
+    )
+    put_venv(rows)
+    expect judged() == [if makes_sense { pip_goes } else { bad_record("six") }]
+  })
+}
+
+test "a package needs a RECORD that's a regular file, even if it's pip itself" with scenarios {
+  with_records(() => {
+    put_venv()
+    put(in_site("a.py"))
+    put(in_site("zed-1.0.dist-info/METADATA"))
+    expect judged() == [bad_record("zed")]
+    link(in_site("pip-1.0.dist-info/RECORD"), "../six-1.0.dist-info/RECORD")
+    expect judged() == [bad_record("pip")]
+  })
+}
+
+test "each file or link under site-packages has to be in a RECORD" with scenarios {
+  with_records(() => {
+    put_venv()
+    (path, is_allowed) = each(
+      ("tools/ours.py", false),
+      (".ours", false),
+      ("SIX.py", false),
+      ("six-1.0.dist-info/NOTES", false),
+      ("ours.dist-info/RECORD", false),
+      ("six/ours-1.0.dist-info/RECORD", false),
+      ("six/_virtualenv.py", false),
+      ("_virtualenv.d/ours.py", false),
+      ("_virtualenv.py", true),
+      ("pip-24.0.virtualenv", true),
+      ("__pycache__/six.cpython-311.pyc", true),
+      ("../ours.py", true),
+    )
+    if each(true, false) { put(in_site(path), "{path},,") } else { link(in_site(path), "/gone") }
+    expect judged() == [if is_allowed { pip_goes } else { stray(path) }]
+  })
+}
+
+test "a RECORD's paths start from its own site-packages, however they're spelled" with scenarios {
+  with_records(() => {
+    put_venv(each("./x//../a.py,,", "../site-packages/a.py,,", "../../../../.venv/{site}/a.py,,"))
+    put(in_site("a.py"))
+    expect judged() == [pip_goes]
+    put("ann/.venv/lib/python3.12/site-packages/six.py", "# six")
+    expect judged()
+      == [pip_stays("lib/python3.12/site-packages/six.py isn't something that its tool writes")]
+  })
+}
+
+test "the first stray file in byte order is named, and a whole path lists none" with scenarios {
+  with_records(() => {
+    put_venv("/a.py,,\n")
+    for path in ["a/b.py", "a.py"] { put(in_site(path)) }
+    expect judged() == [stray("a.py")]
+  })
+}
+
+test "a file is only exempt if it's scratch to each recipe that has pip's records" with scenarios {
+  with_records(() => {
+    put_venv()
+    put(in_site("__pycache__/ours.py"))
+    has_records = each(true, false)
+    other = `{"folder": ".venv", "needs": ["*.txt"], "stamps": ["*.cfg"]`
+      + if has_records { `, "records": "pip"}, ` } else { "}, " }
+    venv = `{"folder": ".venv"`
+    write_file("recipes.json", ticket_recipes.replace(venv, other + venv))
+    expect judged() == [if has_records { stray("__pycache__/ours.py") } else { "{pip_goes}, pip" }]
   })
 }

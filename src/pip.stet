@@ -1,0 +1,75 @@
+// Checks a venv against the RECORD that pip wrote for each package.
+import csv
+import system
+import ./doubts { Doubt }
+import ./patterns { any_matches }
+import ./places { below, join, parent_of }
+import ./projects { Project }
+import ./recipes { Output }
+import ./survey { Item }
+
+// Returns the rest of a path that's under lib/*/site-packages.
+fn in_site_packages(path: Str) -> Str? {
+  in_python = try (try path.strip_prefix("lib/")).cut('/').1
+  in_python.strip_prefix("site-packages/")
+}
+
+// A NAME-VERSION.dist-info folder. Its path is relative to the venv.
+data Package { path: Text, name: Text }
+
+fn Package.of(item: Item) -> Package? {
+  folder = try in_site_packages(item.path)
+  if item.kind is not :folder or folder.has('/') { return none }
+  (name, some(version)) = (try folder.strip_suffix(".dist-info")).cut_last('-') else return none
+  if name.is_empty() or version.is_empty() { return none }
+  Package { path: item.path, name }
+}
+
+fn Package.record(self) -> Text { "{@path}/RECORD" }
+
+// A file that a RECORD lists. Its path is relative to the venv.
+data Row { path: Text }
+
+// Returns the rows for what's inside the venv, or none if the RECORD makes no sense.
+fn read_record(project: Project, package: Package) -> List<Row>? {
+  text = system.decode_file_name(try project.read_generated(package.record()))
+  site_packages = join(project.folder, parent_of(package.path))
+  var reader = csv.reader(text, ','), rows = List<Row>()
+  while (reader.next() catch _ { return none }) {
+    if reader.row is [only] and only.is_blank() { continue }
+    [way, _, _] = reader.row else return none
+    whole = places.resolve(site_packages, way) else continue
+    rows.push(Row { path: below(project.folder, whole) else continue })
+  }
+
+  rows
+}
+
+// It isn't a folder, and isn't scratch to all of the recipes.
+fn is_watched(item: Item, outputs: [Output]) -> Bool {
+  item.kind is not :folder and outputs.any(output => not any_matches(output.scratch, item.path))
+}
+
+// virtualenv puts files of its own directly in site-packages, and lists them nowhere.
+fn needs_row(file: Item) -> Bool {
+  rest = in_site_packages(file.path) else return false
+  rest.has('/') or not (rest.starts_with("_virtualenv.") or rest.ends_with(".virtualenv"))
+}
+
+fn first_stray(files: [Item], rows: [Row]) -> Text? {
+  listed = Set.of(rows.map(row => row.path))
+  files.first_where(file => needs_row(file) and not listed.has(file.path))?.path
+}
+
+// Returns the first rule that the venv breaks. `outputs` are its recipes' that have pip's records.
+pub fn check(project: Project, outputs: [Output]) -> Doubt? {
+  packages = project.contents.filter_map(item => Package.of(item))
+  var rows = List<Row>()
+  for package in packages.sorted_by(package => package.record()) {
+    rows.append(read_record(project, package) else return :bad_record(package.record()))
+  }
+
+  files = project.contents.filter(item => is_watched(item, outputs))
+  if first_stray(files, rows) is some(path) { return :foreign(path) }
+  none
+}
