@@ -13,6 +13,7 @@ pub type Doubt =
   | foreign(file: Text)
   | bad_record(file: Text)
   | unlisted(package: Text, lock: Text)
+  | altered(file: Text)
   | repository(path: Text)
   | mount
   | read_only
@@ -31,6 +32,7 @@ pub fn Doubt.explanation(self) -> Text {
     :foreign(file) => "{file} isn't something that its tool writes"
     :bad_record(file) => "can't make sense of {file}"
     :unlisted(package, lock) => "{package} isn't as {lock} lists it"
+    :altered(file) => "{file} differs from what was installed"
     :repository(path) => "{path} may hold history that exists nowhere else"
     :mount => "some of it is on another disk"
     :read_only => "some of it is write-protected"

@@ -1,4 +1,5 @@
 // Checks a venv against the RECORD that pip wrote for each package.
+import codec
 import csv
 import system
 import ./doubts { Doubt }
@@ -27,19 +28,38 @@ fn Package.of(item: Item) -> Package? {
 
 fn Package.record(self) -> Text { "{@path}/RECORD" }
 
-// A file that a RECORD lists. Its path is relative to the venv.
-data Row { path: Text }
+// Two names are one package's if this is the same for both.
+fn normalized(name: Str) -> Text {
+  var key = ""
+  for char in name.chars {
+    if char is not '-' | '_' | '.' {
+      key.push_char(char.lower_ascii())
+    } else if not key.ends_with("-") {
+      key.push('-')
+    }
+  }
+
+  key
+}
+
+// A fresh venv has these unasked, and they can fail their own hashes.
+fn Package.comes_with_venv(self) -> Bool { normalized(@name) is "pip" | "setuptools" | "wheel" }
+
+// A file that a RECORD lists, with its hash if that counts. Its path is relative to the venv.
+data Row { path: Text, hash: Text? }
 
 // Returns the rows for what's inside the venv, or none if the RECORD makes no sense.
 fn read_record(project: Project, package: Package) -> List<Row>? {
   text = system.decode_file_name(try project.read_generated(package.record()))
   site_packages = join(project.folder, parent_of(package.path))
+  has_hashes = not package.comes_with_venv()
   var reader = csv.reader(text, ','), rows = List<Row>()
   while (reader.next() catch _ { return none }) {
     if reader.row is [only] and only.is_blank() { continue }
-    [way, _, _] = reader.row else return none
+    [way, hash, _] = reader.row else return none
     whole = places.resolve(site_packages, way) else continue
-    rows.push(Row { path: below(project.folder, whole) else continue })
+    path = below(project.folder, whole) else continue
+    rows.push(Row { path, hash: if has_hashes { hash.strip_prefix("sha256=") } else { none } })
   }
 
   rows
@@ -61,6 +81,22 @@ fn first_stray(files: [Item], rows: [Row]) -> Text? {
   files.first_where(file => needs_row(file) and not listed.has(file.path))?.path
 }
 
+// Two packages may each install a file at one path, so any of its hashes will do.
+fn first_altered(project: Project, files: [Item], rows: [Row]) -> Text? {
+  var hashes = Map<Text, List<Text>>()
+  for row in rows {
+    if row.hash is some(hash) { hashes.get_or_insert(row.path, []).push(hash) }
+  }
+
+  for file in files {
+    expected = hashes.get(file.path) else continue
+    if file.kind is not :file { return file.path }
+    if not expected.has(codec.base64_url(project.digest(file.path))) { return file.path }
+  }
+
+  none
+}
+
 // Returns the first rule that the venv breaks. `outputs` are its recipes' that have pip's records.
 pub fn check(project: Project, outputs: [Output]) -> Doubt? {
   packages = project.contents.filter_map(item => Package.of(item))
@@ -71,5 +107,6 @@ pub fn check(project: Project, outputs: [Output]) -> Doubt? {
 
   files = project.contents.filter(item => is_watched(item, outputs))
   if first_stray(files, rows) is some(path) { return :foreign(path) }
+  if first_altered(project, files, rows) is some(path) { return :altered(path) }
   none
 }

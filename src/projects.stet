@@ -1,6 +1,7 @@
 // A generated folder and its project, as a check of its records sees them. Nothing else can be read
 // through it, and only what the survey found to be a regular file is opened.
 import io
+import sha256 { Sha256 }
 import ./places { below, join, parent_of, team_of }
 import ./survey { Generated, Item, Survey, Unreadable, item_at }
 
@@ -59,4 +60,15 @@ pub fn Project.read_source(self, name: Str) -> List<u8>? {
 pub fn Project.read_generated(self, path: Str) -> List<u8>? {
   if item_at(@contents, path)?.kind != :file { return none }
   @read(join(@folder, path))
+}
+
+// Returns the SHA-256 of a regular file in the generated folder, which is read a piece at a time.
+pub fn Project.digest(self, file: Str) -> [u8; 32] {
+  path = join(@folder, file)
+  var hash = Sha256.new()
+  @heap.open(path).read_with(piece => hash.add(piece)) catch e {
+    fail Unreadable { path, reason: e.reason }
+  }
+
+  hash.digest()
 }

@@ -457,3 +457,87 @@ test "a file is only exempt if it's scratch to each recipe that has pip's record
     expect judged() == [if has_records { stray("__pycache__/ours.py") } else { "{pip_goes}, pip" }]
   })
 }
+
+fn altered(path: Str) -> Text { pip_stays("{path} differs from what was installed") }
+
+test "an edit keeps a venv whatever its time, in site-packages or above it" with scenarios {
+  with_records(() => {
+    put_venv(row("../../../bin/six", "run 1"))
+    put("ann/.venv/bin/six", "run 1")
+    expect judged() == [pip_goes]
+    put(in_site("six.py"), "# 666", at: -3600)
+    expect judged() == [altered("{site}/six.py")]
+    put("ann/.venv/bin/six", "run 2")
+    expect judged() == [altered("bin/six")]
+    put(in_site("tools/ours.py"))
+    expect judged() == [stray("tools/ours.py")]
+  })
+}
+
+// The hashes are the ticket's own, so they share nothing with the program.
+test "a file has to match one of its hashes, and those of missing files are ignored"
+    with scenarios {
+  with_records(() => {
+    put_venv("tests/__init__.py,sha256=jSzvuyHGODu4kJKSFegElRWOjN8LYiIAOEZ9pzWl5FQ,6\r\n")
+    install(
+      "kit",
+      """
+        "web_kit/a,b.py",sha256=nia_NpkRxFwkPGhBR7I_yeHc_PJX0pmhxjIBam_NM_Q,6
+        tests/__init__.py,sha256=Pt_8Wp8On9OswV4tub7iClkRLGjTI121dIuczyp5AKQ,6
+        tests/__init__.py,,
+        web_kit/gone.py,sha256=ypeBEsobvcr6wjGzmiPcTaeG7_gUfE5yuYB3ha_uSLs,1
+        ../../../../requirements.txt,sha256=ypeBEsobvcr6wjGzmiPcTaeG7_gUfE5yuYB3ha_uSLs,1
+        """,
+      is_requested: false,
+    )
+    put(in_site("web_kit/a,b.py"), "x = 1\n")
+    text = each("# six\n", "# kit\n", "# our\n")
+    put(in_site("tests/__init__.py"), text)
+    expect judged()
+      == [if text == "# our\n" { altered("{site}/tests/__init__.py") } else { pip_goes }]
+  })
+}
+
+test "only a sha256 counts, and only as pip writes it" with scenarios {
+  with_records(() => {
+    hash = "nia_NpkRxFwkPGhBR7I_yeHc_PJX0pmhxjIBam_NM_Q"
+    (field, goes) = each(
+      (Text("md5=0"), true),
+      (Text("SHA256=0"), true),
+      (Text("sha256="), false),
+      ("sha256={hash}", true),
+      ("sha256={hash}=", false),
+      ("sha256={hash.replace("_", "/")}", false),
+    )
+    put_venv("a.py,{field},999")
+    put(in_site("a.py"), "x = 1\n")
+    expect judged() == [if goes { pip_goes } else { altered("{site}/a.py") }]
+  })
+}
+
+test "a link matches no hash, and a scratch file needn't" with scenarios {
+  with_records(() => {
+    put_venv(row("a.py", "# six") + row("__pycache__/six.pyc", "old") + "b.py,,")
+    put(in_site("__pycache__/six.pyc"), "new")
+    link(in_site("b.py"), "six.py")
+    expect judged() == [pip_goes]
+    link(in_site("a.py"), "six.py")
+    expect judged() == [altered("{site}/a.py")]
+  })
+}
+
+test "the hashes of pip, setuptools and wheel don't count, and all others do" with scenarios {
+  with_records(() => {
+    put_venv()
+    (name, goes) = each(
+      ("pip", true),
+      ("Setuptools", true),
+      ("wheel", true),
+      ("pip_tools", false),
+      ("pip-tools", false),
+    )
+    install(name, is_requested: false)
+    put(in_site("{name}.py"), "patched")
+    expect judged() == [if goes { pip_goes } else { altered("{site}/{name}.py") }]
+  })
+}
