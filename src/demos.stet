@@ -1,6 +1,6 @@
 // A team lists its demo in DEMO.txt, with a path on each line that's relative to the list.
 import system { FileKind }
-import ./encodings { Encoding }
+import ./encodings
 import ./places { name_of }
 
 pub fn is_list(path: Str, kind: FileKind) -> Bool {
@@ -10,8 +10,7 @@ pub fn is_list(path: Str, kind: FileKind) -> Bool {
 // Returns the lines that should be paths. A list may also have comments and web addresses.
 pub fn listed_paths(contents: [u8]) -> List<Text> {
   var paths = List<Text>()
-  text = system.decode_file_name(Encoding.of(contents).decode(contents))
-  for raw_line in text.replace("\r", "\n").lines() {
+  for raw_line in encodings.lines_of(contents) {
     line = raw_line.trim()
     if line.is_empty() or line.starts_with("#") { continue }
     if line.starts_with("http://") or line.starts_with("https://") { continue }

@@ -14,6 +14,7 @@ pub type Doubt =
   | bad_record(file: Text)
   | unlisted(package: Text, lock: Text)
   | altered(file: Text)
+  | not_required(package: Text)
   | repository(path: Text)
   | mount
   | read_only
@@ -33,6 +34,7 @@ pub fn Doubt.explanation(self) -> Text {
     :bad_record(file) => "can't make sense of {file}"
     :unlisted(package, lock) => "{package} isn't as {lock} lists it"
     :altered(file) => "{file} differs from what was installed"
+    :not_required(package) => "{package} isn't in requirements.txt"
     :repository(path) => "{path} may hold history that exists nowhere else"
     :mount => "some of it is on another disk"
     :read_only => "some of it is write-protected"

@@ -1,4 +1,5 @@
 // Tells a text file from a binary one, and reads UTF-16, which Windows often saves text in.
+import system
 
 const binary_test_bytes = 1024
 const byte_order_mark: [u8; 3] = [0xef, 0xbb, 0xbf]
@@ -24,6 +25,12 @@ pub fn Encoding.decode(self, piece: [u8]) -> List<u8> {
 }
 
 fn without_mark(text: [u8]) -> List<u8> { copy (text.strip_prefix(byte_order_mark) else text) }
+
+// Returns the lines of a whole file. A carriage return ends one too, so CR LF adds an empty one.
+pub fn lines_of(contents: [u8]) -> List<Text> {
+  text = system.decode_file_name(Encoding.of(contents).decode(contents))
+  text.replace("\r", "\n").lines().map(line => Text(line))
+}
 
 pub fn is_binary(start: [u8]) -> Bool {
   Encoding.of(start).decode(start.first_items(binary_test_bytes)).has(0)

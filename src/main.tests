@@ -1310,9 +1310,9 @@ test "a page's links count from a symbolic link to it, outside a demo too" with 
 }
 
 // The ways that an editor or a shell saves text. PowerShell's `>` writes little-endian UTF-16.
-type Saved = plain | marked | little_endian | big_endian
+pub type Saved = plain | marked | little_endian | big_endian
 
-fn Saved.bytes(self, text: Str) -> List<u8> {
+pub fn Saved.bytes(self, text: Str) -> List<u8> {
   marked = "\u{feff}{text}"
   var units = List<u16>()
   units.extend_utf16(marked)

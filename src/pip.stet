@@ -1,13 +1,14 @@
-// Checks a venv against the RECORD that pip wrote for each package.
+// Checks a venv against the RECORD that pip wrote for each package, and against requirements.txt.
 import codec
 import csv
 import system
 import ./doubts { Doubt }
+import ./encodings
 import ./patterns { any_matches }
 import ./places { below, join, parent_of }
 import ./projects { Project }
 import ./recipes { Output }
-import ./survey { Item }
+import ./survey { Item, item_at }
 
 // Returns the rest of a path that's under lib/*/site-packages.
 fn in_site_packages(path: Str) -> Str? {
@@ -97,6 +98,27 @@ fn first_altered(project: Project, files: [Item], rows: [Row]) -> Text? {
   none
 }
 
+const name_characters = ascii_set_where(c => c.is_letter() or c.is_digit() or c is '-' | '_' | '.')
+
+// Returns the normalized names in requirements.txt. A file on a team's laptop rebuilds nothing, so
+// a line that has one names no package.
+fn read_requirements(project: Project) -> Set<Text> {
+  contents = project.read_source("requirements.txt") else return Set()
+  var names = Set<Text>()
+  for raw_line in encodings.lines_of(contents) {
+    line = raw_line.trim().lower_ascii()
+    if not line.contains("file:") { names.add(normalized(line[..line.skip(0, name_characters)])) }
+  }
+
+  names
+}
+
+// Someone asked for it by name, so no other package can be relied on to bring it back.
+fn Package.needs_line(self, project: Project) -> Bool {
+  requested = item_at(project.contents, "{@path}/REQUESTED") else return false
+  requested.kind is not :folder and not @comes_with_venv()
+}
+
 // Returns the first rule that the venv breaks. `outputs` are its recipes' that have pip's records.
 pub fn check(project: Project, outputs: [Output]) -> Doubt? {
   packages = project.contents.filter_map(item => Package.of(item))
@@ -108,5 +130,11 @@ pub fn check(project: Project, outputs: [Output]) -> Doubt? {
   files = project.contents.filter(item => is_watched(item, outputs))
   if first_stray(files, rows) is some(path) { return :foreign(path) }
   if first_altered(project, files, rows) is some(path) { return :altered(path) }
-  none
+
+  required = read_requirements(project)
+  unnamed = packages.filter(package => {
+    package.needs_line(project) and not required.has(normalized(package.name))
+  })
+
+  :not_required(try unnamed.map(package => package.name).min())
 }

@@ -541,3 +541,82 @@ test "the hashes of pip, setuptools and wheel don't count, and all others do" wi
     expect judged() == [if goes { pip_goes } else { altered("{site}/{name}.py") }]
   })
 }
+
+fn not_required(name: Str) -> Text { pip_stays("{name} isn't in requirements.txt") }
+
+test "a package that was asked for has to be named by a line of requirements.txt" with scenarios {
+  with_records(() => {
+    put_venv()
+    install("Plot")
+    put("ann/more.txt", "plot\n")
+    (text, goes) = each(
+      ("six==1.0\nplotly\n# plot\n", false),
+      ("six\nplot @ file:///Users/bob/plot.whl\n", false),
+      ("six\nplot @ FILE:plot.whl\n", false),
+      ("six\nplot2\nplot-\n./plot\n-e plot\n", false),
+      ("-r more.txt\n", false),
+      ("SIX\nplot==2.0 ; python_version > '3'\nflask", true),
+      ("six\r \tplot @ https://a.example/plot.whl", true),
+    )
+    put("ann/requirements.txt", text)
+    expect judged() == [if goes { pip_goes } else { not_required("Plot") }]
+  })
+}
+
+test "a name's case and its runs of signs don't matter, however the file is saved" with scenarios {
+  with_records(() => {
+    put_venv()
+    install(each("Web_Kit", "web.kit", "web-kit"))
+    (name, goes) = each(("web-kit", true), ("WEB._-kit", true), ("webkit", false), ("web", false))
+    put(
+      "ann/requirements.txt",
+      each(main.Saved.all).bytes("six\r\n# ours\r\n  {name}[fast]>=1.0\r\n"),
+    )
+    expect (judged() == [pip_goes]) == goes
+  })
+}
+
+test "a dependency needs no line, and nor do pip, setuptools and wheel" with scenarios {
+  with_records(() => {
+    put_venv()
+    install("numpy", is_requested: false)
+    for name in ["pip", "setuptools", "Wheel"] { install(name) }
+    expect judged() == [pip_goes]
+    install("pip_tools")
+    expect judged() == [not_required("pip_tools")]
+    put(in_site("six.py"), "edited")
+    expect judged() == [altered("{site}/six.py")]
+  })
+}
+
+test "a requirements.txt that's a link names nothing" with scenarios {
+  with_records(() => {
+    write_file("recipes.json", ticket_recipes.replace(`["requirements.txt"]`, `["*.txt"]`))
+    put_venv()
+    lose("ann/requirements.txt")
+    put("ann/more.txt", "six")
+    link("ann/requirements.txt", "more.txt")
+    expect judged() == [not_required("six")]
+  })
+}
+
+test "a file that pip's check can't read puts its team on hold" with scenarios {
+  with_records(() => {
+    put_venv()
+    file =
+      each(in_site("six.py"), in_site("six-1.0.dist-info/RECORD"), Text("ann/requirements.txt"))
+    heaps.set_mode(file, 0)
+    expect judged()
+      == ["on hold: can't read {file}: access is denied", pip_stays("the team is on hold")]
+  })
+}
+
+test "a recipe without records reads none, though another recipe has them" with scenarios {
+  with_records(() => {
+    write_file("recipes.json", ticket_recipes.replace(`, "records": "pip"`, ""))
+    put_venv()
+    install("Plot")
+    heaps.set_mode(in_site("six-1.0.dist-info/RECORD"), 0)
+    expect judged() == [pip_goes]
+  })
+}
