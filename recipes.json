@@ -9,7 +9,8 @@
         "stamps": [".package-lock.json"],
         "packages": ["[!@.]*", "@*/*", "**/node_modules/[!@.]*", "**/node_modules/@*/*"],
         "scratch": [".cache/**", ".vite/**", ".vite-temp/**", ".tmp/**"],
-        "grace_seconds": 60
+        "grace_seconds": 60,
+        "records": "npm"
       }]
     },
     {
@@ -63,7 +64,8 @@
         "contains": ["pyvenv.cfg", ".gitignore", "lib64", "{bin,etc,include,lib,share}/**"],
         "packages": ["lib/*/site-packages/*"],
         "scratch": ["**/__pycache__/*"],
-        "grace_seconds": 60
+        "grace_seconds": 60,
+        "records": "pip"
       }]
     },
     {

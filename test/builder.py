@@ -1,4 +1,5 @@
 """Helpers for the scripts, which build heaps on the real disk and run the built program."""
+import json
 import os
 import subprocess
 import time
@@ -15,10 +16,14 @@ def put(path, text="x", at=WRITTEN):
     os.utime(path, (at, at))
 
 
-def put_npm_project(folder):
-    put(f"{folder}/package.json")
-    put(f"{folder}/package-lock.json")
-    put(f"{folder}/node_modules/.package-lock.json", at=BUILT)
+def put_npm_project(folder, packages=(), links=()):
+    """Its locks list pad, and the other packages and links that the caller is going to add."""
+    entries = {f"node_modules/{name}": {"version": "1.0.0"} for name in ["pad", *packages]}
+    entries.update({f"node_modules/{name}": {"link": True} for name in links})
+    lock = json.dumps({"packages": entries})
+    put(f"{folder}/package.json", "{}")
+    put(f"{folder}/package-lock.json", lock)
+    put(f"{folder}/node_modules/.package-lock.json", lock, at=BUILT)
     put(f"{folder}/node_modules/pad/index.js", at=BUILT)
 
 

@@ -6,7 +6,7 @@ import time
 sys.dont_write_bytecode = True
 from builder import BUILT, put, put_npm_project, run
 
-put_npm_project("heap/ann/web")
+put_npm_project("heap/ann/web", [f"p{n}" for n in range(3000)])
 put_npm_project("heap/ann/api")
 put_npm_project("heap/ann/unused")
 lines = ["node_modules lib"]

@@ -13,7 +13,7 @@ script = "".join(f"const part{n} = require('./part{n % 20}'); use(value{n});\n" 
 # One team in ten lists everything as its demo, and another has lost its lock file.
 for team in range(200):
     project = f"heap/team{team:03}/web"
-    put_npm_project(project)
+    put_npm_project(project, [f"p{package}" for package in range(packages)])
     for package in range(packages):
         for part in range(20):
             put(f"{project}/node_modules/p{package}/lib/part{part}.js", script, at=BUILT)

@@ -16,7 +16,7 @@ for team in ["compiled", "lost"]:
 os.remove("heap/lost/model.py")
 
 # A link out of a removed folder isn't followed, and a hard link's bytes aren't counted as saved.
-put_npm_project("heap/links")
+put_npm_project("heap/links", links=["out"])
 put("outside/precious.txt")
 os.symlink(os.path.abspath("outside"), "heap/links/node_modules/out")
 put("heap/links/model.bin", "x" * 5_000_000, at=BUILT)
@@ -29,11 +29,17 @@ os.symlink("heap", "nickname")
 os.symlink(os.path.abspath(f"nickname/alias/{odd}/node_modules/pad"), "heap/alias/pad")
 
 # Pipes don't hang a run, and a link is found where a long page is read in two pieces.
-put_npm_project("heap/pipes")
+put_npm_project("heap/pipes", ["pipe"])
 os.mkfifo("heap/pipes/page.html")
 os.mkfifo("heap/pipes/node_modules/pipe")
 put_npm_project("heap/long")
 put("heap/long/index.html", " " * (2**20 - 20) + '<script src="node_modules/pad/index.js">')
+
+# Nor does a pipe that has a record's name, and the sample recipe finds a package that isn't listed.
+put_npm_project("heap/piped_lock")
+os.mkfifo("heap/piped_lock/npm-shrinkwrap.json")
+put_npm_project("heap/unlisted")
+put("heap/unlisted/node_modules/ours/index.js", at=BUILT)
 
 # A tag may be longer than the pieces overlap, or than a piece, when it has a picture in it.
 for team, start, size in [("wide", 2**20 - 20, 50_000), ("wider", 0, 3 * 2**20)]:
@@ -71,6 +77,7 @@ for gone in ["compiled/__pycache__", "links/node_modules", "pipes/node_modules",
 for kept in ["lost/__pycache__", "alias/pad/index.js", "long/node_modules", "../outside/precious.txt"]:
     assert os.path.exists(f"heap/{kept}"), kept
 assert os.path.exists("heap/wide/node_modules") and os.path.exists("heap/wider/node_modules")
+assert "can't make sense of npm-shrinkwrap.json" in report and "ours isn't as" in report
 assert os.path.exists("heap/utf16/node_modules")
 assert os.path.getsize("heap/links/model.bin") == 5_000_000
 assert not [name for name in os.listdir("heap") if name.startswith(".")]
