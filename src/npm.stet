@@ -1,6 +1,7 @@
 // Checks a node_modules folder against the project's lock, and against npm's own list of what it
 // installed.
 import json
+import system { FileKind }
 import ./doubts { Doubt }
 import ./projects { Project }
 import ./survey { Item }
@@ -61,13 +62,13 @@ fn read_manifest(project: Project) -> json.Doc? { parse_object(try project.read_
 
 // A package is anything without a leading dot in node_modules or in a scope's folder there, and
 // likewise in a package's own node_modules.
-fn is_package(item: Item) -> Bool {
-  var path = item.path[..]
+fn is_package(path: Str, kind: FileKind) -> Bool {
+  var rest = path
   loop {
-    if path.starts_with("@") { path = path.cut('/').1 else return item.kind is not :folder }
-    if path.starts_with(".") { return false }
-    inside = path.cut('/').1 else return true
-    path = inside.strip_prefix("node_modules/") else return false
+    if rest.starts_with("@") { rest = rest.cut('/').1 else return kind is not :folder }
+    if rest.starts_with(".") { return false }
+    inside = rest.cut('/').1 else return true
+    rest = inside.strip_prefix("node_modules/") else return false
   }
 }
 
@@ -93,7 +94,7 @@ pub fn check(project: Project) -> Doubt? {
   lock = read_lock(project) else return :bad_record(lock_name(project))
   if read_manifest(project) is none { return :bad_record(manifest) }
 
-  packages = project.contents.filter(item => is_package(item))
+  packages = project.contents.filter(item => is_package(item.path, item.kind))
   if packages.first_where(package => not is_listed(package, lock, hidden)) is some(package) {
     return :unlisted(package.path, lock_name(project))
   }

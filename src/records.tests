@@ -1,7 +1,8 @@
 // These tests run the real main on a simulated machine, with recipes that have `records`.
 import codec
+import io
 import sha256
-import server/scenarios { CommandResult, run_command, write_file }
+import server/scenarios { main_host, run_command, write_file }
 import ./heaps { link, lose, planned, put }
 import ./main
 
@@ -618,5 +619,105 @@ test "a recipe without records reads none, though another recipe has them" with 
     install("Plot")
     heaps.set_mode(in_site("six-1.0.dist-info/RECORD"), 0)
     expect judged() == [pip_goes]
+  })
+}
+
+// Something that may have happened to a team that has a node_modules, a venv and a dist.
+type Event =
+  | move_package_in
+  | break_lock
+  | lose_tarball
+  | edit_module
+  | add_module
+  | install_unlisted
+  | protect_record
+  | link_packages_to_dist
+  | link_venv_to_packages
+  | link_dist_to_venv
+  | list_demo
+  | rebuild_dist
+  | rebuild_venv
+  | work_later
+
+fn Event.happen(self) {
+  match self {
+    :move_package_in => put("ann/node_modules/@a/ours/index.js")
+    :break_lock => put("ann/package-lock.json", "<<<<<<< HEAD")
+    :lose_tarball => lose("ann/pad.tgz")
+    :edit_module => put(in_site("six.py"), "edited")
+    :add_module => put(in_site("ours.py"))
+    :install_unlisted => install("plot")
+    :protect_record => heaps.set_mode("ann/package.json", 0)
+    :link_packages_to_dist => link("ann/node_modules/pad/site", "../../dist")
+    :link_venv_to_packages => link("ann/.venv/bin/pad", "../../../bob/node_modules/pad")
+    :link_dist_to_venv => link("ann/dist/python", "../.venv/pyvenv.cfg")
+    :list_demo => put("ann/DEMO.txt", "dist")
+    :rebuild_dist => put("ann/dist/index.html", at: heaps.build_time)
+    :rebuild_venv => put("ann/.venv/pyvenv.cfg", at: heaps.build_time)
+    :work_later => for n in 0..6 { put("ann/src/{n}.js", at: heaps.build_time) }
+  }
+}
+
+// Returns a file that only the team has, or that can't be installed again.
+fn Event.file_at_stake(self) -> Text? {
+  match self {
+    :move_package_in => Text("ann/node_modules/@a/ours/index.js")
+    :break_lock | :lose_tarball | :protect_record => Text("ann/node_modules/pad/index.js")
+    :edit_module => in_site("six.py")
+    :add_module => in_site("ours.py")
+    :install_unlisted => in_site("plot.py")
+    else => none
+  }
+}
+
+// This goes by what would hurt, and knows nothing of the seven rules.
+test "records lose nothing that's at stake, or that would stay without them" (
+  events: Set<Event>,
+  trusts_times: Bool,
+) with scenarios {
+  with_records(() => {
+    put_npm("ann", [("pad", from_tarball("pad.tgz"))])
+    put("ann/pad.tgz")
+    put("ann/dist/index.html")
+    put_venv()
+    put_npm("bob")
+    put("bob/node_modules/.package-lock.json", lock_of([("pad", first_version)]), heaps.build_time)
+    put("bob/node_modules/pad/index.js", at: heaps.build_time)
+    for event in events { event.happen() }
+
+    option = if trusts_times { "--trust-times" } else { "" }
+    unchecked = ticket_recipes.replace(`, "records": "npm"`, "").replace(`, "records": "pip"`, "")
+    write_file("recipes.json", unchecked)
+    without = planned(option)
+
+    write_file("recipes.json", ticket_recipes)
+    before = heaps.files()
+    checked = planned(option)
+    expect heaps.files() == before and checked.has(lost_times) == without.has(lost_times)
+    (rows, old_rows) = (folder_rows(checked), folder_rows(without))
+    for at, old_row in old_rows {
+      if old_row.starts_with("keep") { expect rows[at].starts_with("keep") }
+    }
+
+    at_stake = events.keys().filter_map(event => event.file_at_stake())
+    if at_stake.is_empty() { expect checked == without }
+    expect run_command("strip heap -r recipes.json {option}".trim()).exit_code == 0
+    expect at_stake.all(file => heaps.files().has(file))
+  })
+}
+
+fn folder_rows(lines: [Text]) -> List<Text> {
+  lines.filter(line => not line.starts_with("on hold"))
+}
+
+test "whatever fails, a venv that was edited stays" with scenarios {
+  set_time_limit(120s)
+  with_records(() => {
+    put_venv()
+    put(in_site("six.py"), "edited")
+    main_host().run_function(() => io.sync_tree(".") catch e { panic("{e}") })
+    before = heaps.files()
+    _ = simulate(() => run_command("strip heap -r recipes.json --trust-times"))
+    expect heaps.files() == before
   })
 }
