@@ -63,6 +63,11 @@ fn read_manifest(project: Project) -> json.Doc? { parse_object(try project.read_
 // A package is anything without a leading dot in node_modules or in a scope's folder there, and
 // likewise in a package's own node_modules.
 fn is_package(path: Str, kind: FileKind) -> Bool {
+  // Whatever is moved in at the top counts, unless it's hidden or is a scope's folder.
+  claim if not path.has('/') {
+    result == not (path.starts_with(".") or (path.starts_with("@") and kind is :folder))
+  }
+
   var rest = path
   loop {
     if rest.starts_with("@") { rest = rest.cut('/').1 else return kind is not :folder }
@@ -87,8 +92,34 @@ fn lost_tarball(project: Project, package: Item, lock: Lock) -> Text? {
   project.inside(way) else Text(way)
 }
 
+spec fn has_its_tarball(project: Project, entry: Entry) -> Bool {
+  resolved = entry.resolved else return true
+  way = resolved.strip_prefix("file:") else return true
+  project.follow(way) is some(item) and item.kind is :file and item.size > 0
+}
+
+spec fn is_accounted_for(project: Project, package: Item, lock: Lock, hidden: Lock) -> Bool {
+  lock.get(key_of(package)) is some(wanted)
+    and hidden.get(key_of(package)) is some(installed)
+    and wanted.version == installed.version
+    and wanted.is_link == (package.kind is :link)
+    and has_its_tarball(project, wanted)
+}
+
 // Returns the first rule that the folder breaks.
 pub fn check(project: Project) -> Doubt? {
+  // It passes if the three files were understood and account for every package, and only then.
+  claim if succeeds {
+    (result is none)
+      == (read_manifest returned some(_) and any read_lock returned some(lock) {
+        any read_hidden_lock returned some(hidden) {
+          every item in project.contents {
+            if is_package(item.path, item.kind) { is_accounted_for(project, item, lock, hidden) }
+          }
+        }
+      })
+  }
+
   // These three are read in the byte order of their names.
   hidden = read_hidden_lock(project) else return :bad_record(hidden_lock)
   lock = read_lock(project) else return :bad_record(lock_name(project))

@@ -78,18 +78,45 @@ fn needs_row(file: Item) -> Bool {
 }
 
 fn first_stray(files: [Item], rows: [Row]) -> Text? {
+  claim (result is none) == every file in files {
+    not needs_row(file) or any row in rows { row.path == file.path }
+  }
+
   listed = Set.of(rows.map(row => row.path))
   files.first_where(file => needs_row(file) and not listed.has(file.path))?.path
 }
 
+// If any row has a hash for the file, it's a regular one that was read and matched one of them.
+spec fn is_intact(file: Item, rows: [Row]) -> Bool {
+  (every row in rows { row.path != file.path or row.hash is none })
+    or (file.kind is :file
+      and any Project.digest(_, path) returned digest {
+        path == file.path
+          and any row in rows { row.path == path and row.hash == codec.base64_url(digest) }
+      })
+}
+
 // Two packages may each install a file at one path, so any of its hashes will do.
 fn first_altered(project: Project, files: [Item], rows: [Row]) -> Text? {
+  claim if succeeds and result is none {
+    every file in files { is_intact(file, rows) }
+  }
+
   var hashes = Map<Text, List<Text>>()
-  for row in rows {
+  for at, row in rows {
+    invariant every done in rows[..at] { done.hash is none or hashes.has(done.path) }
+    invariant every path, list in hashes {
+      every hash in list {
+        any done in rows { done.path == path and done.hash == hash }
+      }
+    }
+
     if row.hash is some(hash) { hashes.get_or_insert(row.path, []).push(hash) }
   }
 
-  for file in files {
+  for at, file in files {
+    invariant every done in files[..at] { is_intact(done, rows) }
+
     expected = hashes.get(file.path) else continue
     if file.kind is not :file { return file.path }
     if not expected.has(codec.base64_url(project.digest(file.path))) { return file.path }
@@ -119,11 +146,51 @@ fn Package.needs_line(self, project: Project) -> Bool {
   requested.kind is not :folder and not @comes_with_venv()
 }
 
+spec fn are_all_that_was_read(rows: [Row]) -> Bool {
+  (every read_record returned found {
+    if found is some(record) {
+      every row in record { rows.has(row) }
+    }
+  })
+    and every row in rows {
+      any read_record returned some(record) { record.has(row) }
+    }
+}
+
 // Returns the first rule that the venv breaks. `outputs` are its recipes' that have pip's records.
 pub fn check(project: Project, outputs: [Output]) -> Doubt? {
+  // It only passes if each package's RECORD was understood, and each one that was asked for is in
+  // requirements.txt.
+  claim if succeeds and result is none {
+    any read_requirements returned required {
+      every item in project.contents {
+        if Package.of(item) is some(package) {
+          read_record(package: package) returned some(_)
+            and (not package.needs_line(project) or required.has(normalized(package.name)))
+        }
+      }
+    }
+  }
+
+  // Those RECORDs list each file under site-packages, and no file fails its hashes.
+  claim if succeeds and result is none {
+    any first_stray(_, rows) returned _ {
+      are_all_that_was_read(rows) and every file in project.contents {
+        if is_watched(file, outputs) {
+          is_intact(file, rows)
+            and (not needs_row(file) or any row in rows { row.path == file.path })
+        }
+      }
+    }
+  }
+
   packages = project.contents.filter_map(item => Package.of(item))
   var rows = List<Row>()
-  for package in packages.sorted_by(package => package.record()) {
+  by_record = packages.sorted_by(package => package.record())
+  for at, package in by_record {
+    invariant are_all_that_was_read(rows)
+    invariant every done in by_record[..at] { read_record(package: done) returned some(_) }
+
     rows.append(read_record(project, package) else return :bad_record(package.record()))
   }
 

@@ -10,7 +10,7 @@ import ./places { is_name, is_within, name_of, parent_of }
 import ./recipes { Cookbook }
 import ./records
 import ./space { Space }
-import ./survey { Generated, Survey, times_in, times_of_files }
+import ./survey { Generated, Survey, Unreadable, times_in, times_of_files }
 import ./tracing { Findings }
 
 // What a run goes by. `now` is in seconds since 1970.
@@ -129,6 +129,10 @@ fn weigh_team(
 ) -> Team {
   claim result.name == name and result.demo_lists == found.demo_lists()
   claim result.fingerprint == found.fingerprint()
+  claim every candidate in result.candidates {
+    any generated in found.generated { generated.folder.path == candidate.path }
+  }
+
   claim result.follows_from(found, policy, tickets, Findings {})
   claim if records.check failed _ { result.candidates.all(each => not each.is_removable()) }
 
@@ -140,7 +144,7 @@ fn weigh_team(
   }
 
   copied = Copied.of(times_of_files(found.sources), found.file_times())
-  var may_lose_edit = false, unreadables = copy found.unreadable
+  var may_lose_edit = false, unread_record: Unreadable? = none
   for done, generated in found.generated {
     invariant team.candidates.size == done
     invariant may_lose_edit
@@ -151,15 +155,14 @@ fn weigh_team(
       candidate.path == each.folder.path
         and if candidate.is_removable() {
           is_clutter(each, found, policy, tickets)
-            and (meets_records(each, found, policy) or not unreadables.is_empty())
+            and (meets_records(each, found, policy) or unread_record is not none)
         } else {
           not is_clutter(each, found, policy, tickets) or is_kept_by_records(each, found)
         }
     }
 
-    invariant unreadables.is_empty()
-      == (found.unreadable.is_empty() and not records.check(found: found) failed _)
-    invariant if records.check failed _ { not unreadables.is_empty() }
+    invariant if unread_record is not none { records.check(found: found) failed _ }
+    invariant if records.check failed _ { unread_record is not none }
 
     path = generated.folder.path
     was_condemned = leftovers.has_prefix(name_of(path))
@@ -181,7 +184,7 @@ fn weigh_team(
           verdict.doubts.push(doubt)
         }
       } catch unreadable {
-        unreadables.push(unreadable)
+        if unread_record is none { unread_record = unreadable }
       }
     }
 
@@ -194,10 +197,20 @@ fn weigh_team(
     })
   }
 
+  spec weighed = team
   if may_lose_edit and not policy.trusts_times { team.hold(:times_reset) }
 
   // What can't be read may hide a demo list or a link.
-  for unreadable in unreadables { team.hold(:unreadable(unreadable.path, unreadable.reason)) }
+  for unreadable in found.unreadable { team.hold(:unreadable(unreadable.path, unreadable.reason)) }
+  if unread_record is some(file) { team.hold(:unreadable(file.path, file.reason)) }
+
+  prove team.is_same_as(weighed)
+  prove every at, candidate in team.candidates {
+    candidate.is_removable()
+      == (weighed.candidates[at].is_removable()
+        and can_be_judged(found, policy, tickets)
+        and unread_record is none)
+  }
 
   team
 }
@@ -389,6 +402,17 @@ pub fn make_plan(heap: io.Folder, real_path: Str, policy: Policy) -> List<Team> 
     invariant every i in 0..at { teams[i].has_taken_in(findings, weighed[i]) }
 
     team.take_in(findings)
+  }
+
+  // Without these steps, the proof takes a long search.
+  prove every i in 0..weighed.size { teams[i].name == weighed[i].name }
+  prove every entry in top {
+    entry.stat.kind is not :folder or any team in teams { team.name == entry.name }
+  }
+
+  prove every entry in top {
+    not demos.is_list(entry.name, entry.stat.kind)
+      or tracing.Tracer.trace_demo(list: entry.name) called
   }
 
   teams

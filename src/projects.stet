@@ -13,6 +13,9 @@ pub type Project {
 }
 
 pub fn Project.of(heap: io.Folder, survey: Survey, generated: Generated) -> Project {
+  claim result.folder == generated.folder.path
+  claim is_permutation(result.contents, generated.contents)
+
   contents = generated.contents.sorted_by(item => item.path[..])
   Project { heap, survey, folder: generated.folder.path, contents }
 }

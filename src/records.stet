@@ -4,13 +4,53 @@ import ./doubts { Doubt }
 import ./evidence
 import ./npm
 import ./pip
-import ./places { name_of, parent_of }
+import ./places { is_within, name_of, parent_of }
 import ./projects { Project }
-import ./recipes { Cookbook }
+import ./recipes { Cookbook, Output }
 import ./survey { Generated, Survey }
+
+// The folder passed the check for the output's kind of records.
+spec fn has_passed(output: Output, project: Project) -> Bool {
+  match output.records {
+    :unchecked => true
+    :npm => npm.check(project: project) returned none
+    :pip => any pip.check(checked, outputs) returned none {
+      checked == project and outputs.has(output)
+    }
+  }
+}
 
 // Returns the first rule that the folder breaks, or fails with a file that can't be read.
 pub fn check(heap: io.Folder, found: Survey, generated: Generated, cookbook: Cookbook) -> Doubt? {
+  // It changes nothing, and only reads inside the folder's own project.
+  claim never uses files except [io.Folder.read, io.Folder.open, io.File.read_with]
+  claim before io.Folder.read(_, path, _) { is_within(parent_of(generated.folder.path), path) }
+  claim before io.Folder.open(_, path) { is_within(parent_of(generated.folder.path), path) }
+
+  // A folder only passes if it has passed for each recipe whose tool made it.
+  claim if succeeds and result is none {
+    every recipe in cookbook.recipes {
+      every output in recipe.generates {
+        if evidence.is_made_by(
+          recipe,
+          output,
+          generated,
+          found.sources_in(parent_of(generated.folder.path)),
+        ) {
+          has_passed(output, Project.of(heap, found, generated))
+        }
+      }
+    }
+  }
+
+  // A file that can't be read is never passed over.
+  claim fails == (io.Folder.read failed _ or io.Folder.open failed _ or io.File.read_with failed _)
+
+  // A folder whose recipes have no records is left as it was, with nothing read.
+  claim if not cookbook.has_records_for(name_of(generated.folder.path)) {
+    succeeds and result is none and io.Folder.read never called and io.Folder.open never called
+  }
+
   if not cookbook.has_records_for(name_of(generated.folder.path)) { return none }
   sources = found.sources_in(parent_of(generated.folder.path))
   outputs = evidence.outputs_that_made(generated, sources, cookbook)
