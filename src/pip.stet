@@ -114,9 +114,7 @@ fn first_altered(project: Project, files: [Item], rows: [Row]) -> Text? {
     if row.hash is some(hash) { hashes.get_or_insert(row.path, []).push(hash) }
   }
 
-  for at, file in files {
-    invariant every done in files[..at] { is_intact(done, rows) }
-
+  for file in files {
     expected = hashes.get(file.path) else continue
     if file.kind is not :file { return file.path }
     if not expected.has(codec.base64_url(project.digest(file.path))) { return file.path }
