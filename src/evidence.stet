@@ -101,20 +101,23 @@ pub spec fn is_made_by(
     })
 }
 
-// Returns the folder's entry in each recipe whose tool made it.
-pub fn outputs_that_made(
+// Returns the folder's entry in each recipe whose tool made it, if that entry has records.
+pub fn outputs_with_records(
   generated: Generated,
   project: [Item],
   cookbook: Cookbook,
 ) -> List<Output> {
   claim every recipe in cookbook.recipes {
     every output in recipe.generates {
-      if is_made_by(recipe, output, generated, project) { result.has(output) }
+      if output.records is not :unchecked and is_made_by(recipe, output, generated, project) {
+        result.has(output)
+      }
     }
   }
 
   cookbook.recipes.flat_map(recipe => recipe.generates.filter(output => {
-    output.folder.matches(name_of(generated.folder.path))
+    output.records is not :unchecked
+      and output.folder.matches(name_of(generated.folder.path))
       and has_file(project, recipe.markers)
       and has_file(generated.contents, output.stamps)
   }))

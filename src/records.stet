@@ -46,14 +46,16 @@ pub fn check(heap: io.Folder, found: Survey, generated: Generated, cookbook: Coo
   // A file that can't be read is never passed over.
   claim fails == (io.Folder.read failed _ or io.Folder.open failed _ or io.File.read_with failed _)
 
-  // A folder whose recipes have no records is left as it was, with nothing read.
+  // If no recipe has records for a folder of this name, it passes and nothing is read.
   claim if not cookbook.has_records_for(name_of(generated.folder.path)) {
     succeeds and result is none and io.Folder.read never called and io.Folder.open never called
   }
 
   if not cookbook.has_records_for(name_of(generated.folder.path)) { return none }
   sources = found.sources_in(parent_of(generated.folder.path))
-  outputs = evidence.outputs_that_made(generated, sources, cookbook)
+  outputs = evidence.outputs_with_records(generated, sources, cookbook)
+  if outputs.is_empty() { return none }
+
   project = Project.of(heap, found, generated)
   if outputs.any(output => output.records is :npm) and npm.check(project) is some(doubt) {
     return doubt
