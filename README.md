@@ -55,8 +55,43 @@ has a `name`, the `markers` (any one of which makes a folder a project), and a l
 | `grace_seconds` | How much newer a file may be without counting as an edit. It's 10 by default. |
 | `contains` | All that the tool writes. If it's given, any other file keeps the folder. |
 | `source_extension` | With `.py`, a file a.x.pyc in the folder needs a.py in the project. An empty one counts as missing, unless its name before the extension is `__init__`. |
+| `records` | `"npm"` or `"pip"`. The folder's packages are checked against that tool's own records. |
 
 Patterns match a whole relative path, and may use `*`, `**`, `?`, `[a-z]` and `{a,b}`.
+
+## Records
+The npm and pip samples have `records`. They're checked for a folder that its recipes would let go,
+and it stays for the first rule below that it breaks. The report names the first offender in byte
+order, ahead of any demo, link or hold. A file that can't be read puts its team on hold.
+
+**npm.** The lock is npm-shrinkwrap.json, or else package-lock.json. A package is anything without a
+leading dot in node_modules or in an @scope folder there, and likewise in a package's own
+node_modules. Links count, but aren't followed.
+1. package.json, the lock and the folder's .package-lock.json are JSON objects, and the last two
+   have a `packages` object.
+2. Those two list each package, with the same version or none. It's a link just when the lock says.
+3. A package that the lock resolves to `file:` leads to a regular file that isn't empty, in the same
+   team, outside generated folders and through no link.
+
+**pip.** A package is a NAME-VERSION.dist-info folder in lib/*/site-packages. Scratch files are
+exempt from rules 5 and 6, and pip, setuptools and wheel from rules 6 and 7.
+
+4. Each package has a RECORD, with three fields in every row that isn't blank.
+5. Every file or link under site-packages is in some RECORD, but for virtualenv's own.
+6. Every file that has `sha256=` hashes matches one, whatever its time.
+7. A line of requirements.txt names each package that has a REQUESTED file. A line with `file:` in
+   it names none.
+
+Records have their limits:
+- **npm's records can't show an edit.** Only a file's time can.
+- **`-r` isn't followed,** so a venv stays if a package that was asked for is only in another list.
+- **Pinned versions aren't compared.** `plot==1.0` names plot, even if 2.0 is installed.
+- **Nothing asks whether a package can still be downloaded,** or whether a link leads anywhere.
+- **A venv without lib/*/site-packages,** such as one from Windows, has no packages to check. The
+  sample keeps it anyway, since it finds no stamp.
+
+A file is hashed a piece at a time. A plan for a venv with a 1 GB library and 200,000 small files
+took 191 MB and 2.5 seconds. But each lock, package.json, RECORD and requirements.txt is held whole.
 
 ## Demos and links
 A team lists its demo in a DEMO.txt anywhere in its submission. Each line is a file or a folder,
@@ -109,10 +144,11 @@ package that's imported by its name alone, even in a demo.
 Beside the limits in bold above, a folder that should stay can be removed in these cases:
 - **A name that matches several others only loosely,** by case, accents or blanks, is taken for any
   one of them. A link to WEB/dist may keep Web/dist and lose web/dist.
-- **A later install hides an edit** that isn't in one of the recipe's `packages`. With the samples,
-  that's an edit to a venv's bin/activate or to a one-file module such as six.py, or any edit under
-  yarn, pnpm or cargo. A file's removal is never seen.
-- **A link that `npm link` made** isn't seen as an edit, and goes with node_modules.
+- **A later install hides an edit** that isn't in one of the recipe's `packages`, unless it fails a
+  hash in pip's records. With the samples, that's an edit to a venv's bin/activate or to pip's own
+  scripts, or any edit under yarn, pnpm or cargo. A file's removal is never seen.
+- **Without `records`,** as under yarn and pnpm, a package that was never listed or whose tarball is
+  gone isn't noticed. Nor is a link such as `npm link` makes.
 - **A nested crate's src** satisfies the cargo sample, for the sake of workspaces. So a crate that
   lost its own src loses its target too, if another crate is inside it.
 - **`<base href>` outside a demo** doesn't change where the page's links start.
@@ -135,14 +171,23 @@ plan if all of these hold, and only then:
   or than another such file of its innermost package. With `written_at_once`, the whole folder is
   one package.
 - It has no .git or .hg in it, and no folder that's write-protected or on another disk.
+- It passed the check of each such recipe's `records`, and no check in its team failed on a read.
 - The walk could read all of the team. Unless the times are trusted, the rule for lost times doesn't
-  hold the team, and its files aren't all within five minutes.
+  hold the team, and its files aren't all within five minutes. Records have no say in that.
 - The search for demos and links found no reason to keep it, and put neither its team nor the whole
   heap on hold.
 
-A folder with the name of an interrupted run's leftover needs a ticket in place of the first four.
+A folder with the name of an interrupted run's leftover needs a ticket in place of the first five.
 Lost times don't hold up a team that would only lose leftovers. If a team's files were all within
 five minutes, later ones within the counts never hide that a folder of those was copied.
+
+**Records,** given what was parsed from each, and which things were taken for packages:
+- npm's pass if the three files were understood and every package meets rule 2, and rule 3 for the
+  file that its path was found to lead to, and only then.
+- pip's only pass if each package's RECORD was understood, and rules 5 to 7 hold for those rows and
+  for the names that were read from requirements.txt.
+- A check changes nothing, and only reads paths inside the folder's own project. If a read fails,
+  none of that team's folders is removable.
 
 **Demos and links,** given the paths that were read from each file, and the places that each was
 found to pass through:
@@ -177,6 +222,10 @@ The proofs stop at these jobs, and take their answers as given:
   leftover by its name.
 - Walking the disk, and sorting what's there into sources and generated folders. A team's name is
   taken to be a real one, which isn't empty and has no slash.
+- Parsing a lock, a RECORD and requirements.txt, telling what's a package or is exempt, comparing
+  the spellings of a name, hashing a file, and working out where a row's or a tarball's path leads.
+  Which rule and offender are named, and that pip's check keeps no more than it has to.
+- That whatever a demo or a link keeps without records, it keeps with them.
 - Reading the lines of a demo list and the links and words of a file, taking paths for one if they
   only differ in names that nothing has, choosing which of a demo's paths to try and from which
   folders, going back up a linked folder, and working out where a path leads. Each of those is taken
@@ -190,6 +239,8 @@ Tests kill a strip, cut its power, fail its disk and run two at once, check rand
 model of the walk and random symbolic links against a simulated kernel, draw each form of link in
 random spellings, encodings and folder names, and check random demos against a model of where their
 paths start. They try each way to a page behind a linked folder against what a browser would load,
-and scripts measure a large dataset and circles of links. What can't be read is only tested on the
-simulated disk. The npm and Python samples are tested on made-up projects, and the npm, cargo and
-pip ones were tried by hand on real output. The yarn, pnpm and Vite ones haven't been tried.
+check npm's packages against a model, and plan projects with random mishaps both with and without
+records. Scripts measure a large dataset, a 1 GB library and circles of links. What can't be read is
+only tested on the simulated disk. The npm, pip and Python samples are tested on made-up projects,
+and the npm, cargo and pip ones were tried by hand on real output. The yarn, pnpm and Vite ones
+haven't been tried.
