@@ -1,9 +1,9 @@
 # Notes
 
 ## Open questions
-- Should `"records": "pip"` keep a venv that has no lib/*/site-packages, such as one from Windows
-  with Lib/site-packages? As the rules stand it has no packages, so its records keep nothing. The
-  sample recipe keeps it anyway, since it finds no stamp, but a recipe with another stamp may not.
+- With `--team ann`, should a link from one of bob's generated folders keep a folder of ann's, if a
+  strip of the whole heap would remove both? It does for now, by rule 4: bob's folder stays, and he
+  may still be being judged. The cost is that such a run searches all of the other teams' packages.
 
 ## Rules that must always hold
 1. A folder is never removed on the strength of its name alone.
@@ -12,14 +12,16 @@
 4. A folder stays if it shows a later hand edit, or if something that stays links into it, in any
    form that README.md lists.
 5. Nothing of a team's changes but the folders that were judged safe, and a plan changes nothing.
-6. However a run ends, each folder is whole or gone, and the next run finishes the job.
+6. However a run ends, each folder is whole or gone, and the next strip of its team finishes the job.
 7. The savings count only space that's really given back.
 8. Files that are added to a team later never lift its hold for lost times, within the counts that
    README.md gives.
 9. A folder with `records` never goes unless its records were understood and account for every
-   package in it.
+   package in it. With pip's, it has to have a package.
 10. Records only ever keep more. Whatever stays without them stays with them.
 11. Checking records changes nothing, and reads nothing outside that team's folder.
+12. With `--team`, nothing of any other team's is changed.
+13. A run with a name that isn't a team's changes nothing.
 
 ## Other rules
 - A hand edit is told by a file's modification time, set against those of the files that the tool
@@ -49,6 +51,8 @@
   rows end in LF or CR LF, and a whole path in it is taken to be outside the folder. Anything that
   isn't a folder counts as a file, and only a regular one can match a hash.
 - In requirements.txt, letters are those of ASCII, and `file:` counts in any case.
+- A venv is only said to have no records of pip's once it has passed rules 4 to 7. So a stray file
+  is named first, and a requirements.txt that can't be read holds its team all the same.
 - A folder stays if it has a .git or .hg in it, a write-protected folder, or a part on another disk,
   or if its newest stamp is dated more than a day ahead.
 - For lost times, only regular files count, and a team's own are those outside every folder with a
@@ -96,4 +100,9 @@
   ticket, is at the top of the heap meanwhile. A later strip clears both. With no ticket, it stays.
   While anything in the heap can't be read, a ticket stays even if its folder seems to be gone.
 - Sizes are disk blocks. A file with hard links counts for the removal that takes its last name.
+- With `--team`, a file that has a hard link in another team frees nothing, since that name stays.
+- With `--team`, a folder that an interrupted run left in another team stays, and so does its
+  ticket. A ticket whose folder is gone is no team's, and any strip clears it.
+- `--team` takes the next argument for its name, even if that starts with a dash. A name that isn't
+  a team's is reported as it was typed, with any slashes.
 - A strip refuses to run beside another strip or a plan of the same heap.
