@@ -82,13 +82,14 @@ exempt from rules 5 and 6, and pip, setuptools and wheel from rules 6 and 7.
 7. A line of requirements.txt names each package that has a REQUESTED file. A line with `file:` in
    it names none.
 
+A folder that passes those four but has no package stays too, as one from Windows does, with its
+Lib/site-packages. The report says `no records of pip's were found in it`.
+
 Records have their limits:
 - **npm's records can't show an edit.** Only a file's time can.
 - **`-r` isn't followed,** so a venv stays if a package that was asked for is only in another list.
 - **Pinned versions aren't compared.** `plot==1.0` names plot, even if 2.0 is installed.
 - **Nothing asks whether a package can still be downloaded,** or whether a link leads anywhere.
-- **A venv without lib/*/site-packages,** such as one from Windows, has no packages to check. The
-  sample keeps it anyway, since it finds no stamp.
 
 A file is hashed a piece at a time. A plan for a venv with a 1 GB library and 200,000 small files
 took 191 MB and 2.5 seconds. But each lock, package.json, RECORD and requirements.txt is held whole.
@@ -184,8 +185,8 @@ five minutes, later ones within the counts never hide that a folder of those was
 **Records,** given what was parsed from each, and which things were taken for packages:
 - npm's pass if the three files were understood and every package meets rule 2, and rule 3 for the
   file that its path was found to lead to, and only then.
-- pip's only pass if each package's RECORD was understood, and rules 5 to 7 hold for those rows and
-  for the names that were read from requirements.txt.
+- pip's only pass if there's a package, each package's RECORD was understood, and rules 5 to 7 hold
+  for those rows and for the names that were read from requirements.txt.
 - A check changes nothing, and only reads paths inside the folder's own project. If a read fails,
   none of that team's folders is removable.
 

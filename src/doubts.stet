@@ -15,6 +15,7 @@ pub type Doubt =
   | unlisted(package: Text, lock: Text)
   | altered(file: Text)
   | not_required(package: Text)
+  | no_pip_records
   | repository(path: Text)
   | mount
   | read_only
@@ -35,6 +36,7 @@ pub fn Doubt.explanation(self) -> Text {
     :unlisted(package, lock) => "{package} isn't as {lock} lists it"
     :altered(file) => "{file} differs from what was installed"
     :not_required(package) => "{package} isn't in requirements.txt"
+    :no_pip_records => "no records of pip's were found in it"
     :repository(path) => "{path} may hold history that exists nowhere else"
     :mount => "some of it is on another disk"
     :read_only => "some of it is write-protected"

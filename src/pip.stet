@@ -182,6 +182,11 @@ pub fn check(project: Project, outputs: [Output]) -> Doubt? {
     }
   }
 
+  // It only passes if it has a package, and is only said to have no records if it has none.
+  spec has_package = any item in project.contents { Package.of(item) is not none }
+  claim if succeeds and result is none { has_package }
+  claim if succeeds and result is some(:no_pip_records) { not has_package }
+
   packages = project.contents.filter_map(item => Package.of(item))
   var rows = List<Row>()
   by_record = packages.sorted_by(package => package.record())
@@ -201,5 +206,8 @@ pub fn check(project: Project, outputs: [Output]) -> Doubt? {
     package.needs_line(project) and not required.has(normalized(package.name))
   })
 
-  :not_required(try unnamed.map(package => package.name).min())
+  if unnamed.map(package => package.name).min() is some(name) { return :not_required(name) }
+
+  // A venv that's laid out another way, as on Windows, passes those rules with nothing checked.
+  if packages.is_empty() { :no_pip_records } else { none }
 }

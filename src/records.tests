@@ -612,6 +612,66 @@ test "a file that pip's check can't read puts its team on hold" with scenarios {
   })
 }
 
+const no_records = "no records of pip's were found in it"
+
+fn put_windows_venv() {
+  put("ann/requirements.txt", "flask\n")
+  put("ann/.venv/pyvenv.cfg", "home = C:\\Python311\n")
+  put("ann/.venv/Lib/site-packages/plot.py", "x = 1\n")
+  put(
+    "ann/.venv/Lib/site-packages/plot-1.0.dist-info/RECORD",
+    "plot.py,,\nplot-1.0.dist-info/RECORD,,\n",
+  )
+}
+
+test "a venv from Windows stays, since it has no package by pip's rules" with scenarios {
+  with_records(() => {
+    put_windows_venv()
+    before = heaps.files()
+    expect judged() == [pip_stays(no_records)]
+    expect run_command("strip heap -r recipes.json --trust-times").exit_code == 0
+    expect heaps.files() == before
+  })
+}
+
+test "a venv with no package breaks pip's other rules first, and pip itself is one" with scenarios {
+  with_records(() => {
+    put("ann/requirements.txt", "six\n")
+    put("ann/.venv/pyvenv.cfg")
+    expect judged() == [pip_stays(no_records)]
+    put(in_site("_virtualenv.py"))
+    expect judged() == [pip_stays(no_records)]
+    put(in_site("pip.py"))
+    expect judged() == [stray("pip.py")]
+    install("pip")
+    expect judged() == [pip_goes]
+  })
+}
+
+test "having no records comes after a recipe's reason, and before a demo's or a hold"
+    with scenarios {
+  with_records(() => {
+    put_windows_venv()
+    expect planned() == [lost_times, pip_stays("{no_records}; the team is on hold")]
+    put("ann/DEMO.txt", ".venv")
+    expect judged() == [pip_stays("{no_records}; the demo in ann/DEMO.txt needs it")]
+    lose("ann/DEMO.txt")
+    put("ann/requirements.txt", "")
+    expect judged() == [pip_stays("can't be rebuilt without requirements.txt")]
+  })
+}
+
+test "a requirements.txt that can't be read holds its team, even with no package" with scenarios {
+  with_records(() => {
+    put_windows_venv()
+    heaps.set_mode("ann/requirements.txt", 0)
+    expect judged() == [
+      "on hold: can't read ann/requirements.txt: access is denied",
+      pip_stays("the team is on hold"),
+    ]
+  })
+}
+
 test "a recipe without records reads none, though another recipe has them" with scenarios {
   with_records(() => {
     write_file("recipes.json", ticket_recipes.replace(`, "records": "pip"`, ""))
