@@ -7,6 +7,7 @@ one team's submission.
     stet build -o tmp/declutter
     tmp/declutter plan  heap --recipes recipes.json    # report, and change nothing
     tmp/declutter strip heap --recipes recipes.json    # remove, and report
+    tmp/declutter strip heap --recipes recipes.json --team ann --team bob/    # only those teams
 
 A report looks like this:
 
@@ -38,6 +39,17 @@ A demo's text files are searched to their ends, a piece at a time, and only the 
 something in the heap are held. A plan for a demo with 1 GB of rows took 13 MB and 12 seconds. But a
 demo list is held whole, and so is each tag of a page, which runs to the page's end if it's left
 open.
+
+## Only some teams
+`plan` and `strip` take `--team NAME`, as many times as you like. NAME is the exact name of a team's
+folder, directly in the heap, with or without slashes at its end. Only those teams are stripped,
+reported and counted, each once and in the usual order. If a NAME isn't a team's, the run changes
+nothing, says `no team is called NAME` for the first such one, and exits with 2.
+
+The usual rules decide what goes, so the rest of the heap is still read. Another team's demo or link
+keeps a named team's folder, and a demo that can't be read holds every team. The other teams'
+generated folders all stay, so their links count too. That can keep a folder which a strip of the
+whole heap would remove, until you name both teams or the other one has been stripped.
 
 ## Recipes
 [recipes.json](recipes.json) has samples for npm, yarn, pnpm, Vite, cargo, pip and Python. A recipe

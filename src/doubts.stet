@@ -22,6 +22,7 @@ pub type Doubt =
   | linked(source: Text)
   | demo(list: Text)
   | team_on_hold
+  | team_not_named
 
 pub fn Doubt.explanation(self) -> Text {
   match self {
@@ -43,6 +44,7 @@ pub fn Doubt.explanation(self) -> Text {
     :linked(source) => "{source} links into it"
     :demo(list) => "the demo in {list} needs it"
     :team_on_hold => "the team is on hold"
+    :team_not_named => "the run is for other teams"
   }
 }
 

@@ -8,6 +8,7 @@ import ./planning { Policy }
 import ./recipes { Cookbook }
 import ./removal
 import ./report { Report }
+import ./selection { NoSuchTeam, Selection }
 
 // Removes the build output and downloaded packages that can be made again. Each folder in HEAP is
 // one team's submission.
@@ -18,10 +19,12 @@ type Command =
 data Options {
   recipes: cli.File,  // the JSON file that describes each kind of project
   trust_times: Bool,  // go on even if a team's files seem to have lost their times, as after cp -r
+  // only this team, by its folder's name in HEAP
+  teams: List<cli.AnyText>,
 }
 
 Command is cli.Cli
-Options is cli.Cli { recipes as "-r --recipes FILE" }
+Options is cli.Cli { recipes as "-r --recipes FILE", teams as "--team NAME" }
 
 type Failure = bad_recipes(Text) | heap_in_use | lost_report(Text)
 
@@ -72,7 +75,8 @@ fn read_policy(options: Options) -> Policy {
     fail Failure.bad_recipes("{e}")
   }
 
-  Policy { cookbook, trusts_times: options.trust_times, now: Clock.now().seconds() }
+  selection = Selection { names: options.teams.map(name => name.text()) }
+  Policy { cookbook, trusts_times: options.trust_times, now: Clock.now().seconds(), selection }
 }
 
 fn lock(heap: io.Folder, shared: Bool) -> io.Lock {
@@ -93,7 +97,7 @@ fn plan(path: Path, options: Options) -> u8 {
 
   var summary = Report.new(:planned)
   for team in planning.make_plan(heap, io.real_path(path), policy) {
-    print(summary.add_team(team, Map()))
+    if policy.selection.has(team.name) { print(summary.add_team(team, Map())) }
   }
 
   print(summary.last_line())
@@ -111,6 +115,7 @@ fn strip(path: Path, options: Options) -> u8 {
 
   var summary = Report.new(:done)
   for team in teams {
+    if not policy.selection.has(team.name) { continue }
     print(summary.add_team(team, removal.strip_team(heap, team, policy.cookbook)))
   }
 
@@ -137,6 +142,7 @@ fn main() -> u8 {
       Failure(:heap_in_use) => complain(2, "another run is using the heap")
       Failure(:lost_report(reason)) =>
         complain(1, "stopped, since the report can't be written: {reason}")
+      NoSuchTeam { name } => complain(2, "no team is called {name}")
       io.Error(reason) => complain(2, "{reason}")
     }
   }

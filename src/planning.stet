@@ -4,17 +4,23 @@ import ./atlas { Atlas, Spot }
 import ./demos
 import ./doubts { Doubt, Hold }
 import ./edits { Copied }
-import ./evidence
+import ./evidence { Verdict }
 import ./leftovers
 import ./places { is_name, is_within, name_of, parent_of }
 import ./recipes { Cookbook }
 import ./records
+import ./selection { Selection }
 import ./space { Space }
 import ./survey { Generated, Survey, Unreadable, times_in, times_of_files }
 import ./tracing { Findings }
 
 // What a run goes by. `now` is in seconds since 1970.
-pub data Policy { cookbook: Cookbook, trusts_times: Bool, now: Int }
+pub data Policy {
+  cookbook: Cookbook,
+  trusts_times: Bool,
+  now: Int,
+  selection: Selection = Selection {},
+}
 
 // A folder with a generated name. Its path is relative to the heap.
 pub data Candidate { path: Text, recipes: List<Text>, doubts: List<Doubt>, space: Space }
@@ -143,6 +149,8 @@ fn weigh_team(
     fingerprint: found.fingerprint(),
   }
 
+  // Another team's folders all stay, so the tracer keeps whatever they link into.
+  is_selected = policy.selection.has(name)
   copied = Copied.of(times_of_files(found.sources), found.file_times())
   var may_lose_edit = false, unread_record: Unreadable? = none
   for done, generated in found.generated {
@@ -166,7 +174,9 @@ fn weigh_team(
 
     path = generated.folder.path
     was_condemned = leftovers.has_prefix(name_of(path))
-    var verdict = if was_condemned {
+    var verdict = if not is_selected {
+      Verdict { doubts: [:team_not_named] }
+    } else if was_condemned {
       evidence.weigh_leftover(name_of(path), tickets)
     } else {
       evidence.weigh(generated, found.sources_in(parent_of(path)), policy.cookbook, policy.now)
@@ -322,7 +332,8 @@ fn demo_lists(top: [io.Entry], teams: [Team]) -> List<Text> {
   at_top + teams.flat_map(team => team.demo_lists)
 }
 
-// Each folder at the top of the heap is a team's submission.
+// Each folder at the top of the heap is a team's submission. The plan has every team, selected or
+// not, since any of them may have a demo or a link that leads into another, or a leftover.
 pub fn make_plan(heap: io.Folder, real_path: Str, policy: Policy) -> List<Team> {
   claim never uses files except [files.read]
 
@@ -386,6 +397,7 @@ pub fn make_plan(heap: io.Folder, real_path: Str, policy: Policy) -> List<Team> 
   }
 
   top = heap.list()
+  policy.selection.check(top)
   tickets = leftovers.tickets_in(top)
   var atlas = Atlas.new(heap, real_path)
   var teams = weigh_teams(heap, top, policy, tickets, edit atlas)
