@@ -1,6 +1,7 @@
 // These tests run the real main on a simulated machine, with --team.
-import server/scenarios { CommandResult, run_command, write_file }
-import ./heaps { link, planned, put }
+import io
+import server/scenarios { check_concurrent, CommandResult, main_host, run_command, write_file }
+import ./heaps { link, lose, planned, put }
 import ./main
 
 const site_recipes = `
@@ -139,5 +140,155 @@ test "any folder's name will do, with any slashes after it" with scenarios {
 test "the help names the option" with scenarios {
   with_teams(() => {
     expect run_command("{each("plan", "strip")} --help").stdout.contains("--team NAME")
+  })
+}
+
+fn judged(options: Str) -> List<Text> { planned("--trust-times {options}") }
+
+const site_goes = "remove | web/dist | site"
+
+test "the demo or the link of a team that isn't named still keeps a folder" with scenarios {
+  with_teams(() => {
+    (file, text, reason) = each(
+      ("anna/DEMO.txt", "../bob/web/dist", "the demo in anna/DEMO.txt needs it"),
+      ("DEMO.txt", "bob/web/dist", "the demo in DEMO.txt needs it"),
+      ("anna/a.html", `<a href="../bob/web/dist/index.html">`, "anna/a.html links into it"),
+    )
+    put(file, text)
+    expect judged("--team bob") == ["keep | web/dist | {reason}"]
+  })
+}
+
+test "a generated folder of a team that isn't named stays, so its links count" with scenarios {
+  with_teams(() => {
+    source = "anna/web/dist/bob.html"
+    target = "../../../bob/web/dist/index.html"
+    if each(true, false) { link(source, target) } else { put(source, "<a href='{target}'>") }
+    expect judged("--team bob") == ["keep | web/dist | {source} links into it"]
+    expect judged("--team bob --team anna") == [site_goes, site_goes]
+    expect run("strip", "--team anna").exit_code == 0
+    expect judged("--team bob") == [site_goes]
+  })
+}
+
+test "another team's hold is its own, unless its demo can't be read" with scenarios {
+  with_teams(() => {
+    put("ann/DEMO.txt", "gone")
+    heaps.set_mode("anna/web", 0)
+    expect judged("--team bob") == [site_goes]
+    heaps.set_mode("ann/DEMO.txt", 0)
+    expect judged("--team bob") == [
+      "on hold: can't read ann/DEMO.txt: access is denied",
+      "keep | web/dist | the team is on hold",
+    ]
+  })
+}
+
+test "a file that another team has a hard link to frees nothing" with scenarios {
+  with_teams(() => {
+    put("anna/web/dist/big.bin", "x".repeat(1_000_000))
+    heaps.hard_link("bob/web/dist/big.bin", to: "anna/web/dist/big.bin")
+    expect run(each("plan", "strip"), "--team bob").stdout.ends_with(" 4.6 kB in 1 folder\n")
+  })
+}
+
+// What a run leaves if it's killed as it erases one of Anna's folders.
+fn put_leftover() {
+  put("anna/old/.declutter-1/index.html")
+  put(".declutter-1", "")
+}
+
+test "another team's leftover keeps its ticket, and a ticket with no folder goes" with scenarios {
+  with_teams(() => {
+    put_leftover()
+    put(".declutter-2", "")
+    before = heaps.files()
+    expect run("strip", "--team 'c d'").exit_code == 0
+    expect heaps.files() == before.filter(path => path != ".declutter-2")
+    expect run("strip", "--team anna").exit_code == 0
+    expect not heaps.files().any(path => path.contains(".declutter-"))
+  })
+}
+
+test "whatever fails, no other team is changed, and the next run finishes" with scenarios {
+  set_time_limit(120s)
+  with_teams(() => {
+    put_leftover()
+    main_host().run_function(() => io.sync_tree(".") catch e { panic("{e}") })
+    needed = heaps.files().filter(path => path != "bob/web/dist/index.html")
+    _ = simulate(() => run("strip", "--team bob"))
+    expect needed.all(path => heaps.files().has(path))
+    expect run("strip", "--team bob").exit_code == 0
+    expect heaps.files() == needed
+  })
+}
+
+test "two teams' strips at once act as if one ran after the other" with scenarios {
+  set_time_limit(120s)
+  with_teams(() => {
+    strip = "strip heap --recipes recipes.json --trust-times --team"
+    check_concurrent("{strip} anna", "{strip} bob", busy: ["another run is using the heap"])
+  })
+}
+
+type Member = ann | anna | bob
+
+// How one team may come to need another's site.
+type Need = demo | source_link | generated_link | generated_page
+
+data Tie { from: Member, to: Member, need: Need }
+
+fn Tie.site(self) -> Text { "{@to.name}/web/dist/index.html" }
+
+// The file or the link that needs the site.
+fn Tie.holder(self) -> Text {
+  match @need {
+    :demo => "{@from.name}/for/{@to.name}/DEMO.txt"
+    :source_link => "{@from.name}/web/src/{@to.name}"
+    :generated_link => "{@from.name}/web/dist/{@to.name}"
+    :generated_page => "{@from.name}/web/dist/{@to.name}.html"
+  }
+}
+
+fn Tie.make(self) {
+  way = "../../../{@site()}"
+  match @need {
+    :demo => put(@holder(), way)
+    :source_link | :generated_link => link(@holder(), way)
+    :generated_page => put(@holder(), "<a href='{way}'>")
+  }
+}
+
+// This goes by what would hurt a team, and knows nothing of how the plan is made.
+test "no other team loses a file, and a site stays just if something that's left needs it" (
+  ties: Set<Tie>,
+  first: Member,
+  second: Member,
+) with scenarios {
+  with_teams(() => {
+    lose("ann/DEMO.txt")
+    for tie in ties { tie.make() }
+    var staying = Member.all.filter(member => member != first and member != second)
+    for _ in Member.all {
+      for tie in ties {
+        if tie.need is :demo | :source_link or staying.has(tie.from) { staying.push_unique(tie.to) }
+      }
+    }
+
+    var gone = Member.all
+      .filter(member => not staying.has(member))
+      .map(member => { "{member.name}/web/dist/" })
+
+    if [first, second].has(:ann) { gone.push("ann/admin/dist/") }
+    left = heaps.files().filter(path => not gone.any(folder => path.starts_with(folder)))
+    expect run("strip", "--team {first.name} --team {second.name}").exit_code == 0
+    expect heaps.files() == left
+  })
+}
+
+test "naming every team is the same as naming none" (ties: Set<Tie>) with scenarios {
+  with_teams(() => {
+    for tie in ties { tie.make() }
+    expect run("plan", "--team bob --team 'c d' --team anna --team ann") == run("plan", "")
   })
 }
