@@ -49,7 +49,8 @@ nothing, says `no team is called NAME` for the first such one, and exits with 2.
 The usual rules decide what goes, so the rest of the heap is still read. Another team's demo or link
 keeps a named team's folder, and a demo that can't be read holds every team. The other teams'
 generated folders all stay, so their links count too. That can keep a folder which a strip of the
-whole heap would remove, until you name both teams or the other one has been stripped.
+whole heap would remove, until you name both teams or the other one has been stripped. It also
+takes longer: among 200 teams with 400,000 files, a plan took 13 seconds for one team and 7 for all.
 
 ## Recipes
 [recipes.json](recipes.json) has samples for npm, yarn, pnpm, Vite, cargo, pip and Python. A recipe

@@ -27,8 +27,9 @@ def put_npm_project(folder, packages=(), links=()):
     put(f"{folder}/node_modules/pad/index.js", at=BUILT)
 
 
-def run(command, exit_code=0, seconds=None):
+def run(command, exit_code=0, seconds=None, teams=()):
     arguments = [os.environ["PROGRAM"], command, "heap", "--recipes", RECIPES]
+    arguments += [word for team in teams for word in ["--team", team]]
     result = subprocess.run(arguments, capture_output=True, text=True, timeout=seconds)
     assert result.returncode == exit_code, result
     return result.stdout + result.stderr

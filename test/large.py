@@ -22,10 +22,22 @@ for team in range(200):
     if team % 10 == 1:
         os.remove(f"{project}/package-lock.json")
 
-for command in ["plan", "strip"]:
+
+def timed(command, teams=()):
     start = time.time()
-    total = run(command).splitlines()[-1]
+    total = run(command, teams=teams).splitlines()[-1]
     print(f"{command} took {time.time() - start:.1f} s: {total}")
+    return total
+
+
+# A strip of one team searches the packages of all the others, and leaves them for the next runs.
+put_npm_project("heap/early/web")
+total = timed("strip", teams=["early/"])
+assert total.startswith("Total for 1 team: ") and total.endswith(" in 1 folder")
+assert not os.path.exists("heap/early/web/node_modules")
+
+for command in ["plan", "strip"]:
+    total = timed(command)
     assert " in 160 folders, with doubts about " in total and total.endswith(" in 40 folders")
 
 for team in range(200):
