@@ -188,6 +188,7 @@ plan if all of these hold, and only then:
 - It passed the check of each such recipe's `records`, and no check in its team failed on a read.
 - The walk could read all of the team. Unless the times are trusted, the rule for lost times doesn't
   hold the team, and its files aren't all within five minutes. Records have no say in that.
+- Its team was named with `--team`, or none was.
 - The search for demos and links found no reason to keep it, and put neither its team nor the whole
   heap on hold.
 
@@ -221,6 +222,9 @@ found to pass through:
 **What a run changes,** in the whole program:
 - It only renames a folder that the plan found removable. It only erases one that it has renamed, or
   a leftover that the plan found removable. All else that it makes or removes has a ticket's name.
+- With `--team`, each folder that it renames, and each leftover that it erases, is in a named team.
+- It changes nothing and prints no report until each name has been found to be a folder's at the top
+  of the heap.
 - It only touches a team's folders after a second walk could read all of the team, and gave the same
   fingerprint as the first.
 - A ticket is synced before its folder is renamed. It's only removed once that folder is erased, or
@@ -247,14 +251,16 @@ The proofs stop at these jobs, and take their answers as given:
 - That the search keeps no more than it has to.
 - That a team that has changed gets another fingerprint, that each folder is whole or gone after a
   crash, that the next run finishes, and that two runs don't overlap.
-- That a strip goes on to every team, the savings and the report.
+- That a strip goes on to every team that it's for, the savings and the report, and the message and
+  exit code for a name that isn't a team's.
 
 Tests kill a strip, cut its power, fail its disk and run two at once, check random trees against a
 model of the walk and random symbolic links against a simulated kernel, draw each form of link in
 random spellings, encodings and folder names, and check random demos against a model of where their
 paths start. They try each way to a page behind a linked folder against what a browser would load,
 check npm's packages against a model, and plan projects with random mishaps both with and without
-records. Scripts measure a large dataset, a 1 GB library and circles of links. What can't be read is
-only tested on the simulated disk. The npm, pip and Python samples are tested on made-up projects,
-and the npm, cargo and pip ones were tried by hand on real output. The yarn, pnpm and Vite ones
-haven't been tried.
+records. They strip some of the teams in heaps with random demos and links between teams, and check
+what's left against a model. Scripts measure a large dataset, a 1 GB library and circles of links.
+What can't be read is only tested on the simulated disk. The npm, pip and Python samples are tested
+on made-up projects, and the npm, cargo and pip ones were tried by hand on real output. The yarn,
+pnpm and Vite ones haven't been tried.

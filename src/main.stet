@@ -90,6 +90,7 @@ fn print(text: Str) {
 fn plan(path: Path, options: Options) -> u8 {
   // A plan changes nothing.
   claim never uses files except [files.read, io.Folder.lock]
+  claim before print(_) { options.names_teams() }
 
   policy = read_policy(options)
   heap = io.Folder.open_to_read(path)
@@ -104,18 +105,44 @@ fn plan(path: Path, options: Options) -> u8 {
   0
 }
 
+spec fn Options.named(self) -> Selection { Selection { names: @teams.map(name => name.text()) } }
+
+// Each name was found to be a folder's at the top of the heap.
+spec fn Options.names_teams(self) -> Bool {
+  any io.Folder.list(_, path) returned top { path == "" and @named().is_among(top) }
+}
+
 // Each team is reported as soon as it's done, so a run that's cut short still says what it removed.
 fn strip(path: Path, options: Options) -> u8 {
+  // If teams are named, no other team's folder is renamed or erased.
+  claim before io.Folder.rename_new(_, from, _) { options.named().covers(from) }
+  claim before io.Folder.remove_tree(_, erased) {
+    options.named().covers(erased) or io.Folder.rename_new(to: erased) returned _
+  }
+
+  // If a name isn't a team's, nothing is changed and no report is printed.
+  claim before io.Folder.create_new(_, _, _) { options.names_teams() }
+  claim before io.Folder.rename_new(_, _, _) { options.names_teams() }
+  claim before io.Folder.remove_tree(_, _) { options.names_teams() }
+  claim before io.Folder.remove(_, _) { options.names_teams() }
+  claim before print(_) { options.names_teams() }
+
   policy = read_policy(options)
   heap = io.Folder.open_to_edit(path)
   _lock = lock(heap, shared: false)
 
   teams = planning.make_plan(heap, io.real_path(path), policy)
+  prove policy.selection == options.named()
+  prove options.names_teams()
   removal.drop_stale_tickets(heap, teams)
 
   var summary = Report.new(:done)
   for team in teams {
     if not policy.selection.has(team.name) { continue }
+    prove every lost: Text {
+      if team.would_lose(lost) { options.named().covers(lost) }
+    }
+
     print(summary.add_team(team, removal.strip_team(heap, team, policy.cookbook)))
   }
 

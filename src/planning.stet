@@ -104,7 +104,8 @@ spec fn is_kept_by_records(generated: Generated, found: Survey) -> Bool {
 }
 
 // It has a candidate for each generated folder that was found. One is only removable if it's
-// clutter, its team can be judged and the findings don't keep it. Then its records decide.
+// clutter, its team is selected and can be judged, and the findings don't keep it. Then its records
+// decide.
 spec fn Team.follows_from(
   self,
   found: Survey,
@@ -115,6 +116,7 @@ spec fn Team.follows_from(
   @candidates.size == found.generated.size and every at, candidate in @candidates {
     generated = found.generated[at]
     would_go = is_clutter(generated, found, policy, tickets)
+      and policy.selection.has(@name)
       and can_be_judged(found, policy, tickets)
       and not findings.keep(@name, candidate.path)
     candidate.path == generated.folder.path
@@ -140,6 +142,7 @@ fn weigh_team(
   }
 
   claim result.follows_from(found, policy, tickets, Findings {})
+  claim if not policy.selection.has(name) { result.candidates.all(each => not each.is_removable()) }
   claim if records.check failed _ { result.candidates.all(each => not each.is_removable()) }
 
   var team = Team {
@@ -156,16 +159,20 @@ fn weigh_team(
   for done, generated in found.generated {
     invariant team.candidates.size == done
     invariant may_lose_edit
-      == any each in found.generated[..done] { may_hide_edit(each, found, policy, tickets) }
+      == (is_selected
+        and any each in found.generated[..done] { may_hide_edit(each, found, policy, tickets) })
 
     invariant every at, candidate in team.candidates {
       each = found.generated[at]
       candidate.path == each.folder.path
         and if candidate.is_removable() {
-          is_clutter(each, found, policy, tickets)
+          is_selected
+            and is_clutter(each, found, policy, tickets)
             and (meets_records(each, found, policy) or unread_record is not none)
         } else {
-          not is_clutter(each, found, policy, tickets) or is_kept_by_records(each, found)
+          not is_selected
+            or not is_clutter(each, found, policy, tickets)
+            or is_kept_by_records(each, found)
         }
     }
 
@@ -211,7 +218,18 @@ fn weigh_team(
   if may_lose_edit and not policy.trusts_times { team.hold(:times_reset) }
 
   // What can't be read may hide a demo list or a link.
-  for unreadable in found.unreadable { team.hold(:unreadable(unreadable.path, unreadable.reason)) }
+  spec timed = team
+  for at, unreadable in found.unreadable {
+    invariant team.is_same_as(weighed)
+    invariant if at == 0 {
+      identical(team, timed)
+    } else {
+      team.candidates.all(each => not each.is_removable())
+    }
+
+    team.hold(:unreadable(unreadable.path, unreadable.reason))
+  }
+
   if unread_record is some(file) { team.hold(:unreadable(file.path, file.reason)) }
 
   prove team.is_same_as(weighed)
@@ -243,6 +261,12 @@ fn learn_names(found: Survey, edit atlas: Atlas) {
   }
 }
 
+spec fn Team.only_loses_selected(self, policy: Policy) -> Bool {
+  every candidate in @candidates {
+    if candidate.is_removable() { policy.selection.covers(candidate.path) }
+  }
+}
+
 fn weigh_teams(
   heap: io.Folder,
   top: [io.Entry],
@@ -255,6 +279,7 @@ fn weigh_teams(
     every candidate in team.candidates { is_within(team.name, candidate.path) }
   }
 
+  claim every team in result { team.only_loses_selected(policy) }
   claim every entry in top {
     if entry.stat.kind is :folder {
       any team in result { team.name == entry.name }
@@ -396,6 +421,15 @@ pub fn make_plan(heap: io.Folder, real_path: Str, policy: Policy) -> List<Team> 
     }
   }
 
+  // There's only a plan if each name is a team's, and it only removes what's in a selected team.
+  claim if succeeds {
+    any io.Folder.list(_, path) returned top { path == "" and policy.selection.is_among(top) }
+  }
+
+  claim if succeeds {
+    every team in result { team.only_loses_selected(policy) }
+  }
+
   top = heap.list()
   policy.selection.check(top)
   tickets = leftovers.tickets_in(top)
@@ -412,6 +446,7 @@ pub fn make_plan(heap: io.Folder, real_path: Str, policy: Policy) -> List<Team> 
     invariant every i in at..teams.size { identical(teams[i], weighed[i]) }
     invariant every i in 0..at { teams[i].was_surveyed(policy, tickets, findings) }
     invariant every i in 0..at { teams[i].has_taken_in(findings, weighed[i]) }
+    invariant every i in 0..at { teams[i].only_loses_selected(policy) }
 
     team.take_in(findings)
   }

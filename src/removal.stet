@@ -127,6 +127,10 @@ pub fn strip_team(heap: io.Folder, team: Team, cookbook: Cookbook) -> Map<Text, 
   var setbacks = Map<Text, Setback>(), moves = List<(Text, Text)>()
   for at, candidate in removable {
     invariant every move in moves { team.would_lose(move.0) and was_set_aside(move.0, move.1) }
+    invariant every move in moves {
+      any condemn returned place { place == move.1 }
+    }
+
     invariant every done in removable[..at] {
       setbacks.has(done.path) or any move in moves { move.0 == done.path }
     }
