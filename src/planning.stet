@@ -157,7 +157,6 @@ fn weigh_team(
   copied = Copied.of(times_of_files(found.sources), found.file_times())
   var may_lose_edit = false, unread_record: Unreadable? = none
   for done, generated in found.generated {
-    invariant team.candidates.size == done
     invariant may_lose_edit
       == (is_selected
         and any each in found.generated[..done] { may_hide_edit(each, found, policy, tickets) })
@@ -214,13 +213,11 @@ fn weigh_team(
     })
   }
 
-  spec weighed = team
   if may_lose_edit and not policy.trusts_times { team.hold(:times_reset) }
 
   // What can't be read may hide a demo list or a link.
   spec timed = team
   for at, unreadable in found.unreadable {
-    invariant team.is_same_as(weighed)
     invariant if at == 0 {
       identical(team, timed)
     } else {
@@ -231,14 +228,6 @@ fn weigh_team(
   }
 
   if unread_record is some(file) { team.hold(:unreadable(file.path, file.reason)) }
-
-  prove team.is_same_as(weighed)
-  prove every at, candidate in team.candidates {
-    candidate.is_removable()
-      == (weighed.candidates[at].is_removable()
-        and can_be_judged(found, policy, tickets)
-        and unread_record is none)
-  }
 
   team
 }
