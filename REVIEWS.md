@@ -1,0 +1,83 @@
+# Reviews
+
+## 2027-01-08, at 9286623
+I ran the built program on the real disk, with the sample recipes. These all worked:
+- `--team` with odd names (dashes, blanks, control characters, not UTF-8), each kind of wrong name,
+  and another team's demo, link, hard link and leftover.
+- A strip of 200 teams that was killed and run again, and a second run beside it.
+- Pipes, sockets, dangling links, stale tickets and folders 1,500 deep.
+
+I also tried real venvs and cargo builds, many spellings of a path, large datasets and the gaps
+below. I didn't try unreadable files, mounts or a power cut, and the npm, yarn and Vite projects
+were made up. Below, "a Vite project" is one whose dist would go if nothing needed it.
+
+### Bugs, worst first
+**1. A demo loses the target of a link that has the target's own name.**
+- Input: on its laptop, a team has a Vite project in hack/, with a DEMO.txt of `demo`. There it runs
+  `mkdir demo; ln -s "$PWD/dist" demo/`. The folder is copied with `cp -a` to heap/ann, so
+  ann/demo/dist is a link to /Users/ann/hack/dist.
+- Right: ann/dist stays. SPEC.md keeps the targets of a demo's links, and NOTES.md says that
+  "/Users/ann/hack/dist keeps ann's dist".
+- Seen: `removed  dist`, with no doubt or hold, and exit 0. If the link is called demo/site, dist
+  stays. It's the same outside a demo: with ann/demo/node_modules as a link to
+  /Users/ann/hack/node_modules, ann/node_modules is removed. If DEMO.txt lists `demo/dist`, the team
+  is held, since that "isn't there".
+
+**2. A module's path with no extension keeps nothing, if a whole path is on its way.** In each of
+these, ann/web is a Vite project.
+- Input A: ann/DEMO.txt lists s.js, which has `require("/Users/ann/hack/web/dist/app")`.
+  web/dist/app.js exists.
+- Input B: there's no demo. ann/site is a link to /Users/ann/hack/web, and ann/a.js has
+  `import "./site/dist/app"`.
+- Input C: ann/DEMO.txt lists s.js, which has `require("HEAP/ann/server")`, where HEAP is the heap's
+  whole path. ann/server.js has `express.static("web/dist")`.
+- Right: web/dist stays. README.md counts `import "./dist/a"`. NOTES.md says that a demo's link may
+  leave out .js, that a whole path counts, and that a link from a laptop means its tail.
+- Seen: `removed  web/dist` in all three, with no doubt. With `.js` written out it stays in each, and
+  it does with `require("./server")` in C.
+
+**3. A demo's 1.3 MB table takes over two minutes to plan.**
+- Input: ann/DEMO.txt lists app.py, which has `open("data/labels.csv")`. data/ has 10,000 folders, p0
+  to p9999, each with five files such as p7/images/p7_0.png. labels.csv has a row for each file, such
+  as `p7,images/p7_0.png,1`.
+- Right: seconds. With the rows written as `p7/images/p7_0.png,1` it takes 1.1 s, and README.md gives
+  12 s for 1 GB of rows.
+- Seen: 139 s, with nothing printed meanwhile. With three files in each, 1,000 folders take 0.7 s,
+  2,000 take 3.1 s and 4,000 take 12 s. The answer is right.
+
+### For the owner to decide
+In each of these the folder was removed with no warning. README.md or NOTES.md allows it, though
+the first four are easy to miss there.
+
+- **A file that was moved into a venv or a cargo target is lost for good.** It keeps its older time,
+  so it looks like no edit. I lost levels/1.json after `cargo build; mv levels target/debug/`, and an
+  older venv/bin/start.sh and venv/share/model.pt, which no RECORD lists. The same move into a Vite
+  dist or an npm package keeps the folder, though the report blames another file.
+- **A folder goes though a local dependency is gone.** requirements.txt has
+  `mylib/out/mylib-1.0-py3-none-any.whl`, and mylib/ wasn't handed in. That line "names" mylib, so
+  the venv goes with the last copy of it. With `./` in front, it stays. A cargo target goes too if
+  the crate of a `path = "../k"` dependency is missing.
+- **Any file meets Vite's `src/**`.** dist goes if src has only an emptied main.js and a .DS_Store.
+- **A laptop's path can be taken for the wrong folder.** With a team called app, ann's demo link to
+  /Users/ann/app/dist keeps app/dist and loses ann/dist. With a second Vite project in ann/demo, a
+  link from there to /Users/ann/hack/dist keeps demo/dist and loses dist.
+- **A listed demo may no longer run.** A listed s.js with `require("pad")` loses node_modules. A
+  DEMO.txt of `http://localhost:8000/web/dist/` loses web/dist. So does a listed script with that
+  address, `cd web && npm run preview`, `node server` (where server.js names web/dist),
+  `~/hack/web/dist`, `$HOME/hack/web/dist`, `${D:-web/dist}`, `%~DP0web\dist` or `“web/dist”`. A
+  script in Windows-1252 loses café/dist, and a listed .map file keeps nothing that it names.
+- **Some links in a page keep nothing:** an import map, `src="C:\Users\ann\hack\web\dist\app.js"`,
+  `file://localhost/…`, a path that depends on `<base href>`, and `../dist` from behind a linked
+  folder. A link to WEB/dist kept web/dist and lost Web/dist.
+- **One old file lifts the hold for lost times.** Adding a rules.pdf that keeps its own older time, as
+  `mv` does, lifted a copied team's hold. Rule 8 in NOTES.md reads as if that can't happen.
+- **Other limits that are already listed:** an edit within the grace, or to every file of a dist at
+  once; an unlisted package under yarn; a crate that lost its src but has another crate inside; and a
+  venv whose version isn't the pinned one.
+
+These two lose nothing:
+- **`--team` can be far slower than the whole heap.** With 200 teams that each have 100 MB of scripts
+  in node_modules, a plan took 1.1 s for all and 39 s for one. That was from the cache, since the
+  teams' files were hard links. A real heap would have 20 GB read for each run. README.md's 13 s
+  against 7 understates it.
+- **Any demo.txt in a package keeps its node_modules,** even one that only says `hello`.
