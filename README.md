@@ -176,25 +176,33 @@ Beside the limits in bold above, a folder that should stay can be removed in the
 
 ## How sure it is
 ### Proved
-**What's removable,** given the files that the walk of a team found. A folder is removable in the
-plan if all of these hold, and only then:
+A run first walks each team's folder, to list its files. A strip renames each folder before it erases
+it, and meanwhile keeps a *ticket* at the top of the heap, which is an empty file with the new name.
+A renamed folder that an interrupted strip didn't erase is a *leftover*.
+
+**What's removable,** given the files that the walk found. A folder is removable in the plan if all
+of these hold, and only then:
 - A recipe's marker is in its project, and that recipe's stamp is in the folder.
 - For each such recipe, all that it `needs` is in the project and isn't empty, the folder meets its
   `contains` and `source_extension`, and no stamp is more than a day ahead.
-- For each such recipe, no file but scratch is newer by more than the grace than the newest stamp,
-  or than another such file of its innermost package. With `written_at_once`, the whole folder is
-  one package.
+- For each such recipe, its times show no edit. Apart from scratch, no regular file is more than the
+  grace later than the newest stamp, or than another file of its own package. With
+  `written_at_once`, the whole folder is one package. Outside a package, an older file that was
+  moved in passes this.
 - It has no .git or .hg in it, and no folder that's write-protected or on another disk.
-- It passed the check of each such recipe's `records`, and no check in its team failed on a read.
-- The walk could read all of the team. Unless the times are trusted, the rule for lost times doesn't
-  hold the team, and its files aren't all within five minutes. Records have no say in that.
+- It passed the check of each such recipe's `records`.
+- No read failed in the walk of its team, or in a check of the team's records.
+- Unless you give `--trust-times`, the rule for lost times doesn't hold the team, and the team's
+  files aren't all within five minutes. Records have no say in that.
 - Its team was named with `--team`, or none was.
 - The search for demos and links found no reason to keep it, and put neither its team nor the whole
   heap on hold.
 
-A folder with the name of an interrupted run's leftover needs a ticket in place of the first five.
-Lost times don't hold up a team that would only lose leftovers. If a team's files were all within
-five minutes, later ones within the counts never hide that a folder of those was copied.
+A leftover needs its ticket in place of the first five. Lost times don't hold up a team that would
+only lose leftovers.
+
+If all of a team's files were within five minutes, it still counts as copied after it gains up to
+five files of its own, and fewer than it had. That leaves out an added file with an older time.
 
 **Records,** given what was parsed from each, and which things were taken for packages:
 - npm's pass if the three files were understood and every package meets rule 2, and rule 3 for the
@@ -204,31 +212,33 @@ five minutes, later ones within the counts never hide that a folder of those was
 - A check changes nothing, and only reads paths inside the folder's own project. If a read fails,
   none of that team's folders is removable.
 
-**Demos and links,** given the paths that were read from each file, and the places that each was
-found to pass through:
-- No folder that such a path passes through is removable. If the path met something that couldn't be
-  read, that goes for the part before it.
-- Every demo list that the walk found, or that's at the top, is read, and each of its lines is
-  followed. What a line leads to stays, and so does all that's in it, the targets of its symbolic
-  links, and so on. Each regular file among those is handed on to be searched for paths.
+**Demos and links.** What the search finds to be needed is proved to stay. **It isn't proved to find
+all that a demo or a page needs.** Three jobs are only tested: reading the paths in a file, choosing
+which of a demo's paths to follow and from where, and working out where a path or a symbolic link
+leads. [REVIEWS.md](REVIEWS.md) has cases where those lose a folder. Given their answers:
+- If a path was followed, no folder that it passed through is removable. If it met something that
+  couldn't be read, that goes for the part before it.
+- Every demo list that the walk found, or that's at the top of the heap, is read, and each of its
+  lines is followed. What a line leads to stays, and so does all that's in it, the targets of its
+  symbolic links, and so on.
 - If reading a list, or a file, a folder or a link on a demo's way fails, the whole heap is on hold.
 - A list that's a link to no file puts its team on hold. So does a line that leads nowhere, unless
   the list is inside a generated folder.
-- The search for links starts at the top, and only leaves out the folders that are to be removed. So
-  a folder that's saved is searched in turn. It follows each symbolic link, and each link that it
-  reads in a page, from the page's own place and from each symbolic link to it. Where it can't read
-  something, it puts that team on hold.
+- The search for links covers the whole heap, but for the folders that are to be removed. So a folder
+  that a link keeps is searched too. The search follows each symbolic link, and each link that it
+  reads in a page, from the page's own place and from each symbolic link to the page. Where it can't
+  read something, it puts that team on hold.
 
 **What a run changes,** in the whole program:
 - It only renames a folder that the plan found removable. It only erases one that it has renamed, or
   a leftover that the plan found removable. All else that it makes or removes has a ticket's name.
 - With `--team`, each folder that it renames, and each leftover that it erases, is in a named team.
-- It changes nothing and prints no report until each name has been found to be a folder's at the top
-  of the heap.
+- It changes nothing and prints no report until it has found a folder at the top of the heap for each
+  name that was given to `--team`.
 - It only touches a team's folders after a second walk could read all of the team, and gave the same
-  fingerprint as the first.
-- A ticket is synced before its folder is renamed. It's only removed once that folder is erased, or
-  if the plan has no folder with its name.
+  fingerprint as the first. That's a hash of the files' names, sizes, modes and times.
+- A ticket is safely on the disk before its folder is renamed. It's only removed once that folder is
+  erased, or if the plan has no folder with its name.
 - Stripping a team erases each of its removable folders, or else returns a failure for it.
 
 The compiler checks that `plan` only reads and takes a lock, and that `strip` has no other way to
