@@ -1,9 +1,7 @@
 # Notes
 
 ## Open questions
-- With `--team ann`, should a link from one of bob's generated folders keep a folder of ann's, if a
-  strip of the whole heap would remove both? It does for now, by rule 4: bob's folder stays, and he
-  may still be being judged. The cost is that such a run searches all of the other teams' packages.
+None.
 
 ## Rules that must always hold
 1. A folder is never removed on the strength of its name alone.
@@ -100,6 +98,8 @@
   ticket, is at the top of the heap meanwhile. A later strip clears both. With no ticket, it stays.
   While anything in the heap can't be read, a ticket stays even if its folder seems to be gone.
 - Sizes are disk blocks. A file with hard links counts for the removal that takes its last name.
+- With `--team ann`, a link from one of bob's generated folders keeps a folder of ann's, even if a
+  strip of the whole heap would remove both. That's rule 4, since bob's folder stays.
 - With `--team`, a file that has a hard link in another team frees nothing, since that name stays.
 - With `--team`, a folder that an interrupted run left in another team stays, and so does its
   ticket. A ticket whose folder is gone is no team's, and any strip clears it.
