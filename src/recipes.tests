@@ -1,3 +1,7 @@
+import server/scenarios { write_file }
+import ./heaps { build_time, planned, put }
+import ./main
+
 fn with_output(fields: Str) -> Cookbook {
   Cookbook.parse(`{"recipes": [{"name": "x", "markers": ["x"], "generates": [{` + fields + "}]}]}")
 }
@@ -25,4 +29,37 @@ test "a slip in a recipe is refused" {
     `"folder": "out", "needs": ["a"], "stamps": ["a"], "neds": ["b"]`,
   )
   expect with_output(fields) fails json.Error { .. }
+}
+
+const samples: [u8] = embed "../recipes.json"
+
+fn with_samples(scene: fn()) {
+  main.with_tool(() => {
+    write_file("recipes.json", samples)
+    scene()
+  })
+}
+
+// Writes a crate that has been built, but none of its sources.
+fn put_crate(folder: Str) {
+  for name in ["Cargo.toml", "Cargo.lock"] { put("{folder}/{name}") }
+  for name in ["debug/game", "debug/.fingerprint/game-1/bin-game"] {
+    put("{folder}/target/{name}", at: build_time)
+  }
+}
+
+const target_goes = "remove | target | cargo"
+const target_stays = `keep | target | can't be rebuilt without **/src/{main.rs,lib.rs,bin/**/*.rs}`
+
+test "a crate that lost its main file keeps its target" with scenarios {
+  with_samples(() => {
+    for team in ["ann", "bob", "cy", "di", "ed"] { put_crate(team) }
+    put("ann/src/u.rs")
+    put("bob/src/u.rs")
+    put("bob/src/main.rs", "")
+    put("cy/src/lib.rs")
+    put("di/src/bin/tool.rs")
+    put("ed/util/src/lib.rs")
+    expect planned() == [target_stays, target_stays, target_goes, target_goes, target_goes]
+  })
 }
