@@ -63,3 +63,36 @@ test "a crate that lost its main file keeps its target" with scenarios {
     expect planned() == [target_stays, target_stays, target_goes, target_goes, target_goes]
   })
 }
+
+// A file of a crate's, and whether `cargo build` finds something to build if it's the only one.
+table CrateFile | path: Str             | is_enough: Bool {
+  program       | "src/main.rs"         | true
+  library       | "src/lib.rs"          | true
+  tool          | "src/bin/tool.rs"     | true
+  large_tool    | "src/bin/big/main.rs" | true
+  module        | "src/u.rs"            | false
+  inner_module  | "src/ui/main.rs"      | false
+  like_bin      | "src/binary.rs"       | false
+  like_main     | "src/domain.rs"       | false
+  notes         | "src/bin/notes.txt"   | false
+  misplaced     | "main.rs"             | false
+  build_script  | "build.rs"            | false
+}
+
+data Upload { file: CrateFile, is_nested: Bool }
+
+test "a target goes just if cargo has something left to build" (
+  whole: Set<Upload>,
+  emptied: Set<Upload>,
+) with scenarios {
+  with_samples(() => {
+    put_crate("ann")
+    for upload in whole.union(emptied) {
+      crate = if upload.is_nested { "ann/crates/util" } else { "ann" }
+      put("{crate}/{upload.file.path}", if whole.has(upload) { "x" } else { "" })
+    }
+
+    can_build = whole.any(upload => upload.file.is_enough)
+    expect (planned() == [target_goes]) == can_build
+  })
+}
