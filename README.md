@@ -72,6 +72,10 @@ has a `name`, the `markers` (any one of which makes a folder a project), and a l
 
 Patterns match a whole relative path, and may use `*`, `**`, `?`, `[a-z]` and `{a,b}`.
 
+The cargo sample needs a src/main.rs, a src/lib.rs or a .rs file under src/bin that isn't empty, and
+a nested crate's counts. **Any other lost source, or a lost `path` dependency, isn't noticed.** It
+doesn't read Cargo.toml, so a crate whose main file has another name keeps its target needlessly.
+
 ## Records
 The npm and pip samples have `records`. They're checked for a folder that its recipes would let go,
 and it stays for the first rule below that it breaks. The report names the first offender in byte
@@ -271,6 +275,6 @@ paths start. They try each way to a page behind a linked folder against what a b
 check npm's packages against a model, and plan projects with random mishaps both with and without
 records. They strip some of the teams in heaps with random demos and links between teams, and check
 what's left against a model. Scripts measure a large dataset, a 1 GB library and circles of links.
-What can't be read is only tested on the simulated disk. The npm, pip and Python samples are tested
-on made-up projects, and the npm, cargo and pip ones were tried by hand on real output. The yarn,
-pnpm and Vite ones haven't been tried.
+What can't be read is only tested on the simulated disk. The npm, cargo, pip and Python samples are
+tested on made-up projects, and the first three were tried by hand on real output. The yarn, pnpm
+and Vite ones haven't been tried.

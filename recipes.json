@@ -48,7 +48,7 @@
       "markers": ["Cargo.toml"],
       "generates": [{
         "folder": "target",
-        "needs": ["Cargo.toml", "Cargo.lock", "**/src/**/*.rs"],
+        "needs": ["Cargo.toml", "Cargo.lock", "**/src/{main.rs,lib.rs,bin/**/*.rs}"],
         "stamps": ["**/.fingerprint/*/*"],
         "contains": ["CACHEDIR.TAG", "*/CACHEDIR.TAG", ".*.json", "**/{debug,release,doc,tmp}/**"],
         "scratch": [".*.json"]
