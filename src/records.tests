@@ -564,6 +564,24 @@ test "a package that was asked for has to be named by a line of requirements.txt
   })
 }
 
+test "a path in requirements.txt names no package, whether or not it's there" with scenarios {
+  with_records(() => {
+    put_venv()
+    install("mylib")
+    if each(false, true) { put("ann/mylib/setup.py") }
+    (text, goes) = each(
+      ("mylib/out/mylib-1.0-py3-none-any.whl\n", false),
+      ("  mylib\\out\\mylib-1.0.tar.gz\r\n", false),
+      ("mylib/\n", false),
+      ("mylib@https://a.example/mylib-1.0-py3-none-any.whl\n", true),
+      ("mylib==1.0 \\\n    --hash=sha256:00\n", true),
+      ("mylib/docs\nmylib  # see docs/a.md\n", true),
+    )
+    put("ann/requirements.txt", "six\n{text}")
+    expect judged() == [if goes { pip_goes } else { not_required("mylib") }]
+  })
+}
+
 test "a name's case and its runs of signs don't matter, however the file is saved" with scenarios {
   with_records(() => {
     put_venv()
