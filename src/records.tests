@@ -582,6 +582,50 @@ test "a path in requirements.txt names no package, whether or not it's there" wi
   })
 }
 
+// A line of requirements.txt, and whether it has pip download the package that ~ stands for. In
+// `text`, ^ stands for a slash of either kind.
+table Requirement | text: Str                      | downloads: Bool {
+  bare            | "~"                            | true
+  pinned          | "~==1.0"                       | true
+  extras          | "~[fast] >= 1"                 | true
+  marker          | "~; platform_release != 'a^b'" | true
+  address         | "~@https://a.example/~.whl"    | true
+  comment         | "~ # was vendor^~"             | true
+  continued       | "~ \\\n  --hash=sha256:00"     | true
+  folder          | "~^"                           | false
+  wheel           | "~^out^~-1.0-py3-none-any.whl" | false
+  folder_extras   | "~^.[fast] # ours"             | false
+  inner_folder    | "vendor^~"                     | false
+  dotted_folder   | ".^~"                          | false
+  whole_path      | "^~"                           | false
+  archive         | "~-1.0.tar.gz"                 | false
+  editable        | "-e ~^"                        | false
+  file_address    | "~ @ file:///~.whl"            | false
+  commented_out   | "# ~"                          | false
+}
+
+data Line { requirement: Requirement, is_ours: Bool, is_indented: Bool, has_backslashes: Bool }
+
+fn Line.written(self) -> Text {
+  text = @requirement.text
+    .replace("~", if @is_ours { "My.lib" } else { "other" })
+    .replace("^", if @has_backslashes { "\\" } else { "/" })
+  "{if @is_indented { " \t" } else { "" }}{text}\n"
+}
+
+test "a venv goes just if pip would download its package again" (
+  lines: List<Line>,
+  saved: main.Saved,
+) with scenarios {
+  with_records(() => {
+    put_venv()
+    install("my_lib")
+    put("ann/requirements.txt", saved.bytes(lines.map(line => line.written()).join("") + "six"))
+    comes_back = lines.any(line => line.is_ours and line.requirement.downloads)
+    expect judged() == [if comes_back { pip_goes } else { not_required("my_lib") }]
+  })
+}
+
 test "a name's case and its runs of signs don't matter, however the file is saved" with scenarios {
   with_records(() => {
     put_venv()
