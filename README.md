@@ -97,7 +97,8 @@ exempt from rules 5 and 6, and pip, setuptools and wheel from rules 6 and 7.
 5. Every file or link under site-packages is in some RECORD, but for virtualenv's own.
 6. Every file that has `sha256=` hashes matches one, whatever its time.
 7. A line of requirements.txt names each package that has a REQUESTED file. A line with `file:` in
-   it names none.
+   it names none. Nor does a path, which is a line with a slash or a backslash straight after its
+   first name, such as `mylib/out/mylib.whl`, whether or not the path is there.
 
 A folder that passes those four but has no package stays too, as one from Windows does, with its
 Lib/site-packages. The report says `no records of pip's were found in it`.

@@ -8,6 +8,7 @@ import ./patterns { any_matches }
 import ./places { below, join, parent_of }
 import ./projects { Project }
 import ./recipes { Output }
+import ./spellings
 import ./survey { Item, item_at }
 
 // Returns the rest of a path that's under lib/*/site-packages.
@@ -126,13 +127,15 @@ fn first_altered(project: Project, files: [Item], rows: [Row]) -> Text? {
 const name_characters = ascii_set_where(c => c.is_letter() or c.is_digit() or c is '-' | '_' | '.')
 
 // Returns the normalized names in requirements.txt. A file on a team's laptop rebuilds nothing, so
-// a line that has one names no package.
+// a line that has one names no package, and nor does a path such as mylib/a.whl.
 fn read_requirements(project: Project) -> Set<Text> {
   contents = project.read_source("requirements.txt") else return Set()
   var names = Set<Text>()
   for raw_line in encodings.lines_of(contents) {
     line = raw_line.trim().lower_ascii()
-    if not line.contains("file:") { names.add(normalized(line[..line.skip(0, name_characters)])) }
+    end = line.skip(0, name_characters)
+    is_path = line.contains("file:") or spellings.starts_with_slash(line[end..])
+    if not is_path { names.add(normalized(line[..end])) }
   }
 
   names

@@ -82,6 +82,9 @@ fn without_detours(path: Str) -> Text {
   names.join("/")
 }
 
+// Either kind counts, since the text may be from Windows.
+pub fn starts_with_slash(text: Str) -> Bool { text.starts_with("/") or text.starts_with("\\") }
+
 // Whether it may start from the top of a disk. //a.example/b is on the web, but file:///b isn't.
 pub fn is_whole(path: Str) -> Bool {
   path.starts_with("/") and (path.starts_with("///") or not path.starts_with("//"))
