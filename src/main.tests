@@ -1452,6 +1452,32 @@ test "a demo's path keeps its folder, though it has punctuation in it or after i
   })
 }
 
+test "a listed Makefile, batch file or notebook keeps what it runs after a mark" with scenarios {
+  with_tool(() => {
+    for site in ["@f", "a", "b", "c", "d", "e", "f", "g"] { put_site("ann/{site}") }
+    put("ann/DEMO.txt", "Makefile\nrun.bat\nshow.ipynb\n")
+    put("ann/Makefile", "demo:\n\t@./a/dist/app.js\n\t+@-b/dist/app.js\n\tcat @f/dist/app.js\n")
+    put("ann/run.bat", "@c\\dist\\index.html\r\n")
+    put("ann/show.ipynb", `{"source": ["!./d/dist/app.js\n"]}`)
+    put("ann/other.html", `<a href="@e/dist/index.html">`)
+    put("ann/other.mk", "demo:\n\t@g/dist/app.js\n")
+    expect planned() == ["@f", "a", "b", "c", "d", "e", "f", "g"].map(site => {
+      if site is "e" | "g" { removed("{site}/dist") } else { demo("{site}/dist") }
+    })
+  })
+}
+
+test "a mark at the start of a demo list's line is part of its name" with scenarios {
+  with_tool(() => {
+    put_site("ann/web")
+    put("ann/DEMO.txt", "-web/dist")
+    expect planned() == [
+      "on hold: ann/DEMO.txt lists -web/dist, which isn't there",
+      "keep | web/dist | the team is on hold",
+    ]
+  })
+}
+
 // How a script may write a path. In `text`, @ stands for it.
 table Usage     | text: Str                   | has_escapes: Bool {
   double_quotes | `serve "@" && exit`         | false
