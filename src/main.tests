@@ -1514,6 +1514,53 @@ test "a demo's script keeps just its own folder, whatever that's called" (pieces
   })
 }
 
+// What make, a batch file or a notebook may put before a command.
+table Mark | text: Str {
+  silent   | "@"
+  may_fail | "-"
+  always   | "+"
+  shell    | "!"
+}
+
+type Marks = List<Mark> where it.size <= 4
+
+// Each way to write a command that's in the site's dist. In `text`, ^ stands for its marks, which
+// may be a part of the site's name if they're right before it.
+table Invocation | site: Str | text: Str                          | may_be_name: Bool {
+  plain          | "web"     | "demo:\n\t^web/dist/app.js --fast" | true
+  windows        | "web"     | `^web\dist\index.html`             | true
+  sentence       | "web"     | "Run ^web/dist!"                   | true
+  starting_place | "web"     | "^web ^dist"                       | true
+  quoted         | "my site" | `"^my site/dist/app.js"`           | true
+  escaped        | "my site" | `^my\ site/dist/app.js`            | true
+  dotted         | "web"     | `"^./web/dist/app.js\n"`           | false
+  variable       | "web"     | "^$HERE/web/dist/app.js"           | false
+  batch          | "web"     | `^%~dp0web\dist\index.html`        | false
+  whole          | "web"     | "^/Users/ann/hack/web/dist/app.js" | false
+}
+
+test "a demo's word keeps just what it names as written, or with none of its marks" (marks: Marks)
+    with scenarios {
+  set_time_limit(120s)
+  with_tool(() => {
+    run = marks.map(mark => mark.text).join("")
+    names = List
+      .filled_by(run.size + 1, at => Text(run[at..]))
+      .flat_map(start => ["{start}my site", "{start}web"])
+      .sorted()
+    for site in names { put_site("ann/{site}") }
+    put("ann/DEMO.txt", "run")
+    for invocation in Invocation.all {
+      put("ann/run", invocation.text.replace("^", run))
+      expect planned() == names.map(site => {
+        is_named =
+          site == invocation.site or (invocation.may_be_name and site == run + invocation.site)
+        if is_named { demo("{site}/dist") } else { removed("{site}/dist") }
+      })
+    }
+  })
+}
+
 test "a demo's script that names a folder by its whole path keeps it" with scenarios {
   with_tool(() => {
     put_site("ann/web")
