@@ -121,7 +121,8 @@ be read, every team is, since a demo may use another team's folders. The report 
 What's listed survives, with the targets of its symbolic links and the paths that its text files
 name, and so on from those. In those files, any word, shell argument or quoted text may be a path,
 with or without a full stop after it. A backslash may also stand for a slash, or escape a space or a
-sign, and a start such as `$HERE/` or `%~dp0` is dropped.
+sign, and a start such as `$HERE/` or `%~dp0` is dropped. Each is tried as it's written, and without
+the whole run of `@`, `-`, `+` and `!` at its start, as in a Makefile's `@./target/release/game`.
 
 A path may start from the file's folder or one above it, or from any folder of the same team that
 the same file names, and so on from there, in any order. So `start web\dist\index.html`,

@@ -40,6 +40,7 @@ const value_ends = ascii_set(" \t\r\n>")
 const word_ends = ascii_set(" \t\r\n\"'`()[]\{\}<>=,;:|&*?#\\")
 const argument_ends = ascii_set(" \t\r\n\"'`()<>=;|&")
 const sentence_ends = ascii_set(".!")
+const command_marks = ascii_set("@-+!")
 const number_bytes = ascii_set("0123456789.")
 const delay_ends = ascii_set(";,")
 const refresh_delay = ascii_set(" \t\r\n0123456789.;,")
@@ -245,7 +246,14 @@ fn add_phrase(edit found: Set<Text>, phrase: [u8]) {
   if phrase.has('\\') { add_word(edit found, spellings.unescaped(phrase)) }
 }
 
+// A command may have marks before it, as in make's @./run. But a name may start with them too.
 fn add_word(edit found: Set<Text>, word: [u8]) {
+  add_path(edit found, word)
+  start = word.skip(0, command_marks)
+  if start > 0 { add_path(edit found, word[start..]) }
+}
+
+fn add_path(edit found: Set<Text>, word: [u8]) {
   // In $HERE/dist, "$(dirname "$0")/dist" and %~dp0dist, the start most likely stands for the
   // script's folder, or one above it.
   path = if word.starts_with("$") or word.starts_with(")/") {
@@ -284,7 +292,7 @@ test "odd spellings of a link are found" {
 
 test "words are found in a shell script" {
   expect words_in(`cd "my app" && $HERE/out/run --data=x.csv`)
-    == Set.of(["cd", "my", "app", "my app", "out/run", "--data", "x.csv"])
+    == Set.of(["cd", "my", "app", "my app", "out/run", "--data", "data", "x.csv"])
 }
 
 test "any text at all can be searched" (before: List<u8>, after: List<u8>) {
