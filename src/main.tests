@@ -1167,6 +1167,17 @@ test "a demo's link to a laptop's path is looked for above that link, and throug
   })
 }
 
+test "a link from a laptop keeps its target, though it has the target's name" with scenarios {
+  with_tool(() => {
+    put_site("ann")
+    put_site("bob")
+    link("ann/demo/dist", "/Users/ann/hack/dist")
+    expect planned() == [linked("dist", "ann/demo/dist"), remove_dist]
+    put("ann/DEMO.txt", each("demo", "demo/dist", "demo/dist/index.html"))
+    expect planned() == [demo("dist"), remove_dist]
+  })
+}
+
 test "a demo that links to a folder above the heap keeps all of it" with scenarios {
   with_tool(() => {
     put_site("bob/web")
