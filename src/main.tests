@@ -1178,6 +1178,61 @@ test "a link from a laptop keeps its target, though it has the target's name" wi
   })
 }
 
+// Where Ann's folder was on her laptop, as her links spell it.
+table Laptop | path: Str {
+  whole      | "/Users/ann/hack"
+  like_demo  | "/Users/ann/demo"
+  relative   | "../../../../../hack"
+}
+
+table Target | path: Str         | folder: Str {
+  dist       | "dist"            | "dist"
+  file       | "dist/app.js"     | "dist"
+  inner_dist | "web/dist"        | "web/dist"
+  inner_file | "web/dist/app.js" | "web/dist"
+}
+
+table LinkName | text: Str {
+  unrelated    | "site"
+  dist         | "dist"
+  capitals     | "DIST"
+  web          | "web"
+  file         | "app.js"
+  hack         | "hack"
+  team         | "ann"
+}
+
+// The first link leads to the laptop, and each of the others to the one before it.
+test "a laptop's link keeps just its target, whatever it and the links to it are called" (
+  laptop: Laptop,
+  target: Target,
+  first: LinkName,
+  others: Set<LinkName>,
+  is_deep: Bool,
+) with scenarios {
+  set_time_limit(120s)
+  with_tool(() => {
+    for site in ["ann", "ann/web"] { put_site(site) }
+    folder = if is_deep { "demo/inner" } else { "demo" }
+    link("ann/{folder}/{first.text}", "{laptop.path}/{target.path}")
+    var last = first
+    for name in others {
+      if name == first { continue }
+      link("ann/{folder}/{name.text}", last.text)
+      last = name
+    }
+
+    folders = ["dist", "web/dist"]
+    expect planned().map(row => row.starts_with("keep"))
+      == folders.map(each => each == target.folder)
+    for line in [Text("demo"), "{folder}/{first.text}", "{folder}/{last.text}"] {
+      put("ann/DEMO.txt", line)
+      expect planned()
+        == folders.map(each => if each == target.folder { demo(each) } else { removed(each) })
+    }
+  })
+}
+
 test "a demo that links to a folder above the heap keeps all of it" with scenarios {
   with_tool(() => {
     put_site("bob/web")
