@@ -73,8 +73,9 @@ None.
 - Links count across teams, and from the top of the heap. A link at the top isn't a team.
 - In a page or a demo's file, a path with a leading slash is tried from each folder above the file,
   and also as a whole path, as is one after `file://`. One such as //a.example/b is on the web.
-- A link that ends outside the heap is taken to mean the longest tail of its path that exists in a
-  folder above the link, so /Users/ann/hack/dist keeps ann's dist. Links outside aren't followed.
+- Of a laptop path's tails, the longest counts, in the nearest folder that has it. One that leads
+  the link back to itself, even by way of other links, is passed over. Links outside the heap aren't
+  followed.
 - A page's links start from where it really is, and from each symbolic link to it. It's a page if
   either has a page's name.
 - In a demo's .html, .htm or .css file, a word's `..` goes back up a linked folder as a link's does,

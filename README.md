@@ -136,6 +136,11 @@ on the way to that file, as it does in a browser. So if web/show is a link to ..
 **A path that's put together in any other way isn't seen,** such as `"di" + "st"` or
 `web/*/dist`. The team should list that folder in DEMO.txt.
 
+A symbolic link or a whole path that ends outside the heap may be from the team's laptop. It's taken
+to mean the longest tail of its path that's in a folder above it, and a link never stands for
+itself. So if ann/demo/dist is a link to /Users/ann/hack/dist, it keeps ann/dist. That's a guess:
+**a laptop's path can be taken for the wrong folder, even another team's,** and the right one lost.
+
 Outside a demo, a folder stays if anything that stays links into it, by a symbolic link or by a link
 in a page. A page is a file that ends in .html, .htm, .svg, .css, .scss, .md, .js, .mjs, .cjs, .jsx,
 .ts, .tsx, .vue or .svelte. These forms count, in a demo too:
@@ -273,7 +278,8 @@ The proofs stop at these jobs, and take their answers as given:
 Tests kill a strip, cut its power, fail its disk and run two at once, check random trees against a
 model of the walk and random symbolic links against a simulated kernel, draw each form of link in
 random spellings, encodings and folder names, and check random demos against a model of where their
-paths start. They try each way to a page behind a linked folder against what a browser would load,
+paths start. They draw the names of laptops' links, a demo's marks and the lines of requirements.txt.
+They try each way to a page behind a linked folder against what a browser would load,
 check npm's packages against a model, and plan projects with random mishaps both with and without
 records. They strip some of the teams in heaps with random demos and links between teams, and check
 what's left against a model. Scripts measure a large dataset, a 1 GB library and circles of links.

@@ -23,6 +23,7 @@ pub data Trail {
   link_folders: List<Text> = [],  // the folder of each link on the way
   crossings: List<Crossing> = [],  // the links on the way that lead to folders
   file_links: List<Text> = [],  // those that lead to the file at its end
+  wrong_tails: List<Text> = [],  // the places of those that led a link back to itself
 }
 
 // Returns the links that a path on this trail is still inside. The trail may have started in one.
@@ -209,13 +210,18 @@ fn Atlas.leads_somewhere(edit self, folder: Str, names: Str) -> Bool {
   true
 }
 
+// Where the last names of a path were found in the heap, and how many they are.
+data Tail { place: Text, names: Int }
+
 // A path that ends outside the heap may be one from the team's laptop, or reach the heap by another
-// name. So this looks for its longest tail in each folder above the link, and returns where it is.
-fn Atlas.find_tail(edit self, outside: Str, link_folder: Str) -> Text? {
+// name. So this looks for its longest tail in each folder above the link.
+fn Atlas.find_tail(edit self, outside: Str, link_folder: Str, except: [Text]) -> Tail? {
   var tail = outside
   loop {
     for folder in places.ancestry(link_folder) {
-      if @leads_somewhere(folder, tail) { return join(folder, tail) }
+      if @leads_somewhere(folder, tail) and not except.has(join(folder, tail)) {
+        return Tail { place: join(folder, tail), names: tail.split('/').count() }
+      }
     }
 
     tail = try tail.cut('/').1
@@ -248,6 +254,24 @@ fn Cursor.head_for(edit self, target: Str) {
   }
 }
 
+// A tail that was taken for a path outside the heap, and how far that path had come.
+data Guess { tail: Tail, cursor: Cursor, trail: Trail }
+
+// Whether the tail stands for this link's target, and the cursor has yet to come to the end of
+// that.
+fn Guess.stands_for(self, link: Str, cursor: Cursor) -> Bool {
+  cursor.links.any(open => {
+    open.path == link and open.names_after < @tail.names and @cursor.links.has(open)
+  })
+}
+
+// Goes back to try another tail. All that the path went through meanwhile still counts.
+fn Guess.take_back(self, edit cursor: Cursor, edit trail: Trail) {
+  cursor = @cursor
+  trail = Trail { ..@trail, passed: trail.passed }
+  trail.wrong_tails.push(@tail.place)
+}
+
 // Follows `target` as if it were in a link in the folder `from`.
 pub fn Atlas.follow(edit self, from: Str, target: Str) -> Trail {
   claim if succeeds and result.end is some(end) and end.kind is not :folder {
@@ -263,7 +287,7 @@ pub fn Atlas.follow(edit self, from: Str, target: Str) -> Trail {
 }
 
 fn Atlas.extend(edit self, edit trail: Trail, from: Str, target: Str) {
-  var links = 0
+  var links = 0, guess: Guess? = none
   var cursor = Cursor { at: if from.is_empty() { @top } else { join(@top, from) } }
   cursor.head_for(target)
   while links <= max_links_in_a_path {
@@ -280,7 +304,9 @@ fn Atlas.extend(edit self, edit trail: Trail, from: Str, target: Str) {
       }
 
       link_folder = trail.link_folders.last() else from
-      cursor.head_for("/{@top}/{@find_tail(cursor.at, link_folder) else break}")
+      tail = @find_tail(cursor.at, link_folder, except: trail.wrong_tails) else break
+      guess = Guess { tail, cursor, trail }
+      cursor.head_for("/{@top}/{tail.place}")
       links += 1
       continue
     }
@@ -299,6 +325,9 @@ fn Atlas.extend(edit self, edit trail: Trail, from: Str, target: Str) {
     trail.passed.push(spot.path)
     match spot.kind {
       :folder => cursor.at = join(@top, spot.path)
+      // A link never stands for itself.
+      :link if guess is some(last) and last.stands_for(spot.path, cursor) =>
+        last.take_back(edit cursor, edit trail)
       :link => {
         text = file_details.link_target_in(@heap, spot.path) catch error {
           fail Blocked { folder, error }

@@ -1178,6 +1178,32 @@ test "a link from a laptop keeps its target, though it has the target's name" wi
   })
 }
 
+test "a link doesn't stand for itself by way of a linked folder, but may be passed twice"
+    with scenarios {
+  with_tool(() => {
+    for site in ["ann", "ann/web"] { put_site(site) }
+    link("ann/demo/hack", ".")
+    link("ann/demo/dist", "/Users/ann/hack/dist")
+    expect planned() == [linked("dist", "ann/demo/dist"), removed("web/dist")]
+    link("ann/web/home", "/Users/ann/web")
+    put("ann/web/a.html", `<img src="home/home/dist/big.png">`)
+    expect planned()[1] == linked("web/dist", "ann/web/a.html")
+  })
+}
+
+test "a demo's link that may leave out .js still does, beside a link with its target's name"
+    with scenarios {
+  with_tool(() => {
+    put_site("ann/web")
+    put("ann/DEMO.txt", "demo/main.js")
+    put("ann/demo/main.js", `import "./serve"`)
+    put("ann/demo/serve.js", `express.static("web/dist")`)
+    link("ann/demo/serve", "/Users/ann/hack/serve")
+    put("ann/serve")
+    expect planned() == [demo("web/dist")]
+  })
+}
+
 // Where Ann's folder was on her laptop, as her links spell it.
 table Laptop | path: Str {
   whole      | "/Users/ann/hack"

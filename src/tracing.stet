@@ -457,8 +457,9 @@ fn Roots.add(edit self, trail: Trail, earlier: Crossing?) {
   }
 }
 
-// Follows a path that a demo's file names, and returns whether it ends at a file. A folder that's
-// only mentioned isn't taken whole, or href=".." would make a demo of everything.
+// Follows a path that a demo's file names, and returns whether it ends at a file without a second
+// guess at a tail. A folder that's only mentioned isn't taken whole, or href=".." would make a demo
+// of everything.
 fn Tracer.add_mention(edit self, list: Str, root: Root, path: Str, edit roots: Roots) -> Bool {
   claim Atlas.follow(from: root.folder, target: path) called
   claim every Atlas.follow returned trail {
@@ -472,7 +473,7 @@ fn Tracer.add_mention(edit self, list: Str, root: Root, path: Str, edit roots: R
   roots.add(trail, root.crossing)
   if trail.end?.kind != :file { return false }
   @add_to_demo(trail, root.crossing)
-  true
+  trail.wrong_tails.is_empty()
 }
 
 // Follows a file's paths from one folder.
