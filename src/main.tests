@@ -1282,6 +1282,41 @@ test "a line of a demo list may be a whole path or an address, but can't go thro
   })
 }
 
+fn not_there(list: Str, line: Str) -> Text { "on hold: {list} lists {line}, which isn't there" }
+
+test "a wrong line with a slash holds its team, though some other file has its last name"
+    with scenarios {
+  with_tool(() => {
+    for team in ["ann", "bob"] { put_site("{team}/web") }
+    put("ann/DEMO.txt", "/dist/index.html\n")
+    put("ann/index.html")
+    put("bob/DEMO.txt", "/build/index.html\n")
+    put("index.html")
+    expect planned() == [
+      not_there("ann/DEMO.txt", "/dist/index.html"),
+      "keep | web/dist | the team is on hold",
+      not_there("bob/DEMO.txt", "/build/index.html"),
+      "keep | web/dist | the team is on hold",
+    ]
+  })
+}
+
+test "a line with a slash may start above its list, but a laptop's path holds its team"
+    with scenarios {
+  with_tool(() => {
+    for site in ["ann/api", "ann/web", "bob/api", "bob/web"] { put_site(site) }
+    put("ann/docs/DEMO.txt", "/web/dist/index.html\n")
+    put("bob/DEMO.txt", "/Users/bob/hack/web/dist\n")
+    expect planned() == [
+      removed("api/dist"),
+      "keep | web/dist | the demo in ann/docs/DEMO.txt needs it",
+      not_there("bob/DEMO.txt", "/Users/bob/hack/web/dist"),
+      "keep | api/dist | the team is on hold",
+      "keep | web/dist | the demo in bob/DEMO.txt needs it; the team is on hold",
+    ]
+  })
+}
+
 test "a demo's link leads to each file that a browser or a bundler may take it for" with scenarios {
   with_tool(() => {
     put_site("ann/web")
