@@ -1317,6 +1317,54 @@ test "a line with a slash may start above its list, but a laptop's path holds it
   })
 }
 
+// A line of a demo list is a start and a path, with a slash before each.
+table LineStart | text: Str {
+  nothing       | ""
+  docs          | "/docs"
+  web           | "/web"
+  wrong         | "/build"
+  team          | "/ann"
+  other_team    | "/../bob"
+  heap          | "/here/heap/ann"
+  laptop        | "/Users/ann/hack"
+  outside       | "/../../../.."
+  linked        | "/site"
+}
+
+const line_ends: List<Text> = ["/index.html", "/dist", "/dist/index.html", "/web/dist/app.js"]
+
+// The simulated kernel says what's there, so this shares nothing with the atlas.
+test "a line with a slash holds its team unless all of it is there, and then that stays" (
+  start: LineStart,
+  is_in_docs: Bool,
+  has_backslashes: Bool,
+) with scenarios {
+  set_time_limit(120s)
+  with_tool(() => {
+    for site in ["ann/web", "bob"] { put_site(site) }
+    for decoy in ["index.html", "ann/index.html", "ann/docs/index.html"] { put(decoy) }
+    link("ann/site", "web")
+    folders: List<Text> = if is_in_docs { ["ann/docs", "ann"] } else { ["ann"] }
+    list = "{folders[0]}/DEMO.txt"
+    for end in line_ends {
+      path = start.text + end
+      line = if has_backslashes { path.replace("/", "\\") } else { path }
+      put(list, line)
+      var ways = folders.map(folder => folder + path)
+      if path.strip_prefix("/here/heap/") is some(inner) { ways.push(inner) }
+      target = ways.filter_map(way => real_path(way)).first()
+      rows = planned()
+      expect rows.has(not_there(list, line)) == (target is none)
+      if target is some(real) {
+        expect rows == [("ann/", "web/dist"), ("bob/", "dist")].map(((team, folder)) => {
+          is_shown = real.starts_with("/here/heap/{team}{folder}")
+          if is_shown { "keep | {folder} | the demo in {list} needs it" } else { removed(folder) }
+        })
+      }
+    }
+  })
+}
+
 test "a demo's link leads to each file that a browser or a bundler may take it for" with scenarios {
   with_tool(() => {
     put_site("ann/web")
