@@ -1,7 +1,9 @@
 # Notes
 
 ## Open questions
-None.
+- Should a demo list's line with no leading slash also have to be there in full? It needn't for now,
+  since the rule in README.md is only for a slash. So if `../../hack/dist/index.html` leaves the heap,
+  or `home/dist/index.html` goes through a laptop's link, any index.html above prevents the hold.
 
 ## Rules that must always hold
 1. A folder is never removed on the strength of its name alone.
@@ -61,10 +63,12 @@ None.
   one path in a file, the file's other paths still count, and so does the part of that path that
   comes before it. A demo list that's a link to no file only holds its own team.
 - A DEMO.txt may be spelled in any case, and may be at the top of the heap. One inside a generated
-  folder protects what it lists, but a line of it that leads nowhere holds nobody up.
+  folder protects what it lists.
 - A carriage return alone ends a line in a demo list, in requirements.txt and in Markdown, and ends
   a `//` comment before a module's path.
 - A line of a demo list may have backslashes, and a leading slash first means the list's own folder.
+- For a line with a leading slash, a whole path into the heap has to start with the heap's real path.
+  The line may go through a laptop's link, if the tail that's found has all the rest of the line.
 - A name in a link or a demo list may be in the wrong case, have its accents composed another way or
   have blanks at its ends, if nothing has the exact name.
 - `src=`, `srcset=`, `href=` and `poster=` count anywhere in a page, and as the end of a longer name

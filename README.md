@@ -118,6 +118,11 @@ relative to the list. Blank lines, web addresses and lines that start with `#` a
 line names something that isn't there, the team is put on hold. If a list or any of its demo can't
 be read, every team is, since a demo may use another team's folders. The report names what to mend.
 
+A line that starts with a slash or a backslash is there only if all of it leads somewhere: from the
+list's folder, from one above that in the same team, or as a whole path into the heap. So a laptop's
+path such as `/Users/ann/hack/web/dist` puts its team on hold, though its tail still keeps web/dist.
+A list inside a generated folder holds nobody.
+
 What's listed survives, with the targets of its symbolic links and the paths that its text files
 name, and so on from those. In those files, any word, shell argument or quoted text may be a path,
 with or without a full stop after it. A backslash may also stand for a slash, or escape a space or a
@@ -233,8 +238,9 @@ leads. [REVIEWS.md](REVIEWS.md) has cases where those lose a folder. Given their
   lines is followed. What a line leads to stays, and so does all that's in it, the targets of its
   symbolic links, and so on.
 - If reading a list, or a file, a folder or a link on a demo's way fails, the whole heap is on hold.
-- A list that's a link to no file puts its team on hold. So does a line that leads nowhere, unless
-  the list is inside a generated folder.
+- A list that's a link to no file puts its team on hold. Unless the list is inside a generated
+  folder, so does a line that leads nowhere, or that starts with a slash or a backslash and only
+  leads somewhere by a tail. Which folders such a line is tried from is only tested.
 - The search for links covers the whole heap, but for the folders that are to be removed. So a folder
   that a link keeps is searched too. The search follows each symbolic link, and each link that it
   reads in a page, from the page's own place and from each symbolic link to the page. Where it can't

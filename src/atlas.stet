@@ -24,7 +24,12 @@ pub data Trail {
   crossings: List<Crossing> = [],  // the links on the way that lead to folders
   file_links: List<Text> = [],  // those that lead to the file at its end
   wrong_tails: List<Text> = [],  // the places of those that led a link back to itself
+  // some of the path's own names ended outside the heap, and were dropped
+  is_partial: Bool = false,
 }
+
+// All of the path leads to something in the heap, and not just a tail of it.
+pub fn Trail.is_complete(self) -> Bool { @end is not none and not @is_partial }
 
 // Returns the links that a path on this trail is still inside. The trail may have started in one.
 pub fn Trail.crossings_around(self, path: Str, earlier: Crossing?) -> List<Crossing> {
@@ -286,6 +291,13 @@ pub fn Atlas.follow(edit self, from: Str, target: Str) -> Trail {
   trail
 }
 
+// Whether following `target` would give a complete trail.
+pub fn Atlas.reaches(edit self, from: Str, target: Str) -> Bool {
+  var trail = Trail {}
+  @extend(edit trail, from, target)
+  trail.is_complete()
+}
+
 fn Atlas.extend(edit self, edit trail: Trail, from: Str, target: Str) {
   var links = 0, guess: Guess? = none
   var cursor = Cursor { at: if from.is_empty() { @top } else { join(@top, from) } }
@@ -296,6 +308,8 @@ fn Atlas.extend(edit self, edit trail: Trail, from: Str, target: Str) {
     }
 
     name = cursor.names.pop() else {
+      if cursor.links.is_empty() and @inside(cursor.at) is none { trail.is_partial = true }
+
       // A folder above the heap holds all of it.
       end = if below(cursor.at, @top) is not none { "" } else { @inside(cursor.at) }
       if end is some(path) {
@@ -306,6 +320,10 @@ fn Atlas.extend(edit self, edit trail: Trail, from: Str, target: Str) {
       link_folder = trail.link_folders.last() else from
       tail = @find_tail(cursor.at, link_folder, except: trail.wrong_tails) else break
       guess = Guess { tail, cursor, trail }
+      if cursor.links.first() is some(link) and link.names_after > tail.names {
+        trail.is_partial = true
+      }
+
       cursor.head_for("/{@top}/{tail.place}")
       links += 1
       continue

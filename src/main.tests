@@ -1365,6 +1365,44 @@ test "a line with a slash holds its team unless all of it is there, and then tha
   })
 }
 
+test "a line with a slash may go through a laptop's link, but may lose no name of its own there"
+    with scenarios {
+  with_tool(() => {
+    put_site("ann/web")
+    put("ann/index.html")
+    link("ann/home", "/Users/ann/hack")
+    put("ann/DEMO.txt", "/home/web/dist/index.html")
+    expect planned() == [demo("web/dist")]
+    put("ann/DEMO.txt", "/home/dist/index.html")
+    expect planned() == [
+      not_there("ann/DEMO.txt", "/home/dist/index.html"),
+      "keep | web/dist | the team is on hold",
+    ]
+  })
+}
+
+test "a line with a slash keeps nothing above its list that only a part of it goes through"
+    with scenarios {
+  with_tool(() => {
+    for site in ["ann", "ann/web"] { put_site(site) }
+    put("ann/dist/intro.html", at: build_time)
+    put("ann/web/docs/DEMO.txt", each("/dist/intro.html", `\dist\intro.html`))
+    expect planned()
+      == ["keep | dist | the demo in ann/web/docs/DEMO.txt needs it", removed("web/dist")]
+  })
+}
+
+test "a laptop's path in a generated folder's list keeps its tail, and holds nobody"
+    with scenarios {
+  with_tool(() => {
+    for site in ["ann/admin", "ann/api", "ann/web"] { put_site(site) }
+    put("ann/api/dist/DEMO.txt", "/Users/ann/hack/web/dist", at: build_time)
+    reason = "the demo in ann/api/dist/DEMO.txt needs it"
+    expect planned()
+      == [removed("admin/dist"), "keep | api/dist | {reason}", "keep | web/dist | {reason}"]
+  })
+}
+
 test "a demo's link leads to each file that a browser or a bundler may take it for" with scenarios {
   with_tool(() => {
     put_site("ann/web")
@@ -1771,7 +1809,18 @@ fn Namer.keeps(self, site: Str, path: Str) {
 test "a whole path keeps the same folder, whatever names it" with scenarios {
   with_tool(() => {
     path = each("/here/heap/ann/web", "/another/name/ann/web", "/Users/ann/hack/web")
-    each(Namer.all).keeps("web", path)
+    namer = each(Namer.all)
+    if namer is :list and not path.starts_with("/here/heap/") {
+      for site in ["ann/admin", "ann/web"] { put_site(site) }
+      put("ann/DEMO.txt", "{path}/dist")
+      expect planned() == [
+        not_there("ann/DEMO.txt", "{path}/dist"),
+        "keep | admin/dist | the team is on hold",
+        "{demo("web/dist")}; the team is on hold",
+      ]
+    } else {
+      namer.keeps("web", path)
+    }
   })
 }
 

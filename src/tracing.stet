@@ -62,6 +62,7 @@ spec fn has_read_failed() -> Bool {
   Atlas.follow failed _
     or Atlas.children failed _
     or Atlas.plausible failed _
+    or Atlas.reaches failed _
     or io.Folder.read failed _
     or read_mentions failed _
 }
@@ -601,26 +602,55 @@ fn Tracer.show(edit self, list: Str, part: Part) {
   }
 }
 
-// Returns whether the line leads to something.
+// Returns the first way that all of a line leads somewhere, as a folder and a path from there. A
+// way that doesn't is no part of the demo, so it keeps nothing.
+fn Tracer.find_complete(edit self, list: Str, line: Str) -> (Text, Text)? {
+  claim @has_held_if_unread() and (succeeds or @findings.hold_up(""))
+
+  for root in possible_roots(parent_of(list)) {
+    for reading in demos.readings(line) + [line.replace("\\", "/")] {
+      is_there = @atlas.reaches(root, reading) catch blocked {
+        @hold_heap(blocked.folder, blocked.error)
+        fail blocked.error
+      }
+
+      if is_there { return (root, reading) }
+    }
+  }
+
+  none
+}
+
+// Returns whether the line is there. If it starts with a slash, a tail of it keeps what that leads
+// to, but isn't enough: nobody can tell a slip from a laptop's path.
 fn Tracer.add_line(edit self, list: Str, line: Str) -> Bool {
   claim Atlas.follow(from: parent_of(list), target: "./" + line) called
   claim every Atlas.follow returned trail { @will_show_end(trail) }
   claim if succeeds {
-    result == any Atlas.follow returned trail { trail.end is not none }
+    result
+      == any Atlas.follow returned trail {
+        trail.end is not none
+          and not (trail.is_partial and (line.starts_with("/") or line.starts_with("\\")))
+      }
   }
 
   claim @has_held_if_unread() and (succeeds or @findings.hold_up(""))
 
+  has_slash = spellings.starts_with_slash(line)
   for reading in demos.readings(line) {
     trail = @follow(parent_of(list), reading, :demo(list))
     @add_to_demo(trail)
-    if trail.end is not none { return true }
+    if trail.is_complete() or (trail.end is not none and not has_slash) { return true }
   }
 
-  false
+  if not has_slash { return false }
+  (root, reading) = @find_complete(list, line) else return false
+  trail = @follow(root, reading, :demo(list))
+  @add_to_demo(trail)
+  trail.is_complete()
 }
 
-// Returns the first line that leads to nothing.
+// Returns the first line that isn't there.
 fn Tracer.read_list(edit self, list: Str) -> Text? {
   claim if succeeds {
     any demos.listed_paths returned lines {
@@ -678,7 +708,7 @@ fn Tracer.trace_demo(edit self, list: Str) {
   // A demo may lead into any team's folders, so nothing goes unless all of it could be read.
   claim @has_held_if_unread()
 
-  // A team is on hold if its list can't be read, or if a line of its own list leads nowhere.
+  // A team is on hold if its list can't be read, or if a line of its own list isn't there.
   claim if Tracer.read_list failed _ { @findings.hold_team_with(list) }
   claim if Tracer.add_line returned false
       and not any folder in @candidates { is_within(folder, parent_of(list)) } {
