@@ -260,10 +260,22 @@ fn Cursor.head_for(edit self, target: Str) {
 }
 
 // A tail that was taken for a path outside the heap, and how far that path had come.
-data Guess { tail: Tail, cursor: Cursor, trail: Trail }
+data Guess { tail: Tail, cursor: Cursor, link_folders: List<Text>, crossings: List<Crossing> }
 
-// Whether the tail stands for this link's target, and the cursor has yet to come to the end of
-// that.
+// Sends a path that has ended outside the heap on to a tail of it, if there's one left to try.
+fn Atlas.guess_tail(edit self, edit cursor: Cursor, edit trail: Trail, from: Str) -> Guess? {
+  link_folder = trail.link_folders.last() else from
+  tail = try @find_tail(cursor.at, link_folder, except: trail.wrong_tails)
+  if cursor.links.first() is some(link) and link.names_after > tail.names {
+    trail.is_partial = true
+  }
+
+  guess = Guess { tail, cursor, link_folders: trail.link_folders, crossings: trail.crossings }
+  cursor.head_for("/{@top}/{guess.tail.place}")
+  guess
+}
+
+// Whether the tail stands for this link's target, which the cursor has yet to reach.
 fn Guess.stands_for(self, link: Str, cursor: Cursor) -> Bool {
   cursor.links.any(open => {
     open.path == link and open.names_after < @tail.names and @cursor.links.has(open)
@@ -273,7 +285,8 @@ fn Guess.stands_for(self, link: Str, cursor: Cursor) -> Bool {
 // Goes back to try another tail. All that the path went through meanwhile still counts.
 fn Guess.take_back(self, edit cursor: Cursor, edit trail: Trail) {
   cursor = @cursor
-  trail = Trail { ..@trail, passed: trail.passed }
+  trail.link_folders = @link_folders
+  trail.crossings = @crossings
   trail.wrong_tails.push(@tail.place)
 }
 
@@ -299,10 +312,18 @@ pub fn Atlas.reaches(edit self, from: Str, target: Str) -> Bool {
 }
 
 fn Atlas.extend(edit self, edit trail: Trail, from: Str, target: Str) {
+  proved require trail.end is none
+
+  claim if succeeds and trail.end is some(end) and end.kind is not :folder {
+    trail.passed.has(end.path)
+  }
+
   var links = 0, guess: Guess? = none
   var cursor = Cursor { at: if from.is_empty() { @top } else { join(@top, from) } }
   cursor.head_for(target)
   while links <= max_links_in_a_path {
+    invariant trail.end is none
+
     if not cursor.links.is_empty() and @inside(copy cursor.at) is some(folder) {
       trail.crossings.append(cursor.arrive(folder))
     }
@@ -314,17 +335,11 @@ fn Atlas.extend(edit self, edit trail: Trail, from: Str, target: Str) {
       end = if below(cursor.at, @top) is not none { "" } else { @inside(cursor.at) }
       if end is some(path) {
         trail.end = Spot { path, kind: :folder }
-        break
+        return
       }
 
-      link_folder = trail.link_folders.last() else from
-      tail = @find_tail(cursor.at, link_folder, except: trail.wrong_tails) else break
-      guess = Guess { tail, cursor, trail }
-      if cursor.links.first() is some(link) and link.names_after > tail.names {
-        trail.is_partial = true
-      }
-
-      cursor.head_for("/{@top}/{tail.place}")
+      guess = @guess_tail(edit cursor, edit trail, from)
+      if guess is none { return }
       links += 1
       continue
     }
@@ -339,7 +354,7 @@ fn Atlas.extend(edit self, edit trail: Trail, from: Str, target: Str) {
       continue
     })
 
-    spot = @child(folder, name) else break
+    spot = @child(folder, name) else return
     trail.passed.push(spot.path)
     match spot.kind {
       :folder => cursor.at = join(@top, spot.path)
@@ -362,7 +377,7 @@ fn Atlas.extend(edit self, edit trail: Trail, from: Str, target: Str) {
           trail.file_links = cursor.links.map(link => link.path)
         }
 
-        break
+        return
       }
     }
   }

@@ -428,6 +428,7 @@ pub fn make_plan(heap: io.Folder, real_path: Str, policy: Policy) -> List<Team> 
   // A link can lead from one team to another, so nothing is settled until all have been weighed.
   candidates = Set.of(teams.flat_map(team => team.candidates.map(candidate => candidate.path)))
   removable = removable_paths(teams)
+  spec skippable = removable
   findings = tracing.find_needed(atlas, candidates, removable, demo_lists(top, teams))
   spec weighed = teams
   for at, edit team in teams {
@@ -442,6 +443,22 @@ pub fn make_plan(heap: io.Folder, real_path: Str, policy: Policy) -> List<Team> 
 
   // Without these steps, the proof takes a long search.
   prove every i in 0..weighed.size { teams[i].name == weighed[i].name }
+  prove every i in 0..weighed.size {
+    every candidate in weighed[i].candidates {
+      if findings.keep(weighed[i].name, candidate.path) { findings.spare(candidate.path) }
+    }
+  }
+
+  prove every i in 0..weighed.size {
+    every path: Text {
+      if weighed[i].would_lose(path) { findings.spare(path) or teams[i].would_lose(path) }
+    }
+  }
+
+  prove every path in skippable {
+    findings.spare(path) or any team in teams { team.would_lose(path) }
+  }
+
   prove every entry in top {
     entry.stat.kind is not :folder or any team in teams { team.name == entry.name }
   }

@@ -605,6 +605,7 @@ fn Tracer.show(edit self, list: Str, part: Part) {
 // Returns the first way that all of a line leads somewhere, as a folder and a path from there. A
 // way that doesn't is no part of the demo, so it keeps nothing.
 fn Tracer.find_complete(edit self, list: Str, line: Str) -> (Text, Text)? {
+  claim Atlas.follow never called
   claim @has_held_if_unread() and (succeeds or @findings.hold_up(""))
 
   for root in possible_roots(parent_of(list)) {
@@ -638,6 +639,8 @@ fn Tracer.add_line(edit self, list: Str, line: Str) -> Bool {
 
   has_slash = spellings.starts_with_slash(line)
   for reading in demos.readings(line) {
+    invariant @has_kept_up(old self) and @has_saved_trails() and @has_held_if_unread()
+
     trail = @follow(parent_of(list), reading, :demo(list))
     @add_to_demo(trail)
     if trail.is_complete() or (trail.end is not none and not has_slash) { return true }
