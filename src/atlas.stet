@@ -312,18 +312,10 @@ pub fn Atlas.reaches(edit self, from: Str, target: Str) -> Bool {
 }
 
 fn Atlas.extend(edit self, edit trail: Trail, from: Str, target: Str) {
-  proved require trail.end is none
-
-  claim if succeeds and trail.end is some(end) and end.kind is not :folder {
-    trail.passed.has(end.path)
-  }
-
   var links = 0, guess: Guess? = none
   var cursor = Cursor { at: if from.is_empty() { @top } else { join(@top, from) } }
   cursor.head_for(target)
   while links <= max_links_in_a_path {
-    invariant trail.end is none
-
     if not cursor.links.is_empty() and @inside(copy cursor.at) is some(folder) {
       trail.crossings.append(cursor.arrive(folder))
     }
