@@ -2,8 +2,9 @@
 
 ## Open questions
 - Should a demo list's line with no leading slash also have to be there in full? It needn't for now,
-  since the rule in README.md is only for a slash. So if `../../hack/dist/index.html` leaves the heap,
-  or `home/dist/index.html` goes through a laptop's link, any index.html above prevents the hold.
+  since the rule in README.md is only for a slash. So if `../../hack/dist/index.html` leaves the
+  heap, or `home/dist/index.html` goes through a laptop's link, any index.html above prevents the
+  hold.
 
 ## Rules that must always hold
 1. A folder is never removed on the strength of its name alone.
@@ -67,8 +68,8 @@
 - A carriage return alone ends a line in a demo list, in requirements.txt and in Markdown, and ends
   a `//` comment before a module's path.
 - A line of a demo list may have backslashes, and a leading slash first means the list's own folder.
-- For a line with a leading slash, a whole path into the heap has to start with the heap's real path.
-  The line may go through a laptop's link, if the tail that's found has all the rest of the line.
+- For a line with a leading slash, a whole path into the heap has to start with the heap's real
+  path. The line may go through a laptop's link, if the tail that's found has all the rest of it.
 - A name in a link or a demo list may be in the wrong case, have its accents composed another way or
   have blanks at its ends, if nothing has the exact name.
 - `src=`, `srcset=`, `href=` and `poster=` count anywhere in a page, and as the end of a longer name

@@ -182,6 +182,8 @@ Beside the limits in bold above, a folder that should stay can be removed in the
 - **A nested crate's src** satisfies the cargo sample, for the sake of workspaces. So a crate that
   lost its own src loses its target too, if another crate is inside it.
 - **`<base href>` outside a demo** doesn't change where the page's links start.
+- **A wrong line with no leading slash,** if it climbs out of the heap or goes through a laptop's
+  link, holds nobody as long as some tail of it is there.
 - **A .map file** isn't searched, even if it's listed as a demo.
 - **Something unreadable outside a demo** only holds its own team, so that a lost+found doesn't stop
   the whole strip. If it's a page that links into another team's folder, or hides a demo list that
@@ -284,11 +286,12 @@ The proofs stop at these jobs, and take their answers as given:
 Tests kill a strip, cut its power, fail its disk and run two at once, check random trees against a
 model of the walk and random symbolic links against a simulated kernel, draw each form of link in
 random spellings, encodings and folder names, and check random demos against a model of where their
-paths start. They draw the names of laptops' links, a demo's marks and the lines of requirements.txt.
-They try each way to a page behind a linked folder against what a browser would load,
-check npm's packages against a model, and plan projects with random mishaps both with and without
-records. They strip some of the teams in heaps with random demos and links between teams, and check
-what's left against a model. Scripts measure a large dataset, a 1 GB library and circles of links.
-What can't be read is only tested on the simulated disk. The npm, cargo, pip and Python samples are
-tested on made-up projects, and the first three were tried by hand on real output. The yarn, pnpm
-and Vite ones haven't been tried.
+paths start. They draw the names of laptops' links, the marks before a demo's words, the lines of
+requirements.txt and a crate's files, and check a list's lines that start with a slash against the
+simulated kernel. They try each way to a page behind a linked folder against what a browser would
+load, check npm's packages against a model, and plan projects with random mishaps both with and
+without records. They strip some of the teams in heaps with random demos and links between teams,
+and check what's left against a model. Scripts measure a large dataset, a 1 GB library and circles
+of links. What can't be read is only tested on the simulated disk. The npm, cargo, pip and Python
+samples are tested on made-up projects, and the first three were tried by hand on real output. The
+yarn, pnpm and Vite ones haven't been tried.

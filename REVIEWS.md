@@ -1,5 +1,8 @@
 # Reviews
 
+Bugs 1, 4 and 5 below have since been fixed, and so has the venv that went with `mylib/out/….whl`.
+Bugs 2, 3, 6, 7 and 8 stand.
+
 ## 2027-01-08, at 9286623
 I ran the built program on the real disk, with the sample recipes. These all worked:
 - `--team` with odd names (dashes, blanks, control characters, not UTF-8), each kind of wrong name,

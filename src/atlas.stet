@@ -23,9 +23,8 @@ pub data Trail {
   link_folders: List<Text> = [],  // the folder of each link on the way
   crossings: List<Crossing> = [],  // the links on the way that lead to folders
   file_links: List<Text> = [],  // those that lead to the file at its end
-  wrong_tails: List<Text> = [],  // the places of those that led a link back to itself
-  // some of the path's own names ended outside the heap, and were dropped
-  is_partial: Bool = false,
+  wrong_tails: List<Text> = [],  // where each tail was that led a link back to itself
+  is_partial: Bool = false,  // some of the path's own names were dropped, outside the heap
 }
 
 // All of the path leads to something in the heap, and not just a tail of it.
