@@ -1,11 +1,5 @@
 # Notes
 
-## Open questions
-- Should a demo list's line with no leading slash also have to be there in full? It needn't for now,
-  since the rule in README.md is only for a slash. So if `../../hack/dist/index.html` leaves the
-  heap, or `home/dist/index.html` goes through a laptop's link, any index.html above prevents the
-  hold.
-
 ## Rules that must always hold
 1. A folder is never removed on the strength of its name alone.
 2. A generated folder stays if the files needed to rebuild it are missing.
@@ -16,7 +10,7 @@
 6. However a run ends, each folder is whole or gone, and the next strip of its team finishes the job.
 7. The savings count only space that's really given back.
 8. Files that are added to a team later never lift its hold for lost times, within the counts that
-   README.md gives.
+   README.md gives. But a file that keeps an older time can lift it.
 9. A folder with `records` never goes unless its records were understood and account for every
    package in it. With pip's, it has to have a package.
 10. Records only ever keep more. Whatever stays without them stays with them.
