@@ -1,15 +1,18 @@
 // These tests run the real main on a simulated machine.
-import io
 import sim
 import server/scenarios { check_concurrent, CommandResult, main_host, run_command, write_file }
-import ./heaps { build_time, link, lose, planned, put, put_project }
+import ./heaps {
+  build_time, exists, link, lose, planned, put, put_leftover, put_project, put_site, real_path,
+  Saved, strip_command,
+}
+import ./rows { demo, linked, lost_times, not_there, remove_dist, remove_packages, removed }
 
-pub fn with_tool(scene: fn()) {
-  scenarios.run(main, autostart: false, files: [("recipes.json", heaps.recipes_file)], scene)
+// Runs a scene on a machine that has the program, and these recipes in recipes.json.
+pub fn with_recipes(recipes: [u8], scene: fn()) {
+  scenarios.run(main, autostart: false, files: [("recipes.json", recipes)], scene)
 }
 
-const remove_dist = "remove | dist | npm"
-const remove_packages = "remove | node_modules | npm"
+pub fn with_tool(scene: fn()) { with_recipes(heaps.recipes_file, scene) }
 
 fn refusal(reason: Str) -> CommandResult {
   CommandResult { exit_code: 2, stderr: "declutter: {reason}\n" }
@@ -165,9 +168,6 @@ test "a stamp may be most of a day ahead of the clock, and no more" with scenari
     expect (planned()[1] == remove_packages) == (hours == 23)
   })
 }
-
-const lost_times =
-  "on hold: its files seem to have lost their times, so edits wouldn't show (see --trust-times)"
 
 test "a team whose times were reset by a copy is on hold, unless they're trusted" with scenarios {
   with_tool(() => {
@@ -335,8 +335,6 @@ test "a file with hard links is only counted by the team that takes its last nam
   })
 }
 
-fn linked(folder: Str, source: Str) -> Text { "keep | {folder} | {source} links into it" }
-
 test "a link from a source keeps its folder, however it's spelled" with scenarios {
   with_tool(() => {
     put_project("ann")
@@ -396,8 +394,6 @@ test "a link isn't taken for a generated folder, or for a needed file" with scen
     expect planned()[2..] == ["keep | node_modules | can't be rebuilt without package-lock.json"]
   })
 }
-
-fn demo(folder: Str) -> Text { "keep | {folder} | the demo in ann/DEMO.txt needs it" }
 
 test "a folder stays if it's a demo, has one in it or is in one" with scenarios {
   with_tool(() => {
@@ -526,8 +522,6 @@ test "a slash in a demo list is the team's own top" with scenarios {
   })
 }
 
-const strip_command = "strip heap -r recipes.json"
-
 test "a strip removes what the plan said, and nothing else" with scenarios {
   with_tool(() => {
     put_project("ann")
@@ -585,7 +579,7 @@ fn put_small_heap() {
   link("ann/show", "dist")
   put_project("bob")
   lose("bob/package-lock.json")
-  main_host().run_function(() => io.sync_tree(".") catch e { panic("{e}") })
+  heaps.sync()
 }
 
 const clutter: List<Text> = ["ann/node_modules/", "bob/dist/"]
@@ -615,16 +609,9 @@ test "whatever fails, each folder is whole or gone, and the next run finishes" w
   })
 }
 
-// What a run leaves if it's killed as it erases Ann's only generated folder.
-fn put_leftover() {
-  put("ann/web/package.json")
-  put("ann/web/.declutter-1/pad/index.js", at: build_time)
-  put(".declutter-1", "")
-}
-
 test "an emptied leftover is cleared, though the files that remain are dated alike" with scenarios {
   with_tool(() => {
-    put_leftover()
+    put_leftover("ann/web")
     lose("ann/web/.declutter-1/pad/index.js")
     expect run_command(strip_command).exit_code == 0
     expect not exists("ann/web/.declutter-1") and heaps.files() == ["ann/web/package.json"]
@@ -633,7 +620,7 @@ test "an emptied leftover is cleared, though the files that remain are dated ali
 
 test "a leftover keeps its ticket through a run that can't see it" with scenarios {
   with_tool(() => {
-    put_leftover()
+    put_leftover("ann/web")
     folder = each("ann", "ann/web")
     heaps.set_mode(folder, 0)
     expect run_command(strip_command).exit_code == 0
@@ -646,8 +633,8 @@ test "a leftover keeps its ticket through a run that can't see it" with scenario
 test "whatever fails as a leftover is cleared, the next run finishes" with scenarios {
   set_time_limit(120s)
   with_tool(() => {
-    put_leftover()
-    main_host().run_function(() => io.sync_tree(".") catch e { panic("{e}") })
+    put_leftover("ann/web")
+    heaps.sync()
     _ = simulate(() => run_command(strip_command))
     expect run_command(strip_command).exit_code == 0
     expect not exists("ann/web/.declutter-1") and heaps.files() == ["ann/web/package.json"]
@@ -656,7 +643,7 @@ test "whatever fails as a leftover is cleared, the next run finishes" with scena
 
 test "a file that has something in it is no ticket" with scenarios {
   with_tool(() => {
-    put_leftover()
+    put_leftover("ann/web")
     put(".declutter-1", "notes")
     put(".declutter-2", "notes")
     before = heaps.files()
@@ -696,14 +683,6 @@ table Step     | text: Str {
 }
 
 data Link { holder: Holder, is_first: Bool, start: Step, next: Step?, last: Step? }
-
-fn real_path(path: Str) -> Text? {
-  main_host().run_function(() => io.real_path(system.any_path("heap/{path}")) catch _ { none })
-}
-
-fn exists(path: Str) -> Bool {
-  main_host().run_function(() => io.exists(system.any_path("heap/{path}")) catch e { panic("{e}") })
-}
 
 // The simulated kernel says where each link leads, so this shares nothing with the atlas.
 test "no link that survives is broken, and a demo loses no file" (links: List<Link>)
@@ -835,16 +814,6 @@ test "a path keeps what it went through, even if it can't be followed to its end
       == ["{kept}; the team is on hold", "keep | node_modules | the team is on hold"]
   })
 }
-
-// Writes a project whose only generated folder is a dist that can be made again.
-fn put_site(folder: Str) {
-  for name in ["package.json", "src/app.js"] { put("{folder}/{name}") }
-  for name in [".built", "index.html", "app.js", "big.png", "my page.html"] {
-    put("{folder}/dist/{name}", at: build_time)
-  }
-}
-
-fn removed(folder: Str) -> Text { "remove | {folder} | npm" }
 
 test "each plain link in a page keeps its folder, in a demo and outside one" with scenarios {
   with_tool(() => {
@@ -1066,8 +1035,8 @@ fn Word.readings(self) -> List<List<Text>> {
   readings
 }
 
-// The ticket's rules, as a slow model. It returns each place that a script's paths go through,
-// which is one of the heap's or else leads nowhere.
+// README.md's rules on where a demo's paths start, as a slow model. It returns each place that a
+// script's paths go through, which is one of the heap's or else leads nowhere.
 fn places_reached(script: Str, words: [Word]) -> Set<Text> {
   var folders = Set.of(["ann", "bob"].map(team => Text(team))), reached = Set<Text>()
   for site in sites { folders.extend([site, "{site}/dist"]) }
@@ -1281,8 +1250,6 @@ test "a line of a demo list may be a whole path or an address, but can't go thro
     ]
   })
 }
-
-fn not_there(list: Str, line: Str) -> Text { "on hold: {list} lists {line}, which isn't there" }
 
 test "a wrong line with a slash holds its team, though some other file has its last name"
     with scenarios {
@@ -1520,21 +1487,6 @@ test "a page's links count from a symbolic link to it, outside a demo too" with 
     link("ann/web/{name}", "../pages/{page}")
     expect planned() == [linked("web/dist", "ann/web/{name}")]
   })
-}
-
-// The ways that an editor or a shell saves text. PowerShell's `>` writes little-endian UTF-16.
-pub type Saved = plain | marked | little_endian | big_endian
-
-pub fn Saved.bytes(self, text: Str) -> List<u8> {
-  marked = "\u{feff}{text}"
-  var units = List<u16>()
-  units.extend_utf16(marked)
-  match self {
-    :plain => copy text.bytes
-    :marked => copy marked.bytes
-    :little_endian => units.flat_map(unit => copy unit.le_bytes()[..])
-    :big_endian => units.flat_map(unit => copy unit.be_bytes()[..])
-  }
 }
 
 test "a demo's script from Windows keeps the folder that it starts" with scenarios {

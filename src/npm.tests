@@ -7,7 +7,8 @@ table Name | text: Str {
   modules  | "node_modules"
 }
 
-// The ticket's words, as a slow model. The names lead down from a node_modules.
+// README.md's words on what a package is, as a slow model.
+// The names lead down from a node_modules.
 fn is_package_by_model(names: [Name], kind: FileKind) -> Bool {
   match names {
     [] | [:hidden, ..] | [:scope, :hidden, ..] => false
@@ -18,7 +19,7 @@ fn is_package_by_model(names: [Name], kind: FileKind) -> Bool {
   }
 }
 
-test "each path of up to seven names is a package just when the ticket says so" {
+test "each path of up to seven names is a package just when the model says so" {
   var ways: List<List<Name>> = [[]]
   for _ in 0..7 {
     ways = ways.flat_map(way => Name.all.map(name => way + [name]))

@@ -1,6 +1,6 @@
-import server/scenarios { write_file }
+import server/scenarios
 import ./heaps { build_time, planned, put }
-import ./main
+import ./main { with_recipes }
 
 fn with_output(fields: Str) -> Cookbook {
   Cookbook.parse(`{"recipes": [{"name": "x", "markers": ["x"], "generates": [{` + fields + "}]}]}")
@@ -33,13 +33,6 @@ test "a slip in a recipe is refused" {
 
 const samples: [u8] = embed "../recipes.json"
 
-fn with_samples(scene: fn()) {
-  main.with_tool(() => {
-    write_file("recipes.json", samples)
-    scene()
-  })
-}
-
 // Writes a crate that has been built, but none of its sources.
 fn put_crate(folder: Str) {
   for name in ["Cargo.toml", "Cargo.lock"] { put("{folder}/{name}") }
@@ -52,7 +45,7 @@ const target_goes = "remove | target | cargo"
 const target_stays = `keep | target | can't be rebuilt without **/src/{main.rs,lib.rs,bin/**/*.rs}`
 
 test "a crate that lost its main file keeps its target" with scenarios {
-  with_samples(() => {
+  with_recipes(samples, () => {
     for team in ["ann", "bob", "cy", "di", "ed"] { put_crate(team) }
     put("ann/src/u.rs")
     put("bob/src/u.rs")
@@ -85,7 +78,7 @@ test "a target goes just if cargo has something left to build" (
   whole: Set<Upload>,
   emptied: Set<Upload>,
 ) with scenarios {
-  with_samples(() => {
+  with_recipes(samples, () => {
     put_crate("ann")
     for upload in whole.union(emptied) {
       crate = if upload.is_nested { "ann/crates/util" } else { "ann" }

@@ -1,12 +1,13 @@
-// These tests run the real main on a simulated machine, with recipes that have `records`.
+// These tests run the real main on a simulated machine, with recipes that have `records`. Their
+// files are dated alike, as after a copy.
 import codec
-import io
 import sha256
-import server/scenarios { main_host, run_command, write_file }
-import ./heaps { link, lose, planned, put }
-import ./main
+import server/scenarios { run_command, write_file }
+import ./heaps { judged, link, lose, planned, put, Saved }
+import ./main { with_recipes }
+import ./rows { lost_times }
 
-const ticket_recipes = `
+const checked_recipes = `
   {"recipes": [
     {"name": "npm", "markers": ["package.json"], "generates": [
       {"folder": "node_modules", "needs": ["package.json", "{package-lock,npm-shrinkwrap}.json"],
@@ -18,16 +19,6 @@ const ticket_recipes = `
       {"folder": "dist", "needs": ["package.json"], "stamps": ["index.html"]}]}
   ]}
   `
-
-fn with_records(scene: fn()) {
-  main.with_tool(() => {
-    write_file("recipes.json", ticket_recipes)
-    scene()
-  })
-}
-
-// All of these tests' files are dated alike, as after a copy.
-fn judged() -> List<Text> { planned("--trust-times") }
 
 // Each package is a path from node_modules, and the fields of its entry.
 fn lock_of(packages: [(Str, Str)]) -> Text {
@@ -50,10 +41,10 @@ const npm_goes = "remove | node_modules | npm"
 fn npm_stays(reason: Str) -> Text { "keep | node_modules | {reason}" }
 
 test "records of any other kind are refused" with scenarios {
-  with_records(() => {
+  with_recipes(checked_recipes, () => {
     put_npm("ann")
     value = each(`"yarn"`, `"NPM"`, `""`, `"unchecked"`, "null", "true", `["npm"]`, `{"npm": null}`)
-    write_file("recipes.json", ticket_recipes.replace(`"records": "npm"`, `"records": ` + value))
+    write_file("recipes.json", checked_recipes.replace(`"records": "npm"`, `"records": ` + value))
     result = run_command("strip heap -r recipes.json")
     expect result.exit_code == 2 and result.stdout == ""
     expect result.stderr.contains(`"recipes[0].generates[0].records"`)
@@ -61,7 +52,7 @@ test "records of any other kind are refused" with scenarios {
 }
 
 test "npm's three files have to be objects, and its locks need their packages" with scenarios {
-  with_records(() => {
+  with_recipes(checked_recipes, () => {
     put_npm("ann")
     (folder, name) =
       each(("", "package.json"), ("", "package-lock.json"), ("node_modules/", ".package-lock.json"))
@@ -74,7 +65,7 @@ test "npm's three files have to be objects, and its locks need their packages" w
 }
 
 test "of several files that make no sense, the first in byte order is named" with scenarios {
-  with_records(() => {
+  with_recipes(checked_recipes, () => {
     put_npm("ann")
     put("ann/package.json", "[]")
     put("ann/package-lock.json", "[]")
@@ -85,7 +76,7 @@ test "of several files that make no sense, the first in byte order is named" wit
 }
 
 test "JSON that npm reads makes sense, with a mark, a repeated key or at any depth" with scenarios {
-  with_records(() => {
+  with_recipes(checked_recipes, () => {
     put_npm("ann")
     nested = "[".repeat(500) + "]".repeat(500)
     put("ann/package.json", "\u{feff}\{\"a\": 1, \"a\": {nested}\}")
@@ -94,7 +85,7 @@ test "JSON that npm reads makes sense, with a mark, a repeated key or at any dep
 }
 
 test "a shrinkwrap is the lock, even if it's empty or a link" with scenarios {
-  with_records(() => {
+  with_recipes(checked_recipes, () => {
     put_npm("ann")
     put("ann/npm-shrinkwrap.json", lock_of([("pad", first_version)]))
     put("ann/package-lock.json", "<<<<<<< HEAD\n")
@@ -110,7 +101,7 @@ test "a shrinkwrap is the lock, even if it's empty or a link" with scenarios {
 }
 
 test "records are only checked for a folder that its recipes would let go" with scenarios {
-  with_records(() => {
+  with_recipes(checked_recipes, () => {
     put_npm("ann")
     lose("ann/package-lock.json")
     heaps.set_mode("ann/node_modules/.package-lock.json", 0)
@@ -119,10 +110,10 @@ test "records are only checked for a folder that its recipes would let go" with 
 }
 
 test "a recipe's records don't count for a folder that another tool made" with scenarios {
-  with_records(() => {
+  with_recipes(checked_recipes, () => {
     yarn = `"folder": "node_modules", "needs": ["package.json"], "stamps": [".yarn-integrity"]`
     dist = `"folder": "dist", "needs": ["package.json"], "stamps": ["index.html"]`
-    write_file("recipes.json", ticket_recipes.replace(dist, yarn))
+    write_file("recipes.json", checked_recipes.replace(dist, yarn))
     for name in ["package.json", "package-lock.json", "node_modules/.yarn-integrity"] {
       put("ann/{name}")
     }
@@ -133,11 +124,8 @@ test "a recipe's records don't count for a folder that another tool made" with s
   })
 }
 
-const lost_times =
-  "on hold: its files seem to have lost their times, so edits wouldn't show (see --trust-times)"
-
 test "a folder that its records keep still holds its team for lost times" with scenarios {
-  with_records(() => {
+  with_recipes(checked_recipes, () => {
     put_npm("ann")
     put("ann/package.json", "[]")
     put("ann/dist/index.html", at: heaps.build_time)
@@ -150,7 +138,7 @@ test "a folder that its records keep still holds its team for lost times" with s
 }
 
 test "a record that can't be read puts its team on hold, and no other" with scenarios {
-  with_records(() => {
+  with_recipes(checked_recipes, () => {
     put_npm("ann")
     put_npm("bob")
     put("ann/dist/index.html")
@@ -170,7 +158,7 @@ fn unlisted(package: Str, lock: Str = "package-lock.json") -> Text {
 }
 
 test "a package that was moved in by hand keeps its folder, and what that links to" with scenarios {
-  with_records(() => {
+  with_recipes(checked_recipes, () => {
     put_npm("ann")
     put("ann/node_modules/ours/index.js", `require("../../dist/index.html")`)
     put("ann/dist/index.html")
@@ -185,7 +173,7 @@ test "a package that was moved in by hand keeps its folder, and what that links 
 }
 
 test "the records' reason comes before a demo's" with scenarios {
-  with_records(() => {
+  with_recipes(checked_recipes, () => {
     put_npm("ann")
     put("ann/node_modules/ours/index.js")
     put("ann/DEMO.txt", "node_modules/pad/index.js\n")
@@ -194,7 +182,7 @@ test "the records' reason comes before a demo's" with scenarios {
 }
 
 test "both locks have to list a package, with one version or with none" with scenarios {
-  with_records(() => {
+  with_recipes(checked_recipes, () => {
     put_npm("ann", [("@a/b", "")])
     lock = each("package-lock.json", "npm-shrinkwrap.json")
     versions = [first_version, `"version": "2.0.0"`, `"version": 1`, `"version": 2`, ""]
@@ -206,7 +194,7 @@ test "both locks have to list a package, with one version or with none" with sce
 }
 
 test "a package that one lock leaves out, or has no object for, keeps its folder" with scenarios {
-  with_records(() => {
+  with_recipes(checked_recipes, () => {
     put_npm("ann", [("pad", "")])
     entries = each(
       "",
@@ -221,7 +209,7 @@ test "a package that one lock leaves out, or has no object for, keeps its folder
 }
 
 test "a package has to be a link just when the lock says so, and isn't followed" with scenarios {
-  with_records(() => {
+  with_recipes(checked_recipes, () => {
     put_npm("ann", [])
     put("ann/lib/node_modules/ours/index.js")
     (is_link, fields) = (each(true, false), each(`"link": true`, `"link": false`, `"link": 1`, ""))
@@ -234,7 +222,7 @@ test "a package has to be a link just when the lock says so, and isn't followed"
 }
 
 test "a package is anything undotted in a node_modules of the tree, or in a scope" with scenarios {
-  with_records(() => {
+  with_recipes(checked_recipes, () => {
     put_npm("ann", [("pad", ""), ("@a/b", ""), ("@a/b/node_modules/q", "")])
     (file, package) = each(
       ("notes.txt", "notes.txt"),
@@ -257,7 +245,7 @@ test "a package is anything undotted in a node_modules of the tree, or in a scop
 }
 
 test "the first unlisted package in byte order is named, and not the first walked" with scenarios {
-  with_records(() => {
+  with_recipes(checked_recipes, () => {
     put_npm("ann")
     for package in ["zed", "pad/node_modules/q"] { put("ann/node_modules/{package}/index.js") }
     expect judged() == [unlisted("pad/node_modules/q")]
@@ -269,7 +257,7 @@ test "the first unlisted package in byte order is named, and not the first walke
 fn from_tarball(way: Str) -> Text { "{first_version}, \"resolved\": \"file:{way}\"" }
 
 test "a folder goes if its records account for all that's installed" with scenarios {
-  with_records(() => {
+  with_recipes(checked_recipes, () => {
     pad = from_tarball("../vendor/pad.tgz")
     packages: List<(Str, Str)> = [
       ("pad", pad),
@@ -292,7 +280,7 @@ test "a folder goes if its records account for all that's installed" with scenar
 
 test "a tarball has to be the team's own file, with something in it and no link on its way"
     with scenarios {
-  with_records(() => {
+  with_recipes(checked_recipes, () => {
     (way, is_there) = each(
       ("vendor/pad.tgz", true),
       ("./vendor//../pad.tgz", true),
@@ -325,7 +313,7 @@ test "a tarball has to be the team's own file, with something in it and no link 
 }
 
 test "a tarball inside the folder is named from there" with scenarios {
-  with_records(() => {
+  with_recipes(checked_recipes, () => {
     put_npm("ann", [("pad", from_tarball("node_modules/.store/pad.tgz"))])
     put("ann/node_modules/.store/pad.tgz")
     expect judged() == [npm_stays("can't be rebuilt without .store/pad.tgz")]
@@ -333,7 +321,7 @@ test "a tarball inside the folder is named from there" with scenarios {
 }
 
 test "an unlisted package comes before the first lost tarball" with scenarios {
-  with_records(() => {
+  with_recipes(checked_recipes, () => {
     put_npm("ann", [("a", from_tarball("z.tgz")), ("b", from_tarball("y.tgz"))])
     expect judged() == [npm_stays("can't be rebuilt without y.tgz")]
     put("ann/node_modules/zed/index.js")
@@ -379,7 +367,7 @@ fn stray(path: Str) -> Text {
 }
 
 test "each nonblank row of a RECORD needs three fields" with scenarios {
-  with_records(() => {
+  with_recipes(checked_recipes, () => {
     (rows, makes_sense) = each(
       ("\r\n \t\n\n", true),
       ("\"a,\"\"b\"\"\n.py\",,", true),
@@ -395,7 +383,7 @@ test "each nonblank row of a RECORD needs three fields" with scenarios {
 }
 
 test "a package needs a RECORD that's a regular file, even if it's pip itself" with scenarios {
-  with_records(() => {
+  with_recipes(checked_recipes, () => {
     put_venv()
     put(in_site("a.py"))
     put(in_site("zed-1.0.dist-info/METADATA"))
@@ -406,7 +394,7 @@ test "a package needs a RECORD that's a regular file, even if it's pip itself" w
 }
 
 test "each file or link under site-packages has to be in a RECORD" with scenarios {
-  with_records(() => {
+  with_recipes(checked_recipes, () => {
     put_venv()
     (path, is_allowed) = each(
       ("tools/ours.py", false),
@@ -428,7 +416,7 @@ test "each file or link under site-packages has to be in a RECORD" with scenario
 }
 
 test "a RECORD's paths start from its own site-packages, however they're spelled" with scenarios {
-  with_records(() => {
+  with_recipes(checked_recipes, () => {
     put_venv(each("./x//../a.py,,", "../site-packages/a.py,,", "../../../../.venv/{site}/a.py,,"))
     put(in_site("a.py"))
     expect judged() == [pip_goes]
@@ -439,7 +427,7 @@ test "a RECORD's paths start from its own site-packages, however they're spelled
 }
 
 test "the first stray file in byte order is named, and a whole path lists none" with scenarios {
-  with_records(() => {
+  with_recipes(checked_recipes, () => {
     put_venv("/a.py,,\n")
     for path in ["a/b.py", "a.py"] { put(in_site(path)) }
     expect judged() == [stray("a.py")]
@@ -447,14 +435,14 @@ test "the first stray file in byte order is named, and a whole path lists none" 
 }
 
 test "a file is only exempt if it's scratch to each recipe that has pip's records" with scenarios {
-  with_records(() => {
+  with_recipes(checked_recipes, () => {
     put_venv()
     put(in_site("__pycache__/ours.py"))
     has_records = each(true, false)
     other = `{"folder": ".venv", "needs": ["*.txt"], "stamps": ["*.cfg"]`
       + if has_records { `, "records": "pip"}, ` } else { "}, " }
     venv = `{"folder": ".venv"`
-    write_file("recipes.json", ticket_recipes.replace(venv, other + venv))
+    write_file("recipes.json", checked_recipes.replace(venv, other + venv))
     expect judged() == [if has_records { stray("__pycache__/ours.py") } else { "{pip_goes}, pip" }]
   })
 }
@@ -462,7 +450,7 @@ test "a file is only exempt if it's scratch to each recipe that has pip's record
 fn altered(path: Str) -> Text { pip_stays("{path} differs from what was installed") }
 
 test "an edit keeps a venv whatever its time, in site-packages or above it" with scenarios {
-  with_records(() => {
+  with_recipes(checked_recipes, () => {
     put_venv(row("../../../bin/six", "run 1"))
     put("ann/.venv/bin/six", "run 1")
     expect judged() == [pip_goes]
@@ -475,10 +463,10 @@ test "an edit keeps a venv whatever its time, in site-packages or above it" with
   })
 }
 
-// The hashes are the ticket's own, so they share nothing with the program.
+// The hashes are written out, so they share nothing with the program.
 test "a file has to match one of its hashes, and those of missing files are ignored"
     with scenarios {
-  with_records(() => {
+  with_recipes(checked_recipes, () => {
     put_venv("tests/__init__.py,sha256=jSzvuyHGODu4kJKSFegElRWOjN8LYiIAOEZ9pzWl5FQ,6\r\n")
     install(
       "kit",
@@ -500,7 +488,7 @@ test "a file has to match one of its hashes, and those of missing files are igno
 }
 
 test "only a sha256 counts, and only as pip writes it" with scenarios {
-  with_records(() => {
+  with_recipes(checked_recipes, () => {
     hash = "nia_NpkRxFwkPGhBR7I_yeHc_PJX0pmhxjIBam_NM_Q"
     (field, goes) = each(
       (Text("md5=0"), true),
@@ -517,7 +505,7 @@ test "only a sha256 counts, and only as pip writes it" with scenarios {
 }
 
 test "a link matches no hash, and a scratch file needn't" with scenarios {
-  with_records(() => {
+  with_recipes(checked_recipes, () => {
     put_venv(row("a.py", "# six") + row("__pycache__/six.pyc", "old") + "b.py,,")
     put(in_site("__pycache__/six.pyc"), "new")
     link(in_site("b.py"), "six.py")
@@ -528,7 +516,7 @@ test "a link matches no hash, and a scratch file needn't" with scenarios {
 }
 
 test "the hashes of pip, setuptools and wheel don't count, and all others do" with scenarios {
-  with_records(() => {
+  with_recipes(checked_recipes, () => {
     put_venv()
     (name, goes) = each(
       ("pip", true),
@@ -546,7 +534,7 @@ test "the hashes of pip, setuptools and wheel don't count, and all others do" wi
 fn not_required(name: Str) -> Text { pip_stays("{name} isn't in requirements.txt") }
 
 test "a package that was asked for has to be named by a line of requirements.txt" with scenarios {
-  with_records(() => {
+  with_recipes(checked_recipes, () => {
     put_venv()
     install("Plot")
     put("ann/more.txt", "plot\n")
@@ -565,7 +553,7 @@ test "a package that was asked for has to be named by a line of requirements.txt
 }
 
 test "a path in requirements.txt names no package, whether or not it's there" with scenarios {
-  with_records(() => {
+  with_recipes(checked_recipes, () => {
     put_venv()
     install("mylib")
     if each(false, true) { put("ann/mylib/setup.py") }
@@ -613,11 +601,9 @@ fn Line.written(self) -> Text {
   "{if @is_indented { " \t" } else { "" }}{text}\n"
 }
 
-test "a venv goes just if pip would download its package again" (
-  lines: List<Line>,
-  saved: main.Saved,
-) with scenarios {
-  with_records(() => {
+test "a venv goes just if pip would download its package again" (lines: List<Line>, saved: Saved)
+    with scenarios {
+  with_recipes(checked_recipes, () => {
     put_venv()
     install("my_lib")
     put("ann/requirements.txt", saved.bytes(lines.map(line => line.written()).join("") + "six"))
@@ -627,20 +613,17 @@ test "a venv goes just if pip would download its package again" (
 }
 
 test "a name's case and its runs of signs don't matter, however the file is saved" with scenarios {
-  with_records(() => {
+  with_recipes(checked_recipes, () => {
     put_venv()
     install(each("Web_Kit", "web.kit", "web-kit"))
     (name, goes) = each(("web-kit", true), ("WEB._-kit", true), ("webkit", false), ("web", false))
-    put(
-      "ann/requirements.txt",
-      each(main.Saved.all).bytes("six\r\n# ours\r\n  {name}[fast]>=1.0\r\n"),
-    )
+    put("ann/requirements.txt", each(Saved.all).bytes("six\r\n# ours\r\n  {name}[fast]>=1.0\r\n"))
     expect (judged() == [pip_goes]) == goes
   })
 }
 
 test "a dependency needs no line, and nor do pip, setuptools and wheel" with scenarios {
-  with_records(() => {
+  with_recipes(checked_recipes, () => {
     put_venv()
     install("numpy", is_requested: false)
     for name in ["pip", "setuptools", "Wheel"] { install(name) }
@@ -653,8 +636,8 @@ test "a dependency needs no line, and nor do pip, setuptools and wheel" with sce
 }
 
 test "a requirements.txt that's a link names nothing" with scenarios {
-  with_records(() => {
-    write_file("recipes.json", ticket_recipes.replace(`["requirements.txt"]`, `["*.txt"]`))
+  with_recipes(checked_recipes, () => {
+    write_file("recipes.json", checked_recipes.replace(`["requirements.txt"]`, `["*.txt"]`))
     put_venv()
     lose("ann/requirements.txt")
     put("ann/more.txt", "six")
@@ -664,7 +647,7 @@ test "a requirements.txt that's a link names nothing" with scenarios {
 }
 
 test "a file that pip's check can't read puts its team on hold" with scenarios {
-  with_records(() => {
+  with_recipes(checked_recipes, () => {
     put_venv()
     file =
       each(in_site("six.py"), in_site("six-1.0.dist-info/RECORD"), Text("ann/requirements.txt"))
@@ -687,7 +670,7 @@ fn put_windows_venv() {
 }
 
 test "a venv from Windows stays, since it has no package by pip's rules" with scenarios {
-  with_records(() => {
+  with_recipes(checked_recipes, () => {
     put_windows_venv()
     before = heaps.files()
     expect judged() == [pip_stays(no_records)]
@@ -697,7 +680,7 @@ test "a venv from Windows stays, since it has no package by pip's rules" with sc
 }
 
 test "a venv with no package breaks pip's other rules first, and pip itself is one" with scenarios {
-  with_records(() => {
+  with_recipes(checked_recipes, () => {
     put("ann/requirements.txt", "six\n")
     put("ann/.venv/pyvenv.cfg")
     expect judged() == [pip_stays(no_records)]
@@ -712,7 +695,7 @@ test "a venv with no package breaks pip's other rules first, and pip itself is o
 
 test "having no records comes after a recipe's reason, and before a demo's or a hold"
     with scenarios {
-  with_records(() => {
+  with_recipes(checked_recipes, () => {
     put_windows_venv()
     expect planned() == [lost_times, pip_stays("{no_records}; the team is on hold")]
     put("ann/DEMO.txt", ".venv")
@@ -724,7 +707,7 @@ test "having no records comes after a recipe's reason, and before a demo's or a 
 }
 
 test "a requirements.txt that can't be read holds its team, even with no package" with scenarios {
-  with_records(() => {
+  with_recipes(checked_recipes, () => {
     put_windows_venv()
     heaps.set_mode("ann/requirements.txt", 0)
     expect judged() == [
@@ -735,8 +718,8 @@ test "a requirements.txt that can't be read holds its team, even with no package
 }
 
 test "a recipe without records reads none, though another recipe has them" with scenarios {
-  with_records(() => {
-    write_file("recipes.json", ticket_recipes.replace(`, "records": "pip"`, ""))
+  with_recipes(checked_recipes, () => {
+    write_file("recipes.json", checked_recipes.replace(`, "records": "pip"`, ""))
     put_venv()
     install("Plot")
     heaps.set_mode(in_site("six-1.0.dist-info/RECORD"), 0)
@@ -797,7 +780,7 @@ test "records lose nothing that's at stake, or that would stay without them" (
   events: Set<Event>,
   trusts_times: Bool,
 ) with scenarios {
-  with_records(() => {
+  with_recipes(checked_recipes, () => {
     put_npm("ann", [("pad", from_tarball("pad.tgz"))])
     put("ann/pad.tgz")
     put("ann/dist/index.html")
@@ -808,11 +791,11 @@ test "records lose nothing that's at stake, or that would stay without them" (
     for event in events { event.happen() }
 
     option = if trusts_times { "--trust-times" } else { "" }
-    unchecked = ticket_recipes.replace(`, "records": "npm"`, "").replace(`, "records": "pip"`, "")
+    unchecked = checked_recipes.replace(`, "records": "npm"`, "").replace(`, "records": "pip"`, "")
     write_file("recipes.json", unchecked)
     without = planned(option)
 
-    write_file("recipes.json", ticket_recipes)
+    write_file("recipes.json", checked_recipes)
     before = heaps.files()
     checked = planned(option)
     expect heaps.files() == before and checked.has(lost_times) == without.has(lost_times)
@@ -834,10 +817,10 @@ fn folder_rows(lines: [Text]) -> List<Text> {
 
 test "whatever fails, a venv that was edited stays" with scenarios {
   set_time_limit(120s)
-  with_records(() => {
+  with_recipes(checked_recipes, () => {
     put_venv()
     put(in_site("six.py"), "edited")
-    main_host().run_function(() => io.sync_tree(".") catch e { panic("{e}") })
+    heaps.sync()
     before = heaps.files()
     _ = simulate(() => run_command("strip heap -r recipes.json --trust-times"))
     expect heaps.files() == before

@@ -1,29 +1,14 @@
 // These tests run the real main on a simulated machine, with --team.
-import io
-import server/scenarios { check_concurrent, CommandResult, main_host, run_command, write_file }
-import ./heaps { link, lose, planned, put }
-import ./main
+import server/scenarios { check_concurrent, CommandResult, run_command }
+import ./heaps { bare_recipes, judged, link, lose, planned, put, put_bare_site, put_leftover }
+import ./main { with_recipes }
 
-const site_recipes = `
-  {"recipes": [{"name": "site", "markers": ["package.json"], "generates": [
-    {"folder": "dist", "needs": ["package.json"], "stamps": ["index.html"]}]}]}
-  `
-
-fn put_site(project: Str) {
-  put("{project}/package.json", "\{\}\n")
-  put("{project}/dist/index.html", "<p>hi</p>\n")
-}
-
-// The ticket's heap. Its files are dated alike, as after a copy.
-fn with_teams(scene: fn()) {
-  main.with_tool(() => {
-    write_file("recipes.json", site_recipes)
-    for project in ["ann/admin", "ann/web", "anna/web", "bob/web"] { put_site(project) }
-    put("ann/DEMO.txt", "web/dist/index.html\n")
-    put("c d/notes.txt", "no code yet\n")
-    put("scores.txt", "ann 7\n")
-    scene()
-  })
+// Four teams, whose files are dated alike, as after a copy. Only Ann has a demo.
+fn put_teams() {
+  for project in ["ann/admin", "ann/web", "anna/web", "bob/web"] { put_bare_site(project) }
+  put("ann/DEMO.txt", "web/dist/index.html\n")
+  put("c d/notes.txt", "no code yet\n")
+  put("scores.txt", "ann 7\n")
 }
 
 fn run(command: Str, options: Str) -> CommandResult {
@@ -31,7 +16,8 @@ fn run(command: Str, options: Str) -> CommandResult {
 }
 
 test "a plan reports just the named team" with scenarios {
-  with_teams(() => {
+  with_recipes(bare_recipes, () => {
+    put_teams()
     expect run("plan", "--team ann") == CommandResult {
       stdout: """
         ann: would free 4.6 kB in 1 folder, with doubts about 4.6 kB in 1 folder
@@ -46,7 +32,8 @@ test "a plan reports just the named team" with scenarios {
 }
 
 test "a strip clears each named team once, in the usual order, and no other" with scenarios {
-  with_teams(() => {
+  with_recipes(bare_recipes, () => {
+    put_teams()
     before = heaps.files()
     expect run("strip", "--team 'c d' --team bob/ --team anna --team bob") == CommandResult {
       stdout: """
@@ -85,7 +72,8 @@ test "a strip clears each named team once, in the usual order, and no other" wit
 }
 
 test "a named team is still held for lost times" with scenarios {
-  with_teams(() => {
+  with_recipes(bare_recipes, () => {
+    put_teams()
     expect run_command("strip heap --recipes recipes.json --team bob") == CommandResult {
       stdout: """
         bob: freed 0 B in 0 folders, with doubts about 4.6 kB in 1 folder
@@ -100,7 +88,8 @@ test "a named team is still held for lost times" with scenarios {
 }
 
 test "the first name that isn't a team's stops the run, and nothing changes" with scenarios {
-  with_teams(() => {
+  with_recipes(bare_recipes, () => {
+    put_teams()
     link("alias", "bob")
     put(".declutter-1", "")  // A strip that went ahead would clear this ticket.
     before = heaps.files()
@@ -129,26 +118,27 @@ test "the first name that isn't a team's stops the run, and nothing changes" wit
 }
 
 test "any folder's name will do, with any slashes after it" with scenarios {
-  with_teams(() => {
+  with_recipes(bare_recipes, () => {
+    put_teams()
     name = each("-north", ".hidden", "a,b", "*", "café", "dist")
-    put_site("{name}/app")
+    put_bare_site("{name}/app")
     expect planned("--trust-times --team '{name}{each("", "/", "///")}'")
       == ["remove | app/dist | site"]
   })
 }
 
 test "the help names the option" with scenarios {
-  with_teams(() => {
+  with_recipes(bare_recipes, () => {
+    put_teams()
     expect run_command("{each("plan", "strip")} --help").stdout.contains("--team NAME")
   })
 }
 
-fn judged(options: Str) -> List<Text> { planned("--trust-times {options}") }
-
 const site_goes = "remove | web/dist | site"
 
 test "the demo or the link of a team that isn't named still keeps a folder" with scenarios {
-  with_teams(() => {
+  with_recipes(bare_recipes, () => {
+    put_teams()
     (file, text, reason) = each(
       ("anna/DEMO.txt", "../bob/web/dist", "the demo in anna/DEMO.txt needs it"),
       ("DEMO.txt", "bob/web/dist", "the demo in DEMO.txt needs it"),
@@ -160,7 +150,8 @@ test "the demo or the link of a team that isn't named still keeps a folder" with
 }
 
 test "a generated folder of a team that isn't named stays, so its links count" with scenarios {
-  with_teams(() => {
+  with_recipes(bare_recipes, () => {
+    put_teams()
     source = "anna/web/dist/bob.html"
     target = "../../../bob/web/dist/index.html"
     if each(true, false) { link(source, target) } else { put(source, "<a href='{target}'>") }
@@ -172,7 +163,8 @@ test "a generated folder of a team that isn't named stays, so its links count" w
 }
 
 test "another team's hold is its own, unless its demo can't be read" with scenarios {
-  with_teams(() => {
+  with_recipes(bare_recipes, () => {
+    put_teams()
     put("ann/DEMO.txt", "gone")
     heaps.set_mode("anna/web", 0)
     expect judged("--team bob") == [site_goes]
@@ -185,22 +177,18 @@ test "another team's hold is its own, unless its demo can't be read" with scenar
 }
 
 test "a file that another team has a hard link to frees nothing" with scenarios {
-  with_teams(() => {
+  with_recipes(bare_recipes, () => {
+    put_teams()
     put("anna/web/dist/big.bin", "x".repeat(1_000_000))
     heaps.hard_link("bob/web/dist/big.bin", to: "anna/web/dist/big.bin")
     expect run(each("plan", "strip"), "--team bob").stdout.ends_with(" 4.6 kB in 1 folder\n")
   })
 }
 
-// What a run leaves if it's killed as it erases one of Anna's folders.
-fn put_leftover() {
-  put("anna/old/.declutter-1/index.html")
-  put(".declutter-1", "")
-}
-
 test "another team's leftover keeps its ticket, and a ticket with no folder goes" with scenarios {
-  with_teams(() => {
-    put_leftover()
+  with_recipes(bare_recipes, () => {
+    put_teams()
+    put_leftover("anna/old")
     put(".declutter-2", "")
     before = heaps.files()
     expect run("strip", "--team 'c d'").exit_code == 0
@@ -212,9 +200,10 @@ test "another team's leftover keeps its ticket, and a ticket with no folder goes
 
 test "whatever fails, no other team is changed, and the next run finishes" with scenarios {
   set_time_limit(120s)
-  with_teams(() => {
-    put_leftover()
-    main_host().run_function(() => io.sync_tree(".") catch e { panic("{e}") })
+  with_recipes(bare_recipes, () => {
+    put_teams()
+    put_leftover("anna/old")
+    heaps.sync()
     needed = heaps.files().filter(path => path != "bob/web/dist/index.html")
     _ = simulate(() => run("strip", "--team bob"))
     expect needed.all(path => heaps.files().has(path))
@@ -225,7 +214,8 @@ test "whatever fails, no other team is changed, and the next run finishes" with 
 
 test "two teams' strips at once act as if one ran after the other" with scenarios {
   set_time_limit(120s)
-  with_teams(() => {
+  with_recipes(bare_recipes, () => {
+    put_teams()
     strip = "strip heap --recipes recipes.json --trust-times --team"
     check_concurrent("{strip} anna", "{strip} bob", busy: ["another run is using the heap"])
   })
@@ -265,7 +255,8 @@ test "no other team loses a file, and a site stays just if something that's left
   first: Member,
   second: Member,
 ) with scenarios {
-  with_teams(() => {
+  with_recipes(bare_recipes, () => {
+    put_teams()
     lose("ann/DEMO.txt")
     for tie in ties { tie.make() }
     var staying = Member.all.filter(member => member != first and member != second)
@@ -287,7 +278,8 @@ test "no other team loses a file, and a site stays just if something that's left
 }
 
 test "naming every team is the same as naming none" (ties: Set<Tie>) with scenarios {
-  with_teams(() => {
+  with_recipes(bare_recipes, () => {
+    put_teams()
     for tie in ties { tie.make() }
     expect run("plan", "--team bob --team 'c d' --team anna --team ann") == run("plan", "")
   })
