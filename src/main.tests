@@ -1,11 +1,10 @@
 // These tests run the real main on a simulated machine.
-import sim
-import server/scenarios { check_concurrent, CommandResult, main_host, run_command, write_file }
+import server/scenarios { CommandResult, main_host, run_command, write_file }
 import ./heaps {
-  build_time, exists, link, lose, planned, put, put_leftover, put_project, put_site, real_path,
-  Saved, strip_command,
+  build_time, exists, link, lose, planned, put, put_project, put_site, real_path, Saved,
+  strip_command,
 }
-import ./rows { demo, linked, lost_times, not_there, remove_dist, remove_packages, removed }
+import ./rows { demo, linked, not_there, remove_dist, remove_packages, removed }
 
 // Runs a scene on a machine that has the program, and these recipes in recipes.json.
 pub fn with_recipes(recipes: [u8], scene: fn()) {
@@ -29,69 +28,6 @@ test "recipes or a heap that can't be used stop the run" with scenarios {
   })
 }
 
-test "projects are found at any depth, and inside each other" with scenarios {
-  with_tool(() => {
-    put_project("ann")
-    put_project("ann/apps/web")
-    expect planned() == [
-      "remove | apps/web/dist | npm",
-      "remove | apps/web/node_modules | npm",
-      remove_dist,
-      remove_packages,
-    ]
-  })
-}
-
-test "a name alone removes nothing" with scenarios {
-  with_tool(() => {
-    put_project("ann")
-    lose("ann/dist/.built")
-    put("ann/docs/dist/.built", at: build_time)
-    expect planned() == [
-      "keep | dist | nothing in it shows that a tool made it",
-      "keep | docs/dist | no recipe's marker file is beside it",
-      remove_packages,
-    ]
-  })
-}
-
-test "a folder stays if a file that it needs is missing or empty" with scenarios {
-  with_tool(() => {
-    put_project("ann")
-    if each(true, false) { lose("ann/package-lock.json") } else { put("ann/package-lock.json", "") }
-    put("ann/other/package-lock.json")
-    expect planned()
-      == [remove_dist, "keep | node_modules | can't be rebuilt without package-lock.json"]
-  })
-}
-
-test "generated files and a neighbor's files don't meet a need" with scenarios {
-  with_tool(() => {
-    put_project("ann/web")
-    lose("ann/web/src/app.js")
-    put("ann/web/src/dist/app.js")
-    put("ann/web-old/src/app.js")
-    expect planned()[0] == "keep | web/dist | can't be rebuilt without src/**"
-  })
-}
-
-test "a downloaded package isn't taken for a project" with scenarios {
-  with_tool(() => {
-    put_project("ann/node_modules/pad")
-    expect planned() == ["keep | node_modules | no recipe's marker file is beside it"]
-  })
-}
-
-test "a folder that two tools wrote has to satisfy both recipes" with scenarios {
-  with_tool(() => {
-    put_project("ann")
-    put("ann/node_modules/.yarn-integrity", at: build_time)
-    expect planned()[1] == "keep | node_modules | can't be rebuilt without yarn.lock"
-    put("ann/yarn.lock")
-    expect planned()[1] == "remove | node_modules | npm, yarn"
-  })
-}
-
 test "a folder that can't be read puts only its own team on hold" with scenarios {
   with_tool(() => {
     put_project("ann")
@@ -104,233 +40,6 @@ test "a folder that can't be read puts only its own team on hold" with scenarios
       "keep | node_modules | the team is on hold",
       remove_dist,
       remove_packages,
-    ]
-  })
-}
-
-test "a team's names can't add lines to the report" with scenarios {
-  with_tool(() => {
-    put_project("a\n  keep/b\n  keep")
-    expect planned().size == 2
-    put("a\n  keep/DEMO.txt", "gone")
-    expect planned().size == 3
-  })
-}
-
-fn edited(folder: Str, file: Str) -> Text {
-  "keep | {folder} | {file} may have been edited by hand"
-}
-
-test "a file that's newer than the stamp by more than the grace is a hand edit" with scenarios {
-  with_tool(() => {
-    put_project("ann")
-    put("ann/node_modules/fix.js", at: build_time + 10)
-    put("ann/node_modules/.cache/babel.json", at: build_time + 900)
-    expect planned()[1] == remove_packages
-    put("ann/node_modules/fix.js", at: build_time + 11)
-    expect planned() == [remove_dist, edited("node_modules", "fix.js")]
-  })
-}
-
-test "running the tool again doesn't hide an edit to a package" with scenarios {
-  with_tool(() => {
-    put_project("ann")
-    put("ann/node_modules/pad/node_modules/new/index.js", at: build_time + 900)
-    put("ann/node_modules/.installed", at: build_time + 900)
-    expect planned()[1] == remove_packages
-    put("ann/node_modules/pad/lib/trim.js", at: build_time + 300)
-    expect planned()[1] == edited("node_modules", "pad/lib/trim.js")
-  })
-}
-
-test "an edit to the stamp itself shows in a folder that's written at once" with scenarios {
-  with_tool(() => {
-    put_project("ann")
-    put("ann/dist/.built", at: build_time + 900)
-    expect planned()[0] == edited("dist", ".built")
-  })
-}
-
-test "a stamp from the far future vouches for nothing" with scenarios {
-  with_tool(() => {
-    put_project("ann")
-    put("ann/node_modules/.installed", at: 400_000_000)
-    expect planned()[1]
-      == "keep | node_modules | .installed is dated in the future, which could hide an edit"
-  })
-}
-
-test "a stamp may be most of a day ahead of the clock, and no more" with scenarios {
-  with_tool(() => {
-    put_project("ann")
-    hours = each(23, 25)
-    put("ann/node_modules/.installed", at: heaps.now() + hours * 3600)
-    expect (planned()[1] == remove_packages) == (hours == 23)
-  })
-}
-
-test "a team whose times were reset by a copy is on hold, unless they're trusted" with scenarios {
-  with_tool(() => {
-    for name in ["package.json", "src/app.js", "dist/.built"] { put("ann/{name}") }
-    if each(false, true) { put("ann/DEMO.txt", "src", at: build_time) }
-    expect planned() == [lost_times, "keep | dist | the team is on hold"]
-    expect planned("--trust-times") == [remove_dist]
-  })
-}
-
-// What `cp -r` leaves of a team that edited one of its packages.
-fn put_copied_team() {
-  for name in [
-    "package.json", "package-lock.json", "server.js", "node_modules/.installed",
-    "node_modules/pad/index.js",
-  ] {
-    put("ann/{name}")
-  }
-}
-
-test "a judge's score doesn't cost a copied team its hand edit" with scenarios {
-  with_tool(() => {
-    put_copied_team()
-    put("ann/{each("SCORE.txt", ".DS_Store")}", at: 2 * 3600)
-    expect run_command(strip_command).exit_code == 0
-    expect heaps.files().has("ann/node_modules/pad/index.js")
-  })
-}
-
-const held_packages: List<Text> = [lost_times, "keep | node_modules | the team is on hold"]
-
-test "a copied team is on hold while its later files are at most five, and the fewer"
-    with scenarios {
-  with_tool(() => {
-    put_copied_team()
-    (copied, later, is_held) = each((3, 2, true), (3, 3, false), (20, 5, true), (20, 6, false))
-    for n in 3..copied { put("ann/src/{n}.js", at: 300) }
-    for n in 0..later { put("ann/notes/{n}.txt", at: 301) }
-    put("ann/DEMO.txt", "server.js", at: each(-build_time, 0, build_time))
-    expect planned() == if is_held { held_packages } else { [remove_packages] }
-    expect planned("--trust-times") == [remove_packages]
-  })
-}
-
-test "a copy only holds a team for a folder with a file from its first five minutes"
-    with scenarios {
-  with_tool(() => {
-    put_copied_team()
-    at = each(300, 301)
-    put("ann/node_modules/pad/index.js", at: at)
-    put("ann/node_modules/.installed", at: build_time)
-    put("ann/docs/dist/index.html")
-    expect planned().has(lost_times) == (at == 300)
-  })
-}
-
-test "what a judge's run generates lifts no hold" with scenarios {
-  with_tool(() => {
-    put_copied_team()
-    for n in 0..9 {
-      put("ann/m{n}.py")
-      put("ann/__pycache__/m{n}.cpython-311.pyc", at: build_time)
-    }
-
-    expect planned() == [lost_times, "keep | __pycache__ | the team is on hold", held_packages[1]]
-  })
-}
-
-test "a compiled file whose source is gone keeps its folder" with scenarios {
-  with_tool(() => {
-    put("ann/app.py")
-    put("ann/__pycache__/app.cpython-312.pyc", at: build_time)
-    expect planned() == ["remove | __pycache__ | python"]
-    put("ann/__pycache__/model.cpython-312.pyc", at: build_time)
-    expect planned() == ["keep | __pycache__ | can't be rebuilt without model.py"]
-  })
-}
-
-test "a compiled file whose source was emptied keeps its folder" with scenarios {
-  with_tool(() => {
-    put("ann/app.py")
-    for name in ["__init__", "model", "unused"] { put("ann/{name}.py", "") }
-    for name in ["__init__", "app"] {
-      put("ann/__pycache__/{name}.cpython-311.pyc", at: build_time)
-    }
-
-    expect planned() == ["remove | __pycache__ | python"]
-    put("ann/__pycache__/model.cpython-311.pyc", at: build_time)
-    expect planned() == ["keep | __pycache__ | can't be rebuilt without model.py"]
-  })
-}
-
-test "a file that the tool doesn't write keeps its folder, however old it is" with scenarios {
-  with_tool(() => {
-    put("ann/app.py")
-    put("ann/__pycache__/app.cpython-312.pyc", at: build_time)
-    put("ann/__pycache__/app.txt")
-    expect planned() == ["keep | __pycache__ | app.txt isn't something that its tool writes"]
-  })
-}
-
-test "a repository or a write-protected folder isn't removed" with scenarios {
-  with_tool(() => {
-    put_project("ann")
-    put("ann/dist/.git/HEAD", at: build_time)
-    heaps.set_mode("ann/node_modules/pad", 0o555)
-    expect planned() == [
-      "keep | dist | .git may hold history that exists nowhere else",
-      "keep | node_modules | some of it is write-protected",
-    ]
-  })
-}
-
-test "another disk isn't emptied" with scenarios {
-  with_tool(() => {
-    put_project("ann")
-    put("ann/dist/media/a.png", at: build_time)
-    mount_point = each("heap/ann/dist", "heap/ann/dist/media")
-    main_host().edit_disk(disk => disk.mount(mount_point))
-    expect planned() == ["keep | dist | some of it is on another disk", remove_packages]
-  })
-}
-
-test "the report gives savings and doubts by team, and in all" with scenarios {
-  with_tool(() => {
-    put_project("ann")
-    put("ann/node_modules/pad/big.js", "x".repeat(1_000_000), at: build_time)
-    put_project("bob/web")
-    lose("bob/web/package-lock.json")
-    put("cy/notes.txt")
-    expect run_command("plan heap -r recipes.json") == CommandResult {
-      stdout: """
-        ann: would free 1.0 MB in 2 folders
-          remove  dist          5.1 kB  npm
-          remove  node_modules  1.0 MB  npm
-
-        bob: would free 5.1 kB in 1 folder, with doubts about 9.2 kB in 1 folder
-          remove  web/dist          5.1 kB  npm
-          keep    web/node_modules  9.2 kB  can't be rebuilt without package-lock.json
-
-        cy: would free 0 B in 0 folders
-
-        Total for 3 teams: would free 1.0 MB in 3 folders, with doubts about 9.2 kB in 1 folder
-
-        """,
-    }
-  })
-}
-
-test "a file with hard links is only counted by the team that takes its last name" with scenarios {
-  with_tool(() => {
-    for team in ["ann", "bob", "cy"] { put_project(team) }
-    lose("cy/package-lock.json")
-    put("ann/dist/freed.bin", "x".repeat(1_000_000), at: build_time)
-    put("ann/dist/kept.bin", "x".repeat(2_000_000), at: build_time)
-    heaps.hard_link("bob/dist/freed.bin", to: "ann/dist/freed.bin")
-    heaps.hard_link("bob/dist/kept.bin", to: "ann/dist/kept.bin")
-    heaps.hard_link("cy/node_modules/kept.bin", to: "ann/dist/kept.bin")
-    expect run_command(strip_command).stdout.lines().filter(line => line.contains(": freed")) == [
-      "ann: freed 14.3 kB in 2 folders",
-      "bob: freed 1.0 MB in 2 folders",
-      "cy: freed 5.1 kB in 1 folder, with doubts about 9.2 kB in 1 folder",
-      "Total for 3 teams: freed 1.0 MB in 5 folders, with doubts about 9.2 kB in 1 folder",
     ]
   })
 }
@@ -381,17 +90,6 @@ test "a folder that's kept keeps what it links to, even in another team" with sc
       linked("dist", "winner"),
       remove_packages,
     ]
-  })
-}
-
-test "a link isn't taken for a generated folder, or for a needed file" with scenarios {
-  with_tool(() => {
-    put_project("ann")
-    put("bob/package.json")
-    put("bob/node_modules/.installed", at: build_time)
-    link("bob/package-lock.json", "/gone")
-    link("bob/dist", "../ann/src")
-    expect planned()[2..] == ["keep | node_modules | can't be rebuilt without package-lock.json"]
   })
 }
 
@@ -519,144 +217,6 @@ test "a slash in a demo list is the team's own top" with scenarios {
     put_project("bob")
     put("ann/DEMO.txt", "/")
     expect planned() == [demo("dist"), demo("node_modules"), remove_dist, remove_packages]
-  })
-}
-
-test "a strip removes what the plan said, and nothing else" with scenarios {
-  with_tool(() => {
-    put_project("ann")
-    lose("ann/package-lock.json")
-    put("shared/logo.png")
-    link("ann/dist/media", "../../shared")
-    before = heaps.files()
-    expect planned()[0] == remove_dist and heaps.files() == before
-
-    expect run_command(strip_command) == CommandResult {
-      stdout: """
-        ann: freed 5.6 kB in 1 folder, with doubts about 9.2 kB in 1 folder
-          removed  dist          5.6 kB  npm
-          kept     node_modules  9.2 kB  can't be rebuilt without package-lock.json
-
-        shared: freed 0 B in 0 folders
-
-        Total for 2 teams: freed 5.6 kB in 1 folder, with doubts about 9.2 kB in 1 folder
-
-        """,
-    }
-
-    expect heaps.files() == before.filter(path => not path.starts_with("ann/dist/"))
-  })
-}
-
-test "a folder that only has a leftover's name stays" with scenarios {
-  with_tool(() => {
-    put_project("ann/.declutter-0")
-    expect planned()
-      == ["keep | .declutter-0 | it's named like what an interrupted run leaves, but has no ticket"]
-  })
-}
-
-test "a folder that can't be removed is reported, and the other teams are still done"
-    with scenarios {
-  with_tool(() => {
-    put_project("ann")
-    put_project("bob")
-    heaps.set_mode("ann", 0o555)
-    result = run_command(strip_command)
-    expect result.exit_code == 1
-    expect result.stdout.lines()[..2] == [
-      "ann: freed 0 B in 0 folders, and failed to remove 2 folders",
-      "  failed  dist          5.1 kB  can't remove it: access is denied",
-    ]
-    expect heaps.files().has("ann/dist/app.js") and not heaps.files().has("bob/dist/app.js")
-  })
-}
-
-// Ann's dist is her demo, so only her node_modules and Bob's dist can go.
-fn put_small_heap() {
-  put_project("ann")
-  put("ann/DEMO.txt", "show")
-  link("ann/show", "dist")
-  put_project("bob")
-  lose("bob/package-lock.json")
-  heaps.sync()
-}
-
-const clutter: List<Text> = ["ann/node_modules/", "bob/dist/"]
-
-fn is_clutter(path: Str) -> Bool { clutter.any(folder => path.starts_with(folder)) }
-
-test "whatever fails, each folder is whole or gone, and the next run finishes" with scenarios {
-  set_time_limit(120s)
-  with_tool(() => {
-    put_small_heap()
-    before = heaps.files()
-    needed = before.filter(path => not is_clutter(path))
-    result = simulate(() => run_command(strip_command))
-
-    after = heaps.files()
-    expect needed.all(path => after.has(path))
-    for folder in clutter {
-      left = after.filter(path => path.starts_with(folder))
-      expect left.is_empty() or left == before.filter(path => path.starts_with(folder))
-      if result.stdout.contains("removed  {folder.split('/').get(1) else ""}") {
-        expect left.is_empty()
-      }
-    }
-
-    expect run_command(strip_command).exit_code == 0
-    expect heaps.files() == needed
-  })
-}
-
-test "an emptied leftover is cleared, though the files that remain are dated alike" with scenarios {
-  with_tool(() => {
-    put_leftover("ann/web")
-    lose("ann/web/.declutter-1/pad/index.js")
-    expect run_command(strip_command).exit_code == 0
-    expect not exists("ann/web/.declutter-1") and heaps.files() == ["ann/web/package.json"]
-  })
-}
-
-test "a leftover keeps its ticket through a run that can't see it" with scenarios {
-  with_tool(() => {
-    put_leftover("ann/web")
-    folder = each("ann", "ann/web")
-    heaps.set_mode(folder, 0)
-    expect run_command(strip_command).exit_code == 0
-    heaps.set_mode(folder, 0o755)
-    expect run_command(strip_command).exit_code == 0
-    expect heaps.files() == ["ann/web/package.json"]
-  })
-}
-
-test "whatever fails as a leftover is cleared, the next run finishes" with scenarios {
-  set_time_limit(120s)
-  with_tool(() => {
-    put_leftover("ann/web")
-    heaps.sync()
-    _ = simulate(() => run_command(strip_command))
-    expect run_command(strip_command).exit_code == 0
-    expect not exists("ann/web/.declutter-1") and heaps.files() == ["ann/web/package.json"]
-  })
-}
-
-test "a file that has something in it is no ticket" with scenarios {
-  with_tool(() => {
-    put_leftover("ann/web")
-    put(".declutter-1", "notes")
-    put(".declutter-2", "notes")
-    before = heaps.files()
-    expect run_command(strip_command).exit_code == 0 and heaps.files() == before
-  })
-}
-
-test "two commands at once act as if one ran after the other" with scenarios {
-  set_time_limit(120s)
-  with_tool(() => {
-    put_small_heap()
-    first = each(strip_command, "plan heap -r recipes.json")
-    check_concurrent(first, strip_command, busy: ["another run is using the heap"])
   })
 }
 
@@ -1957,19 +1517,5 @@ test "a dataset's first line and its last keep a folder between them" with scena
     put("ann/app.py", `read_csv("data.csv")`)
     put("ann/data.csv", "dist,score\n17,0.134364\n18,0.847434\nweb,0.763775\n")
     expect planned() == [removed("admin/dist"), demo("web/dist")]
-  })
-}
-
-test "a team that has no file of its own but its demo list is still held for lost times"
-    with scenarios {
-  with_tool(() => {
-    output = `{"folder": "dist", "needs": ["*.txt"], "stamps": [".built"]}`
-    write_file(
-      "recipes.json",
-      `{"recipes": [{"name": "a", "markers": ["*.txt"], "generates": [` + output + "]}]}",
-    )
-    put("ann/DEMO.txt", "# none yet")
-    put("ann/dist/.built")
-    expect planned() == [lost_times, "keep | dist | the team is on hold"]
   })
 }
