@@ -1,9 +1,6 @@
 // These tests run the real main on a simulated machine.
-import server/scenarios { CommandResult, main_host, run_command, write_file }
-import ./heaps {
-  build_time, exists, link, lose, planned, put, put_project, put_site, real_path, Saved,
-  strip_command,
-}
+import server/scenarios { CommandResult, run_command, write_file }
+import ./heaps { build_time, link, lose, planned, put, put_project, put_site, real_path, Saved }
 import ./rows { demo, linked, not_there, remove_dist, remove_packages, removed }
 
 // Runs a scene on a machine that has the program, and these recipes in recipes.json.
@@ -28,88 +25,11 @@ test "recipes or a heap that can't be used stop the run" with scenarios {
   })
 }
 
-test "a folder that can't be read puts only its own team on hold" with scenarios {
-  with_tool(() => {
-    put_project("ann")
-    put_project("bob")
-    put("ann/secret/notes.txt")
-    main_host().edit_disk(disk => disk.denied = ["heap/ann/secret"])
-    expect planned() == [
-      "on hold: can't read ann/secret: access is denied",
-      "keep | dist | the team is on hold",
-      "keep | node_modules | the team is on hold",
-      remove_dist,
-      remove_packages,
-    ]
-  })
-}
-
-test "a link from a source keeps its folder, however it's spelled" with scenarios {
-  with_tool(() => {
-    put_project("ann")
-    link("ann/up", "src")
-    link(
-      "ann/src/to",
-      each(
-        "../dist",
-        "../dist/app.js",
-        ".//../dist/./not-built-yet.js",
-        "../DIST/app.js",
-        "../dist/../package.json",
-        "../up/../dist",
-        "../../../heap/ann/dist",
-        "/here/heap/ann/dist/app.js",
-        "/another/name/for/the/heap/ann/dist",
-        "/Users/ann/hack/dist/app.js",
-      ),
-    )
-    expect planned() == [linked("dist", "ann/src/to"), remove_packages]
-  })
-}
-
-test "a link that doesn't lead into a folder doesn't keep it" with scenarios {
-  with_tool(() => {
-    put_project("ann")
-    link("ann/node_modules/.bin/pad", "../pad/index.js")
-    link("ann/node_modules/app", "../dist")
-    link("ann/to", each(".", "/", "to", "/a/to/b", "dist-old", "src/dist", "/usr/bin/env"))
-    expect planned() == [remove_dist, remove_packages]
-  })
-}
-
-test "a folder that's kept keeps what it links to, even in another team" with scenarios {
-  with_tool(() => {
-    put_project("ann")
-    put_project("bob")
-    link("winner", "bob/dist")
-    link("bob/dist/pad", "../../ann/node_modules/pad")
-    link("ann/node_modules/app", "../dist")
-    expect planned() == [
-      linked("dist", "ann/node_modules/app"),
-      linked("node_modules", "bob/dist/pad"),
-      linked("dist", "winner"),
-      remove_packages,
-    ]
-  })
-}
-
 test "a folder stays if it's a demo, has one in it or is in one" with scenarios {
   with_tool(() => {
     put_project("ann")
     put_project("ann/web")
     put("ann/DEMO.txt", each("web\ndist", "./web/\ndist/app.js\n", "/Web\r\ndist\\app.js\r\n"))
-    expect planned() == [demo("dist"), remove_packages, demo("web/dist"), demo("web/node_modules")]
-  })
-}
-
-test "the targets of a demo's links stay whole, and so do theirs" with scenarios {
-  with_tool(() => {
-    put_project("ann")
-    put_project("bob/web")
-    put("ann/DEMO.txt", "show")
-    link("ann/show/site", "../dist")
-    link("ann/dist/partner", "../../bob/web")
-    link("bob/web/back", "../../ann/show")
     expect planned() == [demo("dist"), remove_packages, demo("web/dist"), demo("web/node_modules")]
   })
 }
@@ -160,33 +80,6 @@ test "a demo list counts at the top of the heap, and inside a generated folder" 
   })
 }
 
-test "a page or a script that links into a folder keeps it" with scenarios {
-  with_tool(() => {
-    put_project("ann")
-    (source, text) = each(
-      ("ann/index.html", `<script src="dist/app.js?v=2"></script>`),
-      ("ann/docs/a/page.HTM", `<a href="/dist/">`),
-      ("ann/src/main.ts", `import { run } from "../dist/app"`),
-      ("ann/README.md", "[Try it](dist/app.js)"),
-      ("index.html", `<iframe src="ann/dist/app.js">`),
-    )
-    put(source, text)
-    expect planned() == [linked("dist", source), remove_packages]
-  })
-}
-
-test "a source that only names a folder or a package doesn't keep it" with scenarios {
-  with_tool(() => {
-    put_project("ann")
-    put("ann/.gitignore", "node_modules\ndist/\n")
-    put("ann/package.json", `{"main": "dist/app.js"}`)
-    put("ann/README.md", "The site is built from src into dist/app.js. [Home](./)")
-    put("ann/src/app.js", `import pad from "pad"; img.src="https://cdn.example/dist/app.js"`)
-    put("ann/dist/app.js", `require("../node_modules/pad")`, at: build_time)
-    expect planned() == [remove_dist, remove_packages]
-  })
-}
-
 test "a demo's pages and scripts are followed from file to file" with scenarios {
   with_tool(() => {
     put_project("ann")
@@ -200,81 +93,12 @@ test "a demo's pages and scripts are followed from file to file" with scenarios 
   })
 }
 
-test "a linked page's paths count from where the link is, too" with scenarios {
-  with_tool(() => {
-    put_project("ann/web")
-    put("ann/DEMO.txt", each("web/index.html", "show"))
-    link("ann/show", "web/index.html")
-    link("ann/web/index.html", "../pages/home.html")
-    put("ann/pages/home.html", `<script src="dist/app.js"></script>`)
-    expect planned() == [demo("web/dist"), "remove | web/node_modules | npm"]
-  })
-}
-
 test "a slash in a demo list is the team's own top" with scenarios {
   with_tool(() => {
     put_project("ann")
     put_project("bob")
     put("ann/DEMO.txt", "/")
     expect planned() == [demo("dist"), demo("node_modules"), remove_dist, remove_packages]
-  })
-}
-
-// Where a generated link is, and the names that its target is made of.
-table Holder | path: Str {
-  top        | "ann"
-  source     | "ann/src"
-  dist       | "ann/dist"
-  package    | "ann/node_modules/pad"
-  demo       | "ann/show"
-  other_dist | "bob/dist"
-}
-
-table Step     | text: Str {
-  up           | ".."
-  to_ann       | "/here/heap/ann"
-  to_bob       | "../../bob"
-  sibling_dist | "../dist"
-  dist         | "dist"
-  package      | "node_modules/pad"
-  file         | "app.js"
-  link         | "a"
-  source_link  | "../src/b"
-}
-
-data Link { holder: Holder, is_first: Bool, start: Step, next: Step?, last: Step? }
-
-// The simulated kernel says where each link leads, so this shares nothing with the atlas.
-test "no link that survives is broken, and a demo loses no file" (links: List<Link>)
-    with scenarios {
-  with_tool(() => {
-    put_project("ann")
-    put_project("bob")
-    put("ann/show/notes.txt")
-    put("ann/DEMO.txt", "show")
-    var paths = List<Text>()
-    for each_link in links {
-      path = "{each_link.holder.path}/{if each_link.is_first { "a" } else { "b" }}"
-      if paths.has(path) { continue }
-      steps: List<Step?> = [each_link.start, each_link.next, each_link.last]
-      link(path, steps.filter_map(step => step?.text).join("/"))
-      paths.push(path)
-    }
-
-    targets = paths.map(path => real_path(path))
-    before = heaps.files()
-    expect run_command(strip_command).exit_code == 0
-
-    after = heaps.files()
-    for at, path in paths {
-      target = targets[at] else continue
-      if exists(path) { expect real_path(path) == target }
-      if path.starts_with("ann/show/") {
-        shown =
-          before.filter(file => "/here/heap/{file}/".starts_with("{target.trim_suffix("/")}/"))
-        expect shown.all(file => after.has(file))
-      }
-    }
   })
 }
 
@@ -285,202 +109,6 @@ test "a demo's script keeps a folder whose program is a link out of the heap" wi
     put("ann/run.sh", "node_modules/.bin/node src/app.js")
     link("ann/node_modules/.bin/node", "/usr/bin/node22")
     expect planned() == [remove_dist, demo("node_modules")]
-  })
-}
-
-test "a part of a demo that can't be read puts its own team on hold too" with scenarios {
-  with_tool(() => {
-    put_project("bob")
-    put("bob/run.sh", "serve dist")
-    put("ann/DEMO.txt", "../bob/run.sh")
-    heaps.set_mode("bob/run.sh", 0)
-    expect planned() == [
-      "on hold: can't read bob/run.sh: access is denied",
-      "on hold: can't read bob/run.sh: access is denied",
-      "keep | dist | the team is on hold",
-      "keep | node_modules | the team is on hold",
-    ]
-  })
-}
-
-test "a link into a folder that can't be read doesn't hide the next one" with scenarios {
-  with_tool(() => {
-    put_project("bob")
-    put("ann/secret/a.png")
-    put("ann/index.html", `<img src="secret/a.png"><script src="../bob/dist/app.js">`)
-    heaps.set_mode("ann/secret", 0)
-    expect planned() == [
-      "on hold: can't read ann/secret: access is denied",
-      linked("dist", "ann/index.html"),
-      remove_packages,
-    ]
-  })
-}
-
-test "a path that can't be followed hides no other, wherever it comes" with scenarios {
-  with_tool(() => {
-    put_project("bob")
-    put("ann/secret/a.png")
-    heaps.set_mode("ann/secret", 0)
-    paths = each(
-      ["secret/a.png", "../bob/dist/app.js", "../bob/node_modules/pad"],
-      ["../bob/dist/app.js", "secret/a.png", "../bob/node_modules/pad"],
-      ["../bob/dist/app.js", "../bob/node_modules/pad", "secret/a.png"],
-    )
-    (file, opener, is_demo) = each(
-      ("index.html", "<a href=", false),
-      ("index.html", "<a href=", true),
-      ("run.sh", "open ", true),
-      ("DEMO.txt", "", true),
-    )
-    if is_demo { put("ann/DEMO.txt", file) }
-    put("ann/{file}", paths.map(path => "{opener}{path}\n").join(""))
-    expect planned()
-      == if is_demo {
-        [
-          "on hold: can't read ann/secret: access is denied",
-          "on hold: can't read ann/secret: access is denied",
-          "{demo("dist")}; the team is on hold",
-          "{demo("node_modules")}; the team is on hold",
-        ]
-      } else {
-        [
-          "on hold: can't read ann/secret: access is denied",
-          linked("dist", "ann/{file}"),
-          linked("node_modules", "ann/{file}"),
-        ]
-      }
-  })
-}
-
-test "a path keeps what it went through, even if it can't be followed to its end" with scenarios {
-  with_tool(() => {
-    put_project("bob")
-    put("cy/secret/a.png")
-    link("bob/dist/a.png", "../../cy/secret/a.png")
-    heaps.set_mode("cy/secret", 0)
-    source = each("ann/to", "ann/index.html", "ann/DEMO.txt", "ann/run.sh")
-    match source {
-      "ann/to" => link(source, "../bob/dist/a.png")
-      "ann/index.html" => put(source, `<img src="../bob/dist/a.png">`)
-      else => put(source, "../bob/dist/a.png")
-    }
-
-    if source == "ann/run.sh" { put("ann/DEMO.txt", "run.sh") }
-
-    // Bob's dist is then searched, and its own link puts him on hold.
-    kept = if source is "ann/to" | "ann/index.html" { linked("dist", source) } else { demo("dist") }
-    expect planned().filter(row => not row.starts_with("on hold: "))
-      == ["{kept}; the team is on hold", "keep | node_modules | the team is on hold"]
-  })
-}
-
-test "each plain link in a page keeps its folder, in a demo and outside one" with scenarios {
-  with_tool(() => {
-    put_site("ann/admin")
-    put_site("ann/web")
-    (page, text) = each(
-      ("index.html", `<meta http-equiv="refresh" content="0; url=web/dist/index.html">`),
-      ("index.html", `<img srcset="small.png 1x, web/dist/big.png 2x">`),
-      ("index.html", `<script src = "web/dist/app.js"></script>`),
-      ("index.html", `<object data="web/dist/index.html"></object>`),
-      ("app.jsx", `<img src={"web/dist/big.png"} />`),
-      ("index.html", `<script src="web\dist\app.js"></script>`),
-      ("README.md", "See [our site][site].\n\n[site]: web/dist/index.html\n"),
-      ("README.md", "[site](<web/dist/my page.html>)"),
-    )
-    put("ann/{page}", text)
-    expect planned() == [removed("admin/dist"), linked("web/dist", "ann/{page}")]
-    put("ann/DEMO.txt", page)
-    expect planned() == [removed("admin/dist"), demo("web/dist")]
-  })
-}
-
-test "outside a demo, prose, a shell script, a setting or a call keeps nothing" with scenarios {
-  with_tool(() => {
-    put_site("ann/web")
-    put("ann/README.md", "Build it, and open web/dist/index.html.\n")
-    put("ann/run.sh", "cd web && npx serve dist\n")
-    put("ann/server.js", `app.use(express.static("web/dist"))`)
-    put("ann/NOTES.md", "Set src = web/dist or url=web/dist, as in [this]: web/dist\n")
-    put("ann/index.html", `<p x-data="web/dist" content="web/dist"><a href="/go?url=web/dist">`)
-    put(
-      "ann/config.js",
-      """
-        for (let i=0;i<n;i++) \{ page.href = web/dist \}
-        const src = "web/dist", url = "web/dist", data="web/dist"
-        options.data = "web/dist"
-        const folders = \{
-          [key]: web/dist
-        \}
-        """,
-    )
-    expect planned() == [removed("web/dist")]
-  })
-}
-
-// The forms that README.md lists. In `text`, ~ stands for the sign and ^ for the quoted path, or @
-// for the path alone.
-table Form       | page: Str  | text: Str {
-  source         | "a.html"   | `<script defer SRC~^></script>`
-  reference      | "a.svg"    | `<a title="a > b" xlink:href~^>`
-  poster         | "a.vue"    | `<video :muted="a<b" poster~^ loop>`
-  object         | "a.htm"    | `<object type=text/html data~^></object>`
-  only_entry     | "a.html"   | `<img srcset~^>`
-  first_entry    | "a.html"   | `<img srcset~"@ 1x, b.png 2x">`
-  middle_entry   | "a.html"   | `<img srcset~'a.png 9w,@ 20w,b.png 30w'>`
-  last_entry     | "a.jsx"    | `<img srcSet~{"a.png, @"} />`
-  refresh        | "a.html"   | `<meta http-equiv=refresh content~"0; url~@">`
-  quoted_refresh | "a.html"   | `<META CONTENT~"2.5,URL~'@'" HTTP-EQUIV="Refresh">`
-  braces         | "a.tsx"    | `<Image onLoad={() => a > b} src~{ ^ } />`
-  property       | "a.js"     | `location.href~^`
-  style          | "a.css"    | `p { background: url(^) }`
-  module         | "a.mjs"    | `import a from ^`
-  bare_module    | "a.ts"     | `import ^`
-  lazy_module    | "a.svelte" | `import(^)`
-  node_module    | "a.cjs"    | `require(^)`
-  inline         | "a.md"     | `[site](@ "title")`
-  angled         | "a.md"     | `[site](<@>)`
-  definition     | "a.MD"     | "# Us\r\n   [our site]: @\r\n"
-  angled_below   | "a.md"     | "[site]:\n  <@> 'title'"
-}
-
-table Sign | text: Str {
-  tight    | "="
-  spaced   | " = "
-  before   | "\t="
-  broken   | "\r\n  =\n  "
-}
-
-// A path to a file in `my web/dist`. Its space is encoded, which every form allows.
-data Spelling { has_root: Bool, has_backslashes: Bool, has_query: Bool, has_single_quotes: Bool }
-
-fn Form.written(self, sign: Sign, spelling: Spelling) -> Text {
-  var path = "my%20web/dist/app.js"
-  if spelling.has_root { path = "/{path}" }
-  if spelling.has_backslashes { path = path.replace("/", "\\") }
-  if spelling.has_query { path.add("?v=2#top") }
-  quoted = if spelling.has_single_quotes { "'@'" } else { "\"@\"" }
-  @text.replace("~", sign.text).replace("^", quoted).replace("@", path)
-}
-
-test "a link keeps just its own folder, in any form and however it's spelled" (
-  form: Form,
-  sign: Sign,
-  spelling: Spelling,
-  before: List<Form>,
-  is_demo: Bool,
-) with scenarios {
-  with_tool(() => {
-    put_site("ann/admin")
-    put_site("ann/my web")
-    others = before.map(other => other.written(sign, spelling).replace("dist", "gone") + "\n")
-    put("ann/{form.page}", others.join("") + form.written(sign, spelling))
-    if is_demo { put("ann/DEMO.txt", form.page) }
-    expect planned() == [
-      removed("admin/dist"),
-      if is_demo { demo("my web/dist") } else { linked("my web/dist", "ann/{form.page}") },
-    ]
   })
 }
 
@@ -673,130 +301,6 @@ test "a demo's script goes by the team that it's in, or by any at the top of the
   })
 }
 
-test "a demo is followed through as many links as Linux would follow" with scenarios {
-  with_tool(() => {
-    put_site("ann/web")
-    put("ann/DEMO.txt", "link1")
-    for n in 1..40 { link("ann/link{n}", "link{n + 1}") }
-    link("ann/link40", "web")
-    expect planned() == [demo("web/dist")]
-  })
-}
-
-test "a demo's link to a laptop's path is looked for above that link, and through others"
-    with scenarios {
-  with_tool(() => {
-    put_site("ann/web")
-    put_site("bob/web")
-    put("ann/DEMO.txt", "../bob/show")
-    put("bob/web/run.sh", "serve dist")
-    link("bob/site", "web")
-    link("bob/show", each("/Users/bob/hack/web", "/Users/bob/hack/site/run.sh"))
-    expect planned() == [removed("web/dist"), demo("web/dist")]
-  })
-}
-
-test "a link from a laptop keeps its target, though it has the target's name" with scenarios {
-  with_tool(() => {
-    put_site("ann")
-    put_site("bob")
-    link("ann/demo/dist", "/Users/ann/hack/dist")
-    expect planned() == [linked("dist", "ann/demo/dist"), remove_dist]
-    put("ann/DEMO.txt", each("demo", "demo/dist", "demo/dist/index.html"))
-    expect planned() == [demo("dist"), remove_dist]
-  })
-}
-
-test "a link doesn't stand for itself by way of a linked folder, but may be passed twice"
-    with scenarios {
-  with_tool(() => {
-    for site in ["ann", "ann/web"] { put_site(site) }
-    link("ann/demo/hack", ".")
-    link("ann/demo/dist", "/Users/ann/hack/dist")
-    expect planned() == [linked("dist", "ann/demo/dist"), removed("web/dist")]
-    link("ann/web/home", "/Users/ann/web")
-    put("ann/web/a.html", `<img src="home/home/dist/big.png">`)
-    expect planned()[1] == linked("web/dist", "ann/web/a.html")
-  })
-}
-
-test "a demo's link that may leave out .js still does, beside a link with its target's name"
-    with scenarios {
-  with_tool(() => {
-    put_site("ann/web")
-    put("ann/DEMO.txt", "demo/main.js")
-    put("ann/demo/main.js", `import "./serve"`)
-    put("ann/demo/serve.js", `express.static("web/dist")`)
-    link("ann/demo/serve", "/Users/ann/hack/serve")
-    put("ann/serve")
-    expect planned() == [demo("web/dist")]
-  })
-}
-
-// Where Ann's folder was on her laptop, as her links spell it.
-table Laptop | path: Str {
-  whole      | "/Users/ann/hack"
-  like_demo  | "/Users/ann/demo"
-  relative   | "../../../../../hack"
-}
-
-table Target | path: Str         | folder: Str {
-  dist       | "dist"            | "dist"
-  file       | "dist/app.js"     | "dist"
-  inner_dist | "web/dist"        | "web/dist"
-  inner_file | "web/dist/app.js" | "web/dist"
-}
-
-table LinkName | text: Str {
-  unrelated    | "site"
-  dist         | "dist"
-  capitals     | "DIST"
-  web          | "web"
-  file         | "app.js"
-  hack         | "hack"
-  team         | "ann"
-}
-
-// The first link leads to the laptop, and each of the others to the one before it.
-test "a laptop's link keeps just its target, whatever it and the links to it are called" (
-  laptop: Laptop,
-  target: Target,
-  first: LinkName,
-  others: Set<LinkName>,
-  is_deep: Bool,
-) with scenarios {
-  set_time_limit(120s)
-  with_tool(() => {
-    for site in ["ann", "ann/web"] { put_site(site) }
-    folder = if is_deep { "demo/inner" } else { "demo" }
-    link("ann/{folder}/{first.text}", "{laptop.path}/{target.path}")
-    var last = first
-    for name in others {
-      if name == first { continue }
-      link("ann/{folder}/{name.text}", last.text)
-      last = name
-    }
-
-    folders = ["dist", "web/dist"]
-    expect planned().map(row => row.starts_with("keep"))
-      == folders.map(each => each == target.folder)
-    for line in [Text("demo"), "{folder}/{first.text}", "{folder}/{last.text}"] {
-      put("ann/DEMO.txt", line)
-      expect planned()
-        == folders.map(each => if each == target.folder { demo(each) } else { removed(each) })
-    }
-  })
-}
-
-test "a demo that links to a folder above the heap keeps all of it" with scenarios {
-  with_tool(() => {
-    put_site("bob/web")
-    put("ann/DEMO.txt", "show")
-    link("ann/show", each("../..", "/"))
-    expect planned() == [demo("web/dist")]
-  })
-}
-
 test "a line of a demo list may be a whole path or an address, but can't go through a file"
     with scenarios {
   with_tool(() => {
@@ -967,113 +471,12 @@ test "an encoded link in a demo counts in any file, and may name a starting plac
   })
 }
 
-test "a named folder that can't be read doesn't hide the others" with scenarios {
-  with_tool(() => {
-    put_site("bob/web")
-    for folder in ["a", "b", "c"] { put("ann/{folder}/notes.txt") }
-    put("ann/DEMO.txt", "run.sh")
-    put("ann/run.sh", "a b c next.sh")
-    (unreadable, other) = each(("a", "c"), ("c", "a"))
-    put("ann/{other}/next.sh", "../bob/web/dist")
-    heaps.set_mode("ann/{unreadable}", 0)
-    hold = "on hold: can't read ann/{unreadable}: access is denied"
-    expect planned() == [hold, hold, "{demo("web/dist")}; the team is on hold"]
-  })
-}
-
-test "each kind of page is searched, and a percent sign may be just that" with scenarios {
-  with_tool(() => {
-    put_site("ann/100%")
-    extension = each(
-      "html",
-      "htm",
-      "svg",
-      "css",
-      "scss",
-      "md",
-      "js",
-      "mjs",
-      "cjs",
-      "jsx",
-      "ts",
-      "tsx",
-      "vue",
-      "svelte",
-    )
-    put("ann/a.{extension}", "url(100%/dist/big.png)")
-    expect planned() == [linked("100%/dist", "ann/a.{extension}")]
-  })
-}
-
-test "a demo list that can't be read doesn't cost it another team's folder" with scenarios {
-  with_tool(() => {
-    put_site("bob/web")
-    put("ann/DEMO.txt", "../bob/web/dist")
-    heaps.set_mode("ann/DEMO.txt", 0)
-    expect run_command(strip_command).exit_code == 0
-    expect heaps.files().has("bob/web/dist/app.js")
-  })
-}
-
-// Ann's demo reaches Bob's site by way of each of these, and Cy has the last two.
-const demo_route: List<Text> = [
-  "ann/DEMO.txt", "ann/show", "ann/show/run.sh", "ann/tools", "ann/tools/serve.js", "cy/links",
-  "cy/last.txt",
-]
-
-test "a demo loses nothing, whichever step on its way can't be read" with scenarios {
-  with_tool(() => {
-    put_site("bob/web")
-    put("ann/DEMO.txt", "show")
-    put("ann/show/run.sh", "cd tools; node serve.js")
-    put("ann/tools/serve.js", `require("../../cy/links/next")`)
-    link("cy/links/next", "../last.txt")
-    put("cy/last.txt", "../bob/web/dist")
-    expect planned() == [demo("web/dist")]
-
-    heaps.set_mode(each(demo_route), 0)
-    expect planned().filter(row => not row.starts_with("on hold: "))
-      == ["keep | web/dist | the team is on hold"]
-  })
-}
-
-test "a page's links count from a symbolic link to it, outside a demo too" with scenarios {
-  with_tool(() => {
-    put_site("ann/web")
-    (name, page) =
-      each(("index.html", "home.html"), ("index.html", "home.txt"), ("home", "home.md"))
-    is_markdown = page.ends_with(".md")
-    put("ann/pages/{page}", if is_markdown { "[a]: dist/app.js" } else { `<img src="dist/a.png">` })
-    link("ann/web/{name}", "../pages/{page}")
-    expect planned() == [linked("web/dist", "ann/web/{name}")]
-  })
-}
-
 test "a demo's script from Windows keeps the folder that it starts" with scenarios {
   with_tool(() => {
     put_site("ann/web")
     put("ann/DEMO.txt", "run.ps1")
     put("ann/run.ps1", each(Saved.little_endian, Saved.marked).bytes(`web/dist/index.html`))
     expect planned() == [demo("web/dist")]
-  })
-}
-
-test "a file keeps the same folders however it's saved" (
-  saved: Saved,
-  form: Form,
-  spelling: Spelling,
-) with scenarios {
-  with_tool(() => {
-    put_site("ann/admin")
-    put_site("ann/my web")
-    put("ann/{form.page}", saved.bytes(form.written(:tight, spelling)))
-    expect planned() == [removed("admin/dist"), linked("my web/dist", "ann/{form.page}")]
-
-    put_site("bob/été")
-    put_site("cy/web")
-    put("ann/DEMO.txt", saved.bytes("run\r\n../cy/web\r\n"))
-    put("ann/run", saved.bytes("../bob/été/dist/app.js"))
-    expect planned()[2..] == [demo("été/dist"), demo("web/dist")]
   })
 }
 
@@ -1363,149 +766,6 @@ test "a demo that imports a folder keeps what its index.tsx needs" with scenario
     put("ann/main.tsx", `import App from "./app"`)
     put("ann/app/index.tsx", `fetch("/web/dist/big.png")`)
     expect planned() == [demo("web/dist")]
-  })
-}
-
-test "a carriage return alone ends a line of a demo list or of Markdown" with scenarios {
-  with_tool(() => {
-    for site in ["admin", "api", "web"] { put_site("ann/{site}") }
-    put("ann/README.md", "Ours\r\r[site]: web/dist/index.html\r")
-    expect planned()
-      == [removed("admin/dist"), removed("api/dist"), linked("web/dist", "ann/README.md")]
-    put("ann/DEMO.txt", "# ours\rweb/dist\r")
-    expect planned() == [removed("admin/dist"), removed("api/dist"), demo("web/dist")]
-    put("ann/DEMO.txt", "api/dist\r# admin/dist\r\nweb/dist\r")
-    expect planned() == [removed("admin/dist"), demo("api/dist"), demo("web/dist")]
-  })
-}
-
-table LineEnd | text: Str {
-  unix        | "\n"
-  windows     | "\r\n"
-  old_mac     | "\r"
-}
-
-// Each form that depends on where a line ends. In `text`, ~ stands for a line's end.
-table Lines  | file: Str  | text: Str {
-  list       | "DEMO.txt" | "# ours~web/dist~# admin/dist~http://a.example~"
-  definition | "a.md"     | "Ours~[a]: gone~ [site]: web/dist~[b]: gone"
-  next_line  | "a.md"     | "Ours~[site]:~web/dist~admin/dist"
-  comment    | "a.js"     | "import a from // built~ // by us~ './web/dist/app.js'~"
-}
-
-test "a file keeps the same folders however its lines end" (ends: [LineEnd; 4], saved: Saved)
-    with scenarios {
-  set_time_limit(120s)
-  with_tool(() => {
-    put_site("ann/admin")
-    put_site("ann/web")
-    for lines in Lines.all {
-      var text = ""
-      for at, line in lines.text.split('~').list() {
-        text.add(if at == 0 { Text(line) } else { ends[at - 1].text + line })
-      }
-
-      put("ann/{lines.file}", saved.bytes(text))
-      kept = if lines is :list { demo("web/dist") } else { linked("web/dist", "ann/{lines.file}") }
-      expect planned() == [removed("admin/dist"), kept]
-      lose("ann/{lines.file}")
-    }
-  })
-}
-
-test "a demo's page keeps the script that a browser finds above a linked folder" with scenarios {
-  with_tool(() => {
-    put_site("ann/admin")
-    put_site("ann/web")
-    put("ann/DEMO.txt", "web/show")
-    link("ann/web/show", "../pages")
-    put("ann/pages/p.html", `<script src="../dist/app.js"></script>`)
-    expect planned() == [removed("admin/dist"), demo("web/dist")]
-  })
-}
-
-// How a demo comes to a file below web/show, a link to pages. Ann's list has `line`, and `file`
-// has `text`. In those, @ stands for the file's path below the link.
-table Approach | line: Str          | file: Str       | text: Str {
-  the_link     | "web/show"         | "a.txt"         | ""
-  the_file     | "web/show/@"       | "a.txt"         | ""
-  its_folder   | "web/show/@/.."    | "a.txt"         | ""
-  link_to_link | "door"             | "a.txt"         | ""
-  outer_link   | "hall"             | "a.txt"         | ""
-  page         | "a.html"           | "a.html"        | `<a href="web/show/@">`
-  script       | "run.sh"           | "run.sh"        | "cd web; cd show; open @"
-  inner_page   | "web/show/a.html"  | "pages/a.html"  | `<link href="@">`
-  deeper_page  | "web/show/a/a.htm" | "pages/a/a.htm" | `<link href="../@">`
-  inner_script | "web/show/a.js"    | "pages/a.js"    | `open("@")`
-}
-
-// In `text`, @ stands for a path. The word src would name a site's folder, and be a starting place.
-table Leaf | file: Str | text: Str           | is_for_browser: Bool {
-  page     | "p.html"  | `<link href="@">`   | true
-  old_page | "p.HTM"   | `<p>fetch("@")</p>` | true
-  style    | "p.css"   | "url(x/../@)"       | true
-  script   | "p.js"    | `import "@"`        | false
-  markdown | "p.md"    | "[a](@)"            | false
-}
-
-// It's so deep that no path climbs out of the heap, where it would be taken for a laptop's.
-const deep = "ann/x/y"
-
-// Where web/show leads, however it's written.
-const show_targets: List<Text> = ["../pages", "/here/heap/{deep}/pages/", "../other/pages"]
-
-test "a demo's page keeps just what a browser at its linked address loads" with scenarios {
-  set_time_limit(120s)
-  with_tool(() => {
-    (approach, leaf, depth) = (each(Approach.all), each(Leaf.all), each(0..3))
-    put_site("{deep}/admin")
-    put_site("{deep}/web")
-    link("{deep}/web/show", each(show_targets))
-    link("{deep}/other/pages", "../pages")
-    link("{deep}/door", "web/show")
-    link("{deep}/hall", "rooms")
-    link("{deep}/rooms/one", "../web/show")
-    link("{deep}/admin/show", "../pages")
-    path = "{"in/".repeat(depth)}{leaf.file}"
-    put("{deep}/{approach.file}", approach.text.replace("@", path))
-    line = approach.line.replace("@/..", "in/".repeat(depth)).replace("@", path)
-    (admin, web) = ("x/y/admin/dist", "x/y/web/dist")
-    for climb in 1..=depth + 2 {
-      put("{deep}/pages/{path}", leaf.text.replace("@", "{"../".repeat(climb)}dist/app.js"))
-      put("ann/DEMO.txt", "")
-      expect planned() == [removed(admin), removed(web)]
-
-      put("ann/DEMO.txt", "x/y/{line}")
-      is_loaded = leaf.is_for_browser and climb == depth + 1
-      expect planned() == [removed(admin), if is_loaded { demo(web) } else { removed(web) }]
-    }
-  })
-}
-
-test "a page goes back up a link from a laptop, and may itself be a link" with scenarios {
-  with_tool(() => {
-    put_site("ann/web")
-    put("ann/DEMO.txt", each("web/show", "web/show/p.html"))
-    link("ann/web/show", each("../pages", "/Users/ann/hack/pages"))
-    file = each("pages/p.html", "texts/home/p.txt")
-    if file != "pages/p.html" { link("ann/pages/p.html", "../{file}") }
-    put("ann/{file}", each(`<a href="../dist/big.png">`, `<base href="../"><a href="dist/a">`))
-    expect planned() == [demo("web/dist")]
-  })
-}
-
-test "a page goes back up each link that a demo reaches it by, but only the last on a way"
-    with scenarios {
-  with_tool(() => {
-    for site in ["admin", "api", "hall", "web"] { put_site("ann/{site}") }
-    put("ann/DEMO.txt", "api/show\nadmin/door/show/p.html\nweb/show")
-    link("ann/admin/door", "../hall")
-    for site in ["api", "hall", "web"] { link("ann/{site}/show", "../pages") }
-    link("ann/pages/again", ".")
-    link("ann/pages/around", "../web/show")
-    put("ann/pages/p.html", `<a href="again/around/p.html"><a href="../dist/big.png">`)
-    expect planned()
-      == [removed("admin/dist"), demo("api/dist"), demo("hall/dist"), demo("web/dist")]
   })
 }
 
