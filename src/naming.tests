@@ -36,21 +36,31 @@ test "a demo's script that names a folder by its whole path keeps it" with scena
   })
 }
 
-test "a whole path keeps the same folder, whatever names it" with scenarios {
+test "a whole path into the heap keeps the same folder, whatever names it" with scenarios {
+  with_tool(() => each(Namer.all).keeps("web", "/here/heap/ann/web"))
+}
+
+// These end outside the heap, so only a tail of each is there.
+const outside_paths: List<Text> = ["/another/name/ann/web", "/Users/ann/hack/web"]
+
+test "a whole path outside the heap keeps its tail, in any link or script" with scenarios {
   with_tool(() => {
-    path = each("/here/heap/ann/web", "/another/name/ann/web", "/Users/ann/hack/web")
-    namer = each(Namer.all)
-    if namer is :list and not path.starts_with("/here/heap/") {
-      for site in ["ann/admin", "ann/web"] { put_site(site) }
-      put("ann/DEMO.txt", "{path}/dist")
-      expect planned() == [
-        not_there("ann/DEMO.txt", "{path}/dist"),
-        "keep | admin/dist | the team is on hold",
-        "{demo("web/dist")}; the team is on hold",
-      ]
-    } else {
-      namer.keeps("web", path)
-    }
+    namer = each(Namer.all.filter(namer => namer is not :list))
+    namer.keeps("web", each(outside_paths))
+  })
+}
+
+test "a whole path outside the heap keeps its tail in a demo list, but holds the team"
+    with scenarios {
+  with_tool(() => {
+    for site in ["ann/admin", "ann/web"] { put_site(site) }
+    line = "{each(outside_paths)}/dist"
+    put("ann/DEMO.txt", line)
+    expect planned() == [
+      not_there("ann/DEMO.txt", line),
+      "keep | admin/dist | the team is on hold",
+      "{demo("web/dist")}; the team is on hold",
+    ]
   })
 }
 
