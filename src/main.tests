@@ -1,4 +1,6 @@
-// These tests run the real main on a simulated machine.
+// Most tests run the real main on a simulated machine, which this file sets up. Each topic has a
+// .tests file of its own. They build their heaps with heaps.tests, and expect the rows in
+// rows.tests.
 import server/scenarios { CommandResult, run_command, write_file }
 import ./heaps
 
