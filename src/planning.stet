@@ -11,7 +11,7 @@ import ./recipes { Cookbook }
 import ./records
 import ./selection { Selection }
 import ./space { Space }
-import ./survey { Generated, Survey, Unreadable, times_in, times_of_files }
+import ./survey { Generated, Survey, Unreadable, spec_file_times_in, file_times_in }
 import ./tracing { Findings }
 
 // What a run goes by. `now` is in seconds since 1970.
@@ -81,7 +81,11 @@ spec fn may_hide_edit(
 ) -> Bool {
   not is_leftover(generated)
     and is_clutter(generated, found, policy, tickets)
-    and edits.seem_copied(times_in(generated.contents), times_in(found.sources), found.times())
+    and edits.seem_copied(
+      spec_file_times_in(generated.contents),
+      spec_file_times_in(found.sources),
+      found.spec_file_times(),
+    )
 }
 
 // All of the team could be read, and its times would show an edit in any folder that's at stake.
@@ -154,7 +158,7 @@ fn weigh_team(
 
   // Another team's folders all stay, so the tracer keeps whatever they link into.
   is_selected = policy.selection.has(name)
-  copied = Copied.of(times_of_files(found.sources), found.file_times())
+  copied = Copied.of(file_times_in(found.sources), found.file_times())
   var may_lose_edit = false, unread_record: Unreadable? = none
   for done, generated in found.generated {
     invariant may_lose_edit
@@ -191,7 +195,7 @@ fn weigh_team(
     // A leftover was judged while it was whole, and erasing it may have left only files dated
     // alike.
     is_at_stake = verdict.doubts.is_empty() and not was_condemned
-    if is_at_stake and copied.covers(times_of_files(generated.contents)) { may_lose_edit = true }
+    if is_at_stake and copied.covers(file_times_in(generated.contents)) { may_lose_edit = true }
 
     // Records come after that, or keeping one folder could lift the hold on the team's others.
     if is_at_stake {

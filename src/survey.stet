@@ -151,31 +151,34 @@ pub fn Survey.sources_in(self, folder: Str) -> List<Item> {
   found
 }
 
-pub spec fn times_in(items: [Item]) -> [Int] {
+// The claims about lost times use these two, which stay apart from the code that they check.
+pub spec fn spec_file_times_in(items: [Item]) -> [Int] {
   items
     .filter(item => item.kind is :file and not demos.is_list(item.path, item.kind))
     .map(file => file.modified)
 }
 
-pub spec fn Survey.times(self) -> [Int] {
-  times_in(@sources) + @generated.flat_map(generated => times_in(generated.contents))
+pub spec fn Survey.spec_file_times(self) -> [Int] {
+  spec_file_times_in(@sources)
+    + @generated.flat_map(generated => spec_file_times_in(generated.contents))
 }
 
 // Returns the modification time of each regular file. Demo lists are left out, since an organizer
 // may have written one after the heap was copied.
-pub fn Survey.file_times(self) -> List<Int> {
-  claim result == @times()
-
-  var times = times_of_files(@sources)
-  for generated in @generated { times.append(times_of_files(generated.contents)) }
-  times
-}
-
-pub fn times_of_files(items: [Item]) -> List<Int> {
-  claim result == times_in(items)
+pub fn file_times_in(items: [Item]) -> List<Int> {
+  claim result == spec_file_times_in(items)
 
   files = items.filter(item => item.kind is :file and not demos.is_list(item.path, item.kind))
   files.map(file => file.modified)
+}
+
+// Returns those times for the whole team.
+pub fn Survey.file_times(self) -> List<Int> {
+  claim result == @spec_file_times()
+
+  var times = file_times_in(@sources)
+  for generated in @generated { times.append(file_times_in(generated.contents)) }
+  times
 }
 
 pub fn Survey.demo_lists(self) -> List<Text> {
