@@ -1,7 +1,8 @@
 // A folder is renamed before it's emptied, so that a crash never leaves half of one under its own
-// name. The new name is random, and an empty file with the same name, its ticket, is first put at
-// the top of the heap, where no team writes. So the next run can tell a folder that it had already
-// condemned from one that's only named like it. An empty file fits even on a full disk.
+// name. From then until it's erased, it's a leftover. The new name is random, and an empty file
+// with the same name, its ticket, is first put at the top of the heap, where no team writes. So the
+// next run can tell a leftover from a folder that's only named like one. An empty file fits even on
+// a full disk.
 import codec
 import io
 

@@ -58,7 +58,7 @@ spec fn is_leftover(generated: Generated) -> Bool {
   leftovers.has_prefix(name_of(generated.folder.path))
 }
 
-// The evidence says that it can be made again, or else an earlier run had condemned it.
+// The evidence says that it can be made again, or else it's a leftover that has its ticket.
 spec fn is_clutter(
   generated: Generated,
   found: Survey,
@@ -183,10 +183,10 @@ fn weigh_team(
     invariant if records.check failed _ { unread_record is not none }
 
     path = generated.folder.path
-    was_condemned = leftovers.has_prefix(name_of(path))
+    has_leftover_name = leftovers.has_prefix(name_of(path))
     var verdict = if not is_selected {
       Verdict { doubts: [:team_not_named] }
-    } else if was_condemned {
+    } else if has_leftover_name {
       evidence.weigh_leftover(name_of(path), tickets)
     } else {
       evidence.weigh(generated, found.sources_in(parent_of(path)), policy.cookbook, policy.now)
@@ -194,7 +194,7 @@ fn weigh_team(
 
     // A leftover was judged while it was whole, and erasing it may have left only files dated
     // alike.
-    is_at_stake = verdict.doubts.is_empty() and not was_condemned
+    is_at_stake = verdict.doubts.is_empty() and not has_leftover_name
     if is_at_stake and copied.covers(file_times_in(generated.contents)) { may_lose_edit = true }
 
     // Records come after that, or keeping one folder could lift the hold on the team's others.

@@ -31,19 +31,19 @@ fn is_unchanged(heap: io.Folder, team: Team, cookbook: Cookbook) -> Bool {
   now.unreadable.is_empty() and now.fingerprint() == team.fingerprint
 }
 
-// The folder that was at `path` is now at `condemned`, under a leftover's name.
-spec fn was_set_aside(path: Str, condemned: Str) -> Bool {
-  leftovers.has_prefix(name_of(condemned))
-    and (condemned == path or io.Folder.rename_new(from: path, to: condemned) returned _)
+// The folder that was at `path` is now the leftover, or was that one already.
+spec fn became_leftover(path: Str, leftover: Str) -> Bool {
+  leftovers.has_prefix(name_of(leftover))
+    and (leftover == path or io.Folder.rename_new(from: path, to: leftover) returned _)
 }
 
 spec fn was_erased(path: Str) -> Bool {
-  any io.Folder.remove_tree(_, condemned) returned _ { was_set_aside(path, condemned) }
+  any io.Folder.remove_tree(_, leftover) returned _ { became_leftover(path, leftover) }
 }
 
-// Moves a folder out of the way, and returns where it is now. The ticket is durable before the
+// Gives a folder a leftover's name, and returns where it is now. The ticket is durable before the
 // rename, and the rename is durable before anything inside the folder goes.
-fn condemn(heap: io.Folder, candidate: Candidate) -> Text {
+fn make_leftover(heap: io.Folder, candidate: Candidate) -> Text {
   claim before io.Folder.rename_new(_, from, to, durable) {
     from == candidate.path
       and durable
@@ -51,7 +51,7 @@ fn condemn(heap: io.Folder, candidate: Candidate) -> Text {
       and after io.Folder.create_new returned _ { io.Folder.sync(path: "") returned _ }
   }
 
-  claim if succeeds { was_set_aside(candidate.path, result) }
+  claim if succeeds { became_leftover(candidate.path, result) }
 
   // An earlier run's rename may not be durable yet.
   claim if succeeds and result == candidate.path {
@@ -67,39 +67,38 @@ fn condemn(heap: io.Folder, candidate: Candidate) -> Text {
   heap.create_new(ticket, replacing: none).close()
   heap.sync()
 
-  condemned = join(parent_of(candidate.path), ticket)
-  heap.rename_new(candidate.path, condemned)
-  condemned
+  leftover = join(parent_of(candidate.path), ticket)
+  heap.rename_new(candidate.path, leftover)
+  leftover
 }
 
-fn erase(heap: io.Folder, condemned: Str) {
+fn erase(heap: io.Folder, leftover: Str) {
   // The ticket outlasts its folder.
-  claim before io.Folder.remove_tree(_, path) { path == condemned }
+  claim before io.Folder.remove_tree(_, path) { path == leftover }
   claim before io.Folder.remove(_, ticket) {
-    ticket == name_of(condemned)
-      and io.Folder.remove_tree(path: condemned, durable: true) returned _
+    ticket == name_of(leftover) and io.Folder.remove_tree(path: leftover, durable: true) returned _
   }
 
-  claim if succeeds { io.Folder.remove_tree(path: condemned) returned _ }
+  claim if succeeds { io.Folder.remove_tree(path: leftover) returned _ }
 
-  heap.remove_tree(condemned)
-  heap.remove(name_of(condemned))
+  heap.remove_tree(leftover)
+  heap.remove(name_of(leftover))
 }
 
 // Removes the team's removable folders, and returns the setbacks by path.
 pub fn strip_team(heap: io.Folder, team: Team, cookbook: Cookbook) -> Map<Text, Setback> {
   // Only a folder with no doubts is touched, and only once its team has been checked again.
-  claim before condemn(_, candidate) {
+  claim before make_leftover(_, candidate) {
     team.candidates.has(candidate)
       and candidate.doubts.is_empty()
       and last is_unchanged returned true
   }
 
-  claim before erase(_, condemned) { condemn returned condemned }
+  claim before erase(_, leftover) { make_leftover returned leftover }
   claim before io.Folder.rename_new(_, from, _) { team.would_lose(from) }
-  claim before io.Folder.remove_tree(_, condemned) {
+  claim before io.Folder.remove_tree(_, leftover) {
     any candidate in team.candidates {
-      candidate.is_removable() and was_set_aside(candidate.path, condemned)
+      candidate.is_removable() and became_leftover(candidate.path, leftover)
     }
   }
 
@@ -108,7 +107,7 @@ pub fn strip_team(heap: io.Folder, team: Team, cookbook: Cookbook) -> Map<Text, 
       and any io.Folder.remove_tree(_, path) returned _ { name_of(path) == ticket }
   }
 
-  claim never uses files except [files.read, condemn, erase]
+  claim never uses files except [files.read, make_leftover, erase]
 
   // A removable folder with no setback has really been erased.
   claim every candidate in team.candidates {
@@ -126,29 +125,29 @@ pub fn strip_team(heap: io.Folder, team: Team, cookbook: Cookbook) -> Map<Text, 
   // Erasing is slow, so all the renames come first, while that check is fresh.
   var setbacks = Map<Text, Setback>(), moves = List<(Text, Text)>()
   for at, candidate in removable {
-    invariant every move in moves { team.would_lose(move.0) and was_set_aside(move.0, move.1) }
+    invariant every move in moves { team.would_lose(move.0) and became_leftover(move.0, move.1) }
     invariant every move in moves {
-      any condemn returned place { place == move.1 }
+      any make_leftover returned place { place == move.1 }
     }
 
     invariant every done in removable[..at] {
       setbacks.has(done.path) or any move in moves { move.0 == done.path }
     }
 
-    condemned = condemn(heap, candidate) catch e {
+    leftover = make_leftover(heap, candidate) catch e {
       setbacks[candidate.path] = :not_moved(e.reason)
       continue
     }
 
-    moves.push((candidate.path, condemned))
+    moves.push((candidate.path, leftover))
   }
 
   spec unmoved = setbacks
-  for at, (path, condemned) in moves {
+  for at, (path, leftover) in moves {
     invariant every key, _ in unmoved { setbacks.has(key) }
     invariant every move in moves[..at] { setbacks.has(move.0) or was_erased(move.0) }
 
-    erase(heap, condemned) catch e { setbacks[path] = :not_emptied(condemned, e.reason) }
+    erase(heap, leftover) catch e { setbacks[path] = :not_emptied(leftover, e.reason) }
   }
 
   setbacks
