@@ -101,6 +101,18 @@ pub spec fn is_made_by(
     })
 }
 
+// How well a folder fits one of a recipe's outputs. An unstamped one has the right name and is in
+// the recipe's project, but nothing in it shows that the tool made it.
+type Fit = unrelated | unstamped | made
+
+fn Fit.of(recipe: Recipe, output: Output, generated: Generated, project: [Item]) -> Fit {
+  claim (result is :made) == is_made_by(recipe, output, generated, project)
+
+  if not output.folder.matches(name_of(generated.folder.path)) { return :unrelated }
+  if not has_file(project, recipe.markers) { return :unrelated }
+  if has_file(generated.contents, output.stamps) { :made } else { :unstamped }
+}
+
 // Returns the folder's entry in each recipe whose tool made it, if that entry has records.
 pub fn outputs_with_records(
   generated: Generated,
@@ -116,10 +128,7 @@ pub fn outputs_with_records(
   }
 
   cookbook.recipes.flat_map(recipe => recipe.generates.filter(output => {
-    output.records is not :unchecked
-      and output.folder.matches(name_of(generated.folder.path))
-      and has_file(project, recipe.markers)
-      and has_file(generated.contents, output.stamps)
+    output.records is not :unchecked and Fit.of(recipe, output, generated, project) is :made
   }))
 }
 
@@ -225,7 +234,7 @@ pub fn weigh(generated: Generated, project: [Item], cookbook: Cookbook, now: Int
   // A safe folder is removable, and no other is.
   claim result.doubts.is_empty() == is_safe(generated, project, cookbook, now)
 
-  var verdict = Verdict {}, is_in_project = false
+  var verdict = Verdict {}, lacks_stamp = false
   for done, recipe in cookbook.recipes {
     invariant verdict.doubts.is_empty()
       == meets_recipes(cookbook.recipes[..done], generated, project, now)
@@ -246,17 +255,19 @@ pub fn weigh(generated: Generated, project: [Item], cookbook: Cookbook, now: Int
           is_made_by(recipe, each, generated, project)
         })
 
-      if not output.folder.matches(name_of(generated.folder.path)) { continue }
-      if not has_file(project, recipe.markers) { continue }
-      is_in_project = true
-      if not has_file(generated.contents, output.stamps) { continue }
-      verdict.recipes.push(recipe.name)
-      verdict.doubts.append(doubts_under(output, generated.contents, project, now))
+      match Fit.of(recipe, output, generated, project) {
+        :unrelated => {}
+        :unstamped => lacks_stamp = true
+        :made => {
+          verdict.recipes.push(recipe.name)
+          verdict.doubts.append(doubts_under(output, generated.contents, project, now))
+        }
+      }
     }
   }
 
   if verdict.recipes.is_empty() {
-    verdict.doubts.push(if is_in_project { :no_stamp } else { :no_project })
+    verdict.doubts.push(if lacks_stamp { :no_stamp } else { :no_project })
   } else {
     verdict.doubts.append(hazards(generated))
   }
