@@ -72,6 +72,14 @@ spec fn is_clutter(
   evidence.is_safe(generated, found.sources_in(parent_of(path)), policy.cookbook, policy.now)
 }
 
+spec fn seems_copied(generated: Generated, found: Survey) -> Bool {
+  edits.seem_copied(
+    spec_file_times_in(generated.contents),
+    spec_file_times_in(found.sources),
+    found.spec_file_times(),
+  )
+}
+
 // Its recipes would let it go, but its times seem to be a copy's.
 spec fn may_hide_edit(
   generated: Generated,
@@ -81,11 +89,7 @@ spec fn may_hide_edit(
 ) -> Bool {
   not is_leftover(generated)
     and is_clutter(generated, found, policy, tickets)
-    and edits.seem_copied(
-      spec_file_times_in(generated.contents),
-      spec_file_times_in(found.sources),
-      found.spec_file_times(),
-    )
+    and seems_copied(generated, found)
 }
 
 // All of the team could be read, and its times would show an edit in any folder that's at stake.
@@ -132,6 +136,130 @@ spec fn Team.follows_from(
   }
 }
 
+// Weighs a folder by its recipes, or a leftover by its ticket.
+fn weigh_folder(
+  generated: Generated,
+  found: Survey,
+  policy: Policy,
+  tickets: Set<Text>,
+) -> Verdict {
+  claim result.doubts.is_empty() == is_clutter(generated, found, policy, tickets)
+
+  path = generated.folder.path
+  if leftovers.has_prefix(name_of(path)) { return evidence.weigh_leftover(name_of(path), tickets) }
+  evidence.weigh(generated, found.sources_in(parent_of(path)), policy.cookbook, policy.now)
+}
+
+// Returns a candidate for each generated folder, in the survey's order.
+fn candidates_in(team: Str, found: Survey, policy: Policy, tickets: Set<Text>) -> List<Candidate> {
+  claim result.size == found.generated.size
+  claim every at, candidate in result {
+    generated = found.generated[at]
+    candidate.path == generated.folder.path
+      and candidate.is_removable()
+        == (policy.selection.has(team) and is_clutter(generated, found, policy, tickets))
+  }
+
+  // Another team's folders all stay, so the tracer keeps whatever they link into.
+  is_selected = policy.selection.has(team)
+  var candidates = List<Candidate>()
+  for generated in found.generated {
+    Verdict { recipes, doubts } = if is_selected {
+      weigh_folder(generated, found, policy, tickets)
+    } else {
+      Verdict { doubts: [:team_not_named] }
+    }
+
+    space = Space.of(generated.folder, generated.contents)
+    candidates.push(Candidate { path: generated.folder.path, recipes, doubts, space })
+  }
+
+  candidates
+}
+
+// Whether its times and its records have a say. A leftover's don't, since it was judged while it
+// was whole, and erasing it may have left only files dated alike.
+fn Candidate.is_at_stake(self) -> Bool {
+  @is_removable() and not leftovers.has_prefix(name_of(@path))
+}
+
+// Whether a folder that's at stake seems to have a copy's times, in which no edit would show.
+fn has_lost_times(candidates: [Candidate], found: Survey) -> Bool {
+  proved require candidates.size == found.generated.size
+
+  claim result == any at, generated in found.generated {
+    candidates[at].is_at_stake() and seems_copied(generated, found)
+  }
+
+  copied = Copied.of(file_times_in(found.sources), found.file_times())
+  for at, generated in found.generated {
+    if candidates[at].is_at_stake() and copied.covers(file_times_in(generated.contents)) {
+      return true
+    }
+  }
+
+  false
+}
+
+// Only its records can have kept it since, and it's only left removable if they passed or couldn't
+// be read.
+spec fn Candidate.was_checked(
+  self,
+  before: Candidate,
+  generated: Generated,
+  found: Survey,
+  policy: Policy,
+) -> Bool {
+  @path == before.path
+    and if @is_removable() {
+      before.is_removable()
+        and (not before.is_at_stake()
+          or meets_records(generated, found, policy)
+          or records.check failed _)
+    } else {
+      not before.is_removable() or is_kept_by_records(generated, found)
+    }
+}
+
+// Gives a doubt to each folder at stake whose records break a rule. Returns the first file that
+// couldn't be read.
+fn check_records(
+  heap: io.Folder,
+  edit candidates: List<Candidate>,
+  found: Survey,
+  policy: Policy,
+) -> Unreadable? {
+  proved require candidates.size == found.generated.size
+
+  claim (result is not none) == records.check failed _
+  claim if result is not none { records.check(found: found) failed _ }
+  claim candidates.size == old candidates.size
+  claim every at, candidate in candidates {
+    candidate.was_checked((old candidates)[at], found.generated[at], found, policy)
+  }
+
+  var unread: Unreadable? = none
+  for at, generated in found.generated {
+    invariant candidates.size == old candidates.size
+    invariant (unread is not none) == records.check failed _
+    invariant if unread is not none { records.check(found: found) failed _ }
+    invariant every i in at..candidates.size { identical(candidates[i], (old candidates)[i]) }
+    invariant every i in 0..at {
+      candidates[i].was_checked((old candidates)[i], found.generated[i], found, policy)
+    }
+
+    if not candidates[at].is_at_stake() { continue }
+    doubt = records.check(heap, found, generated, policy.cookbook) catch file {
+      if unread is none { unread = file }
+      continue
+    }
+
+    if doubt is some(reason) { candidates[at].doubts.push(reason) }
+  }
+
+  unread
+}
+
 fn weigh_team(
   heap: io.Folder,
   name: Str,
@@ -149,88 +277,23 @@ fn weigh_team(
   claim if not policy.selection.has(name) { result.candidates.all(each => not each.is_removable()) }
   claim if records.check failed _ { result.candidates.all(each => not each.is_removable()) }
 
+  var candidates = candidates_in(name, found, policy, tickets)
+
+  // Times come before records, or keeping one folder could lift the hold on the team's others.
+  may_lose_edit = not policy.trusts_times and has_lost_times(candidates, found)
+  unread_record = check_records(heap, edit candidates, found, policy)
+
   var team = Team {
     name,
-    candidates: [],
+    candidates,
     demo_lists: found.demo_lists(),
     fingerprint: found.fingerprint(),
   }
 
-  // Another team's folders all stay, so the tracer keeps whatever they link into.
-  is_selected = policy.selection.has(name)
-  copied = Copied.of(file_times_in(found.sources), found.file_times())
-  var may_lose_edit = false, unread_record: Unreadable? = none
-  for done, generated in found.generated {
-    invariant may_lose_edit
-      == (is_selected
-        and any each in found.generated[..done] { may_hide_edit(each, found, policy, tickets) })
+  if may_lose_edit { team.hold(:times_reset) }
 
-    invariant every at, candidate in team.candidates {
-      each = found.generated[at]
-      candidate.path == each.folder.path
-        and if candidate.is_removable() {
-          is_selected
-            and is_clutter(each, found, policy, tickets)
-            and (meets_records(each, found, policy) or unread_record is not none)
-        } else {
-          not is_selected
-            or not is_clutter(each, found, policy, tickets)
-            or is_kept_by_records(each, found)
-        }
-    }
-
-    invariant if unread_record is not none { records.check(found: found) failed _ }
-    invariant if records.check failed _ { unread_record is not none }
-
-    path = generated.folder.path
-    has_leftover_name = leftovers.has_prefix(name_of(path))
-    var verdict = if not is_selected {
-      Verdict { doubts: [:team_not_named] }
-    } else if has_leftover_name {
-      evidence.weigh_leftover(name_of(path), tickets)
-    } else {
-      evidence.weigh(generated, found.sources_in(parent_of(path)), policy.cookbook, policy.now)
-    }
-
-    // A leftover was judged while it was whole, and erasing it may have left only files dated
-    // alike.
-    is_at_stake = verdict.doubts.is_empty() and not has_leftover_name
-    if is_at_stake and copied.covers(file_times_in(generated.contents)) { may_lose_edit = true }
-
-    // Records come after that, or keeping one folder could lift the hold on the team's others.
-    if is_at_stake {
-      {
-        if records.check(heap, found, generated, policy.cookbook) is some(doubt) {
-          verdict.doubts.push(doubt)
-        }
-      } catch unreadable {
-        if unread_record is none { unread_record = unreadable }
-      }
-    }
-
-    space = Space.of(generated.folder, generated.contents)
-    team.candidates.push(Candidate {
-      path,
-      recipes: verdict.recipes,
-      doubts: verdict.doubts,
-      space,
-    })
-  }
-
-  if may_lose_edit and not policy.trusts_times { team.hold(:times_reset) }
-
-  // What can't be read may hide a demo list or a link.
-  spec timed = team
-  for at, unreadable in found.unreadable {
-    invariant if at == 0 {
-      identical(team, timed)
-    } else {
-      team.candidates.all(each => not each.is_removable())
-    }
-
-    team.hold(:unreadable(unreadable.path, unreadable.reason))
-  }
-
+  // What can't be read may hide a demo list or a link. The report only names the first.
+  if found.unreadable.first() is some(item) { team.hold(:unreadable(item.path, item.reason)) }
   if unread_record is some(file) { team.hold(:unreadable(file.path, file.reason)) }
 
   team
