@@ -361,15 +361,8 @@ spec fn Team.has_taken_in(self, findings: Findings, before: Team) -> Bool {
 }
 
 fn Team.take_in(edit self, findings: Findings) {
-  // Nothing that a demo or a link was found to need is left removable, and no doubt is forgotten.
-  claim @candidates.size == old @candidates.size
-  claim every at, candidate in @candidates {
-    if candidate.is_removable() {
-      (old @candidates)[at].is_removable() and not findings.reasons.has(candidate.path)
-    }
-  }
-
-  // A hold on the team or the whole heap keeps every folder, and nothing else keeps any.
+  // No doubt is forgotten. A folder is newly kept just if a demo or a link was found to need it, or
+  // its team or the whole heap is on hold.
   claim @has_taken_in(findings, old self)
 
   for edit candidate in @candidates {
