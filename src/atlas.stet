@@ -37,63 +37,24 @@ pub fn Trail.crossings_around(self, path: Str, earlier: Crossing?) -> List<Cross
   all.filter(crossing => is_within(crossing.target, path))
 }
 
-// A folder that a file's paths may start from. With a `crossing`, it was reached through that link,
-// and is only for the paths that stay inside it. The paths have already taken their first `climbed`
-// steps up, so it isn't for those with fewer.
-pub data Root { folder: Text, crossing: Crossing? = none, climbed: Int = 0 }
-
-// Returns where the paths from a folder come out, if they go back up the link that it's inside.
-pub fn Crossing.way_back_from(self, folder: Str) -> Root {
-  depth = places.ancestry(folder).size - places.ancestry(@target).size
-  Root { folder: parent_of(@link), climbed: depth + 1 }
-}
-
-// Returns what's left of a path after its first steps up.
-fn after_climbing(path: Str, steps: Int) -> Str {
-  var rest = path
-  for _ in 0..steps { rest = rest.cut_text("..").1 else panic("it has that many") }
-  rest
-}
-
 // A path couldn't be followed through this folder. `passed` is all that it went through until then.
 pub data Blocked { folder: Text, error: io.Error, passed: List<Text> = [] }
 
-data Listing { kinds: Map<Text, FileKind>, by_key: Map<Text, Text>, stems: Set<Text> }
+// The names in a folder. `by_key` finds one that's typed another way.
+pub type Listing {
+  kinds: Map<Text, FileKind>,
+  by_key: Map<Text, Text>,
+  pub readonly stems: Set<Text>,
+}
 
 // What's left of a name without its extensions. A dot at the start doesn't begin one.
-fn stem_of(name: Str) -> Text {
+pub fn stem_of(name: Str) -> Text {
   rest = name.strip_prefix(".") else return name_key(name.cut('.').0)
   ".{name_key(rest.cut('.').0)}"
 }
 
 // The stem of a path such as ./ or .., which every listing has.
-const no_name: Text = ""
-
-// A file's paths, by how many folders each climbs at its start, and then by its next name's stem.
-// `tried` has each folder that paths have climbed to, by how many, and inside which link.
-pub type PathIndex {
-  by_climb: Map<Int, Map<Text, List<Text>>>,
-  tried: Set<(Text, Int, Crossing?)> = Set(),
-}
-
-pub fn PathIndex.of(paths: Set<Text>) -> PathIndex {
-  var index = PathIndex { by_climb: Map() }
-  for path in paths {
-    var climb = 0, stem = no_name
-    for name in path.split('/') {
-      if name == ".." {
-        climb += 1
-      } else if name is not "" | "." {
-        stem = stem_of(name)
-        break
-      }
-    }
-
-    index.by_climb.get_or_insert_by(climb, () => Map()).get_or_insert(stem, []).push(path)
-  }
-
-  index
-}
+pub const no_stem: Text = ""
 
 pub type Atlas {
   pub readonly heap: read io.Folder,
@@ -112,25 +73,10 @@ pub fn Atlas.learn(edit self, name: Str) { @name_keys.put(name_key(name)) }
 
 pub fn Atlas.names_known(self) -> Int { @name_keys.size }
 
-fn Atlas.knows(self, name: Str, extensions: [Text] = []) -> Bool {
+// Whether anything has this name, or has it with one of the extensions.
+pub fn Atlas.knows(self, name: Str, extensions: [Text] = []) -> Bool {
   @name_keys.has(name_key(name))
     or extensions.any(extension => @name_keys.has(name_key("{name}{extension}")))
-}
-
-// No file can have this name.
-const unknown_name = "\0"
-
-// Returns the path with one stand-in for all the names that nothing has, so that a dataset's
-// millions of words come to a few. That leads to the same places, even with one of the extensions,
-// for as long as `names_known` stays the same.
-pub fn Atlas.abridged(self, path: Str, extensions: [Text] = []) -> Text {
-  (folders, some(last)) = path.cut_last('/') else {
-    return if @knows(path, extensions) { path } else { unknown_name }
-  }
-
-  if not @knows(folders.cut('/').0) { return unknown_name }
-  names = folders.split('/').map(name => @abridged(name))
-  "{names.join("/")}/{@abridged(last, extensions)}"
 }
 
 fn Atlas.load(edit self, folder: Str) {
@@ -148,50 +94,17 @@ fn Atlas.load(edit self, folder: Str) {
   @listings[folder] = Listing {
     kinds: Map.of(entries, entry => (entry.name, entry.stat.kind)),
     by_key,
-    stems: Set.of(entries.map(entry => stem_of(entry.name)) + [no_name]),
+    stems: Set.of(entries.map(entry => stem_of(entry.name)) + [no_stem]),
   }
 }
 
-fn Atlas.listing(edit self, folder: Str) -> edit Listing fails io.Error {
+pub fn Atlas.listing(edit self, folder: Str) -> edit Listing fails io.Error {
   @load(folder)
   @listings.get(folder) else panic("it was just added")
 }
 
 pub fn Atlas.children(edit self, folder: Str) -> List<Spot> {
   @listing(folder).kinds.map((name, kind) => Spot { path: join(folder, name), kind })
-}
-
-// Returns those of the paths that may lead somewhere from the root, even with an extension added.
-// Most words in a file aren't paths, and this rules them out far more quickly than `follow` can.
-// A bundle can name thousands of folders, so it doesn't look at every path for each. Nor does it
-// return ../a again for a second folder with the same parent.
-pub fn Atlas.plausible(edit self, root: Root, edit paths: PathIndex) -> List<Text> {
-  var found = List<Text>()
-  ancestry = places.ancestry(root.folder)
-  for climb, by_stem in paths.by_climb {
-    if climb < root.climbed { continue }
-    if root.crossing is some(crossing) and climb >= crossing.way_back_from(root.folder).climbed {
-      continue
-    }
-
-    start = ancestry.get(climb - root.climbed) else {
-      // These leave the heap, so no listing rules them out.
-      for _, group in by_stem { found.extend(group) }
-      continue
-    }
-
-    if not paths.tried.put((start, climb, root.crossing)) { continue }
-    stems = @listing(start).stems
-    if stems.size < by_stem.size {
-      for stem in stems { found.extend(by_stem.get(stem) else continue) }
-    } else {
-      for stem, group in by_stem {
-        if stems.has(stem) { found.extend(group) }
-      }
-    }
-  }
-
-  found.map(path => Text(after_climbing(path, root.climbed)))
 }
 
 // A name in the wrong case, or with its accents typed another way, works on most teams' laptops. So

@@ -1,13 +1,14 @@
 // Finds the folders that have to stay for a demo, or because something that stays leads into them.
 // A folder that's saved in this way has links of its own, so it's searched in turn.
 import io
-import ./atlas { Atlas, Crossing, PathIndex, Root, Spot, Trail }
+import ./atlas { Atlas, Crossing, Spot, Trail }
 import ./demos
 import ./doubts { Doubt, Hold }
 import ./encodings { Encoding }
 import ./markup
 import ./mentions
 import ./places { is_above, is_within, name_of, parent_of, team_of }
+import ./sieve { PathIndex, Root, abridged }
 import ./spellings
 
 const piece_bytes = 1 << 20
@@ -61,7 +62,7 @@ spec fn Findings.hold_team_with(self, list: Str) -> Bool {
 spec fn has_read_failed() -> Bool {
   Atlas.follow failed _
     or Atlas.children failed _
-    or Atlas.plausible failed _
+    or PathIndex.plausible failed _
     or Atlas.reaches failed _
     or io.Folder.read failed _
     or read_mentions failed _
@@ -252,10 +253,10 @@ fn read_mentions(atlas: Atlas, path: Str, name: Str, in_demo: Bool) -> Mentions 
     var links = mentions.links_in(piece)
     if in_demo or mentions.is_markdown(name) { links.add_all(mentions.definitions_in(piece)) }
     if in_demo {
-      for link in links { found.links.put(atlas.abridged(link, implied_extensions)) }
-      for word in mentions.words_in(piece) { found.words.put(atlas.abridged(word)) }
+      for link in links { found.links.put(abridged(atlas, link, implied_extensions)) }
+      for word in mentions.words_in(piece) { found.words.put(abridged(atlas, word)) }
     } else {
-      for link in links { found.links.put(atlas.abridged(link)) }
+      for link in links { found.links.put(abridged(atlas, link)) }
     }
 
     (at, step) = (at + step, piece_bytes)
@@ -440,7 +441,7 @@ fn Roots.of(part: Part) -> Roots {
   var roots = Roots { team: team_of(part.folder) }
   if part.crossing is some(crossing) {
     roots.found.put(Root { folder: part.folder, crossing })
-    if part.is_for_browser { roots.found.put(crossing.way_back_from(part.folder)) }
+    if part.is_for_browser { roots.found.put(Root.back_up(crossing, part.folder)) }
   } else {
     for folder in possible_roots(part.folder) { roots.found.put(Root { folder }) }
   }
@@ -488,7 +489,7 @@ fn Tracer.add_mentions(
 ) {
   claim if succeeds { @has_held_if_unread() }
 
-  for link in @atlas.plausible(root, edit links) {
+  for link in links.plausible(root, edit @atlas) {
     // Without these invariants, the proof takes a long search.
     invariant @has_kept_up(old self) and @has_saved_trails() and @has_held_if_unread()
 
@@ -499,7 +500,7 @@ fn Tracer.add_mentions(
     }
   }
 
-  for word in @atlas.plausible(root, edit words) {
+  for word in words.plausible(root, edit @atlas) {
     invariant @has_kept_up(old self) and @has_saved_trails() and @has_held_if_unread()
 
     _ = @add_mention(list, root, "./{word}", edit roots)
