@@ -1,5 +1,8 @@
-// Follows paths through the heap as the kernel would, and notes all that each one depends on. It
-// never looks at anything outside the heap.
+// Follows paths through the heap, and notes all that each one depends on. It goes as the kernel
+// would, except that a name may be typed another way, and that it never looks at anything outside
+// the heap. tails.stet guesses what a path means if it ends out there.
+part tails
+
 import file_details
 import io
 import system { FileKind }
@@ -23,8 +26,8 @@ pub data Trail {
   link_folders: List<Text> = [],  // the folder of each link on the way
   crossings: List<Crossing> = [],  // the links on the way that lead to folders
   file_links: List<Text> = [],  // those that lead to the file at its end
-  wrong_tails: List<Text> = [],  // where each tail was that led a link back to itself
-  is_partial: Bool = false,  // some of the path's own names were dropped, outside the heap
+  is_second_guess: Bool = false,  // a tail was tried first that led a link back to itself
+  is_partial: Bool = false,  // its end only stands for some of the path's own names
 }
 
 // All of the path leads to something in the heap, and not just a tail of it.
@@ -116,44 +119,17 @@ fn Atlas.child(edit self, folder: Str, name: Str) -> Spot? {
   Spot { path: join(folder, spelled), kind: try listing.kinds.get(spelled) }
 }
 
-// Whether these names lead from the folder to something, or to a link that may.
-fn Atlas.leads_somewhere(edit self, folder: Str, names: Str) -> Bool {
-  var at = Spot { path: folder, kind: :folder }
-  for name in names.split('/') {
-    if at.kind is not :folder { return at.kind is :link }
-    at = @child(copy at.path, name) else return false
-  }
-
-  true
-}
-
-// Where the last names of a path were found in the heap, and how many they are.
-data Tail { place: Text, names: Int }
-
-// A path that ends outside the heap may be one from the team's laptop, or reach the heap by another
-// name. So this looks for its longest tail in each folder above the link.
-fn Atlas.find_tail(edit self, outside: Str, link_folder: Str, except: [Text]) -> Tail? {
-  var tail = outside
-  loop {
-    for folder in places.ancestry(link_folder) {
-      if @leads_somewhere(folder, tail) and not except.has(join(folder, tail)) {
-        return Tail { place: join(folder, tail), names: tail.split('/').count() }
-      }
-    }
-
-    tail = try tail.cut('/').1
-  }
-}
-
 // Returns none for an absolute path that's outside the heap.
 fn Atlas.inside(self, absolute: Str) -> Str? {
   if absolute == @top { "" } else { below(@top, absolute) }
 }
 
 // A path that's being followed. `at` is absolute, without its first slash, and the next name is the
-// last of `names`. `links` has each link whose target it has yet to reach.
-data Cursor { at: Text, names: List<Text> = [], links: List<OpenLink> = [] }
+// last of `names`. `links` has each link whose target it has yet to reach, and `jumps` counts all
+// the links and tails that it has taken.
+data Cursor { at: Text, names: List<Text> = [], links: List<OpenLink> = [], jumps: Int = 0 }
 
+// A link, and how many names come after it in the path.
 data OpenLink { path: Text, names_after: Int }
 
 // Returns the links whose targets end here, in this folder of the heap.
@@ -171,35 +147,9 @@ fn Cursor.head_for(edit self, target: Str) {
   }
 }
 
-// A tail that was taken for a path outside the heap, and how far that path had come.
-data Guess { tail: Tail, cursor: Cursor, link_folders: List<Text>, crossings: List<Crossing> }
-
-// Sends a path that has ended outside the heap on to a tail of it, if there's one left to try.
-fn Atlas.guess_tail(edit self, edit cursor: Cursor, edit trail: Trail, from: Str) -> Guess? {
-  link_folder = trail.link_folders.last() else from
-  tail = try @find_tail(cursor.at, link_folder, except: trail.wrong_tails)
-  if cursor.links.first() is some(link) and link.names_after > tail.names {
-    trail.is_partial = true
-  }
-
-  guess = Guess { tail, cursor, link_folders: trail.link_folders, crossings: trail.crossings }
-  cursor.head_for("/{@top}/{guess.tail.place}")
-  guess
-}
-
-// Whether the tail stands for this link's target, which the cursor has yet to reach.
-fn Guess.stands_for(self, link: Str, cursor: Cursor) -> Bool {
-  cursor.links.any(open => {
-    open.path == link and open.names_after < @tail.names and @cursor.links.has(open)
-  })
-}
-
-// Goes back to try another tail. All that the path went through meanwhile still counts.
-fn Guess.take_back(self, edit cursor: Cursor, edit trail: Trail) {
-  cursor = @cursor
-  trail.link_folders = @link_folders
-  trail.crossings = @crossings
-  trail.wrong_tails.push(@tail.place)
+fn Cursor.jump_to(edit self, target: Str) {
+  @head_for(target)
+  @jumps += 1
 }
 
 // Follows `target` as if it were in a link in the folder `from`.
@@ -216,7 +166,9 @@ pub fn Atlas.follow(edit self, from: Str, target: Str) -> Trail {
   trail
 }
 
-// Whether following `target` would give a complete trail.
+// Whether following `target` would give a complete trail. The claims about a plan say that all that
+// `follow` passes through is kept, so this is for a path that mustn't keep anything unless it's
+// there.
 pub fn Atlas.reaches(edit self, from: Str, target: Str) -> Bool {
   var trail = Trail {}
   @extend(edit trail, from, target)
@@ -224,28 +176,25 @@ pub fn Atlas.reaches(edit self, from: Str, target: Str) -> Bool {
 }
 
 fn Atlas.extend(edit self, edit trail: Trail, from: Str, target: Str) {
-  var links = 0, guess: Guess? = none
   var cursor = Cursor { at: if from.is_empty() { @top } else { join(@top, from) } }
   cursor.head_for(target)
-  while links <= max_links_in_a_path {
+  if @walk(edit cursor, edit trail) is :outside { @guess_end(edit cursor, edit trail, from) }
+}
+
+// Why a walk stopped. A path is settled once it has led to something in the heap, or to nothing.
+type Stop = settled | outside | came_back
+
+// Goes through the cursor's names. It stops if it comes back to one of the `watched` links before
+// it has reached that link's target.
+fn Atlas.walk(edit self, edit cursor: Cursor, edit trail: Trail, watched: [OpenLink] = []) -> Stop {
+  while cursor.jumps <= max_links_in_a_path {
     if not cursor.links.is_empty() and @inside(copy cursor.at) is some(folder) {
       trail.crossings.append(cursor.arrive(folder))
     }
 
     name = cursor.names.pop() else {
-      if cursor.links.is_empty() and @inside(cursor.at) is none { trail.is_partial = true }
-
-      // A folder above the heap holds all of it.
-      end = if below(cursor.at, @top) is not none { "" } else { @inside(cursor.at) }
-      if end is some(path) {
-        trail.end = Spot { path, kind: :folder }
-        return
-      }
-
-      guess = @guess_tail(edit cursor, edit trail, from)
-      if guess is none { return }
-      links += 1
-      continue
+      trail.end = Spot { path: @inside(cursor.at) else return :outside, kind: :folder }
+      return :settled
     }
 
     if name == ".." {
@@ -258,22 +207,22 @@ fn Atlas.extend(edit self, edit trail: Trail, from: Str, target: Str) {
       continue
     })
 
-    spot = @child(folder, name) else return
+    spot = @child(folder, name) else return :settled
     trail.passed.push(spot.path)
     match spot.kind {
       :folder => cursor.at = join(@top, spot.path)
-      // A link never stands for itself.
-      :link if guess is some(last) and last.stands_for(spot.path, cursor) =>
-        last.take_back(edit cursor, edit trail)
       :link => {
+        if watched.any(link => link.path == spot.path and cursor.links.has(link)) {
+          return :came_back
+        }
+
         text = file_details.link_target_in(@heap, spot.path) catch error {
           fail Blocked { folder, error }
         }
 
         cursor.links.push(OpenLink { path: spot.path, names_after: cursor.names.size })
-        cursor.head_for(system.decode_file_name(text))
+        cursor.jump_to(system.decode_file_name(text))
         trail.link_folders.push(folder)
-        links += 1
       }
       else => {
         if cursor.names.is_empty() {
@@ -281,8 +230,10 @@ fn Atlas.extend(edit self, edit trail: Trail, from: Str, target: Str) {
           trail.file_links = cursor.links.map(link => link.path)
         }
 
-        return
+        return :settled
       }
     }
   }
+
+  :settled
 }

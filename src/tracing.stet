@@ -475,7 +475,7 @@ fn Tracer.add_mention(edit self, list: Str, root: Root, path: Str, edit roots: R
   roots.add(trail, root.crossing)
   if trail.end?.kind != :file { return false }
   @add_to_demo(trail, root.crossing)
-  trail.wrong_tails.is_empty()
+  not trail.is_second_guess
 }
 
 // Follows a file's paths from one folder.
