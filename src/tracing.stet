@@ -1,5 +1,7 @@
 // Finds the folders that have to stay for a demo, or because something that stays leads into them.
 // A folder that's saved in this way has links of its own, so it's searched in turn.
+part tracing/demo_files, tracing/demo_lists, tracing/demo_parts, tracing/links
+
 import io
 import ./atlas { Atlas, Crossing, Spot, Trail }
 import ./demos
@@ -38,23 +40,6 @@ spec fn Findings.hold_team_with(self, list: Str) -> Bool {
   @hold_team_of(Spot { path: list, kind: :file })
 }
 
-// Something couldn't be read: a folder, a symbolic link, a demo list or another file.
-spec fn has_read_failed() -> Bool {
-  Atlas.follow failed _
-    or Atlas.children failed _
-    or PathIndex.plausible failed _
-    or Atlas.reaches failed _
-    or io.Folder.read failed _
-    or read_mentions failed _
-}
-
-spec fn Tracer.has_held_if_unread(self) -> Bool { not has_read_failed() or @findings.hold_up("") }
-
-// Something in a demo, and the folder that it appears to be in, which for a link's target may be
-// the link's. What's inside a link to a folder is a part once more for that `crossing`, which its
-// paths may go back up if it's for a browser. A part has one at most, so a circle of links ends.
-data Part { spot: Spot, folder: Text, crossing: Crossing? = none, is_for_browser: Bool = false }
-
 type Tracer {
   atlas: Atlas,
   candidates: Set<Text>,
@@ -91,18 +76,6 @@ spec fn Tracer.has_kept_up(self, before: Tracer) -> Bool {
     and every path in @saved {
       before.saved.has(path) or @to_search.has(Spot { path, kind: :folder })
     }
-}
-
-// It's part of a demo, whether or not it has been looked at yet.
-spec fn Tracer.will_show(self, part: Part) -> Bool { @to_show.has(part) or @shown.has(part) }
-
-// If the trail leads to something, that's part of a demo.
-spec fn Tracer.will_show_end(self, trail: Trail) -> Bool {
-  if trail.end is some(end) {
-    @will_show(Part { spot: end, folder: parent_of(end.path) })
-  } else {
-    true
-  }
 }
 
 spec fn Tracer.has_saved_trails(self) -> Bool {
@@ -213,476 +186,6 @@ fn possible_roots(folder: Str) -> List<Str> {
   }
 
   places.ancestry(folder).filter(root => not root.is_empty() or folder.is_empty())
-}
-
-// It was followed from its page's folder, and if it starts with a slash, from each one above that.
-spec fn was_followed(link: Str, folder: Str) -> Bool {
-  every root: Text {
-    if root == folder or (link.starts_with("/") and root != "" and is_above(root, folder)) {
-      Atlas.follow(from: root, target: "./" + link) called
-    }
-  }
-}
-
-// A hold only covers one team, so a link that can't be followed mustn't end the search.
-fn Tracer.follow_link(edit self, page: Spot, link: Str) {
-  claim was_followed(link, parent_of(page.path))
-  claim if spellings.is_whole(link) {
-    Atlas.follow(from: parent_of(page.path), target: link) called
-  }
-
-  claim if Atlas.follow failed _ { @findings.hold_team_of(page) }
-
-  folder = parent_of(page.path)
-  roots: List<Str> = if link.starts_with("/") { possible_roots(folder) } else { [folder] }
-  for at, root in roots {
-    invariant @has_kept_up(old self) and @has_saved_trails()
-    invariant if Atlas.follow failed _ { @findings.hold_team_of(page) }
-    invariant every done in roots[..at] { Atlas.follow(from: done, target: "./" + link) called }
-
-    _ = @follow(root, "./{link}", :linked(page.path)) catch e { @hold_unreadable(page, e) }
-  }
-
-  if spellings.is_whole(link) {
-    _ = @follow(folder, link, :linked(page.path)) catch e { @hold_unreadable(page, e) }
-  }
-}
-
-// `page` is the file, or a symbolic link to it.
-fn Tracer.search_page(edit self, page: Spot, file: Spot) {
-  claim if succeeds {
-    any read_mentions(_, path, _) returned found {
-      path == file.path
-        and every link in found.links { Tracer.follow_link(page: page, link: link) called }
-    }
-  }
-
-  name = if mentions.is_page(page.path) { page.path } else { file.path }
-  loop {
-    invariant @has_kept_up(old self) and @has_saved_trails()
-
-    names_known = @atlas.names_known()
-    links = read_mentions(@atlas, file.path, name, in_demo: false).links
-    for link in links {
-      invariant @has_kept_up(old self) and @has_saved_trails()
-      invariant every done in links {
-        _rest.has(done) or Tracer.follow_link(page: page, link: done) called
-      }
-
-      @follow_link(page, link)
-    }
-
-    if @atlas.names_known() == names_known { return }
-  }
-}
-
-fn Tracer.search(edit self, spot: Spot) {
-  // All that's in a folder is to be searched, apart from a candidate that has yet to be saved.
-  claim if succeeds and spot.kind is :folder {
-    any Atlas.children(_, folder) returned children {
-      folder == spot.path
-        and every child in children { @removable.has(child.path) or @to_search.has(child) }
-    }
-  }
-
-  claim if succeeds and spot.kind is :link {
-    Atlas.follow(from: parent_of(spot.path), target: name_of(spot.path)) returned _
-  }
-
-  // A page may be opened by way of a symbolic link, and its links then start from there.
-  claim if succeeds and spot.kind is :link {
-    any Atlas.follow(_, from, name) returned trail {
-      from == parent_of(spot.path)
-        and name == name_of(spot.path)
-        and if trail.end is some(end)
-            and end.kind is :file
-            and (mentions.is_page(spot.path) or mentions.is_page(end.path)) {
-              Tracer.search_page(page: spot, file: end) returned _
-            } else {
-              true
-            }
-    }
-  }
-
-  claim if succeeds and spot.kind is :file and mentions.is_page(spot.path) {
-    Tracer.search_page(page: spot, file: spot) returned _
-  }
-
-  match spot.kind {
-    :folder => {
-      children = @atlas.children(spot.path)
-      for at, child in reverse children {
-        invariant every done in children[at..] { @removable.has(done.path) or @to_search.has(done) }
-
-        if not @removable.has(child.path) { @to_search.push(child) }
-      }
-    }
-    :link => {
-      end = @follow(parent_of(spot.path), name_of(spot.path), :linked(spot.path)).end else return
-      if end.kind is :file and (mentions.is_page(spot.path) or mentions.is_page(end.path)) {
-        @search_page(spot, end)
-      }
-    }
-    :file if mentions.is_page(spot.path) => @search_page(spot, spot)
-    else => {}
-  }
-}
-
-// If all that's inside the link is part of a demo, no file has to hand it on to those that it
-// names.
-fn Tracer.shows_all_inside(self, crossing: Crossing) -> Bool {
-  target = Spot { path: crossing.target, kind: :folder }
-  @shown.has(Part { spot: target, folder: parent_of(target.path), crossing })
-}
-
-// Adds a part that's inside a link to a folder.
-fn Tracer.add_crossed(
-  edit self,
-  spot: Spot,
-  folder: Str,
-  crossing: Crossing,
-  is_for_browser: Bool,
-) {
-  if spot.kind is :file and not is_for_browser and @shows_all_inside(crossing) { return }
-  @to_show.push(Part { spot, folder, crossing, is_for_browser })
-}
-
-fn Tracer.add_crossed_children(edit self, folder: Str, crossing: Crossing) {
-  for child in @atlas.children(folder) {
-    is_for_browser = child.kind is :file and mentions.is_for_browser(child.path)
-    @add_crossed(child, folder, crossing, is_for_browser)
-  }
-}
-
-// Makes what a path leads to a part of the current demo. The path may have started inside a link.
-fn Tracer.add_to_demo(edit self, trail: Trail, earlier: Crossing? = none) {
-  claim @will_show_end(trail)
-
-  end = trail.end else return
-  @to_show.push(Part { spot: end, folder: parent_of(end.path) })
-  if end.kind is :file {
-    for folder in trail.link_folders { @to_show.push(Part { spot: end, folder }) }
-  }
-
-  paths = trail.file_links + [end.path]
-  is_for_browser = end.kind is :file and paths.any(path => mentions.is_for_browser(path))
-  for path in paths {
-    for crossing in trail.crossings_around(path, earlier) {
-      @add_crossed(end, parent_of(path), crossing, is_for_browser)
-    }
-  }
-}
-
-// The folders that a file's paths may start from, in the order that they were found.
-type Roots { team: Text, found: Set<Root> = Set() }
-
-fn Roots.of(part: Part) -> Roots {
-  var roots = Roots { team: team_of(part.folder) }
-  if part.crossing is some(crossing) {
-    roots.found.put(Root { folder: part.folder, crossing })
-    if part.is_for_browser { roots.found.put(Root.back_up(crossing, part.folder)) }
-  } else {
-    for folder in possible_roots(part.folder) { roots.found.put(Root { folder }) }
-  }
-
-  roots
-}
-
-// The file's paths may also start from a folder that it names, as in `cd web && serve dist`.
-fn Roots.add(edit self, trail: Trail, earlier: Crossing?) {
-  end = trail.end else return
-  if end.kind is not :folder or not is_within(@team, end.path) { return }
-  @found.put(Root { folder: end.path })
-  for crossing in trail.crossings_around(end.path, earlier) {
-    @found.put(Root { folder: end.path, crossing })
-  }
-}
-
-// Follows a path that a demo's file names, and returns whether it ends at a file without a second
-// guess at a tail. A folder that's only mentioned isn't taken whole, or href=".." would make a demo
-// of everything.
-fn Tracer.add_mention(edit self, list: Str, root: Root, path: Str, edit roots: Roots) -> Bool {
-  claim Atlas.follow(from: root.folder, target: path) called
-  claim every Atlas.follow returned trail {
-    if trail.end?.kind == :file { @will_show_end(trail) }
-  }
-
-  claim @has_held_if_unread()
-
-  // If it's blocked, the heap is on hold already.
-  trail = @follow(root.folder, path, :demo(list)) catch _ { return false }
-  roots.add(trail, root.crossing)
-  if trail.end?.kind != :file { return false }
-  @add_to_demo(trail, root.crossing)
-  not trail.is_second_guess
-}
-
-// Follows a file's paths from one folder.
-fn Tracer.add_mentions(
-  edit self,
-  list: Str,
-  root: Root,
-  edit links: PathIndex,
-  edit words: PathIndex,
-  edit roots: Roots,
-) {
-  claim if succeeds { @has_held_if_unread() }
-
-  for link in links.plausible(root, edit @atlas) {
-    // Without these invariants, the proof takes a long search.
-    invariant @has_kept_up(old self) and @has_saved_trails() and @has_held_if_unread()
-
-    for ending in implied_endings {
-      invariant @has_kept_up(old self) and @has_saved_trails() and @has_held_if_unread()
-
-      if @add_mention(list, root, "./{link}{ending}", edit roots) and ending.is_empty() { break }
-    }
-  }
-
-  for word in words.plausible(root, edit @atlas) {
-    invariant @has_kept_up(old self) and @has_saved_trails() and @has_held_if_unread()
-
-    _ = @add_mention(list, root, "./{word}", edit roots)
-  }
-}
-
-// Follows a file's paths that may start from the top of a disk.
-fn Tracer.add_whole_paths(edit self, list: Str, folder: Str, found: Mentions, edit roots: Roots) {
-  claim @has_held_if_unread()
-
-  for path in found.whole_paths() {
-    invariant @has_kept_up(old self) and @has_saved_trails() and @has_held_if_unread()
-
-    _ = @add_mention(list, Root { folder }, path, edit roots)
-  }
-}
-
-// Follows a file's paths from each folder that they may start from.
-fn Tracer.add_paths(edit self, list: Str, file: Part, found: Mentions) {
-  claim @has_held_if_unread()
-
-  var links = PathIndex.of(found.links), words = PathIndex.of(found.words)
-  is_linked = file.crossing is not none or file.folder != parent_of(file.spot.path)
-  var roots = Roots.of(file), next = 0
-  @add_whole_paths(list, file.folder, found, edit roots)
-  while next < roots.found.size {
-    invariant @has_kept_up(old self) and @has_saved_trails() and @has_held_if_unread()
-
-    root = copy roots.found.key_at(next)
-    next += 1
-    if root.crossing is some(crossing) and @shows_all_inside(crossing) { continue }
-
-    // Among links that form a circle, a file comes to the same roots by way of each link.
-    if is_linked and not @linked_roots.put((file.spot.path, roots.team, root)) { continue }
-
-    @add_mentions(list, root, edit links, edit words, edit roots) catch e {
-      @hold_heap(root.folder, e)
-    }
-  }
-}
-
-// A demo has to run, so any word in it that's a real path counts as a link.
-fn Tracer.show_text(edit self, list: Str, file: Part) {
-  claim if succeeds { @has_held_if_unread() }
-
-  // A source map names all that went into a bundle, and none of that is needed to run it.
-  path = file.spot.path
-  if path.ends_with(".map") { return }
-
-  loop {
-    invariant @has_kept_up(old self) and @has_saved_trails() and @has_held_if_unread()
-
-    names_known = @atlas.names_known()
-    @add_paths(list, file, read_mentions(@atlas, path, path, in_demo: true))
-    if @atlas.names_known() == names_known { return }
-    @linked_roots.clear()
-  }
-}
-
-fn Tracer.show(edit self, list: Str, part: Part) {
-  claim @shown.has(part)
-  claim every other in @shown { (old @shown).has(other) or other == part }
-
-  // All that's in a folder of a demo is part of it, and so is the target of a link.
-  spec is_new = not (old @shown).has(part)
-  claim if succeeds and is_new and part.spot.kind is :folder and part.crossing is none {
-    any Atlas.children(_, folder) returned children {
-      folder == part.spot.path
-        and every child in children { @will_show(Part { spot: child, folder }) }
-    }
-  }
-
-  claim if succeeds and is_new and part.spot.kind is :link {
-    any Atlas.follow(_, from, name) returned trail {
-      from == parent_of(part.spot.path)
-        and name == name_of(part.spot.path)
-        and @will_show_end(trail)
-    }
-  }
-
-  claim if succeeds and is_new and part.spot.kind is :file {
-    Tracer.show_text(file: part) returned _
-  }
-
-  claim if succeeds { @has_held_if_unread() }
-
-  spot = part.spot
-  if @shown.has(part) { return }
-  @keep(spot.path, :demo(list))
-  @shown.add(part)
-  match spot.kind {
-    :folder if part.crossing is some(crossing) => @add_crossed_children(spot.path, crossing)
-    :folder => for child in @atlas.children(spot.path) {
-      @to_show.push(Part { spot: child, folder: spot.path })
-    }
-    :link =>
-      @add_to_demo(@follow(parent_of(spot.path), name_of(spot.path), :demo(list)), part.crossing)
-    :file => @show_text(list, part)
-    else => {}
-  }
-}
-
-// Returns the first way that all of a line leads somewhere, as a folder and a path from there. A
-// way that doesn't is no part of the demo, so it keeps nothing.
-fn Tracer.find_complete(edit self, list: Str, line: Str) -> (Text, Text)? {
-  claim Atlas.follow never called
-  claim @has_held_if_unread() and (succeeds or @findings.hold_up(""))
-
-  for root in possible_roots(parent_of(list)) {
-    for reading in demos.readings(line) + [line.replace("\\", "/")] {
-      is_there = @atlas.reaches(root, reading) catch blocked {
-        @hold_heap(blocked.folder, blocked.error)
-        fail blocked.error
-      }
-
-      if is_there { return (root, reading) }
-    }
-  }
-
-  none
-}
-
-// Returns whether the line is there. If it starts with a slash, a tail of it keeps what that leads
-// to, but isn't enough: nobody can tell a slip from a laptop's path.
-fn Tracer.add_line(edit self, list: Str, line: Str) -> Bool {
-  claim Atlas.follow(from: parent_of(list), target: "./" + line) called
-  claim every Atlas.follow returned trail { @will_show_end(trail) }
-  claim if succeeds {
-    result
-      == any Atlas.follow returned trail {
-        trail.end is not none
-          and not (trail.is_partial and (line.starts_with("/") or line.starts_with("\\")))
-      }
-  }
-
-  claim @has_held_if_unread() and (succeeds or @findings.hold_up(""))
-
-  has_slash = spellings.starts_with_slash(line)
-  for reading in demos.readings(line) {
-    invariant @has_kept_up(old self) and @has_saved_trails() and @has_held_if_unread()
-
-    trail = @follow(parent_of(list), reading, :demo(list))
-    @add_to_demo(trail)
-    if trail.is_complete() or (trail.end is not none and not has_slash) { return true }
-  }
-
-  if not has_slash { return false }
-  (root, reading) = @find_complete(list, line) else return false
-  trail = @follow(root, reading, :demo(list))
-  @add_to_demo(trail)
-  trail.is_complete()
-}
-
-// Returns the first line that isn't there.
-fn Tracer.read_list(edit self, list: Str) -> Text? {
-  claim if succeeds {
-    any demos.listed_paths returned lines {
-      every line in lines { Tracer.add_line(list: list, line: line) called }
-    }
-  }
-
-  // The lines come from the file that the list is, or is a link to.
-  claim if succeeds {
-    any Atlas.follow(_, from, target) returned trail {
-      from == "" and target == list and any io.Folder.read(_, path, _) returned contents {
-        trail.end is some(end)
-          and end.kind is :file
-          and end.path == path
-          and demos.listed_paths(contents) called
-      }
-    }
-  }
-
-  claim if succeeds { (result is not none) == Tracer.add_line returned false }
-  claim if Tracer.add_line failed _ { @findings.hold_team_with(list) }
-  claim @has_held_if_unread()
-  claim identical(@shown, old @shown)
-
-  file = @follow("", list, :demo(list)).end else fail @atlas.heap.error(list, :missing)
-  if file.kind is :folder { fail @atlas.heap.error(list, :is_folder) }
-  if file.kind is not :file { fail @atlas.heap.error(list, :not_file) }
-  contents = @atlas.heap.read(file.path) catch e {
-    @hold_heap(list, e)
-    fail e
-  }
-
-  var broken: Text? = none
-  lines = demos.listed_paths(contents)
-  for at, line in lines {
-    invariant @has_kept_up(old self) and @has_saved_trails()
-    invariant every done in lines[..at] { Tracer.add_line(list: list, line: done) called }
-    invariant (broken is not none) == Tracer.add_line returned false
-    invariant if Tracer.add_line failed _ { @findings.hold_team_with(list) }
-    invariant @has_held_if_unread()
-
-    // If it's blocked, the heap is on hold already.
-    is_there = @add_line(list, line) catch _ { continue }
-    if not is_there and broken is none { broken = line }
-  }
-
-  broken
-}
-
-// If a list can't be made out, any of the team's folders may be the one that it meant. But a
-// demo.txt in a downloaded package is likely to be something else, so it holds nobody up.
-fn Tracer.trace_demo(edit self, list: Str) {
-  claim Tracer.read_list(list: list) called and @to_show.is_empty()
-
-  // A demo may lead into any team's folders, so nothing goes unless all of it could be read.
-  claim @has_held_if_unread()
-
-  // A team is on hold if its list can't be read, or if a line of its own list isn't there.
-  claim if Tracer.read_list failed _ { @findings.hold_team_with(list) }
-  claim if Tracer.add_line returned false
-      and not any folder in @candidates { is_within(folder, parent_of(list)) } {
-    @findings.hold_team_with(list)
-  }
-
-  is_teams_own = not places.ancestry(parent_of(list)).any(folder => @candidates.has(folder))
-  list_spot = Spot { path: list, kind: :file }
-  {
-    if @read_list(list) is some(line) and is_teams_own {
-      @hold(list_spot, :broken_demo(list, line))
-    }
-  } catch e {
-    @hold_unreadable(list_spot, e)
-  }
-
-  @show_all(list)
-}
-
-fn Tracer.show_all(edit self, list: Str) {
-  claim @to_show.is_empty()
-  claim @has_held_if_unread()
-  claim if Tracer.show failed _ { @findings.hold_up("") }
-
-  while @to_show.pop() is some(part) {
-    invariant @has_kept_up(old self) and @has_saved_trails()
-    invariant @has_held_if_unread()
-    invariant if Tracer.show failed _ { @findings.hold_up("") }
-
-    @show(list, part) catch e { @hold_heap(part.spot.path, e) }
-  }
 }
 
 spec fn Tracer.will_search(self, path: Str) -> Bool {
