@@ -126,7 +126,7 @@ spec fn Team.follows_from(
     would_go = is_clutter(generated, found, policy, tickets)
       and policy.selection.has(@name)
       and can_be_judged(found, policy, tickets)
-      and not findings.keep(@name, candidate.path)
+      and not findings.keep_by_team(@name, candidate.path)
     candidate.path == generated.folder.path
       and if candidate.is_removable() {
         would_go and meets_records(generated, found, policy)
@@ -356,7 +356,7 @@ fn weigh_teams(
 spec fn Team.has_taken_in(self, findings: Findings, before: Team) -> Bool {
   @is_same_as(before) and every at, candidate in @candidates {
     candidate.is_removable()
-      == (before.candidates[at].is_removable() and not findings.keep(@name, candidate.path))
+      == (before.candidates[at].is_removable() and not findings.keep_by_team(@name, candidate.path))
   }
 }
 
@@ -505,18 +505,20 @@ pub fn make_plan(heap: io.Folder, real_path: Str, policy: Policy) -> List<Team> 
   prove every i in 0..weighed.size { teams[i].name == weighed[i].name }
   prove every i in 0..weighed.size {
     every candidate in weighed[i].candidates {
-      if findings.keep(weighed[i].name, candidate.path) { findings.spare(candidate.path) }
+      if findings.keep_by_team(weighed[i].name, candidate.path) {
+        findings.keep_by_path(candidate.path)
+      }
     }
   }
 
   prove every i in 0..weighed.size {
     every path: Text {
-      if weighed[i].would_lose(path) { findings.spare(path) or teams[i].would_lose(path) }
+      if weighed[i].would_lose(path) { findings.keep_by_path(path) or teams[i].would_lose(path) }
     }
   }
 
   prove every path in skippable {
-    findings.spare(path) or any team in teams { team.would_lose(path) }
+    findings.keep_by_path(path) or any team in teams { team.would_lose(path) }
   }
 
   prove every entry in top {

@@ -1,5 +1,6 @@
 // Finds the folders that have to stay for a demo, or because something that stays leads into them.
-// A folder that's saved in this way has links of its own, so it's searched in turn.
+// The findings keep a folder by a reason of its own, or by a hold on its team. A folder that's kept
+// in either way has links of its own, so it's searched in turn.
 part tracing/demo_files, tracing/demo_lists, tracing/demo_parts, tracing/links
 
 import io
@@ -20,13 +21,14 @@ pub spec fn Findings.hold_up(self, team: Str) -> Bool {
   any entry in @holds { entry.0 == "" or entry.0 == team }
 }
 
-// They give a reason to keep this folder of the team's.
-pub spec fn Findings.keep(self, team: Str, path: Str) -> Bool {
+// This folder of the team's has a reason of its own to stay, or the team is on hold.
+pub spec fn Findings.keep_by_team(self, team: Str, path: Str) -> Bool {
   @reasons.has(path) or @hold_up(team)
 }
 
-// The path has a reason of its own to stay, or it's in a folder that's on hold.
-pub spec fn Findings.spare(self, path: Str) -> Bool {
+// The same for the tracer, which knows no teams: a hold keeps each path inside the folder it
+// covers.
+pub spec fn Findings.keep_by_path(self, path: Str) -> Bool {
   @reasons.has(path) or any entry in @holds { is_within(entry.0, path) }
 }
 
@@ -43,70 +45,72 @@ spec fn Findings.hold_team_with(self, list: Str) -> Bool {
 type Tracer {
   atlas: Atlas,
   candidates: Set<Text>,
-  removable: Set<Text>,  // the candidates that would go, if nothing led into them
-  saved: Set<Text> = Set(),
+  removable: Set<Text>,     // the candidates that would go, if nothing led into them
+  kept: Set<Text> = Set(),  // those of them that the findings keep so far
   to_search: List<Spot> = [],
-  to_show: List<Part> = [],  // the parts of the current demo that haven't been looked at
-  shown: Set<Part> = Set(),
+  demo_queue: List<DemoPart> = [],  // the parts of the current demo that haven't been visited
+  demo_parts: Set<DemoPart> = Set(),  // those of any demo that have been
   linked_roots: Set<(Text, Text, Root)> = Set(),  // tried for a linked file, in its team
   findings: Findings = Findings {},
 }
   claim every path in @removable { @candidates.has(path) }
-  claim every path in @removable { @saved.has(path) == @findings.spare(path) }
+  claim every path in @removable { @kept.has(path) == @findings.keep_by_path(path) }
   claim every entry in @findings.holds { not entry.0.has('/') }
-  claim every part in @shown {
-    not @removable.has(part.spot.path) or @saved.has(part.spot.path)
+  claim every part in @demo_parts {
+    not @removable.has(part.spot.path) or @kept.has(part.spot.path)
   }
-  claim every method { @has_kept_up(old self) }
-  claim every method { @has_saved_trails() }
+  claim every method { @carries_on_from(old self) }
+  claim every method { @has_kept_trails() }
 
 spec fn Tracer.has_not_lost(self, before: Tracer) -> Bool {
   identical(@candidates, before.candidates)
     and identical(@removable, before.removable)
-    and (every path in before.saved { @saved.has(path) })
+    and (every path in before.kept { @kept.has(path) })
     and (every entry in before.findings.holds { @findings.holds.has(entry) })
-    and (every part in before.shown { @shown.has(part) })
+    and (every part in before.demo_parts { @demo_parts.has(part) })
 }
 
-// Nothing that was found is forgotten, and each folder that has been saved since is to be searched.
-spec fn Tracer.has_kept_up(self, before: Tracer) -> Bool {
+// Nothing that was found is forgotten, and each folder that has been kept since is to be searched.
+spec fn Tracer.carries_on_from(self, before: Tracer) -> Bool {
   @has_not_lost(before)
-    and (every part in before.to_show { @will_show(part) })
+    and (every part in before.demo_queue { @has_in_demo(part) })
     and (every spot in before.to_search { @to_search.has(spot) })
-    and every path in @saved {
-      before.saved.has(path) or @to_search.has(Spot { path, kind: :folder })
+    and every path in @kept {
+      before.kept.has(path) or @to_search.has(Spot { path, kind: :folder })
     }
 }
 
-spec fn Tracer.has_saved_trails(self) -> Bool {
-  (every Atlas.follow returned trail { @has_saved(trail.passed) }) and @has_saved_blocked_paths()
+spec fn Tracer.has_kept_trails(self) -> Bool {
+  (every Atlas.follow returned trail { @has_kept(trail.passed) }) and @has_kept_blocked_paths()
 }
 
-spec fn Tracer.has_saved_blocked_paths(self) -> Bool {
+spec fn Tracer.has_kept_blocked_paths(self) -> Bool {
   every Atlas.follow failed blocked {
-    @has_saved(blocked.passed)
+    @has_kept(blocked.passed)
       and @findings.hold_team_of(Spot { path: blocked.folder, kind: :folder })
   }
 }
 
-spec fn Tracer.has_saved(self, paths: [Text]) -> Bool {
+spec fn Tracer.has_kept(self, paths: [Text]) -> Bool {
   every path in paths {
-    if @removable.has(path) { @saved.has(path) }
+    if @removable.has(path) { @kept.has(path) }
   }
 }
 
-fn Tracer.would_go(self, path: Str) -> Bool { @removable.has(path) and not @saved.has(path) }
+fn Tracer.would_go(self, path: Str) -> Bool { @removable.has(path) and not @kept.has(path) }
 
-fn Tracer.keep(edit self, path: Str, take reason: Doubt) {
+// Does nothing unless the path is a candidate that has no reason yet.
+fn Tracer.add_reason(edit self, path: Str, take reason: Doubt) {
   claim not @would_go(path)
 
   if not @candidates.has(path) or @findings.reasons.has(path) { return }
   @findings.reasons[path] = reason
-  if @removable.has(path) { save(path, edit @saved, edit @to_search) }
+  if @removable.has(path) { mark_kept(path, edit @kept, edit @to_search) }
 }
 
-fn save(candidate: Str, edit saved: Set<Text>, edit to_search: List<Spot>) {
-  if saved.add(candidate) { to_search.push(Spot { path: candidate, kind: :folder }) }
+// It's given the fields and not the tracer, whose claims don't hold until this has been done.
+fn mark_kept(candidate: Str, edit kept: Set<Text>, edit to_search: List<Spot>) {
+  if kept.add(candidate) { to_search.push(Spot { path: candidate, kind: :folder }) }
 }
 
 // Keeps everything of the team that has this file or folder.
@@ -117,16 +121,16 @@ fn Tracer.hold(edit self, spot: Spot, take hold: Hold) {
   spec before = @findings
   @findings.holds.push((scope, hold))
   prove every path in @removable {
-    @findings.spare(path) == (before.spare(path) or is_within(scope, path))
+    @findings.keep_by_path(path) == (before.keep_by_path(path) or is_within(scope, path))
   }
 
   held = @removable.filter(path => is_within(scope, path))
   for candidate in held {
     invariant every path: Text {
-      @saved.has(path) == ((old @saved).has(path) or (held.has(path) and not _rest.has(path)))
+      @kept.has(path) == ((old @kept).has(path) or (held.has(path) and not _rest.has(path)))
     }
 
-    save(candidate, edit @saved, edit @to_search)
+    mark_kept(candidate, edit @kept, edit @to_search)
   }
 }
 
@@ -143,13 +147,13 @@ fn Tracer.hold_heap(edit self, part: Str, error: io.Error) {
   @hold(Spot { path: "", kind: :folder }, :unreadable(part, error.reason))
 }
 
-fn Tracer.keep_all(edit self, passed: [Text], reason: Doubt) {
-  claim @has_saved(passed)
+fn Tracer.add_reasons(edit self, passed: [Text], reason: Doubt) {
+  claim @has_kept(passed)
 
   for path in passed {
     // A folder that stays anyway isn't said to be kept by its own links.
     is_own_link = reason is :linked(source) and is_within(path, source)
-    if not is_own_link or @would_go(path) { @keep(path, reason) }
+    if not is_own_link or @would_go(path) { @add_reason(path, reason) }
   }
 }
 
@@ -163,7 +167,7 @@ fn Tracer.follow(edit self, from: Str, target: Str, reason: Doubt) -> Trail {
   claim if fails and reason is :demo(_) { @findings.hold_up("") }
 
   trail = @atlas.follow(from, target) catch blocked {
-    @keep_all(blocked.passed, reason)
+    @add_reasons(blocked.passed, reason)
     if reason is :demo(_) {
       @hold_heap(blocked.folder, blocked.error)
     } else {
@@ -173,7 +177,7 @@ fn Tracer.follow(edit self, from: Str, target: Str, reason: Doubt) -> Trail {
     fail blocked.error
   }
 
-  @keep_all(trail.passed, reason)
+  @add_reasons(trail.passed, reason)
   trail
 }
 
@@ -194,8 +198,8 @@ spec fn Tracer.will_search(self, path: Str) -> Bool {
 }
 
 spec fn Findings.has_all_of(self, tracer: Tracer) -> Bool {
-  (every entry in tracer.findings.holds { @holds.has(entry) }) and every part in tracer.shown {
-    if tracer.removable.has(part.spot.path) { @spare(part.spot.path) }
+  (every entry in tracer.findings.holds { @holds.has(entry) }) and every part in tracer.demo_parts {
+    if tracer.removable.has(part.spot.path) { @keep_by_path(part.spot.path) }
   }
 }
 
@@ -212,7 +216,7 @@ pub fn find_needed(
   // No path that was followed goes through a folder that's left to be removed.
   claim every Atlas.follow returned trail {
     every path in trail.passed {
-      if removable.has(path) { result.spare(path) }
+      if removable.has(path) { result.keep_by_path(path) }
     }
   }
 
@@ -220,7 +224,7 @@ pub fn find_needed(
   claim every Atlas.follow failed blocked {
     result.hold_team_of(Spot { path: blocked.folder, kind: :folder })
       and every path in blocked.passed {
-        if removable.has(path) { result.spare(path) }
+        if removable.has(path) { result.keep_by_path(path) }
       }
   }
 
@@ -228,10 +232,10 @@ pub fn find_needed(
   claim every list in demo_lists { Tracer.trace_demo(list: list) called }
   claim every Tracer.trace_demo(earlier, _) returned _ { result.has_all_of(earlier) }
 
-  // The search starts at the top of the heap, and a folder that's saved is searched in turn.
+  // The search starts at the top of the heap, and a folder that's kept is searched in turn.
   claim Tracer.search(spot: Spot { path: "", kind: :folder }) called
   claim every path in removable {
-    if result.spare(path) { Tracer.search(spot: Spot { path, kind: :folder }) called }
+    if result.keep_by_path(path) { Tracer.search(spot: Spot { path, kind: :folder }) called }
   }
 
   // Nothing that's to be searched is left out, and a failure puts its team on hold.
@@ -251,7 +255,7 @@ pub fn find_needed(
 
   tracer.to_search.push(Spot { path: "", kind: :folder })
   while tracer.to_search.pop() is some(spot) {
-    invariant identical(tracer.removable, old removable) and tracer.has_saved_trails()
+    invariant identical(tracer.removable, old removable) and tracer.has_kept_trails()
     invariant tracer.will_search("")
     invariant every Tracer.trace_demo(earlier, _) returned _ { tracer.has_not_lost(earlier) }
     invariant after Tracer.search(earlier, _) returned _ {
@@ -261,11 +265,11 @@ pub fn find_needed(
     }
 
     invariant every Tracer.search(_, unread) failed _ { tracer.findings.hold_team_of(unread) }
-    invariant every path in tracer.saved { tracer.will_search(path) }
+    invariant every path in tracer.kept { tracer.will_search(path) }
 
     spec before = tracer
     tracer.search(spot) catch e { tracer.hold_unreadable(spot, e) }
-    prove tracer.has_kept_up(before)
+    prove tracer.carries_on_from(before)
   }
 
   tracer.findings

@@ -4,7 +4,7 @@ part of tracing
 // The folders that a file's paths may start from, in the order that they were found.
 type Roots { team: Text, found: Set<Root> = Set() }
 
-fn Roots.of(part: Part) -> Roots {
+fn Roots.of(part: DemoPart) -> Roots {
   var roots = Roots { team: team_of(part.folder) }
   if part.crossing is some(crossing) {
     roots.found.put(Root { folder: part.folder, crossing })
@@ -32,7 +32,7 @@ fn Roots.add(edit self, trail: Trail, earlier: Crossing?) {
 fn Tracer.add_mention(edit self, list: Str, root: Root, path: Str, edit roots: Roots) -> Bool {
   claim Atlas.follow(from: root.folder, target: path) called
   claim every Atlas.follow returned trail {
-    if trail.end?.kind == :file { @will_show_end(trail) }
+    if trail.end?.kind == :file { @has_end_in_demo(trail) }
   }
 
   claim @has_held_if_unread()
@@ -58,17 +58,17 @@ fn Tracer.add_mentions(
 
   for link in links.plausible(root, edit @atlas) {
     // Without these invariants, the proof takes a long search.
-    invariant @has_kept_up(old self) and @has_saved_trails() and @has_held_if_unread()
+    invariant @carries_on_from(old self) and @has_kept_trails() and @has_held_if_unread()
 
     for ending in implied_endings {
-      invariant @has_kept_up(old self) and @has_saved_trails() and @has_held_if_unread()
+      invariant @carries_on_from(old self) and @has_kept_trails() and @has_held_if_unread()
 
       if @add_mention(list, root, "./{link}{ending}", edit roots) and ending.is_empty() { break }
     }
   }
 
   for word in words.plausible(root, edit @atlas) {
-    invariant @has_kept_up(old self) and @has_saved_trails() and @has_held_if_unread()
+    invariant @carries_on_from(old self) and @has_kept_trails() and @has_held_if_unread()
 
     _ = @add_mention(list, root, "./{word}", edit roots)
   }
@@ -79,14 +79,14 @@ fn Tracer.add_whole_paths(edit self, list: Str, folder: Str, found: Mentions, ed
   claim @has_held_if_unread()
 
   for path in found.whole_paths() {
-    invariant @has_kept_up(old self) and @has_saved_trails() and @has_held_if_unread()
+    invariant @carries_on_from(old self) and @has_kept_trails() and @has_held_if_unread()
 
     _ = @add_mention(list, Root { folder }, path, edit roots)
   }
 }
 
 // Follows a file's paths from each folder that they may start from.
-fn Tracer.add_paths(edit self, list: Str, file: Part, found: Mentions) {
+fn Tracer.add_paths(edit self, list: Str, file: DemoPart, found: Mentions) {
   claim @has_held_if_unread()
 
   var links = PathIndex.of(found.links), words = PathIndex.of(found.words)
@@ -94,11 +94,11 @@ fn Tracer.add_paths(edit self, list: Str, file: Part, found: Mentions) {
   var roots = Roots.of(file), next = 0
   @add_whole_paths(list, file.folder, found, edit roots)
   while next < roots.found.size {
-    invariant @has_kept_up(old self) and @has_saved_trails() and @has_held_if_unread()
+    invariant @carries_on_from(old self) and @has_kept_trails() and @has_held_if_unread()
 
     root = copy roots.found.key_at(next)
     next += 1
-    if root.crossing is some(crossing) and @shows_all_inside(crossing) { continue }
+    if root.crossing is some(crossing) and @demo_has_all_inside(crossing) { continue }
 
     // Among links that form a circle, a file comes to the same roots by way of each link.
     if is_linked and not @linked_roots.put((file.spot.path, roots.team, root)) { continue }
@@ -110,7 +110,7 @@ fn Tracer.add_paths(edit self, list: Str, file: Part, found: Mentions) {
 }
 
 // A demo has to run, so any word in it that's a real path counts as a link.
-fn Tracer.show_text(edit self, list: Str, file: Part) {
+fn Tracer.visit_demo_file(edit self, list: Str, file: DemoPart) {
   claim if succeeds { @has_held_if_unread() }
 
   // A source map names all that went into a bundle, and none of that is needed to run it.
@@ -118,7 +118,7 @@ fn Tracer.show_text(edit self, list: Str, file: Part) {
   if path.ends_with(".map") { return }
 
   loop {
-    invariant @has_kept_up(old self) and @has_saved_trails() and @has_held_if_unread()
+    invariant @carries_on_from(old self) and @has_kept_trails() and @has_held_if_unread()
 
     names_known = @atlas.names_known()
     @add_paths(list, file, read_mentions(@atlas, path, path, in_demo: true))

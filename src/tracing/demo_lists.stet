@@ -25,7 +25,7 @@ fn Tracer.find_complete(edit self, list: Str, line: Str) -> (Text, Text)? {
 // to, but isn't enough: nobody can tell a slip from a laptop's path.
 fn Tracer.add_line(edit self, list: Str, line: Str) -> Bool {
   claim Atlas.follow(from: parent_of(list), target: "./" + line) called
-  claim every Atlas.follow returned trail { @will_show_end(trail) }
+  claim every Atlas.follow returned trail { @has_end_in_demo(trail) }
   claim if succeeds {
     result
       == any Atlas.follow returned trail {
@@ -38,7 +38,7 @@ fn Tracer.add_line(edit self, list: Str, line: Str) -> Bool {
 
   has_slash = spellings.starts_with_slash(line)
   for reading in demos.readings(line) {
-    invariant @has_kept_up(old self) and @has_saved_trails() and @has_held_if_unread()
+    invariant @carries_on_from(old self) and @has_kept_trails() and @has_held_if_unread()
 
     trail = @follow(parent_of(list), reading, :demo(list))
     @add_to_demo(trail)
@@ -75,7 +75,7 @@ fn Tracer.read_list(edit self, list: Str) -> Text? {
   claim if succeeds { (result is not none) == Tracer.add_line returned false }
   claim if Tracer.add_line failed _ { @findings.hold_team_with(list) }
   claim @has_held_if_unread()
-  claim identical(@shown, old @shown)
+  claim identical(@demo_parts, old @demo_parts)
 
   file = @follow("", list, :demo(list)).end else fail @atlas.heap.error(list, :missing)
   if file.kind is :folder { fail @atlas.heap.error(list, :is_folder) }
@@ -88,7 +88,7 @@ fn Tracer.read_list(edit self, list: Str) -> Text? {
   var broken: Text? = none
   lines = demos.listed_paths(contents)
   for at, line in lines {
-    invariant @has_kept_up(old self) and @has_saved_trails()
+    invariant @carries_on_from(old self) and @has_kept_trails()
     invariant every done in lines[..at] { Tracer.add_line(list: list, line: done) called }
     invariant (broken is not none) == Tracer.add_line returned false
     invariant if Tracer.add_line failed _ { @findings.hold_team_with(list) }
@@ -105,7 +105,7 @@ fn Tracer.read_list(edit self, list: Str) -> Text? {
 // If a list can't be made out, any of the team's folders may be the one that it meant. But a
 // demo.txt in a downloaded package is likely to be something else, so it holds nobody up.
 fn Tracer.trace_demo(edit self, list: Str) {
-  claim Tracer.read_list(list: list) called and @to_show.is_empty()
+  claim Tracer.read_list(list: list) called and @demo_queue.is_empty()
 
   // A demo may lead into any team's folders, so nothing goes unless all of it could be read.
   claim @has_held_if_unread()
@@ -127,5 +127,5 @@ fn Tracer.trace_demo(edit self, list: Str) {
     @hold_unreadable(list_spot, e)
   }
 
-  @show_all(list)
+  @visit_demo(list)
 }

@@ -4,15 +4,17 @@ part of tracing
 // Something in a demo, and the folder that it appears to be in, which for a link's target may be
 // the link's. What's inside a link to a folder is a part once more for that `crossing`, which its
 // paths may go back up if it's for a browser. A part has one at most, so a circle of links ends.
-data Part { spot: Spot, folder: Text, crossing: Crossing? = none, is_for_browser: Bool = false }
+data DemoPart { spot: Spot, folder: Text, crossing: Crossing? = none, is_for_browser: Bool = false }
 
-// It's part of a demo, whether or not it has been looked at yet.
-spec fn Tracer.will_show(self, part: Part) -> Bool { @to_show.has(part) or @shown.has(part) }
+// It's part of a demo, whether or not it has been visited yet.
+spec fn Tracer.has_in_demo(self, part: DemoPart) -> Bool {
+  @demo_queue.has(part) or @demo_parts.has(part)
+}
 
 // If the trail leads to something, that's part of a demo.
-spec fn Tracer.will_show_end(self, trail: Trail) -> Bool {
+spec fn Tracer.has_end_in_demo(self, trail: Trail) -> Bool {
   if trail.end is some(end) {
-    @will_show(Part { spot: end, folder: parent_of(end.path) })
+    @has_in_demo(DemoPart { spot: end, folder: parent_of(end.path) })
   } else {
     true
   }
@@ -32,9 +34,9 @@ spec fn Tracer.has_held_if_unread(self) -> Bool { not has_read_failed() or @find
 
 // If all that's inside the link is part of a demo, no file has to hand it on to those that it
 // names.
-fn Tracer.shows_all_inside(self, crossing: Crossing) -> Bool {
+fn Tracer.demo_has_all_inside(self, crossing: Crossing) -> Bool {
   target = Spot { path: crossing.target, kind: :folder }
-  @shown.has(Part { spot: target, folder: parent_of(target.path), crossing })
+  @demo_parts.has(DemoPart { spot: target, folder: parent_of(target.path), crossing })
 }
 
 // Adds a part that's inside a link to a folder.
@@ -45,8 +47,8 @@ fn Tracer.add_crossed(
   crossing: Crossing,
   is_for_browser: Bool,
 ) {
-  if spot.kind is :file and not is_for_browser and @shows_all_inside(crossing) { return }
-  @to_show.push(Part { spot, folder, crossing, is_for_browser })
+  if spot.kind is :file and not is_for_browser and @demo_has_all_inside(crossing) { return }
+  @demo_queue.push(DemoPart { spot, folder, crossing, is_for_browser })
 }
 
 fn Tracer.add_crossed_children(edit self, folder: Str, crossing: Crossing) {
@@ -58,12 +60,12 @@ fn Tracer.add_crossed_children(edit self, folder: Str, crossing: Crossing) {
 
 // Makes what a path leads to a part of the current demo. The path may have started inside a link.
 fn Tracer.add_to_demo(edit self, trail: Trail, earlier: Crossing? = none) {
-  claim @will_show_end(trail)
+  claim @has_end_in_demo(trail)
 
   end = trail.end else return
-  @to_show.push(Part { spot: end, folder: parent_of(end.path) })
+  @demo_queue.push(DemoPart { spot: end, folder: parent_of(end.path) })
   if end.kind is :file {
-    for folder in trail.link_folders { @to_show.push(Part { spot: end, folder }) }
+    for folder in trail.link_folders { @demo_queue.push(DemoPart { spot: end, folder }) }
   }
 
   paths = trail.file_links + [end.path]
@@ -75,16 +77,16 @@ fn Tracer.add_to_demo(edit self, trail: Trail, earlier: Crossing? = none) {
   }
 }
 
-fn Tracer.show(edit self, list: Str, part: Part) {
-  claim @shown.has(part)
-  claim every other in @shown { (old @shown).has(other) or other == part }
+fn Tracer.visit_demo_part(edit self, list: Str, part: DemoPart) {
+  claim @demo_parts.has(part)
+  claim every other in @demo_parts { (old @demo_parts).has(other) or other == part }
 
   // All that's in a folder of a demo is part of it, and so is the target of a link.
-  spec is_new = not (old @shown).has(part)
+  spec is_new = not (old @demo_parts).has(part)
   claim if succeeds and is_new and part.spot.kind is :folder and part.crossing is none {
     any Atlas.children(_, folder) returned children {
       folder == part.spot.path
-        and every child in children { @will_show(Part { spot: child, folder }) }
+        and every child in children { @has_in_demo(DemoPart { spot: child, folder }) }
     }
   }
 
@@ -92,42 +94,42 @@ fn Tracer.show(edit self, list: Str, part: Part) {
     any Atlas.follow(_, from, name) returned trail {
       from == parent_of(part.spot.path)
         and name == name_of(part.spot.path)
-        and @will_show_end(trail)
+        and @has_end_in_demo(trail)
     }
   }
 
   claim if succeeds and is_new and part.spot.kind is :file {
-    Tracer.show_text(file: part) returned _
+    Tracer.visit_demo_file(file: part) returned _
   }
 
   claim if succeeds { @has_held_if_unread() }
 
   spot = part.spot
-  if @shown.has(part) { return }
-  @keep(spot.path, :demo(list))
-  @shown.add(part)
+  if @demo_parts.has(part) { return }
+  @add_reason(spot.path, :demo(list))
+  @demo_parts.add(part)
   match spot.kind {
     :folder if part.crossing is some(crossing) => @add_crossed_children(spot.path, crossing)
     :folder => for child in @atlas.children(spot.path) {
-      @to_show.push(Part { spot: child, folder: spot.path })
+      @demo_queue.push(DemoPart { spot: child, folder: spot.path })
     }
     :link =>
       @add_to_demo(@follow(parent_of(spot.path), name_of(spot.path), :demo(list)), part.crossing)
-    :file => @show_text(list, part)
+    :file => @visit_demo_file(list, part)
     else => {}
   }
 }
 
-fn Tracer.show_all(edit self, list: Str) {
-  claim @to_show.is_empty()
+fn Tracer.visit_demo(edit self, list: Str) {
+  claim @demo_queue.is_empty()
   claim @has_held_if_unread()
-  claim if Tracer.show failed _ { @findings.hold_up("") }
+  claim if Tracer.visit_demo_part failed _ { @findings.hold_up("") }
 
-  while @to_show.pop() is some(part) {
-    invariant @has_kept_up(old self) and @has_saved_trails()
+  while @demo_queue.pop() is some(part) {
+    invariant @carries_on_from(old self) and @has_kept_trails()
     invariant @has_held_if_unread()
-    invariant if Tracer.show failed _ { @findings.hold_up("") }
+    invariant if Tracer.visit_demo_part failed _ { @findings.hold_up("") }
 
-    @show(list, part) catch e { @hold_heap(part.spot.path, e) }
+    @visit_demo_part(list, part) catch e { @hold_heap(part.spot.path, e) }
   }
 }

@@ -22,7 +22,7 @@ fn Tracer.follow_link(edit self, page: Spot, link: Str) {
   folder = parent_of(page.path)
   roots: List<Str> = if link.starts_with("/") { possible_roots(folder) } else { [folder] }
   for at, root in roots {
-    invariant @has_kept_up(old self) and @has_saved_trails()
+    invariant @carries_on_from(old self) and @has_kept_trails()
     invariant if Atlas.follow failed _ { @findings.hold_team_of(page) }
     invariant every done in roots[..at] { Atlas.follow(from: done, target: "./" + link) called }
 
@@ -45,12 +45,12 @@ fn Tracer.search_page(edit self, page: Spot, file: Spot) {
 
   name = if mentions.is_page(page.path) { page.path } else { file.path }
   loop {
-    invariant @has_kept_up(old self) and @has_saved_trails()
+    invariant @carries_on_from(old self) and @has_kept_trails()
 
     names_known = @atlas.names_known()
     links = read_mentions(@atlas, file.path, name, in_demo: false).links
     for link in links {
-      invariant @has_kept_up(old self) and @has_saved_trails()
+      invariant @carries_on_from(old self) and @has_kept_trails()
       invariant every done in links {
         _rest.has(done) or Tracer.follow_link(page: page, link: done) called
       }
@@ -63,7 +63,7 @@ fn Tracer.search_page(edit self, page: Spot, file: Spot) {
 }
 
 fn Tracer.search(edit self, spot: Spot) {
-  // All that's in a folder is to be searched, apart from a candidate that has yet to be saved.
+  // All that's in a folder is to be searched, apart from a candidate that has yet to be kept.
   claim if succeeds and spot.kind is :folder {
     any Atlas.children(_, folder) returned children {
       folder == spot.path
