@@ -58,17 +58,17 @@ fn Tracer.add_mentions(
 
   for link in links.plausible(root, edit @atlas) {
     // Without these invariants, the proof takes a long search.
-    invariant @carries_on_from(old self) and @has_kept_trails() and @has_held_if_unread()
+    invariant @carries_demo_on_from(old self)
 
     for ending in implied_endings {
-      invariant @carries_on_from(old self) and @has_kept_trails() and @has_held_if_unread()
+      invariant @carries_demo_on_from(old self)
 
       if @add_mention(list, root, "./{link}{ending}", edit roots) and ending.is_empty() { break }
     }
   }
 
   for word in words.plausible(root, edit @atlas) {
-    invariant @carries_on_from(old self) and @has_kept_trails() and @has_held_if_unread()
+    invariant @carries_demo_on_from(old self)
 
     _ = @add_mention(list, root, "./{word}", edit roots)
   }
@@ -79,7 +79,7 @@ fn Tracer.add_whole_paths(edit self, list: Str, folder: Str, found: Mentions, ed
   claim @has_held_if_unread()
 
   for path in found.whole_paths() {
-    invariant @carries_on_from(old self) and @has_kept_trails() and @has_held_if_unread()
+    invariant @carries_demo_on_from(old self)
 
     _ = @add_mention(list, Root { folder }, path, edit roots)
   }
@@ -94,7 +94,7 @@ fn Tracer.add_paths(edit self, list: Str, file: DemoPart, found: Mentions) {
   var roots = Roots.of(file), next = 0
   @add_whole_paths(list, file.folder, found, edit roots)
   while next < roots.found.size {
-    invariant @carries_on_from(old self) and @has_kept_trails() and @has_held_if_unread()
+    invariant @carries_demo_on_from(old self)
 
     root = copy roots.found.key_at(next)
     next += 1
@@ -118,7 +118,7 @@ fn Tracer.visit_demo_file(edit self, list: Str, file: DemoPart) {
   if path.ends_with(".map") { return }
 
   loop {
-    invariant @carries_on_from(old self) and @has_kept_trails() and @has_held_if_unread()
+    invariant @carries_demo_on_from(old self)
 
     names_known = @atlas.names_known()
     @add_paths(list, file, read_mentions(@atlas, path, path, in_demo: true))

@@ -38,7 +38,7 @@ fn Tracer.add_line(edit self, list: Str, line: Str) -> Bool {
 
   has_slash = spellings.starts_with_slash(line)
   for reading in demos.readings(line) {
-    invariant @carries_on_from(old self) and @has_kept_trails() and @has_held_if_unread()
+    invariant @carries_demo_on_from(old self)
 
     trail = @follow(parent_of(list), reading, :demo(list))
     @add_to_demo(trail)
@@ -88,11 +88,10 @@ fn Tracer.read_list(edit self, list: Str) -> Text? {
   var broken: Text? = none
   lines = demos.listed_paths(contents)
   for at, line in lines {
-    invariant @carries_on_from(old self) and @has_kept_trails()
+    invariant @carries_demo_on_from(old self)
     invariant every done in lines[..at] { Tracer.add_line(list: list, line: done) called }
     invariant (broken is not none) == Tracer.add_line returned false
     invariant if Tracer.add_line failed _ { @findings.hold_team_with(list) }
-    invariant @has_held_if_unread()
 
     // If it's blocked, the heap is on hold already.
     is_there = @add_line(list, line) catch _ { continue }

@@ -32,6 +32,11 @@ spec fn has_read_failed() -> Bool {
 
 spec fn Tracer.has_held_if_unread(self) -> Bool { not has_read_failed() or @findings.hold_up("") }
 
+// What each loop keeps true as it follows a demo.
+spec fn Tracer.carries_demo_on_from(self, before: Tracer) -> Bool {
+  @carries_on_from(before) and @has_kept_trails() and @has_held_if_unread()
+}
+
 // If all that's inside the link is part of a demo, no file has to hand it on to those that it
 // names.
 fn Tracer.demo_has_all_inside(self, crossing: Crossing) -> Bool {
@@ -126,8 +131,7 @@ fn Tracer.visit_demo(edit self, list: Str) {
   claim if Tracer.visit_demo_part failed _ { @findings.hold_up("") }
 
   while @demo_queue.pop() is some(part) {
-    invariant @carries_on_from(old self) and @has_kept_trails()
-    invariant @has_held_if_unread()
+    invariant @carries_demo_on_from(old self)
     invariant if Tracer.visit_demo_part failed _ { @findings.hold_up("") }
 
     @visit_demo_part(list, part) catch e { @hold_heap(part.spot.path, e) }
