@@ -26,9 +26,8 @@ fn Roots.add(edit self, trail: Trail, earlier: Crossing?) {
   }
 }
 
-// Follows a path that a demo's file names, and returns whether it ends at a file without a second
-// guess at a tail. A folder that's only mentioned isn't taken whole, or href=".." would make a demo
-// of everything.
+// Follows a path that a demo's file names, and returns whether it surely ends at a file. A folder
+// that's only mentioned isn't taken whole, or href=".." would make a demo of everything.
 fn Tracer.add_mention(edit self, list: Str, root: Root, path: Str, edit roots: Roots) -> Bool {
   claim Atlas.follow(from: root.folder, target: path) called
   claim every Atlas.follow returned trail {
@@ -42,6 +41,10 @@ fn Tracer.add_mention(edit self, list: Str, root: Root, path: Str, edit roots: R
   roots.add(trail, root.crossing)
   if trail.end?.kind != :file { return false }
   @add_to_demo(trail, root.crossing)
+
+  // A second guess may have found an unrelated file. If ./serve is a link from a laptop, an import
+  // of ./serve may still mean the serve.js beside it, so the caller has to try the other endings
+  // too.
   not trail.is_second_guess
 }
 
@@ -63,7 +66,9 @@ fn Tracer.add_mentions(
     for ending in implied_endings {
       invariant @carries_demo_on_from(old self)
 
-      if @add_mention(list, root, "./{link}{ending}", edit roots) and ending.is_empty() { break }
+      // A link that's a file as it's written needs no ending.
+      is_file = @add_mention(list, root, "./{link}{ending}", edit roots)
+      if is_file and ending.is_empty() { break }
     }
   }
 
