@@ -2,6 +2,7 @@
 import system { FileKind }
 import ./encodings
 import ./places { name_of }
+import ./spellings
 
 pub fn is_list(path: Str, kind: FileKind) -> Bool {
   kind is :file | :link and name_of(path).equals_no_case_ascii("demo.txt")
@@ -20,9 +21,22 @@ pub fn listed_paths(contents: [u8]) -> List<Text> {
   paths
 }
 
-// Returns the paths that a line may mean, likeliest first. A team that writes /web usually means
-// its own top, and not the machine's.
-pub fn readings(line: Str) -> List<Text> { ["./{line}", "./{line.replace("\\", "/")}", Text(line)] }
+// A path that a line may mean. A likely one keeps what it goes through, even if it leads nowhere.
+pub data Reading { path: Text, is_likely: Bool = true }
+
+// Returns a line's readings, likeliest first. A team that writes /web usually means its own top,
+// and not the machine's.
+pub fn readings(line: Str) -> List<Reading> {
+  claim result.first() is some(first) and first.is_likely and first.path == "./" + line
+
+  (own, whole) = (Reading { path: "./{line}" }, Reading { path: line })
+  if not line.has('\\') { return [own, whole] }
+
+  slashed = line.replace("\\", "/")
+  var found: List<Reading> = [own, Reading { path: "./{slashed}" }, whole]
+  if spellings.starts_with_slash(line) { found.push(Reading { path: slashed, is_likely: false }) }
+  found
+}
 
 test "a list from Windows is read" {
   contents = concat([[0xef, 0xbb, 0xbf], "a b\r\n\r\n# video\r\nhttps://x.example/v\r\n  c/d \r\n"])

@@ -72,7 +72,7 @@ pub fn resolve(folder: Str, way: Str) -> Text? {
 
 // Returns the folder and each one above it, up to the top.
 pub fn ancestry(folder: Str) -> List<Str> {
-  claim result.has(folder)
+  claim result.first() == folder
   claim every above: Text {
     if is_above(above, folder) { result.has(above) }
   }

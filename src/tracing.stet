@@ -184,7 +184,7 @@ fn Tracer.follow(edit self, from: Str, target: Str, reason: Doubt) -> Trail {
 // Returns the folders that a path in a file may be relative to, if it isn't to the file's own. A
 // site's root, or where a script is run from, can be any folder above it in the submission.
 fn possible_roots(folder: Str) -> List<Str> {
-  claim result.has(folder)
+  claim result.first() == folder
   claim every root: Text {
     if root != "" and is_above(root, folder) { result.has(root) }
   }

@@ -1,28 +1,24 @@
 // Reads a demo list, and makes what each line leads to a part of its demo.
 part of tracing
 
-// Returns the first way that all of a line leads somewhere, as a folder and a path from there. A
-// way that doesn't is no part of the demo, so it keeps nothing.
-fn Tracer.find_complete(edit self, list: Str, line: Str) -> (Text, Text)? {
+// Whether all of a path leads somewhere. Unlike `follow`, it keeps nothing on the way.
+fn Tracer.reaches(edit self, from: Str, path: Str) -> Bool {
   claim Atlas.follow never called
   claim @has_held_if_unread() and (succeeds or @findings.hold_up(""))
 
-  for root in possible_roots(parent_of(list)) {
-    for reading in demos.readings(line) + [line.replace("\\", "/")] {
-      is_there = @atlas.reaches(root, reading) catch blocked {
-        @hold_heap(blocked.folder, blocked.error)
-        fail blocked.error
-      }
-
-      if is_there { return (root, reading) }
-    }
+  @atlas.reaches(from, path) catch blocked {
+    @hold_heap(blocked.folder, blocked.error)
+    fail blocked.error
   }
-
-  none
 }
 
-// Returns whether the line is there. If it starts with a slash, a tail of it keeps what that leads
-// to, but isn't enough: nobody can tell a slip from a laptop's path.
+spec fn Tracer.has_all_ends_in_demo(self) -> Bool {
+  every Atlas.follow returned trail { @has_end_in_demo(trail) }
+}
+
+// Returns whether the line is there. If it starts with a slash, it may start from a folder above
+// the list. A tail of it then keeps what that leads to, but isn't enough: nobody can tell a slip
+// from a laptop's path.
 fn Tracer.add_line(edit self, list: Str, line: Str) -> Bool {
   claim Atlas.follow(from: parent_of(list), target: "./" + line) called
   claim every Atlas.follow returned trail { @has_end_in_demo(trail) }
@@ -36,20 +32,29 @@ fn Tracer.add_line(edit self, list: Str, line: Str) -> Bool {
 
   claim @has_held_if_unread() and (succeeds or @findings.hold_up(""))
 
+  folder = parent_of(list)
   has_slash = spellings.starts_with_slash(line)
-  for reading in demos.readings(line) {
-    invariant @carries_demo_on_from(old self)
+  roots: List<Str> = if has_slash { possible_roots(folder) } else { [folder] }
+  readings = demos.readings(line)
+  for roots_done, root in roots {
+    invariant @carries_demo_on_from(old self) and @has_all_ends_in_demo()
+    invariant roots_done == 0 or Atlas.follow(from: folder, target: "./" + line) called
 
-    trail = @follow(parent_of(list), reading, :demo(list))
-    @add_to_demo(trail)
-    if trail.is_complete() or (trail.end is not none and not has_slash) { return true }
+    for done, reading in readings {
+      invariant @carries_demo_on_from(old self) and @has_all_ends_in_demo()
+      invariant roots_done + done == 0 or Atlas.follow(from: folder, target: "./" + line) called
+
+      // An unlikely way is no part of the demo unless all of it is there.
+      is_likely = root == folder and reading.is_likely
+      if not is_likely and not @reaches(root, reading.path) { continue }
+
+      trail = @follow(root, reading.path, :demo(list))
+      @add_to_demo(trail)
+      if trail.is_complete() or (trail.end is not none and not has_slash) { return true }
+    }
   }
 
-  if not has_slash { return false }
-  (root, reading) = @find_complete(list, line) else return false
-  trail = @follow(root, reading, :demo(list))
-  @add_to_demo(trail)
-  trail.is_complete()
+  false
 }
 
 // Returns the first line that isn't there.
