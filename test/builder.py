@@ -1,10 +1,13 @@
 """Helpers for the scripts, which build heaps on the real disk and run the built program."""
 import json
 import os
+import resource
 import subprocess
 import time
+from typing import NamedTuple
 
-RECIPES = os.path.join(os.path.dirname(os.path.abspath(__file__)), "..", "recipes.json")
+PROJECT = os.path.dirname(os.path.dirname(os.path.abspath(__file__)))
+RECIPES = os.path.join(PROJECT, "recipes.json")
 BUILT = time.time() - 3600
 WRITTEN = BUILT - 7200
 
@@ -27,9 +30,28 @@ def put_npm_project(folder, packages=(), links=()):
     put(f"{folder}/node_modules/pad/index.js", at=BUILT)
 
 
-def run(command, exit_code=0, seconds=None, teams=()):
+class Run(NamedTuple):
+    output: str
+    seconds: float
+    megabytes: int  # the most memory that this run or an earlier one has used
+
+    def rows(self):
+        """Returns each folder's row as its verb and its path, such as "keep web/dist"."""
+        rows = [line for line in self.output.splitlines() if line.startswith("  ")]
+        return [" ".join(row.split()[:2]) for row in rows]
+
+    def total(self):
+        return self.output.splitlines()[-1]
+
+
+def run(command, exit_code=0, time_limit=None, teams=()):
+    """Runs a command on the folder called heap, with the sample recipes, and prints what it cost."""
     arguments = [os.environ["PROGRAM"], command, "heap", "--recipes", RECIPES]
-    arguments += [word for team in teams for word in ["--team", team]]
-    result = subprocess.run(arguments, capture_output=True, text=True, timeout=seconds)
+    options = [word for team in teams for word in ["--team", team]]
+    start = time.monotonic()
+    result = subprocess.run(arguments + options, capture_output=True, text=True, timeout=time_limit)
+    seconds = time.monotonic() - start
+    megabytes = resource.getrusage(resource.RUSAGE_CHILDREN).ru_maxrss // 1000
+    print(*[command, *options], f"took {seconds:.1f} s and {megabytes} MB")
     assert result.returncode == exit_code, result
-    return result.stdout + result.stderr
+    return Run(result.stdout + result.stderr, seconds, megabytes)

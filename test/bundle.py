@@ -1,7 +1,6 @@
 #!/usr/bin/env python3
 """Plans for a demo whose one file names thousands of folders, each a starting place for its words."""
 import sys
-import time
 
 sys.dont_write_bytecode = True
 from builder import BUILT, put, put_npm_project, run
@@ -18,13 +17,6 @@ put("heap/ann/web/node_modules/p2999/lib/last.js", "api/node_modules", at=BUILT)
 put("heap/ann/web/bundle.js", "\n".join(lines + ["last.js"]))
 put("heap/ann/DEMO.txt", "web/bundle.js")
 
-start = time.time()
-rows = [line.split()[:2] for line in run("plan").splitlines() if line.startswith("  ")]
-seconds = time.time() - start
-print(f"plan took {seconds:.1f} s")
-assert rows == [
-    ["keep", "api/node_modules"], ["remove", "unused/node_modules"], ["keep", "web/node_modules"]
-], rows
-
 # It takes about a second, and minutes if each word is tried from each folder.
-assert seconds < 45
+rows = run("plan", time_limit=45).rows()
+assert rows == ["keep api/node_modules", "remove unused/node_modules", "keep web/node_modules"], rows

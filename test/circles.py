@@ -2,7 +2,6 @@
 """Plans for a demo whose folders all have symbolic links to each other, which their pages name."""
 import os
 import sys
-import time
 
 sys.dont_write_bytecode = True
 from builder import put, put_npm_project, run
@@ -19,8 +18,5 @@ for room in rooms:
 
 for line in ["web/show", "web/show/p.html"]:
     put("heap/ann/DEMO.txt", line)
-    start = time.time()
-    report = run("plan", seconds=60)
-    print(f"plan took {time.time() - start:.1f} s")
-    rows = [row.split()[:2] for row in report.splitlines() if row.startswith("  ")]
-    assert rows == [["remove", "admin/node_modules"], ["keep", "web/node_modules"]], rows
+    rows = run("plan", time_limit=60).rows()
+    assert rows == ["remove admin/node_modules", "keep web/node_modules"], rows

@@ -2,9 +2,7 @@
 """Plans for a demo with a dataset in it. Set MEGABYTES for a larger one than the gate's."""
 import os
 import random
-import resource
 import sys
-import time
 
 sys.dont_write_bytecode = True
 from builder import put, put_npm_project, run
@@ -31,9 +29,6 @@ with open("heap/ann/data.csv", "w") as file:
             break
     file.write("web,0.763775\n")
 
-start = time.time()
-rows = [line.split()[:2] for line in run("plan").splitlines() if line.startswith("  ")]
-megabytes = resource.getrusage(resource.RUSAGE_CHILDREN).ru_maxrss // 1000
-print(f"plan took {time.time() - start:.1f} s and {megabytes} MB")
-assert rows == [["remove", "admin/node_modules"], ["keep", "web/node_modules"]], rows
-assert megabytes < 200
+plan = run("plan")
+assert plan.rows() == ["remove admin/node_modules", "keep web/node_modules"], plan
+assert plan.megabytes < 200

@@ -2,7 +2,6 @@
 """Plans for a page whose links go to and fro between two folders as large as a dataset's."""
 import os
 import sys
-import time
 
 sys.dont_write_bytecode = True
 from builder import put, put_npm_project, run
@@ -17,7 +16,5 @@ for folder in ["faces", "thumbs"]:
 links = "".join(f'<img src="faces/{n}.jpg"><img src="thumbs/{n}.jpg">' for n in range(500))
 put("heap/ann/index.html", links + '<script src="web/node_modules/pad/index.js">')
 
-start = time.time()
-report = run("plan", seconds=60)
-print(f"plan took {time.time() - start:.1f} s")
-assert "ann/index.html links into it" in report, report
+plan = run("plan", time_limit=60)
+assert "ann/index.html links into it" in plan.output, plan

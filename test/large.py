@@ -2,7 +2,6 @@
 """Strips two hundred submissions. Set PACKAGES for a larger heap than the gate's."""
 import os
 import sys
-import time
 
 sys.dont_write_bytecode = True
 from builder import BUILT, put, put_npm_project, run
@@ -22,22 +21,14 @@ for team in range(200):
     if team % 10 == 1:
         os.remove(f"{project}/package-lock.json")
 
-
-def timed(command, teams=()):
-    start = time.time()
-    total = run(command, teams=teams).splitlines()[-1]
-    print(f"{command} took {time.time() - start:.1f} s: {total}")
-    return total
-
-
 # A strip of one team searches the packages of all the others, and leaves them for the next runs.
 put_npm_project("heap/early/web")
-total = timed("strip", teams=["early/"])
+total = run("strip", teams=["early/"]).total()
 assert total.startswith("Total for 1 team: ") and total.endswith(" in 1 folder")
 assert not os.path.exists("heap/early/web/node_modules")
 
 for command in ["plan", "strip"]:
-    total = timed(command)
+    total = run(command).total()
     assert " in 160 folders, with doubts about " in total and total.endswith(" in 40 folders")
 
 for team in range(200):

@@ -3,9 +3,7 @@
 import base64
 import hashlib
 import os
-import resource
 import sys
-import time
 
 sys.dont_write_bytecode = True
 from builder import BUILT, put, run
@@ -31,15 +29,6 @@ def end_library_with(last_byte):
     os.utime(LIBRARY, (BUILT, BUILT))
 
 
-def plan():
-    start = time.time()
-    line = run("plan").splitlines()[1]
-    megabytes = resource.getrusage(resource.RUSAGE_CHILDREN).ru_maxrss // 1000
-    print(f"plan took {time.time() - start:.1f} s and {megabytes} MB")
-    assert megabytes < 500
-    return line
-
-
 modules = [f"big/part{n % 100}/m{n}.py" for n in range(int(os.environ.get("MODULES", 2000)))]
 for path in modules:
     put(f"{SITE}/{path}", path, at=BUILT)
@@ -49,6 +38,10 @@ rows = "".join(map(row, modules + ["big/big.so"])) + "big-1.0.dist-info/RECORD,,
 put(f"{SITE}/big-1.0.dist-info/RECORD", rows, at=BUILT)
 put("heap/ann/requirements.txt", "big\n")
 
-assert plan().split()[:2] == ["remove", ".venv"]
+plan = run("plan")
+assert plan.rows() == ["remove .venv"] and plan.megabytes < 500, plan
+
 end_library_with(b"b")
-assert plan().endswith("site-packages/big/big.so differs from what was installed")
+plan = run("plan")
+assert plan.output.splitlines()[1].endswith("site-packages/big/big.so differs from what was installed")
+assert plan.megabytes < 500

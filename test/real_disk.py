@@ -64,11 +64,11 @@ for top in ["heap/deep", "heap/deep/node_modules/pad"]:
 
 lock = os.open("heap", os.O_RDONLY)
 fcntl.flock(lock, fcntl.LOCK_EX)
-assert run("strip", exit_code=2) == "declutter: another run is using the heap\n"
+assert run("strip", exit_code=2).output == "declutter: another run is using the heap\n"
 os.close(lock)
 
-plan = run("plan")
-report = run("strip")
+plan = run("plan").output
+report = run("strip").output
 print(report)
 assert plan.splitlines()[-1].replace("would free", "freed") == report.splitlines()[-1]
 assert "MB" not in next(line for line in report.splitlines() if line.startswith("links:"))
