@@ -378,6 +378,65 @@ pub spec fn Team.would_lose(self, path: Str) -> Bool {
   any candidate in @candidates { candidate.path == path and candidate.is_removable() }
 }
 
+fn take_in_all(edit teams: List<Team>, findings: Findings) {
+  proved require every entry in findings.holds { not entry.0.has('/') }
+  proved require every team in teams {
+    every candidate in team.candidates { is_within(team.name, candidate.path) }
+  }
+
+  claim teams.size == old teams.size
+  claim every at, team in teams { team.has_taken_in(findings, (old teams)[at]) }
+
+  // The teams then lose just the folders that the tracer took to be going.
+  claim every team in teams {
+    every path: Text {
+      if is_name(team.name) and team.would_lose(path) {
+        not findings.keep_by_path(path) and any before in old teams { before.would_lose(path) }
+      }
+    }
+  }
+
+  claim every before in old teams {
+    every path: Text {
+      if before.would_lose(path) {
+        findings.keep_by_path(path) or any team in teams { team.would_lose(path) }
+      }
+    }
+  }
+
+  spec weighed = teams
+  for at, edit team in teams {
+    invariant teams.size == weighed.size
+    invariant every i in at..teams.size { identical(teams[i], weighed[i]) }
+    invariant every i in 0..at { teams[i].has_taken_in(findings, weighed[i]) }
+
+    team.take_in(findings)
+  }
+
+  // Without these steps, the proof takes a long search.
+  prove every i in 0..weighed.size {
+    every candidate in weighed[i].candidates {
+      if findings.keep_by_team(weighed[i].name, candidate.path) {
+        findings.keep_by_path(candidate.path)
+      }
+    }
+  }
+
+  prove every i in 0..weighed.size {
+    every candidate in weighed[i].candidates {
+      if is_name(weighed[i].name) and findings.keep_by_path(candidate.path) {
+        findings.keep_by_team(weighed[i].name, candidate.path)
+      }
+    }
+  }
+
+  prove every i in 0..weighed.size {
+    every path: Text {
+      if weighed[i].would_lose(path) { findings.keep_by_path(path) or teams[i].would_lose(path) }
+    }
+  }
+}
+
 fn removable_paths(teams: [Team]) -> Set<Text> {
   claim every path: Text {
     result.has(path) == any team in teams { team.would_lose(path) }
@@ -491,43 +550,22 @@ pub fn make_plan(heap: io.Folder, real_path: Str, policy: Policy) -> List<Team> 
   spec skippable = removable
   findings = tracing.find_needed(atlas, candidates, removable, demo_lists(top, teams))
   spec weighed = teams
-  for at, edit team in teams {
-    invariant teams.size == weighed.size
-    invariant every i in at..teams.size { identical(teams[i], weighed[i]) }
-    invariant every i in 0..at { teams[i].was_surveyed(policy, tickets, findings) }
-    invariant every i in 0..at { teams[i].has_taken_in(findings, weighed[i]) }
-    invariant every i in 0..at { teams[i].only_loses_selected(policy) }
-
-    team.take_in(findings)
-  }
+  take_in_all(edit teams, findings)
 
   // Without these steps, the proof takes a long search.
-  prove every i in 0..weighed.size { teams[i].name == weighed[i].name }
-  prove every i in 0..weighed.size {
-    every candidate in weighed[i].candidates {
-      if findings.keep_by_team(weighed[i].name, candidate.path) {
-        findings.keep_by_path(candidate.path)
-      }
-    }
-  }
-
-  prove every i in 0..weighed.size {
-    every path: Text {
-      if weighed[i].would_lose(path) { findings.keep_by_path(path) or teams[i].would_lose(path) }
-    }
-  }
-
+  prove every at, team in teams { team.name == weighed[at].name }
+  prove every team in teams { team.was_surveyed(policy, tickets, findings) }
+  prove every team in teams { team.only_loses_selected(policy) }
   prove every path in skippable {
     findings.keep_by_path(path) or any team in teams { team.would_lose(path) }
   }
 
+  // The claim about the heap's listing takes minutes without these two.
+  prove leftovers.tickets_in(top) called
   prove every entry in top {
-    entry.stat.kind is not :folder or any team in teams { team.name == entry.name }
-  }
-
-  prove every entry in top {
-    not demos.is_list(entry.name, entry.stat.kind)
-      or tracing.Tracer.trace_demo(list: entry.name) called
+    (entry.stat.kind is not :folder or any team in teams { team.name == entry.name })
+      and (not demos.is_list(entry.name, entry.stat.kind)
+        or tracing.Tracer.trace_demo(list: entry.name) called)
   }
 
   teams
