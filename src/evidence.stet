@@ -238,6 +238,8 @@ pub fn weigh(generated: Generated, project: [Item], cookbook: Cookbook, now: Int
   for done, recipe in cookbook.recipes {
     invariant verdict.doubts.is_empty()
       == meets_recipes(cookbook.recipes[..done], generated, project, now)
+
+    // The verdict names a recipe just if that recipe's tool made the folder.
     invariant verdict.recipes.is_empty()
       != is_made_by_any(cookbook.recipes[..done], generated, project)
 

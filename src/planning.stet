@@ -240,14 +240,6 @@ fn check_records(
 
   var unread: Unreadable? = none
   for at, generated in found.generated {
-    invariant candidates.size == old candidates.size
-    invariant (unread is not none) == records.check failed _
-    invariant if unread is not none { records.check(found: found) failed _ }
-    invariant every i in at..candidates.size { identical(candidates[i], (old candidates)[i]) }
-    invariant every i in 0..at {
-      candidates[i].was_checked((old candidates)[i], found.generated[i], found, policy)
-    }
-
     if not candidates[at].is_at_stake() { continue }
     doubt = records.check(heap, found, generated, policy.cookbook) catch file {
       if unread is none { unread = file }
@@ -406,7 +398,6 @@ fn take_in_all(edit teams: List<Team>, findings: Findings) {
 
   spec weighed = teams
   for at, edit team in teams {
-    invariant teams.size == weighed.size
     invariant every i in at..teams.size { identical(teams[i], weighed[i]) }
     invariant every i in 0..at { teams[i].has_taken_in(findings, weighed[i]) }
 

@@ -60,12 +60,10 @@ fn Tracer.add_mentions(
   claim if succeeds { @has_held_if_unread() }
 
   for link in links.plausible(root, edit @atlas) {
-    // Without these invariants, the proof takes a long search.
+    // Without this invariant, the proof takes a long search.
     invariant @carries_demo_on_from(old self)
 
     for ending in implied_endings {
-      invariant @carries_demo_on_from(old self)
-
       // A link that's a file as it's written needs no ending.
       is_file = @add_mention(list, root, "./{link}{ending}", edit roots)
       if is_file and ending.is_empty() { break }

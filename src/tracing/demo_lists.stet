@@ -37,9 +37,6 @@ fn Tracer.add_line(edit self, list: Str, line: Str) -> Bool {
   roots: List<Str> = if has_slash { possible_roots(folder) } else { [folder] }
   readings = demos.readings(line)
   for roots_done, root in roots {
-    invariant @carries_demo_on_from(old self) and @has_all_ends_in_demo()
-    invariant roots_done == 0 or Atlas.follow(from: folder, target: "./" + line) called
-
     for done, reading in readings {
       invariant @carries_demo_on_from(old self) and @has_all_ends_in_demo()
       invariant roots_done + done == 0 or Atlas.follow(from: folder, target: "./" + line) called
