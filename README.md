@@ -62,8 +62,8 @@ Before you strip a real heap:
 ## What is proved, and what is only tested
 `stet prove` proves these for every input:
 - **A plan changes nothing.** A strip only renames and erases folders that its plan found removable,
-  and makes or removes nothing else but its own [tickets](#interrupted-runs). It erases each of a
-  team's removable folders, or returns a failure for it.
+  and all else that it makes or removes has a [ticket's](#interrupted-runs) name. It erases each of
+  a team's removable folders, or returns a failure for it.
 - **A folder is removable just when [the rules](#which-folders-go) say so,** given the files that
   were found, the check of its records and what the search for demos and links reported. So none
   goes for its name alone, if a file that its recipe needs is missing, or if its times show an edit.
